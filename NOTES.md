@@ -1,0 +1,39 @@
+# Notes
+
+## Open questions
+- **Can a neighbor guess an ingredient?** A little. The brief has everyone see which approvals a new batch ends, so whoever watches a glaze lapse as new ash arrives can guess that it has ash. The book never tells a neighbor which batch or component was the cause.
+- **Should neighbors see whose glaze it is?** The brief says "just its name and standing", so they don't.
+- **Does a lapsed approval come back?** Here it does, as soon as a batch, a change of weights or a wider tolerance brings every component back within tolerance.
+- **Does changing a recipe end its approval?** Only if the makeup leaves the tolerance, even when a material is swapped. The book can't see anything but its six components.
+- **May a keeper approve their own glaze?** Yes, since a village may have only one keeper. The record says who judged it.
+- **Is a makeup taken before or after firing?** Before: it's a share of the dry weight. What burns off counts as "other".
+
+## Who may do what
+- **A visitor** can only sign in. People join by a keeper's invitation.
+- **A potter** sees every glaze's name and standing, the materials and the tolerance. They write, change and delete their own glazes, and hand in test tiles of them.
+- **A keeper** is a potter who also reads every recipe, records materials and batches, sets the tolerance, judges tiles, withdraws approvals, and invites, promotes and disables people.
+
+## Rules that must always hold
+1. A glaze is approved only while every component is within the keeper's tolerance of the tile that was tested, and the keeper's last word on it was a pass.
+2. Nobody but its potter and a keeper sees a glaze's ingredients, weights, notes, makeup or firings.
+3. Only its potter can change or delete a glaze, and it never becomes someone else's.
+4. Only a keeper can change the materials or the tolerance.
+5. Only a keeper can pass or fail a tile, or withdraw an approval.
+6. A tile records the recipe and the batches as they were when it was handed in.
+7. A pass is for the tile that was handed in, whatever has changed since.
+8. Nobody rewrites a past batch or a past verdict.
+9. A material's components never add up to more than 100%.
+10. No two glazes share a name, and no two materials do.
+
+## Other rules
+- The components are silica, alumina, lime, magnesia, alkalis and iron, each recorded to 0.01%.
+- There's one tolerance for each component, for the whole kiln, in percentage points either way. Until a keeper sets it, it's 2 for silica, 1 for alumina and lime, and 0.5 for the rest.
+- A shift of exactly the tolerance is within it. Shifts are judged before any rounding.
+- A material's newest batch is the one in use. To correct a mistyped batch, record another.
+- A material is never deleted. A retired one stays in the recipes that have it, and can't be added to others.
+- A recipe has 1 to 20 different materials, each from 0.1 g to 100,000 g.
+- A glaze has at most one tile waiting. Its potter may take that back.
+- A firing's date is from the day that its tile was handed in to today, by Vietnam's clock.
+- After a failed tile or a withdrawn approval, a glaze is refused until a new tile passes.
+- Deleting a glaze deletes its recipe, its tile and its verdicts.
+- Names that differ only in capitals or spacing are the same name. Tone marks make them different.
