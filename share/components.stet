@@ -1,0 +1,38 @@
+// The components that the book tracks, and the figures that are kept for each of them.
+import fields
+
+pub type Component = silica | alumina | lime | magnesia | alkalis | iron
+
+pub type Hundredths = Decimal(2)
+pub type Percent = Hundredths where 0 <= it <= 100, "Enter a number from 0 to 100."
+
+// One figure for each component.
+pub data Percentages {
+  silica: Percent = 0,
+  alumina: Percent = 0,
+  lime: Percent = 0,
+  magnesia: Percent = 0,
+  alkalis: Percent = 0,
+  iron: Percent = 0,
+}
+
+pub Percentages is fields.Fields
+
+pub fn Percentages.get(self, component: Component) -> Percent {
+  match component {
+    :silica => @silica
+    :alumina => @alumina
+    :lime => @lime
+    :magnesia => @magnesia
+    :alkalis => @alkalis
+    :iron => @iron
+  }
+}
+
+pub fn Percentages.total(self) -> Hundredths {
+  @silica + @alumina + @lime + @magnesia + @alkalis + @iron
+}
+
+// A material's makeup, by dry weight. What's left of 100% burns off or isn't tracked.
+pub type Analysis = Percentages
+  where it.total() <= 100, "The components can't add up to more than 100%."

@@ -1,0 +1,17 @@
+// The village's materials, which everyone who is signed in may read.
+import json { Json }
+import ./components { Analysis }
+import ./words { Name, Note }
+
+// One delivery of a material. `source` says where it came from.
+pub data Batch { analysis: Analysis, source: Note, recorded_at: Moment }
+
+// The batches are oldest first, and are numbered from 1.
+pub data Material { key id: Text, name: Name, batches: List<Batch>, is_retired: Bool = false }
+  where batches.size >= 1
+
+// All of a material is meant for the page.
+pub Material is Json
+
+// The newest batch is the one that everybody mixes from.
+pub fn Material.current(self) -> read Batch { @batches[@batches.size - 1] }

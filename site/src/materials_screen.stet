@@ -1,0 +1,37 @@
+// Every material, with the makeup of the batch that's in use.
+import icons { Icon }
+import messages
+import ../../src/account
+import ../../src/materials
+import ./analysis_table { AnalysisRow, AnalysisTable }
+import ./layout { Heading, Shell }
+
+table Say  | text: Literal? {
+  title    | `Materials`
+  about    | `The makeup of the batch that's in use now, by dry weight.`
+  add      | `Add a material`
+  material | `Material`
+  empty    | `No materials have been recorded yet.`
+}
+
+Say is translated
+
+view MaterialsScreen() at "/materials" in Shell {
+  live me = await Server.account.me()
+  live stock = await Server.materials.list()
+  live rows =
+    @stock.map(it => AnalysisRow { id: it.id, name: it.name, analysis: it.current().analysis })
+
+  <Heading title={say(:title)} about={say(:about)}>
+    if @me.is_keeper {
+      <a class="button primary" href="/materials/new"><Icon name={icons.plus}/>{say(:add)}</a>
+    }
+  </Heading>
+  if @rows.is_empty() {
+    <p class="empty">{say(:empty)}</p>
+  } else {
+    <AnalysisTable rows={@rows} label={say(:title)} heading={say(:material)} sort="name">
+      view name(row) { {row.name} }
+    </AnalysisTable>
+  }
+}
