@@ -36,3 +36,15 @@ pub fn Percentages.total(self) -> Hundredths {
 // A material's makeup, by dry weight. What's left of 100% burns off or isn't tracked.
 pub type Analysis = Percentages
   where it.total() <= 100, "The components can't add up to more than 100%."
+
+// How far each component may move from the tested makeup, in percentage points either way.
+pub type Tolerance = Percentages
+
+pub const usual_tolerance: Tolerance = Percentages {
+  silica: 2,
+  alumina: 1,
+  lime: 1,
+  magnesia: 0.5,
+  alkalis: 0.5,
+  iron: 0.5,
+}
