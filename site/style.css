@@ -7,6 +7,7 @@
 
 .me { display: flex; align-items: center; gap: .5rem; color: inherit; text-decoration: none }
 .reading-width { max-width: 44rem }
+.aside { display: block; color: var(--muted-foreground); font-weight: normal }
 
 /* Each component has one color, wherever it's drawn. */
 .of-silica { --component: #7fa9c9 }

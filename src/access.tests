@@ -13,6 +13,7 @@ test "each route keeps users apart" with scenarios {
     :shared("/_calls/account/join"),
     :shared("/_calls/reset/*"),
     :shared("/_calls/materials/list"),
+    :shared("/_calls/materials/one"),
   ])
 }
 
@@ -39,7 +40,10 @@ fn set_up_users(name: Str) -> Customer {
   Customer {
     people: [potter],
     staff: [copy keeper],
-    staff_only: ["/_calls/people/*", "/_calls/materials/add"],
+    staff_only: [
+      "/_calls/people/*", "/_calls/account/check_keeper", "/_calls/materials/add",
+      "/_calls/materials/add_batch", "/_calls/materials/update",
+    ],
     refused: [(signed_out, "/_calls/account/me")],
     leavers: [(leaver, keeper.new_call(Server.people.set_disabled(leaver_id, true)))],
   }

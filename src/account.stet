@@ -1,6 +1,6 @@
 // Joining, signing in, and a user's own account.
 import calls
-import server/backend { Password, Session, User }
+import server/backend { Password, Session, Staff, User }
 import ../share/joining { anyone_may_join }
 import ../share/words { Name }
 import ./account_mail
@@ -14,6 +14,9 @@ pub data Me { name: Text, is_keeper: Bool }
 export query me(user: User, db: State) -> Me {
   Me { name: name_of(db, user.id), is_keeper: roles.is_keeper(user.role) }
 }
+
+// The keeper's screens await this, so that a potter isn't shown a form that they can't send.
+export query check_keeper(_: Staff) -> Bool { true }
 
 // The page calls this twice: the first call mails a code, and the second brings it. Without that, a
 // stranger could take someone's address, and be given their records by a keeper who goes by it. The

@@ -1,5 +1,5 @@
 // The materials and their batches. Everyone may read them, and only a keeper records them.
-import calls
+import calls { Edit, Seen }
 import unicode
 import server/backend { Staff, Tx, User }
 import ../share/components { Analysis }
@@ -8,6 +8,7 @@ import ../share/words { Name, Note }
 import ./state { State }
 
 pub data NewBatch { analysis: Analysis, source: Note = "" }
+pub data Details { name: Name, is_retired: Bool }
 
 fn NewBatch.recorded(self, now: Moment) -> Batch {
   Batch { analysis: @analysis, source: @source, recorded_at: now }
@@ -15,11 +16,44 @@ fn NewBatch.recorded(self, now: Moment) -> Batch {
 
 export query list(_: User, db: State) -> List<Material> { db.materials.all().values() }
 
+export query one(_: User, db: State, id: Text) -> Material { find(db, id) }
+
 export mutation add(_: Staff, edit db: State, edit tx: Tx, name: Name, batch: NewBatch) -> Text {
   id = tx.new_id()
   check_name_is_free(db, name, id)
   db.materials.insert(id, Material { id, name, batches: [batch.recorded(tx.now)] })
   id
+}
+
+// `seen` is how many batches the keeper was shown, so that one which arrives late can't take the
+// place of a newer one.
+export mutation add_batch(
+  _: Staff,
+  edit db: State,
+  edit tx: Tx,
+  id: Text,
+  seen: Seen<Int>,
+  batch: NewBatch,
+) {
+  var row = find(db, id)
+  seen.check_unchanged(
+    row.batches.size,
+    message: "Another batch has just been recorded. Check that this one is newer.",
+  )
+  row.batches.push(batch.recorded(tx.now))
+  db.materials.put(id, row)
+}
+
+export mutation update(_: Staff, edit db: State, id: Text, change: Edit<Details>) -> Details {
+  saved = find(db, id)
+  details = change.over(Details { name: saved.name, is_retired: saved.is_retired })
+  check_name_is_free(db, details.name, id)
+  db.materials.put(id, Material { ..saved, name: details.name, is_retired: details.is_retired })
+  details
+}
+
+fn find(db: State, id: Str) -> Material {
+  db.materials.get(id) else fail calls.not_found("There's no such material.")
 }
 
 fn check_name_is_free(db: State, name: Str, own_id: Str) {

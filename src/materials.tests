@@ -44,3 +44,64 @@ test "two materials can't share a name" {
       and e.message == "There's already a material with that name."
   })
 }
+
+test "a new batch takes over, and the earlier one stays on record" with test_tabs {
+  play(() => {
+    tab = Village().keeper.open_tab("/materials")
+    tab.click("Ash")
+    tab.click("Record a new batch")
+    tab.type("Where this batch came from", "Bakery")
+    tab.type("Lime", "34.25")
+    tab.click("Put this batch in use")
+    expect rows_of(tab, "Batches") == [
+      "Batch 2 In use Mar 1, 2027 · Bakery | 20.00 | 5.00 | 34.25 | 4.00 | 10.00 | 1.00 | ",
+      "Batch 1 Mar 1, 2027 | 20.00 | 5.00 | 40.00 | 4.00 | 10.00 | 1.00 | ",
+    ]
+
+    tab.click("Materials")
+    expect rows_of(tab, "Materials")[0] == "Ash | 20.00 | 5.00 | 34.25 | 4.00 | 10.00 | 1.00 | "
+  })
+}
+
+test "a batch from a screen that's out of date doesn't replace a newer one" {
+  play(() => {
+    here = Village()
+    here.deliver_ash(30)
+    late = Server.materials.add_batch(here.ash, Seen.of(1), NewBatch { analysis: ash_analysis })
+    expect here.keeper.send(late) fails e and e.message.starts_with("Another batch has just been")
+    expect here.lan.send(Server.materials.one(here.ash)).current().analysis.lime == 30
+  })
+}
+
+test "the keeper renames a material and retires it" with test_tabs {
+  play(() => {
+    here = Village()
+    tab = here.keeper.open_tab("/materials/{here.ash}")
+    tab.click("Edit")
+    tab.type("Name", "clay")
+    tab.click("Save")
+    expect tab.is_visible("There's already a material with that name.")
+    tab.type("Name", "Wood ash")
+    tab.click("Retired, so that it can't be added to a recipe")
+    tab.click("Save")
+    tab.click("Materials")
+    expect tab.texts(css("tbody tr > :first-child")) == ["Clay", "Wood ash Retired"]
+  })
+}
+
+test "a potter can't record a batch or edit a material" with test_tabs {
+  play(() => {
+    here = Village()
+    tab = here.lan.open_tab("/materials/{here.ash}")
+    expect not tab.is_visible("Record a new batch") and not tab.is_visible("Edit")
+    tab.visit("/materials/{here.ash}/new-batch")
+    expect tab.texts(css("h1")) == ["You don't have permission to do that."]
+
+    batch = Server.materials.add_batch(here.ash, Seen.of(1), NewBatch { analysis: ash_analysis })
+    expect here.lan.send(batch) fails e and e.kind is :forbidden
+    saved = Details { name: "Ash", is_retired: false }
+    retiring =
+      Server.materials.update(here.ash, Edit.of(saved, Details { ..saved, is_retired: true }))
+    expect here.lan.send(retiring) fails e and e.kind is :forbidden
+  })
+}

@@ -51,5 +51,17 @@ pub State is saved_state.Stored {
     kept_materials =
       tx.keeps_rule("only a keeper can change the materials", is_keeper or same_materials)
     proved require kept_materials
+
+    batches_stay = materials.all_changes(before.materials, (_, old_row, new_row) => {
+      was = old_row else return true
+      new_row is some(now) and begins_with(now.batches, was.batches)
+    })
+
+    kept_batches = tx.keeps_rule("nobody rewrites a past batch", batches_stay)
+    proved require kept_batches
   }
+}
+
+fn begins_with<T: Equal>(whole: [T], start: [T]) -> Bool {
+  start.size <= whole.size and whole[..start.size] == start
 }

@@ -37,3 +37,18 @@ test "only a keeper can change the materials" {
   expect is_allowed("keeper", db => db.materials.put(changed.id, changed))
   expect not is_allowed("lan", db => db.materials.put(changed.id, changed))
 }
+
+test "nobody rewrites a past batch" {
+  other = Batch { ..first_batch, analysis: Percentages { lime: 30 } }
+  expect is_allowed("keeper", db => db.materials.put("ash", Material {
+    ..ash,
+    batches: [first_batch, other],
+  }))
+
+  expect not is_allowed("keeper", db => db.materials.put("ash", Material {
+    ..ash,
+    batches: [other],
+  }))
+
+  expect not is_allowed("keeper", db => db.materials.remove("ash"))
+}

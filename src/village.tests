@@ -1,8 +1,9 @@
 // The village that most scenes start in. Its figures are round, so that a test's answers can be
 // worked out by hand.
+import calls { Seen }
 import test_tabs { BrowserTab, css }
 import server/scenarios { TestClient }
-import ../share/components { Analysis, Percentages }
+import ../share/components { Analysis, Percent, Percentages }
 import ./account { joined, signed_in }
 import ./materials { NewBatch }
 
@@ -29,6 +30,13 @@ pub fn Village.new() -> Village {
 
 pub fn add_material(keeper: TestClient, name: Str, analysis: Analysis) -> Text {
   keeper.send(Server.materials.add(name, NewBatch { analysis }))
+}
+
+// Records a batch of ash that differs from the first only in its lime.
+pub fn Village.deliver_ash(self, lime: Percent) {
+  seen: Int = @keeper.send(Server.materials.one(@ash)).batches.size
+  batch = NewBatch { analysis: Percentages { ..ash_analysis, lime } }
+  @keeper.send(Server.materials.add_batch(@ash, Seen.of(seen), batch))
 }
 
 // Reads back the table that has this label, as one text for each row.

@@ -4,7 +4,9 @@ import messages
 import site
 import ./account_screen
 import ./layout { Doorway }
+import ./material_screen
 import ./materials_screen
+import ./new_batch_screen
 import ./new_material_screen
 import ./people_screen
 import ./register_screen

@@ -67,6 +67,13 @@ pub view Shell(children: view()) in Layout {
   <toasts.ToastList/>
 }
 
+// Anyone but a keeper gets the error page in place of a screen that's in this.
+pub view KeepersOnly(children: view()) in Shell {
+  live is_keeper = await Server.account.check_keeper()
+
+  if @is_keeper { children() }
+}
+
 view NavLink(section: Str, children: view()) {
   live is_current = (router.segments().first() else "") == section
 

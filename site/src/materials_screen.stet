@@ -11,6 +11,7 @@ table Say  | text: Literal? {
   about    | `The makeup of the batch that's in use now, by dry weight.`
   add      | `Add a material`
   material | `Material`
+  retired  | `Retired`
   empty    | `No materials have been recorded yet.`
 }
 
@@ -31,7 +32,12 @@ view MaterialsScreen() at "/materials" in Shell {
     <p class="empty">{say(:empty)}</p>
   } else {
     <AnalysisTable rows={@rows} label={say(:title)} heading={say(:material)} sort="name">
-      view name(row) { {row.name} }
+      view name(row) {
+        <a class="row-link" href="/materials/{row.id}">{row.name}</a>
+        if @stock.any(it => it.id == row.id and it.is_retired) {
+          " " <span class="badge">{say(:retired)}</span>
+        }
+      }
     </AnalysisTable>
   }
 }

@@ -4,7 +4,7 @@ import messages
 import router
 import ../../src/materials { NewBatch }
 import ./batch_fields { BatchFields }
-import ./layout { Field, Heading, Shell }
+import ./layout { Field, Heading, KeepersOnly }
 
 table Say | text: Literal? {
   title   | `Add a material`
@@ -16,7 +16,7 @@ table Say | text: Literal? {
 
 Say is translated
 
-view NewMaterialScreen() at "/materials/new" in Shell {
+view NewMaterialScreen() at "/materials/new" in KeepersOnly {
   var batch = Draft<NewBatch>.blank()
 
   <Heading title={say(:title)} about={say(:about)}/>

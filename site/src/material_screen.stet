@@ -1,0 +1,93 @@
+// One material, and every batch of it that the village has had.
+import editing { Draft }
+import icons { Icon }
+import locale
+import messages
+import widgets/dialog
+import ../../share/material { Material }
+import ../../src/account
+import ../../src/materials { Details }
+import ./analysis_table { AnalysisRow, AnalysisTable }
+import ./layout { Field, Heading, Shell }
+
+table Say                | text: Literal? {
+  about                  | `Every batch that the village has had, newest first.`
+  change                 | `Edit`
+  new_batch              | `Record a new batch`
+  is_retired             | `This material is retired. It stays in the recipes that have it.`
+  batches                | `Batches`
+  batch                  | `Batch`
+  numbered(number: Text) | `Batch {number}`
+  in_use                 | `In use`
+  editor                 | `Edit this material`
+  name                   | `Name`
+  retire                 | `Retired, so that it can't be added to a recipe`
+  save                   | `Save`
+  cancel                 | `Cancel`
+}
+
+Say is translated
+
+view MaterialScreen(id: Text) at "/materials/{id}" in Shell {
+  live me = await Server.account.me()
+  live shown = await Server.materials.one(id)
+  var is_editing = false
+
+  <Heading title={@shown.name} about={say(:about)}>
+    if @me.is_keeper {
+      <button on.click={@is_editing = true}>{say(:change)}</button>
+      <a class="button primary" href="/materials/{id}/new-batch">
+        <Icon name={icons.package_plus}/>{say(:new_batch)}
+      </a>
+    }
+  </Heading>
+  if @shown.is_retired { <p class="alert">{say(:is_retired)}</p> }
+  <Batches of={@shown}/>
+  if @is_editing {
+    <MaterialEditor saved={@shown} on.close={@is_editing = false}/>
+  }
+}
+
+view Batches(of: Material) {
+  live rows = List.filled_by(of.batches.size, i => AnalysisRow {
+    id: "{i}",
+    name: say(:numbered("{i + 1}")),
+    analysis: of.batches[i].analysis,
+  })
+
+  <AnalysisTable rows={@rows.reversed()} label={say(:batches)} heading={say(:batch)}>
+    view name(row) {
+      position = @rows.find(row) else return
+      batch = of.batches[position]
+      "{row.name} "
+      if position + 1 == of.batches.size { <span class="badge primary">{say(:in_use)}</span> " " }
+      <small class="aside">
+        {locale.moment_date(batch.recorded_at)}
+        if not batch.source.is_blank() { " · {batch.source}" }
+      </small>
+    }
+  </AnalysisTable>
+}
+
+view MaterialEditor(saved: Material, on.close) {
+  var draft = Draft.of(Details { name: saved.name, is_retired: saved.is_retired })
+
+  <dialog.Dialog aria-label={say(:editor)} on.close={on.close()}>
+    <form
+      edits={edit @draft}
+      key={saved.id}
+      on.submit={
+        await Server.materials.update(saved.id, form)
+        on.close()
+      }
+    >
+      <h2>{say(:editor)}</h2>
+      <Field label={say(:name)} value={edit @draft.name} required/>
+      <label><input type="checkbox" checked={edit @draft.is_retired}/>{say(:retire)}</label>
+      <footer>
+        <button type="button" on.click={on.close()}>{say(:cancel)}</button>
+        <button class="primary">{say(:save)}</button>
+      </footer>
+    </form>
+  </dialog.Dialog>
+}
