@@ -1,6 +1,7 @@
 // The village's materials, which everyone who is signed in may read.
 import json { Json }
 import ./components { Analysis }
+import ./mix { Grams, Portion }
 import ./words { Name, Note }
 
 // One delivery of a material. `source` says where it came from.
@@ -15,3 +16,9 @@ pub Material is Json
 
 // The newest batch is the one that everybody mixes from.
 pub fn Material.current(self) -> read Batch { @batches[@batches.size - 1] }
+
+pub fn Material.weigh_out(self, grams: Grams) -> Portion {
+  claim result.analysis == @batches[@batches.size - 1].analysis and result.grams == grams
+
+  Portion { material_id: @id, batch_number: @batches.size, analysis: @current().analysis, grams }
+}

@@ -6,3 +6,6 @@ pub type Name = Text
     "Enter a name of up to 60 characters."
 
 pub type Note = Text where it.char_count() <= 500, "Keep this to 500 characters."
+
+// Two names are the same if they differ only in capitals or spacing.
+pub fn name_key(name: Str) -> Text { unicode.name_key(name).words().list().join(" ") }

@@ -1,9 +1,12 @@
 import server/access_test { Customer }
-import server/scenarios { anonymous }
+import server/scenarios { TestClient, anonymous }
 import server/two_worlds
+import ../share/recipe { Ingredient }
 import ./account { joined, signed_in }
 import ./main { play }
 import ./people { invited }
+import ./recipes { Written }
+import ./village { add_material, ash_analysis }
 
 // This fails if a potter can see or change what's another's, or use what's only for keepers. It
 // finds each export by itself.
@@ -14,6 +17,7 @@ test "each route keeps users apart" with scenarios {
     :shared("/_calls/reset/*"),
     :shared("/_calls/materials/list"),
     :shared("/_calls/materials/one"),
+    :shared_input("/_calls/recipes/*", "material_id"),
   ])
 }
 
@@ -37,6 +41,7 @@ fn set_up_users(name: Str) -> Customer {
   (potter, signed_out, keeper) = (joined(name), joined("old-{name}"), signed_in("keeper"))
   expect signed_out.post("/_calls/sign_out", "").status() == 204
   (leaver, leaver_id) = invited("left-{name}", :keeper)
+  add_glazes(potter, keeper, name)
   Customer {
     people: [potter],
     staff: [copy keeper],
@@ -47,4 +52,13 @@ fn set_up_users(name: Str) -> Customer {
     refused: [(signed_out, "/_calls/account/me")],
     leavers: [(leaver, keeper.new_call(Server.people.set_disabled(leaver_id, true)))],
   }
+}
+
+fn add_glazes(potter: TestClient, keeper: TestClient, name: Str) {
+  ash = Ingredient { material_id: add_material(keeper, "Ash {name}", ash_analysis), grams: 50 }
+  _ = potter.send(Server.recipes.add(Written {
+    name: "Jade {name}",
+    ingredients: [ash],
+    notes: "Secret of {name}",
+  }))
 }

@@ -1,10 +1,9 @@
 // The materials and their batches. Everyone may read them, and only a keeper records them.
 import calls { Edit, Seen }
-import unicode
 import server/backend { Staff, Tx, User }
 import ../share/components { Analysis }
 import ../share/material { Batch, Material }
-import ../share/words { Name, Note }
+import ../share/words { Name, Note, name_key }
 import ./state { State }
 
 pub data NewBatch { analysis: Analysis, source: Note = "" }
@@ -57,7 +56,7 @@ fn find(db: State, id: Str) -> Material {
 }
 
 fn check_name_is_free(db: State, name: Str, own_id: Str) {
-  if db.materials.find(it => it.name, unicode.name_key(name)) is some((id, _)) and id != own_id {
+  if db.materials.find(it => it.name, name_key(name)) is some((id, _)) and id != own_id {
     fail calls.invalid("There's already a material with that name.", field: "name")
   }
 }

@@ -9,7 +9,6 @@ import server/password_reset
 import ../share/words { Name }
 import ./account
 import ./account_mail
-import ./roles
 import ./roles { Role }
 import ./state { database, State }
 

@@ -1,23 +1,41 @@
-// What the server saves, and the rules that every change has to follow. Rows are held in memory,
-// and each change is synced to a log on disk before the reply is sent.
-import unicode
+// What the server saves. Rows are held in memory, and each change is synced to a log on disk before
+// the reply is sent. rules.stet has the rules that every change has to follow.
+part rules
+
 import server/members
+import server/private_rows { Private }
 import server/saved_state
 import server/store
 import ../share/material { Material }
-import ../share/words { Name }
-import ./roles
+import ../share/mix { Mix }
+import ../share/recipe { Recipe }
+import ../share/words { Name, name_key }
 import ./roles { Role }
 
 pub data MaterialIndexes { name: store.Index<Text> }
 
 pub MaterialIndexes is store.Indexes<Text, Material> {
-  fn add_keys(edit self, _id: Text, row: Material) { @name.add_unique(unicode.name_key(row.name)) }
+  fn add_keys(edit self, _id: Text, row: Material) { @name.add_unique(name_key(row.name)) }
+}
+
+// The part of a glaze that isn't secret.
+pub data Glaze { name: Name, potter_id: Text }
+pub data GlazeIndexes { name: store.Index<Text>, potter: store.Index<Text> }
+
+pub GlazeIndexes is store.Indexes<Text, Glaze> {
+  fn add_keys(edit self, _id: Text, glaze: Glaze) {
+    @name.add_unique(name_key(glaze.name))
+    @potter.add(glaze.potter_id)
+  }
 }
 
 pub type State {
   pub names: store.Table<Text, Name> = store.Table(),  // by user id
   pub materials: store.Table<Text, Material, store.InMemory, MaterialIndexes> = store.Table(),
+
+  // The rest are by the glaze's id. A private row's owner is the glaze's potter.
+  pub glazes: store.Table<Text, Glaze, store.InMemory, GlazeIndexes> = store.Table(),
+  pub recipes: store.Table<Text, Private<Recipe>> = store.Table(),
 }
 
 pub State is store.Tables
@@ -33,35 +51,10 @@ pub const store_options: saved_state.Options = saved_state.Options {
   },
 }
 
-pub State is saved_state.Stored {
-  keeps_members = true
-  keeps_jobs = true
-  staff_role = Role.keeper.rank()
-
-  // This runs after every change, and nothing is saved if a rule is broken. Each `proved require`
-  // also has `stet prove` show that no mutation can break its rule.
-  fn rules(before: State, after: State, edit tx: saved_state.Tx) {
-    State { names, materials } = after
-    is_keeper = roles.is_keeper(tx.role)
-
-    only_own_name = names.all_changes(before.names, (id, _, _) => id == tx.user_id)
-    tx.guard_rule("only a keeper can set someone else's name", only_own_name or is_keeper)
-
-    same_materials = materials.all_changes(before.materials, (_, _, _) => false)
-    kept_materials =
-      tx.keeps_rule("only a keeper can change the materials", is_keeper or same_materials)
-    proved require kept_materials
-
-    batches_stay = materials.all_changes(before.materials, (_, old_row, new_row) => {
-      was = old_row else return true
-      new_row is some(now) and begins_with(now.batches, was.batches)
-    })
-
-    kept_batches = tx.keeps_rule("nobody rewrites a past batch", batches_stay)
-    proved require kept_batches
-  }
-}
-
-fn begins_with<T: Equal>(whole: [T], start: [T]) -> Bool {
-  start.size <= whole.size and whole[..start.size] == start
+// The recipe as it would be mixed today, from the batches that are in use.
+pub fn State.mix_of(self, recipe: Recipe) -> Mix {
+  recipe.ingredients.map(ingredient => {
+    stocked = @materials.get(ingredient.material_id) else panic("a material is never removed")
+    stocked.weigh_out(ingredient.grams)
+  })
 }

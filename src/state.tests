@@ -2,6 +2,7 @@
 // would notice if a rule were weakened or removed.
 import ../share/components { Percentages }
 import ../share/material { Batch }
+import ../share/recipe { Ingredient }
 
 const first_batch = Batch {
   analysis: Percentages { lime: 40 },
@@ -10,10 +11,14 @@ const first_batch = Batch {
 }
 
 const ash = Material { id: "ash", name: "Ash", batches: [first_batch] }
+const all_ash = Recipe { ingredients: [Ingredient { material_id: "ash", grams: 100 }], notes: "" }
 
+// Lan has one glaze, whose id is "jade".
 fn sample_state() -> State {
   var sample = State {}
   sample.materials.insert("ash", ash)
+  sample.glazes.insert("jade", Glaze { name: "Jade", potter_id: "lan" })
+  sample.recipes.insert("jade", Private("lan", all_ash))
   sample
 }
 
@@ -51,4 +56,23 @@ test "nobody rewrites a past batch" {
   }))
 
   expect not is_allowed("keeper", db => db.materials.remove("ash"))
+}
+
+test "only its potter can change a glaze" {
+  (other, edited) = (each("minh", "keeper"), Recipe { ..all_ash, notes: "Sieve twice." })
+  expect is_allowed("lan", db => db.recipes.put("jade", Private("lan", edited)))
+  expect not is_allowed(other, db => db.recipes.put("jade", Private("lan", edited)))
+  expect not is_allowed(other, db => db.recipes.put("jade", Private(other, edited)))
+  expect not is_allowed(other, db => db.recipes.remove("jade"))
+  expect not is_allowed(other, db => db.glazes.remove("jade"))
+}
+
+test "a glaze never becomes someone else's" {
+  user_id = each("lan", "minh", "keeper")
+  expect not is_allowed(user_id, db => db.glazes.put("jade", Glaze {
+    name: "Jade",
+    potter_id: "minh",
+  }))
+
+  expect not is_allowed(user_id, db => db.recipes.put("jade", Private("minh", all_ash)))
 }

@@ -1,11 +1,14 @@
 // The village that most scenes start in. Its figures are round, so that a test's answers can be
 // worked out by hand.
-import calls { Seen }
+import calls { Edit, Seen }
 import test_tabs { BrowserTab, css }
 import server/scenarios { TestClient }
 import ../share/components { Analysis, Percent, Percentages }
+import ../share/mix { Grams }
+import ../share/recipe { Ingredient }
 import ./account { joined, signed_in }
 import ./materials { NewBatch }
+import ./recipes { Written }
 
 pub const ash_analysis = Percentages {
   silica: 20,
@@ -37,6 +40,28 @@ pub fn Village.deliver_ash(self, lime: Percent) {
   seen: Int = @keeper.send(Server.materials.one(@ash)).batches.size
   batch = NewBatch { analysis: Percentages { ..ash_analysis, lime } }
   @keeper.send(Server.materials.add_batch(@ash, Seen.of(seen), batch))
+}
+
+// With the usual weights, this has 44% silica, 17 alumina, 16 lime, 1.6 magnesia, 5.2 alkalis and
+// 2.2 iron. Its lime moves by 0.4 for each point that the ash's does.
+pub fn Village.recipe(self, name: Str, ash: Grams = 400, clay: Grams = 600) -> Written {
+  Written {
+    name,
+    ingredients: [
+      Ingredient { material_id: @ash, grams: ash },
+      Ingredient { material_id: @clay, grams: clay },
+    ],
+  }
+}
+
+// Adds a glaze of Lan's, and returns its id.
+pub fn Village.add_glaze(self, name: Str, ash: Grams = 400, clay: Grams = 600) -> Text {
+  @lan.send(Server.recipes.add(@recipe(name, ash, clay)))
+}
+
+pub fn Village.reweigh(self, id: Str, ash: Grams, clay: Grams) {
+  saved = @lan.send(Server.recipes.to_edit(id))
+  _ = @lan.send(Server.recipes.update(id, Edit.of(saved, @recipe(saved.name, ash, clay))))
 }
 
 // Reads back the table that has this label, as one text for each row.

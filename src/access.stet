@@ -1,0 +1,49 @@
+// Who may see and change a glaze. Nothing else can look inside a private row, apart from the rules,
+// so every query and mutation gets its recipes from here.
+import calls
+import server/backend { User }
+import server/private_rows { Private }
+import ../share/recipe { Recipe }
+import ../share/words { Name }
+import ./roles { Role }
+import ./state { State }
+
+// Returns none unless the row is the user's, or they're a keeper.
+pub fn open<T>(user: User, stored: Private<T>) -> read T? {
+  from stored
+
+  claim if result is not none { stored.owner == user.id or user.role >= Role.keeper.rank() }
+
+  if stored.owner != user.id and not roles.is_keeper(user.role) { return none }
+  stored.read(private_rows.read_as(stored.owner))
+}
+
+// All that the book has on one glaze.
+pub data Entry { id: Text, name: Name, potter_id: Text, recipe: Recipe }
+
+fn find_entry(db: State, user: User, id: Str) -> Entry? {
+  glaze = try db.glazes.get(id)
+  recipe = try db.recipes.get(id)
+  Entry { id, name: glaze.name, potter_id: glaze.potter_id, recipe: try open(user, recipe) }
+}
+
+pub fn entry(db: State, user: User, id: Str) -> Entry {
+  if not db.glazes.has(id) {
+    fail calls.not_found("That glaze isn't in the book any more.")
+  }
+
+  find_entry(db, user, id)
+    else fail calls.forbidden("Only its potter and the keeper can open this glaze.")
+}
+
+pub fn is_own(user: User, potter_id: Str) -> Bool { potter_id == user.id }
+
+pub fn entry_to_change(db: State, user: User, id: Str) -> Entry {
+  found = entry(db, user, id)
+  if not is_own(user, found.potter_id) { fail calls.forbidden("Only its potter can do that.") }
+  found
+}
+
+pub fn own_entries(db: State, user: User) -> List<Entry> {
+  db.glazes.all_with_key(it => it.potter, user.id).keys().filter_map(id => find_entry(db, user, id))
+}

@@ -1,0 +1,28 @@
+// What a glaze's potter and the keeper are shown of it.
+import server/backend { User }
+import ../share/mix { Mix }
+import ./access { Entry }
+import ./account
+import ./recipes { Written }
+import ./state { State }
+
+// `mix` is the recipe as it would be mixed today.
+pub data Sheet { key id: Text, potter: Text, is_mine: Bool, written: Written, mix: Mix }
+
+fn Sheet.new(db: State, user: User, entry: Entry) -> Sheet {
+  Sheet {
+    id: entry.id,
+    potter: account.name_of(db, entry.potter_id),
+    is_mine: access.is_own(user, entry.potter_id),
+    written: Written(entry),
+    mix: db.mix_of(entry.recipe),
+  }
+}
+
+export query one(user: User, db: State, id: Text) -> Sheet {
+  Sheet(db, user, access.entry(db, user, id))
+}
+
+export query mine(user: User, db: State) -> List<Sheet> {
+  access.own_entries(db, user).map(entry => Sheet(db, user, entry))
+}

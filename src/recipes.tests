@@ -1,0 +1,108 @@
+import tasks
+import server/scenarios { anonymous, kill, start }
+import ./account { joined }
+import ./main { play }
+import ./materials { Details }
+import ./village { Village }
+import ./glazes
+
+with scenarios
+
+test "only its potter and the keeper can read a recipe" {
+  play(() => {
+    here = Village()
+    (id, minh) = (here.add_glaze("Celadon"), joined("minh"))
+    for reader in [here.lan, here.keeper] {
+      expect reader.send(Server.glazes.one(id)).written == here.recipe("Celadon")
+    }
+
+    expect minh.send(Server.glazes.one(id)) fails e and e.kind is :forbidden
+    expect minh.send(Server.recipes.to_edit(id)) fails e and e.kind is :forbidden
+    expect minh.send(Server.glazes.mine()).is_empty()
+    expect anonymous().send(Server.glazes.one(id)) fails e and e.kind is :signed_out
+  })
+}
+
+test "neither a neighbor nor the keeper can change or delete a recipe" {
+  play(() => {
+    here = Village()
+    (id, saved) = (here.add_glaze("Celadon"), here.recipe("Celadon"))
+    for other in [joined("minh"), here.keeper] {
+      change = Server.recipes.update(id, Edit.of(saved, here.recipe("Mine now")))
+      expect other.send(change) fails e and e.kind is :forbidden
+      expect other.send(Server.recipes.delete(id, Seen.of(saved))) fails e and e.kind is :forbidden
+    }
+  })
+}
+
+test "a recipe can't have an unknown material, or the same one twice" {
+  play(() => {
+    here = Village()
+    ash = Ingredient { material_id: here.ash, grams: 10 }
+    twice = Written { name: "Ash", ingredients: [ash, ash] }
+    expect here.lan.send(Server.recipes.add(twice)) fails e
+      and e.message == "Ash is in the recipe twice."
+    unknown = Written { name: "Gold", ingredients: [Ingredient { material_id: "gold", grams: 1 }] }
+    expect here.lan.send(Server.recipes.add(unknown)) fails e
+      and e.message == "There's no such material."
+  })
+}
+
+test "a retired material stays in a recipe, and can't go into a new one" {
+  play(() => {
+    here = Village()
+    id = here.add_glaze("Celadon")
+    ash = Details { name: "Ash", is_retired: false }
+    _ = here.keeper.send(Server.materials.update(here.ash, Edit.of(ash, Details {
+      ..ash,
+      is_retired: true,
+    })))
+
+    here.reweigh(id, 450, 550)
+    expect here.add_glaze("Honey") fails e and e.message == "Ash has been retired."
+  })
+}
+
+test "a recipe isn't changed or deleted from a screen that's out of date" {
+  play(() => {
+    here = Village()
+    (id, was) = (here.add_glaze("Celadon"), here.recipe("Celadon"))
+    here.reweigh(id, 450, 550)
+    expect here.lan.send(Server.recipes.update(id, Edit.of(was, here.recipe("Jade")))) fails e
+      and e.code == "changed_elsewhere"
+    expect here.lan.send(Server.recipes.delete(id, Seen.of(was))) fails e
+      and e.code == "changed_elsewhere"
+  })
+}
+
+test "of three potters who choose the same name at once, one gets it" {
+  play(() => {
+    here = Village()
+    potters = [here.lan, joined("minh"), joined("hoa")]
+    names = ["Men ngọc", "MEN NGỌC", " men  ngọc"]
+    simulate(only: [], () => {
+      replies =
+        tasks.map_index(3, i => potters[i].post_call(Server.recipes.add(here.recipe(names[i]))))
+      expect replies.count(reply => reply.status() == 200) == 1
+    })
+  })
+}
+
+test "a tone mark makes a different name" {
+  play(() => {
+    here = Village()
+    expect here.add_glaze("Men rạn") != here.add_glaze("Men rắn")
+  })
+}
+
+test "a glaze is added once, even if it's sent again after the server is killed" {
+  play(() => {
+    here = Village()
+    same_call = here.lan.with_header("idempotency-key", "first-glaze")
+    id = same_call.send(Server.recipes.add(here.recipe("Celadon")))
+    kill()
+    start([])
+    expect same_call.send(Server.recipes.add(here.recipe("Celadon"))) == id
+    expect here.lan.send(Server.glazes.mine()).size == 1
+  })
+}

@@ -1,0 +1,61 @@
+// The rules that every change has to follow.
+part of state
+
+pub State is saved_state.Stored {
+  keeps_members = true
+  keeps_jobs = true
+  staff_role = Role.keeper.rank()
+
+  // This runs after every change, and nothing is saved if a rule is broken. Each `proved require`
+  // also has `stet prove` show that no mutation can break its rule.
+  fn rules(before: State, after: State, edit tx: saved_state.Tx) {
+    // A new table won't compile until it's listed here.
+    State { names, materials, glazes: _, recipes: _ } = after
+    is_keeper = roles.is_keeper(tx.role)
+
+    only_own_name = names.all_changes(before.names, (id, _, _) => id == tx.user_id)
+    tx.guard_rule("only a keeper can set someone else's name", is_keeper or only_own_name)
+
+    same_materials = materials.all_changes(before.materials, (_, _, _) => false)
+    kept_materials =
+      tx.keeps_rule("only a keeper can change the materials", is_keeper or same_materials)
+    proved require kept_materials
+
+    kept_batches = tx.keeps_rule("nobody rewrites a past batch", batches_stay(before, after))
+    proved require kept_batches
+
+    kept_glazes = tx.keeps_rule(
+      "only its potter can change a glaze",
+      changes_own_glazes(before, after, tx.user_id),
+    )
+    proved require kept_glazes
+  }
+}
+
+fn batches_stay(before: State, after: State) -> Bool {
+  after.materials.all_changes(before.materials, (_, old_row, new_row) => {
+    was = old_row else return true
+    new_row is some(now) and begins_with(now.batches, was.batches)
+  })
+}
+
+fn changes_own_glazes(before: State, after: State, user_id: Str) -> Bool {
+  after.glazes.all_changes(
+    before.glazes,
+    (id, _, row) => before.may_write(user_id, id, row?.potter_id),
+  )
+    and after.recipes.all_changes(
+      before.recipes,
+      (id, _, row) => before.may_write(user_id, id, row?.owner),
+    )
+}
+
+// Whether the glaze is new or the user's, and the row that they leave for it, if any, is theirs.
+fn State.may_write(self, user_id: Str, glaze_id: Str, row_owner: Str?) -> Bool {
+  if @glazes.get(glaze_id) is some(glaze) and glaze.potter_id != user_id { return false }
+  row_owner is none or row_owner == user_id
+}
+
+fn begins_with<T: Equal>(whole: [T], start: [T]) -> Bool {
+  start.size <= whole.size and whole[..start.size] == start
+}
