@@ -1,5 +1,6 @@
 // The components that the book tracks, and the figures that are kept for each of them.
 import fields
+import json { Json }
 
 pub type Component = silica | alumina | lime | magnesia | alkalis | iron
 
@@ -16,7 +17,7 @@ pub data Percentages {
   iron: Percent = 0,
 }
 
-pub Percentages is fields.Fields
+pub Percentages is Json, fields.Fields
 
 pub fn Percentages.get(self, component: Component) -> Percent {
   match component {

@@ -20,6 +20,9 @@
 .component::before { content: ""; display: inline-block; width: .6em; height: .6em; margin-inline-end: .45em; border-radius: 50%; background: var(--component) }
 .makeup-bar { display: flex; min-width: 8rem; height: .75rem; overflow: hidden; border-radius: 1rem; background: var(--border) }
 .makeup-bar > span { background: var(--component) }
+.figures { display: grid; grid-template-columns: repeat(auto-fit, minmax(6rem, 1fr)); gap: .75rem }
+.figures dt { color: var(--muted-foreground); font-size: .875em }
+.figures dd { margin: 0; font-size: 1.15em; font-variant-numeric: tabular-nums }
 .percent-fields { display: grid; grid-template-columns: repeat(auto-fill, minmax(max(9rem, 28%), 1fr)); gap: 1rem }
 
 /* Signing in */

@@ -17,6 +17,7 @@ test "each route keeps users apart" with scenarios {
     :shared("/_calls/reset/*"),
     :shared("/_calls/materials/list"),
     :shared("/_calls/materials/one"),
+    :shared("/_calls/tolerance/current"),
     :shared_input("/_calls/recipes/*", "material_id"),
   ])
 }
@@ -47,7 +48,7 @@ fn set_up_users(name: Str) -> Customer {
     staff: [copy keeper],
     staff_only: [
       "/_calls/people/*", "/_calls/account/check_keeper", "/_calls/materials/add",
-      "/_calls/materials/add_batch", "/_calls/materials/update",
+      "/_calls/materials/add_batch", "/_calls/materials/update", "/_calls/tolerance/update",
     ],
     refused: [(signed_out, "/_calls/account/me")],
     leavers: [(leaver, keeper.new_call(Server.people.set_disabled(leaver_id, true)))],

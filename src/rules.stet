@@ -10,7 +10,7 @@ pub State is saved_state.Stored {
   // also has `stet prove` show that no mutation can break its rule.
   fn rules(before: State, after: State, edit tx: saved_state.Tx) {
     // A new table won't compile until it's listed here.
-    State { names, materials, glazes: _, recipes: _ } = after
+    State { names, materials, tolerance, glazes: _, recipes: _ } = after
     is_keeper = roles.is_keeper(tx.role)
 
     only_own_name = names.all_changes(before.names, (id, _, _) => id == tx.user_id)
@@ -20,6 +20,11 @@ pub State is saved_state.Stored {
     kept_materials =
       tx.keeps_rule("only a keeper can change the materials", is_keeper or same_materials)
     proved require kept_materials
+
+    same_tolerance = tolerance == before.tolerance
+    kept_tolerance =
+      tx.keeps_rule("only a keeper can change the tolerance", is_keeper or same_tolerance)
+    proved require kept_tolerance
 
     kept_batches = tx.keeps_rule("nobody rewrites a past batch", batches_stay(before, after))
     proved require kept_batches

@@ -6,6 +6,7 @@ import server/members
 import server/private_rows { Private }
 import server/saved_state
 import server/store
+import ../share/components { Tolerance, usual_tolerance }
 import ../share/material { Material }
 import ../share/mix { Mix }
 import ../share/recipe { Recipe }
@@ -32,6 +33,7 @@ pub GlazeIndexes is store.Indexes<Text, Glaze> {
 pub type State {
   pub names: store.Table<Text, Name> = store.Table(),  // by user id
   pub materials: store.Table<Text, Material, store.InMemory, MaterialIndexes> = store.Table(),
+  pub tolerance: Tolerance = usual_tolerance,
 
   // The rest are by the glaze's id. A private row's owner is the glaze's potter.
   pub glazes: store.Table<Text, Glaze, store.InMemory, GlazeIndexes> = store.Table(),

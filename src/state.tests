@@ -43,6 +43,11 @@ test "only a keeper can change the materials" {
   expect not is_allowed("lan", db => db.materials.put(changed.id, changed))
 }
 
+test "only a keeper can change the tolerance" {
+  expect is_allowed("keeper", db => { db.tolerance.lime = 9 })
+  expect not is_allowed("lan", db => { db.tolerance.lime = 9 })
+}
+
 test "nobody rewrites a past batch" {
   other = Batch { ..first_batch, analysis: Percentages { lime: 30 } }
   expect is_allowed("keeper", db => db.materials.put("ash", Material {

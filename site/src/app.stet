@@ -12,6 +12,7 @@ import ./people_screen
 import ./register_screen
 import ./reset_screens
 import ./sign_in { SignInForm }
+import ./tolerance_screen
 
 // A workshop's phone may be shared, so a half-written recipe mustn't outlast a sign-out.
 const config = site.Config { erase_unsent_at_sign_out: true }

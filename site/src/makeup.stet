@@ -49,6 +49,18 @@ pub view MakeupBar(makeup: Percentages) {
   </div>
 }
 
+// Each component's name and figure, which goes between `sign` and `unit`.
+pub view Figures(of: Percentages, sign: Str = "", unit: Str = "") {
+  <dl class="figures">
+    for component in Component.all {
+      <div>
+        <dt><ComponentName component={component}/></dt>
+        <dd>"{sign}{figure(of.get(component))}{unit}"</dd>
+      </div>
+    }
+  </dl>
+}
+
 pub view PercentField(component: Component, unit: Str, edit amount: Draft<Percent>) {
   <div>
     <label>

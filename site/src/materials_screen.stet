@@ -3,16 +3,21 @@ import icons { Icon }
 import messages
 import ../../src/account
 import ../../src/materials
+import ../../src/tolerance
 import ./analysis_table { AnalysisRow, AnalysisTable }
 import ./layout { Heading, Shell }
+import ./makeup { Figures }
 
-table Say  | text: Literal? {
-  title    | `Materials`
-  about    | `The makeup of the batch that's in use now, by dry weight.`
-  add      | `Add a material`
-  material | `Material`
-  retired  | `Retired`
-  empty    | `No materials have been recorded yet.`
+table Say       | text: Literal? {
+  title         | `Materials`
+  about         | `The makeup of the batch that's in use now, by dry weight.`
+  add           | `Add a material`
+  material      | `Material`
+  retired       | `Retired`
+  limits        | `Tolerance`
+  about_limits  | `An approval holds while every component is within this many percentage points of the tile that was tested.`
+  change_limits | `Change the tolerance`
+  empty         | `No materials have been recorded yet.`
 }
 
 Say is translated
@@ -20,6 +25,7 @@ Say is translated
 view MaterialsScreen() at "/materials" in Shell {
   live me = await Server.account.me()
   live stock = await Server.materials.list()
+  live limits = await Server.tolerance.current()
   live rows =
     @stock.map(it => AnalysisRow { id: it.id, name: it.name, analysis: it.current().analysis })
 
@@ -40,4 +46,13 @@ view MaterialsScreen() at "/materials" in Shell {
       }
     </AnalysisTable>
   }
+  <section>
+    <header>
+      <hgroup><h2>{say(:limits)}</h2><p>{say(:about_limits)}</p></hgroup>
+      if @me.is_keeper {
+        <a class="button" href="/materials/tolerance">{say(:change_limits)}</a>
+      }
+    </header>
+    <Figures of={@limits} sign="±"/>
+  </section>
 }

@@ -1,0 +1,34 @@
+// Test tiles, the keeper's verdicts on them, and where those leave a glaze.
+import time
+import ./components { Component, Tolerance }
+import ./mix { Mix, has_strayed, matches }
+import ./words { Note }
+
+// A firing takes days, and new ash may come meanwhile. So a tile keeps what was mixed for it.
+pub data Tile { number: Int, mix: Mix, handed_in_at: Moment }
+
+// A keeper withdraws an approval if the glaze misbehaves after its tile has passed.
+pub type Outcome = passed | failed | withdrawn
+
+// `date` is the day of the firing, or of the withdrawal. `keeper` is a name.
+pub data Verdict { tile: Tile, outcome: Outcome, date: time.Date, note: Note, keeper: Text }
+
+// These are in the order that the register lists them.
+pub type Standing = needs_retest | refused | approved | untested
+
+// A standing is never saved, so it can't fall behind a batch, a recipe or the tolerance.
+pub fn standing_of(today: Mix, verdicts: [Verdict], tolerance: Tolerance) -> Standing {
+  claim (result is :approved)
+    == (verdicts.last() is some(last) and last.outcome is :passed and every component: Component {
+      not has_strayed(today, last.tile.mix, tolerance, component)
+    })
+
+  claim (result is :untested) == verdicts.is_empty()
+
+  // No batch, recipe or tolerance can clear a glaze that the keeper has last seen run.
+  claim (result is :refused) == (verdicts.last()?.outcome is some(:failed | :withdrawn))
+
+  latest = verdicts.last() else return :untested
+  if latest.outcome is not :passed { return :refused }
+  if matches(today, latest.tile.mix, tolerance) { :approved } else { :needs_retest }
+}

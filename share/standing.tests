@@ -1,0 +1,23 @@
+import ./components { Percent, Percentages, usual_tolerance }
+import ./mix { portion }
+
+fn with_lime(lime: Percent) -> Mix { [portion(100, Percentages { lime })] }
+
+fn verdict(outcome: Outcome, lime: Percent) -> Verdict {
+  tile = Tile { number: 1, mix: with_lime(lime), handed_in_at: Moment.epoch() }
+  Verdict { tile, outcome, date: time.date(Moment.epoch()), note: "", keeper: "Tâm" }
+}
+
+test "an approval holds up to the tolerance, and no further" {
+  passed = [verdict(:passed, 20)]
+  expect standing_of(with_lime(each(19, 21)), passed, usual_tolerance) is :approved
+  expect standing_of(with_lime(each(18.99, 21.01)), passed, usual_tolerance) is :needs_retest
+}
+
+test "only the latest verdict counts" {
+  retested = [verdict(:passed, 20), verdict(:passed, 30)]
+  expect standing_of(with_lime(20), retested, usual_tolerance) is :needs_retest
+  overruled = [verdict(:passed, 20), verdict(each(:failed, :withdrawn), 20)]
+  expect standing_of(with_lime(20), overruled, usual_tolerance) is :refused
+  expect standing_of(with_lime(20), [], usual_tolerance) is :untested
+}
