@@ -1,4 +1,5 @@
 // Test tiles, the keeper's verdicts on them, and where those leave a glaze.
+import json { Json }
 import time
 import ./components { Component, Tolerance }
 import ./mix { Mix, has_strayed, matches }
@@ -12,6 +13,10 @@ pub type Outcome = passed | failed | withdrawn
 
 // `date` is the day of the firing, or of the withdrawal. `keeper` is a name.
 pub data Verdict { tile: Tile, outcome: Outcome, date: time.Date, note: Note, keeper: Text }
+
+// Whoever may see a tile or a verdict may see all of it.
+pub Tile is Json
+pub Verdict is Json
 
 // These are in the order that the register lists them.
 pub type Standing = needs_retest | refused | approved | untested
@@ -28,7 +33,13 @@ pub fn standing_of(today: Mix, verdicts: [Verdict], tolerance: Tolerance) -> Sta
   // No batch, recipe or tolerance can clear a glaze that the keeper has last seen run.
   claim (result is :refused) == (verdicts.last()?.outcome is some(:failed | :withdrawn))
 
-  latest = verdicts.last() else return :untested
-  if latest.outcome is not :passed { return :refused }
-  if matches(today, latest.tile.mix, tolerance) { :approved } else { :needs_retest }
+  if verdicts.is_empty() { return :untested }
+  pass = latest_pass(verdicts) else return :refused
+  if matches(today, pass.tile.mix, tolerance) { :approved } else { :needs_retest }
+}
+
+// The verdict that a glaze's approval rests on, whether or not that still holds.
+pub fn latest_pass(verdicts: [Verdict]) -> Verdict? {
+  latest = try verdicts.last()
+  if latest.outcome is :passed { latest } else { none }
 }

@@ -4,6 +4,7 @@ import calls
 import server/backend { User }
 import server/private_rows { Private }
 import ../share/recipe { Recipe }
+import ../share/standing { Tile, Verdict }
 import ../share/words { Name }
 import ./roles { Role }
 import ./state { State }
@@ -19,12 +20,26 @@ pub fn open<T>(user: User, stored: Private<T>) -> read T? {
 }
 
 // All that the book has on one glaze.
-pub data Entry { id: Text, name: Name, potter_id: Text, recipe: Recipe }
+pub data Entry {
+  id: Text,
+  name: Name,
+  potter_id: Text,
+  recipe: Recipe,
+  tile: Tile?,
+  verdicts: List<Verdict>,
+}
 
 fn find_entry(db: State, user: User, id: Str) -> Entry? {
   glaze = try db.glazes.get(id)
-  recipe = try db.recipes.get(id)
-  Entry { id, name: glaze.name, potter_id: glaze.potter_id, recipe: try open(user, recipe) }
+  (recipe, tile, verdicts) = (try db.recipes.get(id), db.tiles.get(id), db.verdicts.get(id))
+  Entry {
+    id,
+    name: glaze.name,
+    potter_id: glaze.potter_id,
+    recipe: try open(user, recipe),
+    tile: if tile is some(row) { some(try open(user, row)) } else { none },
+    verdicts: if verdicts is some(row) { try open(user, row) } else { [] },
+  }
 }
 
 pub fn entry(db: State, user: User, id: Str) -> Entry {

@@ -1,12 +1,12 @@
+import calls { Seen }
 import server/access_test { Customer }
 import server/scenarios { TestClient, anonymous }
 import server/two_worlds
-import ../share/recipe { Ingredient }
 import ./account { joined, signed_in }
 import ./main { play }
 import ./people { invited }
-import ./recipes { Written }
-import ./village { add_material, ash_analysis }
+import ./village { Village, add_material, ash_analysis, clay_analysis }
+import ./firings
 
 // This fails if a potter can see or change what's another's, or use what's only for keepers. It
 // finds each export by itself.
@@ -49,17 +49,19 @@ fn set_up_users(name: Str) -> Customer {
     staff_only: [
       "/_calls/people/*", "/_calls/account/check_keeper", "/_calls/materials/add",
       "/_calls/materials/add_batch", "/_calls/materials/update", "/_calls/tolerance/update",
+      "/_calls/firings/judge", "/_calls/firings/withdraw",
     ],
     refused: [(signed_out, "/_calls/account/me")],
     leavers: [(leaver, keeper.new_call(Server.people.set_disabled(leaver_id, true)))],
   }
 }
 
+// Gives the potter a glaze at each stage.
 fn add_glazes(potter: TestClient, keeper: TestClient, name: Str) {
-  ash = Ingredient { material_id: add_material(keeper, "Ash {name}", ash_analysis), grams: 50 }
-  _ = potter.send(Server.recipes.add(Written {
-    name: "Jade {name}",
-    ingredients: [ash],
-    notes: "Secret of {name}",
-  }))
+  ash = add_material(keeper, "Ash {name}", ash_analysis)
+  clay = add_material(keeper, "Clay {name}", clay_analysis)
+  here = Village { keeper, lan: potter, ash, clay }
+  honey = here.add_glaze("Honey {name}")
+  potter.send(Server.firings.take_back(honey, Seen.of(here.hand_in(honey))))
+  _ = here.hand_in(here.approved_glaze("Jade {name}"))
 }

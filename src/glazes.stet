@@ -1,21 +1,35 @@
 // What a glaze's potter and the keeper are shown of it.
 import server/backend { User }
 import ../share/mix { Mix }
+import ../share/standing { Standing, Tile, Verdict, standing_of }
 import ./access { Entry }
 import ./account
 import ./recipes { Written }
 import ./state { State }
 
 // `mix` is the recipe as it would be mixed today.
-pub data Sheet { key id: Text, potter: Text, is_mine: Bool, written: Written, mix: Mix }
+pub data Sheet {
+  key id: Text,
+  potter: Text,
+  is_mine: Bool,
+  written: Written,
+  mix: Mix,
+  standing: Standing,
+  tile: Tile?,
+  verdicts: List<Verdict>,
+}
 
 fn Sheet.new(db: State, user: User, entry: Entry) -> Sheet {
+  mix = db.mix_of(entry.recipe)
   Sheet {
     id: entry.id,
     potter: account.name_of(db, entry.potter_id),
     is_mine: access.is_own(user, entry.potter_id),
     written: Written(entry),
-    mix: db.mix_of(entry.recipe),
+    mix,
+    standing: standing_of(mix, entry.verdicts, db.tolerance),
+    tile: entry.tile,
+    verdicts: entry.verdicts,
   }
 }
 

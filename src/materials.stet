@@ -17,6 +17,7 @@ export query list(_: User, db: State) -> List<Material> { db.materials.all().val
 
 export query one(_: User, db: State, id: Text) -> Material { find(db, id) }
 
+// allow(mass-assignment): The keeper sets every percentage.
 export mutation add(_: Staff, edit db: State, edit tx: Tx, name: Name, batch: NewBatch) -> Text {
   id = tx.new_id()
   check_name_is_free(db, name, id)
@@ -26,6 +27,7 @@ export mutation add(_: Staff, edit db: State, edit tx: Tx, name: Name, batch: Ne
 
 // `seen` is how many batches the keeper was shown, so that one which arrives late can't take the
 // place of a newer one.
+// allow(mass-assignment): The keeper sets every percentage.
 export mutation add_batch(
   _: Staff,
   edit db: State,

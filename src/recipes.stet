@@ -38,6 +38,8 @@ export mutation delete(user: User, edit db: State, id: Text, seen: Seen<Written>
   seen.check_unchanged(Written(access.entry_to_change(db, user, id)))
   db.glazes.remove(id)
   db.recipes.remove(id)
+  db.tiles.remove(id)
+  db.verdicts.remove(id)
 }
 
 fn save(edit db: State, user: User, id: Str, written: Written) {

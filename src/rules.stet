@@ -10,7 +10,7 @@ pub State is saved_state.Stored {
   // also has `stet prove` show that no mutation can break its rule.
   fn rules(before: State, after: State, edit tx: saved_state.Tx) {
     // A new table won't compile until it's listed here.
-    State { names, materials, tolerance, glazes: _, recipes: _ } = after
+    State { names, materials, tolerance, glazes: _, recipes: _, tiles: _, verdicts } = after
     is_keeper = roles.is_keeper(tx.role)
 
     only_own_name = names.all_changes(before.names, (id, _, _) => id == tx.user_id)
@@ -34,6 +34,23 @@ pub State is saved_state.Stored {
       changes_own_glazes(before, after, tx.user_id),
     )
     proved require kept_glazes
+
+    kept_tiles = tx.keeps_rule(
+      "a tile records its potter's recipe as it was mixed",
+      tiles_are_true(before, after, tx.user_id),
+    )
+    proved require kept_tiles
+
+    none_given = verdicts.all_changes(before.verdicts, (_, _, row) => row is none)
+    kept_judge = tx.keeps_rule("only a keeper can give a verdict", is_keeper or none_given)
+    proved require kept_judge
+
+    kept_passes =
+      tx.keeps_rule("a pass is for the tile that was handed in", passes_have_tiles(before, after))
+    proved require kept_passes
+
+    kept_verdicts = tx.keeps_rule("nobody rewrites a past verdict", verdicts_stay(before, after))
+    proved require kept_verdicts
   }
 }
 
@@ -59,6 +76,39 @@ fn changes_own_glazes(before: State, after: State, user_id: Str) -> Bool {
 fn State.may_write(self, user_id: Str, glaze_id: Str, row_owner: Str?) -> Bool {
   if @glazes.get(glaze_id) is some(glaze) and glaze.potter_id != user_id { return false }
   row_owner is none or row_owner == user_id
+}
+
+fn tiles_are_true(before: State, after: State, user_id: Str) -> Bool {
+  after.tiles.all_changes(before.tiles, (id, old_row, new_row) => {
+    tile = inside(new_row) else return true
+    recipe = inside(before.recipes.get(id)) else return false
+    old_row is none
+      and before.may_write(user_id, id, new_row?.owner)
+      and tile.mix == before.mix_of(recipe)
+  })
+}
+
+fn passes_have_tiles(before: State, after: State) -> Bool {
+  after.verdicts.all_changes(before.verdicts, (id, old_row, new_row) => {
+    (was, now) = (inside(old_row) else [], inside(new_row) else [])
+    added = now[min(was.size, now.size)..]
+    added.all(
+      verdict => verdict.outcome is not :passed or inside(before.tiles.get(id)) == verdict.tile
+    )
+  })
+}
+
+// Verdicts go only when their glaze is deleted.
+fn verdicts_stay(before: State, after: State) -> Bool {
+  after.verdicts.all_changes(before.verdicts, (id, old_row, new_row) => {
+    not after.glazes.has(id) or begins_with(inside(new_row) else [], inside(old_row) else [])
+  })
+}
+
+// The rules may read any row, since they show nothing to anyone.
+fn inside<T: Copy + Owned>(row: Private<T>?) -> T? {
+  stored = try row
+  copy try stored.read(private_rows.read_as(stored.owner))
 }
 
 fn begins_with<T: Equal>(whole: [T], start: [T]) -> Bool {

@@ -10,6 +10,7 @@ import ../share/components { Tolerance, usual_tolerance }
 import ../share/material { Material }
 import ../share/mix { Mix }
 import ../share/recipe { Recipe }
+import ../share/standing { Tile, Verdict }
 import ../share/words { Name, name_key }
 import ./roles { Role }
 
@@ -38,6 +39,8 @@ pub type State {
   // The rest are by the glaze's id. A private row's owner is the glaze's potter.
   pub glazes: store.Table<Text, Glaze, store.InMemory, GlazeIndexes> = store.Table(),
   pub recipes: store.Table<Text, Private<Recipe>> = store.Table(),
+  pub tiles: store.Table<Text, Private<Tile>> = store.Table(),              // waiting for a verdict
+  pub verdicts: store.Table<Text, Private<List<Verdict>>> = store.Table(),  // oldest first
 }
 
 pub State is store.Tables

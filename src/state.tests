@@ -1,5 +1,6 @@
 // These tests break each rule in `State.rules` on purpose. The mutations never do, so nothing else
 // would notice if a rule were weakened or removed.
+import time
 import ../share/components { Percentages }
 import ../share/material { Batch }
 import ../share/recipe { Ingredient }
@@ -12,14 +13,33 @@ const first_batch = Batch {
 
 const ash = Material { id: "ash", name: "Ash", batches: [first_batch] }
 const all_ash = Recipe { ingredients: [Ingredient { material_id: "ash", grams: 100 }], notes: "" }
+const first_tile = Tile { number: 1, mix: [ash.weigh_out(100)], handed_in_at: Moment.epoch() }
+const second_tile = Tile { ..first_tile, number: 2 }
 
-// Lan has one glaze, whose id is "jade".
+const first_pass = Verdict {
+  tile: first_tile,
+  outcome: :passed,
+  date: time.date(Moment.epoch()),
+  note: "",
+  keeper: "Tâm",
+}
+
+// Lan has two glazes. Jade has passed once and has a second tile waiting, and Honey has no tiles.
 fn sample_state() -> State {
   var sample = State {}
   sample.materials.insert("ash", ash)
-  sample.glazes.insert("jade", Glaze { name: "Jade", potter_id: "lan" })
-  sample.recipes.insert("jade", Private("lan", all_ash))
+  for id in ["jade", "honey"] {
+    sample.glazes.insert(id, Glaze { name: id, potter_id: "lan" })
+    sample.recipes.insert(id, Private("lan", all_ash))
+  }
+
+  sample.tiles.insert("jade", Private("lan", second_tile))
+  set_verdicts(edit sample, "jade", [first_pass])
   sample
+}
+
+fn set_verdicts(edit db: State, id: Str, verdicts: List<Verdict>) {
+  db.verdicts.put(id, Private("lan", verdicts))
 }
 
 // Returns whether the rules let `user_id` make this edit to the sample.
@@ -80,4 +100,33 @@ test "a glaze never becomes someone else's" {
   }))
 
   expect not is_allowed(user_id, db => db.recipes.put("jade", Private("minh", all_ash)))
+}
+
+test "a tile records its potter's recipe as it was mixed" {
+  expect is_allowed("lan", db => db.tiles.put("honey", Private("lan", first_tile)))
+  expect not is_allowed(
+    each("minh", "keeper"),
+    db => db.tiles.put("honey", Private("lan", first_tile)),
+  )
+
+  heavier = Tile { ..first_tile, mix: [ash.weigh_out(101)] }
+  expect not is_allowed("lan", db => db.tiles.put("honey", Private("lan", heavier)))
+  expect not is_allowed("lan", db => db.tiles.put("jade", Private("lan", first_tile)))
+}
+
+test "only a keeper can give a verdict" {
+  second_pass = Verdict { ..first_pass, tile: second_tile }
+  expect is_allowed("keeper", db => set_verdicts(edit db, "jade", [first_pass, second_pass]))
+  expect not is_allowed("lan", db => set_verdicts(edit db, "jade", [first_pass, second_pass]))
+}
+
+test "a pass is for the tile that was handed in" {
+  expect not is_allowed("keeper", db => set_verdicts(edit db, "jade", [first_pass, first_pass]))
+  expect not is_allowed("keeper", db => set_verdicts(edit db, "honey", [first_pass]))
+}
+
+test "nobody rewrites a past verdict" {
+  rewritten = Verdict { ..first_pass, outcome: :failed }
+  expect not is_allowed("keeper", db => set_verdicts(edit db, "jade", [rewritten]))
+  expect not is_allowed(each("lan", "keeper"), db => db.verdicts.remove("jade"))
 }

@@ -6,6 +6,7 @@ import ./state { State }
 
 export query current(_: User, db: State) -> Tolerance { db.tolerance }
 
+// allow(mass-assignment): The keeper sets every percentage.
 export mutation update(_: Staff, edit db: State, change: Edit<Tolerance>) -> Tolerance {
   db.tolerance = change.over(db.tolerance)
   db.tolerance

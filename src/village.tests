@@ -2,11 +2,15 @@
 // worked out by hand.
 import calls { Edit, Seen }
 import test_tabs { BrowserTab, css }
+import time
 import server/scenarios { TestClient }
 import ../share/components { Analysis, Percent, Percentages }
 import ../share/mix { Grams }
 import ../share/recipe { Ingredient }
+import ../share/standing { Tile }
 import ./account { joined, signed_in }
+import ./firings { Judgment }
+import ./glazes { Sheet }
 import ./materials { NewBatch }
 import ./recipes { Written }
 
@@ -62,6 +66,24 @@ pub fn Village.add_glaze(self, name: Str, ash: Grams = 400, clay: Grams = 600) -
 pub fn Village.reweigh(self, id: Str, ash: Grams, clay: Grams) {
   saved = @lan.send(Server.recipes.to_edit(id))
   _ = @lan.send(Server.recipes.update(id, Edit.of(saved, @recipe(saved.name, ash, clay))))
+}
+
+pub fn Village.sheet(self, id: Str) -> Sheet { @keeper.send(Server.glazes.one(id)) }
+
+// A scene starts on March 1.
+pub fn march(day: Int) -> time.Date { time.Date.of(2027, 3, day) else panic("not in March") }
+
+pub const pass = Judgment { has_passed: true, fired_on: march(1), note: "" }
+
+pub fn Village.hand_in(self, id: Str) -> Tile {
+  @lan.send(Server.firings.hand_in(id, Seen.of(@sheet(id).mix)))
+  @sheet(id).tile else panic("it was just handed in")
+}
+
+pub fn Village.approved_glaze(self, name: Str, ash: Grams = 400, clay: Grams = 600) -> Text {
+  id = @add_glaze(name, ash, clay)
+  @keeper.send(Server.firings.judge(id, Seen.of(@hand_in(id)), pass))
+  id
 }
 
 // Reads back the table that has this label, as one text for each row.

@@ -1,0 +1,157 @@
+import tasks
+import server/scenarios { kill, start, wait }
+import ./account { joined }
+import ./main { play }
+import ./people { invited }
+import ./village { Village, march, pass }
+
+with scenarios
+
+test "an approval lapses when a batch moves it past the tolerance, and can come back" {
+  play(() => {
+    here = Village()
+    id = here.approved_glaze("Celadon")
+    here.deliver_ash(37.5)
+    expect here.sheet(id).standing is :approved
+
+    // This step is tiny, but each batch is compared with the tile and not with the last batch.
+    here.deliver_ash(37.49)
+    kill()
+    start([])
+    expect here.sheet(id).standing is :needs_retest
+    here.deliver_ash(41)
+    expect here.sheet(id).standing is :approved
+  })
+}
+
+test "doubling a recipe keeps its approval, and changing its proportions doesn't" {
+  play(() => {
+    here = Village()
+    id = here.approved_glaze("Celadon")
+    here.reweigh(id, 800, 1200)
+    expect here.sheet(id).standing is :approved
+    here.reweigh(id, 800, 600)
+    expect here.sheet(id).standing is :needs_retest
+  })
+}
+
+test "a pass doesn't cover a batch or a recipe that came while the tile was in the kiln" {
+  play(() => {
+    here = Village()
+    id = here.add_glaze("Celadon")
+    tile = here.hand_in(id)
+    if each(true, false) { here.deliver_ash(50) } else { here.reweigh(id, 900, 100) }
+    here.keeper.send(Server.firings.judge(id, Seen.of(tile), pass))
+    expect here.sheet(id).standing is :needs_retest
+  })
+}
+
+test "a potter can't swap the tile while the keeper is looking at it" {
+  play(() => {
+    here = Village()
+    id = here.add_glaze("Celadon")
+    fired = here.hand_in(id)
+    expect here.hand_in(id) fails e and e.message.contains("already waiting")
+    here.lan.send(Server.firings.take_back(id, Seen.of(fired)))
+    here.reweigh(id, 900, 100)
+    _ = here.hand_in(id)
+    expect here.keeper.send(Server.firings.judge(id, Seen.of(fired), pass)) fails e
+      and e.message.starts_with("Another tile")
+  })
+}
+
+test "a tile isn't put down to a batch that its potter hasn't seen" {
+  play(() => {
+    here = Village()
+    id = here.add_glaze("Celadon")
+    handing_in = Server.firings.hand_in(id, Seen.of(here.sheet(id).mix))
+    here.deliver_ash(50)
+    expect here.lan.send(handing_in) fails e and e.message.contains("a batch has changed")
+  })
+}
+
+test "only the potter handles a tile, and only a keeper gives a verdict" {
+  play(() => {
+    here = Village()
+    (id, minh) = (here.approved_glaze("Celadon"), joined("minh"))
+    (tile, sheet) = (here.hand_in(id), here.sheet(id))
+    for other in [minh, here.keeper] {
+      expect other.send(Server.firings.hand_in(id, Seen.of(sheet.mix))) fails e
+        and e.kind is :forbidden
+      expect other.send(Server.firings.take_back(id, Seen.of(tile))) fails e
+        and e.kind is :forbidden
+    }
+
+    for potter in [minh, here.lan] {
+      expect potter.send(Server.firings.judge(id, Seen.of(tile), pass)) fails e
+        and e.kind is :forbidden
+      expect potter.send(Server.firings.withdraw(id, Seen.of(sheet.verdicts[0]), "Ran")) fails e
+        and e.kind is :forbidden
+    }
+  })
+}
+
+test "a firing is dated from the handing in to today, by the village's clock" {
+  play(() => {
+    here = Village()
+    id = here.add_glaze("Celadon")
+    wait(9h)  // It's now March 2 in Vietnam, but not in UTC.
+    seen = Seen.of(here.hand_in(id))
+    for (day, refusal) in [
+      (1, "That's before the tile was handed in."),
+      (3, "That day hasn't come yet."),
+    ] {
+      judging = Server.firings.judge(id, seen, Judgment { ..pass, fired_on: march(day) })
+      expect here.keeper.send(judging) fails e and e.message == refusal
+    }
+
+    here.keeper.send(Server.firings.judge(id, seen, Judgment { ..pass, fired_on: march(2) }))
+  })
+}
+
+test "a withdrawal stands until a new tile passes, and a late one doesn't undo that" {
+  play(() => {
+    here = Village()
+    id = here.approved_glaze("Celadon")
+    withdrawing = Server.firings.withdraw(id, Seen.of(here.sheet(id).verdicts[0]), "It ran.")
+    here.keeper.send(withdrawing)
+    expect here.keeper.send(withdrawing) fails e and e.message.contains("no approval to withdraw")
+
+    tile = here.hand_in(id)
+    expect tile.number == 2 and here.sheet(id).standing is :refused
+    here.keeper.send(Server.firings.judge(id, Seen.of(tile), pass))
+    expect here.keeper.send(withdrawing) fails e and e.code == "changed_elsewhere"
+    expect here.sheet(id).standing is :approved
+  })
+}
+
+test "if two keepers judge a tile as its potter takes it back, just one of them succeeds" {
+  play(() => {
+    here = Village()
+    (id, (second_keeper, _)) = (here.add_glaze("Celadon"), invited("tam", :keeper))
+    seen = Seen.of(here.hand_in(id))
+    attempts = [
+      (here.keeper, Server.firings.judge(id, seen, pass)),
+      (second_keeper, Server.firings.judge(id, seen, Judgment { ..pass, has_passed: false })),
+      (here.lan, Server.firings.take_back(id, seen)),
+    ]
+
+    simulate(only: [], () => {
+      won = tasks.map_index(3, i => attempts[i].0.post_call(attempts[i].1).status() == 200)
+      now = here.sheet(id).standing
+      expect won == [now is :approved, now is :refused, now is :untested]
+    })
+  })
+}
+
+test "a verdict is saved once, even if the server crashes or its disk fails" {
+  play(() => {
+    here = Village()
+    id = here.add_glaze("Celadon")
+    judging = Server.firings.judge(id, Seen.of(here.hand_in(id)), pass)
+    same_call = here.keeper.with_header("idempotency-key", "first-verdict")
+    _ = simulate(() => same_call.post_call(judging))
+    same_call.send(judging)
+    expect here.sheet(id).verdicts.size == 1 and here.sheet(id).tile is none
+  })
+}
