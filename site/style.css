@@ -25,6 +25,29 @@
 .figures dd { margin: 0; font-size: 1.15em; font-variant-numeric: tabular-nums }
 .percent-fields { display: grid; grid-template-columns: repeat(auto-fill, minmax(max(9rem, 28%), 1fr)); gap: 1rem }
 
+/* Each standing has a glaze, and a darker ink for its words. */
+.is-approved { --glaze: #79b29b; --ink: light-dark(#1d6047, #9fd8c0) }
+.is-needs_retest { --glaze: #dd9f35; --ink: light-dark(#7a4d00, #f0c274) }
+.is-refused { --glaze: #b4443a; --ink: light-dark(#962a21, #f2a39b) }
+.is-untested { --glaze: #b5a48f; --ink: light-dark(#5e5142, #d3c6b5) }
+
+.badge.standing { background: color-mix(in srgb, var(--glaze) 22%, transparent); color: var(--ink); font-family: var(--font-sans); vertical-align: middle }
+
+.jar { flex: none; width: 3.5rem; height: 3.5rem; fill: none; stroke-linecap: round }
+.jar .shelf { stroke: var(--muted-foreground); stroke-width: 2; opacity: .4 }
+.jar .clay { fill: #d9c0a0 }
+.jar .glaze { fill: var(--glaze) }
+.jar .drips { stroke: var(--glaze); stroke-width: 3.5 }
+.jar .shine { stroke: white; stroke-width: 2; opacity: .55 }
+
+.jars { display: grid; grid-template-columns: repeat(auto-fill, minmax(14rem, 1fr)); gap: .625rem; padding: 0; list-style: none }
+.jars > li { position: relative; display: flex; align-items: center; gap: .625rem; margin: 0; padding: .5rem .75rem; border: 1px solid color-mix(in srgb, var(--glaze) 35%, transparent); border-radius: var(--radius); background: color-mix(in srgb, var(--glaze) 8%, var(--card)); break-inside: avoid }
+.jars > li > div { flex: 1; min-width: 0 }
+.jars > li:has(a:hover) { border-color: var(--glaze) }
+.name { color: inherit; font-weight: 600; text-decoration: none; overflow-wrap: anywhere }
+.covering::after { content: ""; position: absolute; inset: 0 }
+.search { flex: 0 1 16rem }
+
 /* Signing in */
 .sign-in { width: 100%; max-width: 24rem; margin-inline: auto }
 .signed-out { visibility: hidden }

@@ -4,10 +4,16 @@ import calls
 import server/backend { User }
 import server/private_rows { Private }
 import ../share/recipe { Recipe }
-import ../share/standing { Tile, Verdict }
+import ../share/standing { Standing, Tile, Verdict, standing_of }
 import ../share/words { Name }
 import ./roles { Role }
 import ./state { State }
+
+pub fn is_own(user: User, potter_id: Str) -> Bool { potter_id == user.id }
+
+pub fn may_read(user: User, potter_id: Str) -> Bool {
+  is_own(user, potter_id) or roles.is_keeper(user.role)
+}
 
 // Returns none unless the row is the user's, or they're a keeper.
 pub fn open<T>(user: User, stored: Private<T>) -> read T? {
@@ -15,8 +21,14 @@ pub fn open<T>(user: User, stored: Private<T>) -> read T? {
 
   claim if result is not none { stored.owner == user.id or user.role >= Role.keeper.rank() }
 
-  if stored.owner != user.id and not roles.is_keeper(user.role) { return none }
+  if not may_read(user, stored.owner) { return none }
   stored.read(private_rows.read_as(stored.owner))
+}
+
+// This is the one fact that anybody may learn from a glaze's private rows.
+pub fn public_standing(db: State, id: Str) -> Standing {
+  recipe = state.inside(db.recipes.get(id)) else panic("a glaze is saved with its recipe")
+  standing_of(db.mix_of(recipe), state.inside(db.verdicts.get(id)) else [], db.tolerance)
 }
 
 // All that the book has on one glaze.
@@ -50,8 +62,6 @@ pub fn entry(db: State, user: User, id: Str) -> Entry {
   find_entry(db, user, id)
     else fail calls.forbidden("Only its potter and the keeper can open this glaze.")
 }
-
-pub fn is_own(user: User, potter_id: Str) -> Bool { potter_id == user.id }
 
 pub fn entry_to_change(db: State, user: User, id: Str) -> Entry {
   found = entry(db, user, id)

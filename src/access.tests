@@ -1,12 +1,14 @@
-import calls { Seen }
+import calls { Edit, Seen }
 import server/access_test { Customer }
 import server/scenarios { TestClient, anonymous }
 import server/two_worlds
+import ../share/standing { Verdict }
 import ./account { joined, signed_in }
+import ./firings { Judgment }
 import ./main { play }
 import ./people { invited }
-import ./village { Village, add_material, ash_analysis, clay_analysis }
-import ./firings
+import ./recipes { Written }
+import ./village { Village, add_material, ash_analysis, clay_analysis, pass }
 
 // This fails if a potter can see or change what's another's, or use what's only for keepers. It
 // finds each export by itself.
@@ -18,6 +20,7 @@ test "each route keeps users apart" with scenarios {
     :shared("/_calls/materials/list"),
     :shared("/_calls/materials/one"),
     :shared("/_calls/tolerance/current"),
+    :shared("/_calls/register/list"),
     :shared_input("/_calls/recipes/*", "material_id"),
   ])
 }
@@ -34,6 +37,44 @@ test "only a keeper can tell what a potter's email address is" with scenarios {
       () => keeper.post_call(Server.people.invite("Ann", "ann@example.com", :potter)),
       () => keeper.post_call(Server.people.invite("Ann", "amy@example.com", :potter)),
     )
+  })
+}
+
+// Either way, the glaze ends up needing a retest.
+test "a neighbor can't tell what's in a recipe" with scenarios {
+  set_time_limit(5m)
+  two_worlds.run(play, worlds => {
+    (here, minh) = (Village(), joined("minh"))
+    (id, saved) = (here.approved_glaze("Celadon"), here.recipe("Celadon"))
+    only_ash = Written { ..saved, ingredients: [saved.ingredients[0]], notes: "Wash it twice." }
+    _ = worlds.secretly_either(
+      owner: here.lan,
+      outsiders: [minh, anonymous()],
+      () => here.lan.post_call(Server.recipes.update(id, Edit.of(saved, only_ash))),
+      () => here.lan.post_call(
+        Server.recipes.update(id, Edit.of(saved, here.recipe("Celadon", ash: 7)))
+      ),
+    )
+  })
+}
+
+test "a neighbor can't tell what the keeper said of a tile" with scenarios {
+  set_time_limit(5m)
+  two_worlds.run(play, worlds => {
+    (here, minh) = (Village(), joined("minh"))
+    id = here.add_glaze("Celadon")
+    (tile, remark) = (Seen.of(here.hand_in(id)), Judgment { ..pass, note: "Plenty of ash." })
+    _ = worlds.secretly_either(
+      owner: here.keeper,
+      outsiders: [minh, anonymous()],
+      () => here.keeper.post_call(Server.firings.judge(id, tile, remark)),
+      () => here.keeper.post_call(Server.firings.judge(id, tile, pass)),
+    )
+
+    guess = Seen.of(Verdict { ..here.sheet(id).verdicts[0], note: remark.note })
+    for outsider in [minh, anonymous()] {
+      _ = outsider.post_call(Server.firings.withdraw(id, guess, "It ran."))
+    }
   })
 }
 

@@ -8,6 +8,7 @@ import ./glazes
 import ./materials
 import ./people
 import ./recipes
+import ./register
 import ./reset
 import ./state { database }
 import ./tolerance
@@ -27,6 +28,7 @@ pub fn add(edit router: backend.Router) {
   materials.add_routes(edit router)
   people.add_routes(edit router)
   recipes.add_routes(edit router)
+  register.add_routes(edit router)
   reset.add_routes(edit router)
   tolerance.add_routes(edit router)
   backend.add_sign_out(edit router, database)

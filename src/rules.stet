@@ -105,8 +105,8 @@ fn verdicts_stay(before: State, after: State) -> Bool {
   })
 }
 
-// The rules may read any row, since they show nothing to anyone.
-fn inside<T: Copy + Owned>(row: Private<T>?) -> T? {
+// This reads anybody's row, so a claim in main.stet limits what may call it.
+pub fn inside<T: Copy + Owned>(row: Private<T>?) -> T? {
   stored = try row
   copy try stored.read(private_rows.read_as(stored.owner))
 }

@@ -1,13 +1,90 @@
-// The first screen.
+// The first screen has every glaze in the village, under its standing.
+import icons { Icon }
+import locale
 import messages
+import text_search
+import ../../share/standing { Standing }
+import ../../src/register { Listing }
 import ./layout { Heading, Shell }
+import ./standings { Jar, standing_name }
 
-table Say | text: Literal? {
-  title   | `Glaze register`
+table Say                            | text: Literal? {
+  title                              | `Glaze register`
+  summary(approved: Int, total: Int) | `{approved} of {total, plural, one {# glaze} other {# glazes}} may go in the shared kiln today.`
+  search                             | `Find a glaze`
+  empty                              | `No glazes have been entered yet.`
+  no_match                           | `No glaze has that name.`
+  yours                              | `Yours`
+  needs_retest                       | `Their makeup has moved since they were tested. Keep them out of the kiln.`
+  refused                            | `They failed a test, or the keeper withdrew their approval.`
+  approved                           | `They passed a test firing, and still match what was tested.`
+  untested                           | `They stay out of the kiln until a test tile has passed.`
 }
 
 Say is translated
 
-view RegisterScreen() at "/" in Shell {
-  <Heading title={say(:title)}/>
+view RegisterScreen(edit search: Text = "") at "/" in Shell {
+  live listings = await Server.register.list()
+  live found = matching(@listings, @search)
+  live approved = @listings.count(listing => listing.standing is :approved)
+
+  <Heading title={say(:title)} about={say(:summary(@approved, @listings.size))}>
+    <input
+      class="search"
+      type="search"
+      aria-label={say(:search)}
+      placeholder={say(:search)}
+      value={edit @search}
+    />
+  </Heading>
+  if @found.is_empty() {
+    <p class="empty">
+      {say(if @listings.is_empty() { :empty } else { :no_match })}
+    </p>
+  }
+  for standing in Standing.all key standing {
+    <Shelf standing={standing} listings={@found.filter(listing => listing.standing == standing)}/>
+  }
+}
+
+fn matching(listings: [Listing], search: Str) -> List<Listing> {
+  var found = listings.filter(listing => text_search.contains(listing.name, search.trim()))
+  locale.sort_by(edit found, listing => listing.name)
+  found
+}
+
+table meaning(standing: Standing) -> Text {
+  :needs_retest => say(:needs_retest)
+  :refused      => say(:refused)
+  :approved     => say(:approved)
+  :untested     => say(:untested)
+}
+
+view Shelf(standing: Standing, listings: List<Listing>) {
+  if listings.is_empty() { return }
+
+  <section class="is-{standing.name}">
+    <hgroup>
+      <h2>"{standing_name(standing)} " <span class="badge standing">"{listings.size}"</span></h2>
+      <p>{meaning(standing)}</p>
+    </hgroup>
+    <ul class="jars">
+      for listing in listings { <ListedGlaze listing={listing}/> }
+    </ul>
+  </section>
+}
+
+view ListedGlaze(listing: Listing) {
+  <li>
+    <Jar standing={listing.standing}/>
+    <div>
+      if listing.id is some(id) {
+        <a class="name covering" href="/glazes/{id}">{listing.name}</a>
+      } else {
+        <span class="name">{listing.name}</span>
+      }
+      if listing.is_mine { <small class="aside">{say(:yours)}</small> }
+    </div>
+    if listing.id is not none { <Icon name={icons.chevron_right} class="muted"/> }
+  </li>
 }
