@@ -22,3 +22,8 @@ pub fn Material.weigh_out(self, grams: Grams) -> Portion {
 
   Portion { material_id: @id, batch_number: @batches.size, analysis: @current().analysis, grams }
 }
+
+// A page may hear of a recipe just before it hears of a new material in it.
+pub fn material_name(stock: [Material], id: Str) -> Text {
+  stock.first_where(it => it.id == id)?.name else "…"
+}

@@ -44,9 +44,19 @@
 .jars > li { position: relative; display: flex; align-items: center; gap: .625rem; margin: 0; padding: .5rem .75rem; border: 1px solid color-mix(in srgb, var(--glaze) 35%, transparent); border-radius: var(--radius); background: color-mix(in srgb, var(--glaze) 8%, var(--card)); break-inside: avoid }
 .jars > li > div { flex: 1; min-width: 0 }
 .jars > li:has(a:hover) { border-color: var(--glaze) }
+.jars.roomy { grid-template-columns: repeat(auto-fill, minmax(min(22rem, 100%), 1fr)); gap: 1rem }
+.jars.roomy > li { --gap: .5rem; gap: 1rem; padding: 1rem }
+.roomy .jar { width: 5.5rem; height: 5.5rem }
 .name { color: inherit; font-weight: 600; text-decoration: none; overflow-wrap: anywhere }
 .covering::after { content: ""; position: absolute; inset: 0 }
 .search { flex: 0 1 16rem }
+
+/* Writing a recipe */
+.ingredients { --gap: .5rem }
+.ingredients > strong { font-weight: 500 }
+.ingredient { display: grid; grid-template-columns: 1fr 7.5rem auto; align-items: center; gap: .25rem .5rem; overflow-wrap: anywhere }
+.ingredient > .field-error { grid-area: 2 / 1 / auto / -1 }
+.ingredient input { text-align: end }
 
 /* Signing in */
 .sign-in { width: 100%; max-width: 24rem; margin-inline: auto }

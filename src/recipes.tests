@@ -1,10 +1,11 @@
 import tasks
-import server/scenarios { anonymous, kill, start }
+import test_tabs { BrowserTab, css }
+import server/scenarios { anonymous, kill, start, wait }
 import ./account { joined }
+import ./glazes
 import ./main { play }
 import ./materials { Details }
 import ./village { Village }
-import ./glazes
 
 with scenarios
 
@@ -104,5 +105,64 @@ test "a glaze is added once, even if it's sent again after the server is killed"
     start([])
     expect same_call.send(Server.recipes.add(here.recipe("Celadon"))) == id
     expect here.lan.send(Server.glazes.mine()).size == 1
+  })
+}
+
+// ## Through the page
+
+fn add_ingredient(tab: BrowserTab, name: Str, grams: Str) {
+  tab.type("Add a material", name)
+  tab.press("enter")
+  expect tab.is_focused("Grams of {name}")
+  tab.type("Grams of {name}", grams)
+}
+
+test "a potter sees a recipe's makeup while typing it, and it's saved once" with test_tabs {
+  play(() => {
+    tab = Village().lan.open_tab("/glazes")
+    tab.click("New glaze")
+    tab.type("Name", "Celadon")
+    add_ingredient(tab, "Ash", "400")
+    add_ingredient(tab, "Clay", "600")
+    expect tab.is_visible("1,000 g in all")
+    expect tab.texts(css(".figures dt"))
+      == ["Silica", "Alumina", "Lime", "Magnesia", "Alkalis", "Iron"]
+    expect tab.texts(css(".figures dd"))
+      == ["44.00%", "17.00%", "16.00%", "1.60%", "5.20%", "2.20%"]
+    expect tab.attribute(css(".makeup-bar .of-lime"), "style") == "width: 16%;"
+
+    tab.set_network(:lost_reply(1))
+    tab.click("Save the recipe")
+    wait(45s)
+    tab.click("My glazes")
+    expect tab.texts(css(".jars .name")) == ["Celadon"] and tab.is_visible("Untested")
+  })
+}
+
+test "a mistake in a recipe is explained" with test_tabs {
+  play(() => {
+    here = Village()
+    _ = here.add_glaze("Celadon")
+    tab = here.lan.open_tab("/glazes/new")
+    tab.type("Name", "Celadon")
+    tab.click("Save the recipe")
+    expect tab.has_text(css("form"), "A recipe needs from 1 to 20 materials.")
+    add_ingredient(tab, "Ash", "0")
+    tab.click("Save the recipe")
+    expect tab.is_visible("Enter a weight from 0.1 to 100,000 grams.")
+    tab.type("Grams of Ash", "0.5")
+    tab.click("Save the recipe")
+    expect tab.is_visible("The register already has a glaze with that name.")
+  })
+}
+
+test "a potter takes an ingredient out of a recipe" with test_tabs {
+  play(() => {
+    here = Village()
+    id = here.add_glaze("Celadon")
+    tab = here.lan.open_tab("/glazes/{id}/edit")
+    tab.click("Remove Ash")
+    tab.click("Save the recipe")
+    expect here.sheet(id).written.ingredients == [Ingredient { material_id: here.clay, grams: 600 }]
   })
 }

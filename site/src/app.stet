@@ -6,9 +6,11 @@ import ./account_screen
 import ./layout { Doorway }
 import ./material_screen
 import ./materials_screen
+import ./my_glazes_screen
 import ./new_batch_screen
 import ./new_material_screen
 import ./people_screen
+import ./recipe_screens
 import ./register_screen
 import ./reset_screens
 import ./sign_in { SignInForm }

@@ -12,6 +12,8 @@ table Say       | text: Literal? {
   app_name      | `Glaze Book`
   sign_in_again | `Sign in again`
   sign_out      | `Sign out`
+  register | `Register`
+  my_glazes | `My glazes`
   materials     | `Materials`
   people        | `People`
 }
@@ -46,6 +48,8 @@ pub view Shell(children: view()) in Layout {
     <header>
       <a class="brand" href="/"><Icon name={icons.amphora}/>{say(:app_name)}</a>
       <nav>
+        <NavLink section=""><Icon name={icons.book_open}/>{say(:register)}</NavLink>
+        <NavLink section="glazes"><Icon name={icons.paint_bucket}/>{say(:my_glazes)}</NavLink>
         <NavLink section="materials"><Icon name={icons.mountain}/>{say(:materials)}</NavLink>
         if @me.is_keeper {
           <NavLink section="people"><Icon name={icons.users}/>{say(:people)}</NavLink>

@@ -3,6 +3,7 @@ import editing { Draft }
 import locale
 import messages
 import ../../share/components { Component, Hundredths, Percent, Percentages }
+import ../../share/mix { Tenths }
 
 table Say  | text: Literal? {
   silica   | `Silica`
@@ -34,6 +35,7 @@ table formula(component: Component) -> Str {
 }
 
 pub fn figure(amount: Hundredths) -> Text { locale.number(amount, decimals: 2) }
+pub fn in_grams(weight: Tenths) -> Text { "{locale.number(weight)} g" }
 
 // A component's name, after a dot in the color that it has in every drawing.
 pub view ComponentName(component: Component) {
