@@ -51,6 +51,17 @@
 .covering::after { content: ""; position: absolute; inset: 0 }
 .search { flex: 0 1 16rem }
 
+/* A glaze's page */
+.note { white-space: pre-line; overflow-wrap: anywhere }
+.scale { display: flex; align-items: center; gap: .5rem }
+.scale input { width: 6.5rem; text-align: end }
+
+.reading { --dot: light-dark(#2f7d5f, #9fd8c0); display: flex; align-items: center; gap: 1rem; color: var(--muted-foreground) }
+.reading.over { --dot: light-dark(#b4443a, #f2a39b); color: var(--dot); font-weight: 600 }
+tr:has(.over) { --row-background: color-mix(in srgb, #b4443a 8%, var(--background)) }
+.gauge { position: relative; width: clamp(3.5rem, 12vw, 11rem); height: .5rem; border-radius: 1rem; background: linear-gradient(to right, var(--border) 25%, #79b29b99 25% 75%, var(--border) 75%) }
+.gauge > span { position: absolute; top: 50%; width: .875rem; height: .875rem; translate: -50% -50%; border: 2px solid var(--background); border-radius: 50%; background: var(--dot) }
+
 /* Writing a recipe */
 .ingredients { --gap: .5rem }
 .ingredients > strong { font-weight: 500 }

@@ -1,5 +1,6 @@
 // What a glaze's potter and the keeper are shown of it.
 import server/backend { User }
+import ../share/components { Tolerance }
 import ../share/mix { Mix }
 import ../share/standing { Standing, Tile, Verdict, standing_of }
 import ./access { Entry }
@@ -14,6 +15,7 @@ pub data Sheet {
   is_mine: Bool,
   written: Written,
   mix: Mix,
+  tolerance: Tolerance,
   standing: Standing,
   tile: Tile?,
   verdicts: List<Verdict>,
@@ -27,6 +29,7 @@ fn Sheet.new(db: State, user: User, entry: Entry) -> Sheet {
     is_mine: access.is_own(user, entry.potter_id),
     written: Written(entry),
     mix,
+    tolerance: db.tolerance,
     standing: standing_of(mix, entry.verdicts, db.tolerance),
     tile: entry.tile,
     verdicts: entry.verdicts,

@@ -27,8 +27,8 @@ view NewRecipeScreen() at "/glazes/new" in Shell {
     edits={edit @draft}
     key={1}
     on.submit={
-      _ = await Server.recipes.add(form)
-      router.push("/glazes")
+      id = await Server.recipes.add(form)
+      router.push("/glazes/{id}")
     }
   >
     <RecipeFields stock={@stock} recipe={edit @draft}/>
@@ -48,12 +48,12 @@ view EditRecipeScreen(id: Text) at "/glazes/{id}/edit" in Shell {
     key={id}
     on.submit={
       await Server.recipes.update(id, form)
-      router.push("/glazes")
+      router.push("/glazes/{id}")
     }
   >
     <RecipeFields stock={@stock} recipe={edit @draft}/>
     <RecipeOutlook stock={@stock} recipe={@draft}/>
-    <Buttons on.cancel={router.push("/glazes")}/>
+    <Buttons on.cancel={router.push("/glazes/{id}")}/>
   </form>
 }
 
