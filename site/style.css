@@ -52,6 +52,14 @@
 .search { flex: 0 1 16rem }
 
 /* A glaze's page */
+.standing-card { display: grid; grid-template-columns: auto 1fr; align-items: center; gap: .75rem 1.25rem; padding: 1.25rem; border: 1px solid color-mix(in srgb, var(--glaze) 35%, transparent); border-radius: var(--radius); background: color-mix(in srgb, var(--glaze) 8%, var(--card)) }
+.standing-card h2 { color: var(--ink) }
+@media (width > 40rem) {
+  .standing-card .jar { grid-row: span 2; align-self: start; width: 7rem; height: 7rem }
+}
+
+.changes > p { font-weight: 500 }
+.changes > ul { margin: .25rem 0 0; padding-inline-start: 1.25rem; list-style: disc }
 .note { white-space: pre-line; overflow-wrap: anywhere }
 .scale { display: flex; align-items: center; gap: .5rem }
 .scale input { width: 6.5rem; text-align: end }

@@ -1,8 +1,11 @@
+import calls { Edit }
 import test_tabs { css }
 import server/scenarios
+import ../share/recipe { Ingredient }
 import ./account { joined }
 import ./main { play }
-import ./village { Village, rows_of }
+import ./recipes { Written }
+import ./village { Village, add_material, clay_analysis, rows_of }
 
 with scenarios, test_tabs
 
@@ -73,5 +76,49 @@ test "a potter deletes a glaze, which frees its name" {
     tab.click(css("dialog button", text: "Delete"))
     expect tab.address() == "/glazes" and tab.count(css(".jars li")) == 0
     expect here.sheet(here.add_glaze("Celadon")).standing is :untested
+  })
+}
+
+test "a potter hands in a tile, and takes it back" {
+  play(() => {
+    here = Village()
+    id = here.add_glaze("Celadon")
+    expect not here.keeper.open_tab("/glazes/{id}").is_visible("Hand in a test tile")
+    tab = here.lan.open_tab("/glazes/{id}")
+    tab.click("Hand in a test tile")
+    tab.click("Hand it in")
+    expect tab.is_visible("Tile 1 was handed in on Mar 1, 2027, and is waiting for the keeper.")
+    expect here.lan.open_tab("/glazes").is_visible("Tile 1 is waiting to be fired")
+    tab.click("Take the tile back")
+    tab.click("Take it back")
+    expect here.sheet(id).tile is none and tab.is_visible("Hand in a test tile")
+  })
+}
+
+test "a potter is told what has changed since their tile was mixed" {
+  play(() => {
+    here = Village()
+    id = here.approved_glaze("Celadon")
+    here.deliver_ash(30)
+    kaolin = Ingredient {
+      material_id: add_material(here.keeper, "Kaolin", clay_analysis),
+      grams: 600,
+    }
+
+    changed = Written {
+      name: "Celadon",
+      ingredients: [Ingredient { material_id: here.ash, grams: 410 }, kaolin],
+    }
+
+    _ = here.lan.send(Server.recipes.update(id, Edit.of(here.recipe("Celadon"), changed)))
+
+    tab = here.lan.open_tab("/glazes/{id}")
+    expect tab.texts(css(".standing-card h2")) == ["Needs retest"]
+    expect tab.texts(css(".changes li")) == [
+      "Ash went from batch 1 to batch 2.",
+      "Ash went from 400 g to 410 g.",
+      "Kaolin was added.",
+      "Clay was taken out.",
+    ]
   })
 }

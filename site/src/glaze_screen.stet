@@ -9,6 +9,7 @@ import ../../src/materials
 import ../../src/recipes
 import ./comparison { MakeupReport }
 import ./layout { Heading, Shell }
+import ./standing_card { StandingCard }
 import ./weighing_table { WeighingTable }
 
 table Say | text: Literal? {
@@ -34,6 +35,7 @@ view GlazeScreen(id: Text) at "/glazes/{id}" in Shell {
       <a class="button" href="/glazes/{id}/edit"><Icon name={icons.pencil}/>{say(:change)}</a>
     }
   </Heading>
+  <StandingCard sheet={@sheet} stock={@stock}/>
   <section>
     <h2>{say(:makeup)}</h2>
     <MakeupReport today={@sheet.mix} verdicts={@sheet.verdicts} tolerance={@sheet.tolerance}/>

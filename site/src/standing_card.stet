@@ -1,0 +1,91 @@
+// Where a glaze stands, why, and what its potter or the keeper can do next.
+import calls
+import locale
+import messages
+import widgets/dialog
+import ../../share/material { Material }
+import ../../share/standing { Standing, Tile, latest_pass }
+import ../../share/village_time { village_date }
+import ../../src/firings
+import ../../src/glazes { Sheet }
+import ./changes { Changes }
+import ./standings { Jar, standing_name }
+
+table Say | text: Literal? {
+  needs_retest | `Its makeup has moved past the tolerance. Keep it out of the kiln until a new tile passes, or the makeup is back within it.`
+  refused | `Keep it out of the kiln until a new tile passes.`
+  approved | `It may go in the shared kiln.`
+  untested | `It stays out of the kiln until a test tile has passed.`
+  since(number: Int) | `Since tile {number} was mixed:`
+  waiting(number: Int, day: Text) | `Tile {number} was handed in on {day}, and is waiting for the keeper.`
+  hand_in | `Hand in a test tile`
+  ask_hand_in | `Is your tile mixed to this recipe?`
+  hand_in_detail | `It has to have these weights, from the batches that are in use now. The keeper's verdict will be for just that makeup.`
+  accept | `Hand it in`
+  take_back | `Take the tile back`
+  ask_take_back | `Take this tile back without a verdict?`
+  accept_take_back | `Take it back`
+}
+
+Say is translated
+
+table advice(standing: Standing) -> Text {
+  :needs_retest => say(:needs_retest)
+  :refused => say(:refused)
+  :approved => say(:approved)
+  :untested => say(:untested)
+}
+
+pub view StandingCard(sheet: Sheet, stock: List<Material>) {
+  <div class="standing-card is-{sheet.standing.name}">
+    <Jar standing={sheet.standing}/>
+    <hgroup>
+      <h2>{standing_name(sheet.standing)}</h2>
+      <p>{advice(sheet.standing)}</p>
+    </hgroup>
+    <div class="stack">
+      if latest_pass(sheet.verdicts) is some(pass) and pass.tile.mix != sheet.mix {
+        <Changes title={say(:since(pass.tile.number))} tested={pass.tile.mix} today={sheet.mix} stock={stock}/>
+      }
+      if sheet.tile is some(tile) {
+        <p role="status">{say(:waiting(tile.number, locale.date(village_date(tile.handed_in_at))))}</p>
+      }
+      <div class="row">
+        if sheet.is_mine {
+          if sheet.tile is some(tile) {
+            <TakeBackButton id={sheet.id} tile={tile}/>
+          } else {
+            <HandInButton sheet={sheet}/>
+          }
+        }
+      </div>
+    </div>
+  </div>
+}
+
+view HandInButton(sheet: Sheet) {
+  live decision = calls.deciding_on(sheet.mix)
+
+  <button
+    class.primary={sheet.standing is not :approved}
+    on.click={
+      if await dialog.confirm(say(:ask_hand_in), detail: say(:hand_in_detail), accept: say(:accept)) {
+        await Server.firings.hand_in(sheet.id, @decision.seen)
+      }
+    }
+  >
+    {say(:hand_in)}
+  </button>
+}
+
+view TakeBackButton(id: Text, tile: Tile) {
+  live decision = calls.deciding_on(tile)
+
+  <button
+    on.click={
+      if await dialog.confirm(say(:ask_take_back), accept: say(:accept_take_back)) {
+        await Server.firings.take_back(id, @decision.seen)
+      }
+    }
+  >{say(:take_back)}</button>
+}
