@@ -25,13 +25,13 @@
 .figures dd { margin: 0; font-size: 1.15em; font-variant-numeric: tabular-nums }
 .percent-fields { display: grid; grid-template-columns: repeat(auto-fill, minmax(max(9rem, 28%), 1fr)); gap: 1rem }
 
-/* Each standing has a glaze, and a darker ink for its words. */
-.is-approved { --glaze: #79b29b; --ink: light-dark(#1d6047, #9fd8c0) }
-.is-needs_retest { --glaze: #dd9f35; --ink: light-dark(#7a4d00, #f0c274) }
-.is-refused { --glaze: #b4443a; --ink: light-dark(#962a21, #f2a39b) }
-.is-untested { --glaze: #b5a48f; --ink: light-dark(#5e5142, #d3c6b5) }
+/* Each standing has a glaze of its own. */
+.is-approved { --glaze: #79b29b }
+.is-needs_retest { --glaze: #dd9f35 }
+.is-refused { --glaze: #b4443a }
+.is-untested { --glaze: #b5a48f }
 
-.badge.standing { background: color-mix(in srgb, var(--glaze) 22%, transparent); color: var(--ink); font-family: var(--font-sans); vertical-align: middle }
+.badge.standing { background: color-mix(in srgb, var(--glaze) 22%, transparent); color: color-mix(in srgb, var(--glaze) 45%, var(--foreground)); font-family: var(--font-sans); vertical-align: middle }
 
 .jar { flex: none; width: 3.5rem; height: 3.5rem; fill: none; stroke-linecap: round }
 .jar .shelf { stroke: var(--muted-foreground); stroke-width: 2; opacity: .4 }
@@ -53,7 +53,7 @@
 
 /* A glaze's page */
 .standing-card { display: grid; grid-template-columns: auto 1fr; align-items: center; gap: .75rem 1.25rem; padding: 1.25rem; border: 1px solid color-mix(in srgb, var(--glaze) 35%, transparent); border-radius: var(--radius); background: color-mix(in srgb, var(--glaze) 8%, var(--card)) }
-.standing-card h2 { color: var(--ink) }
+.standing-card > hgroup > h2 { color: color-mix(in srgb, var(--glaze) 45%, var(--foreground)) }
 @media (width > 40rem) {
   .standing-card .jar { grid-row: span 2; align-self: start; width: 7rem; height: 7rem }
 }
@@ -64,8 +64,14 @@
 .scale { display: flex; align-items: center; gap: .5rem }
 .scale input { width: 6.5rem; text-align: end }
 
-.reading { --dot: light-dark(#2f7d5f, #9fd8c0); display: flex; align-items: center; gap: 1rem; color: var(--muted-foreground) }
-.reading.over { --dot: light-dark(#b4443a, #f2a39b); color: var(--dot); font-weight: 600 }
+.verdicts { display: grid; gap: 1rem; padding: 0; list-style: none }
+.verdicts > li { margin: 0; padding-inline-start: .875rem; border-inline-start: 3px solid #b4443a }
+.verdicts > .was-passed { border-color: #79b29b }
+.verdicts details { padding: 0; border: 0; color: var(--muted-foreground); font-size: .875em }
+.verdicts summary { width: fit-content; padding-block: .25rem; font-weight: normal }
+
+.reading { --dot: #3c8f6e; display: flex; align-items: center; gap: 1rem; color: var(--muted-foreground) }
+.reading.over { --dot: var(--destructive); color: var(--dot); font-weight: 600 }
 tr:has(.over) { --row-background: color-mix(in srgb, #b4443a 8%, var(--background)) }
 .gauge { position: relative; width: clamp(3.5rem, 12vw, 11rem); height: .5rem; border-radius: 1rem; background: linear-gradient(to right, var(--border) 25%, #79b29b99 25% 75%, var(--border) 75%) }
 .gauge > span { position: absolute; top: 50%; width: .875rem; height: .875rem; translate: -50% -50%; border: 2px solid var(--background); border-radius: 50%; background: var(--dot) }

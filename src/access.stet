@@ -72,3 +72,9 @@ pub fn entry_to_change(db: State, user: User, id: Str) -> Entry {
 pub fn own_entries(db: State, user: User) -> List<Entry> {
   db.glazes.all_with_key(it => it.potter, user.id).keys().filter_map(id => find_entry(db, user, id))
 }
+
+// A potter's own glazes, or all of them for a keeper.
+pub fn readable_entries(db: State, user: User) -> List<Entry> {
+  if not roles.is_keeper(user.role) { return own_entries(db, user) }
+  db.glazes.all().keys().filter_map(id => find_entry(db, user, id))
+}

@@ -21,6 +21,7 @@ test "each route keeps users apart" with scenarios {
     :shared("/_calls/materials/one"),
     :shared("/_calls/tolerance/current"),
     :shared("/_calls/register/list"),
+    :shared_input("/_calls/glazes/summaries", "material_id"),
     :shared_input("/_calls/recipes/*", "material_id"),
   ])
 }
@@ -90,7 +91,7 @@ fn set_up_users(name: Str) -> Customer {
     staff_only: [
       "/_calls/people/*", "/_calls/account/check_keeper", "/_calls/materials/add",
       "/_calls/materials/add_batch", "/_calls/materials/update", "/_calls/tolerance/update",
-      "/_calls/firings/judge", "/_calls/firings/withdraw",
+      "/_calls/glazes/waiting", "/_calls/firings/judge", "/_calls/firings/withdraw",
     ],
     refused: [(signed_out, "/_calls/account/me")],
     leavers: [(leaver, keeper.new_call(Server.people.set_disabled(leaver_id, true)))],

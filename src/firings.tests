@@ -1,9 +1,10 @@
 import tasks
+import test_tabs { css }
 import server/scenarios { kill, start, wait }
 import ./account { joined }
 import ./main { play }
 import ./people { invited }
-import ./village { Village, march, pass }
+import ./village { Village, march, pass, rows_of }
 
 with scenarios
 
@@ -153,5 +154,58 @@ test "a verdict is saved once, even if the server crashes or its disk fails" {
     _ = simulate(() => same_call.post_call(judging))
     same_call.send(judging)
     expect here.sheet(id).verdicts.size == 1 and here.sheet(id).tile is none
+  })
+}
+
+// ## Through the page
+
+test "the keeper works through the tiles that are waiting" with test_tabs {
+  play(() => {
+    here = Village()
+    (celadon, slip) = (here.add_glaze("Celadon"), here.add_glaze("Slip", ash: 100, clay: 900))
+    _ = here.add_glaze("Amber")
+    for id in [slip, celadon] { _ = here.hand_in(id) }
+    here.deliver_ash(35)
+
+    tab = here.keeper.open_tab("/firings")
+    expect tab.texts(css(".tiles .name")) == ["Slip", "Celadon"]
+    expect tab.texts(css(".tiles small"))[0] == "Tile 1, handed in by lan on Mar 1, 2027"
+    expect tab.texts(css(".tiles li")).map(it => it.contains("no longer matches")) == [false, true]
+    for (name, result) in [("Slip", "It failed"), ("Celadon", "It passed")] {
+      tab.click("Record the firing of {name}")
+      tab.click("Save the verdict")  // Nothing is saved until a result is chosen.
+      tab.click(result)
+      tab.click("Save the verdict")
+    }
+
+    expect tab.is_visible("No tiles are waiting.")
+    expect rows_of(tab, "Every glaze")
+      == ["Celadon | lan | Needs retest", "Slip | lan | Refused", "Amber | lan | Untested"]
+  })
+}
+
+test "a potter reads each verdict, with what the tile was made of" with test_tabs {
+  play(() => {
+    here = Village()
+    id = here.approved_glaze("Celadon")
+    _ = here.hand_in(id)
+    expect here.lan.open_tab("/glazes/{id}").texts(css(".standing-card button"))
+      == ["Take the tile back"]
+
+    here.deliver_ash(41)
+    office = here.keeper.open_tab("/glazes/{id}")
+    office.click("Withdraw the approval")
+    office.type("Note for the potter", " ")
+    office.click("Withdraw it")
+    expect office.is_visible("Tell the potter why.")
+    office.type("Note for the potter", "It ran onto the shelf.")
+    office.click("Withdraw it")
+
+    tab = here.lan.open_tab("/glazes/{id}")
+    expect tab.texts(css(".verdicts strong")) == ["Approval withdrawn", "Tile 1 passed"]
+    expect tab.is_visible("Refused") and tab.is_visible("It ran onto the shelf.")
+    expect tab.texts(css(".verdicts small"))[1] == "Mar 1, 2027 · Kiln keeper"
+    tab.click("What was in the tile")
+    expect tab.texts(css("details div")) == ["Ash, batch 1: 400 g", "Clay, batch 1: 600 g"]
   })
 }

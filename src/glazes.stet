@@ -1,5 +1,5 @@
 // What a glaze's potter and the keeper are shown of it.
-import server/backend { User }
+import server/backend { Staff, User }
 import ../share/components { Tolerance }
 import ../share/mix { Mix }
 import ../share/standing { Standing, Tile, Verdict, standing_of }
@@ -42,4 +42,31 @@ export query one(user: User, db: State, id: Text) -> Sheet {
 
 export query mine(user: User, db: State) -> List<Sheet> {
   access.own_entries(db, user).map(entry => Sheet(db, user, entry))
+}
+
+// The glazes that have a tile waiting for a verdict, oldest first.
+export query waiting(staff: Staff, db: State) -> List<Sheet> {
+  keeper = User.of_staff(staff)
+  access.readable_entries(db, keeper)
+    .filter(entry => entry.tile is not none)
+    .sorted_by(entry => entry.tile?.handed_in_at else never)
+    .map(entry => Sheet(db, keeper, entry))
+}
+
+pub data Summary { key id: Text, name: Text, potter: Text, standing: Standing }
+
+pub fn Summary.new(db: State, entry: Entry) -> Summary {
+  Summary {
+    id: entry.id,
+    name: entry.name,
+    potter: account.name_of(db, entry.potter_id),
+    standing: standing_of(db.mix_of(entry.recipe), entry.verdicts, db.tolerance),
+  }
+}
+
+// The glazes that the user may open, or just those of them that have this material.
+export query summaries(user: User, db: State, material_id: Text?) -> List<Summary> {
+  var entries = access.readable_entries(db, user)
+  if material_id is some(id) { entries.retain(entry => entry.recipe.uses(id)) }
+  entries.map(entry => Summary(db, entry))
 }

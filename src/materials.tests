@@ -1,6 +1,6 @@
 import test_tabs { css }
 import server/scenarios { anonymous }
-import ./account { signed_in }
+import ./account { joined, signed_in }
 import ./main { play }
 import ./village { Village, add_material, ash_analysis, rows_of }
 
@@ -103,5 +103,18 @@ test "a potter can't record a batch or edit a material" with test_tabs {
     retiring =
       Server.materials.update(here.ash, Edit.of(saved, Details { ..saved, is_retired: true }))
     expect here.lan.send(retiring) fails e and e.kind is :forbidden
+  })
+}
+
+test "a material's page lists the glazes that have it, but not to a neighbor" with test_tabs {
+  play(() => {
+    here = Village()
+    _ = here.approved_glaze("Celadon")
+    (address, sand) = ("/materials/{here.ash}", add_material(here.keeper, "Sand", ash_analysis))
+    expect rows_of(here.keeper.open_tab(address), "Glazes that have it")
+      == ["Celadon | lan | Approved"]
+    expect here.lan.open_tab(address).is_visible("Celadon")
+    expect not here.lan.open_tab("/materials/{sand}").is_visible("Celadon")
+    expect not joined("minh").open_tab(address).received_text().contains("Celadon")
   })
 }

@@ -3,6 +3,7 @@ import calls { CallError }
 import messages
 import site
 import ./account_screen
+import ./firings_screen
 import ./glaze_screen
 import ./layout { Doorway }
 import ./material_screen

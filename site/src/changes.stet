@@ -4,11 +4,11 @@ import ../../share/material { Material, material_name }
 import ../../share/mix { Mix }
 import ./makeup { in_grams }
 
-table Say | text: Literal? {
-  new_batch(name: Text, was: Int, now: Int) | `{name} went from batch {was} to batch {now}.`
+table Say                                     | text: Literal? {
+  new_batch(name: Text, was: Int, now: Int)   | `{name} went from batch {was} to batch {now}.`
   reweighed(name: Text, was: Text, now: Text) | `{name} went from {was} to {now}.`
-  added(name: Text) | `{name} was added.`
-  removed(name: Text) | `{name} was taken out.`
+  added(name: Text)                           | `{name} was added.`
+  removed(name: Text)                         | `{name} was taken out.`
 }
 
 Say is translated
@@ -41,6 +41,9 @@ fn changes_between(tested: Mix, today: Mix, stock: [Material]) -> List<Say> {
   }
 
   gone = tested.filter(was => today.all(now => now.material_id != was.material_id))
-  for was in gone { changes.push(:removed(material_name(stock, was.material_id))) }
+  for was in gone {
+    changes.push(:removed(material_name(stock, was.material_id)))
+  }
+
   changes
 }

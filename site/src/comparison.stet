@@ -7,17 +7,17 @@ import ../../share/mix { Mix, is_within, makeup_of, share_of }
 import ../../share/standing { Verdict, latest_pass }
 import ./makeup { ComponentName, Figures, MakeupBar, figure }
 
-table Say | text: Literal? {
-  label | `Makeup against the tested tile`
-  component | `Component`
-  tested | `Tested %`
-  now | `Now %`
-  shift | `Shift`
-  limit | `Tolerance`
-  result | `Result`
-  within | `Within`
+table Say            | text: Literal? {
+  label              | `Makeup against the tested tile`
+  component          | `Component`
+  tested             | `Tested %`
+  now                | `Now %`
+  shift              | `Shift`
+  limit              | `Tolerance`
+  result             | `Result`
+  within             | `Within`
   over(amount: Text) | `Over by {amount}`
-  just_over | `Just over`
+  just_over          | `Just over`
 }
 
 Say is translated
@@ -31,7 +31,15 @@ pub view MakeupReport(today: Mix, verdicts: List<Verdict>, tolerance: Tolerance)
   }
 }
 
-data Reading { component: Component, tested: Hundredths, now: Hundredths, shift: Hundredths, limit: Hundredths, is_within: Bool }
+data Reading {
+  component: Component,
+  tested: Hundredths,
+  now: Hundredths,
+  shift: Hundredths,
+  limit: Hundredths,
+  is_within: Bool,
+}
+
 Reading is fields.Fields
 
 fn Reading.new(today: Mix, tile: Mix, tolerance: Tolerance, component: Component) -> Reading {
@@ -81,7 +89,9 @@ view Gauge(reading: Reading) {
   live excess = reading.shift.abs() - reading.limit
 
   <div class="reading" class.over={not reading.is_within}>
-    <span class="gauge" aria-hidden="true"><span style.left="{dot_position(reading)}%"></span></span>
+    <span class="gauge" aria-hidden="true">
+      <span style.left="{dot_position(reading)}%"></span>
+    </span>
     if reading.is_within {
       {say(:within)}
     } else if @excess > 0 {

@@ -4,47 +4,60 @@ import icons { Icon }
 import messages
 import router
 import widgets/dialog
+import ../../src/account
 import ../../src/glazes { Sheet }
 import ../../src/materials
-import ../../src/recipes
 import ./comparison { MakeupReport }
 import ./layout { Heading, Shell }
 import ./standing_card { StandingCard }
+import ./verdict_list { VerdictList }
 import ./weighing_table { WeighingTable }
+import ../../src/recipes
 
-table Say | text: Literal? {
-  yours | `Only you and the keeper can see this page.`
-  theirs(potter: Text) | `This is {potter}'s private recipe.`
-  change | `Edit the recipe`
-  delete | `Delete`
+table Say                | text: Literal? {
+  yours                  | `Only you and the keeper can see this page.`
+  theirs(potter: Text)   | `This is {potter}'s private recipe.`
+  change                 | `Edit the recipe`
+  delete                 | `Delete`
   ask_delete(name: Text) | `Delete {name}?`
-  delete_detail | `Its recipe, its firings and any approval will be gone for good.`
-  makeup | `Makeup`
-  recipe | `Recipe`
+  delete_detail          | `Its recipe, its firings and any approval will be gone for good.`
+  makeup                 | `Makeup`
+  firings                | `Test firings`
+  recipe                 | `Recipe`
 }
 
 Say is translated
 
 view GlazeScreen(id: Text) at "/glazes/{id}" in Shell {
+  live me = await Server.account.me()
   live sheet = await Server.glazes.one(id)
   live stock = await Server.materials.list()
 
-  <Heading title={@sheet.written.name} about={say(if @sheet.is_mine { :yours } else { :theirs(@sheet.potter) })}>
+  <Heading
+    title={@sheet.written.name}
+    about={say(if @sheet.is_mine { :yours } else { :theirs(@sheet.potter) })}
+  >
     if @sheet.is_mine {
       <DeleteButton sheet={@sheet}/>
       <a class="button" href="/glazes/{id}/edit"><Icon name={icons.pencil}/>{say(:change)}</a>
     }
   </Heading>
-  <StandingCard sheet={@sheet} stock={@stock}/>
+  <StandingCard sheet={@sheet} stock={@stock} is_keeper={@me.is_keeper}/>
   <section>
     <h2>{say(:makeup)}</h2>
     <MakeupReport today={@sheet.mix} verdicts={@sheet.verdicts} tolerance={@sheet.tolerance}/>
   </section>
-  <section>
-    <h2>{say(:recipe)}</h2>
-    <WeighingTable portions={@sheet.mix} stock={@stock}/>
-    if not @sheet.written.notes.is_blank() { <p class="note">{@sheet.written.notes}</p> }
-  </section>
+  <div class="columns">
+    <section>
+      <h2>{say(:recipe)}</h2>
+      <WeighingTable portions={@sheet.mix} stock={@stock}/>
+      if not @sheet.written.notes.is_blank() { <p class="note">{@sheet.written.notes}</p> }
+    </section>
+    <section>
+      <h2>{say(:firings)}</h2>
+      <VerdictList verdicts={@sheet.verdicts} stock={@stock}/>
+    </section>
+  </div>
 }
 
 view DeleteButton(sheet: Sheet) {
@@ -52,7 +65,12 @@ view DeleteButton(sheet: Sheet) {
 
   fn delete() {
     question = say(:ask_delete(sheet.written.name))
-    if await dialog.confirm(question, detail: say(:delete_detail), accept: say(:delete), is_destructive: true) {
+    if await dialog.confirm(
+      question,
+      detail: say(:delete_detail),
+      accept: say(:delete),
+      is_destructive: true,
+    ) {
       await Server.recipes.delete(sheet.id, @decision.seen)
       router.replace("/glazes")
     }

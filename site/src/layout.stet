@@ -12,9 +12,10 @@ table Say       | text: Literal? {
   app_name      | `Glaze Book`
   sign_in_again | `Sign in again`
   sign_out      | `Sign out`
-  register | `Register`
-  my_glazes | `My glazes`
+  register      | `Register`
+  my_glazes     | `My glazes`
   materials     | `Materials`
+  firings       | `Firings`
   people        | `People`
 }
 
@@ -52,6 +53,7 @@ pub view Shell(children: view()) in Layout {
         <NavLink section="glazes"><Icon name={icons.paint_bucket}/>{say(:my_glazes)}</NavLink>
         <NavLink section="materials"><Icon name={icons.mountain}/>{say(:materials)}</NavLink>
         if @me.is_keeper {
+          <NavLink section="firings"><Icon name={icons.flame}/>{say(:firings)}</NavLink>
           <NavLink section="people"><Icon name={icons.users}/>{say(:people)}</NavLink>
         }
       </nav>

@@ -6,8 +6,10 @@ import messages
 import widgets/dialog
 import ../../share/material { Material }
 import ../../src/account
+import ../../src/glazes
 import ../../src/materials { Details }
 import ./analysis_table { AnalysisRow, AnalysisTable }
+import ./glaze_table { GlazeTable }
 import ./layout { Field, Heading, Shell }
 
 table Say                | text: Literal? {
@@ -19,6 +21,8 @@ table Say                | text: Literal? {
   batch                  | `Batch`
   numbered(number: Text) | `Batch {number}`
   in_use                 | `In use`
+  used_by                | `Glazes that have it`
+  used_by_you            | `Your glazes that have it`
   editor                 | `Edit this material`
   name                   | `Name`
   retire                 | `Retired, so that it can't be added to a recipe`
@@ -31,6 +35,7 @@ Say is translated
 view MaterialScreen(id: Text) at "/materials/{id}" in Shell {
   live me = await Server.account.me()
   live shown = await Server.materials.one(id)
+  live made_with_it = await Server.glazes.summaries(id)
   var is_editing = false
 
   <Heading title={@shown.name} about={say(:about)}>
@@ -43,6 +48,10 @@ view MaterialScreen(id: Text) at "/materials/{id}" in Shell {
   </Heading>
   if @shown.is_retired { <p class="alert">{say(:is_retired)}</p> }
   <Batches of={@shown}/>
+  <GlazeTable
+    title={say(if @me.is_keeper { :used_by } else { :used_by_you })}
+    summaries={@made_with_it}
+  />
   if @is_editing {
     <MaterialEditor saved={@shown} on.close={@is_editing = false}/>
   }

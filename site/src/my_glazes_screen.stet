@@ -8,11 +8,11 @@ import ./layout { Heading, Shell }
 import ./makeup { MakeupBar }
 import ./standings { Jar, StandingBadge }
 
-table Say | text: Literal? {
-  title | `My glazes`
-  about | `Only you and the keeper can open these. Neighbors see just a name and a standing.`
-  add | `New glaze`
-  empty | `Write down your first recipe, and the book will work out its makeup.`
+table Say              | text: Literal? {
+  title                | `My glazes`
+  about                | `Only you and the keeper can open these. Neighbors see just a name and a standing.`
+  add                  | `New glaze`
+  empty                | `Write down your first recipe, and the book will work out its makeup.`
   waiting(number: Int) | `Tile {number} is waiting to be fired`
 }
 

@@ -9,21 +9,22 @@ import ../../share/material { Material, material_name }
 import ../../src/recipes { Written }
 import ./layout { Field }
 
-table Say | text: Literal? {
-  name | `Name`
-  notes | `Notes on mixing and dipping`
-  ingredients | `Ingredients`
+table Say              | text: Literal? {
+  name                 | `Name`
+  notes                | `Notes on mixing and dipping`
+  ingredients          | `Ingredients`
   grams_of(name: Text) | `Grams of {name}`
-  remove(name: Text) | `Remove {name}`
-  add | `Add a material`
-  no_stock | `The keeper hasn't recorded any materials yet.`
-  no_match | `There's no such material to add. The keeper can record one.`
+  remove(name: Text)   | `Remove {name}`
+  add                  | `Add a material`
+  no_stock             | `The keeper hasn't recorded any materials yet.`
+  no_match             | `There's no such material to add. The keeper can record one.`
 }
 
 Say is translated
 
 pub view RecipeFields(stock: List<Material>, edit recipe: Draft<Written>) {
-  live unused = stock.filter(it => not @recipe.ingredients.any(line => line.material_id.text() == it.id))
+  live unused =
+    stock.filter(it => not @recipe.ingredients.any(line => line.material_id.text() == it.id))
 
   fn add(id: Str) {
     @recipe.ingredients.add().material_id.set(id)
@@ -42,10 +43,21 @@ pub view RecipeFields(stock: List<Material>, edit recipe: Draft<Written>) {
         <div class="ingredient">
           <span>{name}</span>
           <label class="input">
-            <input id="grams-{i}" aria-label={say(:grams_of(name))} inputmode="decimal" required value={edit @recipe.ingredients[i].grams}/>
+            <input
+              id="grams-{i}"
+              aria-label={say(:grams_of(name))}
+              inputmode="decimal"
+              required
+              value={edit @recipe.ingredients[i].grams}
+            />
             "g"
           </label>
-          <button type="button" class="ghost icon" aria-label={say(:remove(name))} on.click={_ = @recipe.ingredients.remove(i)}>
+          <button
+            type="button"
+            class="ghost icon"
+            aria-label={say(:remove(name))}
+            on.click={_ = @recipe.ingredients.remove(i)}
+          >
             <Icon name={icons.x}/>
           </button>
         </div>

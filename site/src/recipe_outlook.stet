@@ -6,10 +6,10 @@ import ../../share/mix { Mix, Portion, makeup_of }
 import ../../src/recipes { Written }
 import ./makeup { Figures, MakeupBar, in_grams }
 
-table Say | text: Literal? {
-  makeup | `Makeup`
+table Say             | text: Literal? {
+  makeup              | `Makeup`
   total(weight: Text) | `{weight} in all`
-  incomplete | `This is worked out once each ingredient has a weight.`
+  incomplete          | `This is worked out once each ingredient has a weight.`
 }
 
 Say is translated
@@ -21,7 +21,11 @@ pub view RecipeOutlook(stock: List<Material>, recipe: Draft<Written>) {
     <hgroup>
       <h2>{say(:makeup)}</h2>
       <p>
-        if @typed is some(typed) { {say(:total(in_grams(typed.sum(it => it.grams))))} } else { {say(:incomplete)} }
+        if @typed is some(typed) {
+          {say(:total(in_grams(typed.sum(it => it.grams))))}
+        } else {
+          {say(:incomplete)}
+        }
       </p>
     </hgroup>
     if @typed is some(typed) {

@@ -8,12 +8,12 @@ import ./layout { Heading, Shell }
 import ./recipe_fields { RecipeFields }
 import ./recipe_outlook { RecipeOutlook }
 
-table Say | text: Literal? {
-  new_title | `New glaze`
+table Say                | text: Literal? {
+  new_title              | `New glaze`
   edit_title(name: Text) | `Edit {name}`
-  about | `Neighbors see the name. The rest is only for you and the keeper.`
-  save | `Save the recipe`
-  cancel | `Cancel`
+  about                  | `Neighbors see the name. The rest is only for you and the keeper.`
+  save                   | `Save the recipe`
+  cancel                 | `Cancel`
 }
 
 Say is translated

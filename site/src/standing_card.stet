@@ -10,33 +10,34 @@ import ../../src/firings
 import ../../src/glazes { Sheet }
 import ./changes { Changes }
 import ./standings { Jar, standing_name }
+import ./verdict_forms { JudgeButton, OutdatedTile, WithdrawButton }
 
-table Say | text: Literal? {
-  needs_retest | `Its makeup has moved past the tolerance. Keep it out of the kiln until a new tile passes, or the makeup is back within it.`
-  refused | `Keep it out of the kiln until a new tile passes.`
-  approved | `It may go in the shared kiln.`
-  untested | `It stays out of the kiln until a test tile has passed.`
-  since(number: Int) | `Since tile {number} was mixed:`
+table Say                         | text: Literal? {
+  needs_retest                    | `Its makeup has moved past the tolerance. Keep it out of the kiln until a new tile passes, or the makeup is back within it.`
+  refused                         | `Keep it out of the kiln until a new tile passes.`
+  approved                        | `It may go in the shared kiln.`
+  untested                        | `It stays out of the kiln until a test tile has passed.`
+  since(number: Int)              | `Since tile {number} was mixed:`
   waiting(number: Int, day: Text) | `Tile {number} was handed in on {day}, and is waiting for the keeper.`
-  hand_in | `Hand in a test tile`
-  ask_hand_in | `Is your tile mixed to this recipe?`
-  hand_in_detail | `It has to have these weights, from the batches that are in use now. The keeper's verdict will be for just that makeup.`
-  accept | `Hand it in`
-  take_back | `Take the tile back`
-  ask_take_back | `Take this tile back without a verdict?`
-  accept_take_back | `Take it back`
+  hand_in                         | `Hand in a test tile`
+  ask_hand_in                     | `Is your tile mixed to this recipe?`
+  hand_in_detail                  | `It has to have these weights, from the batches that are in use now. The keeper's verdict will be for just that makeup.`
+  accept                          | `Hand it in`
+  take_back                       | `Take the tile back`
+  ask_take_back                   | `Take this tile back without a verdict?`
+  accept_take_back                | `Take it back`
 }
 
 Say is translated
 
 table advice(standing: Standing) -> Text {
   :needs_retest => say(:needs_retest)
-  :refused => say(:refused)
-  :approved => say(:approved)
-  :untested => say(:untested)
+  :refused      => say(:refused)
+  :approved     => say(:approved)
+  :untested     => say(:untested)
 }
 
-pub view StandingCard(sheet: Sheet, stock: List<Material>) {
+pub view StandingCard(sheet: Sheet, stock: List<Material>, is_keeper: Bool) {
   <div class="standing-card is-{sheet.standing.name}">
     <Jar standing={sheet.standing}/>
     <hgroup>
@@ -45,21 +46,35 @@ pub view StandingCard(sheet: Sheet, stock: List<Material>) {
     </hgroup>
     <div class="stack">
       if latest_pass(sheet.verdicts) is some(pass) and pass.tile.mix != sheet.mix {
-        <Changes title={say(:since(pass.tile.number))} tested={pass.tile.mix} today={sheet.mix} stock={stock}/>
+        <Changes
+          title={say(:since(pass.tile.number))}
+          tested={pass.tile.mix}
+          today={sheet.mix}
+          stock={stock}
+        />
       }
       if sheet.tile is some(tile) {
-        <p role="status">{say(:waiting(tile.number, locale.date(village_date(tile.handed_in_at))))}</p>
+        <p role="status">
+          {say(:waiting(tile.number, locale.date(village_date(tile.handed_in_at))))}
+        </p>
+        <OutdatedTile sheet={sheet} tile={tile}/>
       }
-      <div class="row">
-        if sheet.is_mine {
-          if sheet.tile is some(tile) {
-            <TakeBackButton id={sheet.id} tile={tile}/>
-          } else {
-            <HandInButton sheet={sheet}/>
-          }
-        }
-      </div>
+      <NextSteps sheet={sheet} is_keeper={is_keeper}/>
     </div>
+  </div>
+}
+
+view NextSteps(sheet: Sheet, is_keeper: Bool) {
+  <div class="row">
+    if sheet.tile is some(tile) {
+      if is_keeper { <JudgeButton sheet={sheet} tile={tile}/> }
+      if sheet.is_mine { <TakeBackButton id={sheet.id} tile={tile}/> }
+    } else if sheet.is_mine {
+      <HandInButton sheet={sheet}/>
+    }
+    if is_keeper and latest_pass(sheet.verdicts) is some(pass) {
+      <WithdrawButton id={sheet.id} pass={pass}/>
+    }
   </div>
 }
 
@@ -69,7 +84,11 @@ view HandInButton(sheet: Sheet) {
   <button
     class.primary={sheet.standing is not :approved}
     on.click={
-      if await dialog.confirm(say(:ask_hand_in), detail: say(:hand_in_detail), accept: say(:accept)) {
+      if await dialog.confirm(
+        say(:ask_hand_in),
+        detail: say(:hand_in_detail),
+        accept: say(:accept),
+      ) {
         await Server.firings.hand_in(sheet.id, @decision.seen)
       }
     }
@@ -87,5 +106,7 @@ view TakeBackButton(id: Text, tile: Tile) {
         await Server.firings.take_back(id, @decision.seen)
       }
     }
-  >{say(:take_back)}</button>
+  >
+    {say(:take_back)}
+  </button>
 }

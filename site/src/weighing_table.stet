@@ -6,13 +6,13 @@ import ../../share/material { Material, material_name }
 import ../../share/mix { Grams, Mix, Tenths }
 import ./makeup { in_grams }
 
-table Say | text: Literal? {
-  label | `Ingredients`
-  material | `Material`
-  batch | `Batch`
-  grams | `In the recipe`
-  scaled | `Weigh out`
-  wanted | `Grams to mix`
+table Say             | text: Literal? {
+  label               | `Ingredients`
+  material            | `Material`
+  batch               | `Batch`
+  grams               | `In the recipe`
+  scaled              | `Weigh out`
+  wanted              | `Grams to mix`
   total(weight: Text) | `As written, it makes {weight}.`
 }
 
@@ -44,7 +44,9 @@ pub view WeighingTable(portions: Mix, stock: List<Material>) {
   </data_table.Table>
   <div class="row">
     <p class="muted">{say(:total(in_grams(@total)))}</p>
-    <label class="scale end">{say(:wanted)} <input inputmode="decimal" value={edit @wanted}/></label>
+    <label class="scale end">
+      {say(:wanted)} <input inputmode="decimal" value={edit @wanted}/>
+    </label>
   </div>
 }
 

@@ -1,0 +1,48 @@
+// A table of glazes that the user may open, under a heading. Nothing is drawn if there are none.
+import fields
+import messages
+import extra/data_table { column }
+import ../../share/standing { Standing }
+import ../../src/glazes { Summary }
+import ./standings { StandingBadge }
+
+table Say  | text: Literal? {
+  glaze    | `Glaze`
+  potter   | `Potter`
+  standing | `Standing`
+}
+
+Say is translated
+
+data Row { id: Text, name: Text, potter: Text, standing: Standing }
+Row is fields.Fields
+
+pub view GlazeTable(title: Str, summaries: List<Summary>) {
+  live rows =
+    summaries.map(it => Row { id: it.id, name: it.name, potter: it.potter, standing: it.standing })
+  live columns = [
+    column("name", say(:glaze), cell_class: "wrap"),
+    column("potter", say(:potter), cell_class: "wrap"),
+    column("standing", say(:standing)),
+  ]
+  live table = data_table.table(@rows, row => row.id, @columns, default_sort: "standing,name")
+
+  if summaries.is_empty() { return }
+
+  <section>
+    <header>
+      <h2>{title}</h2>
+      if summaries.size > 10 { <data_table.Search table={@table}/> }
+    </header>
+    <data_table.Table table={@table} label={title} cards={false}>
+      view cell(row, field) {
+        match field {
+          "name" => <a class="row-link" href="/glazes/{row.id}">{row.name}</a>
+          "standing" => <StandingBadge standing={row.standing}/>
+          else => "{row.potter}"
+        }
+      }
+    </data_table.Table>
+    if @table.page_count > 1 { <data_table.Footer table={@table}/> }
+  </section>
+}

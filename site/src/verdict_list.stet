@@ -1,0 +1,47 @@
+// Every verdict on a glaze, newest first, with what its tile was made of.
+import locale
+import messages
+import ../../share/material { Material, material_name }
+import ../../share/standing { Verdict }
+import ./makeup { in_grams }
+
+table Say                                       | text: Literal? {
+  empty                                         | `No tile of this glaze has been fired yet.`
+  passed(number: Int)                           | `Tile {number} passed`
+  failed(number: Int)                           | `Tile {number} failed`
+  withdrawn                                     | `Approval withdrawn`
+  contents                                      | `What was in the tile`
+  portion(name: Text, batch: Int, weight: Text) | `{name}, batch {batch}: {weight}`
+}
+
+Say is translated
+
+pub view VerdictList(verdicts: List<Verdict>, stock: List<Material>) {
+  if verdicts.is_empty() { <p class="muted">{say(:empty)}</p> }
+  <ol class="verdicts">
+    for i, verdict in verdicts.reversed() key verdicts.size - i {
+      <li class="was-{verdict.outcome.name}">
+        <strong>{say(headline(verdict))}</strong>
+        <small class="aside">"{locale.date(verdict.date)} · {verdict.keeper}"</small>
+        if not verdict.note.is_blank() { <p class="note">{verdict.note}</p> }
+        if verdict.outcome is not :withdrawn {
+          <details>
+            <summary>{say(:contents)}</summary>
+            for portion in verdict.tile.mix key portion.material_id {
+              name = material_name(stock, portion.material_id)
+              <div>{say(:portion(name, portion.batch_number, in_grams(portion.grams)))}</div>
+            }
+          </details>
+        }
+      </li>
+    }
+  </ol>
+}
+
+fn headline(verdict: Verdict) -> Say {
+  match verdict.outcome {
+    :passed => :passed(verdict.tile.number)
+    :failed => :failed(verdict.tile.number)
+    :withdrawn => :withdrawn
+  }
+}
