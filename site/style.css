@@ -3,7 +3,7 @@
 /* Cobalt, as on the village's blue-and-white ware, over the warm gray of dry clay. */
 @palette { color: #27508f; gray: warm }
 
-:root { --font-heading: "Noto Serif", Cambria, "Liberation Serif", "Times New Roman", serif }
+main section { border-top-color: var(--glaze, var(--border)) }
 
 .me { display: flex; align-items: center; gap: .5rem; color: inherit; text-decoration: none }
 .reading-width { max-width: 44rem }
@@ -49,13 +49,17 @@
 .roomy .jar { width: 5.5rem; height: 5.5rem }
 .name { color: inherit; font-weight: 600; text-decoration: none; overflow-wrap: anywhere }
 .covering::after { content: ""; position: absolute; inset: 0 }
-.search { flex: 0 1 16rem }
+@media (width > 40rem) {
+  .search { flex: 0 1 16rem }
+}
 
 /* A glaze's page */
 .standing-card { display: grid; grid-template-columns: auto 1fr; align-items: center; gap: .75rem 1.25rem; padding: 1.25rem; border: 1px solid color-mix(in srgb, var(--glaze) 35%, transparent); border-radius: var(--radius); background: color-mix(in srgb, var(--glaze) 8%, var(--card)) }
 .standing-card > hgroup > h2 { color: color-mix(in srgb, var(--glaze) 45%, var(--foreground)) }
+.standing-card > .stack { grid-column: 1 / -1 }
 @media (width > 40rem) {
   .standing-card .jar { grid-row: span 2; align-self: start; width: 7rem; height: 7rem }
+  .standing-card > .stack { grid-column: 2 }
 }
 
 .changes > p { font-weight: 500 }
@@ -76,7 +80,14 @@ tr:has(.over) { --row-background: color-mix(in srgb, #b4443a 8%, var(--backgroun
 .gauge { position: relative; width: clamp(3.5rem, 12vw, 11rem); height: .5rem; border-radius: 1rem; background: linear-gradient(to right, var(--border) 25%, #79b29b99 25% 75%, var(--border) 75%) }
 .gauge > span { position: absolute; top: 50%; width: .875rem; height: .875rem; translate: -50% -50%; border: 2px solid var(--background); border-radius: 50%; background: var(--dot) }
 
+/* On a phone, the comparison fits without its gauges and its column of shifts. */
+@media (width <= 40rem) {
+  .gauge, .comparison tr > :nth-child(4) { display: none }
+  .comparison :is(th, td) { padding-inline: .3rem; font-size: .8125rem }
+}
+
 /* Writing a recipe */
+.recipe-form { max-width: none }
 .ingredients { --gap: .5rem }
 .ingredients > strong { font-weight: 500 }
 .ingredient { display: grid; grid-template-columns: 1fr 7.5rem auto; align-items: center; gap: .25rem .5rem; overflow-wrap: anywhere }

@@ -66,7 +66,7 @@ view Comparison(today: Mix, tested: Mix, tolerance: Tolerance) {
   ]
   live table = data_table.table(@readings, reading => reading.component.name, @columns)
 
-  <data_table.Table table={@table} label={say(:label)}>
+  <data_table.Table table={@table} label={say(:label)} cards={false} class="comparison">
     view cell(reading, field) {
       match field {
         "component" => <ComponentName component={reading.component}/>

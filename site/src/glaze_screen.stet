@@ -7,12 +7,12 @@ import widgets/dialog
 import ../../src/account
 import ../../src/glazes { Sheet }
 import ../../src/materials
+import ../../src/recipes
 import ./comparison { MakeupReport }
 import ./layout { Heading, Shell }
 import ./standing_card { StandingCard }
 import ./verdict_list { VerdictList }
 import ./weighing_table { WeighingTable }
-import ../../src/recipes
 
 table Say                | text: Literal? {
   yours                  | `Only you and the keeper can see this page.`

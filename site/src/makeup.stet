@@ -74,7 +74,7 @@ pub view PercentField(component: Component, unit: Str, edit amount: Draft<Percen
           required
           value={edit @amount}
         />
-        {unit}
+        <span>{unit}</span>
       </span>
     </label>
   </div>

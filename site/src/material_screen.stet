@@ -68,8 +68,10 @@ view Batches(of: Material) {
     view name(row) {
       position = @rows.find(row) else return
       batch = of.batches[position]
-      "{row.name} "
-      if position + 1 == of.batches.size { <span class="badge primary">{say(:in_use)}</span> " " }
+      <div class="row">
+        "{row.name} "
+        if position + 1 == of.batches.size { <span class="badge primary">"{say(:in_use)} "</span> }
+      </div>
       <small class="aside">
         {locale.moment_date(batch.recorded_at)}
         if not batch.source.is_blank() { " · {batch.source}" }

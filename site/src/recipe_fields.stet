@@ -50,7 +50,7 @@ pub view RecipeFields(stock: List<Material>, edit recipe: Draft<Written>) {
               required
               value={edit @recipe.ingredients[i].grams}
             />
-            "g"
+            <span>"g"</span>
           </label>
           <button
             type="button"

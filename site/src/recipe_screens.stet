@@ -24,6 +24,7 @@ view NewRecipeScreen() at "/glazes/new" in Shell {
 
   <Heading title={say(:new_title)} about={say(:about)}/>
   <form
+    class="recipe-form"
     edits={edit @draft}
     key={1}
     on.submit={
@@ -44,6 +45,7 @@ view EditRecipeScreen(id: Text) at "/glazes/{id}/edit" in Shell {
 
   <Heading title={say(:edit_title(@saved.name))} about={say(:about)}/>
   <form
+    class="recipe-form"
     edits={edit @draft}
     key={id}
     on.submit={
