@@ -53,6 +53,10 @@ main section { border-top-color: var(--glaze, var(--border)) }
   .search { flex: 0 1 16rem }
 }
 
+.with-forecast { --column-width: 24rem; align-items: start }
+.forecast .jar { width: 2.5rem; height: 2.5rem }
+.forecast[aria-busy=true] { opacity: .5 }
+
 /* A glaze's page */
 .standing-card { display: grid; grid-template-columns: auto 1fr; align-items: center; gap: .75rem 1.25rem; padding: 1.25rem; border: 1px solid color-mix(in srgb, var(--glaze) 35%, transparent); border-radius: var(--radius); background: color-mix(in srgb, var(--glaze) 8%, var(--card)) }
 .standing-card > hgroup > h2 { color: color-mix(in srgb, var(--glaze) 45%, var(--foreground)) }

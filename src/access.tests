@@ -91,7 +91,8 @@ fn set_up_users(name: Str) -> Customer {
     staff_only: [
       "/_calls/people/*", "/_calls/account/check_keeper", "/_calls/materials/add",
       "/_calls/materials/add_batch", "/_calls/materials/update", "/_calls/tolerance/update",
-      "/_calls/glazes/waiting", "/_calls/firings/judge", "/_calls/firings/withdraw",
+      "/_calls/forecasts/*", "/_calls/glazes/waiting", "/_calls/firings/judge",
+      "/_calls/firings/withdraw",
     ],
     refused: [(signed_out, "/_calls/account/me")],
     leavers: [(leaver, keeper.new_call(Server.people.set_disabled(leaver_id, true)))],

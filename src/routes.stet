@@ -4,6 +4,7 @@ import server/http
 import ./account
 import ./account_mail
 import ./firings
+import ./forecasts
 import ./glazes
 import ./materials
 import ./people
@@ -24,6 +25,7 @@ pub fn config() -> http.Config {
 pub fn add(edit router: backend.Router) {
   account.add_routes(edit router)
   firings.add_routes(edit router)
+  forecasts.add_routes(edit router)
   glazes.add_routes(edit router)
   materials.add_routes(edit router)
   people.add_routes(edit router)

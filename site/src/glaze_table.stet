@@ -32,7 +32,9 @@ pub view GlazeTable(title: Str, summaries: List<Summary>) {
   <section>
     <header>
       <h2>{title}</h2>
-      if summaries.size > 10 { <div class="search"><data_table.Search table={@table}/></div> }
+      if summaries.size > 10 {
+        <div class="search"><data_table.Search table={@table}/></div>
+      }
     </header>
     <data_table.Table table={@table} label={title} cards={false}>
       view cell(row, field) {

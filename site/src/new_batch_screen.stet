@@ -5,6 +5,7 @@ import messages
 import router
 import ../../src/materials { NewBatch }
 import ./batch_fields { BatchFields }
+import ./forecast { BatchForecast }
 import ./layout { Heading, KeepersOnly }
 
 table Say           | text: Literal? {
@@ -23,19 +24,24 @@ view NewBatchScreen(id: Text) at "/materials/{id}/new-batch" in KeepersOnly {
     Draft<NewBatch>.blank().preset((edit new) => new.analysis.set(@material.current().analysis))
 
   <Heading title={say(:title(@material.name))} about={say(:about)}/>
-  <form
-    class="card reading-width"
-    edits={edit @batch}
-    key={id}
-    on.submit={
-      await Server.materials.add_batch(id, @decision.seen, form)
-      router.push("/materials/{id}")
+  <div class="columns with-forecast">
+    <form
+      class="card"
+      edits={edit @batch}
+      key={id}
+      on.submit={
+        await Server.materials.add_batch(id, @decision.seen, form)
+        router.push("/materials/{id}")
+      }
+    >
+      <BatchFields batch={edit @batch}/>
+      <footer>
+        <button type="button" on.click={router.push("/materials/{id}")}>{say(:cancel)}</button>
+        <button class="primary">{say(:save)}</button>
+      </footer>
+    </form>
+    if @batch.analysis.value() is some(analysis) {
+      <BatchForecast material_id={id} analysis={analysis}/>
     }
-  >
-    <BatchFields batch={edit @batch}/>
-    <footer>
-      <button type="button" on.click={router.push("/materials/{id}")}>{say(:cancel)}</button>
-      <button class="primary">{say(:save)}</button>
-    </footer>
-  </form>
+  </div>
 }

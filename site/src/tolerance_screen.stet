@@ -3,6 +3,7 @@ import editing { Draft }
 import messages
 import router
 import ../../src/tolerance
+import ./forecast { ToleranceForecast }
 import ./layout { Heading, KeepersOnly }
 import ./makeup { PercentField }
 
@@ -21,26 +22,29 @@ view ToleranceScreen() at "/materials/tolerance" in KeepersOnly {
   var draft = Draft.of(@saved)
 
   <Heading title={say(:title)} about={say(:about)}/>
-  <form
-    class="card reading-width"
-    edits={edit @draft}
-    key={1}
-    on.submit={
-      await Server.tolerance.update(form)
-      router.push("/materials")
-    }
-  >
-    <div class="percent-fields">
-      <PercentField component={:silica} unit={say(:points)} amount={edit @draft.silica}/>
-      <PercentField component={:alumina} unit={say(:points)} amount={edit @draft.alumina}/>
-      <PercentField component={:lime} unit={say(:points)} amount={edit @draft.lime}/>
-      <PercentField component={:magnesia} unit={say(:points)} amount={edit @draft.magnesia}/>
-      <PercentField component={:alkalis} unit={say(:points)} amount={edit @draft.alkalis}/>
-      <PercentField component={:iron} unit={say(:points)} amount={edit @draft.iron}/>
-    </div>
-    <footer>
-      <button type="button" on.click={router.push("/materials")}>{say(:cancel)}</button>
-      <button class="primary">{say(:save)}</button>
-    </footer>
-  </form>
+  <div class="columns with-forecast">
+    <form
+      class="card"
+      edits={edit @draft}
+      key={1}
+      on.submit={
+        await Server.tolerance.update(form)
+        router.push("/materials")
+      }
+    >
+      <div class="percent-fields">
+        <PercentField component={:silica} unit={say(:points)} amount={edit @draft.silica}/>
+        <PercentField component={:alumina} unit={say(:points)} amount={edit @draft.alumina}/>
+        <PercentField component={:lime} unit={say(:points)} amount={edit @draft.lime}/>
+        <PercentField component={:magnesia} unit={say(:points)} amount={edit @draft.magnesia}/>
+        <PercentField component={:alkalis} unit={say(:points)} amount={edit @draft.alkalis}/>
+        <PercentField component={:iron} unit={say(:points)} amount={edit @draft.iron}/>
+      </div>
+      <footer>
+        <button type="button" on.click={router.push("/materials")}>{say(:cancel)}</button>
+        <button class="primary">{say(:save)}</button>
+      </footer>
+    </form>
+    if @draft.value() is some(typed) { <ToleranceForecast tolerance={typed}/> }
+  </div>
 }

@@ -1,0 +1,53 @@
+import test_tabs { BrowserTab, css }
+import server/scenarios
+import ../share/components { usual_tolerance }
+import ./main { play }
+import ./village { Village, ash_analysis }
+
+with scenarios, test_tabs
+
+fn forecast(tab: BrowserTab) -> List<Text> { tab.texts(css(".forecast .name, .forecast .badge")) }
+
+test "the keeper sees which approvals a batch would end or bring back" {
+  play(() => {
+    here = Village()
+    (celadon, slip) =
+      (here.approved_glaze("Celadon"), here.approved_glaze("Slip", ash: 100, clay: 900))
+    here.deliver_ash(35)
+    tab = here.keeper.open_tab("/materials/{here.ash}/new-batch")
+    expect tab.is_visible("No approval would change.")
+    tab.type("Lime", "38")
+    expect forecast(tab) == ["Celadon", "Would be approved again"]
+    tab.type("Lime", "29")
+    expect forecast(tab) == ["Slip", "Would need a retest"]
+    expect here.sheet(slip).standing is :approved
+
+    tab.click("Put this batch in use")
+    expect [celadon, slip].all(id => here.sheet(id).standing is :needs_retest)
+  })
+}
+
+test "a tighter tolerance ends the approvals that the keeper was warned of" {
+  play(() => {
+    here = Village()
+    _ = (here.approved_glaze("Celadon"), here.approved_glaze("Slip", ash: 100, clay: 900))
+    here.deliver_ash(38)
+    tab = here.keeper.open_tab("/materials/tolerance")
+    tab.type("Lime", "0.5")
+    expect forecast(tab) == ["Celadon", "Would need a retest"]
+    tab.click("Save the tolerance")
+    for address in ["/", "/glazes"] {
+      expect here.lan.open_tab(address).texts(css(".is-needs_retest .name")) == ["Celadon"]
+    }
+  })
+}
+
+test "a potter can't try out batches or tolerances" {
+  play(() => {
+    here = Village()
+    expect here.lan.send(Server.forecasts.of_batch(here.ash, ash_analysis)) fails e
+      and e.kind is :forbidden
+    expect here.lan.send(Server.forecasts.of_tolerance(usual_tolerance)) fails e
+      and e.kind is :forbidden
+  })
+}
