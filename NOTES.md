@@ -37,3 +37,4 @@
 - After a failed tile or a withdrawn approval, a glaze is refused until a new tile passes.
 - Deleting a glaze deletes its recipe, its tile and its verdicts.
 - Names that differ only in capitals or spacing are the same name. Tone marks make them different.
+- Suggested weights keep the total, move no weight by more than half, and leave alone any ingredient under 5% of the total. They aren't saved until the potter saves them.

@@ -92,6 +92,8 @@ tr:has(.over) { --row-background: color-mix(in srgb, #b4443a 8%, var(--backgroun
 
 /* Writing a recipe */
 .recipe-form { max-width: none }
+.outlook { min-height: 2.25rem }
+.outlook:empty { display: none }
 .ingredients { --gap: .5rem }
 .ingredients > strong { font-weight: 500 }
 .ingredient { display: grid; grid-template-columns: 1fr 7.5rem auto; align-items: center; gap: .25rem .5rem; overflow-wrap: anywhere }

@@ -166,3 +166,31 @@ test "a potter takes an ingredient out of a recipe" with test_tabs {
     expect here.sheet(id).written.ingredients == [Ingredient { material_id: here.clay, grams: 600 }]
   })
 }
+
+test "suggested weights bring a lapsed approval back, once they're saved" with test_tabs {
+  play(() => {
+    here = Village()
+    id = here.approved_glaze("Celadon")
+    here.deliver_ash(44)
+    tab = here.lan.open_tab("/glazes/{id}/edit")
+    expect tab.is_visible("With these weights, it needs a retest.")
+    tab.click("Suggest weights")
+    expect (tab.value("Grams of Ash"), tab.value("Grams of Clay")) == ("375.0", "625.0")
+    expect tab.is_visible("With these weights, the approval holds.")
+    expect here.sheet(id).standing is :needs_retest
+    tab.click("Save the recipe")
+    expect here.sheet(id).standing is :approved
+  })
+}
+
+test "a potter is told when no weights can be suggested" with test_tabs {
+  play(() => {
+    here = Village()
+    id = here.approved_glaze("Celadon")
+    here.deliver_ash(10)
+    tab = here.lan.open_tab("/glazes/{id}/edit")
+    tab.click("Suggest weights")
+    expect tab.has_text(css("form"), "The book found no weights that would do.")
+    expect tab.value("Grams of Ash") == "400.0"
+  })
+}

@@ -1,36 +1,70 @@
-// What a recipe comes to, as it's being typed.
+// What a recipe comes to as it's being typed, and what saving it would do to its approval.
 import editing { Draft }
+import icons { Icon }
 import messages
 import ../../share/material { Material }
 import ../../share/mix { Mix, Portion, makeup_of }
+import ../../share/rebalance { rebalance }
+import ../../share/standing { latest_pass, standing_of }
+import ../../src/glazes { Sheet }
 import ../../src/recipes { Written }
+import ./comparison { MakeupReport }
 import ./makeup { Figures, MakeupBar, in_grams }
 
-table Say             | text: Literal? {
-  makeup              | `Makeup`
+table Say | text: Literal? {
+  makeup | `Makeup`
   total(weight: Text) | `{weight} in all`
-  incomplete          | `This is worked out once each ingredient has a weight.`
+  incomplete | `This is worked out once each ingredient has a weight.`
+  holds | `With these weights, the approval holds.`
+  lapses | `With these weights, it needs a retest.`
+  suggest | `Suggest weights`
+  none_found | `The book found no weights that would do. Try adding another material, or hand in a new tile.`
 }
 
 Say is translated
 
-pub view RecipeOutlook(stock: List<Material>, recipe: Draft<Written>) {
-  live typed = typed_mix(stock, recipe)
+// `saved` is none for a new glaze.
+pub view RecipeOutlook(stock: List<Material>, edit recipe: Draft<Written>, saved: Sheet? = none) {
+  live typed = typed_mix(stock, @recipe)
+  live total = @typed.map(portions => in_grams(portions.sum(it => it.grams)))
 
   <div class="card stack">
     <hgroup>
       <h2>{say(:makeup)}</h2>
-      <p>
-        if @typed is some(typed) {
-          {say(:total(in_grams(typed.sum(it => it.grams))))}
-        } else {
-          {say(:incomplete)}
-        }
-      </p>
+      <p>{say(if @total is some(total) { :total(total) } else { :incomplete })}</p>
     </hgroup>
     if @typed is some(typed) {
-      <MakeupBar makeup={makeup_of(typed)}/>
-      <Figures of={makeup_of(typed)} unit="%"/>
+      if saved is some(sheet) {
+        <ApprovalOutlook typed={typed} sheet={sheet} on.suggest={
+          for i, portion in value { @recipe.ingredients[i].grams.set(portion.grams) }
+        }/>
+        <MakeupReport today={typed} verdicts={sheet.verdicts} tolerance={sheet.tolerance}/>
+      } else {
+        <MakeupBar makeup={makeup_of(typed)}/>
+        <Figures of={makeup_of(typed)} unit="%"/>
+      }
+    }
+  </div>
+}
+
+view ApprovalOutlook(typed: Mix, sheet: Sheet, on.suggest: Mix) {
+  var tried_in_vain: Mix? = none
+  live outlook = standing_of(typed, sheet.verdicts, sheet.tolerance)
+
+  fn suggest() {
+    pass = latest_pass(sheet.verdicts) else return
+    match rebalance(typed, pass.tile.mix, sheet.tolerance) {
+      some(suggested) => on.suggest(suggested)
+      none => @tried_in_vain = typed
+    }
+  }
+
+  <div class="row outlook" role="status">
+    if @outlook is :approved { <strong class="success">{say(:holds)}</strong> }
+    if @outlook is :needs_retest {
+      <strong class="warning">{say(:lapses)}</strong>
+      <button type="button" on.click={suggest()}><Icon name={icons.scale}/>{say(:suggest)}</button>
+      if @tried_in_vain == typed { <p class="muted">{say(:none_found)}</p> }
     }
   </div>
 }

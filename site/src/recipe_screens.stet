@@ -2,6 +2,7 @@
 import editing { Draft }
 import messages
 import router
+import ../../src/glazes
 import ../../src/materials
 import ../../src/recipes { Written }
 import ./layout { Heading, Shell }
@@ -33,7 +34,7 @@ view NewRecipeScreen() at "/glazes/new" in Shell {
     }
   >
     <RecipeFields stock={@stock} recipe={edit @draft}/>
-    <RecipeOutlook stock={@stock} recipe={@draft}/>
+    <RecipeOutlook stock={@stock} recipe={edit @draft}/>
     <Buttons on.cancel={router.push("/glazes")}/>
   </form>
 }
@@ -41,6 +42,7 @@ view NewRecipeScreen() at "/glazes/new" in Shell {
 view EditRecipeScreen(id: Text) at "/glazes/{id}/edit" in Shell {
   live stock = await Server.materials.list()
   live saved = await Server.recipes.to_edit(id)
+  live sheet = await Server.glazes.one(id)
   var draft = Draft.of(@saved)
 
   <Heading title={say(:edit_title(@saved.name))} about={say(:about)}/>
@@ -54,7 +56,7 @@ view EditRecipeScreen(id: Text) at "/glazes/{id}/edit" in Shell {
     }
   >
     <RecipeFields stock={@stock} recipe={edit @draft}/>
-    <RecipeOutlook stock={@stock} recipe={@draft}/>
+    <RecipeOutlook stock={@stock} recipe={edit @draft} saved={@sheet}/>
     <Buttons on.cancel={router.push("/glazes/{id}")}/>
   </form>
 }

@@ -1,0 +1,37 @@
+import ./components { Percent, usual_tolerance }
+import ./mix { portion }
+
+const clay = Percentages { silica: 50, alumina: 10 }
+
+fn glaze(ash_lime: Percent, ash: Grams = 400, colorant: Grams = 20) -> Mix {
+  [
+    portion(ash, Percentages { silica: 30, alumina: 5, lime: ash_lime }),
+    portion(580, clay),
+    portion(colorant, Percentages {}),
+  ]
+}
+
+test "stronger ash is made up for with less of it, and the colorant is left alone" {
+  expect not matches(glaze(44), glaze(40), usual_tolerance)
+  suggested = rebalance(glaze(44), glaze(40), usual_tolerance) else panic("none was found")
+
+  // In steps of 5 g, 370 g is the first to give under half the tolerance: 16.28% lime against 16%.
+  expect suggested.map(it => it.grams.units) == [3700, 6100, 200]
+}
+
+test "nothing is suggested if no weights would do" {
+  expect rebalance(glaze(5), glaze(40), usual_tolerance) is none
+  expect rebalance([portion(100, clay)], glaze(40), usual_tolerance) is none
+}
+
+test "a suggestion keeps the total, and moves no weight by more than half" (
+  ash: Grams,
+  colorant: Grams,
+) {
+  today = glaze(each(36, 44), ash, colorant)
+  suggested = search(today, makeup_of(glaze(40, ash, colorant)), usual_tolerance)
+  expect suggested.sum(it => it.grams) == today.sum(it => it.grams)
+  for i, was in today {
+    expect (suggested[i].grams - was.grams).abs() * 2 <= was.grams
+  }
+}
