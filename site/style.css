@@ -100,7 +100,9 @@ tr:has(.over) { --row-background: color-mix(in srgb, #b4443a 8%, var(--backgroun
 .ingredient > .field-error { grid-area: 2 / 1 / auto / -1 }
 .ingredient input { text-align: end }
 
-/* Signing in */
+/* Accounts */
+.people { align-items: start }
+.people small { overflow-wrap: anywhere }
 .sign-in { width: 100%; max-width: 24rem; margin-inline: auto }
 .signed-out { visibility: hidden }
 .sign-in-again { width: 26rem; border: 0; background: none; box-shadow: none }

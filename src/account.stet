@@ -1,5 +1,5 @@
 // Joining, signing in, and a user's own account.
-import calls
+import calls { Edit }
 import server/backend { Password, Session, Staff, User }
 import ../share/joining { anyone_may_join }
 import ../share/words { Name }
@@ -7,12 +7,20 @@ import ./account_mail
 import ./roles
 import ./state { database, State }
 
-pub fn name_of(db: State, user_id: Str) -> Text { db.names.get(user_id) else "" }
+pub fn name_of(db: State, user_id: Str) -> Name {
+  db.names.get(user_id) else panic("an account is saved with its name")
+}
 
-pub data Me { name: Text, is_keeper: Bool }
+pub data Me { name: Name, is_keeper: Bool }
 
 export query me(user: User, db: State) -> Me {
   Me { name: name_of(db, user.id), is_keeper: roles.is_keeper(user.role) }
+}
+
+export mutation rename(user: User, edit db: State, change: Edit<Name>) -> Name {
+  name = change.over(name_of(db, user.id))
+  db.names.put(user.id, name)
+  name
 }
 
 // The keeper's screens await this, so that a potter isn't shown a form that they can't send.

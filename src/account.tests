@@ -80,3 +80,13 @@ test "nobody joins without the code that was mailed to their address" with scena
     expect anonymous().send(Server.account.sign_in("bo@example.com", "a-password")) fails _
   })
 }
+
+test "the first keeper gives their own name" with scenarios, test_tabs {
+  play(() => {
+    keeper = signed_in("keeper")
+    tab = keeper.open_tab("/account")
+    tab.type("Your name", "Bác Tâm")
+    tab.click("Change name")
+    expect keeper.send(Server.account.me()).name == "Bác Tâm"
+  })
+}

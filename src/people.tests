@@ -19,22 +19,26 @@ fn id_of(keeper: TestClient, name: Str) -> Text {
   copy (everyone.first_where(it => it.email == "{name}@example.com") else panic("not listed")).id
 }
 
-test "a keeper invites someone as a keeper, demotes them, and disables them"
-    with scenarios, test_tabs {
+test "a keeper invites someone, and promotes, demotes and disables them" with scenarios, test_tabs {
   play(() => {
     (office, since) = (signed_in("keeper").open_tab("/account"), checkpoint())
     office.click("People")
     office.type("Their name", "ann")
     office.type("Their email", "ann@example.com")
-    office.type("Their role", "keeper")
     office.click("Invite")
     anonymous().send(Server.reset.set_password(mailed_code("ann", since), "a-password"))
 
+    office.click("Manage ann@example.com")
+    office.click("Make a keeper")
+    expect office.is_visible("Make ann a keeper?")
+    office.click("Make a keeper")
     ann = signed_in("ann")
     expect ann.send(Server.people.list()).size == 2
-    office.click("Make ann@example.com potter")
+    office.click("Manage ann@example.com")
+    office.click("Make a potter")
     expect ann.send(Server.people.list()) fails e and e.kind is :forbidden
-    office.click("Disable ann@example.com")
+    office.click("Manage ann@example.com")
+    office.click("Disable")
     expect ann.send(Server.people.list()) fails e and e.kind is :signed_out
   })
 }

@@ -1,38 +1,72 @@
-// A user's own account.
+// A user's own name and password.
+import editing { Draft }
+import messages
+import widgets/toasts
+import ../../share/words { Name }
 import ../../src/account
-import ./layout { Field, Shell }
+import ./layout { Field, Heading, Shell }
+
+table Say          | text: Literal? {
+  title            | `Your account`
+  name             | `Your name`
+  rename           | `Change name`
+  renamed          | `Your name has been changed.`
+  old_password     | `Current password`
+  new_password     | `New password`
+  change_password  | `Change password`
+  password_changed | `Your password has been changed.`
+}
+
+Say is translated
 
 view AccountScreen() at "/account" in Shell {
-  var is_changed = false
+  live me = await Server.account.me()
 
-  <title>"Your account"</title>
-  <h1>"Your account"</h1>
+  <Heading title={say(:title)}/>
+  <NameForm name={@me.name}/>
+  <PasswordForm/>
+}
+
+view NameForm(name: Name) {
+  var draft = Draft.of(name)
+
+  <form
+    class="card"
+    edits={edit @draft}
+    key={1}
+    on.submit={
+      await Server.account.rename(form)
+      toasts.show(say(:renamed), kind: :success)
+    }
+  >
+    <Field label={say(:name)} value={edit @draft} required autocomplete="name"/>
+    <button>{say(:rename)}</button>
+  </form>
+}
+
+view PasswordForm() {
   <form
     class="card"
     on.submit={
-      @is_changed = false
       await Server.account.change_password(form)
       form.reset()
-      @is_changed = true
+      toasts.show(say(:password_changed), kind: :success)
     }
   >
     <Field
-      label="Current password"
+      label={say(:old_password)}
       name="old_password"
       type="password"
       required
       autocomplete="current-password"
     />
     <Field
-      label="New password"
+      label={say(:new_password)}
       name="new_password"
       type="password"
       required
       autocomplete="new-password"
     />
-    <button class="primary">"Change password"</button>
-    <p role="status">
-      if @is_changed { "Your password has been changed." }
-    </p>
+    <button>{say(:change_password)}</button>
   </form>
 }

@@ -11,14 +11,14 @@ import ../../src/recipes { Written }
 import ./comparison { MakeupReport }
 import ./makeup { Figures, MakeupBar, in_grams }
 
-table Say | text: Literal? {
-  makeup | `Makeup`
+table Say             | text: Literal? {
+  makeup              | `Makeup`
   total(weight: Text) | `{weight} in all`
-  incomplete | `This is worked out once each ingredient has a weight.`
-  holds | `With these weights, the approval holds.`
-  lapses | `With these weights, it needs a retest.`
-  suggest | `Suggest weights`
-  none_found | `The book found no weights that would do. Try adding another material, or hand in a new tile.`
+  incomplete          | `This is worked out once each ingredient has a weight.`
+  holds               | `With these weights, the approval holds.`
+  lapses              | `With these weights, it needs a retest.`
+  suggest             | `Suggest weights`
+  none_found          | `The book found no weights that would do. Try adding another material, or hand in a new tile.`
 }
 
 Say is translated
@@ -31,13 +31,17 @@ pub view RecipeOutlook(stock: List<Material>, edit recipe: Draft<Written>, saved
   <div class="card stack">
     <hgroup>
       <h2>{say(:makeup)}</h2>
-      <p>{say(if @total is some(total) { :total(total) } else { :incomplete })}</p>
+      <p>
+        {say(if @total is some(total) { :total(total) } else { :incomplete })}
+      </p>
     </hgroup>
     if @typed is some(typed) {
       if saved is some(sheet) {
-        <ApprovalOutlook typed={typed} sheet={sheet} on.suggest={
-          for i, portion in value { @recipe.ingredients[i].grams.set(portion.grams) }
-        }/>
+        <ApprovalOutlook
+          typed={typed}
+          sheet={sheet}
+          on.suggest={for i, portion in value { @recipe.ingredients[i].grams.set(portion.grams) }}
+        />
         <MakeupReport today={typed} verdicts={sheet.verdicts} tolerance={sheet.tolerance}/>
       } else {
         <MakeupBar makeup={makeup_of(typed)}/>

@@ -1,36 +1,64 @@
 // Signing in and joining. Either one loads the page afresh, at the same address.
 import calls
+import messages
 import ../../share/joining { anyone_may_join }
+import ../../share/standing { Standing }
 import ../../share/words { Name }
 import ../../src/account
 import ./layout { Field }
+import ./standings { Jar }
+
+table Say    | text: Literal? {
+  welcome    | `The shared kiln's glaze book`
+  about      | `See which glazes are safe to fire beside your neighbors' pots. Your recipes stay between you and the keeper.`
+  ask_keeper | `New here? Ask the kiln keeper for an invitation.`
+  email      | `Email`
+  password   | `Password`
+  name       | `Name`
+  sign_in    | `Sign in`
+  forgot     | `Forgot your password?`
+  back       | `Back`
+  create     | `Create an account`
+  code_sent  | `We've emailed you a code.`
+  code       | `Code`
+  join       | `Join`
+  ended      | `Your session has ended.`
+  leave      | `Continue as a visitor`
+}
+
+Say is translated
 
 pub view SignInForm() {
   var is_joining = false
 
   <div class="card stack sign-in">
-    <h1>"Welcome"</h1>
+    <div class="row">
+      for standing in Standing.all key standing { <Jar standing={standing}/> }
+    </div>
+    <hgroup><h1>{say(:welcome)}</h1><p>{say(:about)}</p></hgroup>
     if @is_joining {
       <JoinForm/>
     } else {
       <form on.submit={await Server.account.sign_in(form)}>
-        <Field label="Email" name="email" type="email" required autocomplete="username"/>
+        <Field label={say(:email)} name="email" type="email" required autocomplete="username"/>
         <Field
-          label="Password"
+          label={say(:password)}
           name="password"
           type="password"
           required
           autocomplete="current-password"
         />
-        <button class="primary">"Sign in"</button>
+        <button class="primary">{say(:sign_in)}</button>
         // This loads a new page, so that SignInAgain doesn't stay over it.
-        <a href="/forgot-password" rel="external">"Forgot your password?"</a>
+        <a href="/forgot-password" rel="external">{say(:forgot)}</a>
       </form>
     }
     if anyone_may_join {
       <button on.click={@is_joining = not @is_joining}>
-        if @is_joining { "Back" } else { "Create an account" }
+        if @is_joining { {say(:back)} } else { {say(:create)} }
       </button>
+    } else {
+      <p class="muted">{say(:ask_keeper)}</p>
     }
   </div>
 }
@@ -55,7 +83,7 @@ view JoinForm() {
 
   <form on.submit={join(form)}>
     <Field
-      label="Email"
+      label={say(:email)}
       name="email"
       type="email"
       required
@@ -63,15 +91,21 @@ view JoinForm() {
       autocomplete="username"
       autofocus
     />
-    <Field label="Name" name="name" required autocomplete="name"/>
-    <Field label="Password" name="password" type="password" required autocomplete="new-password"/>
+    <Field label={say(:name)} name="name" required autocomplete="name"/>
+    <Field
+      label={say(:password)}
+      name="password"
+      type="password"
+      required
+      autocomplete="new-password"
+    />
     <fieldset name="code">
       if @needs_code {
-        <p role="status">"We've emailed you a code."</p>
-        <Field label="Code" name="code" required autocomplete="one-time-code" autofocus/>
+        <p role="status">{say(:code_sent)}</p>
+        <Field label={say(:code)} name="code" required autocomplete="one-time-code" autofocus/>
       }
     </fieldset>
-    <button class="primary">"Join"</button>
+    <button class="primary">{say(:join)}</button>
   </form>
 }
 
@@ -83,8 +117,8 @@ pub view SignInAgain() {
 
     // This follows the form so that it doesn't get the focus, where a typed space would press it.
     <div class="row">
-      <p>"Your session has ended."</p>
-      <button class="end" on.click={Nav.reload()}>"Continue as a visitor"</button>
+      <p>{say(:ended)}</p>
+      <button class="end" on.click={Nav.reload()}>{say(:leave)}</button>
     </div>
   </dialog>
 }
