@@ -11,32 +11,44 @@ table Say | text: Literal? {
 
 Say is translated
 
-pub data AnalysisRow { id: Text, name: Text, analysis: Percentages }
+// `badge` goes beside the name, and `remark` under it. A material's row links to its page.
+pub data AnalysisRow { name: Text, analysis: Percentages, badge: Text?, remark: Text? = none, material_id: Text? = none }
 pub AnalysisRow is fields.Fields
 
-// `heading` is over the first column, and `name` draws that column's cells.
+// `heading` is over the first column.
 pub view AnalysisTable(
   rows: List<AnalysisRow>,
   label: Str,
   heading: Str,
   sort: Str = "",
-  name: view(AnalysisRow),
 ) {
   live columns = columns_under(heading)
-  live table = data_table.table(rows, row => row.id, @columns, default_sort: sort)
+  live table = data_table.table(rows, row => row.name, @columns, default_sort: sort)
 
   <data_table.Table table={@table} label={label}>
     view cell(row, field) {
       if Component.all.first_where(component => field_of(component) == field) is some(component) {
         {figure(row.analysis.get(component))}
       } else if field == "name" {
-        name(row)
+        <RowName row={row}/>
       } else {
         <MakeupBar makeup={row.analysis}/>
       }
     }
   </data_table.Table>
   if @table.page_count > 1 { <data_table.Footer table={@table}/> }
+}
+
+view RowName(row: AnalysisRow) {
+  <div class="row">
+    if row.material_id is some(id) {
+      <a class="row-link" href="/materials/{id}">{row.name}</a>
+    } else {
+      "{row.name}"
+    }
+    if row.badge is some(badge) { <span class="badge">" {badge}"</span> }
+  </div>
+  if row.remark is some(remark) { <small class="aside">" {remark}"</small> }
 }
 
 fn field_of(component: Component) -> Text { "analysis.{component.name}" }

@@ -4,7 +4,8 @@ import icons { Icon }
 import locale
 import messages
 import widgets/dialog
-import ../../share/material { Material }
+import ../../share/material { Batch, Material }
+import ../../share/village_time { village_date }
 import ../../src/account
 import ../../src/glazes
 import ../../src/materials { Details }
@@ -19,7 +20,7 @@ table Say                | text: Literal? {
   is_retired             | `This material is retired. It stays in the recipes that have it.`
   batches                | `Batches`
   batch                  | `Batch`
-  numbered(number: Text) | `Batch {number}`
+  numbered(number: Int) | `Batch {number}`
   in_use                 | `In use`
   used_by                | `Glazes that have it`
   used_by_you            | `Your glazes that have it`
@@ -47,7 +48,7 @@ view MaterialScreen(id: Text) at "/materials/{id}" in Shell {
     }
   </Heading>
   if @shown.is_retired { <p class="alert">{say(:is_retired)}</p> }
-  <Batches of={@shown}/>
+  <AnalysisTable rows={batch_rows(@shown.batches)} label={say(:batches)} heading={say(:batch)}/>
   <GlazeTable
     title={say(if @me.is_keeper { :used_by } else { :used_by_you })}
     summaries={@made_with_it}
@@ -57,27 +58,19 @@ view MaterialScreen(id: Text) at "/materials/{id}" in Shell {
   }
 }
 
-view Batches(of: Material) {
-  live rows = List.filled_by(of.batches.size, i => AnalysisRow {
-    id: "{i}",
-    name: say(:numbered("{i + 1}")),
-    analysis: of.batches[i].analysis,
-  })
+fn batch_rows(batches: [Batch]) -> List<AnalysisRow> {
+  var rows = List<AnalysisRow>()
+  for i, batch in reverse batches {
+    day = locale.date(village_date(batch.recorded_at))
+    rows.push(AnalysisRow {
+      name: say(:numbered(i + 1)),
+      analysis: batch.analysis,
+      badge: if i + 1 == batches.size { say(:in_use) } else { none },
+      remark: if batch.source.is_blank() { day } else { "{day} · {batch.source}" },
+    })
+  }
 
-  <AnalysisTable rows={@rows.reversed()} label={say(:batches)} heading={say(:batch)}>
-    view name(row) {
-      position = @rows.find(row) else return
-      batch = of.batches[position]
-      <div class="row">
-        "{row.name} "
-        if position + 1 == of.batches.size { <span class="badge primary">"{say(:in_use)} "</span> }
-      </div>
-      <small class="aside">
-        {locale.moment_date(batch.recorded_at)}
-        if not batch.source.is_blank() { " · {batch.source}" }
-      </small>
-    }
-  </AnalysisTable>
+  rows
 }
 
 view MaterialEditor(saved: Material, on.close) {

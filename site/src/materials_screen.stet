@@ -27,7 +27,7 @@ view MaterialsScreen() at "/materials" in Shell {
   live stock = await Server.materials.list()
   live limits = await Server.tolerance.current()
   live rows =
-    @stock.map(it => AnalysisRow { id: it.id, name: it.name, analysis: it.current().analysis })
+    @stock.map(it => AnalysisRow { name: it.name, analysis: it.current().analysis, badge: if it.is_retired { say(:retired) } else { none }, material_id: it.id })
 
   <Heading title={say(:title)} about={say(:about)}>
     if @me.is_keeper {
@@ -37,14 +37,7 @@ view MaterialsScreen() at "/materials" in Shell {
   if @rows.is_empty() {
     <p class="empty">{say(:empty)}</p>
   } else {
-    <AnalysisTable rows={@rows} label={say(:title)} heading={say(:material)} sort="name">
-      view name(row) {
-        <a class="row-link" href="/materials/{row.id}">{row.name}</a>
-        if @stock.any(it => it.id == row.id and it.is_retired) {
-          " " <span class="badge">{say(:retired)}</span>
-        }
-      }
-    </AnalysisTable>
+    <AnalysisTable rows={@rows} label={say(:title)} heading={say(:material)} sort="name"/>
   }
   <section>
     <header>
