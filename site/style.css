@@ -5,7 +5,14 @@
 
 main section { border-top-color: var(--glaze, var(--border)) }
 
-.me { display: flex; align-items: center; gap: .5rem; color: inherit; text-decoration: none }
+.language { color: var(--muted-foreground); font-size: .875em }
+.doorway > .language { margin-inline: auto }
+@media (width > 48rem) {
+  .own { flex-wrap: wrap }
+  .own > .language { flex-basis: 100% }
+}
+
+.me { flex: 1;  display: flex; align-items: center; gap: .5rem; color: inherit; text-decoration: none }
 .reading-width { max-width: 44rem }
 .aside { display: block; color: var(--muted-foreground); font-weight: normal }
 

@@ -194,3 +194,24 @@ test "a potter is told when no weights can be suggested" with test_tabs {
     expect tab.value("Grams of Ash") == "400.0"
   })
 }
+
+test "a potter works in Vietnamese, with a decimal comma" with test_tabs {
+  play(() => {
+    here = Village()
+    (id, _) = (here.add_glaze("Men ngọc"), here.add_glaze("Men lam"))
+    tab = here.lan.open_tab("/glazes/{id}")
+    tab.click("Tiếng Việt")
+    tab.click("Sửa bài men")
+    tab.type("Số gam Ash", "400,5")
+    expect tab.is_visible("Tổng cộng 1.000,5 g")
+    tab.type("Tên", "Men lam")
+    tab.click("Lưu bài men")
+    expect tab.is_visible("Trong sổ đã có men mang tên này.")
+    tab.type("Tên", "Men ngọc")
+    tab.click("Lưu bài men")
+    expect here.sheet(id).written == here.recipe("Men ngọc", ash: 400.5)
+
+    tab.visit("/firings")
+    expect tab.is_visible("Bạn không có quyền làm việc này.")
+  })
+}

@@ -12,16 +12,18 @@ table Say | text: Literal? {
 Say is translated
 
 // `badge` goes beside the name, and `remark` under it. A material's row links to its page.
-pub data AnalysisRow { name: Text, analysis: Percentages, badge: Text?, remark: Text? = none, material_id: Text? = none }
+pub data AnalysisRow {
+  name: Text,
+  analysis: Percentages,
+  badge: Text?,
+  remark: Text? = none,
+  material_id: Text? = none,
+}
+
 pub AnalysisRow is fields.Fields
 
 // `heading` is over the first column.
-pub view AnalysisTable(
-  rows: List<AnalysisRow>,
-  label: Str,
-  heading: Str,
-  sort: Str = "",
-) {
+pub view AnalysisTable(rows: List<AnalysisRow>, label: Str, heading: Str, sort: Str = "") {
   live columns = columns_under(heading)
   live table = data_table.table(rows, row => row.name, @columns, default_sort: sort)
 

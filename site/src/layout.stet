@@ -1,6 +1,7 @@
 // The frames around the screens.
 import avatar { Avatar }
 import icons { Icon }
+import locale
 import messages
 import router
 import widgets/dialog
@@ -35,7 +36,10 @@ view Layout(children: view()) {
 
 // Goes around the screens that a visitor can see.
 pub view Doorway(children: view()) in Layout {
-  <main class="flow narrow">children()</main>
+  <main class="flow narrow doorway">
+    children()
+    <LanguageLink/>
+  </main>
 }
 
 // Goes around the screens that need an account.
@@ -57,7 +61,8 @@ pub view Shell(children: view()) in Layout {
           <NavLink section="people"><Icon name={icons.users}/>{say(:people)}</NavLink>
         }
       </nav>
-      <div class="row">
+      <div class="row own">
+        <LanguageLink/>
         <a class="me" href="/account" aria-label={@me.name}>
           <Avatar name={@me.name}/>
           <span class="wide-only">{@me.name}</span>
@@ -78,6 +83,15 @@ pub view KeepersOnly(children: view()) in Shell {
   live is_keeper = await Server.account.check_keeper()
 
   if @is_keeper { children() }
+}
+
+// Each language is named in its own words, for someone who can't read the other.
+view LanguageLink() {
+  if locale.language().starts_with("vi") {
+    <a class="language" href="?lang=en" lang="en">"English"</a>
+  } else {
+    <a class="language" href="?lang=vi" lang="vi">"Tiếng Việt"</a>
+  }
 }
 
 view NavLink(section: Str, children: view()) {

@@ -26,8 +26,12 @@ view MaterialsScreen() at "/materials" in Shell {
   live me = await Server.account.me()
   live stock = await Server.materials.list()
   live limits = await Server.tolerance.current()
-  live rows =
-    @stock.map(it => AnalysisRow { name: it.name, analysis: it.current().analysis, badge: if it.is_retired { say(:retired) } else { none }, material_id: it.id })
+  live rows = @stock.map(it => AnalysisRow {
+    name: it.name,
+    analysis: it.current().analysis,
+    badge: if it.is_retired { say(:retired) } else { none },
+    material_id: it.id,
+  })
 
   <Heading title={say(:title)} about={say(:about)}>
     if @me.is_keeper {
