@@ -6,10 +6,17 @@
 main section { border-top-color: var(--glaze, var(--border)) }
 
 .language { color: var(--muted-foreground); font-size: .875em }
+.refusal { padding: 4rem 1rem; text-align: center }
+.doorway { padding-top: 8vh }
 .doorway > .language { margin-inline: auto }
 @media (width > 48rem) {
   .own { flex-wrap: wrap }
   .own > .language { flex-basis: 100% }
+}
+
+/* A keeper's five links have to fit across a phone, in Vietnamese too. */
+@media (width <= 40rem) {
+  .shell > header nav a { min-width: 0; padding-inline: 0 }
 }
 
 .me { flex: 1;  display: flex; align-items: center; gap: .5rem; color: inherit; text-decoration: none }
@@ -60,6 +67,10 @@ main section { border-top-color: var(--glaze, var(--border)) }
   .search { flex: 0 1 16rem }
 }
 
+/* The keeper's screens */
+.tiles > li { flex-wrap: wrap; justify-content: end }
+.tiles > li > div { flex: 1 1 15rem }
+.tiles small { white-space: normal }
 .with-forecast { --column-width: 24rem; align-items: start }
 .forecast .jar { width: 2.5rem; height: 2.5rem }
 .forecast[aria-busy=true] { opacity: .5 }

@@ -5,7 +5,7 @@ import site
 import ./account_screen
 import ./firings_screen
 import ./glaze_screen
-import ./layout { Doorway }
+import ./layout { Layout, VisitorFrame }
 import ./material_screen
 import ./materials_screen
 import ./my_glazes_screen
@@ -29,12 +29,14 @@ Say is translated
 
 // This takes a screen's place if there's no such address, or if a query that the screen awaits is
 // refused.
-view ErrorPage(error: CallError) at else in Doorway {
+view ErrorPage(error: CallError) at else in Layout {
   // If a session has just ended, the layout is already offering a sign-in.
   if error.kind is :signed_out and not Server.session_ended {
-    <SignInForm/>
+    <VisitorFrame><SignInForm/></VisitorFrame>
   } else {
-    <h1>{error.message}</h1>
-    <a href="/">{say(:go_home)}</a>
+    <div class="stack refusal">
+      <h1>{error.message}</h1>
+      <a href="/">{say(:go_home)}</a>
+    </div>
   }
 }

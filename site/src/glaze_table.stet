@@ -23,7 +23,7 @@ pub view GlazeTable(title: Str, summaries: List<Summary>) {
   live columns = [
     column("name", say(:glaze), cell_class: "wrap"),
     column("potter", say(:potter), cell_class: "wrap"),
-    column("standing", say(:standing)),
+    column("standing", say(:standing), cell_class: "card-top"),
   ]
   live table = data_table.table(@rows, row => row.id, @columns, default_sort: "standing,name")
 
@@ -36,7 +36,7 @@ pub view GlazeTable(title: Str, summaries: List<Summary>) {
         <div class="search"><data_table.Search table={@table}/></div>
       }
     </header>
-    <data_table.Table table={@table} label={title} cards={false}>
+    <data_table.Table table={@table} label={title}>
       view cell(row, field) {
         match field {
           "name" => <a class="row-link" href="/glazes/{row.id}">{row.name}</a>

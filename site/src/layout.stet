@@ -23,7 +23,7 @@ table Say       | text: Literal? {
 Say is translated
 
 // Goes around every screen.
-view Layout(children: view()) {
+pub view Layout(children: view()) {
   <title>{say(:app_name)}</title>
   if Server.session_ended { <SignInAgain/> }
 
@@ -36,6 +36,10 @@ view Layout(children: view()) {
 
 // Goes around the screens that a visitor can see.
 pub view Doorway(children: view()) in Layout {
+  <VisitorFrame>children()</VisitorFrame>
+}
+
+pub view VisitorFrame(children: view()) {
   <main class="flow narrow doorway">
     children()
     <LanguageLink/>
