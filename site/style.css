@@ -8,7 +8,7 @@ main section { border-top-color: var(--glaze, var(--border)) }
 .language { color: var(--muted-foreground); font-size: .875em }
 .refusal { padding: 4rem 1rem; text-align: center }
 .doorway { padding-top: 8vh }
-.doorway > .language { margin-inline: auto }
+.doorway > .language { display: block; width: fit-content; margin-inline: auto }
 @media (width > 48rem) {
   .own { flex-wrap: wrap }
   .own > .language { flex-basis: 100% }
