@@ -58,6 +58,12 @@ pub const store_options: saved_state.Options = saved_state.Options {
 
 // The recipe as it would be mixed today, from the batches that are in use.
 pub fn State.mix_of(self, recipe: Recipe) -> Mix {
+  claim result.size == recipe.ingredients.size
+  claim every i, ingredient in recipe.ingredients {
+    result[i].grams == ingredient.grams
+      and @materials.row(ingredient.material_id)?.batches.last()?.analysis == result[i].analysis
+  }
+
   recipe.ingredients.map(ingredient => {
     stocked = @materials.get(ingredient.material_id) else panic("a material is never removed")
     stocked.weigh_out(ingredient.grams)
