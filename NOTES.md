@@ -24,6 +24,7 @@
 8. Nobody rewrites a past batch or a past verdict.
 9. A material's components never add up to more than 100%.
 10. No two glazes share a name, and no two materials do.
+11. Deleting a glaze deletes its recipe, its tile and its verdicts.
 
 ## Other rules
 - The components are silica, alumina, lime, magnesia, alkalis and iron, each recorded to 0.01%.
@@ -35,6 +36,5 @@
 - A glaze has at most one tile waiting. Its potter may take that back.
 - A firing's date is from the day that its tile was handed in to today, by Vietnam's clock.
 - After a failed tile or a withdrawn approval, a glaze is refused until a new tile passes.
-- Deleting a glaze deletes its recipe, its tile and its verdicts.
 - Names that differ only in capitals or spacing are the same name. Tone marks make them different.
 - Suggested weights keep the total, move no weight by more than half, and leave alone any ingredient under 5% of the total. They aren't saved until the potter saves them.

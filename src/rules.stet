@@ -10,7 +10,7 @@ pub State is saved_state.Stored {
   // also has `stet prove` show that no mutation can break its rule.
   fn rules(before: State, after: State, edit tx: saved_state.Tx) {
     // A new table won't compile until it's listed here.
-    State { names, materials, tolerance, glazes: _, recipes: _, tiles: _, verdicts } = after
+    State { names, materials, tolerance, glazes, recipes, tiles, verdicts } = after
     is_keeper = roles.is_keeper(tx.role)
 
     only_own_name = names.all_changes(before.names, (id, _, _) => id == tx.user_id)
@@ -34,6 +34,13 @@ pub State is saved_state.Stored {
       changes_own_glazes(before, after, tx.user_id),
     )
     proved require kept_glazes
+
+    leaves_nothing = glazes.all_changes(before.glazes, (id, _, row) => {
+      row is not none or not (recipes.has(id) or tiles.has(id) or verdicts.has(id))
+    })
+
+    kept_deletion = tx.keeps_rule("a deleted glaze leaves nothing in the book", leaves_nothing)
+    proved require kept_deletion
 
     kept_tiles = tx.keeps_rule(
       "a tile records its potter's recipe as it was mixed",

@@ -130,3 +130,17 @@ test "nobody rewrites a past verdict" {
   expect not is_allowed("keeper", db => set_verdicts(edit db, "jade", [rewritten]))
   expect not is_allowed(each("lan", "keeper"), db => db.verdicts.remove("jade"))
 }
+
+test "a deleted glaze leaves nothing in the book" {
+  expect is_allowed("lan", db => delete_jade(edit db, leaving: "nothing"))
+  expect not is_allowed(each("minh", "keeper"), db => delete_jade(edit db, leaving: "nothing"))
+  left = each("recipe", "tile", "verdicts")
+  expect not is_allowed("lan", db => delete_jade(edit db, leaving: left))
+}
+
+fn delete_jade(edit db: State, leaving: Str) {
+  db.glazes.remove("jade")
+  if leaving != "recipe" { db.recipes.remove("jade") }
+  if leaving != "tile" { db.tiles.remove("jade") }
+  if leaving != "verdicts" { db.verdicts.remove("jade") }
+}
