@@ -52,6 +52,7 @@ test "a new batch takes over, and the earlier one stays on record" with test_tab
     tab.click("Record a new batch")
     tab.type("Where this batch came from", "Bakery")
     tab.type("Lime", "34.25")
+    expect tab.is_visible("These add up to 74.25%.")
     tab.click("Put this batch in use")
     expect rows_of(tab, "Batches") == [
       "Batch 2 In use Mar 1, 2027 · Bakery | 20.00 | 5.00 | 34.25 | 4.00 | 10.00 | 1.00 | ",

@@ -4,8 +4,7 @@ import server/scenarios { anonymous, kill, start, wait }
 import ./account { joined }
 import ./glazes
 import ./main { play }
-import ./materials { Details }
-import ./village { Village }
+import ./village { Village, add_material, clay_analysis }
 
 with scenarios
 
@@ -53,12 +52,7 @@ test "a retired material stays in a recipe, and can't go into a new one" {
   play(() => {
     here = Village()
     id = here.add_glaze("Celadon")
-    ash = Details { name: "Ash", is_retired: false }
-    _ = here.keeper.send(Server.materials.update(here.ash, Edit.of(ash, Details {
-      ..ash,
-      is_retired: true,
-    })))
-
+    here.retire_ash()
     here.reweigh(id, 450, 550)
     expect here.add_glaze("Honey") fails e and e.message == "Ash has been retired."
   })
@@ -213,5 +207,17 @@ test "a potter works in Vietnamese, with a decimal comma" with test_tabs {
 
     tab.visit("/firings")
     expect tab.is_visible("Bạn không có quyền làm việc này.")
+  })
+}
+
+test "a potter isn't offered a material that's retired or already in the recipe" with test_tabs {
+  play(() => {
+    here = Village()
+    here.retire_ash()
+    for name in ["Kaolin", "Feldspar"] { _ = add_material(here.keeper, name, clay_analysis) }
+    tab = here.lan.open_tab("/glazes/new")
+    add_ingredient(tab, "Clay", "100")
+    tab.type("Add a material", "a")
+    expect tab.texts(css("[role=option]")) == ["Feldspar", "Kaolin"]
   })
 }

@@ -12,18 +12,23 @@ fn names_under(tab: BrowserTab, wanted: Standing) -> List<Text> {
   tab.texts(css("section.is-{wanted.name} .name"))
 }
 
+fn village_of_four_glazes() -> Village {
+  here = Village()
+  _ = here.approved_glaze("Slip", ash: 100, clay: 900)
+  _ = here.approved_glaze("Celadon")
+  _ = here.add_glaze("Honey")
+  runny = here.add_glaze("Runny")
+  here.keeper.send(Server.firings.judge(runny, Seen.of(here.hand_in(runny)), Judgment {
+    ..pass,
+    has_passed: false,
+  }))
+
+  here
+}
+
 test "a neighbor's open register shows which approvals a new batch ends" with test_tabs {
   play(() => {
-    here = Village()
-    _ = here.approved_glaze("Slip", ash: 100, clay: 900)
-    _ = here.approved_glaze("Celadon")
-    _ = here.add_glaze("Honey")
-    runny = here.add_glaze("Runny")
-    here.keeper.send(Server.firings.judge(runny, Seen.of(here.hand_in(runny)), Judgment {
-      ..pass,
-      has_passed: false,
-    }))
-
+    here = village_of_four_glazes()
     tab = joined("minh").open_tab("/")
     expect tab.texts(css("h2")) == ["Refused 1", "Approved 2", "Untested 1"]
     expect names_under(tab, :approved) == ["Celadon", "Slip"]
@@ -60,5 +65,34 @@ test "a glaze is found without typing its tone marks" with test_tabs {
     expect names_under(tab, :untested) == ["Men đỏ"]
     tab.type("Find a glaze", "lam")
     expect tab.is_visible("No glaze has that name.")
+  })
+}
+
+test "each standing has its own advice and its own jar, most urgent first" with test_tabs {
+  play(() => {
+    here = village_of_four_glazes()
+    here.deliver_ash(35)
+    tab = here.lan.open_tab("/")
+    expect tab.texts(css("section hgroup p")) == [
+      "Their makeup has moved since they were tested. Keep them out of the kiln.",
+      "They failed a test, or the keeper withdrew their approval.",
+      "They passed a test firing, and still match what was tested.",
+      "They stay out of the kiln until a test tile has passed.",
+    ]
+    expect Standing.all.map(it => tab.count(css(".jar.is-{it.name} .glaze"))) == [1, 1, 1, 0]
+    expect Standing.all.map(it => tab.count(css(".jar.is-{it.name} .drips"))) == [1, 1, 0, 0]
+
+    tab.click("My glazes")
+    expect tab.texts(css(".jars .name")) == ["Celadon", "Runny", "Slip", "Honey"]
+    for (name, advice) in [
+      ("Celadon", "Its makeup has moved past the tolerance."),
+      ("Runny", "Keep it out of the kiln until a new tile passes."),
+      ("Slip", "It may go in the shared kiln."),
+      ("Honey", "It stays out of the kiln until a test tile has passed."),
+    ] {
+      tab.click(name)
+      expect tab.has_text(css(".standing-card"), advice)
+      tab.back()
+    }
   })
 }

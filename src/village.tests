@@ -11,7 +11,7 @@ import ../share/standing { Tile }
 import ./account { joined, signed_in }
 import ./firings { Judgment }
 import ./glazes { Sheet }
-import ./materials { NewBatch }
+import ./materials { Details, NewBatch }
 import ./recipes { Written }
 
 pub const ash_analysis = Percentages {
@@ -44,6 +44,14 @@ pub fn Village.deliver_ash(self, lime: Percent) {
   seen: Int = @keeper.send(Server.materials.one(@ash)).batches.size
   batch = NewBatch { analysis: Percentages { ..ash_analysis, lime } }
   @keeper.send(Server.materials.add_batch(@ash, Seen.of(seen), batch))
+}
+
+pub fn Village.retire_ash(self) {
+  saved = Details { name: "Ash", is_retired: false }
+  _ = @keeper.send(Server.materials.update(@ash, Edit.of(saved, Details {
+    ..saved,
+    is_retired: true,
+  })))
 }
 
 // With the usual weights, this has 44% silica, 17 alumina, 16 lime, 1.6 magnesia, 5.2 alkalis and
