@@ -30,6 +30,18 @@ pub fn Percentages.get(self, component: Component) -> Percent {
   }
 }
 
+// The code and its claims both call `get`, so only this would notice if it skipped a field.
+pub proof fn every_field_is_read(figures: Percentages) {
+  claim Percentages {
+    silica: figures.get(:silica),
+    alumina: figures.get(:alumina),
+    lime: figures.get(:lime),
+    magnesia: figures.get(:magnesia),
+    alkalis: figures.get(:alkalis),
+    iron: figures.get(:iron),
+  } == figures
+}
+
 pub fn Percentages.total(self) -> Hundredths {
   @silica + @alumina + @lime + @magnesia + @alkalis + @iron
 }
