@@ -1,7 +1,7 @@
 // Looks for weights that bring a glaze back within tolerance of its tested tile, as after a new
 // batch. A rough search proposes them, and the exact comparison decides.
 import ./components { Component, Percentages, Tolerance }
-import ./mix { Grams, Mix, Tenths, makeup_of, matches }
+import ./mix { Grams, Mix, Portion, Tenths, has_strayed, makeup_of, matches }
 
 // Each move is half a percent of the total weight.
 const steps_in_total = 200
@@ -13,16 +13,36 @@ const comfortable_strain = 0.5 * 0.5 * 0.5 * 0.5
 
 // None doesn't show that there are no such weights, since the search may miss them.
 pub fn rebalance(today: Mix, tested: Mix, tolerance: Tolerance) -> Mix? {
-  claim if result is some(suggested) { matches(suggested, tested, tolerance) }
+  claim if result is some(suggested) { is_reweighing(suggested, today) }
+  claim if result is some(suggested) {
+    every component: Component { not has_strayed(suggested, tested, tolerance, component) }
+  }
 
   proposed = search(today, makeup_of(tested), tolerance)
   if matches(proposed, tested, tolerance) { proposed } else { none }
+}
+
+// The page copies just the grams, by position, so each line has to keep its material and batch. The
+// total stays, no weight moves by more than half, and one that's under 5% of the total doesn't
+// move.
+spec fn is_reweighing(suggested: [Portion], today: [Portion]) -> Bool {
+  total = today.sum(it => it.grams.units)
+  suggested.size == today.size
+    and suggested.sum(it => it.grams.units) == total
+    and every i, was in today {
+      change = (suggested[i].grams.units - was.grams.units).abs()
+      suggested[i] == Portion { ..was, grams: suggested[i].grams }
+        and 2 * change <= was.grams.units
+        and (change == 0 or 100 * was.grams.units >= 5 * total)
+    }
 }
 
 // Keeps making whichever move helps most.
 fn search(start: Mix, target: Percentages, tolerance: Tolerance) -> Mix {
   var best: Mix = start
   for _ in 0..max_moves {
+    invariant is_reweighing(best, start)
+
     current = strain(best, target, tolerance)
     if current <= comfortable_strain { break }
     next = moves_from(best, start).min_by(moved => strain(moved, target, tolerance)) else break
@@ -35,6 +55,9 @@ fn search(start: Mix, target: Percentages, tolerance: Tolerance) -> Mix {
 
 // Each way to move one step of weight from one ingredient to another, which keeps the total.
 fn moves_from(current: Mix, start: Mix) -> List<Mix> {
+  proved require is_reweighing(current, start)
+  claim every moved in result { is_reweighing(moved, start) }
+
   total = start.sum(portion => portion.grams.units)
   step = max(total / steps_in_total, 1)
   var moves = List<Mix>()

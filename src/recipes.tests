@@ -177,6 +177,23 @@ test "suggested weights bring a lapsed approval back, once they're saved" with t
   })
 }
 
+test "suggested weights go to the right lines, in an order that the tile didn't have"
+    with test_tabs {
+  play(() => {
+    here = Village()
+    id = here.approved_glaze("Celadon")
+    here.deliver_ash(44)
+    tab = here.lan.open_tab("/glazes/{id}/edit")
+    tab.click("Remove Ash")
+    add_ingredient(tab, "Ash", "800")
+    tab.type("Grams of Clay", "1200")
+    tab.click("Suggest weights")
+    expect (tab.value("Grams of Ash"), tab.value("Grams of Clay")) == ("750.0", "1250.0")
+    tab.click("Save the recipe")
+    expect here.sheet(id).standing is :approved
+  })
+}
+
 test "a potter is told when no weights can be suggested" with test_tabs {
   play(() => {
     here = Village()
