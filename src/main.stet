@@ -22,6 +22,7 @@ import ./state { database }
 claim never uses private_rows.read_as except [
   access.open,
   access.public_standing,
+  state.State.invariants,
   state.State.rules,
 ]
 

@@ -58,6 +58,36 @@ pub State is saved_state.Stored {
 
     kept_verdicts = tx.keeps_rule("nobody rewrites a past verdict", verdicts_stay(before, after))
     proved require kept_verdicts
+
+    // No mutation has to be stopped by the invariants below.
+    if not tx.skips_proof {
+      proved require if before.is_valid() { after.is_valid() }
+    }
+  }
+
+  // These run after every change too, and a new release tests them on the rows that it starts with.
+  fn invariants(before: State, after: State, edit checks: saved_state.Checks) {
+    have_recipes =
+      all_changed_glazes(before, after, id => after.recipes.has(id) or not after.glazes.has(id))
+    checks.guard_rule("every glaze has a recipe", have_recipes)
+
+    owners_match = all_changed_glazes(before, after, id => after.potter_owns_rows(id))
+    checks.guard_rule("a recipe, a tile or a verdict belongs to its glaze's potter", owners_match)
+
+    ids_match = after.materials.all_changes(before.materials, (id, _, row) => row?.id == id)
+    checks.guard_rule("a material stays in the book, under its own id", ids_match)
+
+    // At a start these two agree, but the prover can only follow the walk.
+    are_stocked = if before.recipes.size() == 0 {
+      after.stocks_every_recipe()
+    } else {
+      after.recipes.all_changes(before.recipes, (id, _, _) => after.stocks_recipe(id))
+    }
+
+    checks.guard_rule("a recipe's materials are in the book", are_stocked)
+
+    all_hold = have_recipes and owners_match and ids_match and are_stocked
+    proved require if before.is_valid() and checks.have_passed() and all_hold { after.is_valid() }
   }
 }
 

@@ -1,5 +1,5 @@
-// These tests break each rule in `State.rules` on purpose. The mutations never do, so nothing else
-// would notice if a rule were weakened or removed.
+// These tests break each rule and invariant in rules.stet on purpose. The mutations never do, so
+// nothing else would notice if one were weakened or removed.
 import time
 import ../share/components { Percentages }
 import ../share/material { Batch }
@@ -42,14 +42,18 @@ fn set_verdicts(edit db: State, id: Str, verdicts: List<Verdict>) {
   db.verdicts.put(id, Private("lan", verdicts))
 }
 
-// Returns whether the rules let `user_id` make this edit to the sample.
 fn is_allowed(user_id: Str, make_edit: fn(edit State)) -> Bool {
+  broken_rule(user_id, make_edit) is none
+}
+
+// Returns the name of the first rule that stops `user_id` from making this edit to the sample.
+fn broken_rule(user_id: Str, make_edit: fn(edit State)) -> Text? {
   role: Role = if user_id == "keeper" { :keeper } else { :potter }
   before = sample_state()
   var after = copy before, tx = saved_state.fake_tx(user_id, Moment.epoch(), role.rank())
   make_edit(edit after)
   saved_state.run_rules(before, after, edit tx)
-  tx.broken_rule is none
+  tx.broken_rule.map(rule => "{rule.text()}")
 }
 
 test "only a keeper can set someone else's name" {
@@ -143,4 +147,33 @@ fn delete_jade(edit db: State, leaving: Str) {
   if leaving != "recipe" { db.recipes.remove("jade") }
   if leaving != "tile" { db.tiles.remove("jade") }
   if leaving != "verdicts" { db.verdicts.remove("jade") }
+}
+
+test "every glaze has a recipe" {
+  rule = "every glaze has a recipe"
+  expect broken_rule("lan", db => db.recipes.remove("honey")) == rule
+  slip = Glaze { name: "Slip", potter_id: "lan" }
+  expect broken_rule("lan", db => db.glazes.put("slip", slip)) == rule
+}
+
+test "a recipe, a tile or a verdict belongs to its glaze's potter" {
+  rule = "a recipe, a tile or a verdict belongs to its glaze's potter"
+  misfiled = Private<List<Verdict>>(each("minh", "keeper"), [first_pass])
+  expect broken_rule("keeper", db => db.verdicts.put("jade", misfiled)) == rule
+
+  // Slip isn't in the book, so it has no potter.
+  expect broken_rule("lan", db => db.recipes.put("slip", Private("lan", all_ash))) == rule
+  expect broken_rule("keeper", db => set_verdicts(edit db, "slip", [])) == rule
+}
+
+test "a material stays in the book, under its own id" {
+  expect broken_rule("keeper", db => db.materials.put("clay", Material { ..ash, name: "Clay" }))
+    == "a material stays in the book, under its own id"
+}
+
+test "a recipe's materials are in the book" {
+  gold = Ingredient { material_id: "gold", grams: 1 }
+  gilded = Recipe { ..all_ash, ingredients: [all_ash.ingredients[0], gold] }
+  expect broken_rule("lan", db => db.recipes.put("honey", Private("lan", gilded)))
+    == "a recipe's materials are in the book"
 }
