@@ -48,13 +48,28 @@ pub State is saved_state.Stored {
     )
     proved require kept_tiles
 
+    kept_waiting = tx.keeps_rule(
+      "a tile waits until it's judged, or its potter takes it back",
+      tiles_are_accounted_for(before, after, tx.user_id),
+    )
+    proved require kept_waiting
+
     none_given = verdicts.all_changes(before.verdicts, (_, _, row) => row is none)
     kept_judge = tx.keeps_rule("only a keeper can give a verdict", is_keeper or none_given)
     proved require kept_judge
 
-    kept_passes =
-      tx.keeps_rule("a pass is for the tile that was handed in", passes_have_tiles(before, after))
-    proved require kept_passes
+    kept_judgments = tx.keeps_rule(
+      "a pass or a failure is for the tile that was handed in",
+      judgments_have_tiles(before, after),
+    )
+    proved require kept_judgments
+
+    kept_once = tx.keeps_rule("a tile is judged only once", judgments_use_up_tiles(before, after))
+    proved require kept_once
+
+    kept_withdrawals =
+      tx.keeps_rule("a withdrawal is of the latest pass", withdrawals_follow_passes(before, after))
+    proved require kept_withdrawals
 
     kept_verdicts = tx.keeps_rule("nobody rewrites a past verdict", verdicts_stay(before, after))
     proved require kept_verdicts
@@ -125,14 +140,47 @@ fn tiles_are_true(before: State, after: State, user_id: Str) -> Bool {
   })
 }
 
-fn passes_have_tiles(before: State, after: State) -> Bool {
-  after.verdicts.all_changes(before.verdicts, (id, old_row, new_row) => {
-    (was, now) = (inside(old_row) else [], inside(new_row) else [])
-    added = now[min(was.size, now.size)..]
-    added.all(
-      verdict => verdict.outcome is not :passed or inside(before.tiles.get(id)) == verdict.tile
-    )
+fn tiles_are_accounted_for(before: State, after: State, user_id: Str) -> Bool {
+  after.tiles.all_changes(before.tiles, (id, _, row) => {
+    row is not none
+      or before.glazes.get(id)?.potter_id == user_id
+      or added_verdicts(before, after, id).any(verdict => verdict.outcome is not :withdrawn)
   })
+}
+
+fn judgments_have_tiles(before: State, after: State) -> Bool {
+  after.verdicts.all_changes(before.verdicts, (id, _, _) => {
+    added_verdicts(before, after, id)
+      .all(verdict => verdict.outcome is :withdrawn or inside(before.tiles.get(id)) == verdict.tile)
+  })
+}
+
+// A tile that was left waiting could be passed after it had failed, or after a withdrawal.
+fn judgments_use_up_tiles(before: State, after: State) -> Bool {
+  after.verdicts.all_changes(before.verdicts, (id, _, _) => {
+    judgments = added_verdicts(before, after, id).count(it => it.outcome is not :withdrawn)
+    judgments == 0 or (judgments == 1 and not after.tiles.has(id))
+  })
+}
+
+fn withdrawals_follow_passes(before: State, after: State) -> Bool {
+  after.verdicts.all_changes(before.verdicts, (_, old_row, new_row) => {
+    (was, now) = (inside(old_row) else [], inside(new_row) else [])
+    for i in was.size..now.size {
+      if now[i].outcome is not :withdrawn { continue }
+      if i == 0 or now[i - 1].outcome is not :passed or now[i - 1].tile != now[i].tile {
+        return false
+      }
+    }
+
+    true
+  })
+}
+
+fn added_verdicts(before: State, after: State, glaze_id: Str) -> List<Verdict> {
+  was = inside(before.verdicts.get(glaze_id)) else []
+  now = inside(after.verdicts.get(glaze_id)) else []
+  now[min(was.size, now.size)..]
 }
 
 // Verdicts go only when their glaze is deleted.

@@ -24,6 +24,10 @@ const first_pass = Verdict {
   keeper: "Tâm",
 }
 
+const second_pass = Verdict { ..first_pass, tile: second_tile }
+const second_failure = Verdict { ..second_pass, outcome: :failed }
+const withdrawal = Verdict { ..first_pass, outcome: :withdrawn }
+
 // Lan has two glazes. Jade has passed once and has a second tile waiting, and Honey has no tiles.
 fn sample_state() -> State {
   var sample = State {}
@@ -47,6 +51,7 @@ fn is_allowed(user_id: Str, make_edit: fn(edit State)) -> Bool {
 }
 
 // Returns the name of the first rule that stops `user_id` from making this edit to the sample.
+// Rules overlap, so a test that only asked for a refusal could pass without its own.
 fn broken_rule(user_id: Str, make_edit: fn(edit State)) -> Text? {
   role: Role = if user_id == "keeper" { :keeper } else { :potter }
   before = sample_state()
@@ -73,73 +78,103 @@ test "only a keeper can change the tolerance" {
 }
 
 test "nobody rewrites a past batch" {
+  rule = "nobody rewrites a past batch"
   other = Batch { ..first_batch, analysis: Percentages { lime: 30 } }
-  expect is_allowed("keeper", db => db.materials.put("ash", Material {
-    ..ash,
-    batches: [first_batch, other],
-  }))
+  restocked = Material { ..ash, batches: [first_batch, other] }
+  expect is_allowed("keeper", db => db.materials.put("ash", restocked))
 
-  expect not is_allowed("keeper", db => db.materials.put("ash", Material {
-    ..ash,
-    batches: [other],
-  }))
-
-  expect not is_allowed("keeper", db => db.materials.remove("ash"))
+  rewritten = Material { ..ash, batches: [other] }
+  expect broken_rule("keeper", db => db.materials.put("ash", rewritten)) == rule
+  expect broken_rule("keeper", db => db.materials.remove("ash")) == rule
 }
 
 test "only its potter can change a glaze" {
+  rule = "only its potter can change a glaze"
   (other, edited) = (each("minh", "keeper"), Recipe { ..all_ash, notes: "Sieve twice." })
   expect is_allowed("lan", db => db.recipes.put("jade", Private("lan", edited)))
-  expect not is_allowed(other, db => db.recipes.put("jade", Private("lan", edited)))
-  expect not is_allowed(other, db => db.recipes.put("jade", Private(other, edited)))
-  expect not is_allowed(other, db => db.recipes.remove("jade"))
-  expect not is_allowed(other, db => db.glazes.remove("jade"))
+  expect broken_rule(other, db => db.recipes.put("jade", Private("lan", edited))) == rule
+  expect broken_rule(other, db => db.recipes.put("jade", Private(other, edited))) == rule
+  expect broken_rule(other, db => db.recipes.remove("jade")) == rule
+  expect broken_rule(other, db => db.glazes.remove("jade")) == rule
 }
 
 test "a glaze never becomes someone else's" {
-  user_id = each("lan", "minh", "keeper")
-  expect not is_allowed(user_id, db => db.glazes.put("jade", Glaze {
-    name: "Jade",
-    potter_id: "minh",
-  }))
-
-  expect not is_allowed(user_id, db => db.recipes.put("jade", Private("minh", all_ash)))
+  (rule, user_id) = ("only its potter can change a glaze", each("lan", "minh", "keeper"))
+  given_away = Glaze { name: "Jade", potter_id: "minh" }
+  expect broken_rule(user_id, db => db.glazes.put("jade", given_away)) == rule
+  expect broken_rule(user_id, db => db.recipes.put("jade", Private("minh", all_ash))) == rule
 }
 
 test "a tile records its potter's recipe as it was mixed" {
-  expect is_allowed("lan", db => db.tiles.put("honey", Private("lan", first_tile)))
-  expect not is_allowed(
-    each("minh", "keeper"),
-    db => db.tiles.put("honey", Private("lan", first_tile)),
-  )
+  rule = "a tile records its potter's recipe as it was mixed"
+  tile = Private("lan", first_tile)
+  expect is_allowed("lan", db => db.tiles.put("honey", tile))
+  expect broken_rule(each("minh", "keeper"), db => db.tiles.put("honey", tile)) == rule
+  expect broken_rule("lan", db => db.tiles.put("jade", tile)) == rule
 
   heavier = Tile { ..first_tile, mix: [ash.weigh_out(101)] }
-  expect not is_allowed("lan", db => db.tiles.put("honey", Private("lan", heavier)))
-  expect not is_allowed("lan", db => db.tiles.put("jade", Private("lan", first_tile)))
+  expect broken_rule("lan", db => db.tiles.put("honey", Private("lan", heavier))) == rule
+}
+
+test "a tile waits until it's judged, or its potter takes it back" {
+  rule = "a tile waits until it's judged, or its potter takes it back"
+  expect is_allowed("lan", db => db.tiles.remove("jade"))
+  expect broken_rule(each("minh", "keeper"), db => db.tiles.remove("jade")) == rule
+  expect broken_rule("keeper", db => judge_jade(edit db, [withdrawal])) == rule
+}
+
+// Takes away Jade's waiting tile, and adds these verdicts.
+fn judge_jade(edit db: State, added: List<Verdict>) {
+  db.tiles.remove("jade")
+  set_verdicts(edit db, "jade", [first_pass] + added)
 }
 
 test "only a keeper can give a verdict" {
-  second_pass = Verdict { ..first_pass, tile: second_tile }
-  expect is_allowed("keeper", db => set_verdicts(edit db, "jade", [first_pass, second_pass]))
-  expect not is_allowed("lan", db => set_verdicts(edit db, "jade", [first_pass, second_pass]))
+  (rule, verdict) = ("only a keeper can give a verdict", each(second_pass, second_failure))
+  expect is_allowed("keeper", db => judge_jade(edit db, [verdict]))
+  expect broken_rule(each("lan", "minh"), db => judge_jade(edit db, [verdict])) == rule
+  expect broken_rule("lan", db => set_verdicts(edit db, "jade", [first_pass, withdrawal])) == rule
 }
 
-test "a pass is for the tile that was handed in" {
-  expect not is_allowed("keeper", db => set_verdicts(edit db, "jade", [first_pass, first_pass]))
-  expect not is_allowed("keeper", db => set_verdicts(edit db, "honey", [first_pass]))
+test "a pass or a failure is for the tile that was handed in" {
+  rule = "a pass or a failure is for the tile that was handed in"
+  verdict = Verdict { ..first_pass, outcome: each(:passed, :failed) }
+  expect broken_rule("keeper", db => judge_jade(edit db, [verdict])) == rule
+  expect broken_rule("keeper", db => set_verdicts(edit db, "honey", [verdict])) == rule
+
+  remixed = Verdict { ..verdict, tile: Tile { ..second_tile, mix: [ash.weigh_out(101)] } }
+  expect broken_rule("keeper", db => judge_jade(edit db, [remixed])) == rule
+}
+
+test "a tile is judged only once" {
+  (rule, verdict) = ("a tile is judged only once", each(second_pass, second_failure))
+  expect broken_rule("keeper", db => set_verdicts(edit db, "jade", [first_pass, verdict])) == rule
+  expect broken_rule("keeper", db => judge_jade(edit db, [verdict, second_pass])) == rule
+}
+
+test "a withdrawal is of the latest pass" {
+  rule = "a withdrawal is of the latest pass"
+  expect is_allowed("keeper", db => set_verdicts(edit db, "jade", [first_pass, withdrawal]))
+  expect broken_rule("keeper", db => set_verdicts(edit db, "honey", [withdrawal])) == rule
+
+  of_second = Verdict { ..withdrawal, tile: second_tile }
+  expect broken_rule("keeper", db => set_verdicts(edit db, "jade", [first_pass, of_second])) == rule
+  expect broken_rule("keeper", db => judge_jade(edit db, [second_failure, of_second])) == rule
 }
 
 test "nobody rewrites a past verdict" {
-  rewritten = Verdict { ..first_pass, outcome: :failed }
-  expect not is_allowed("keeper", db => set_verdicts(edit db, "jade", [rewritten]))
-  expect not is_allowed(each("lan", "keeper"), db => db.verdicts.remove("jade"))
+  (rule, rewritten) = ("nobody rewrites a past verdict", Verdict { ..first_pass, outcome: :failed })
+  expect broken_rule("keeper", db => set_verdicts(edit db, "jade", [rewritten])) == rule
+  expect broken_rule(each("lan", "keeper"), db => db.verdicts.remove("jade")) == rule
 }
 
 test "a deleted glaze leaves nothing in the book" {
   expect is_allowed("lan", db => delete_jade(edit db, leaving: "nothing"))
-  expect not is_allowed(each("minh", "keeper"), db => delete_jade(edit db, leaving: "nothing"))
+  expect broken_rule(each("minh", "keeper"), db => delete_jade(edit db, leaving: "nothing"))
+    == "only its potter can change a glaze"
   left = each("recipe", "tile", "verdicts")
-  expect not is_allowed("lan", db => delete_jade(edit db, leaving: left))
+  expect broken_rule("lan", db => delete_jade(edit db, leaving: left))
+    == "a deleted glaze leaves nothing in the book"
 }
 
 fn delete_jade(edit db: State, leaving: Str) {
