@@ -19,6 +19,7 @@ pub fn Material.current(self) -> read Batch { @batches[@batches.size - 1] }
 
 pub fn Material.weigh_out(self, grams: Grams) -> Portion {
   claim result.analysis == @batches[@batches.size - 1].analysis and result.grams == grams
+  claim result.material_id == @id and result.batch_number == @batches.size
 
   Portion { material_id: @id, batch_number: @batches.size, analysis: @current().analysis, grams }
 }

@@ -14,7 +14,7 @@ pub type Mix = List<Portion> where 1 <= it.size <= max_ingredients
 
 // In tenths of a gram.
 fn weight(mix: Mix) -> Int {
-  claim result > 0
+  claim 0 < result <= max_ingredients * 1_000_000
 
   mix.sum(portion => portion.grams.units)
 }

@@ -7,7 +7,8 @@ import ../share/recipe { Recipe }
 import ../share/standing { Standing, Tile, Verdict, standing_of }
 import ../share/words { Name }
 import ./roles { Role }
-import ./state { State }
+import ./state { Glaze, State }
+import ./truth
 
 pub fn is_own(user: User, potter_id: Str) -> Bool { potter_id == user.id }
 
@@ -27,6 +28,8 @@ pub fn open<T>(user: User, stored: Private<T>) -> read T? {
 
 // This is the one fact that anybody may learn from a glaze's private rows.
 pub fn public_standing(db: State, id: Str) -> Standing {
+  claim if db.is_valid() { truth.standing_today(db, id) == result }
+
   recipe = state.inside(db.recipes.get(id)) else panic("a glaze is saved with its recipe")
   standing_of(db.mix_of(recipe), state.inside(db.verdicts.get(id)) else [], db.tolerance)
 }
@@ -39,6 +42,13 @@ pub data Entry {
   recipe: Recipe,
   tile: Tile?,
   verdicts: List<Verdict>,
+}
+
+pub spec fn Entry.is_saved_in(self, db: State) -> Bool {
+  db.glazes.row(@id) == Glaze { name: @name, potter_id: @potter_id }
+    and state.inside(db.recipes.row(@id)) == @recipe
+    and state.inside(db.tiles.row(@id)) == @tile
+    and truth.verdicts_on(db, @id) == @verdicts
 }
 
 fn find_entry(db: State, user: User, id: Str) -> Entry? {
@@ -70,11 +80,24 @@ pub fn entry_to_change(db: State, user: User, id: Str) -> Entry {
 }
 
 pub fn own_entries(db: State, user: User) -> List<Entry> {
+  claim if db.is_valid() {
+    every id: Text {
+      (db.glazes.row(id)?.potter_id == user.id) == any found in result { found.id == id }
+    }
+  }
+
   db.glazes.all_with_key(it => it.potter, user.id).keys().filter_map(id => find_entry(db, user, id))
 }
 
 // A potter's own glazes, or all of them for a keeper.
 pub fn readable_entries(db: State, user: User) -> List<Entry> {
+  claim every found in result { found.is_saved_in(db) }
+  claim if db.is_valid() {
+    every id: Text {
+      truth.may_open(db, user, id) == any found in result { found.id == id }
+    }
+  }
+
   if not roles.is_keeper(user.role) { return own_entries(db, user) }
   db.glazes.all().keys().filter_map(id => find_entry(db, user, id))
 }

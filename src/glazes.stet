@@ -7,6 +7,7 @@ import ./access { Entry }
 import ./account
 import ./recipes { Written }
 import ./state { State }
+import ./truth
 
 // `mix` is the recipe as it would be mixed today.
 pub data Sheet {
@@ -36,16 +37,55 @@ fn Sheet.new(db: State, user: User, entry: Entry) -> Sheet {
   }
 }
 
+// All that's on the sheet is from the rows of the glaze that it names, and from today's tolerance.
+spec fn Sheet.is_true(self, db: State) -> Bool {
+  glaze = db.glazes.row(@id) else return false
+  recipe = state.inside(db.recipes.row(@id)) else return false
+  @written == Written { name: glaze.name, ingredients: recipe.ingredients, notes: recipe.notes }
+    and db.names.row(glaze.potter_id) == @potter
+    and @mix == truth.mixed_today(db, recipe)
+    and @tolerance == db.tolerance
+    and truth.standing_today(db, @id) == @standing
+    and @tile == state.inside(db.tiles.row(@id))
+    and @verdicts == truth.verdicts_on(db, @id)
+}
+
 export query one(user: User, db: State, id: Text) -> Sheet {
+  claim if db.is_valid() { succeeds == truth.may_open(db, user, id) }
+  claim if succeeds and db.is_valid() { result.id == id and result.is_true(db) }
+
   Sheet(db, user, access.entry(db, user, id))
 }
 
 export query mine(user: User, db: State) -> List<Sheet> {
+  claim succeeds
+    and if db.is_valid() {
+      every sheet in result { sheet.is_true(db) }
+    }
+
+  claim if succeeds and db.is_valid() {
+    every id: Text {
+      (db.glazes.row(id)?.potter_id == user.id) == any sheet in result { sheet.id == id }
+    }
+  }
+
   access.own_entries(db, user).map(entry => Sheet(db, user, entry))
 }
 
 // The glazes that have a tile waiting for a verdict, oldest first.
 export query waiting(staff: Staff, db: State) -> List<Sheet> {
+  claim succeeds
+    and if db.is_valid() {
+      every sheet in result { sheet.is_true(db) }
+    }
+
+  claim if succeeds and db.is_valid() {
+    every id: Text {
+      is_due = truth.may_open(db, User.of_staff(staff), id) and db.tiles.row(id) is not none
+      is_due == any sheet in result { sheet.id == id }
+    }
+  }
+
   keeper = User.of_staff(staff)
   access.readable_entries(db, keeper)
     .filter(entry => entry.tile is not none)
@@ -64,8 +104,23 @@ pub fn Summary.new(db: State, entry: Entry) -> Summary {
   }
 }
 
+spec fn Summary.is_true(self, db: State) -> Bool {
+  db.glazes.row(@id)?.name == @name and truth.standing_today(db, @id) == @standing
+}
+
 // The glazes that the user may open, or just those of them that have this material.
 export query summaries(user: User, db: State, material_id: Text?) -> List<Summary> {
+  claim succeeds
+    and if db.is_valid() {
+      every summary in result { summary.is_true(db) }
+    }
+
+  claim if succeeds and db.is_valid() and material_id is none {
+    every id: Text {
+      truth.may_open(db, user, id) == any summary in result { summary.id == id }
+    }
+  }
+
   var entries = access.readable_entries(db, user)
   if material_id is some(id) { entries.retain(entry => entry.recipe.uses(id)) }
   entries.map(entry => Summary(db, entry))

@@ -3,15 +3,32 @@ import server/backend { User }
 import ../share/standing { Standing }
 import ./access
 import ./state { State }
+import ./truth
 
 // `id` is none unless the user may open the glaze.
 pub data Listing { key name: Text, standing: Standing, is_mine: Bool, id: Text? }
 
 export query list(user: User, db: State) -> List<Listing> {
+  // Each glaze is listed once, with its own name and its own standing.
+  claim succeeds and result.size == db.glazes.entries().size
+  claim if succeeds and db.is_valid() {
+    every i, (id, glaze) in db.glazes.entries() {
+      result[i].name == glaze.name and truth.standing_today(db, id) == result[i].standing
+    }
+  }
+
   db.glazes.all().to_list().map(((id, glaze)) => Listing {
     name: glaze.name,
     standing: access.public_standing(db, id),
     is_mine: access.is_own(user, glaze.potter_id),
     id: if access.may_read(user, glaze.potter_id) { id } else { none },
   })
+}
+
+// No glaze can take the register down for everyone. Nothing calls this.
+pub fn standing_is_always_found(db: State, id: Str) {
+  proved require db.is_valid() and db.glazes.has(id)
+  claim never panics
+
+  _ = access.public_standing(db, id)
 }

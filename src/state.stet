@@ -14,6 +14,7 @@ import ../share/recipe { Recipe }
 import ../share/standing { Tile, Verdict }
 import ../share/words { Name, name_key }
 import ./roles { Role }
+import ./truth
 
 pub data MaterialIndexes { name: store.Index<Text> }
 
@@ -64,6 +65,8 @@ pub fn State.mix_of(self, recipe: Recipe) -> Mix {
     result[i].grams == ingredient.grams
       and @materials.row(ingredient.material_id)?.batches.last()?.analysis == result[i].analysis
   }
+
+  claim if @is_valid() { result == truth.mixed_today(self, recipe) }
 
   recipe.ingredients.map(ingredient => {
     stocked = @materials.get(ingredient.material_id) else panic("a material is never removed")

@@ -1,0 +1,47 @@
+// What the book should say of a glaze, worked out from its rows as the brief describes. Only claims
+// use this. It doesn't call `mix_of` or `standing_of`, or a slip in those would change both.
+import server/backend { User }
+import ../share/components { Component, Percentages, Tolerance }
+import ../share/mix { Portion, has_strayed }
+import ../share/recipe { Recipe }
+import ../share/standing { Standing, Verdict }
+import ./roles { Role }
+import ./state { State }
+
+// Each line of the recipe, from the newest batch of its material.
+pub spec fn mixed_today(db: State, recipe: Recipe) -> [Portion] {
+  recipe.ingredients.map(line => {
+    batches = db.materials.row(line.material_id)?.batches else []
+    Portion {
+      material_id: line.material_id,
+      batch_number: batches.size,
+      analysis: batches.last()?.analysis else Percentages {},
+      grams: line.grams,
+    }
+  })
+}
+
+pub spec fn verdicts_on(db: State, glaze_id: Str) -> [Verdict] {
+  state.inside(db.verdicts.row(glaze_id)) else []
+}
+
+// This is none for a glaze that has no recipe.
+pub spec fn standing_under(db: State, glaze_id: Str, tolerance: Tolerance) -> Standing? {
+  recipe = try state.inside(db.recipes.row(glaze_id))
+  last = verdicts_on(db, glaze_id).last() else return :untested
+  if last.outcome is not :passed { return :refused }
+  has_moved = any component: Component {
+    has_strayed(mixed_today(db, recipe), last.tile.mix, tolerance, component)
+  }
+
+  if has_moved { :needs_retest } else { :approved }
+}
+
+pub spec fn standing_today(db: State, glaze_id: Str) -> Standing? {
+  standing_under(db, glaze_id, db.tolerance)
+}
+
+pub spec fn may_open(db: State, user: User, glaze_id: Str) -> Bool {
+  glaze = db.glazes.row(glaze_id) else return false
+  glaze.potter_id == user.id or user.role >= Role.keeper.rank()
+}
