@@ -7,6 +7,7 @@ import ../share/standing { standing_of }
 import ./access
 import ./glazes { Summary }
 import ./state { State }
+import ./truth
 
 // allow(mass-assignment): Nothing is saved.
 export query of_batch(
@@ -15,6 +16,13 @@ export query of_batch(
   material_id: Text,
   analysis: Analysis,
 ) -> List<Summary> {
+  claim succeeds
+    and if db.is_valid() {
+      is_forecast(result, staff, db, db.tolerance, portion => {
+        if portion.material_id == material_id { Portion { ..portion, analysis } } else { portion }
+      })
+    }
+
   changed_standings(staff, db, db.tolerance, portion => {
     if portion.material_id == material_id { Portion { ..portion, analysis } } else { portion }
   })
@@ -22,6 +30,11 @@ export query of_batch(
 
 // allow(mass-assignment): Nothing is saved.
 export query of_tolerance(staff: Staff, db: State, tolerance: Tolerance) -> List<Summary> {
+  claim succeeds
+    and if db.is_valid() {
+      is_forecast(result, staff, db, tolerance, portion => portion)
+    }
+
   changed_standings(staff, db, tolerance, portion => portion)
 }
 
@@ -32,10 +45,37 @@ fn changed_standings(
   tolerance: Tolerance,
   imagined: fn(Portion) -> Portion,
 ) -> List<Summary> {
+  claim if db.is_valid() { is_forecast(result, staff, db, tolerance, imagined) }
+
   access.readable_entries(db, User.of_staff(staff)).filter_map(entry => {
     summary = Summary(db, entry)
     mix: Mix = db.mix_of(entry.recipe).map(imagined)
     standing = standing_of(mix, entry.verdicts, tolerance)
+    prove if db.is_valid() {
+      truth.standing_today(db, entry.id) == summary.standing
+        and truth.standing_if(db, entry.id, tolerance, imagined) == standing
+    }
+
     if standing != summary.standing { some(Summary { ..summary, standing }) } else { none }
   })
+}
+
+spec fn is_forecast(
+  forecast: [Summary],
+  staff: Staff,
+  db: State,
+  tolerance: Tolerance,
+  imagined: fn(Portion) -> Portion,
+) -> Bool {
+  is_right = every summary in forecast {
+    truth.standing_if(db, summary.id, tolerance, imagined) == summary.standing
+  }
+
+  is_complete = every id: Text {
+    would_change = truth.standing_if(db, id, tolerance, imagined) != truth.standing_today(db, id)
+    (would_change and truth.may_open(db, User.of_staff(staff), id))
+      == any summary in forecast { summary.id == id }
+  }
+
+  is_right and is_complete
 }

@@ -26,19 +26,27 @@ pub spec fn verdicts_on(db: State, glaze_id: Str) -> [Verdict] {
 }
 
 // This is none for a glaze that has no recipe.
-pub spec fn standing_under(db: State, glaze_id: Str, tolerance: Tolerance) -> Standing? {
+pub spec fn standing_today(db: State, glaze_id: Str) -> Standing? {
   recipe = try state.inside(db.recipes.row(glaze_id))
-  last = verdicts_on(db, glaze_id).last() else return :untested
-  if last.outcome is not :passed { return :refused }
-  has_moved = any component: Component {
-    has_strayed(mixed_today(db, recipe), last.tile.mix, tolerance, component)
-  }
-
-  if has_moved { :needs_retest } else { :approved }
+  standing_from(mixed_today(db, recipe), verdicts_on(db, glaze_id), db.tolerance)
 }
 
-pub spec fn standing_today(db: State, glaze_id: Str) -> Standing? {
-  standing_under(db, glaze_id, db.tolerance)
+// Its standing under another tolerance, with each portion of today's mix as it's `imagined`.
+pub spec fn standing_if(
+  db: State,
+  glaze_id: Str,
+  tolerance: Tolerance,
+  imagined: fn(Portion) -> Portion,
+) -> Standing? {
+  recipe = try state.inside(db.recipes.row(glaze_id))
+  standing_from(mixed_today(db, recipe).map(imagined), verdicts_on(db, glaze_id), tolerance)
+}
+
+pub spec fn standing_from(mix: [Portion], verdicts: [Verdict], tolerance: Tolerance) -> Standing {
+  last = verdicts.last() else return :untested
+  if last.outcome is not :passed { return :refused }
+  has_moved = any component: Component { has_strayed(mix, last.tile.mix, tolerance, component) }
+  if has_moved { :needs_retest } else { :approved }
 }
 
 pub spec fn may_open(db: State, user: User, glaze_id: Str) -> Bool {
