@@ -86,7 +86,9 @@ pub fn own_entries(db: State, user: User) -> List<Entry> {
     }
   }
 
-  db.glazes.all_with_key(it => it.potter, user.id).keys().filter_map(id => find_entry(db, user, id))
+  // secrecy.stet's proofs can follow rows that are read in a `map`, but not in a `filter_map`.
+  ids = db.glazes.all_with_key(it => it.potter, user.id).keys()
+  ids.map(id => find_entry(db, user, id) else panic("a glaze's rows are its potter's"))
 }
 
 // A potter's own glazes, or all of them for a keeper.

@@ -79,6 +79,20 @@ test "a neighbor can't tell what the keeper said of a tile" with scenarios {
   })
 }
 
+test "a neighbor can't tell that a tile is waiting" with scenarios {
+  set_time_limit(5m)
+  two_worlds.run(play, worlds => {
+    (here, minh) = (Village(), joined("minh"))
+    id = here.add_glaze("Celadon")
+    mix = Seen.of(here.sheet(id).mix)
+    _ = worlds.secretly(
+      owner: here.lan,
+      outsiders: [minh, anonymous()],
+      () => here.lan.post_call(Server.firings.hand_in(id, mix)),
+    )
+  })
+}
+
 // This is called for each of two potters, on one server.
 fn set_up_users(name: Str) -> Customer {
   (potter, signed_out, keeper) = (joined(name), joined("old-{name}"), signed_in("keeper"))

@@ -121,7 +121,7 @@ export query summaries(user: User, db: State, material_id: Text?) -> List<Summar
     }
   }
 
-  var entries = access.readable_entries(db, user)
-  if material_id is some(id) { entries.retain(entry => entry.recipe.uses(id)) }
-  entries.map(entry => Summary(db, entry))
+  access.readable_entries(db, user)
+    .filter(entry => if material_id is some(id) { entry.recipe.uses(id) } else { true })
+    .map(entry => Summary(db, entry))
 }

@@ -1,20 +1,141 @@
-// A proof that the register tells nothing of a recipe but its standing. Nothing calls this.
-import server/backend { User }
+// Proofs that a neighbor is told nothing of a glaze's private rows but its standing. Each asks the
+// server something, swaps those rows for any others, and asks again. Nothing calls these.
+import calls { CallError, Edit, Seen }
+import error
+import server/backend { Tx, User }
 import server/private_rows { Private }
+import ../share/mix { Mix }
 import ../share/recipe { Recipe }
+import ../share/standing { Tile, Verdict }
 import ./access
+import ./firings
+import ./glazes
+import ./recipes { Written }
 import ./register
+import ./roles { Role }
 import ./state { State }
 
-// Swapping a recipe for any other that has the same standing makes no difference to the answer.
-pub fn register_shows_only_standing(edit db: State, user: User, id: Str, other: Recipe) -> Bool
-    fails nothing {
+// Other private rows for a glaze. It may gain or lose a waiting tile, or its verdicts.
+pub data Swap { glaze_id: Text, recipe: Recipe, tile: Tile?, verdicts: List<Verdict>? }
+
+fn Swap.apply(self, edit db: State) {
+  glaze = db.glazes.get(@glaze_id) else return
+  db.recipes.put(@glaze_id, Private(glaze.potter_id, @recipe))
+  if @tile is some(tile) {
+    db.tiles.put(@glaze_id, Private(glaze.potter_id, tile))
+  } else {
+    db.tiles.remove(@glaze_id)
+  }
+
+  if @verdicts is some(verdicts) {
+    db.verdicts.put(@glaze_id, Private(glaze.potter_id, verdicts))
+  } else {
+    db.verdicts.remove(@glaze_id)
+  }
+}
+
+// This doesn't ask access.stet, or a slip there would change the rule along with the code.
+fn Swap.is_hidden_from(self, user: User, db: State) -> Bool {
+  db.glazes.get(@glaze_id)?.potter_id != user.id and user.role < Role.keeper.rank()
+}
+
+// A refusal could give a recipe away too.
+type Answer<T> = replied(T) | refused(CallError) | failed(error.Error)
+
+fn answer<T>(ask: fn() -> T fails CallError | error.Error) -> Answer<T> {
+  reply = ask() catch failure {
+    return match failure {
+      CallError(refusal) => :refused(refusal)
+      error.Error(fault) => :failed(fault)
+    }
+  }
+
+  :replied(reply)
+}
+
+pub fn register_shows_only_standing(edit db: State, user: User, swap: Swap) -> Bool fails nothing {
   claim result
 
-  saved = db.recipes.get(id) else return true
-  standing = access.public_standing(db, id)
+  if not db.glazes.has(swap.glaze_id) { return true }
+  standing = access.public_standing(db, swap.glaze_id)
   before = register.list(user, db) catch _ { return false }
-  db.recipes.put(id, Private(saved.owner, other))
+  swap.apply(edit db)
   after = register.list(user, db) catch _ { return false }
-  access.public_standing(db, id) != standing or after == before
+  access.public_standing(db, swap.glaze_id) != standing or after == before
+}
+
+pub fn opening_a_glaze_tells_nothing(
+  edit db: State,
+  user: User,
+  swap: Swap,
+  id: Text,
+) -> ProofOnly<Bool> fails nothing {
+  proved require db.is_valid() and swap.is_hidden_from(user, db)
+  claim result
+
+  before = (answer(() => glazes.one(user, db, id)), answer(() => recipes.to_edit(user, db, id)))
+  swap.apply(edit db)
+  after = (answer(() => glazes.one(user, db, id)), answer(() => recipes.to_edit(user, db, id)))
+  proof_only(identical(before, after))
+}
+
+pub fn own_glazes_tell_nothing(edit db: State, user: User, swap: Swap) -> ProofOnly<Bool>
+    fails nothing {
+  proved require db.is_valid() and swap.is_hidden_from(user, db)
+  claim result
+
+  before = answer(() => glazes.mine(user, db))
+  swap.apply(edit db)
+  after = answer(() => glazes.mine(user, db))
+  proof_only(identical(before, after))
+}
+
+pub fn summaries_tell_nothing(
+  edit db: State,
+  user: User,
+  swap: Swap,
+  material_id: Text?,
+) -> ProofOnly<Bool> fails nothing {
+  proved require db.is_valid() and swap.is_hidden_from(user, db)
+  claim result
+
+  before = answer(() => glazes.summaries(user, db, material_id))
+  swap.apply(edit db)
+  after = answer(() => glazes.summaries(user, db, material_id))
+  proof_only(identical(before, after))
+}
+
+// These mutations compare what they're sent with the private rows, so each could confirm a guess.
+pub type Guess =
+  | update(Edit<Written>)
+  | delete(Seen<Written>)
+  | hand_in(Seen<Mix>)
+  | take_back(Seen<Tile>)
+
+fn Guess.send(self, user: User, edit db: State, edit tx: Tx, id: Text) {
+  match self {
+    :update(change) => { _ = recipes.update(user, edit db, id, change) }
+    :delete(seen) => recipes.delete(user, edit db, id, seen)
+    :hand_in(seen) => firings.hand_in(user, edit db, edit tx, id, seen)
+    :take_back(seen) => firings.take_back(user, edit db, id, seen)
+  }
+}
+
+pub fn a_guess_is_never_confirmed(
+  edit db: State,
+  edit tx: Tx,
+  user: User,
+  swap: Swap,
+  guess: Guess,
+) -> ProofOnly<Bool> fails nothing {
+  proved require db.is_valid() and swap.is_hidden_from(user, db)
+  claim result
+
+  var swapped = copy db
+
+  // allow(lost-edit): Only the answer matters.
+  swap.apply(edit swapped)
+  before = answer(() => guess.send(user, edit db, edit tx, swap.glaze_id))
+  after = answer(() => guess.send(user, edit swapped, edit tx, swap.glaze_id))
+  proof_only(identical(before, after))
 }
