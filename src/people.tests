@@ -5,6 +5,7 @@ import ./main { play }
 import ./people
 import ./reset
 import ./roles { Role }
+import ./village { Village }
 
 // Returns someone whom the keeper has invited, and their account's id.
 pub fn invited(name: Str, role: Role = :potter) -> (TestClient, Text) {
@@ -61,5 +62,29 @@ test "a keeper can disable another, even the first, but not themselves" with sce
     ann.send(Server.people.set_disabled(id_of(ann, "keeper"), true))
     expect first.send(Server.people.list()) fails e and e.kind is :signed_out
     expect ann.send(Server.people.set_disabled(ann_id, true)) fails e and e.kind is :forbidden
+  })
+}
+
+test "a withdrawn invitation's link no longer works" with scenarios {
+  play(() => {
+    (keeper, since) = (signed_in("keeper"), checkpoint())
+    keeper.send(Server.people.invite("ann", "ann@example.com", :keeper))
+    code = mailed_code("ann", since)
+    keeper.send(Server.people.withdraw(id_of(keeper, "ann")))
+    expect anonymous().send(Server.reset.set_password(code, "a-password")) fails _
+    expect keeper.send(Server.people.list()).map(it => it.email) == ["keeper@example.com"]
+  })
+}
+
+// A sheet needs its potter's name, so the keeper's lists would fail without it.
+test "a potter who has joined can't be withdrawn or invited again" with scenarios {
+  play(() => {
+    here = Village()
+    id = here.add_glaze("Celadon")
+    expect here.keeper.send(Server.people.invite("Mai", "lan@example.com", :keeper)) fails e
+      and e.code == "taken"
+    expect here.keeper.send(Server.people.withdraw(id_of(here.keeper, "lan"))) fails e
+      and e.kind is :invalid
+    expect here.sheet(id).potter == "lan"
   })
 }

@@ -1,0 +1,168 @@
+// Plays generated steps on the server and on a plain model of NOTES.md, which shares none of its
+// code. The proofs say what may be saved. This checks that what's asked for is saved.
+import calls { Edit, Seen }
+import server/scenarios { kill, start }
+import ../share/components { Hundredths, Percentages }
+import ../share/mix { Tenths }
+import ../share/standing { Standing, Tile, Verdict }
+import ./account { joined }
+import ./firings { Judgment }
+import ./main { play }
+import ./village { Village, march, pass }
+import ./recipes
+import ./tolerance
+import ./register
+import ./glazes
+
+type Pot = celadon | slip
+
+// Grams of ash in a kilogram of glaze. The rest is clay.
+table Weighing | ash: Int {
+  usual        | 400
+  nudged       | 425
+  heavy        | 600
+}
+
+// The ash's lime, in hundredths of a percent. The names are for the usual weights and tolerance.
+table Delivery | lime: Int {
+  usual        | 4000
+  at_limit     | 4250
+  past_limit   | 3749
+}
+
+// The tolerance for lime, in hundredths of a point.
+table Limit | lime: Int {
+  zero      | 0
+  usual     | 100
+  wide      | 1000
+}
+
+type Deed = reweigh(Weighing) | replace | hand_in | take_back | judge(has_passed: Bool) | withdraw
+type Step = on(Pot, Deed) | deliver(Delivery) | tolerate(Limit) | crash
+type Steps = List<Step> where 8 <= it.size <= 20
+
+// In hundred-thousandths of a percent, which is exact for a kilogram.
+type Makeup = List<Int>
+
+// `passed` is the tile of the last verdict, if that was a pass.
+data ModelGlaze {
+  ash: Int = 400,
+  waiting: Makeup? = none,
+  passed: Makeup? = none,
+  verdicts: Int = 0,
+}
+
+data Model { glazes: List<ModelGlaze>, ash_lime: Int = 4000, lime_limit: Int = 100 }
+
+fn makeup(ash: Int, ash_lime: Int) -> Makeup {
+  (of_ash, of_clay) = ([2000, 500, ash_lime, 400, 1000, 100], [6000, 2500, 0, 0, 200, 300])
+  List.filled_by(6, i => ash * of_ash[i] + (1000 - ash) * of_clay[i])
+}
+
+fn Model.standing(self, glaze: ModelGlaze) -> Standing {
+  if glaze.verdicts == 0 { return :untested }
+  tested = glaze.passed else return :refused
+  (now, limits) = (makeup(glaze.ash, @ash_lime), [200, 100, @lime_limit, 50, 50, 50])
+  for i, limit in limits {
+    if (now[i] - tested[i]).abs() > 1000 * limit { return :needs_retest }
+  }
+
+  :approved
+}
+
+// Returns false if the book should refuse it.
+fn ModelGlaze.apply(edit self, deed: Deed, ash_lime: Int) -> Bool {
+  match deed {
+    :reweigh(weighing) => @ash = weighing.ash
+    :replace => self = ModelGlaze {}
+    :hand_in if @waiting is none => @waiting = makeup(@ash, ash_lime)
+    :take_back if @waiting is not none => @waiting = none
+    :judge(has_passed) if @waiting is not none => {
+      @passed = if has_passed { @waiting } else { none }
+      @waiting = none
+      @verdicts += 1
+    }
+    :withdraw if @passed is not none => {
+      @passed = none
+      @verdicts += 1
+    }
+    else => return false
+  }
+
+  true
+}
+
+// Returns false if the server refuses it. A tile or a verdict that isn't there is made up.
+fn send(here: Village, edit id: Text, deed: Deed) -> Bool {
+  sheet = here.sheet(id)
+  tile = sheet.tile else Tile { number: 1, mix: sheet.mix, handed_in_at: Moment.epoch() }
+  verdict = sheet.verdicts.last()
+    else Verdict { tile, outcome: :passed, date: march(1), note: "", keeper: "" }
+  {
+    match deed {
+      :reweigh(to) =>
+        here.reweigh(id, Tenths.units(10 * to.ash), Tenths.units(10 * (1000 - to.ash)))
+      :replace => {
+        here.lan.send(Server.recipes.delete(id, Seen.of(sheet.written)))
+        id = here.add_glaze(sheet.written.name)
+      }
+      :hand_in => { _ = here.hand_in(id) }
+      :take_back => here.lan.send(Server.firings.take_back(id, Seen.of(tile)))
+      :judge(has_passed) => {
+        judgment = Judgment { ..pass, has_passed }
+        here.keeper.send(Server.firings.judge(id, Seen.of(tile), judgment))
+      }
+      :withdraw => here.keeper.send(Server.firings.withdraw(id, Seen.of(verdict), "It ran."))
+    }
+  } catch refusal {
+    expect refusal.kind is :invalid
+    return false
+  }
+
+  true
+}
+
+fn set_lime_tolerance(here: Village, limit: Limit) {
+  saved = here.keeper.send(Server.tolerance.current())
+  wanted = Percentages { ..saved, lime: Hundredths.units(limit.lime) }
+  _ = here.keeper.send(Server.tolerance.update(Edit.of(saved, wanted)))
+}
+
+test "the book agrees with a plain model, whatever happens in whatever order" (steps: Steps)
+    with scenarios {
+  set_time_limit(5m)
+  play(() => {
+    // Both glazes begin approved, and Slip has another tile waiting.
+    (here, minh) = (Village(), joined("minh"))
+    var ids = Pot.all.map(pot => here.approved_glaze(pot.name))
+    _ = here.hand_in(ids[1])
+    approved = ModelGlaze { passed: makeup(400, 4000), verdicts: 1 }
+    var model = Model { glazes: [approved, ModelGlaze { ..approved, waiting: approved.passed }] }
+
+    for step in steps {
+      match step {
+        :on(pot, deed) => {
+          is_allowed = model.glazes[Int(pot)].apply(deed, model.ash_lime)
+          expect send(here, edit ids[Int(pot)], deed) == is_allowed
+        }
+        :deliver(delivery) => {
+          here.deliver_ash(Hundredths.units(delivery.lime))
+          model.ash_lime = delivery.lime
+        }
+        :tolerate(limit) => {
+          set_lime_tolerance(here, limit)
+          model.lime_limit = limit.lime
+        }
+        :crash => {
+          kill()
+          start([])
+        }
+      }
+
+      expect minh.send(Server.register.list()).map(it => it.standing)
+        == model.glazes.map(it => model.standing(it))
+      expect here.lan.send(Server.glazes.mine()).map(it => (it.tile is none, Int(it.verdicts.size)))
+        == model.glazes.map(it => (it.waiting is none, it.verdicts))
+    }
+  })
+}
