@@ -50,6 +50,11 @@ pub fn Percentages.total(self) -> Hundredths {
 pub type Analysis = Percentages
   where it.total() <= 100, "The components can't add up to more than 100%."
 
+// This would notice if `total` skipped a component.
+pub proof fn analysis_is_at_most_whole(analysis: Analysis) {
+  claim Component.all.sum(component => analysis.get(component).units) <= 100 * 100
+}
+
 // How far each component may move from the tested makeup, in percentage points either way.
 pub type Tolerance = Percentages
 

@@ -38,6 +38,18 @@ test "a potter reads the materials, and can't add one" with test_tabs {
   })
 }
 
+// The page refuses these before it sends them, so this writes the request itself.
+test "the server takes an analysis of 100%, and no more" {
+  play(() => {
+    keeper = signed_in("keeper")
+    others = `"silica":50,"alumina":20,"lime":10,"magnesia":10,"alkalis":5`
+    for (iron, status) in [("5.01", 400), ("-0.01", 400), ("5", 200)] {
+      body = `{"name":"Stone","batch":{"analysis":{` + others + `,"iron":` + iron + `}}}`
+      expect keeper.post("/_calls/materials/add", body).status() == status
+    }
+  })
+}
+
 test "two materials can't share a name" {
   play(() => {
     expect add_material(Village().keeper, " ASH ", ash_analysis) fails e

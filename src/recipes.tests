@@ -90,6 +90,28 @@ test "a tone mark makes a different name" {
   })
 }
 
+test "a name is the same whether or not a keyboard joins its tone marks to their letters" {
+  play(() => {
+    here = Village()
+    _ = here.add_glaze("Men ng\u{1ecd}c")
+    expect here.add_glaze("Men ngo\u{323}c") fails e
+      and e.message == "The register already has a glaze with that name."
+  })
+}
+
+test "a glaze can't be renamed to a neighbor's name, and keeps its approval under a new one" {
+  play(() => {
+    here = Village()
+    (id, saved) = (here.approved_glaze("Celadon"), here.recipe("Celadon"))
+    _ = joined("minh").send(Server.recipes.add(here.recipe("Honey")))
+    expect here.lan.send(Server.recipes.update(id, Edit.of(saved, here.recipe("honey")))) fails e
+      and e.message == "The register already has a glaze with that name."
+    _ = here.lan.send(Server.recipes.update(id, Edit.of(saved, here.recipe("Jade"))))
+    expect here.sheet(id).standing is :approved
+    expect here.sheet(here.add_glaze("Celadon")).standing is :untested
+  })
+}
+
 test "a glaze is added once, even if it's sent again after the server is killed" {
   play(() => {
     here = Village()
