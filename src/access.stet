@@ -80,6 +80,7 @@ pub fn entry_to_change(db: State, user: User, id: Str) -> Entry {
 }
 
 pub fn own_entries(db: State, user: User) -> List<Entry> {
+  claim every found in result { found.is_saved_in(db) }
   claim if db.is_valid() {
     every id: Text {
       (db.glazes.row(id)?.potter_id == user.id) == any found in result { found.id == id }

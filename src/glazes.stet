@@ -23,6 +23,9 @@ pub data Sheet {
 }
 
 fn Sheet.new(db: State, user: User, entry: Entry) -> Sheet {
+  claim result.id == entry.id
+  claim if db.is_valid() and entry.is_saved_in(db) { result.is_true(db) }
+
   mix = db.mix_of(entry.recipe)
   Sheet {
     id: entry.id,

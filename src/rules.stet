@@ -101,6 +101,7 @@ pub State is saved_state.Stored {
 
     checks.guard_rule("a recipe's materials are in the book", are_stocked)
 
+    // The prover doesn't get these from `have_passed`. List only what's guarded above.
     all_hold = have_recipes and owners_match and ids_match and are_stocked
     proved require if before.is_valid() and checks.have_passed() and all_hold { after.is_valid() }
   }
