@@ -19,12 +19,13 @@
 3. Only its potter can change or delete a glaze, and it never becomes someone else's.
 4. Only a keeper can change the materials or the tolerance.
 5. Only a keeper can pass or fail a tile, or withdraw an approval.
-6. A tile records the recipe and the batches as they were when it was handed in.
-7. A pass is for the tile that was handed in, whatever has changed since.
+6. A tile records the recipe and the batches as they were when it was handed in. It waits until it's judged, unless its potter removes it.
+7. A pass or a failure is for the tile that was handed in, whatever has changed since, and a tile is judged only once. A withdrawal is of the latest pass.
 8. Nobody rewrites a past batch or a past verdict.
 9. A material's components never add up to more than 100%.
 10. No two glazes share a name, and no two materials do.
 11. Deleting a glaze deletes its recipe, its tile and its verdicts.
+12. Every glaze has a recipe, of materials that are in the book. Its recipe, tile and verdicts are saved as its potter's.
 
 ## Other rules
 - The components are silica, alumina, lime, magnesia, alkalis and iron, each recorded to 0.01%.

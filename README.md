@@ -13,28 +13,42 @@ Open http://127.0.0.1:8081 and sign in as that keeper. Add the materials, and in
 To check it, run `stet prove --thorough` and `stet test --thorough --scripts`. The tests need Node 22.15 or later, and Python 3.9 or later.
 
 ## What's proved
-- **Standing.** Given today's mix, the verdicts and the tolerance, a glaze is approved exactly when its last verdict is a pass and no component has moved past the tolerance from that tile. Today's mix has the recipe's weights and each material's newest batch. That each screen passes in the right glaze's rows is only tested.
-- **Privacy.** A saved recipe, tile or verdict opens only for its owner or a keeper. The compiler checks that nothing else reads one, apart from the store's rules and the function that returns a standing. The register's answer is the same for any two recipes that have the same standing. That a verdict is saved as its potter's, and that nothing private is copied elsewhere, are only tested.
+The proofs are about the server and the chemistry, and about calls that return. They trust Stet's store, and its word on who is calling. Many assume that the tables agree, as described below.
+
+- **Standing** (src/truth.stet). A glaze is approved exactly when its last verdict is a pass and no component of today's mix is past today's tolerance from that tile. Today's mix has the recipe's materials and weights, and the number and makeup of each one's newest batch.
+  - The register, a glaze's sheet and each summary give that standing, from that glaze's own recipe and verdicts. A sheet's recipe, mix, tile and verdicts are that glaze's too.
+  - The register lists every glaze, and working out its standing never panics. A potter's list has just their own glazes, and the keeper's has just those with a tile waiting.
+  - A forecast lists just the glazes whose standing would change, each with the one that it would have.
+- **Privacy** (src/secrecy.stet). A glaze's sheet opens for its potter and for a keeper, and for nobody else. The compiler checks that a saved recipe, tile or verdict is only read for one of them, apart from by the store's rules and invariants and the function that returns a standing. If a glaze's recipe, tile and verdicts are swapped for any others:
+  - the register's answer is the same, as long as the standing is;
+  - a neighbor gets the same answer or refusal when they open any glaze, or ask for their own list or for summaries;
+  - a neighbor gets the same answer when they try to edit it, delete it, hand in its tile or take that back.
 - **Changes,** for every mutation (src/rules.stet):
   - Only a keeper changes the materials or the tolerance, or gives a verdict.
   - Only its potter changes or deletes a glaze's name and recipe, and a deleted glaze leaves no recipe, tile or verdict.
-  - A tile records the recipe and batches of the moment when it's handed in, and a pass is for the tile that was waiting.
+  - A tile records today's mix as of the moment when it's handed in. It then waits until it's judged, or its potter takes it back or deletes the glaze.
+  - A pass or a failure is for the tile that was waiting, and uses it up. A withdrawal is of the pass just before it.
   - Past batches are never rewritten, and nor are the verdicts on a glaze that's still in the book.
+- **The tables agree** in a new book, and after every mutation (src/consistency.stet). Every glaze has a recipe, whose materials are all in the book under their own ids. Every recipe, tile and verdict has a glaze, and is saved as its potter's.
+- **Suggested weights** (share/rebalance.stet) keep each line's material, batch and place, and keep the total. None moves by more than half, and one that's under 5% of the total doesn't move.
 
-## What's checked on every call
-A material's components add up to at most 100%, and names are unique. Suggested weights are compared with the tested tile before they're offered. The search for them is rough, and may miss some that exist.
+## What's checked as it runs
+- On every call: a material's components add up to at most 100%, names are unique, and only a keeper sets someone else's name.
+- Suggested weights are compared with the tested tile before they're offered. The search for them is rough, and may miss some that exist.
+- That the tables agree is also checked on rows that an earlier release saved. If they don't, the server won't start, and its log names the rule.
 
 ## What's only tested
-- Everything on the page, including its figures, lists and drawings, and the keeper's forecasts.
-- That allowed changes go through, who may take a tile back, firing dates, retired materials and accounts.
+- Everything on the page: its figures, lists and drawings, the outlook for a recipe that's being typed, and putting suggested weights in their fields.
+- That an allowed change goes through and saves what was asked for. src/model.tests compares the server with a plain model for that.
+- The order of lists, which glazes a material's page lists, firing dates, tile numbers, retired materials, accounts and mail.
 - Screens that are out of date, people acting at once, lost replies, crashes and restarts.
-- That no route tells a neighbor or a visitor what's in a recipe, or what the keeper said of it.
+- The rest of privacy: that visitors are refused, that potters are refused the keeper's routes, that no other route tells a neighbor anything, and that nothing private is copied elsewhere. Nothing checks what a reply's timing gives away.
 
 No native speaker has read the Vietnamese. NOTES.md has the rules, and the questions that the brief leaves open.
 
 ## Reading the code
 - share/ has the chemistry, which both sides use. Start with mix.stet and standing.stet.
-- src/ is the server: state.stet has the data, rules.stet what may change, and access.stet who may see it.
+- src/ is the server: state.stet has the data, rules.stet what may change, and access.stet who may see it. truth.stet and secrecy.stet are only for proofs.
 - site/src/ is the page. Each file has its English in a table, and site/catalogs/vi.json has the Vietnamese. `stet build` lists what's untranslated, apart from the messages that are passed to `check_unchanged`.
 
 The page uses Stet's look, data tables, combobox, dialogs, menus, toasts and icons. It leaves out tabs, so that no standing is hidden behind one, and tooltips, which a phone can't hover over. Ingredients use the plain combobox and not MultiSelect, since each needs a weight.
