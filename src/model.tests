@@ -159,9 +159,12 @@ test "the book agrees with a plain model, whatever happens in whatever order" (s
         }
       }
 
-      expect minh.send(Server.register.list()).map(it => it.standing)
-        == model.glazes.map(it => model.standing(it))
-      expect here.lan.send(Server.glazes.mine()).map(it => (it.tile is none, Int(it.verdicts.size)))
+      listings = minh.send(Server.register.list()).sorted_by(it => it.name[..])
+      expect listings.map(it => it.name) == ["celadon", "slip"]
+      expect listings.map(it => it.standing) == model.glazes.map(it => model.standing(it))
+
+      sheets = here.lan.send(Server.glazes.mine()).sorted_by(it => it.written.name[..])
+      expect sheets.map(it => (it.tile is none, Int(it.verdicts.size)))
         == model.glazes.map(it => (it.waiting is none, it.verdicts))
     }
   })
