@@ -43,6 +43,15 @@ test "a neighbor's open register shows which approvals a new batch ends" with te
   })
 }
 
+test "the menu leads back to the register" with test_tabs {
+  play(() => {
+    tab = Village().lan.open_tab("/materials")
+    tab.click(css("nav a", text: "Register"))
+    expect tab.texts(css("h1")) == ["Glaze register"]
+    expect tab.texts(css("nav [aria-current=page]")) == ["Register"]
+  })
+}
+
 test "a neighbor is sent a name and a standing, and a visitor nothing" {
   play(() => {
     here = Village()
