@@ -57,12 +57,12 @@ pub view Shell(children: view()) in Layout {
     <header>
       <a class="brand" href="/"><Icon name={icons.amphora}/>{say(:app_name)}</a>
       <nav>
-        <NavLink section=""><Icon name={icons.book_open}/>{say(:register)}</NavLink>
-        <NavLink section="glazes"><Icon name={icons.paint_bucket}/>{say(:my_glazes)}</NavLink>
-        <NavLink section="materials"><Icon name={icons.mountain}/>{say(:materials)}</NavLink>
+        <NavLink to="/"><Icon name={icons.book_open}/>{say(:register)}</NavLink>
+        <NavLink to="/glazes"><Icon name={icons.paint_bucket}/>{say(:my_glazes)}</NavLink>
+        <NavLink to="/materials"><Icon name={icons.mountain}/>{say(:materials)}</NavLink>
         if @me.is_keeper {
-          <NavLink section="firings"><Icon name={icons.flame}/>{say(:firings)}</NavLink>
-          <NavLink section="people"><Icon name={icons.users}/>{say(:people)}</NavLink>
+          <NavLink to="/firings"><Icon name={icons.flame}/>{say(:firings)}</NavLink>
+          <NavLink to="/people"><Icon name={icons.users}/>{say(:people)}</NavLink>
         }
       </nav>
       <div class="row own">
@@ -98,10 +98,10 @@ view LanguageLink() {
   }
 }
 
-view NavLink(section: Str, children: view()) {
-  live is_current = (router.segments().first() else "") == section
+view NavLink(to: Href, children: view()) {
+  live is_current = "/{router.segments().first() else ""}" == "{to}"
 
-  <a href="/{section}" aria-current={if @is_current { "page" }}>
+  <a href={to} aria-current={if @is_current { "page" }}>
     children()
   </a>
 }
