@@ -1,7 +1,8 @@
 import test_tabs { open_tab }
 import server/scenarios { anonymous, checkpoint }
-import ./account { joined, mailed_code, sign_in_by_form }
+import ./account { joined, mailed_code, sign_in_by_form, signed_in }
 import ./main { play }
+import ./people
 
 test "a mailed link replaces a forgotten password, and works once" with scenarios, test_tabs {
   play(() => {
@@ -19,5 +20,18 @@ test "a mailed link replaces a forgotten password, and works once" with scenario
     expect tab.is_visible("Sign out")
     expect old_session.send(Server.account.me()) fails e and e.kind is :signed_out
     expect anonymous().send(Server.reset.set_password(code, "a-third-password")) fails _
+  })
+}
+
+test "an invitation still works after its reader changes the language" with scenarios, test_tabs {
+  play(() => {
+    (keeper, since) = (signed_in("keeper"), checkpoint())
+    keeper.send(Server.people.invite("Lan", "lan@example.com", :potter))
+    tab = open_tab("/reset#{mailed_code("lan", since)}")
+    tab.click("Tiếng Việt")
+    tab.type("Mật khẩu", "a-password")
+    tab.click("Đặt mật khẩu")
+    expect tab.is_visible("Đã đặt mật khẩu của bạn.")
+    expect signed_in("lan").send(Server.account.me()).name == "Lan"
   })
 }
