@@ -51,3 +51,22 @@ test "every link opens a screen that its reader may see" {
     expect seen.size == reader.screens
   })
 }
+
+test "changing the language keeps the rest of the address" {
+  set_time_limit(2m)
+  play(() => {
+    tab = first_screen(each(Reader.visitor, :keeper))
+    var paths: List<Text> = ["/reset"]  // Only a mail links to this one.
+    explore(tab, edit paths)
+    for path in paths {
+      tab.visit("{path}?search=men#a-code")
+      for (label, language) in [("Tiếng Việt", "vi"), ("English", "en")] {
+        tab.click(label)
+        (before_code, code) = tab.address().cut('#')
+        (new_path, query) = before_code.cut('?')
+        expect new_path == path and code == "a-code"
+        expect (query else "").split('&').list().sorted() == ["lang={language}", "search=men"]
+      }
+    }
+  })
+}
