@@ -92,10 +92,16 @@ pub view KeepersOnly(children: view()) in Shell {
 // Each language is named in its own words, for someone who can't read the other.
 view LanguageLink() {
   if locale.language().starts_with("vi") {
-    <a class="language" href="?lang=en" lang="en">"English"</a>
+    <a class="language" href={in_language("en")} lang="en">"English"</a>
   } else {
-    <a class="language" href="?lang=vi" lang="vi">"Tiếng Việt"</a>
+    <a class="language" href={in_language("vi")} lang="vi">"Tiếng Việt"</a>
   }
+}
+
+// The rest of the address stays, since it may hold a search or the code from a mailed link.
+fn in_language(language: Str) -> Href {
+  code = router.fragment()
+  router.with_current_query(if code.is_empty() { "?lang={language}" } else { "?lang={language}#{code}" })
 }
 
 view NavLink(to: Href, children: view()) {
