@@ -184,6 +184,24 @@ test "the keeper works through the tiles that are waiting" with test_tabs {
   })
 }
 
+test "a tile that replaces another isn't shown to the keeper as the same one" with test_tabs {
+  play(() => {
+    here = Village()
+    id = here.add_glaze("Celadon")
+    in_the_kiln = here.hand_in(id)
+    here.deliver_ash(50)
+    here.lan.send(Server.firings.take_back(id, Seen.of(in_the_kiln)))
+    kill()
+    start([])
+    _ = here.hand_in(id)
+
+    tab = here.keeper.open_tab("/firings")
+    expect tab.texts(css(".tiles small")) == ["Tile 2, handed in by lan on Mar 1, 2027"]
+    tab.click("Record the firing of Celadon")
+    expect tab.is_visible("Celadon, tile 2")
+  })
+}
+
 test "a potter reads each verdict, with what the tile was made of" with test_tabs {
   play(() => {
     here = Village()
