@@ -136,6 +136,13 @@ test "the book agrees with a plain model, whatever happens in whatever order" (s
     (here, minh) = (Village(), joined("minh"))
     var ids = Pot.all.map(pot => here.approved_glaze(pot.name))
     _ = here.hand_in(ids[1])
+    var labels = Set<(Pot, Int)>()
+    for pot in Pot.all {
+      sheet = here.sheet(ids[Int(pot)])
+      _ = labels.add((pot, sheet.verdicts[0].tile.number))
+      if sheet.tile is some(tile) { expect labels.add((pot, tile.number)) }
+    }
+
     approved = ModelGlaze { passed: makeup(400, 4000), verdicts: 1 }
     var model = Model { glazes: [approved, ModelGlaze { ..approved, waiting: approved.passed }] }
 
@@ -144,6 +151,11 @@ test "the book agrees with a plain model, whatever happens in whatever order" (s
         :on(pot, deed) => {
           is_allowed = model.glazes[Int(pot)].apply(deed, model.ash_lime)
           expect send(here, edit ids[Int(pot)], deed) == is_allowed
+
+          // The keeper tells which tile came out of the kiln by its glaze's name and its number.
+          if is_allowed and deed is :hand_in {
+            expect here.sheet(ids[Int(pot)]).tile is some(tile) and labels.add((pot, tile.number))
+          }
         }
         :deliver(delivery) => {
           here.deliver_ash(Hundredths.units(delivery.lime))
