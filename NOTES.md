@@ -19,7 +19,7 @@
 3. Only its potter can change or delete a glaze, and it never becomes someone else's.
 4. Only a keeper can change the materials or the tolerance.
 5. Only a keeper can pass or fail a tile, or withdraw an approval.
-6. A tile records the recipe and the batches as they were when it was handed in. It waits until it's judged, unless its potter removes it.
+6. A tile records the recipe and the batches as they were when it was handed in. It waits until it's judged, unless its potter removes it. Its number is one that its potter hasn't used.
 7. A pass or a failure is for the tile that was handed in, whatever has changed since, and a tile is judged only once. A withdrawal is of the latest pass.
 8. Nobody rewrites a past batch or a past verdict.
 9. A material's components never add up to more than 100%.
@@ -35,6 +35,7 @@
 - A material is never deleted. A retired one stays in the recipes that have it, and can't be added to others.
 - A recipe has 1 to 20 different materials, each from 0.1 g to 100,000 g.
 - A glaze has at most one tile waiting. Its potter may take that back.
+- Each potter's tiles are numbered from 1, through all their glazes. A tile that's taken back, or whose glaze is deleted, uses up its number.
 - A firing's date is from the day that its tile was handed in to today, by Vietnam's clock.
 - After a failed tile or a withdrawn approval, a glaze is refused until a new tile passes.
 - Names that differ only in capitals or spacing are the same name. Tone marks make them different.

@@ -27,6 +27,7 @@ The proofs are about the server and the chemistry, and about calls that return. 
   - Only a keeper changes the materials or the tolerance, or gives a verdict.
   - Only its potter changes or deletes a glaze's name and recipe, and a deleted glaze leaves no recipe, tile or verdict.
   - A tile records today's mix as of the moment when it's handed in. It then waits until it's judged, or its potter takes it back or deletes the glaze.
+  - A tile's number is higher than any that the book has counted for its potter, and that count never falls.
   - A pass or a failure is for the tile that was waiting, and uses it up. A withdrawal is of the pass just before it.
   - Past batches are never rewritten, and nor are the verdicts on a glaze that's still in the book.
 - **The tables agree** in a new book, and after every mutation (src/consistency.stet). Every glaze has a recipe, whose materials are all in the book under their own ids. Every recipe, tile and verdict has a glaze, and is saved as its potter's.
@@ -40,7 +41,7 @@ The proofs are about the server and the chemistry, and about calls that return. 
 ## What's only tested
 - Everything on the page: its figures, lists and drawings, the outlook for a recipe that's being typed, and putting suggested weights in their fields.
 - That an allowed change goes through and saves what was asked for. src/model.tests compares the server with a plain model for that.
-- The order of lists, which glazes a material's page lists, firing dates, tile numbers, retired materials, accounts and mail.
+- The order of lists, which glazes a material's page lists, firing dates, retired materials, accounts and mail.
 - Screens that are out of date, people acting at once, lost replies, crashes and restarts.
 - The rest of privacy: that visitors are refused, that potters are refused the keeper's routes, that no other route tells a neighbor anything, and that nothing private is copied elsewhere. Nothing checks what a reply's timing gives away.
 

@@ -27,14 +27,25 @@ export mutation hand_in(user: User, edit db: State, edit tx: Tx, id: Text, seen:
     mix,
     message: "The recipe or a batch has changed. Check that your tile matches.",
   )
-  number = entry.verdicts.count(verdict => verdict.outcome is not :withdrawn) + 1
+
+  // A book that an earlier release saved has tiles that aren't in `tile_numbers`.
+  number = max(access.last_tile_number(db, user), entry.verdicts.last()?.tile.number else 0) + 1
+  use_up_number(edit db, user, number)
   db.tiles.put(id, Private(user.id, Tile { number, mix, handed_in_at: tx.now }))
 }
 
 // allow(mass-assignment): `seen` is only compared.
 export mutation take_back(user: User, edit db: State, id: Text, seen: Seen<Tile>) {
-  _ = waiting_tile(access.entry_to_change(db, user, id), seen)
+  tile = waiting_tile(access.entry_to_change(db, user, id), seen)
+  use_up_number(edit db, user, tile.number)
   db.tiles.remove(id)
+}
+
+// The keeper knows a fired tile by its number, and one that has left the book may be in the kiln.
+fn use_up_number(edit db: State, user: User, number: Int) {
+  if number > access.last_tile_number(db, user) {
+    db.tile_numbers.put(user.id, Private(user.id, number))
+  }
 }
 
 pub data Judgment { has_passed: Bool, fired_on: time.Date, note: Note }

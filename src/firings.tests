@@ -5,6 +5,7 @@ import ./account { joined }
 import ./main { play }
 import ./people { invited }
 import ./village { Village, march, pass, rows_of }
+import ./recipes
 
 with scenarios
 
@@ -58,6 +59,19 @@ test "a potter can't swap the tile while the keeper is looking at it" {
     _ = here.hand_in(id)
     expect here.keeper.send(Server.firings.judge(id, Seen.of(fired), pass)) fails e
       and e.message.starts_with("Another tile")
+  })
+}
+
+test "each potter's tiles are numbered on their own, through all their glazes" {
+  play(() => {
+    here = Village()
+    next_door = Village { ..here, lan: joined("minh") }
+    id = here.add_glaze("Celadon")
+    expect here.hand_in(id).number == 1
+    expect next_door.hand_in(next_door.add_glaze("Honey")).number == 1
+    expect here.hand_in(here.add_glaze("Slip")).number == 2
+    here.lan.send(Server.recipes.delete(id, Seen.of(here.recipe("Celadon"))))
+    expect here.hand_in(here.add_glaze("Celadon")).number == 3
   })
 }
 

@@ -10,7 +10,7 @@ pub State is saved_state.Stored {
   // also has `stet prove` show that no mutation can break its rule.
   fn rules(before: State, after: State, edit tx: saved_state.Tx) {
     // A new table won't compile until it's listed here.
-    State { names, materials, tolerance, glazes, recipes, tiles, verdicts } = after
+    State { names, materials, tolerance, tile_numbers, glazes, recipes, tiles, verdicts } = after
     is_keeper = roles.is_keeper(tx.role)
 
     only_own_name = names.all_changes(before.names, (id, _, _) => id == tx.user_id)
@@ -47,6 +47,18 @@ pub State is saved_state.Stored {
       tiles_are_true(before, after, tx.user_id),
     )
     proved require kept_tiles
+
+    only_rise = tile_numbers.all_changes(before.tile_numbers, (id, old_row, new_row) => {
+      id == tx.user_id
+        and new_row?.owner == id
+        and (inside(new_row) else 0) > (inside(old_row) else 0)
+    })
+
+    kept_numbers = tx.keeps_rule(
+      "a potter's tile never gets a number that they've used",
+      only_rise and tile_numbers_are_new(before, after),
+    )
+    proved require kept_numbers
 
     kept_waiting = tx.keeps_rule(
       "a tile waits until it's judged, or its potter takes it back",
@@ -139,6 +151,17 @@ fn tiles_are_true(before: State, after: State, user_id: Str) -> Bool {
       and before.may_write(user_id, id, new_row?.owner)
       and tile.mix == before.mix_of(recipe)
   })
+}
+
+fn tile_numbers_are_new(before: State, after: State) -> Bool {
+  after.tiles.all_changes(before.tiles, (_, _, row) => {
+    (potter_id, tile) = (row?.owner else return true, inside(row) else return true)
+    before.last_tile_number(potter_id) < tile.number <= after.last_tile_number(potter_id)
+  })
+}
+
+fn State.last_tile_number(self, potter_id: Str) -> Int {
+  inside(@tile_numbers.get(potter_id)) else 0
 }
 
 fn tiles_are_accounted_for(before: State, after: State, user_id: Str) -> Bool {

@@ -38,6 +38,10 @@ pub type State {
   pub materials: store.Table<Text, Material, store.InMemory, MaterialIndexes> = store.Table(),
   pub tolerance: Tolerance = usual_tolerance,
 
+  // By user id, the highest number that a tile of theirs has had. It outlasts the tile and its
+  // glaze.
+  pub tile_numbers: store.Table<Text, Private<Int>> = store.Table(),
+
   // The rest are by the glaze's id. A private row's owner is the glaze's potter.
   pub glazes: store.Table<Text, Glaze, store.InMemory, GlazeIndexes> = store.Table(),
   pub recipes: store.Table<Text, Private<Recipe>> = store.Table(),

@@ -15,6 +15,7 @@ const ash = Material { id: "ash", name: "Ash", batches: [first_batch] }
 const all_ash = Recipe { ingredients: [Ingredient { material_id: "ash", grams: 100 }], notes: "" }
 const first_tile = Tile { number: 1, mix: [ash.weigh_out(100)], handed_in_at: Moment.epoch() }
 const second_tile = Tile { ..first_tile, number: 2 }
+const third_tile = Tile { ..first_tile, number: 3 }
 
 const first_pass = Verdict {
   tile: first_tile,
@@ -37,9 +38,14 @@ fn sample_state() -> State {
     sample.recipes.insert(id, Private("lan", all_ash))
   }
 
-  sample.tiles.insert("jade", Private("lan", second_tile))
+  hand_in(edit sample, "jade", second_tile)
   set_verdicts(edit sample, "jade", [first_pass])
   sample
+}
+
+fn hand_in(edit db: State, id: Str, tile: Tile) {
+  db.tiles.put(id, Private("lan", tile))
+  db.tile_numbers.put("lan", Private("lan", tile.number))
 }
 
 fn set_verdicts(edit db: State, id: Str, verdicts: List<Verdict>) {
@@ -107,13 +113,28 @@ test "a glaze never becomes someone else's" {
 
 test "a tile records its potter's recipe as it was mixed" {
   rule = "a tile records its potter's recipe as it was mixed"
-  tile = Private("lan", first_tile)
-  expect is_allowed("lan", db => db.tiles.put("honey", tile))
-  expect broken_rule(each("minh", "keeper"), db => db.tiles.put("honey", tile)) == rule
-  expect broken_rule("lan", db => db.tiles.put("jade", tile)) == rule
+  expect is_allowed("lan", db => hand_in(edit db, "honey", third_tile))
+  expect broken_rule(each("minh", "keeper"), db => hand_in(edit db, "honey", third_tile)) == rule
+  expect broken_rule("lan", db => hand_in(edit db, "jade", third_tile)) == rule
 
-  heavier = Tile { ..first_tile, mix: [ash.weigh_out(101)] }
-  expect broken_rule("lan", db => db.tiles.put("honey", Private("lan", heavier))) == rule
+  heavier = Tile { ..third_tile, mix: [ash.weigh_out(101)] }
+  expect broken_rule("lan", db => hand_in(edit db, "honey", heavier)) == rule
+}
+
+test "a potter's tile never gets a number that they've used" {
+  rule = "a potter's tile never gets a number that they've used"
+  for used in [first_tile, second_tile] {
+    expect broken_rule("lan", db => hand_in(edit db, "honey", used)) == rule
+  }
+
+  // Each of these would let the next tile repeat a number.
+  expect broken_rule("lan", db => db.tiles.put("honey", Private("lan", third_tile))) == rule
+  expect broken_rule("lan", db => db.tile_numbers.put("lan", Private("lan", 1))) == rule
+  expect broken_rule("lan", db => db.tile_numbers.remove("lan")) == rule
+
+  // Nor is the count anyone else's to keep.
+  expect broken_rule("minh", db => db.tile_numbers.put("lan", Private("lan", 3))) == rule
+  expect broken_rule("lan", db => db.tile_numbers.put("lan", Private("minh", 3))) == rule
 }
 
 test "a tile waits until it's judged, or its potter takes it back" {
