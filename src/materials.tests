@@ -57,6 +57,17 @@ test "two materials can't share a name" {
   })
 }
 
+test "a material's name can't read the same as another's, or be invisible" {
+  play(() => {
+    keeper = signed_in("keeper")
+    _ = add_material(keeper, "Thủy tinh", ash_analysis)
+    expect add_material(keeper, "Thuỷ tinh", ash_analysis) fails e
+      and e.message == "There's already a material with that name."
+    expect add_material(keeper, "\u{200b}", ash_analysis) fails e
+      and e.message == "Enter a name of up to 60 characters."
+  })
+}
+
 test "a new batch takes over, and the earlier one stays on record" with test_tabs {
   play(() => {
     tab = Village().keeper.open_tab("/materials")

@@ -99,6 +99,25 @@ test "a name is the same whether or not a keyboard joins its tone marks to their
   })
 }
 
+test "a name that reads the same as a neighbor's is refused" {
+  play(() => {
+    here = Village()
+    _ = joined("minh").send(Server.recipes.add(here.recipe("Men hỏa biến đỏ")))
+    for name in [
+      "Men hoả biến đỏ",  // Keyboards differ on which vowel takes the tone mark.
+      "Men\u{a0}hỏa biến đỏ",
+      "Men hỏa biến đỏ\u{200b}",
+      "Men hỏa biến \u{d0}ỏ",
+    ] {
+      expect here.add_glaze(name) fails e
+        and e.message == "The register already has a glaze with that name."
+    }
+
+    expect here.add_glaze("\u{200b}") fails e
+      and e.message == "Enter a name of up to 60 characters."
+  })
+}
+
 test "a glaze can't be renamed to a neighbor's name, and keeps its approval under a new one" {
   play(() => {
     here = Village()
