@@ -38,5 +38,6 @@
 - Each potter's tiles are numbered from 1, through all their glazes. A tile that's taken back, or whose glaze is deleted, uses up its number.
 - A firing's date is from the day that its tile was handed in to today, by Vietnam's clock.
 - After a failed tile or a withdrawn approval, a glaze is refused until a new tile passes.
-- Names that differ only in capitals or spacing are the same name. Tone marks make them different.
+- Names that differ only in capitals, spacing, invisible characters, Ð for Đ, or which vowel takes the tone mark (hỏa, hoả) are the same name. Another tone makes them different. Two that are already in the book stay until one is renamed.
+- A glaze's or a material's name can't be wholly invisible.
 - Suggested weights keep the total, move no weight by more than half, and leave alone any ingredient under 5% of the total. They aren't saved until the potter saves them.

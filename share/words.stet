@@ -7,5 +7,38 @@ pub type Name = Text
 
 pub type Note = Text where it.char_count() <= 500, "Keep this to 500 characters."
 
-// Two names are the same if they differ only in capitals or spacing.
-pub fn name_key(name: Str) -> Text { unicode.name_key(name).words().list().join(" ") }
+// Two names are the same if they differ only in capitals, spacing, invisible characters or which
+// vowel takes a tone mark. This is empty for a name that shows nothing.
+pub fn name_key(name: Str) -> Text {
+  visible = unicode.split_where(name, is_invisible).join("")
+
+  // In capitals the Icelandic ð looks just like đ, and older Vietnamese text has it in its place.
+  folded = unicode.name_key(visible).replace("ð", "đ")
+  unicode.words(folded).map(with_tones_after_vowels).join(" ")
+}
+
+fn is_invisible(character: Char) -> Bool {
+  unicode.is_default_ignorable(character)
+    or (unicode.category(character) is :control and not character.is_space())
+}
+
+// Moves each tone mark to the end of its run of vowels, so that hỏa and hoả come out the same.
+fn with_tones_after_vowels(word: Str) -> Text {
+  var spelled = "", tones = ""
+  for character in unicode.nfd(word).chars {
+    match character {
+      // The five tones.
+      '\u{300}' | '\u{301}' | '\u{303}' | '\u{309}' | '\u{323}' => tones.push_char(character)
+
+      // The vowels, and the marks that make â, ă and ơ of them.
+      'a' | 'e' | 'i' | 'o' | 'u' | 'y' | '\u{302}' | '\u{306}' | '\u{31b}' =>
+        spelled.push_char(character)
+      else => {
+        spelled.add("{tones}{character}")
+        tones.clear()
+      }
+    }
+  }
+
+  spelled + tones
+}

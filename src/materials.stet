@@ -58,7 +58,13 @@ fn find(db: State, id: Str) -> Material {
 }
 
 fn check_name_is_free(db: State, name: Str, own_id: Str) {
-  if db.materials.find(it => it.name, name_key(name)) is some((id, _)) and id != own_id {
+  key = name_key(name)
+  if key.is_empty() {
+    fail calls.invalid("Enter a name of up to 60 characters.", field: "name")
+  }
+
+  holders = db.materials.all_with_key(it => it.name, key).keys()
+  if not holders.is_empty() and not holders.has(own_id) {
     fail calls.invalid("There's already a material with that name.", field: "name")
   }
 }

@@ -44,12 +44,21 @@ export mutation delete(user: User, edit db: State, id: Text, seen: Seen<Written>
 
 fn save(edit db: State, user: User, id: Str, written: Written) {
   Written { name, ingredients, notes } = written
-  if db.glazes.find(it => it.name, name_key(name)) is some((other, _)) and other != id {
-    fail calls.invalid("The register already has a glaze with that name.", field: "name")
-  }
-
+  check_name_is_free(db, name, id)
   db.glazes.put(id, Glaze { name, potter_id: user.id })
   db.recipes.put(id, Private(user.id, Recipe { ingredients, notes }))
+}
+
+fn check_name_is_free(db: State, name: Str, own_id: Str) {
+  key = name_key(name)
+  if key.is_empty() {
+    fail calls.invalid("Enter a name of up to 60 characters.", field: "name")
+  }
+
+  holders = db.glazes.all_with_key(it => it.name, key).keys()
+  if not holders.is_empty() and not holders.has(own_id) {
+    fail calls.invalid("The register already has a glaze with that name.", field: "name")
+  }
 }
 
 // `earlier` is what the recipe had before, which may stay even if it has since been retired.

@@ -16,6 +16,19 @@ pub State is saved_state.Stored {
     only_own_name = names.all_changes(before.names, (id, _, _) => id == tx.user_id)
     tx.guard_rule("only a keeper can set someone else's name", is_keeper or only_own_name)
 
+    names_are_free = glazes.all_new_values(
+      before.glazes,
+      glaze => name_key(glaze.name),
+      key => glazes.count_by(it => it.name, key) == 1,
+    )
+      and materials.all_new_values(
+        before.materials,
+        material => name_key(material.name),
+        key => materials.count_by(it => it.name, key) == 1,
+      )
+
+    tx.guard_rule("a glaze or a material isn't given another's name", names_are_free)
+
     same_materials = materials.all_changes(before.materials, (_, _, _) => false)
     kept_materials =
       tx.keeps_rule("only a keeper can change the materials", is_keeper or same_materials)

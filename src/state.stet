@@ -16,10 +16,12 @@ import ../share/words { Name, name_key }
 import ./roles { Role }
 import ./truth
 
+// A rule keeps names apart. A unique index would stop the server from starting on a book where an
+// earlier release let in two that now count as the same.
 pub data MaterialIndexes { name: store.Index<Text> }
 
 pub MaterialIndexes is store.Indexes<Text, Material> {
-  fn add_keys(edit self, _id: Text, row: Material) { @name.add_unique(name_key(row.name)) }
+  fn add_keys(edit self, _id: Text, row: Material) { @name.add(name_key(row.name)) }
 }
 
 // The part of a glaze that isn't secret.
@@ -28,7 +30,7 @@ pub data GlazeIndexes { name: store.Index<Text>, potter: store.Index<Text> }
 
 pub GlazeIndexes is store.Indexes<Text, Glaze> {
   fn add_keys(edit self, _id: Text, glaze: Glaze) {
-    @name.add_unique(name_key(glaze.name))
+    @name.add(name_key(glaze.name))
     @potter.add(glaze.potter_id)
   }
 }

@@ -72,6 +72,24 @@ test "only a keeper can set someone else's name" {
   expect not is_allowed("minh", db => db.names.put("lan", "Lan"))
 }
 
+test "a glaze or a material isn't given another's name" {
+  rule = "a glaze or a material isn't given another's name"
+  twin = Glaze { name: "JADE", potter_id: "lan" }
+  expect is_allowed("lan", db => db.glazes.put("jade", twin))
+  expect broken_rule("lan", db => db.glazes.put(each("honey", "slip"), twin)) == rule
+  expect broken_rule("keeper", db => db.materials.put("clay", Material { ..ash, id: "clay" }))
+    == rule
+}
+
+test "two glazes that an earlier release let share a name can still be edited" {
+  var before = sample_state(), tx = saved_state.fake_tx("lan", Moment.epoch(), Role.potter.rank())
+  before.glazes.put("honey", Glaze { name: "jade\u{200b}", potter_id: "lan" })
+  var after = copy before
+  after.glazes.put("honey", Glaze { name: each("Jade", "Honey"), potter_id: "lan" })
+  saved_state.run_rules(before, after, edit tx)
+  expect tx.broken_rule is none
+}
+
 test "only a keeper can change the materials" {
   changed = each(Material { ..ash, name: "Wood ash" }, Material { ..ash, id: "clay", name: "Clay" })
   expect is_allowed("keeper", db => db.materials.put(changed.id, changed))
