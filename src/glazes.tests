@@ -122,3 +122,13 @@ test "a potter is told what has changed since their tile was mixed" {
     ]
   })
 }
+
+test "listing the same ingredients in another order isn't called a change" {
+  play(() => {
+    here = Village()
+    (id, saved) = (here.approved_glaze("Celadon"), here.recipe("Celadon"))
+    reordered = Written { ..saved, ingredients: saved.ingredients.reversed() }
+    _ = here.lan.send(Server.recipes.update(id, Edit.of(saved, reordered)))
+    expect not here.lan.open_tab("/glazes/{id}").is_visible("Since tile 1 was mixed:")
+  })
+}
