@@ -132,3 +132,20 @@ test "listing the same ingredients in another order isn't called a change" {
     expect not here.lan.open_tab("/glazes/{id}").is_visible("Since tile 1 was mixed:")
   })
 }
+
+test "changes are announced exactly when there are some to list" {
+  set_time_limit(2m)
+  play(() => {
+    here = Village()
+    (id, saved) = (here.approved_glaze("Celadon"), here.recipe("Celadon"))
+    (is_restocked, is_reweighed) = (each(false, true), each(false, true))
+    if is_restocked { here.deliver_ash(40) }
+    var written = here.recipe("Celadon", ash: if is_reweighed { 401 } else { 400 })
+    if each(false, true) { written.ingredients = written.ingredients.reversed() }
+    _ = here.lan.send(Server.recipes.update(id, Edit.of(saved, written)))
+
+    tab = here.lan.open_tab("/glazes/{id}")
+    expect tab.count(css(".changes li")) == [is_restocked, is_reweighed].count(it => it)
+    expect tab.is_visible("Since tile 1 was mixed:") == (is_restocked or is_reweighed)
+  })
+}
