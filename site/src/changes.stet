@@ -13,11 +13,16 @@ table Say                                     | text: Literal? {
 
 Say is translated
 
+// Nothing is drawn if there are none.
 pub view Changes(title: Str, tested: Mix, today: Mix, stock: List<Material>) {
+  live changes = changes_between(tested, today, stock)
+
+  if @changes.is_empty() { return }
+
   <div class="changes">
     <p>{title}</p>
     <ul>
-      for i, change in changes_between(tested, today, stock) key i { <li>{say(change)}</li> }
+      for i, change in @changes key i { <li>{say(change)}</li> }
     </ul>
   </div>
 }

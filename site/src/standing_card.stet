@@ -45,7 +45,7 @@ pub view StandingCard(sheet: Sheet, stock: List<Material>, is_keeper: Bool) {
       <p>{advice(sheet.standing)}</p>
     </hgroup>
     <div class="stack">
-      if latest_pass(sheet.verdicts) is some(pass) and pass.tile.mix != sheet.mix {
+      if latest_pass(sheet.verdicts) is some(pass) {
         <Changes
           title={say(:since(pass.tile.number))}
           tested={pass.tile.mix}
