@@ -1,10 +1,17 @@
 # Notes
 
 ## Open questions
-- **Can a neighbor guess an ingredient?** A little. The brief has everyone see which approvals a new batch ends, so whoever watches a glaze lapse as new ash arrives can guess that it has ash. The book never tells a neighbor which batch or component was the cause.
+The first five could hurt someone, so the owner should decide them before a release.
+
+- **Should a pass undo a withdrawal if its tile was handed in before that?** Here it does, even if the tile was fired before the glaze ran, and a second keeper who is saving that pass isn't stopped. A withdrawal could instead end the waiting tile too.
+- **Does changing a recipe end its approval?** Only if the makeup leaves the tolerance, even when a material is swapped. The book can't see anything but its six components, so adding 47 g of borax to a kilogram can leave a glaze approved. So can going back to the very weights of a tile that failed, if they're within tolerance of a later one that passed. A new material, or a failed mix, could instead need a new tile.
+- **Can a neighbor guess an ingredient?** Yes, and roughly how much of it there is. The brief has everyone see which approvals a new batch ends, and here they also see each batch's figures and the tolerance. With a tolerance of 1 for lime, a glaze that survives ash with 2 points less and lapses at 3 is between a third and a half ash. Showing the figures only to keepers would blur that, but potters need them to work.
+- **Can a name pass to another glaze?** Yes. A potter can delete a refused glaze and give its name to an approved one, and neighbors see only that the name is now approved. Names can also be made to look alike on purpose, as with Cyrillic letters. A rename could instead need the keeper.
+- **Should disabling a keeper cancel the invitations that they sent?** It doesn't, so one who has invited a second address of their own as a keeper can come back and read every recipe. Check the list under People when a keeper leaves.
+- **What becomes of a disabled potter's glazes?** They keep their names and standings. A keeper can withdraw an approval, but can't delete a glaze.
+- **Should a very small mix be refused?** "Grams to mix" rounds to 0.1 g, so in 20 g an ingredient that's 0.1% of the recipe shows as 0 g.
 - **Should neighbors see whose glaze it is?** The brief says "just its name and standing", so they don't.
 - **Does a lapsed approval come back?** Here it does, as soon as a batch, a change of weights or a wider tolerance brings every component back within tolerance.
-- **Does changing a recipe end its approval?** Only if the makeup leaves the tolerance, even when a material is swapped. The book can't see anything but its six components.
 - **May a keeper approve their own glaze?** Yes, since a village may have only one keeper. The record says who judged it.
 - **Is a makeup taken before or after firing?** Before: it's a share of the dry weight. What burns off counts as "other".
 
@@ -23,7 +30,7 @@
 7. A pass or a failure is for the tile that was handed in, whatever has changed since, and a tile is judged only once. A withdrawal is of the latest pass.
 8. Nobody rewrites a past batch or a past verdict.
 9. A material's components never add up to more than 100%.
-10. No two glazes share a name, and no two materials do.
+10. A glaze is never given another glaze's name, nor a material another material's.
 11. Deleting a glaze deletes its recipe, its tile and its verdicts.
 12. Every glaze has a recipe, of materials that are in the book. Its recipe, tile and verdicts are saved as its potter's.
 

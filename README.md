@@ -27,23 +27,24 @@ The proofs are about the server and the chemistry, and about calls that return. 
   - Only a keeper changes the materials or the tolerance, or gives a verdict.
   - Only its potter changes or deletes a glaze's name and recipe, and a deleted glaze leaves no recipe, tile or verdict.
   - A tile records today's mix as of the moment when it's handed in. It then waits until it's judged, or its potter takes it back or deletes the glaze.
-  - A tile's number is higher than any that the book has counted for its potter, and that count never falls.
+  - A new tile's number is higher than any that its potter has had, so a replacement can't pass for the tile in the kiln. Tiles from before the book kept that count aren't covered.
   - A pass or a failure is for the tile that was waiting, and uses it up. A withdrawal is of the pass just before it.
   - Past batches are never rewritten, and nor are the verdicts on a glaze that's still in the book.
 - **The tables agree** in a new book, and after every mutation (src/consistency.stet). Every glaze has a recipe, whose materials are all in the book under their own ids. Every recipe, tile and verdict has a glaze, and is saved as its potter's.
 - **Suggested weights** (share/rebalance.stet) keep each line's material, batch and place, and keep the total. None moves by more than half, and one that's under 5% of the total doesn't move.
 
 ## What's checked as it runs
-- On every call: a material's components add up to at most 100%, names are unique, and only a keeper sets someone else's name.
-- Suggested weights are compared with the tested tile before they're offered. The search for them is rough, and may miss some that exist.
+- On every call: a material's components add up to at most 100%, a glaze or a material isn't given another's name, and only a keeper sets someone else's name. People may share a name.
+- Suggested weights are compared with the tested tile before they're offered. The search for them is rough, and misses some that exist: about 1 in 20, in a trial with three ingredients.
 - That the tables agree is also checked on rows that an earlier release saved. If they don't, the server won't start, and its log names the rule.
 
 ## What's only tested
 - Everything on the page: its figures, lists and drawings, the outlook for a recipe that's being typed, and putting suggested weights in their fields.
 - That an allowed change goes through and saves what was asked for. src/model.tests compares the server with a plain model for that.
+- Which names count as the same, and which lines of the register are marked as yours or link to their glaze.
 - The order of lists, which glazes a material's page lists, firing dates, retired materials, accounts and mail.
 - Screens that are out of date, people acting at once, lost replies, crashes and restarts.
-- The rest of privacy: that visitors are refused, that potters are refused the keeper's routes, that no other route tells a neighbor anything, and that nothing private is copied elsewhere. Nothing checks what a reply's timing gives away.
+- The rest of privacy: that visitors are refused, that potters are refused the keeper's routes, that no other route tells a neighbor anything, and that nothing private is copied elsewhere. Nothing checks what a reply's timing gives away, or what a neighbor can work out from watching standings change.
 
 No native speaker has read the Vietnamese. NOTES.md has the rules, and the questions that the brief leaves open.
 
