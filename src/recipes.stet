@@ -63,6 +63,10 @@ fn check_name_is_free(db: State, name: Str, own_id: Str) {
 
 // `earlier` is what the recipe had before, which may stay even if it has since been retired.
 fn check_ingredients(db: State, ingredients: [Ingredient], earlier: [Ingredient]) {
+  claim if succeeds {
+    every ingredient in ingredients { db.materials.row(ingredient.material_id) is not none }
+  }
+
   for ingredient in ingredients {
     id = ingredient.material_id
     material = db.materials.get(id) else fail calls.invalid("There's no such material.")

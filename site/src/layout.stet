@@ -101,7 +101,9 @@ view LanguageLink() {
 // The rest of the address stays, since it may hold a search or the code from a mailed link.
 fn in_language(language: Str) -> Href {
   code = router.fragment()
-  router.with_current_query(if code.is_empty() { "?lang={language}" } else { "?lang={language}#{code}" })
+  router.with_current_query(
+    if code.is_empty() { "?lang={language}" } else { "?lang={language}#{code}" }
+  )
 }
 
 view NavLink(to: Href, children: view()) {
