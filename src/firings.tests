@@ -140,6 +140,27 @@ test "a withdrawal stands until a new tile passes, and a late one doesn't undo t
   })
 }
 
+test "a withdrawal ends the waiting tile, and only a later one can approve the glaze" {
+  play(() => {
+    (here, (second_keeper, _)) = (Village.plain(), invited("tam", :keeper))
+    id = here.approved_glaze("Jade", ash: 500, clay: 500)
+    passing = Server.firings.judge(id, Seen.of(here.hand_in(id)), pass)
+    here.withdraw(id)
+    expect second_keeper.send(passing) fails e and e.message.contains("a withdrawal has ended it")
+
+    sheet = here.sheet(id)
+    expect sheet.standing is :refused and sheet.tile is none
+    expect sheet.verdicts.map(it => (it.tile.number, it.outcome.name))
+      == [(1, "passed"), (1, "withdrawn")]
+
+    tile = here.hand_in(id)
+    expect tile.number == 3
+    expect second_keeper.send(passing) fails e and e.message.starts_with("Another tile")
+    here.keeper.send(Server.firings.judge(id, Seen.of(tile), pass))
+    expect here.sheet(id).standing is :approved
+  })
+}
+
 test "if two keepers judge a tile as its potter takes it back, just one of them succeeds" {
   play(() => {
     here = Village()

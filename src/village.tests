@@ -28,10 +28,20 @@ pub const clay_analysis = Percentages { silica: 60, alumina: 25, alkalis: 2, iro
 // `ash` and `clay` are the materials' ids.
 pub data Village { keeper: TestClient, lan: TestClient, ash: Text, clay: Text }
 
-pub fn Village.new() -> Village {
+pub fn Village.new() -> Village { Village.stocked(ash_analysis, clay_analysis) }
+
+// Equal weights of this ash and clay have 35% silica, 15 alumina, 20 lime and nothing else.
+pub fn Village.plain() -> Village {
+  Village.stocked(
+    Percentages { silica: 20, alumina: 5, lime: 40 },
+    Percentages { silica: 50, alumina: 25 },
+  )
+}
+
+fn Village.stocked(of_ash: Analysis, of_clay: Analysis) -> Village {
   keeper = signed_in("keeper")
-  ash = add_material(keeper, "Ash", ash_analysis)
-  clay = add_material(keeper, "Clay", clay_analysis)
+  ash = add_material(keeper, "Ash", of_ash)
+  clay = add_material(keeper, "Clay", of_clay)
   Village { keeper, lan: joined("lan"), ash, clay }
 }
 
@@ -90,8 +100,18 @@ pub fn Village.hand_in(self, id: Str) -> Tile {
 
 pub fn Village.approved_glaze(self, name: Str, ash: Grams = 400, clay: Grams = 600) -> Text {
   id = @add_glaze(name, ash, clay)
-  @keeper.send(Server.firings.judge(id, Seen.of(@hand_in(id)), pass))
+  @fire(id)
   id
+}
+
+// Hands in a tile, and has it judged.
+pub fn Village.fire(self, id: Str, has_passed: Bool = true) {
+  @keeper.send(Server.firings.judge(id, Seen.of(@hand_in(id)), Judgment { ..pass, has_passed }))
+}
+
+pub fn Village.withdraw(self, id: Str) {
+  latest = @sheet(id).verdicts.last() else panic("it hasn't been judged")
+  @keeper.send(Server.firings.withdraw(id, Seen.of(latest), "It ran."))
 }
 
 // Reads back the table that has this label, as one text for each row.
