@@ -84,6 +84,7 @@ fn ModelGlaze.apply(edit self, deed: Deed, ash_lime: Int) -> Bool {
     }
     :withdraw if @passed is not none => {
       @passed = none
+      @waiting = none
       @verdicts += 1
     }
     else => return false

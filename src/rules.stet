@@ -96,6 +96,12 @@ pub State is saved_state.Stored {
       tx.keeps_rule("a withdrawal is of the latest pass", withdrawals_follow_passes(before, after))
     proved require kept_withdrawals
 
+    kept_ending = tx.keeps_rule(
+      "no tile from before a withdrawal is judged after it",
+      withdrawals_end_tiles(before, after),
+    )
+    proved require kept_ending
+
     kept_verdicts = tx.keeps_rule("nobody rewrites a past verdict", verdicts_stay(before, after))
     proved require kept_verdicts
 
@@ -211,6 +217,18 @@ fn withdrawals_follow_passes(before: State, after: State) -> Bool {
     }
 
     true
+  })
+}
+
+// The ended tile may be in the kiln, so its number has to stay used.
+fn withdrawals_end_tiles(before: State, after: State) -> Bool {
+  after.verdicts.all_changes(before.verdicts, (id, _, _) => {
+    added = added_verdicts(before, after, id)
+    if added.all(verdict => verdict.outcome is not :withdrawn) { return true }
+    if added.size > 1 or after.tiles.has(id) { return false }
+    ended = before.tiles.get(id)
+    (potter_id, tile) = (ended?.owner else return true, inside(ended) else return true)
+    tile.number <= after.last_tile_number(potter_id)
   })
 }
 

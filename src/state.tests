@@ -201,6 +201,13 @@ test "a withdrawal is of the latest pass" {
   expect broken_rule("keeper", db => judge_jade(edit db, [second_failure, of_second])) == rule
 }
 
+test "no tile from before a withdrawal is judged after it" {
+  rule = "no tile from before a withdrawal is judged after it"
+  expect broken_rule("keeper", db => set_verdicts(edit db, "jade", [first_pass, withdrawal]))
+    == rule
+  expect broken_rule("keeper", db => judge_jade(edit db, [withdrawal, second_pass])) == rule
+}
+
 test "nobody rewrites a past verdict" {
   (rule, rewritten) = ("nobody rewrites a past verdict", Verdict { ..first_pass, outcome: :failed })
   expect broken_rule("keeper", db => set_verdicts(edit db, "jade", [rewritten])) == rule
