@@ -1,9 +1,7 @@
 # Notes
 
 ## Open questions
-The first five could hurt someone, so the owner should decide them before a release.
-
-- **Should a pass undo a withdrawal if its tile was handed in before that?** Here it does, even if the tile was fired before the glaze ran, and a second keeper who is saving that pass isn't stopped. A withdrawal could instead end the waiting tile too.
+- **What of a tile that an earlier release left waiting through a withdrawal?** It can't be judged if it was handed in on an earlier day, and its potter has to take it back. A withdrawal is saved with only its day, so one from that same day can still be judged. A pass that was already given to such a tile stands, so a keeper should withdraw it again.
 - **Does changing a recipe end its approval?** Only if the makeup leaves the tolerance, even when a material is swapped. The book can't see anything but its six components, so adding 47 g of borax to a kilogram can leave a glaze approved. So can going back to the very weights of a tile that failed, if they're within tolerance of a later one that passed. A new material, or a failed mix, could instead need a new tile.
 - **Can a neighbor guess an ingredient?** Yes, and roughly how much of it there is. The brief has everyone see which approvals a new batch ends, and here they also see each batch's figures and the tolerance. With a tolerance of 1 for lime, a glaze that survives ash with 2 points less and lapses at 3 is between a third and a half ash. Showing the figures only to keepers would blur that, but potters need them to work.
 - **Can a name pass to another glaze?** Yes. A potter can delete a refused glaze and give its name to an approved one, and neighbors see only that the name is now approved. Names can also be made to look alike on purpose, as with Cyrillic letters. A rename could instead need the keeper.
@@ -26,8 +24,8 @@ The first five could hurt someone, so the owner should decide them before a rele
 3. Only its potter can change or delete a glaze, and it never becomes someone else's.
 4. Only a keeper can change the materials or the tolerance.
 5. Only a keeper can pass or fail a tile, or withdraw an approval.
-6. A tile records the recipe and the batches as they were when it was handed in. It waits until it's judged, unless its potter removes it. Its number is one that its potter hasn't used.
-7. A pass or a failure is for the tile that was handed in, whatever has changed since, and a tile is judged only once. A withdrawal is of the latest pass.
+6. A tile records the recipe and the batches as they were when it was handed in. It waits until it's judged, unless its potter removes it or the glaze's approval is withdrawn. Its number is one that its potter hasn't used.
+7. A pass or a failure is for the tile that was handed in, whatever has changed since, and a tile is judged only once. A withdrawal is of the latest pass, and after it only a tile that's handed in later can approve the glaze.
 8. Nobody rewrites a past batch or a past verdict.
 9. A material's components never add up to more than 100%.
 10. A glaze is never given another glaze's name, nor a material another material's.
@@ -41,8 +39,8 @@ The first five could hurt someone, so the owner should decide them before a rele
 - A material's newest batch is the one in use. To correct a mistyped batch, record another.
 - A material is never deleted. A retired one stays in the recipes that have it, and can't be added to others.
 - A recipe has 1 to 20 different materials, each from 0.1 g to 100,000 g.
-- A glaze has at most one tile waiting. Its potter may take that back.
-- Each potter's tiles are numbered from 1, through all their glazes. A tile that's taken back, or whose glaze is deleted, uses up its number.
+- A glaze has at most one tile waiting. Its potter may take that back. A withdrawal ends it with no verdict, and the withdrawal form says so.
+- Each potter's tiles are numbered from 1, through all their glazes. A tile that's taken back or ended by a withdrawal, or whose glaze is deleted, uses up its number.
 - A firing's date is from the day that its tile was handed in to today, by Vietnam's clock.
 - After a failed tile or a withdrawn approval, a glaze is refused until a new tile passes.
 - Names that differ only in capitals, spacing, invisible characters, Ð for Đ, or which vowel takes the tone mark (hỏa, hoả) are the same name. Another tone makes them different. Two that are already in the book stay until one is renamed.

@@ -26,9 +26,9 @@ The proofs are about the server and the chemistry, and about calls that return. 
 - **Changes,** for every mutation (src/rules.stet):
   - Only a keeper changes the materials or the tolerance, or gives a verdict.
   - Only its potter changes or deletes a glaze's name and recipe, and a deleted glaze leaves no recipe, tile or verdict.
-  - A tile records today's mix as of the moment when it's handed in. It then waits until it's judged, or its potter takes it back or deletes the glaze.
+  - A tile records today's mix as of the moment when it's handed in. It then waits until it's judged, or the approval is withdrawn, or its potter takes it back or deletes the glaze.
   - A new tile's number is higher than any that its potter has had, so a replacement can't pass for the tile in the kiln. Tiles from before the book kept that count aren't covered.
-  - A pass or a failure is for the tile that was waiting, and uses it up. A withdrawal is of the pass just before it.
+  - A pass or a failure is for the tile that was waiting, and uses it up. A withdrawal is of the pass just before it. It leaves no tile waiting, and the number of one that it ends stays used.
   - Past batches are never rewritten, and nor are the verdicts on a glaze that's still in the book.
 - **The tables agree** in a new book, and after every mutation (src/consistency.stet). Every glaze has a recipe, whose materials are all in the book under their own ids. Every recipe, tile and verdict has a glaze, and is saved as its potter's.
 - **Suggested weights** (share/rebalance.stet) keep each line's material, batch and place, and keep the total. None moves by more than half, and one that's under 5% of the total doesn't move.

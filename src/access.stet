@@ -34,8 +34,9 @@ pub fn public_standing(db: State, id: Str) -> Standing {
   standing_of(db.mix_of(recipe), state.inside(db.verdicts.get(id)) else [], db.tolerance)
 }
 
-pub fn last_tile_number(db: State, user: User) -> Int {
-  row = db.tile_numbers.get(user.id) else return 0
+// The user has to be that potter, or a keeper.
+pub fn last_tile_number(db: State, user: User, potter_id: Str) -> Int {
+  row = db.tile_numbers.get(potter_id) else return 0
   open(user, row) else panic("a potter's tile number is saved as theirs")
 }
 

@@ -29,22 +29,23 @@ export mutation hand_in(user: User, edit db: State, edit tx: Tx, id: Text, seen:
   )
 
   // A book that an earlier release saved has tiles that aren't in `tile_numbers`.
-  number = max(access.last_tile_number(db, user), entry.verdicts.last()?.tile.number else 0) + 1
-  use_up_number(edit db, user, number)
+  last_judged = entry.verdicts.last()?.tile.number else 0
+  number = max(access.last_tile_number(db, user, user.id), last_judged) + 1
+  use_up_number(edit db, user, user.id, number)
   db.tiles.put(id, Private(user.id, Tile { number, mix, handed_in_at: tx.now }))
 }
 
 // allow(mass-assignment): `seen` is only compared.
 export mutation take_back(user: User, edit db: State, id: Text, seen: Seen<Tile>) {
   tile = waiting_tile(access.entry_to_change(db, user, id), seen)
-  use_up_number(edit db, user, tile.number)
+  use_up_number(edit db, user, user.id, tile.number)
   db.tiles.remove(id)
 }
 
 // The keeper knows a fired tile by its number, and one that has left the book may be in the kiln.
-fn use_up_number(edit db: State, user: User, number: Int) {
-  if number > access.last_tile_number(db, user) {
-    db.tile_numbers.put(user.id, Private(user.id, number))
+fn use_up_number(edit db: State, user: User, potter_id: Str, number: Int) {
+  if number > access.last_tile_number(db, user, potter_id) {
+    db.tile_numbers.put(potter_id, Private(potter_id, number))
   }
 }
 
@@ -61,6 +62,7 @@ export mutation judge(
 ) {
   entry = access.entry(db, User.of_staff(staff), id)
   tile = waiting_tile(entry, seen)
+  check_follows_withdrawal(tile, entry.verdicts)
   check_firing_date(judgment.fired_on, tile, tx.now)
   db.tiles.remove(id)
   verdict = Verdict {
@@ -90,6 +92,12 @@ export mutation withdraw(
   seen.check_unchanged(pass)
   if note.is_blank() { fail calls.invalid("Tell the potter why.", field: "note") }
 
+  // A tile from before the glaze ran says nothing about whether it has been put right.
+  if entry.tile is some(tile) {
+    use_up_number(edit db, User.of_staff(staff), entry.potter_id, tile.number)
+    db.tiles.remove(id)
+  }
+
   keeper = account.name_of(db, staff.id)
   add_verdict(edit db, entry, Verdict {
     tile: pass.tile,
@@ -101,9 +109,19 @@ export mutation withdraw(
 }
 
 fn waiting_tile(entry: Entry, seen: Seen<Tile>) -> Tile {
-  tile = entry.tile else fail calls.invalid("That tile has already been judged or taken back.")
+  tile = entry.tile else fail calls.invalid(
+    "That tile has been judged or taken back, or a withdrawal has ended it."
+  )
   seen.check_unchanged(tile, message: "Another tile has been handed in instead of that one.")
   tile
+}
+
+// An earlier release left a tile waiting through a withdrawal, of which it saved only the day.
+fn check_follows_withdrawal(tile: Tile, verdicts: [Verdict]) {
+  latest = verdicts.last() else return
+  if latest.outcome is :withdrawn and village_date(tile.handed_in_at) < latest.date {
+    fail calls.invalid("That tile is from before the withdrawal. Ask its potter to replace it.")
+  }
 }
 
 fn check_firing_date(fired_on: time.Date, tile: Tile, now: Moment) {

@@ -161,6 +161,36 @@ test "a withdrawal ends the waiting tile, and only a later one can approve the g
   })
 }
 
+test "if a pass and a withdrawal are saved at once, just one of them succeeds" {
+  play(() => {
+    (here, (second_keeper, _)) = (Village(), invited("tam", :keeper))
+    id = here.approved_glaze("Celadon")
+    attempts = [
+      (here.keeper, Server.firings.withdraw(id, Seen.of(here.sheet(id).verdicts[0]), "It ran.")),
+      (second_keeper, Server.firings.judge(id, Seen.of(here.hand_in(id)), pass)),
+    ]
+
+    simulate(only: [], () => {
+      won = tasks.map_index(2, i => attempts[i].0.post_call(attempts[i].1).status() == 200)
+      now = here.sheet(id).standing
+      expect won == [now is :refused, now is :approved]
+    })
+  })
+}
+
+test "a tile that an earlier release left waiting through a withdrawal can't be judged" {
+  play(() => {
+    here = Village()
+    id = here.approved_glaze("Celadon")
+    older = here.hand_in(id)
+    wait(9h)  // It's now March 2 in Vietnam, but not in UTC.
+    here.withdraw(id)
+    verdicts = here.sheet(id).verdicts
+    expect check_follows_withdrawal(older, verdicts) fails _
+    check_follows_withdrawal(here.hand_in(id), verdicts)
+  })
+}
+
 test "if two keepers judge a tile as its potter takes it back, just one of them succeeds" {
   play(() => {
     here = Village()
@@ -234,6 +264,21 @@ test "a tile that replaces another isn't shown to the keeper as the same one" wi
     expect tab.texts(css(".tiles small")) == ["Tile 2, handed in by lan on Mar 1, 2027"]
     tab.click("Record the firing of Celadon")
     expect tab.is_visible("Celadon, tile 2")
+  })
+}
+
+test "the withdrawal form says so if it will end a tile" with test_tabs {
+  play(() => {
+    here = Village()
+    (id, is_waiting) = (here.approved_glaze("Celadon"), each(true, false))
+    if is_waiting { _ = here.hand_in(id) }
+    office = here.keeper.open_tab("/glazes/{id}")
+    office.click("Withdraw the approval")
+    expect office.screen().contains("This also ends tile 2, which is waiting.") == is_waiting
+    office.type("Note for the potter", "It ran.")
+    office.click("Withdraw it")
+    office.click("Firings")
+    expect office.is_visible("No tiles are waiting.")
   })
 }
 

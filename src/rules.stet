@@ -62,7 +62,7 @@ pub State is saved_state.Stored {
     proved require kept_tiles
 
     only_rise = tile_numbers.all_changes(before.tile_numbers, (id, old_row, new_row) => {
-      id == tx.user_id
+      (id == tx.user_id or is_keeper)
         and new_row?.owner == id
         and (inside(new_row) else 0) > (inside(old_row) else 0)
     })
@@ -74,7 +74,7 @@ pub State is saved_state.Stored {
     proved require kept_numbers
 
     kept_waiting = tx.keeps_rule(
-      "a tile waits until it's judged, or its potter takes it back",
+      "a tile waits until there's a verdict, or its potter takes it back",
       tiles_are_accounted_for(before, after, tx.user_id),
     )
     proved require kept_waiting
@@ -187,7 +187,7 @@ fn tiles_are_accounted_for(before: State, after: State, user_id: Str) -> Bool {
   after.tiles.all_changes(before.tiles, (id, _, row) => {
     row is not none
       or before.glazes.get(id)?.potter_id == user_id
-      or added_verdicts(before, after, id).any(verdict => verdict.outcome is not :withdrawn)
+      or not added_verdicts(before, after, id).is_empty()
   })
 }
 
@@ -226,9 +226,8 @@ fn withdrawals_end_tiles(before: State, after: State) -> Bool {
     added = added_verdicts(before, after, id)
     if added.all(verdict => verdict.outcome is not :withdrawn) { return true }
     if added.size > 1 or after.tiles.has(id) { return false }
-    ended = before.tiles.get(id)
-    (potter_id, tile) = (ended?.owner else return true, inside(ended) else return true)
-    tile.number <= after.last_tile_number(potter_id)
+    ended = inside(before.tiles.get(id)) else return true
+    before.glazes.get(id) is some(glaze) and ended.number <= after.last_tile_number(glaze.potter_id)
   })
 }
 

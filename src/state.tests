@@ -150,16 +150,16 @@ test "a potter's tile never gets a number that they've used" {
   expect broken_rule("lan", db => db.tile_numbers.put("lan", Private("lan", 1))) == rule
   expect broken_rule("lan", db => db.tile_numbers.remove("lan")) == rule
 
-  // Nor is the count anyone else's to keep.
+  // Nor is the count a neighbor's to keep.
   expect broken_rule("minh", db => db.tile_numbers.put("lan", Private("lan", 3))) == rule
   expect broken_rule("lan", db => db.tile_numbers.put("lan", Private("minh", 3))) == rule
 }
 
-test "a tile waits until it's judged, or its potter takes it back" {
-  rule = "a tile waits until it's judged, or its potter takes it back"
+test "a tile waits until there's a verdict, or its potter takes it back" {
+  rule = "a tile waits until there's a verdict, or its potter takes it back"
   expect is_allowed("lan", db => db.tiles.remove("jade"))
   expect broken_rule(each("minh", "keeper"), db => db.tiles.remove("jade")) == rule
-  expect broken_rule("keeper", db => judge_jade(edit db, [withdrawal])) == rule
+  expect broken_rule("keeper", db => judge_jade(edit db, [])) == rule
 }
 
 // Takes away Jade's waiting tile, and adds these verdicts.
@@ -193,7 +193,7 @@ test "a tile is judged only once" {
 
 test "a withdrawal is of the latest pass" {
   rule = "a withdrawal is of the latest pass"
-  expect is_allowed("keeper", db => set_verdicts(edit db, "jade", [first_pass, withdrawal]))
+  expect is_allowed("keeper", db => judge_jade(edit db, [withdrawal]))
   expect broken_rule("keeper", db => set_verdicts(edit db, "honey", [withdrawal])) == rule
 
   of_second = Verdict { ..withdrawal, tile: second_tile }
@@ -206,6 +206,20 @@ test "no tile from before a withdrawal is judged after it" {
   expect broken_rule("keeper", db => set_verdicts(edit db, "jade", [first_pass, withdrawal]))
     == rule
   expect broken_rule("keeper", db => judge_jade(edit db, [withdrawal, second_pass])) == rule
+}
+
+test "a withdrawal uses up the number of a tile that an earlier release didn't count" {
+  var before = sample_state()
+  before.tile_numbers.remove("lan")
+  var after = copy before, tx = saved_state.fake_tx("keeper", Moment.epoch(), Role.keeper.rank())
+  judge_jade(edit after, [withdrawal])
+  is_counted = each(true, false)
+  if is_counted {
+    after.tile_numbers.put("lan", Private("lan", second_tile.number))
+  }
+
+  saved_state.run_rules(before, after, edit tx)
+  expect (tx.broken_rule is none) == is_counted
 }
 
 test "nobody rewrites a past verdict" {

@@ -200,6 +200,7 @@
   "site/src/verdict_forms.Say.note: Note for the potter": "Lời nhắn cho thợ gốm",
   "site/src/verdict_forms.Say.saved: The verdict has been saved.": "Đã lưu kết quả.",
   "site/src/verdict_forms.Say.withdraw_detail: Everyone will see this glaze as refused, until a new tile passes.": "Mọi người sẽ thấy men này không được duyệt, cho đến khi có mẫu mới đạt.",
+  "site/src/verdict_forms.Say.ends_tile: This also ends tile {number}, which is waiting. It will get no verdict, so the potter has to hand in another.": "Việc này cũng hủy mẫu {number} đang chờ. Mẫu đó sẽ không được đánh giá, nên thợ gốm phải nộp mẫu khác.",
   "site/src/verdict_forms.Say.accept_withdraw: Withdraw it": "Thu hồi",
   "site/src/verdict_list.Say.empty: No tile of this glaze has been fired yet.": "Men này chưa có mẫu nào được nung.",
   "site/src/verdict_list.Say.passed: Tile {number} passed": "Mẫu {number} đạt",
@@ -303,7 +304,8 @@
   "text: That name or email address already has an account.": "Tên hoặc email này đã có tài khoản.",
   "text: That name or email address already has an account. If it's yours, sign in.": "Tên hoặc email này đã có tài khoản. Nếu là của bạn, hãy đăng nhập.",
   "text: That password is too common.": "Mật khẩu này quá phổ biến.",
-  "text: That tile has already been judged or taken back.": "Mẫu này đã có kết quả hoặc đã được rút lại.",
+  "text: That tile has been judged or taken back, or a withdrawal has ended it.": "Mẫu này đã có kết quả, đã được rút lại, hoặc đã bị hủy khi thu hồi phê duyệt.",
+  "text: That tile is from before the withdrawal. Ask its potter to replace it.": "Mẫu này được nộp trước khi thu hồi phê duyệt. Hãy nhờ thợ gốm rút lại và nộp mẫu mới.",
   "text: That was saved, but the server's reply was lost. Please reload the page.": "Đã lưu, nhưng không nhận được phản hồi của máy chủ. Xin tải lại trang.",
   "text: That was saved, but this page couldn't be brought up to date. {reason}": "Đã lưu, nhưng chưa cập nhật được trang này. {reason}",
   "text: That was saved, but this page is out of date. Please reload it.": "Đã lưu, nhưng trang này đã cũ. Xin tải lại.",

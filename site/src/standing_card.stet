@@ -73,7 +73,7 @@ view NextSteps(sheet: Sheet, is_keeper: Bool) {
       <HandInButton sheet={sheet}/>
     }
     if is_keeper and latest_pass(sheet.verdicts) is some(pass) {
-      <WithdrawButton id={sheet.id} pass={pass}/>
+      <WithdrawButton id={sheet.id} pass={pass} waiting={sheet.tile}/>
     }
   </div>
 }

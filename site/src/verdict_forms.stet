@@ -23,6 +23,7 @@ table Say                              | text: Literal? {
   saved                                | `The verdict has been saved.`
   withdraw                             | `Withdraw the approval`
   withdraw_detail                      | `Everyone will see this glaze as refused, until a new tile passes.`
+  ends_tile(number: Int)               | `This also ends tile {number}, which is waiting. It will get no verdict, so the potter has to hand in another.`
   accept_withdraw                      | `Withdraw it`
   cancel                               | `Cancel`
 }
@@ -74,7 +75,7 @@ pub view OutdatedTile(sheet: Sheet, tile: Tile) {
   if not matches(sheet.mix, tile.mix, sheet.tolerance) { <p class="warning">{say(:outdated)}</p> }
 }
 
-pub view WithdrawButton(id: Text, pass: Verdict) {
+pub view WithdrawButton(id: Text, pass: Verdict, waiting: Tile?) {
   live decision = calls.deciding_on(pass)
   var is_open = false
 
@@ -83,6 +84,7 @@ pub view WithdrawButton(id: Text, pass: Verdict) {
     <dialog.Dialog aria-label={say(:withdraw)} on.close={@is_open = false}>
       <form on.submit={await Server.firings.withdraw(id, @decision.seen, form)}>
         <hgroup><h2>{say(:withdraw)}</h2><p>{say(:withdraw_detail)}</p></hgroup>
+        if waiting is some(tile) { <p class="warning">{say(:ends_tile(tile.number))}</p> }
         <div><label>{say(:note)} <textarea name="note" required></textarea></label></div>
         <footer>
           <button type="button" on.click={@is_open = false}>{say(:cancel)}</button>
