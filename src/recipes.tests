@@ -145,7 +145,7 @@ test "a glaze is added once, even if it's sent again after the server is killed"
 
 // ## Through the page
 
-fn add_ingredient(tab: BrowserTab, name: Str, grams: Str) {
+pub fn add_ingredient(tab: BrowserTab, name: Str, grams: Str) {
   tab.type("Add a material", name)
   tab.press("enter")
   expect tab.is_focused("Grams of {name}")

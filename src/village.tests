@@ -49,6 +49,8 @@ pub fn add_material(keeper: TestClient, name: Str, analysis: Analysis) -> Text {
   keeper.send(Server.materials.add(name, NewBatch { analysis }))
 }
 
+pub fn Village.add_borax(self) -> Text { add_material(@keeper, "Borax", Percentages { alkalis: 16 }) }
+
 // Records a batch of ash that differs from the first only in its lime.
 pub fn Village.deliver_ash(self, lime: Percent) {
   seen: Int = @keeper.send(Server.materials.one(@ash)).batches.size
@@ -82,8 +84,14 @@ pub fn Village.add_glaze(self, name: Str, ash: Grams = 400, clay: Grams = 600) -
 }
 
 pub fn Village.reweigh(self, id: Str, ash: Grams, clay: Grams) {
+  @remix(id, [(@ash, ash), (@clay, clay)])
+}
+
+// Each line is a material's id and its weight.
+pub fn Village.remix(self, id: Str, lines: [(Text, Grams)]) {
   saved = @lan.send(Server.recipes.to_edit(id))
-  _ = @lan.send(Server.recipes.update(id, Edit.of(saved, @recipe(saved.name, ash, clay))))
+  ingredients = lines.map(((material_id, grams)) => Ingredient { material_id, grams })
+  _ = @lan.send(Server.recipes.update(id, Edit.of(saved, Written { ..saved, ingredients })))
 }
 
 pub fn Village.sheet(self, id: Str) -> Sheet { @keeper.send(Server.glazes.one(id)) }
