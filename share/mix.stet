@@ -98,3 +98,11 @@ pub spec fn has_strayed(
   (now_total * tested_grams - tested_total * now_grams).abs()
     > tolerance.get(component).units * now_grams * tested_grams
 }
+
+// Some material is in one of the mixes and not in the other.
+pub spec fn has_other_materials(now: [Portion], tested: [Portion]) -> Bool {
+  any id: Text {
+    (any portion in now { portion.material_id == id })
+      != any portion in tested { portion.material_id == id }
+  }
+}

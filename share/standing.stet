@@ -2,7 +2,7 @@
 import json { Json }
 import time
 import ./components { Component, Tolerance }
-import ./mix { Mix, has_strayed, matches }
+import ./mix { Mix, has_other_materials, has_strayed, matches }
 import ./words { Note }
 
 // A firing takes days, and new ash may come meanwhile. So a tile keeps what was mixed for it.
@@ -32,6 +32,11 @@ pub fn standing_of(today: Mix, verdicts: [Verdict], tolerance: Tolerance) -> Sta
 
   // No batch, recipe or tolerance can clear a glaze that the keeper has last seen run.
   claim (result is :refused) == (verdicts.last()?.outcome is some(:failed | :withdrawn))
+
+  // Nothing goes in the kiln with a material that wasn't tested, or without one that was.
+  claim if result is :approved {
+    verdicts.last() is some(last) and not has_other_materials(today, last.tile.mix)
+  }
 
   if verdicts.is_empty() { return :untested }
   pass = latest_pass(verdicts) else return :refused

@@ -49,7 +49,9 @@ pub fn add_material(keeper: TestClient, name: Str, analysis: Analysis) -> Text {
   keeper.send(Server.materials.add(name, NewBatch { analysis }))
 }
 
-pub fn Village.add_borax(self) -> Text { add_material(@keeper, "Borax", Percentages { alkalis: 16 }) }
+pub fn Village.add_borax(self) -> Text {
+  add_material(@keeper, "Borax", Percentages { alkalis: 16 })
+}
 
 // Records a batch of ash that differs from the first only in its lime.
 pub fn Village.deliver_ash(self, lime: Percent) {
