@@ -2,7 +2,6 @@
 
 ## Open questions
 - **What of a tile that an earlier release left waiting through a withdrawal?** It can't be judged if it was handed in on an earlier day, and its potter has to take it back. A withdrawal is saved with only its day, so one from that same day can still be judged. A pass that was already given to such a tile stands, so a keeper should withdraw it again.
-- **Does changing a recipe end its approval?** Only if the makeup leaves the tolerance, even when a material is swapped. The book can't see anything but its six components, so adding 47 g of borax to a kilogram can leave a glaze approved. So can going back to the very weights of a tile that failed, if they're within tolerance of a later one that passed. A new material, or a failed mix, could instead need a new tile.
 - **Can a neighbor guess an ingredient?** Yes, and roughly how much of it there is. The brief has everyone see which approvals a new batch ends, and here they also see each batch's figures and the tolerance. With a tolerance of 1 for lime, a glaze that survives ash with 2 points less and lapses at 3 is between a third and a half ash. Showing the figures only to keepers would blur that, but potters need them to work.
 - **Can a name pass to another glaze?** Yes. A potter can delete a refused glaze and give its name to an approved one, and neighbors see only that the name is now approved. Names can also be made to look alike on purpose, as with Cyrillic letters. A rename could instead need the keeper.
 - **Should disabling a keeper cancel the invitations that they sent?** It doesn't, so one who has invited a second address of their own as a keeper can come back and read every recipe. Check the list under People when a keeper leaves.
@@ -19,7 +18,7 @@
 - **A keeper** is a potter who also reads every recipe, records materials and batches, sets the tolerance, judges tiles, withdraws approvals, and invites, promotes and disables people.
 
 ## Rules that must always hold
-1. A glaze is approved only while every component is within the keeper's tolerance of the tile that was tested, and the keeper's last word on it was a pass.
+1. A glaze is approved only while the keeper's last word on it was a pass, it has exactly that tile's materials, in any order, and every component is within the keeper's tolerance of that tile.
 2. Nobody but its potter and a keeper sees a glaze's ingredients, weights, notes, makeup or firings.
 3. Only its potter can change or delete a glaze, and it never becomes someone else's.
 4. Only a keeper can change the materials or the tolerance.
@@ -42,6 +41,7 @@
 - A glaze has at most one tile waiting. Its potter may take that back. A withdrawal ends it with no verdict, and the withdrawal form says so.
 - Each potter's tiles are numbered from 1, through all their glazes. A tile that's taken back or ended by a withdrawal, or whose glaze is deleted, uses up its number.
 - A firing's date is from the day that its tile was handed in to today, by Vietnam's clock.
+- With a material added, removed or swapped, a glaze needs a retest. Its card names those materials, and no weights are suggested.
 - After a failed tile or a withdrawn approval, a glaze is refused until a new tile passes.
 - Names that differ only in capitals, spacing, invisible characters, Ð for Đ, or which vowel takes the tone mark (hỏa, hoả) are the same name. Another tone makes them different. Two that are already in the book stay until one is renamed.
 - A glaze's or a material's name can't be wholly invisible.

@@ -99,6 +99,13 @@ pub spec fn has_strayed(
     > tolerance.get(component).units * now_grams * tested_grams
 }
 
+pub fn has_same_materials(now: Mix, tested: Mix) -> Bool {
+  claim result == not has_other_materials(now, tested)
+
+  now.all(portion => tested.any(it => it.material_id == portion.material_id))
+    and tested.all(portion => now.any(it => it.material_id == portion.material_id))
+}
+
 // Some material is in one of the mixes and not in the other.
 pub spec fn has_other_materials(now: [Portion], tested: [Portion]) -> Bool {
   any id: Text {

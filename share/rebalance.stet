@@ -1,7 +1,8 @@
 // Looks for weights that bring a glaze back within tolerance of its tested tile, as after a new
 // batch. A rough search proposes them, and the exact comparison decides.
 import ./components { Component, Percentages, Tolerance }
-import ./mix { Grams, Mix, Portion, Tenths, has_strayed, makeup_of, matches }
+import ./mix { Grams, Mix, Portion, Tenths, makeup_of }
+import ./standing { Verdict, latest_pass, standing_of }
 
 // Each move is half a percent of the total weight.
 const steps_in_total = 200
@@ -12,14 +13,13 @@ const max_moves = 60
 const comfortable_strain = 0.5 * 0.5 * 0.5 * 0.5
 
 // None doesn't show that there are no such weights, since the search may miss them.
-pub fn rebalance(today: Mix, tested: Mix, tolerance: Tolerance) -> Mix? {
+pub fn rebalance(today: Mix, verdicts: [Verdict], tolerance: Tolerance) -> Mix? {
   claim if result is some(suggested) { is_reweighing(suggested, today) }
-  claim if result is some(suggested) {
-    every component: Component { not has_strayed(suggested, tested, tolerance, component) }
-  }
+  claim if result is some(suggested) { standing_of(suggested, verdicts, tolerance) is :approved }
 
-  proposed = search(today, makeup_of(tested), tolerance)
-  if matches(proposed, tested, tolerance) { proposed } else { none }
+  pass = try latest_pass(verdicts)
+  proposed = search(today, makeup_of(pass.tile.mix), tolerance)
+  if standing_of(proposed, verdicts, tolerance) is :approved { proposed } else { none }
 }
 
 // The page copies just the grams, by position, so each line has to keep its material and batch. The

@@ -1,5 +1,6 @@
 import ./components { Percent, usual_tolerance }
-import ./mix { portion }
+import ./mix { matches, portion }
+import ./standing { verdict_on }
 
 const clay = Percentages { silica: 50, alumina: 10 }
 
@@ -13,15 +14,22 @@ fn glaze(ash_lime: Percent, ash: Grams = 400, colorant: Grams = 20) -> Mix {
 
 test "stronger ash is made up for with less of it, and the colorant is left alone" {
   expect not matches(glaze(44), glaze(40), usual_tolerance)
-  suggested = rebalance(glaze(44), glaze(40), usual_tolerance) else panic("none was found")
+  suggested =
+    rebalance(glaze(44), [verdict_on(glaze(40))], usual_tolerance) else panic("none was found")
 
   // In steps of 5 g, 370 g is the first to give under half the tolerance: 16.28% lime against 16%.
   expect suggested.map(it => it.grams.units) == [3700, 6100, 200]
 }
 
 test "nothing is suggested if no weights would do" {
-  expect rebalance(glaze(5), glaze(40), usual_tolerance) is none
-  expect rebalance([portion(100, clay)], glaze(40), usual_tolerance) is none
+  expect rebalance(glaze(5), [verdict_on(glaze(40))], usual_tolerance) is none
+  expect rebalance([portion(100, clay)], [verdict_on(glaze(40))], usual_tolerance) is none
+}
+
+test "nothing is suggested for materials that the tile didn't have" {
+  var swapped = glaze(44)
+  swapped[2].material_id = "cobalt"
+  expect rebalance(swapped, [verdict_on(glaze(40))], usual_tolerance) is none
 }
 
 test "a suggestion keeps the total, and moves no weight by more than half" (

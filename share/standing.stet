@@ -2,7 +2,7 @@
 import json { Json }
 import time
 import ./components { Component, Tolerance }
-import ./mix { Mix, has_other_materials, has_strayed, matches }
+import ./mix { Mix, has_other_materials, has_same_materials, has_strayed, matches }
 import ./words { Note }
 
 // A firing takes days, and new ash may come meanwhile. So a tile keeps what was mixed for it.
@@ -24,9 +24,12 @@ pub type Standing = needs_retest | refused | approved | untested
 // A standing is never saved, so it can't fall behind a batch, a recipe or the tolerance.
 pub fn standing_of(today: Mix, verdicts: [Verdict], tolerance: Tolerance) -> Standing {
   claim (result is :approved)
-    == (verdicts.last() is some(last) and last.outcome is :passed and every component: Component {
-      not has_strayed(today, last.tile.mix, tolerance, component)
-    })
+    == (verdicts.last() is some(last)
+      and last.outcome is :passed
+      and not has_other_materials(today, last.tile.mix)
+      and every component: Component {
+        not has_strayed(today, last.tile.mix, tolerance, component)
+      })
 
   claim (result is :untested) == verdicts.is_empty()
 
@@ -39,12 +42,22 @@ pub fn standing_of(today: Mix, verdicts: [Verdict], tolerance: Tolerance) -> Sta
   }
 
   if verdicts.is_empty() { return :untested }
-  pass = latest_pass(verdicts) else return :refused
-  if matches(today, pass.tile.mix, tolerance) { :approved } else { :needs_retest }
+  if latest_pass(verdicts) is none { return :refused }
+  if lapse_of(today, verdicts, tolerance) is none { :approved } else { :needs_retest }
+}
+
+pub type Lapse = other_materials | strayed
+
+// The first reason why a glaze needs a retest, or none if it has any other standing.
+pub fn lapse_of(today: Mix, verdicts: [Verdict], tolerance: Tolerance) -> Lapse? {
+  pass = try latest_pass(verdicts)
+  if not has_same_materials(today, pass.tile.mix) { return :other_materials }
+  if not matches(today, pass.tile.mix, tolerance) { return :strayed }
+  none
 }
 
 // The verdict that a glaze's approval rests on, whether or not that still holds.
-pub fn latest_pass(verdicts: [Verdict]) -> Verdict? {
+pub fn latest_pass(verdicts: [Verdict]) -> read Verdict? {
   latest = try verdicts.last()
   if latest.outcome is :passed { latest } else { none }
 }

@@ -1,10 +1,12 @@
 import ./components { Percent, Percentages, usual_tolerance }
-import ./mix { portion }
+import ./mix { Portion, portion }
 
 fn with_lime(lime: Percent) -> Mix { [portion(100, Percentages { lime })] }
 
-fn verdict(outcome: Outcome, lime: Percent) -> Verdict {
-  tile = Tile { number: 1, mix: with_lime(lime), handed_in_at: Moment.epoch() }
+fn verdict(outcome: Outcome, lime: Percent) -> Verdict { verdict_on(with_lime(lime), outcome) }
+
+pub fn verdict_on(mix: Mix, outcome: Outcome = :passed) -> Verdict {
+  tile = Tile { number: 1, mix, handed_in_at: Moment.epoch() }
   Verdict { tile, outcome, date: time.date(Moment.epoch()), note: "", keeper: "Tâm" }
 }
 
@@ -20,4 +22,17 @@ test "only the latest verdict counts" {
   overruled = [verdict(:passed, 20), verdict(each(:failed, :withdrawn), 20)]
   expect standing_of(with_lime(20), overruled, usual_tolerance) is :refused
   expect standing_of(with_lime(20), [], usual_tolerance) is :untested
+}
+
+// These materials all have the same makeup.
+fn made_of(ids: [Str]) -> Mix {
+  ids.map(material_id => Portion { ..portion(100, Percentages { lime: 20 }), material_id })
+}
+
+test "an approval holds only with the tile's materials, in any order" {
+  passed = [verdict_on(made_of(["ash", "clay"]))]
+  expect standing_of(made_of(["clay", "ash"]), passed, usual_tolerance) is :approved
+  for today in [made_of(["ash"]), made_of(["ash", "chalk"]), made_of(["ash", "clay", "chalk"])] {
+    expect standing_of(today, passed, usual_tolerance) is :needs_retest
+  }
 }

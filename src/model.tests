@@ -8,7 +8,7 @@ import ../share/standing { Standing, Tile, Verdict }
 import ./account { joined }
 import ./firings { Judgment }
 import ./main { play }
-import ./village { Village, march, pass }
+import ./village { Village, add_material, clay_analysis, march, pass }
 import ./recipes
 import ./tolerance
 import ./register
@@ -37,18 +37,30 @@ table Limit | lime: Int {
   wide      | 1000
 }
 
-type Deed = reweigh(Weighing) | replace | hand_in | take_back | judge(has_passed: Bool) | withdraw
+// `swap_clay` swaps the clay for another material of the same makeup, or swaps it back.
+type Deed =
+  | reweigh(Weighing)
+  | swap_clay
+  | replace
+  | hand_in
+  | take_back
+  | judge(has_passed: Bool)
+  | withdraw
+
 type Step = on(Pot, Deed) | deliver(Delivery) | tolerate(Limit) | crash
 type Steps = List<Step> where 8 <= it.size <= 20
 
 // In hundred-thousandths of a percent, which is exact for a kilogram.
 type Makeup = List<Int>
 
+data ModelTile { makeup: Makeup, has_kaolin: Bool }
+
 // `passed` is the tile of the last verdict, if that was a pass.
 data ModelGlaze {
   ash: Int = 400,
-  waiting: Makeup? = none,
-  passed: Makeup? = none,
+  has_kaolin: Bool = false,
+  waiting: ModelTile? = none,
+  passed: ModelTile? = none,
   verdicts: Int = 0,
 }
 
@@ -62,9 +74,10 @@ fn makeup(ash: Int, ash_lime: Int) -> Makeup {
 fn Model.standing(self, glaze: ModelGlaze) -> Standing {
   if glaze.verdicts == 0 { return :untested }
   tested = glaze.passed else return :refused
+  if glaze.has_kaolin != tested.has_kaolin { return :needs_retest }
   (now, limits) = (makeup(glaze.ash, @ash_lime), [200, 100, @lime_limit, 50, 50, 50])
   for i, limit in limits {
-    if (now[i] - tested[i]).abs() > 1000 * limit { return :needs_retest }
+    if (now[i] - tested.makeup[i]).abs() > 1000 * limit { return :needs_retest }
   }
 
   :approved
@@ -74,8 +87,12 @@ fn Model.standing(self, glaze: ModelGlaze) -> Standing {
 fn ModelGlaze.apply(edit self, deed: Deed, ash_lime: Int) -> Bool {
   match deed {
     :reweigh(weighing) => @ash = weighing.ash
+    :swap_clay => @has_kaolin = not @has_kaolin
     :replace => self = ModelGlaze {}
-    :hand_in if @waiting is none => @waiting = makeup(@ash, ash_lime)
+    :hand_in if @waiting is none => @waiting = ModelTile {
+      makeup: makeup(@ash, ash_lime),
+      has_kaolin: @has_kaolin,
+    }
     :take_back if @waiting is not none => @waiting = none
     :judge(has_passed) if @waiting is not none => {
       @passed = if has_passed { @waiting } else { none }
@@ -94,15 +111,22 @@ fn ModelGlaze.apply(edit self, deed: Deed, ash_lime: Int) -> Bool {
 }
 
 // Returns false if the server refuses it. A tile or a verdict that isn't there is made up.
-fn send(here: Village, edit id: Text, deed: Deed) -> Bool {
+fn send(here: Village, kaolin: Text, edit id: Text, deed: Deed) -> Bool {
   sheet = here.sheet(id)
+  (ash, clay) = (sheet.mix[0], sheet.mix[1])
   tile = sheet.tile else Tile { number: 1, mix: sheet.mix, handed_in_at: Moment.epoch() }
   verdict = sheet.verdicts.last()
     else Verdict { tile, outcome: :passed, date: march(1), note: "", keeper: "" }
   {
     match deed {
-      :reweigh(to) =>
-        here.reweigh(id, Tenths.units(10 * to.ash), Tenths.units(10 * (1000 - to.ash)))
+      :reweigh(to) => {
+        grams = Tenths.units(10 * to.ash)
+        here.remix(id, [(here.ash, grams), (clay.material_id, 1000 - grams)])
+      }
+      :swap_clay => {
+        other = if clay.material_id == kaolin { here.clay } else { kaolin }
+        here.remix(id, [(here.ash, ash.grams), (other, clay.grams)])
+      }
       :replace => {
         here.lan.send(Server.recipes.delete(id, Seen.of(sheet.written)))
         id = here.add_glaze(sheet.written.name)
@@ -135,6 +159,7 @@ test "the book agrees with a plain model, whatever happens in whatever order" (s
   play(() => {
     // Both glazes begin approved, and Slip has another tile waiting.
     (here, minh) = (Village(), joined("minh"))
+    kaolin = add_material(here.keeper, "Kaolin", clay_analysis)
     var ids = Pot.all.map(pot => here.approved_glaze(pot.name))
     _ = here.hand_in(ids[1])
     var labels = Set<(Pot, Int)>()
@@ -144,14 +169,15 @@ test "the book agrees with a plain model, whatever happens in whatever order" (s
       if sheet.tile is some(tile) { expect labels.add((pot, tile.number)) }
     }
 
-    approved = ModelGlaze { passed: makeup(400, 4000), verdicts: 1 }
-    var model = Model { glazes: [approved, ModelGlaze { ..approved, waiting: approved.passed }] }
+    usual = ModelTile { makeup: makeup(400, 4000), has_kaolin: false }
+    approved = ModelGlaze { passed: usual, verdicts: 1 }
+    var model = Model { glazes: [approved, ModelGlaze { ..approved, waiting: usual }] }
 
     for step in steps {
       match step {
         :on(pot, deed) => {
           is_allowed = model.glazes[Int(pot)].apply(deed, model.ash_lime)
-          expect send(here, edit ids[Int(pot)], deed) == is_allowed
+          expect send(here, kaolin, edit ids[Int(pot)], deed) == is_allowed
 
           // The keeper tells which tile came out of the kiln by its glaze's name and its number.
           if is_allowed and deed is :hand_in {

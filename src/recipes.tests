@@ -242,7 +242,7 @@ test "a potter is told when no weights can be suggested" with test_tabs {
     here.deliver_ash(10)
     tab = here.lan.open_tab("/glazes/{id}/edit")
     tab.click("Suggest weights")
-    expect tab.has_text(css("form"), "The book found no weights that would do.")
+    expect tab.is_visible("The book found no weights that would do. Hand in a new tile.")
     expect tab.value("Grams of Ash") == "400.0"
   })
 }

@@ -83,7 +83,7 @@ test "each standing has its own advice and its own jar, most urgent first" with 
     here.deliver_ash(35)
     tab = here.lan.open_tab("/")
     expect tab.texts(css("section hgroup p")) == [
-      "Their makeup has moved since they were tested. Keep them out of the kiln.",
+      "Their approval doesn't cover them as they're mixed now. Keep them out of the kiln.",
       "They failed a test, or the keeper withdrew their approval.",
       "They passed a test firing, and still match what was tested.",
       "They stay out of the kiln until a test tile has passed.",

@@ -82,7 +82,7 @@
   "site/src/materials_screen.Say.material: Material": "Nguyên liệu",
   "site/src/materials_screen.Say.retired: Retired": "Ngừng dùng",
   "site/src/materials_screen.Say.limits: Tolerance": "Dung sai",
-  "site/src/materials_screen.Say.about_limits: An approval holds while every component is within this many percentage points of the tile that was tested.": "Men còn được duyệt khi mọi thành phần lệch không quá chừng này điểm phần trăm so với mẫu đã nung thử.",
+  "site/src/materials_screen.Say.about_limits: An approval holds only while every component is within this many percentage points of the tile that was tested.": "Men chỉ còn được duyệt khi mọi thành phần lệch không quá chừng này điểm phần trăm so với mẫu đã nung thử.",
   "site/src/materials_screen.Say.change_limits: Change the tolerance": "Đổi dung sai",
   "site/src/my_glazes_screen.Say.title: My glazes": "Men của tôi",
   "site/src/my_glazes_screen.Say.about: Only you and the keeper can open these. Neighbors see just a name and a standing.": "Chỉ bạn và trưởng lò mở được các bài men này. Hàng xóm chỉ thấy tên và tình trạng.",
@@ -125,10 +125,11 @@
   "site/src/recipe_fields.Say.no_match: There's no such material to add. The keeper can record one.": "Không có nguyên liệu này để thêm. Bạn có thể nhờ trưởng lò ghi vào sổ.",
   "site/src/recipe_outlook.Say.total: {weight} in all": "Tổng cộng {weight}",
   "site/src/recipe_outlook.Say.lapses: With these weights, it needs a retest.": "Với khối lượng này, men cần thử lại.",
+  "site/src/recipe_outlook.Say.other_materials: With these materials, it needs a retest.": "Với các nguyên liệu này, men cần thử lại.",
   "site/src/recipe_outlook.Say.incomplete: This is worked out once each ingredient has a weight.": "Thành phần sẽ hiện ra khi mọi nguyên liệu đều có khối lượng.",
   "site/src/recipe_outlook.Say.holds: With these weights, the approval holds.": "Với khối lượng này, men vẫn được duyệt.",
   "site/src/recipe_outlook.Say.suggest: Suggest weights": "Gợi ý khối lượng",
-  "site/src/recipe_outlook.Say.none_found: The book found no weights that would do. Try adding another material, or hand in a new tile.": "Sổ không tìm được khối lượng phù hợp. Hãy thử thêm nguyên liệu khác hoặc nộp mẫu mới.",
+  "site/src/recipe_outlook.Say.none_found: The book found no weights that would do. Hand in a new tile.": "Sổ không tìm được khối lượng phù hợp. Hãy nộp mẫu mới.",
   "site/src/recipe_screens.Say.about: Neighbors see the name. The rest is only for you and the keeper.": "Hàng xóm thấy tên men. Phần còn lại chỉ bạn và trưởng lò xem được.",
   "site/src/recipe_screens.Say.save: Save the recipe": "Lưu bài men",
   "site/src/recipe_screens.Say.new_title: New glaze": "Men mới",
@@ -139,7 +140,7 @@
   "site/src/register_screen.Say.no_match: No glaze has that name.": "Không có men nào mang tên này.",
   "site/src/register_screen.Say.summary: {approved} of {total, plural, one {# glaze} other {# glazes}} may go in the shared kiln today.": "Hôm nay có {approved} trên {total} men được vào lò chung.",
   "site/src/register_screen.Say.search: Find a glaze": "Tìm men",
-  "site/src/register_screen.Say.needs_retest: Their makeup has moved since they were tested. Keep them out of the kiln.": "Thành phần đã lệch so với lúc nung thử. Xin đừng đưa vào lò.",
+  "site/src/register_screen.Say.needs_retest: Their approval doesn't cover them as they're mixed now. Keep them out of the kiln.": "Phê duyệt trước đây không áp dụng cho men như đang pha hiện nay. Xin đừng đưa vào lò.",
   "site/src/register_screen.Say.refused: They failed a test, or the keeper withdrew their approval.": "Nung thử không đạt, hoặc đã bị trưởng lò thu hồi phê duyệt.",
   "site/src/register_screen.Say.approved: They passed a test firing, and still match what was tested.": "Đã nung thử đạt và vẫn khớp với mẫu đã thử.",
   "site/src/register_screen.Say.untested: They stay out of the kiln until a test tile has passed.": "Chưa được vào lò cho đến khi có mẫu thử đạt.",
@@ -168,6 +169,7 @@
   "site/src/sign_in.Say.leave: Continue as a visitor": "Tiếp tục mà không đăng nhập",
   "site/src/standing_card.Say.waiting: Tile {number} was handed in on {day}, and is waiting for the keeper.": "Mẫu {number} đã nộp ngày {day} và đang chờ trưởng lò.",
   "site/src/standing_card.Say.needs_retest: Its makeup has moved past the tolerance. Keep it out of the kiln until a new tile passes, or the makeup is back within it.": "Thành phần đã lệch quá dung sai. Đừng đưa vào lò cho đến khi có mẫu mới đạt, hoặc thành phần trở lại trong dung sai.",
+  "site/src/standing_card.Say.other_materials: Its materials aren't those of the tile that passed. Keep it out of the kiln until a new tile passes, or it has just those materials again and is within the tolerance.": "Nguyên liệu không còn giống mẫu đã đạt. Đừng đưa vào lò cho đến khi có mẫu mới đạt, hoặc men trở lại đúng các nguyên liệu đó và nằm trong dung sai.",
   "site/src/standing_card.Say.refused: Keep it out of the kiln until a new tile passes.": "Đừng đưa vào lò cho đến khi có mẫu mới đạt.",
   "site/src/standing_card.Say.approved: It may go in the shared kiln.": "Men này được vào lò chung.",
   "site/src/standing_card.Say.untested: It stays out of the kiln until a test tile has passed.": "Men này chưa được vào lò cho đến khi có mẫu thử đạt.",

@@ -15,7 +15,7 @@ table Say       | text: Literal? {
   material      | `Material`
   retired       | `Retired`
   limits        | `Tolerance`
-  about_limits  | `An approval holds while every component is within this many percentage points of the tile that was tested.`
+  about_limits  | `An approval holds only while every component is within this many percentage points of the tile that was tested.`
   change_limits | `Change the tolerance`
   empty         | `No materials have been recorded yet.`
 }

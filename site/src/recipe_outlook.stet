@@ -5,7 +5,7 @@ import messages
 import ../../share/material { Material }
 import ../../share/mix { Mix, Portion, makeup_of }
 import ../../share/rebalance { rebalance }
-import ../../share/standing { latest_pass, standing_of }
+import ../../share/standing { lapse_of, standing_of }
 import ../../src/glazes { Sheet }
 import ../../src/recipes { Written }
 import ./comparison { MakeupReport }
@@ -17,8 +17,9 @@ table Say             | text: Literal? {
   incomplete          | `This is worked out once each ingredient has a weight.`
   holds               | `With these weights, the approval holds.`
   lapses              | `With these weights, it needs a retest.`
+  other_materials     | `With these materials, it needs a retest.`
   suggest             | `Suggest weights`
-  none_found          | `The book found no weights that would do. Try adding another material, or hand in a new tile.`
+  none_found          | `The book found no weights that would do. Hand in a new tile.`
 }
 
 Say is translated
@@ -56,8 +57,7 @@ view ApprovalOutlook(typed: Mix, sheet: Sheet, on.suggest: Mix) {
   live outlook = standing_of(typed, sheet.verdicts, sheet.tolerance)
 
   fn suggest() {
-    pass = latest_pass(sheet.verdicts) else return
-    match rebalance(typed, pass.tile.mix, sheet.tolerance) {
+    match rebalance(typed, sheet.verdicts, sheet.tolerance) {
       some(suggested) => on.suggest(suggested)
       none => @tried_in_vain = typed
     }
@@ -65,7 +65,9 @@ view ApprovalOutlook(typed: Mix, sheet: Sheet, on.suggest: Mix) {
 
   <div class="row outlook" role="status">
     if @outlook is :approved { <strong class="success">{say(:holds)}</strong> }
-    if @outlook is :needs_retest {
+    if lapse_of(typed, sheet.verdicts, sheet.tolerance) is some(:other_materials) {
+      <strong class="warning">{say(:other_materials)}</strong>
+    } else if @outlook is :needs_retest {
       <strong class="warning">{say(:lapses)}</strong>
       <button type="button" on.click={suggest()}><Icon name={icons.scale}/>{say(:suggest)}</button>
       if @tried_in_vain == typed { <p class="muted">{say(:none_found)}</p> }

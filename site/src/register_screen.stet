@@ -15,7 +15,7 @@ table Say                            | text: Literal? {
   empty                              | `No glazes have been entered yet.`
   no_match                           | `No glaze has that name.`
   yours                              | `Yours`
-  needs_retest                       | `Their makeup has moved since they were tested. Keep them out of the kiln.`
+  needs_retest                       | `Their approval doesn't cover them as they're mixed now. Keep them out of the kiln.`
   refused                            | `They failed a test, or the keeper withdrew their approval.`
   approved                           | `They passed a test firing, and still match what was tested.`
   untested                           | `They stay out of the kiln until a test tile has passed.`

@@ -4,7 +4,7 @@ import locale
 import messages
 import widgets/dialog
 import ../../share/material { Material }
-import ../../share/standing { Standing, Tile, latest_pass }
+import ../../share/standing { Tile, lapse_of, latest_pass }
 import ../../share/village_time { village_date }
 import ../../src/firings
 import ../../src/glazes { Sheet }
@@ -14,6 +14,7 @@ import ./verdict_forms { JudgeButton, OutdatedTile, WithdrawButton }
 
 table Say                         | text: Literal? {
   needs_retest                    | `Its makeup has moved past the tolerance. Keep it out of the kiln until a new tile passes, or the makeup is back within it.`
+  other_materials                 | `Its materials aren't those of the tile that passed. Keep it out of the kiln until a new tile passes, or it has just those materials again and is within the tolerance.`
   refused                         | `Keep it out of the kiln until a new tile passes.`
   approved                        | `It may go in the shared kiln.`
   untested                        | `It stays out of the kiln until a test tile has passed.`
@@ -30,11 +31,16 @@ table Say                         | text: Literal? {
 
 Say is translated
 
-table advice(standing: Standing) -> Text {
-  :needs_retest => say(:needs_retest)
-  :refused      => say(:refused)
-  :approved     => say(:approved)
-  :untested     => say(:untested)
+fn advice(sheet: Sheet) -> Say {
+  match sheet.standing {
+    :needs_retest => match lapse_of(sheet.mix, sheet.verdicts, sheet.tolerance) {
+      some(:other_materials) => :other_materials
+      else => :needs_retest
+    }
+    :refused => :refused
+    :approved => :approved
+    :untested => :untested
+  }
 }
 
 pub view StandingCard(sheet: Sheet, stock: List<Material>, is_keeper: Bool) {
@@ -42,7 +48,7 @@ pub view StandingCard(sheet: Sheet, stock: List<Material>, is_keeper: Bool) {
     <Jar standing={sheet.standing}/>
     <hgroup>
       <h2>{standing_name(sheet.standing)}</h2>
-      <p>{advice(sheet.standing)}</p>
+      <p>{say(advice(sheet))}</p>
     </hgroup>
     <div class="stack">
       if latest_pass(sheet.verdicts) is some(pass) {

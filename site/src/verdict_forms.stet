@@ -3,8 +3,8 @@ import calls
 import messages
 import widgets/dialog
 import widgets/toasts
-import ../../share/mix { matches }
-import ../../share/standing { Tile, Verdict }
+import ../../share/standing { Tile, Verdict, standing_of }
+import ../../share/village_time { village_date }
 import ../../src/firings
 import ../../src/glazes { Sheet }
 import ./layout { Field }
@@ -72,7 +72,13 @@ pub view JudgeButton(sheet: Sheet, tile: Tile) {
 
 // Warns that a batch or the recipe has moved on while a tile was waiting.
 pub view OutdatedTile(sheet: Sheet, tile: Tile) {
-  if not matches(sheet.mix, tile.mix, sheet.tolerance) { <p class="warning">{say(:outdated)}</p> }
+  if not would_approve(sheet, tile) { <p class="warning">{say(:outdated)}</p> }
+}
+
+fn would_approve(sheet: Sheet, tile: Tile) -> Bool {
+  date = village_date(tile.handed_in_at)
+  pass = Verdict { tile, outcome: :passed, date, note: "", keeper: "" }
+  standing_of(sheet.mix, sheet.verdicts + [pass], sheet.tolerance) is :approved
 }
 
 pub view WithdrawButton(id: Text, pass: Verdict, waiting: Tile?) {
