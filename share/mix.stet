@@ -99,6 +99,11 @@ pub spec fn has_strayed(
     > tolerance.get(component).units * now_grams * tested_grams
 }
 
+// The averages by weight are exactly equal.
+pub spec fn has_same_makeup(now: [Portion], tested: [Portion]) -> Bool {
+  every component: Component { not has_strayed(now, tested, Percentages {}, component) }
+}
+
 pub fn has_same_materials(now: Mix, tested: Mix) -> Bool {
   claim result == not has_other_materials(now, tested)
 

@@ -2,7 +2,9 @@
 import json { Json }
 import time
 import ./components { Component, Tolerance }
-import ./mix { Mix, has_other_materials, has_same_materials, has_strayed, matches }
+import ./mix {
+  Mix, Portion, has_other_materials, has_same_makeup, has_same_materials, has_strayed, matches,
+}
 import ./words { Note }
 
 // A firing takes days, and new ash may come meanwhile. So a tile keeps what was mixed for it.
@@ -41,6 +43,9 @@ pub fn standing_of(today: Mix, verdicts: [Verdict], tolerance: Tolerance) -> Sta
     verdicts.last() is some(last) and not has_other_materials(today, last.tile.mix)
   }
 
+  // Nor does a makeup that the keeper has last seen run, whatever else has passed.
+  claim if result is :approved { not has_run(today, verdicts) }
+
   if verdicts.is_empty() { return :untested }
   if latest_pass(verdicts) is none { return :refused }
   if lapse_of(today, verdicts, tolerance) is none { :approved } else { :needs_retest }
@@ -60,4 +65,15 @@ pub fn lapse_of(today: Mix, verdicts: [Verdict], tolerance: Tolerance) -> Lapse?
 pub fn latest_pass(verdicts: [Verdict]) -> read Verdict? {
   latest = try verdicts.last()
   if latest.outcome is :passed { latest } else { none }
+}
+
+// A tile of just this makeup failed or was withdrawn, and none has passed since.
+pub spec fn has_run(mix: [Portion], verdicts: [Verdict]) -> Bool {
+  any i, verdict in verdicts {
+    verdict.outcome is not :passed
+      and has_same_makeup(mix, verdict.tile.mix)
+      and every j in i + 1..verdicts.size {
+        not (verdicts[j].outcome is :passed and has_same_makeup(mix, verdicts[j].tile.mix))
+      }
+  }
 }

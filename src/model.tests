@@ -55,12 +55,14 @@ type Makeup = List<Int>
 
 data ModelTile { makeup: Makeup, has_kaolin: Bool }
 
-// `passed` is the tile of the last verdict, if that was a pass.
+// `passed` is the tile of the last verdict, if that was a pass. `ran` has the makeups that have
+// failed or been withdrawn, and haven't passed since.
 data ModelGlaze {
   ash: Int = 400,
   has_kaolin: Bool = false,
   waiting: ModelTile? = none,
   passed: ModelTile? = none,
+  ran: List<Makeup> = [],
   verdicts: Int = 0,
 }
 
@@ -76,6 +78,7 @@ fn Model.standing(self, glaze: ModelGlaze) -> Standing {
   tested = glaze.passed else return :refused
   if glaze.has_kaolin != tested.has_kaolin { return :needs_retest }
   (now, limits) = (makeup(glaze.ash, @ash_lime), [200, 100, @lime_limit, 50, 50, 50])
+  if glaze.ran.has(now) { return :needs_retest }
   for i, limit in limits {
     if (now[i] - tested.makeup[i]).abs() > 1000 * limit { return :needs_retest }
   }
@@ -94,12 +97,14 @@ fn ModelGlaze.apply(edit self, deed: Deed, ash_lime: Int) -> Bool {
       has_kaolin: @has_kaolin,
     }
     :take_back if @waiting is not none => @waiting = none
-    :judge(has_passed) if @waiting is not none => {
+    :judge(has_passed) if @waiting is some(tile) => {
+      if has_passed { @ran.retain(it => it != tile.makeup) } else { @ran.push(tile.makeup) }
       @passed = if has_passed { @waiting } else { none }
       @waiting = none
       @verdicts += 1
     }
-    :withdraw if @passed is not none => {
+    :withdraw if @passed is some(tile) => {
+      @ran.push(tile.makeup)
       @passed = none
       @waiting = none
       @verdicts += 1
@@ -157,20 +162,26 @@ test "the book agrees with a plain model, whatever happens in whatever order" (s
     with scenarios {
   set_time_limit(5m)
   play(() => {
-    // Both glazes begin approved, and Slip has another tile waiting.
+    // Both glazes begin approved, after failing with nudged weights. Slip has another tile waiting.
     (here, minh) = (Village(), joined("minh"))
     kaolin = add_material(here.keeper, "Kaolin", clay_analysis)
-    var ids = Pot.all.map(pot => here.approved_glaze(pot.name))
+    var ids = Pot.all.map(pot => here.add_glaze(pot.name, ash: 425, clay: 575))
+    for id in ids {
+      here.fire(id, has_passed: false)
+      here.reweigh(id, 400, 600)
+      here.fire(id)
+    }
+
     _ = here.hand_in(ids[1])
     var labels = Set<(Pot, Int)>()
     for pot in Pot.all {
       sheet = here.sheet(ids[Int(pot)])
-      _ = labels.add((pot, sheet.verdicts[0].tile.number))
+      for verdict in sheet.verdicts { expect labels.add((pot, verdict.tile.number)) }
       if sheet.tile is some(tile) { expect labels.add((pot, tile.number)) }
     }
 
     usual = ModelTile { makeup: makeup(400, 4000), has_kaolin: false }
-    approved = ModelGlaze { passed: usual, verdicts: 1 }
+    approved = ModelGlaze { passed: usual, ran: [makeup(425, 4000)], verdicts: 2 }
     var model = Model { glazes: [approved, ModelGlaze { ..approved, waiting: usual }] }
 
     for step in steps {

@@ -4,7 +4,7 @@ import server/backend { User }
 import ../share/components { Component, Percentages, Tolerance }
 import ../share/mix { Portion, has_other_materials, has_strayed }
 import ../share/recipe { Recipe }
-import ../share/standing { Standing, Verdict }
+import ../share/standing { Standing, Verdict, has_run }
 import ./roles { Role }
 import ./state { State }
 
@@ -45,7 +45,7 @@ pub spec fn standing_if(
 pub spec fn standing_from(mix: [Portion], verdicts: [Verdict], tolerance: Tolerance) -> Standing {
   last = verdicts.last() else return :untested
   if last.outcome is not :passed { return :refused }
-  if has_other_materials(mix, last.tile.mix) { return :needs_retest }
+  if has_other_materials(mix, last.tile.mix) or has_run(mix, verdicts) { return :needs_retest }
   has_moved = any component: Component { has_strayed(mix, last.tile.mix, tolerance, component) }
   if has_moved { :needs_retest } else { :approved }
 }
