@@ -18,7 +18,7 @@
 - **A keeper** is a potter who also reads every recipe, records materials and batches, sets the tolerance, judges tiles, withdraws approvals, and invites, promotes and disables people.
 
 ## Rules that must always hold
-1. A glaze is approved only while the keeper's last word on it was a pass, it has exactly that tile's materials, in any order, and every component is within the keeper's tolerance of that tile.
+1. A glaze is approved only while the keeper's last word on it was a pass, it has exactly that tile's materials, in any order, and every component is within the keeper's tolerance of that tile. It's never approved at a makeup for which its last verdict was a failure or a withdrawal.
 2. Nobody but its potter and a keeper sees a glaze's ingredients, weights, notes, makeup or firings.
 3. Only its potter can change or delete a glaze, and it never becomes someone else's.
 4. Only a keeper can change the materials or the tolerance.
@@ -42,6 +42,7 @@
 - Each potter's tiles are numbered from 1, through all their glazes. A tile that's taken back or ended by a withdrawal, or whose glaze is deleted, uses up its number.
 - A firing's date is from the day that its tile was handed in to today, by Vietnam's clock.
 - With a material added, removed or swapped, a glaze needs a retest. Its card names those materials, and no weights are suggested.
+- A glaze that would be approved needs a retest while its makeup, before rounding, is exactly that of one of its failed or withdrawn tiles, unless a tile of that makeup has passed since. Its card names the latest such tile, and such weights are never suggested.
 - After a failed tile or a withdrawn approval, a glaze is refused until a new tile passes.
 - Names that differ only in capitals, spacing, invisible characters, Ð for Đ, or which vowel takes the tone mark (hỏa, hoả) are the same name. Another tone makes them different. Two that are already in the book stay until one is renamed.
 - A glaze's or a material's name can't be wholly invisible.

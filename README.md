@@ -15,7 +15,7 @@ To check it, run `stet prove --thorough` and `stet test --thorough --scripts`. T
 ## What's proved
 The proofs are about the server and the chemistry, and about calls that return. They trust Stet's store, and its word on who is calling. Many assume that the tables agree, as described below.
 
-- **Standing** (src/truth.stet). A glaze is approved exactly when its last verdict is a pass, today's mix has just that tile's materials, and no component is past today's tolerance from that tile. Today's mix has the recipe's materials and weights, and the number and makeup of each one's newest batch.
+- **Standing** (src/truth.stet). A glaze is approved exactly when its last verdict is a pass, today's mix has just that tile's materials, no component is past today's tolerance from that tile, and no tile of exactly today's makeup has failed or been withdrawn without one passing since. Today's mix has the recipe's materials and weights, and the number and makeup of each one's newest batch.
   - The register, a glaze's sheet and each summary give that standing, from that glaze's own recipe and verdicts. A sheet's recipe, mix, tile and verdicts are that glaze's too.
   - The register lists every glaze, and working out its standing never panics. A potter's list has just their own glazes, and the keeper's has just those with a tile waiting.
   - A forecast lists just the glazes whose standing would change, each with the one that it would have.

@@ -99,6 +99,12 @@ pub spec fn has_strayed(
     > tolerance.get(component).units * now_grams * tested_grams
 }
 
+pub fn matches_exactly(now: Mix, tested: Mix) -> Bool {
+  claim result == has_same_makeup(now, tested)
+
+  matches(now, tested, Percentages {})
+}
+
 // The averages by weight are exactly equal.
 pub spec fn has_same_makeup(now: [Portion], tested: [Portion]) -> Bool {
   every component: Component { not has_strayed(now, tested, Percentages {}, component) }
@@ -113,8 +119,13 @@ pub fn has_same_materials(now: Mix, tested: Mix) -> Bool {
 
 // Some material is in one of the mixes and not in the other.
 pub spec fn has_other_materials(now: [Portion], tested: [Portion]) -> Bool {
-  any id: Text {
-    (any portion in now { portion.material_id == id })
-      != any portion in tested { portion.material_id == id }
+  is_added = any new in now {
+    every was in tested { new.material_id != was.material_id }
   }
+
+  is_removed = any was in tested {
+    every new in now { new.material_id != was.material_id }
+  }
+
+  is_added or is_removed
 }

@@ -2,7 +2,7 @@
 // batch. A rough search proposes them, and the exact comparison decides.
 import ./components { Component, Percentages, Tolerance }
 import ./mix { Grams, Mix, Portion, Tenths, makeup_of }
-import ./standing { Verdict, latest_pass, standing_of }
+import ./standing { Verdict, latest_pass, standing_of, tile_that_ran }
 
 // Each move is half a percent of the total weight.
 const steps_in_total = 200
@@ -18,7 +18,7 @@ pub fn rebalance(today: Mix, verdicts: [Verdict], tolerance: Tolerance) -> Mix? 
   claim if result is some(suggested) { standing_of(suggested, verdicts, tolerance) is :approved }
 
   pass = try latest_pass(verdicts)
-  proposed = search(today, makeup_of(pass.tile.mix), tolerance)
+  proposed = search(today, makeup_of(pass.tile.mix), verdicts, tolerance)
   if standing_of(proposed, verdicts, tolerance) is :approved { proposed } else { none }
 }
 
@@ -37,14 +37,14 @@ spec fn is_reweighing(suggested: [Portion], today: [Portion]) -> Bool {
     }
 }
 
-// Keeps making whichever move helps most.
-fn search(start: Mix, target: Percentages, tolerance: Tolerance) -> Mix {
+// Keeps making whichever move helps most, and doesn't settle for a makeup that has run.
+fn search(start: Mix, target: Percentages, verdicts: [Verdict], tolerance: Tolerance) -> Mix {
   var best: Mix = start
   for _ in 0..max_moves {
     invariant is_reweighing(best, start)
 
     current = strain(best, target, tolerance)
-    if current <= comfortable_strain { break }
+    if current <= comfortable_strain and tile_that_ran(best, verdicts) is none { break }
     next = moves_from(best, start).min_by(moved => strain(moved, target, tolerance)) else break
     if strain(next, target, tolerance) >= current { break }
     best = next

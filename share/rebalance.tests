@@ -32,12 +32,18 @@ test "nothing is suggested for materials that the tile didn't have" {
   expect rebalance(swapped, [verdict_on(glaze(40))], usual_tolerance) is none
 }
 
+test "a makeup that has run isn't suggested, even if no other is left" {
+  nearly_clay: Mix = [portion(100, Percentages { ..clay, silica: 51 })]
+  verdicts = [verdict_on([portion(100, clay)], :failed), verdict_on(nearly_clay)]
+  expect rebalance([portion(50, clay)], verdicts, usual_tolerance) is none
+}
+
 test "a suggestion keeps the total, and moves no weight by more than half" (
   ash: Grams,
   colorant: Grams,
 ) {
   today = glaze(each(36, 44), ash, colorant)
-  suggested = search(today, makeup_of(glaze(40, ash, colorant)), usual_tolerance)
+  suggested = search(today, makeup_of(glaze(40, ash, colorant)), [], usual_tolerance)
   expect suggested.sum(it => it.grams) == today.sum(it => it.grams)
   for i, was in today {
     expect (suggested[i].grams - was.grams).abs() * 2 <= was.grams

@@ -4,6 +4,7 @@ import time
 import ./components { Component, Tolerance }
 import ./mix {
   Mix, Portion, has_other_materials, has_same_makeup, has_same_materials, has_strayed, matches,
+  matches_exactly,
 }
 import ./words { Note }
 
@@ -29,6 +30,7 @@ pub fn standing_of(today: Mix, verdicts: [Verdict], tolerance: Tolerance) -> Sta
     == (verdicts.last() is some(last)
       and last.outcome is :passed
       and not has_other_materials(today, last.tile.mix)
+      and not has_run(today, verdicts)
       and every component: Component {
         not has_strayed(today, last.tile.mix, tolerance, component)
       })
@@ -51,14 +53,22 @@ pub fn standing_of(today: Mix, verdicts: [Verdict], tolerance: Tolerance) -> Sta
   if lapse_of(today, verdicts, tolerance) is none { :approved } else { :needs_retest }
 }
 
-pub type Lapse = other_materials | strayed
+pub type Lapse = other_materials | strayed | has_run(tile_number: Int)
 
 // The first reason why a glaze needs a retest, or none if it has any other standing.
 pub fn lapse_of(today: Mix, verdicts: [Verdict], tolerance: Tolerance) -> Lapse? {
   pass = try latest_pass(verdicts)
   if not has_same_materials(today, pass.tile.mix) { return :other_materials }
   if not matches(today, pass.tile.mix, tolerance) { return :strayed }
-  none
+  :has_run(try tile_that_ran(today, verdicts))
+}
+
+// The number of the latest tile of just this makeup, if it failed or was withdrawn.
+pub fn tile_that_ran(mix: Mix, verdicts: [Verdict]) -> Int? {
+  claim (result is not none) == has_run(mix, verdicts)
+
+  latest = try verdicts.last_where(verdict => matches_exactly(mix, verdict.tile.mix))
+  if latest.outcome is :passed { none } else { latest.tile.number }
 }
 
 // The verdict that a glaze's approval rests on, whether or not that still holds.

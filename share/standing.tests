@@ -1,5 +1,5 @@
 import ./components { Percent, Percentages, usual_tolerance }
-import ./mix { Portion, portion }
+import ./mix { Portion, makeup_of, portion }
 
 fn with_lime(lime: Percent) -> Mix { [portion(100, Percentages { lime })] }
 
@@ -16,7 +16,7 @@ test "an approval holds up to the tolerance, and no further" {
   expect standing_of(with_lime(each(18.99, 21.01)), passed, usual_tolerance) is :needs_retest
 }
 
-test "only the latest verdict counts" {
+test "an approval rests on the latest verdict" {
   retested = [verdict(:passed, 20), verdict(:passed, 30)]
   expect standing_of(with_lime(20), retested, usual_tolerance) is :needs_retest
   overruled = [verdict(:passed, 20), verdict(each(:failed, :withdrawn), 20)]
@@ -35,4 +35,21 @@ test "an approval holds only with the tile's materials, in any order" {
   for today in [made_of(["ash"]), made_of(["ash", "chalk"]), made_of(["ash", "clay", "chalk"])] {
     expect standing_of(today, passed, usual_tolerance) is :needs_retest
   }
+}
+
+test "a makeup that has run is told from one that only rounds to it" {
+  verdicts = [verdict(:failed, 20), verdict(:passed, 20.5)]
+  near: Mix = [portion(999, Percentages { lime: 20 }), portion(1, Percentages { lime: 21 })]
+  expect makeup_of(near) == makeup_of(with_lime(20))
+  expect standing_of(near, verdicts, usual_tolerance) is :approved
+  expect standing_of(with_lime(20), verdicts, usual_tolerance) is :needs_retest
+}
+
+test "of the tiles with a makeup, the latest counts, and is the one that's named" {
+  var verdicts = List.filled(3, verdict(:passed, 20)) + [verdict(:passed, 20.5)]
+  for i in 0..verdicts.size { verdicts[i].tile.number = i + 1 }
+  verdicts[0].outcome = :failed
+  expect lapse_of(with_lime(20), verdicts, usual_tolerance) is none
+  verdicts[2].outcome = :failed
+  expect lapse_of(with_lime(20), verdicts, usual_tolerance) is some(:has_run(3))
 }

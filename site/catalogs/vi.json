@@ -170,6 +170,7 @@
   "site/src/standing_card.Say.waiting: Tile {number} was handed in on {day}, and is waiting for the keeper.": "Mẫu {number} đã nộp ngày {day} và đang chờ trưởng lò.",
   "site/src/standing_card.Say.needs_retest: Its makeup has moved past the tolerance. Keep it out of the kiln until a new tile passes, or the makeup is back within it.": "Thành phần đã lệch quá dung sai. Đừng đưa vào lò cho đến khi có mẫu mới đạt, hoặc thành phần trở lại trong dung sai.",
   "site/src/standing_card.Say.other_materials: Its materials aren't those of the tile that passed. Keep it out of the kiln until a new tile passes, or it has just those materials again and is within the tolerance.": "Nguyên liệu không còn giống mẫu đã đạt. Đừng đưa vào lò cho đến khi có mẫu mới đạt, hoặc men trở lại đúng các nguyên liệu đó và nằm trong dung sai.",
+  "site/src/standing_card.Say.has_run: Its makeup is exactly that of tile {number}, which failed or had its approval withdrawn. Keep it out of the kiln until a tile of this makeup passes, or the makeup changes.": "Thành phần giống hệt mẫu {number}, là mẫu không đạt hoặc đã bị thu hồi phê duyệt. Đừng đưa vào lò cho đến khi có mẫu cùng thành phần này đạt, hoặc thành phần thay đổi.",
   "site/src/standing_card.Say.refused: Keep it out of the kiln until a new tile passes.": "Đừng đưa vào lò cho đến khi có mẫu mới đạt.",
   "site/src/standing_card.Say.approved: It may go in the shared kiln.": "Men này được vào lò chung.",
   "site/src/standing_card.Say.untested: It stays out of the kiln until a test tile has passed.": "Men này chưa được vào lò cho đến khi có mẫu thử đạt.",

@@ -15,6 +15,7 @@ import ./verdict_forms { JudgeButton, OutdatedTile, WithdrawButton }
 table Say                         | text: Literal? {
   needs_retest                    | `Its makeup has moved past the tolerance. Keep it out of the kiln until a new tile passes, or the makeup is back within it.`
   other_materials                 | `Its materials aren't those of the tile that passed. Keep it out of the kiln until a new tile passes, or it has just those materials again and is within the tolerance.`
+  has_run(number: Int)            | `Its makeup is exactly that of tile {number}, which failed or had its approval withdrawn. Keep it out of the kiln until a tile of this makeup passes, or the makeup changes.`
   refused                         | `Keep it out of the kiln until a new tile passes.`
   approved                        | `It may go in the shared kiln.`
   untested                        | `It stays out of the kiln until a test tile has passed.`
@@ -35,6 +36,7 @@ fn advice(sheet: Sheet) -> Say {
   match sheet.standing {
     :needs_retest => match lapse_of(sheet.mix, sheet.verdicts, sheet.tolerance) {
       some(:other_materials) => :other_materials
+      some(:has_run(number)) => :has_run(number)
       else => :needs_retest
     }
     :refused => :refused
