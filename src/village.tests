@@ -89,6 +89,15 @@ pub fn Village.reweigh(self, id: Str, ash: Grams, clay: Grams) {
   @remix(id, [(@ash, ash), (@clay, clay)])
 }
 
+pub fn Village.rename(self, id: Str, name: Str) {
+  saved = @lan.send(Server.recipes.to_edit(id))
+  _ = @lan.send(Server.recipes.update(id, Edit.of(saved, Written { ..saved, name })))
+}
+
+pub fn Village.delete(self, id: Str) {
+  @lan.send(Server.recipes.delete(id, Seen.of(@sheet(id).written)))
+}
+
 // Each line is a material's id and its weight.
 pub fn Village.remix(self, id: Str, lines: [(Text, Grams)]) {
   saved = @lan.send(Server.recipes.to_edit(id))
