@@ -45,3 +45,74 @@ test "a name that a glaze gave up before its first verdict is free" {
     expect here.sheet(here.add_glaze("Trial")).standing is :untested
   })
 }
+
+// ## Against a plain model
+
+// Each of two potters has at most one glaze at a time.
+type Potter = lan | minh
+type Word = jade | moss | milk
+
+// `name` adds their glaze if they have none, and otherwise renames it.
+type Deed = name(Word, in_capitals: Bool) | judge(has_passed: Bool) | delete
+type Steps = List<(Potter, Deed)> where 8 <= it.size <= 20
+
+data ModelGlaze { id: Text, word: Word, is_judged: Bool = false }
+
+// `owners` has the glaze that each name belongs to for good.
+data Model { glazes: Map<Potter, ModelGlaze> = Map(), owners: Map<Word, Text> = Map() }
+
+fn Model.is_free(self, word: Word, id: Str) -> Bool {
+  (@owners.get(word) is none or @owners.get(word) == id)
+    and @glazes.all((_, glaze) => glaze.word != word or glaze.id == id)
+}
+
+// Returns the glaze's id, or none if the name is refused.
+fn try_name(here: Village, id: Str?, name: Str) -> Text? {
+  {
+    own_id = id else return here.add_glaze(name)
+    here.rename(own_id, name)
+    Text(own_id)
+  } catch refusal {
+    expect refusal.kind is :invalid
+    none
+  }
+}
+
+fn Model.play(edit self, here: Village, potter: Potter, deed: Deed) {
+  own = copy @glazes.get(potter)
+  match deed {
+    :name(word, in_capitals) => {
+      name: Text = if in_capitals { word.name.upper_ascii() } else { word.name }
+      named = try_name(here, own?.id, name)
+      expect (named is not none) == @is_free(word, own?.id else "")
+      id = named else return
+      @glazes[potter] = ModelGlaze { id, word, is_judged: own?.is_judged else false }
+    }
+    :judge(has_passed) => {
+      glaze = own else return
+      here.fire(glaze.id, has_passed)
+      @glazes[potter] = ModelGlaze { ..glaze, is_judged: true }
+    }
+    :delete => here.delete((@glazes.swap_remove(potter) else return).id)
+  }
+
+  if @glazes.get(potter) is some(glaze) and glaze.is_judged { @owners[glaze.word] = glaze.id }
+}
+
+test "a name is refused just if another glaze bears it, or has borne it while judged" (
+  steps: Steps,
+) {
+  set_time_limit(5m)
+  play(() => {
+    here = Village()
+    homes = [here, Village { ..here, lan: joined("minh") }]
+    opening: [(Potter, Deed)] = [
+      (:lan, :name(:jade, false)), (:lan, :judge(false)), (:minh, :name(:moss, false)),
+    ]
+    var model = Model {}
+    for (potter, deed) in opening + steps { model.play(homes[Int(potter)], potter, deed) }
+    for word in Word.all {
+      expect (try_name(here, none, word.name) is not none) == model.is_free(word, "")
+    }
+  })
+}
