@@ -3,7 +3,6 @@
 ## Open questions
 - **What of a tile that an earlier release left waiting through a withdrawal?** It can't be judged if it was handed in on an earlier day, and its potter has to take it back. A withdrawal is saved with only its day, so one from that same day can still be judged. A pass that was already given to such a tile stands, so a keeper should withdraw it again.
 - **Can a neighbor guess an ingredient?** Yes, and roughly how much of it there is. The brief has everyone see which approvals a new batch ends, and here they also see each batch's figures and the tolerance. With a tolerance of 1 for lime, a glaze that survives ash with 2 points less and lapses at 3 is between a third and a half ash. Showing the figures only to keepers would blur that, but potters need them to work.
-- **Can a name pass to another glaze?** Yes. A potter can delete a refused glaze and give its name to an approved one, and neighbors see only that the name is now approved. Names can also be made to look alike on purpose, as with Cyrillic letters. A rename could instead need the keeper.
 - **Should disabling a keeper cancel the invitations that they sent?** It doesn't, so one who has invited a second address of their own as a keeper can come back and read every recipe. Check the list under People when a keeper leaves.
 - **What becomes of a disabled potter's glazes?** They keep their names and standings. A keeper can withdraw an approval, but can't delete a glaze.
 - **Should a very small mix be refused?** "Grams to mix" rounds to 0.1 g, so in 20 g an ingredient that's 0.1% of the recipe shows as 0 g.
@@ -27,7 +26,7 @@
 7. A pass or a failure is for the tile that was handed in, whatever has changed since, and a tile is judged only once. A withdrawal is of the latest pass, and after it only a tile that's handed in later can approve the glaze.
 8. Nobody rewrites a past batch or a past verdict.
 9. A material's components never add up to more than 100%.
-10. A glaze is never given another glaze's name, nor a material another material's.
+10. A glaze is never given another glaze's name, nor a material another material's. From a glaze's first verdict on, each name that it bears is its own for good, even after a rename or deletion.
 11. Deleting a glaze deletes its recipe, its tile and its verdicts.
 12. Every glaze has a recipe, of materials that are in the book. Its recipe, tile and verdicts are saved as its potter's.
 
@@ -44,6 +43,7 @@
 - With a material added, removed or swapped, a glaze needs a retest. Its card names those materials, and no weights are suggested.
 - A glaze that would be approved needs a retest while its makeup, before rounding, is exactly that of one of its failed or withdrawn tiles, unless a tile of that makeup has passed since. Its card names the latest such tile, and such weights are never suggested.
 - After a failed tile or a withdrawn approval, a glaze is refused until a new tile passes.
-- Names that differ only in capitals, spacing, invisible characters, Ð for Đ, or which vowel takes the tone mark (hỏa, hoả) are the same name. Another tone makes them different. Two that are already in the book stay until one is renamed.
+- Names that differ only in capitals, spacing, invisible characters, Ð for Đ, or which vowel takes the tone mark (hỏa, hoả) are the same name. Another tone makes them different. Two that are already in the book stay until one is renamed, and neither can return to the name if the other was judged under it.
+- A judged glaze may return to a name of its own. Any other glaze is told that the name has been used, and not by whom. A glaze that was never judged frees its name.
 - A glaze's or a material's name can't be wholly invisible.
 - Suggested weights keep the total, move no weight by more than half, and leave alone any ingredient under 5% of the total. They aren't saved until the potter saves them.

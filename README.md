@@ -26,6 +26,7 @@ The proofs are about the server and the chemistry, and about calls that return. 
 - **Changes,** for every mutation (src/rules.stet):
   - Only a keeper changes the materials or the tolerance, or gives a verdict.
   - Only its potter changes or deletes a glaze's name and recipe, and a deleted glaze leaves no recipe, tile or verdict.
+  - A name that a judged glaze gives up, by a rename or a deletion, is kept for good, and no other glaze is given it. That covers neither a name that was given up before the book kept them, nor a twin that already bears it.
   - A tile records today's mix as of the moment when it's handed in. It then waits until it's judged, or the approval is withdrawn, or its potter takes it back or deletes the glaze.
   - A new tile's number is higher than any that its potter has had, so a replacement can't pass for the tile in the kiln. Tiles from before the book kept that count aren't covered.
   - A pass or a failure is for the tile that was waiting, and uses it up. A withdrawal is of the pass just before it. It leaves no tile waiting, and the number of one that it ends stays used.
@@ -34,7 +35,7 @@ The proofs are about the server and the chemistry, and about calls that return. 
 - **Suggested weights** (share/rebalance.stet) keep each line's material, batch and place, and keep the total. None moves by more than half, and one that's under 5% of the total doesn't move.
 
 ## What's checked as it runs
-- On every call: a material's components add up to at most 100%, a glaze or a material isn't given another's name, and only a keeper sets someone else's name. People may share a name.
+- On every call: a material's components add up to at most 100%, a glaze or a material isn't given a name that another has now, and only a keeper sets someone else's name. People may share a name.
 - Suggested weights are only offered if the glaze would be approved with them. The search for them is rough, and misses some that exist: about 1 in 20, in a trial with three ingredients.
 - That the tables agree is also checked on rows that an earlier release saved. If they don't, the server won't start, and its log names the rule.
 

@@ -4,7 +4,7 @@ import server/scenarios
 import ../share/recipe { Ingredient }
 import ./account { joined }
 import ./main { play }
-import ./recipes { Written }
+import ./recipes { Written, add_ingredient }
 import ./village { Village, add_material, clay_analysis, rows_of }
 
 with scenarios, test_tabs
@@ -68,14 +68,22 @@ test "the keeper can only read a glaze, and a neighbor who has its address gets 
   })
 }
 
-test "a potter deletes a glaze, which frees its name" {
+test "a potter deletes a glaze, which frees its name unless it was judged" {
   play(() => {
     here = Village()
-    tab = here.lan.open_tab("/glazes/{here.approved_glaze("Celadon")}")
+    (id, is_judged) = (here.add_glaze("Celadon"), each(false, true))
+    if is_judged { here.fire(id) }
+    tab = here.lan.open_tab("/glazes/{id}")
     tab.click("Delete")
     tab.click(css("dialog button", text: "Delete"))
     expect tab.address() == "/glazes" and tab.count(css(".jars li")) == 0
-    expect here.sheet(here.add_glaze("Celadon")).standing is :untested
+
+    tab.click("New glaze")
+    tab.type("Name", "Celadon")
+    add_ingredient(tab, "Ash", "100")
+    tab.click("Save the recipe")
+    expect tab.is_visible("That name has been used before. Choose another.") == is_judged
+    expect tab.is_visible("Untested") != is_judged
   })
 }
 

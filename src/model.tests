@@ -134,7 +134,10 @@ fn send(here: Village, kaolin: Text, edit id: Text, deed: Deed) -> Bool {
       }
       :replace => {
         here.lan.send(Server.recipes.delete(id, Seen.of(sheet.written)))
-        id = here.add_glaze(sheet.written.name)
+
+        // A judged glaze's name can't be used again.
+        suffix = if sheet.verdicts.is_empty() { "" } else { "+" }
+        id = here.add_glaze(sheet.written.name + suffix)
       }
       :hand_in => { _ = here.hand_in(id) }
       :take_back => here.lan.send(Server.firings.take_back(id, Seen.of(tile)))
@@ -210,7 +213,7 @@ test "the book agrees with a plain model, whatever happens in whatever order" (s
       }
 
       listings = minh.send(Server.register.list()).sorted_by(it => it.name[..])
-      expect listings.map(it => it.name) == ["celadon", "slip"]
+      expect listings.map(it => it.name.replace("+", "")) == ["celadon", "slip"]
       expect listings.map(it => it.standing) == model.glazes.map(it => model.standing(it))
 
       sheets = here.lan.send(Server.glazes.mine()).sorted_by(it => it.written.name[..])

@@ -1,11 +1,13 @@
 // Neighbors go by the name on the bucket, so a judged glaze keeps every name that it has borne.
 import calls { Seen }
+import tasks
 import server/scenarios { kill, start }
 import ./account { joined }
 import ./firings
 import ./main { play }
 import ./register
 import ./village { Village }
+import ./recipes
 
 with scenarios
 
@@ -43,6 +45,22 @@ test "a name that a glaze gave up before its first verdict is free" {
     here.fire(id)
     next_door.delete(next_door.add_glaze("Trial"))
     expect here.sheet(here.add_glaze("Trial")).standing is :untested
+  })
+}
+
+test "no neighbor gets a judged glaze's name by asking for it as it's given up" {
+  play(() => {
+    (here, minh) = (Village(), joined("minh"))
+    id = here.approved_glaze("Calm")
+    simulate(only: [], () => {
+      _ = tasks.map_index(2, i => {
+        if i == 0 {
+          here.delete(id)
+        } else {
+          expect minh.send(Server.recipes.add(here.recipe("Calm"))) fails e and e.kind is :invalid
+        }
+      })
+    })
   })
 }
 

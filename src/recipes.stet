@@ -27,15 +27,18 @@ export mutation add(user: User, edit db: State, edit tx: Tx, written: Written) -
 }
 
 export mutation update(user: User, edit db: State, id: Text, change: Edit<Written>) -> Written {
-  saved = Written(access.entry_to_change(db, user, id))
-  written = change.over(saved)
-  check_ingredients(db, written.ingredients, saved.ingredients)
+  entry = access.entry_to_change(db, user, id)
+  written = change.over(Written(entry))
+  check_ingredients(db, written.ingredients, entry.recipe.ingredients)
   save(edit db, user, id, written)
+  if name_key(written.name) != name_key(entry.name) { give_up_name(edit db, entry) }
   written
 }
 
 export mutation delete(user: User, edit db: State, id: Text, seen: Seen<Written>) {
-  seen.check_unchanged(Written(access.entry_to_change(db, user, id)))
+  entry = access.entry_to_change(db, user, id)
+  seen.check_unchanged(Written(entry))
+  give_up_name(edit db, entry)
   db.glazes.remove(id)
   db.recipes.remove(id)
   db.tiles.remove(id)
@@ -49,6 +52,11 @@ fn save(edit db: State, user: User, id: Str, written: Written) {
   db.recipes.put(id, Private(user.id, Recipe { ingredients, notes }))
 }
 
+// Neighbors go by the name on the bucket, so one that has had a standing is never freed.
+fn give_up_name(edit db: State, entry: Entry) {
+  if not entry.verdicts.is_empty() { db.past_names.put((entry.id, entry.name), ()) }
+}
+
 fn check_name_is_free(db: State, name: Str, own_id: Str) {
   key = name_key(name)
   if key.is_empty() {
@@ -56,8 +64,13 @@ fn check_name_is_free(db: State, name: Str, own_id: Str) {
   }
 
   holders = db.glazes.all_with_key(it => it.name, key).keys()
-  if not holders.is_empty() and not holders.has(own_id) {
+  if holders.has(own_id) { return }
+  if not holders.is_empty() {
     fail calls.invalid("The register already has a glaze with that name.", field: "name")
+  }
+
+  if db.is_anothers_past_name(name, own_id) {
+    fail calls.invalid("That name has been used before. Choose another.", field: "name")
   }
 }
 

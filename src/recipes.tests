@@ -127,7 +127,7 @@ test "a glaze can't be renamed to a neighbor's name, and keeps its approval unde
       and e.message == "The register already has a glaze with that name."
     _ = here.lan.send(Server.recipes.update(id, Edit.of(saved, here.recipe("Jade"))))
     expect here.sheet(id).standing is :approved
-    expect here.sheet(here.add_glaze("Celadon")).standing is :untested
+    expect here.add_glaze("Celadon") fails e and e.message.contains("has been used")
   })
 }
 

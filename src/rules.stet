@@ -10,7 +10,18 @@ pub State is saved_state.Stored {
   // also has `stet prove` show that no mutation can break its rule.
   fn rules(before: State, after: State, edit tx: saved_state.Tx) {
     // A new table won't compile until it's listed here.
-    State { names, materials, tolerance, tile_numbers, glazes, recipes, tiles, verdicts } = after
+    State {
+      names,
+      materials,
+      tolerance,
+      tile_numbers,
+      past_names,
+      glazes,
+      recipes,
+      tiles,
+      verdicts,
+    } = after
+
     is_keeper = roles.is_keeper(tx.role)
 
     only_own_name = names.all_changes(before.names, (id, _, _) => id == tx.user_id)
@@ -47,6 +58,13 @@ pub State is saved_state.Stored {
       changes_own_glazes(before, after, tx.user_id),
     )
     proved require kept_glazes
+
+    none_freed = past_names.all_changes(before.past_names, (_, _, row) => row is not none)
+    kept_names = tx.keeps_rule(
+      "a judged glaze's past names are its own for good",
+      none_freed and past_names_are_saved(before, after) and no_past_name_is_taken(before, after),
+    )
+    proved require kept_names
 
     leaves_nothing = glazes.all_changes(before.glazes, (id, _, row) => {
       row is not none or not (recipes.has(id) or tiles.has(id) or verdicts.has(id))
@@ -160,6 +178,26 @@ fn changes_own_glazes(before: State, after: State, user_id: Str) -> Bool {
 fn State.may_write(self, user_id: Str, glaze_id: Str, row_owner: Str?) -> Bool {
   if @glazes.get(glaze_id) is some(glaze) and glaze.potter_id != user_id { return false }
   row_owner is none or row_owner == user_id
+}
+
+fn past_names_are_saved(before: State, after: State) -> Bool {
+  after.glazes.all_changes(before.glazes, (id, old_row, new_row) => {
+    was = old_row else return true
+    is_judged = not (inside(before.verdicts.get(id)) else []).is_empty()
+    not is_judged or keeps_name(old_row, new_row) or after.past_names.has((id, was.name))
+  })
+}
+
+// One of two glazes that an earlier release let share a name may keep it when the other has gone.
+fn no_past_name_is_taken(before: State, after: State) -> Bool {
+  after.glazes.all_changes(before.glazes, (id, old_row, new_row) => {
+    now = new_row else return true
+    keeps_name(old_row, new_row) or not after.is_anothers_past_name(now.name, id)
+  })
+}
+
+fn keeps_name(old_row: Glaze?, new_row: Glaze?) -> Bool {
+  old_row is some(was) and new_row is some(now) and name_key(was.name) == name_key(now.name)
 }
 
 fn tiles_are_true(before: State, after: State, user_id: Str) -> Bool {

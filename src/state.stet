@@ -35,6 +35,12 @@ pub GlazeIndexes is store.Indexes<Text, Glaze> {
   }
 }
 
+pub data PastNameIndexes { name: store.Index<Text> }
+
+pub PastNameIndexes is store.Indexes<(Text, Text), ()> {
+  fn add_keys(edit self, key: (Text, Text), _row: ()) { @name.add(name_key(key.1)) }
+}
+
 pub type State {
   pub names: store.Table<Text, Name> = store.Table(),  // by user id
   pub materials: store.Table<Text, Material, store.InMemory, MaterialIndexes> = store.Table(),
@@ -43,6 +49,10 @@ pub type State {
   // By user id, the highest number that a tile of theirs has had. It outlasts the tile and its
   // glaze.
   pub tile_numbers: store.Table<Text, Private<Int>> = store.Table(),
+
+  // The names that glazes have given up since their first verdicts, by the glaze's id and the name.
+  // These outlast the glaze.
+  pub past_names: store.Table<(Text, Text), (), store.InMemory, PastNameIndexes> = store.Table(),
 
   // The rest are by the glaze's id. A private row's owner is the glaze's potter.
   pub glazes: store.Table<Text, Glaze, store.InMemory, GlazeIndexes> = store.Table(),
@@ -62,6 +72,14 @@ pub const store_options: saved_state.Options = saved_state.Options {
     names: :confirmed_emails,
     top_role: Role.keeper.rank(),  // This lets a new keeper demote the one who has handed over.
   },
+}
+
+pub fn State.is_anothers_past_name(self, name: Str, glaze_id: Str) -> Bool {
+  claim result == any key: (Text, Text) {
+    @past_names.row(key) is not none and key.0 != glaze_id and name_key(key.1) == name_key(name)
+  }
+
+  @past_names.all_with_key(it => it.name, name_key(name)).keys().any(key => key.0 != glaze_id)
 }
 
 // The recipe as it would be mixed today, from the batches that are in use.

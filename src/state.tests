@@ -29,7 +29,8 @@ const second_pass = Verdict { ..first_pass, tile: second_tile }
 const second_failure = Verdict { ..second_pass, outcome: :failed }
 const withdrawal = Verdict { ..first_pass, outcome: :withdrawn }
 
-// Lan has two glazes. Jade has passed once and has a second tile waiting, and Honey has no tiles.
+// Lan has two glazes. Jade, which was once called Moss, has passed once and has a second tile
+// waiting. Honey has no tiles.
 fn sample_state() -> State {
   var sample = State {}
   sample.materials.insert("ash", ash)
@@ -38,6 +39,7 @@ fn sample_state() -> State {
     sample.recipes.insert(id, Private("lan", all_ash))
   }
 
+  sample.past_names.insert(("jade", "moss"), ())
   hand_in(edit sample, "jade", second_tile)
   set_verdicts(edit sample, "jade", [first_pass])
   sample
@@ -84,10 +86,26 @@ test "a glaze or a material isn't given another's name" {
 test "two glazes that an earlier release let share a name can still be edited" {
   var before = sample_state(), tx = saved_state.fake_tx("lan", Moment.epoch(), Role.potter.rank())
   before.glazes.put("honey", Glaze { name: "jade\u{200b}", potter_id: "lan" })
+  before.past_names.put(("jade", "JADE"), ())
   var after = copy before
   after.glazes.put("honey", Glaze { name: each("Jade", "Honey"), potter_id: "lan" })
   saved_state.run_rules(before, after, edit tx)
   expect tx.broken_rule is none
+}
+
+test "a judged glaze's past names are its own for good" {
+  rule = "a judged glaze's past names are its own for good"
+  expect is_allowed("lan", db => rename(edit db, "honey", "Slip"))
+  expect is_allowed("lan", db => rename(edit db, "jade", "Moss", saving: "jade"))
+  expect broken_rule("lan", db => rename(edit db, "jade", "Slip")) == rule
+  expect broken_rule("lan", db => delete_jade(edit db, leaving: "its name free")) == rule
+  expect broken_rule("lan", db => rename(edit db, each("honey", "slip"), "MOSS")) == rule
+  expect broken_rule(each("lan", "keeper"), db => db.past_names.remove(("jade", "moss"))) == rule
+}
+
+fn rename(edit db: State, id: Str, name: Name, saving: Str? = none) {
+  db.glazes.put(id, Glaze { name, potter_id: "lan" })
+  if saving is some(past) { db.past_names.put((id, past), ()) }
 }
 
 test "only a keeper can change the materials" {
@@ -239,6 +257,7 @@ test "a deleted glaze leaves nothing in the book" {
 
 fn delete_jade(edit db: State, leaving: Str) {
   db.glazes.remove("jade")
+  if leaving != "its name free" { db.past_names.put(("jade", "jade"), ()) }
   if leaving != "recipe" { db.recipes.remove("jade") }
   if leaving != "tile" { db.tiles.remove("jade") }
   if leaving != "verdicts" { db.verdicts.remove("jade") }

@@ -304,6 +304,7 @@
   "text: That isn't a valid name or email address.": "Tên hoặc địa chỉ email không hợp lệ.",
   "text: That isn't your current password.": "Mật khẩu hiện tại không đúng.",
   "text: That isn't your password.": "Mật khẩu không đúng.",
+  "text: That name has been used before. Choose another.": "Tên này đã từng được dùng. Hãy chọn tên khác.",
   "text: That name or email address already has an account.": "Tên hoặc email này đã có tài khoản.",
   "text: That name or email address already has an account. If it's yours, sign in.": "Tên hoặc email này đã có tài khoản. Nếu là của bạn, hãy đăng nhập.",
   "text: That password is too common.": "Mật khẩu này quá phổ biến.",
