@@ -1,5 +1,5 @@
 import test_tabs { open_tab }
-import server/scenarios { TestClient, anonymous, checkpoint }
+import server/scenarios { TestClient, anonymous, checkpoint, wait }
 import ./account { mailed_code, signed_in }
 import ./main { play }
 import ./people
@@ -86,5 +86,58 @@ test "a potter who has joined can't be withdrawn or invited again" with scenario
     expect here.keeper.send(Server.people.withdraw(id_of(here.keeper, "lan"))) fails e
       and e.kind is :invalid
     expect here.sheet(id).potter == "lan"
+  })
+}
+
+// ## When a keeper is removed
+
+type Removal = disable | demote
+
+fn set_removed(keeper: TestClient, id: Str, removal: Removal, is_removed: Bool) {
+  match removal {
+    :disable => keeper.send(Server.people.set_disabled(id, is_removed))
+    :demote => keeper.send(Server.people.set_role(id, if is_removed { :potter } else { :keeper }))
+  }
+}
+
+// Returns the code in their link.
+fn send_invitation(keeper: TestClient, name: Str, role: Role = :potter) -> Text {
+  since = checkpoint()
+  keeper.send(Server.people.invite(name, "{name}@example.com", role))
+  mailed_code(name, since)
+}
+
+fn accept(code: Str) {
+  anonymous().send(Server.reset.set_password(code, "a-password"))
+}
+
+fn listed_names(keeper: TestClient) -> List<Text> {
+  keeper.send(Server.people.list()).map(it => it.name).sorted()
+}
+
+test "a removed keeper's unaccepted invitations are withdrawn for good" with scenarios {
+  play(() => {
+    ((hoa, hoa_id), first) = (invited("hoa", :keeper), signed_in("keeper"))
+    a_code = send_invitation(hoa, "a", :keeper)
+    accept(send_invitation(hoa, "b"))
+    _ = send_invitation(hoa, "c")
+    c_code = send_invitation(first, "c")
+
+    removal = each(Removal.disable, Removal.demote)
+    for is_removed in [true, false] {
+      set_removed(first, hoa_id, removal, is_removed)
+      expect listed_names(first) == ["Kiln keeper", "b", "c", "hoa"]
+      expect accept(a_code) fails _
+      since = checkpoint()
+      anonymous().send(Server.reset.send_link("a@example.com"))
+      wait(15m)
+      expect since.outgoing_calls("MAIL").is_empty()
+      if is_removed { accept(c_code) }
+    }
+
+    accept(send_invitation(first, "a"))
+    for name in ["a", "b", "c"] {
+      expect not signed_in(name).send(Server.account.me()).is_keeper
+    }
   })
 }
