@@ -141,3 +141,71 @@ test "a removed keeper's unaccepted invitations are withdrawn for good" with sce
     }
   })
 }
+
+type Sender = hoa | tam
+type Guest = ann | bo | cy
+
+// The first keeper takes each step that has no sender. `suspend` disables a guest.
+type Step =
+  | invite(Sender, Guest, Role)
+  | accept(Guest)
+  | cancel(Guest)
+  | suspend(Guest)
+  | set_removed(Sender, Removal, Bool)
+
+type Steps = List<Step> where 6 <= it.size <= 14
+
+data Listed { sender: Sender, code: Text, has_joined: Bool = false, is_suspended: Bool = false }
+data Model { guests: Map<Guest, Listed> = Map(), removals: Set<(Sender, Removal)> = Set() }
+
+fn Model.play(edit self, first: TestClient, step: Step) {
+  match step {
+    :invite(sender, guest, role) => {
+      if Removal.all.any(removal => @removals.has((sender, removal))) { return }
+      if @guests.get(guest) is some(it) and (it.has_joined or it.is_suspended) { return }
+      code = send_invitation(signed_in(sender.name), guest.name, role)
+      @guests[guest] = Listed { sender, code }
+    }
+    :accept(guest) if edit @guests.get(guest) is some(it) and not it.has_joined => {
+      if it.is_suspended { return }
+      accept(it.code)
+      it.has_joined = true
+    }
+    :cancel(guest) if @guests.get(guest)?.has_joined == false => {
+      first.send(Server.people.withdraw(id_of(first, guest.name)))
+      _ = @guests.swap_remove(guest)
+    }
+    :suspend(guest) if edit @guests.get(guest) is some(it) => {
+      first.send(Server.people.set_disabled(id_of(first, guest.name), true))
+      it.is_suspended = true
+    }
+    :set_removed(sender, removal, is_removed) => {
+      set_removed(first, id_of(first, sender.name), removal, is_removed)
+      if is_removed {
+        _ = @removals.add((sender, removal))
+        @guests.retain((_, it) => it.has_joined or it.sender != sender)
+      } else {
+        _ = @removals.swap_remove((sender, removal))
+      }
+    }
+    else => {}
+  }
+}
+
+test "an invitation lasts just until its last sender is removed, unless it's accepted" (
+  steps: Steps,
+) with scenarios {
+  set_time_limit(5m)
+  play(() => {
+    first = signed_in("keeper")
+    for sender in Sender.all { _ = invited(sender.name, :keeper) }
+    opening: [Step] = [:invite(:hoa, :ann, :keeper), :invite(:tam, :bo, :potter)]
+    closing = Sender.all.map(sender => Step.set_removed(sender, :disable, true))
+    var model = Model {}
+    for step in opening + steps + closing {
+      model.play(first, step)
+      guests = listed_names(first).filter_map(name => Guest.from_name(name))
+      expect guests == Guest.all.filter(guest => model.guests.has(guest))
+    }
+  })
+}
