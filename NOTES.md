@@ -3,7 +3,6 @@
 ## Open questions
 - **What of a tile that an earlier release left waiting through a withdrawal?** It can't be judged if it was handed in on an earlier day, and its potter has to take it back. A withdrawal is saved with only its day, so one from that same day can still be judged. A pass that was already given to such a tile stands, so a keeper should withdraw it again.
 - **Can a neighbor guess an ingredient?** Yes, and roughly how much of it there is. The brief has everyone see which approvals a new batch ends, and here they also see each batch's figures and the tolerance. With a tolerance of 1 for lime, a glaze that survives ash with 2 points less and lapses at 3 is between a third and a half ash. Showing the figures only to keepers would blur that, but potters need them to work.
-- **Should disabling a keeper cancel the invitations that they sent?** It doesn't, so one who has invited a second address of their own as a keeper can come back and read every recipe. Check the list under People when a keeper leaves.
 - **What becomes of a disabled potter's glazes?** They keep their names and standings. A keeper can withdraw an approval, but can't delete a glaze.
 - **Should a very small mix be refused?** "Grams to mix" rounds to 0.1 g, so in 20 g an ingredient that's 0.1% of the recipe shows as 0 g.
 - **Should neighbors see whose glaze it is?** The brief says "just its name and standing", so they don't.
@@ -47,3 +46,4 @@
 - A judged glaze may return to a name of its own. Any other glaze is told that the name has been used, and not by whom. A glaze that was never judged frees its name.
 - A glaze's or a material's name can't be wholly invisible.
 - Suggested weights keep the total, move no weight by more than half, and leave alone any ingredient under 5% of the total. They aren't saved until the potter saves them.
+- Disabling or demoting a keeper withdraws every unaccepted invitation that they were the last to send. Restoring the keeper doesn't restore those. Invitations from before the book kept their senders stay.

@@ -30,6 +30,7 @@ The proofs are about the server and the chemistry, and about calls that return. 
   - A tile records today's mix as of the moment when it's handed in. It then waits until it's judged, or the approval is withdrawn, or its potter takes it back or deletes the glaze.
   - A new tile's number is higher than any that its potter has had, so a replacement can't pass for the tile in the kiln. Tiles from before the book kept that count aren't covered.
   - A pass or a failure is for the tile that was waiting, and uses it up. A withdrawal is of the pass just before it. It leaves no tile waiting, and the number of one that it ends stays used.
+  - An invitation is only ever put down to the keeper who is acting. Withdrawing it when they're removed is only tested.
   - Past batches are never rewritten, and nor are the verdicts on a glaze that's still in the book.
 - **The tables agree** in a new book, and after every mutation (src/consistency.stet). Every glaze has a recipe, whose materials are all in the book under their own ids. Every recipe, tile and verdict has a glaze, and is saved as its potter's.
 - **Suggested weights** (share/rebalance.stet) keep each line's material, batch and place, and keep the total. None moves by more than half, and one that's under 5% of the total doesn't move.

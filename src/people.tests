@@ -1,5 +1,6 @@
+import tasks
 import test_tabs { open_tab }
-import server/scenarios { TestClient, anonymous, checkpoint, wait }
+import server/scenarios { TestClient, anonymous, checkpoint, kill, start, wait }
 import ./account { mailed_code, signed_in }
 import ./main { play }
 import ./people
@@ -122,6 +123,8 @@ test "a removed keeper's unaccepted invitations are withdrawn for good" with sce
     accept(send_invitation(hoa, "b"))
     _ = send_invitation(hoa, "c")
     c_code = send_invitation(first, "c")
+    kill()
+    start([])
 
     removal = each(Removal.disable, Removal.demote)
     for is_removed in [true, false] {
@@ -139,6 +142,40 @@ test "a removed keeper's unaccepted invitations are withdrawn for good" with sce
     for name in ["a", "b", "c"] {
       expect not signed_in(name).send(Server.account.me()).is_keeper
     }
+  })
+}
+
+test "an invitation that's sent as its keeper is removed doesn't outlast them" with scenarios {
+  play(() => {
+    ((hoa, hoa_id), first) = (invited("hoa", :keeper), signed_in("keeper"))
+    removal = each(Removal.disable, Removal.demote)
+    simulate(only: [], () => {
+      _ = tasks.map_index(2, i => {
+        if i == 0 {
+          _ = hoa.post_call(Server.people.invite("a", "a@example.com", :keeper))
+        } else {
+          set_removed(first, hoa_id, removal, true)
+        }
+      })
+
+      expect listed_names(first) == ["Kiln keeper", "hoa"]
+    })
+  })
+}
+
+test "a keeper is removed even if their invitation is being accepted" with scenarios {
+  play(() => {
+    ((hoa, hoa_id), first) = (invited("hoa", :keeper), signed_in("keeper"))
+    accepting = Server.reset.set_password(send_invitation(hoa, "a"), "a-password")
+    disabling = Server.people.set_disabled(hoa_id, true)
+    simulate(only: [], () => {
+      won = tasks.map_index(2, i => {
+        reply = if i == 0 { anonymous().post_call(accepting) } else { first.post_call(disabling) }
+        reply.status() == 200
+      })
+
+      expect won == [listed_names(first).has("a"), true]
+    })
   })
 }
 

@@ -14,6 +14,7 @@ pub State is saved_state.Stored {
       names,
       materials,
       tolerance,
+      inviters,
       tile_numbers,
       past_names,
       glazes,
@@ -26,6 +27,14 @@ pub State is saved_state.Stored {
 
     only_own_name = names.all_changes(before.names, (id, _, _) => id == tx.user_id)
     tx.guard_rule("only a keeper can set someone else's name", is_keeper or only_own_name)
+
+    own_invitations = inviters.all_changes(before.inviters, (_, _, sender_id) => {
+      is_keeper and (sender_id is none or sender_id == tx.user_id)
+    })
+
+    kept_inviters =
+      tx.keeps_rule("an invitation is put down to the keeper who sends it", own_invitations)
+    proved require kept_inviters
 
     names_are_free = glazes.all_new_values(
       before.glazes,

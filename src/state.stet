@@ -46,6 +46,9 @@ pub type State {
   pub materials: store.Table<Text, Material, store.InMemory, MaterialIndexes> = store.Table(),
   pub tolerance: Tolerance = usual_tolerance,
 
+  // By user id, the keeper who last sent their invitation. They may have accepted it since.
+  pub inviters: store.Table<Text, Text> = store.Table(),
+
   // By user id, the highest number that a tile of theirs has had. It outlasts the tile and its
   // glaze.
   pub tile_numbers: store.Table<Text, Private<Int>> = store.Table(),

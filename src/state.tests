@@ -74,6 +74,12 @@ test "only a keeper can set someone else's name" {
   expect not is_allowed("minh", db => db.names.put("lan", "Lan"))
 }
 
+test "an invitation is put down to the keeper who sends it" {
+  rule = "an invitation is put down to the keeper who sends it"
+  expect is_allowed("keeper", db => db.inviters.put("minh", "keeper"))
+  expect broken_rule(each("keeper", "lan"), db => db.inviters.put("minh", "lan")) == rule
+}
+
 test "a glaze or a material isn't given another's name" {
   rule = "a glaze or a material isn't given another's name"
   twin = Glaze { name: "JADE", potter_id: "lan" }
