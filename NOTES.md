@@ -2,18 +2,11 @@
 
 ## Open questions
 - **What of a tile that an earlier release left waiting through a withdrawal?** It can't be judged if it was handed in on an earlier day, and its potter has to take it back. A withdrawal is saved with only its day, so one from that same day can still be judged. A pass that was already given to such a tile stands, so a keeper should withdraw it again.
-- **Can a neighbor guess an ingredient?** Yes, and roughly how much of it there is. The brief has everyone see which approvals a new batch ends, and here they also see each batch's figures and the tolerance. With a tolerance of 1 for lime, a glaze that survives ash with 2 points less and lapses at 3 is between a third and a half ash. Showing the figures only to keepers would blur that, but potters need them to work.
-- **What becomes of a disabled potter's glazes?** They keep their names and standings. A keeper can withdraw an approval, but can't delete a glaze.
-- **Should a very small mix be refused?** "Grams to mix" rounds to 0.1 g, so in 20 g an ingredient that's 0.1% of the recipe shows as 0 g.
-- **Should neighbors see whose glaze it is?** The brief says "just its name and standing", so they don't.
-- **Does a lapsed approval come back?** Here it does, as soon as a batch, a change of weights or a wider tolerance brings every component back within tolerance.
-- **May a keeper approve their own glaze?** Yes, since a village may have only one keeper. The record says who judged it.
-- **Is a makeup taken before or after firing?** Before: it's a share of the dry weight. What burns off counts as "other".
 
 ## Who may do what
 - **A visitor** can only sign in. People join by a keeper's invitation.
-- **A potter** sees every glaze's name and standing, the materials and the tolerance. They write, change and delete their own glazes, and hand in test tiles of them.
-- **A keeper** is a potter who also reads every recipe, records materials and batches, sets the tolerance, judges tiles, withdraws approvals, and invites, promotes and disables people.
+- **A potter** sees every glaze's name and standing, but not whose it is. They see the materials, each batch's figures and the tolerance, though with those they can work out roughly how much of a material a neighbor's glaze has. They write, change and delete their own glazes, and hand in test tiles of them.
+- **A keeper** is a potter who also reads every recipe, records materials and batches, sets the tolerance, judges tiles, withdraws approvals, and invites, promotes and disables people. They may approve their own glaze, and the record says who judged it.
 
 ## Rules that must always hold
 1. A glaze is approved only while the keeper's last word on it was a pass, it has exactly that tile's materials, in any order, and every component is within the keeper's tolerance of that tile. It's never approved at a makeup for which its last verdict was a failure or a withdrawal.
@@ -31,19 +24,23 @@
 
 ## Other rules
 - The components are silica, alumina, lime, magnesia, alkalis and iron, each recorded to 0.01%.
+- A makeup is before firing, as a share of the dry weight. What burns off counts as "other".
 - There's one tolerance for each component, for the whole kiln, in percentage points either way. Until a keeper sets it, it's 2 for silica, 1 for alumina and lime, and 0.5 for the rest.
 - A shift of exactly the tolerance is within it. Shifts are judged before any rounding.
 - A material's newest batch is the one in use. To correct a mistyped batch, record another.
 - A material is never deleted. A retired one stays in the recipes that have it, and can't be added to others.
 - A recipe has 1 to 20 different materials, each from 0.1 g to 100,000 g.
+- "Grams to mix" rounds to 0.1 g, so an ingredient of a very small mix can show as 0 g.
 - A glaze has at most one tile waiting. Its potter may take that back. A withdrawal ends it with no verdict, and the withdrawal form says so.
 - Each potter's tiles are numbered from 1, through all their glazes. A tile that's taken back or ended by a withdrawal, or whose glaze is deleted, uses up its number.
 - A firing's date is from the day that its tile was handed in to today, by Vietnam's clock.
 - With a material added, removed or swapped, a glaze needs a retest. Its card names those materials, and no weights are suggested.
 - A glaze that would be approved needs a retest while its makeup, before rounding, is exactly that of one of its failed or withdrawn tiles, unless a tile of that makeup has passed since. Its card names the latest such tile, and such weights are never suggested.
+- A lapsed approval comes back as soon as a batch, the recipe or the tolerance meets rule 1 again. A retired material that's been taken out can't be put back, so that takes a new tile.
 - After a failed tile or a withdrawn approval, a glaze is refused until a new tile passes.
 - Names that differ only in capitals, spacing, invisible characters, Ð for Đ, or which vowel takes the tone mark (hỏa, hoả) are the same name. Another tone makes them different. Two that are already in the book stay until one is renamed, and neither can return to the name if the other was judged under it.
 - A judged glaze may return to a name of its own. Any other glaze is told that the name has been used, and not by whom. A glaze that was never judged frees its name.
 - A glaze's or a material's name can't be wholly invisible.
 - Suggested weights keep the total, move no weight by more than half, and leave alone any ingredient under 5% of the total. They aren't saved until the potter saves them.
+- A disabled potter's glazes keep their names and standings. A keeper can withdraw an approval, but can't delete a glaze.
 - Disabling or demoting a keeper withdraws every unaccepted invitation that they were the last to send. Restoring the keeper doesn't restore those. Invitations from before the book kept their senders stay.

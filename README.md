@@ -2,7 +2,13 @@
 
 A register of the glazes that may go in a pottery village's shared kiln, in Vietnamese and English.
 
-The keeper records the makeup of each batch of ash, clay or stone. Potters write private recipes in grams and hand in test tiles, which the keeper passes or fails. When a new batch moves a glaze too far from its tested tile, everyone's register shows that it needs a retest. Its potter sees which component moved and why, and can ask for weights that bring it back. The keeper sees what a batch or a new tolerance would do before saving it.
+The keeper records the makeup of each batch of ash, clay or stone. Potters write private recipes in grams and hand in test tiles, which the keeper passes or fails. When a new batch moves a glaze too far from its tested tile, everyone's register shows that it needs a retest. Its potter sees which component moved and why, and can ask for weights that bring it back. A glaze also needs a retest if its materials change, or it returns to a mix that failed. The keeper sees what a batch or a new tolerance would do before saving it.
+
+## What it can't tell you
+- **The book sees only six components.** A batch that differs in anything else keeps its approvals.
+- **A mix that's merely near a failed one can be Approved.** Only the exact makeup of a failed or withdrawn tile needs a retest, and a change of 0.1 g can get past that.
+- **Names can be made to look alike,** as with Cyrillic letters, and the book takes those for different names.
+- **Accepted invitations need checking when a keeper leaves.** Disabling or demoting a keeper withdraws only their unaccepted ones, and none from before the book kept their senders. So look through People for any account or invitation that might be theirs.
 
 ## Starting it
 
@@ -29,7 +35,7 @@ The proofs are about the server and the chemistry, and about calls that return. 
   - A name that a judged glaze gives up, by a rename or a deletion, is kept for good, and no other glaze is given it. That covers neither a name that was given up before the book kept them, nor a twin that already bears it.
   - A tile records today's mix as of the moment when it's handed in. It then waits until it's judged, or the approval is withdrawn, or its potter takes it back or deletes the glaze.
   - A new tile's number is higher than any that its potter has had, so a replacement can't pass for the tile in the kiln. Tiles from before the book kept that count aren't covered.
-  - A pass or a failure is for the tile that was waiting, and uses it up. A withdrawal is of the pass just before it. It leaves no tile waiting, and the number of one that it ends stays used.
+  - A pass or a failure is for the tile that was waiting, and uses it up. A withdrawal is of the pass just before it. It leaves no tile waiting, and the number of one that it ends stays used. A withdrawal that an earlier release saved isn't covered, and NOTES.md says what becomes of its tile.
   - An invitation is only ever put down to the keeper who is acting. Withdrawing it when they're removed is only tested.
   - Past batches are never rewritten, and nor are the verdicts on a glaze that's still in the book.
 - **The tables agree** in a new book, and after every mutation (src/consistency.stet). Every glaze has a recipe, whose materials are all in the book under their own ids. Every recipe, tile and verdict has a glaze, and is saved as its potter's.
@@ -43,12 +49,13 @@ The proofs are about the server and the chemistry, and about calls that return. 
 ## What's only tested
 - Everything on the page: its figures, lists and drawings, the outlook for a recipe that's being typed, and putting suggested weights in their fields.
 - That an allowed change goes through and saves what was asked for. src/model.tests compares the server with a plain model for that.
-- Which names count as the same, and which lines of the register are marked as yours or link to their glaze.
+- Which reason a card gives for a retest, and which tile it names.
+- That a name is free if no judged glaze has borne it, which names count as the same, and which lines of the register are marked as yours or link to their glaze.
 - The order of lists, which glazes a material's page lists, firing dates, retired materials, accounts and mail.
 - Screens that are out of date, people acting at once, lost replies, crashes and restarts.
 - The rest of privacy: that visitors are refused, that potters are refused the keeper's routes, that no other route tells a neighbor anything, and that nothing private is copied elsewhere. Nothing checks what a reply's timing gives away, or what a neighbor can work out from watching standings change.
 
-No native speaker has read the Vietnamese. NOTES.md has the rules, and the questions that the brief leaves open.
+No native speaker has read the Vietnamese. NOTES.md has the rules, and one open question.
 
 ## Reading the code
 - share/ has the chemistry, which both sides use. Start with mix.stet and standing.stet.
