@@ -50,7 +50,7 @@ The proofs are about the server and the chemistry, and about calls that return. 
 - Everything on the page: its figures, lists and drawings, the outlook for a recipe that's being typed, and putting suggested weights in their fields.
 - That an allowed change goes through and saves what was asked for. src/model.tests compares the server with a plain model for that.
 - Which reason a card gives for a retest, and which tile it names.
-- That a name is free if no judged glaze has borne it, which names count as the same, and which lines of the register are marked as yours or link to their glaze.
+- That a glaze which was never judged frees its name, which names count as the same, and which lines of the register are marked as yours or link to their glaze.
 - The order of lists, which glazes a material's page lists, firing dates, retired materials, accounts and mail.
 - Screens that are out of date, people acting at once, lost replies, crashes and restarts.
 - The rest of privacy: that visitors are refused, that potters are refused the keeper's routes, that no other route tells a neighbor anything, and that nothing private is copied elsewhere. Nothing checks what a reply's timing gives away, or what a neighbor can work out from watching standings change.

@@ -282,6 +282,22 @@ test "the withdrawal form says so if it will end a tile" with test_tabs {
   })
 }
 
+test "a keeper whose form was open through a withdrawal is told why it wasn't saved"
+    with test_tabs {
+  play(() => {
+    (here, (second_keeper, _)) = (Village(), invited("tam", :keeper))
+    id = here.approved_glaze("Jade")
+    _ = here.hand_in(id)
+    tab = second_keeper.open_tab("/firings")
+    tab.click("Record the firing of Jade")
+    tab.click("It passed")
+    here.withdraw(id)
+    tab.click("Save the verdict")
+    expect tab.screen().contains("a withdrawal has ended it.")
+    expect here.sheet(id).standing is :refused
+  })
+}
+
 test "a potter reads each verdict, with what the tile was made of" with test_tabs {
   play(() => {
     here = Village()
