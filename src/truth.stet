@@ -43,6 +43,8 @@ pub spec fn standing_if(
 }
 
 pub spec fn standing_from(mix: [Portion], verdicts: [Verdict], tolerance: Tolerance) -> Standing {
+  opaque  // The proofs about lists only need this to be the same for the same glaze.
+
   last = verdicts.last() else return :untested
   if last.outcome is not :passed { return :refused }
   if has_other_materials(mix, last.tile.mix) or has_run(mix, verdicts) { return :needs_retest }
