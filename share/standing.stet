@@ -77,6 +77,12 @@ pub fn latest_pass(verdicts: [Verdict]) -> read Verdict? {
   if latest.outcome is :passed { latest } else { none }
 }
 
+// The latest pass, even if a tile has failed since, unless a withdrawal has already followed it.
+pub fn pass_to_withdraw(verdicts: [Verdict]) -> read Verdict? {
+  latest = try verdicts.last_where(verdict => verdict.outcome is not :failed)
+  if latest.outcome is :passed { latest } else { none }
+}
+
 // A tile of just this makeup failed or was withdrawn, and none has passed since.
 pub spec fn has_run(mix: [Portion], verdicts: [Verdict]) -> Bool {
   any i, verdict in verdicts {

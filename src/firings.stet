@@ -28,11 +28,17 @@ export mutation hand_in(user: User, edit db: State, edit tx: Tx, id: Text, seen:
     message: "The recipe or a batch has changed. Check that your tile matches.",
   )
 
-  // A book that an earlier release saved has tiles that aren't in `tile_numbers`.
-  last_judged = entry.verdicts.last()?.tile.number else 0
-  number = max(access.last_tile_number(db, user, user.id), last_judged) + 1
+  number = next_tile_number(access.last_tile_number(db, user, user.id), entry.verdicts)
   use_up_number(edit db, user, user.id, number)
   db.tiles.put(id, Private(user.id, Tile { number, mix, handed_in_at: tx.now }))
+}
+
+// A book that an earlier release saved has tiles that weren't counted. A withdrawal may be of an
+// older tile than the verdict before it, so the last verdict's number needn't be the highest.
+fn next_tile_number(counted: Int, verdicts: [Verdict]) -> Int {
+  claim result > counted and every verdict in verdicts { result > verdict.tile.number }
+
+  max(counted, verdicts.map(verdict => verdict.tile.number).max() else 0) + 1
 }
 
 // allow(mass-assignment): `seen` is only compared.
@@ -87,7 +93,7 @@ export mutation withdraw(
   note: Note,
 ) {
   entry = access.entry(db, User.of_staff(staff), id)
-  pass = standing.latest_pass(entry.verdicts)
+  pass = standing.pass_to_withdraw(entry.verdicts)
     else fail calls.invalid("This glaze has no approval to withdraw.")
   seen.check_unchanged(pass)
   if note.is_blank() { fail calls.invalid("Tell the potter why.", field: "note") }

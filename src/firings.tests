@@ -161,6 +161,29 @@ test "a withdrawal ends the waiting tile, and only a later one can approve the g
   })
 }
 
+test "a pass can be withdrawn once after a failed tile, whose number stays used" with test_tabs {
+  play(() => {
+    here = Village()
+    id = here.approved_glaze("Celadon")
+    here.fire(id, has_passed: false)
+    office = here.keeper.open_tab("/glazes/{id}")
+    office.click("Withdraw the approval")
+    expect office.has_text(css("dialog"), "This withdraws the pass of tile 1.")
+    office.type("Note for the potter", "It ran.")
+    office.click("Withdraw it")
+    expect office.texts(css(".verdicts strong"))
+      == ["Approval withdrawn", "Tile 2 failed", "Tile 1 passed"]
+    expect office.is_visible("It rested on tile 1.")
+    expect not office.is_visible("Withdraw the approval")
+
+    // This is a book that didn't count its tiles.
+    expect next_tile_number(0, here.sheet(id).verdicts) == 3
+
+    here.fire(id, has_passed: false)
+    expect here.withdraw(id) fails e and e.message == "This glaze has no approval to withdraw."
+  })
+}
+
 test "if a pass and a withdrawal are saved at once, just one of them succeeds" {
   play(() => {
     (here, (second_keeper, _)) = (Village(), invited("tam", :keeper))

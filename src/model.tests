@@ -55,13 +55,15 @@ type Makeup = List<Int>
 
 data ModelTile { makeup: Makeup, has_kaolin: Bool }
 
-// `passed` is the tile of the last verdict, if that was a pass. `ran` has the makeups that have
-// failed or been withdrawn, and haven't passed since.
+// `passed` is the tile of the last verdict, if that was a pass. `to_withdraw` is the latest pass,
+// until it's withdrawn. `ran` has the makeups that have failed or been withdrawn, and haven't
+// passed since.
 data ModelGlaze {
   ash: Int = 400,
   has_kaolin: Bool = false,
   waiting: ModelTile? = none,
   passed: ModelTile? = none,
+  to_withdraw: ModelTile? = none,
   ran: List<Makeup> = [],
   verdicts: Int = 0,
 }
@@ -100,12 +102,14 @@ fn ModelGlaze.apply(edit self, deed: Deed, ash_lime: Int) -> Bool {
     :judge(has_passed) if @waiting is some(tile) => {
       if has_passed { @ran.retain(it => it != tile.makeup) } else { @ran.push(tile.makeup) }
       @passed = if has_passed { @waiting } else { none }
+      if has_passed { @to_withdraw = @waiting }
       @waiting = none
       @verdicts += 1
     }
-    :withdraw if @passed is some(tile) => {
+    :withdraw if @to_withdraw is some(tile) => {
       @ran.push(tile.makeup)
       @passed = none
+      @to_withdraw = none
       @waiting = none
       @verdicts += 1
     }
@@ -120,7 +124,7 @@ fn send(here: Village, kaolin: Text, edit id: Text, deed: Deed) -> Bool {
   sheet = here.sheet(id)
   (ash, clay) = (sheet.mix[0], sheet.mix[1])
   tile = sheet.tile else Tile { number: 1, mix: sheet.mix, handed_in_at: Moment.epoch() }
-  verdict = sheet.verdicts.last()
+  verdict = sheet.verdicts.last_where(it => it.outcome is :passed)
     else Verdict { tile, outcome: :passed, date: march(1), note: "", keeper: "" }
   {
     match deed {
@@ -184,7 +188,13 @@ test "the book agrees with a plain model, whatever happens in whatever order" (s
     }
 
     usual = ModelTile { makeup: makeup(400, 4000), has_kaolin: false }
-    approved = ModelGlaze { passed: usual, ran: [makeup(425, 4000)], verdicts: 2 }
+    approved = ModelGlaze {
+      passed: usual,
+      to_withdraw: usual,
+      ran: [makeup(425, 4000)],
+      verdicts: 2,
+    }
+
     var model = Model { glazes: [approved, ModelGlaze { ..approved, waiting: usual }] }
 
     for step in steps {

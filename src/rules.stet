@@ -253,14 +253,14 @@ fn judgments_use_up_tiles(before: State, after: State) -> Bool {
   })
 }
 
+// Only failures can come between a pass and its withdrawal.
 fn withdrawals_follow_passes(before: State, after: State) -> Bool {
   after.verdicts.all_changes(before.verdicts, (_, old_row, new_row) => {
     (was, now) = (inside(old_row) else [], inside(new_row) else [])
     for i in was.size..now.size {
       if now[i].outcome is not :withdrawn { continue }
-      if i == 0 or now[i - 1].outcome is not :passed or now[i - 1].tile != now[i].tile {
-        return false
-      }
+      earlier = now[..i].last_where(verdict => verdict.outcome is not :failed) else return false
+      if earlier.outcome is not :passed or earlier.tile != now[i].tile { return false }
     }
 
     true

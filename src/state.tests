@@ -225,6 +225,23 @@ test "a withdrawal is of the latest pass" {
   expect broken_rule("keeper", db => judge_jade(edit db, [second_failure, of_second])) == rule
 }
 
+test "a pass can be withdrawn after a failure, but not after a later pass or a withdrawal" {
+  rule = "a withdrawal is of the latest pass"
+  (since, broken) = each<(List<Verdict>, Text?)>(
+    ([second_failure, second_failure], none),
+    ([second_pass, second_failure], some(rule)),
+    ([withdrawal, second_failure], some(rule)),
+  )
+
+  var before = sample_state()
+  var tx = saved_state.fake_tx("keeper", Moment.epoch(), Role.keeper.rank())
+  judge_jade(edit before, since)
+  var after = copy before
+  judge_jade(edit after, since + [withdrawal])
+  saved_state.run_rules(before, after, edit tx)
+  expect tx.broken_rule.map(it => "{it.text()}") == broken
+}
+
 test "no tile from before a withdrawal is judged after it" {
   rule = "no tile from before a withdrawal is judged after it"
   expect broken_rule("keeper", db => set_verdicts(edit db, "jade", [first_pass, withdrawal]))

@@ -129,7 +129,7 @@ pub fn Village.fire(self, id: Str, has_passed: Bool = true) {
 }
 
 pub fn Village.withdraw(self, id: Str) {
-  latest = @sheet(id).verdicts.last() else panic("it hasn't been judged")
+  latest = @sheet(id).verdicts.last_where(it => it.outcome is :passed) else panic("it never passed")
   @keeper.send(Server.firings.withdraw(id, Seen.of(latest), "It ran."))
 }
 

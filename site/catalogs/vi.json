@@ -202,7 +202,7 @@
   "site/src/verdict_forms.Say.fired_on: Fired on": "Ngày nung",
   "site/src/verdict_forms.Say.note: Note for the potter": "Lời nhắn cho thợ gốm",
   "site/src/verdict_forms.Say.saved: The verdict has been saved.": "Đã lưu kết quả.",
-  "site/src/verdict_forms.Say.withdraw_detail: Everyone will see this glaze as refused, until a new tile passes.": "Mọi người sẽ thấy men này không được duyệt, cho đến khi có mẫu mới đạt.",
+  "site/src/verdict_forms.Say.withdraw_detail: This withdraws the pass of tile {number}. Everyone will see this glaze as refused, until a new tile passes.": "Việc này thu hồi kết quả đạt của mẫu {number}. Mọi người sẽ thấy men này không được duyệt, cho đến khi có mẫu mới đạt.",
   "site/src/verdict_forms.Say.ends_tile: This also ends tile {number}, which is waiting. It will get no verdict, so the potter has to hand in another.": "Việc này cũng hủy mẫu {number} đang chờ. Mẫu đó sẽ không được đánh giá, nên thợ gốm phải nộp mẫu khác.",
   "site/src/verdict_forms.Say.accept_withdraw: Withdraw it": "Thu hồi",
   "site/src/verdict_list.Say.empty: No tile of this glaze has been fired yet.": "Men này chưa có mẫu nào được nung.",
@@ -211,6 +211,7 @@
   "site/src/verdict_list.Say.withdrawn: Approval withdrawn": "Đã thu hồi phê duyệt",
   "site/src/verdict_list.Say.contents: What was in the tile": "Mẫu này gồm những gì",
   "site/src/verdict_list.Say.portion: {name}, batch {batch}: {weight}": "{name}, lô {batch}: {weight}",
+  "site/src/verdict_list.Say.rested_on: It rested on tile {number}.": "Phê duyệt đó dựa trên mẫu {number}.",
   "site/src/weighing_table.Say.total: As written, it makes {weight}.": "Bài men này pha được {weight}.",
   "site/src/weighing_table.Say.label: Ingredients": "Nguyên liệu",
   "site/src/weighing_table.Say.grams: In the recipe": "Theo bài men",

@@ -4,7 +4,7 @@ import locale
 import messages
 import widgets/dialog
 import ../../share/material { Material }
-import ../../share/standing { Tile, lapse_of, latest_pass }
+import ../../share/standing { Tile, lapse_of, latest_pass, pass_to_withdraw }
 import ../../share/village_time { village_date }
 import ../../src/firings
 import ../../src/glazes { Sheet }
@@ -80,7 +80,7 @@ view NextSteps(sheet: Sheet, is_keeper: Bool) {
     } else if sheet.is_mine {
       <HandInButton sheet={sheet}/>
     }
-    if is_keeper and latest_pass(sheet.verdicts) is some(pass) {
+    if is_keeper and pass_to_withdraw(sheet.verdicts) is some(pass) {
       <WithdrawButton id={sheet.id} pass={pass} waiting={sheet.tile}/>
     }
   </div>

@@ -22,7 +22,7 @@ table Say                              | text: Literal? {
   save                                 | `Save the verdict`
   saved                                | `The verdict has been saved.`
   withdraw                             | `Withdraw the approval`
-  withdraw_detail                      | `Everyone will see this glaze as refused, until a new tile passes.`
+  withdraw_detail(number: Int)         | `This withdraws the pass of tile {number}. Everyone will see this glaze as refused, until a new tile passes.`
   ends_tile(number: Int)               | `This also ends tile {number}, which is waiting. It will get no verdict, so the potter has to hand in another.`
   accept_withdraw                      | `Withdraw it`
   cancel                               | `Cancel`
@@ -89,7 +89,7 @@ pub view WithdrawButton(id: Text, pass: Verdict, waiting: Tile?) {
   if @is_open {
     <dialog.Dialog aria-label={say(:withdraw)} on.close={@is_open = false}>
       <form on.submit={await Server.firings.withdraw(id, @decision.seen, form)}>
-        <hgroup><h2>{say(:withdraw)}</h2><p>{say(:withdraw_detail)}</p></hgroup>
+        <hgroup><h2>{say(:withdraw)}</h2><p>{say(:withdraw_detail(pass.tile.number))}</p></hgroup>
         if waiting is some(tile) { <p class="warning">{say(:ends_tile(tile.number))}</p> }
         <div><label>{say(:note)} <textarea name="note" required></textarea></label></div>
         <footer>

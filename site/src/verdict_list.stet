@@ -10,6 +10,7 @@ table Say                                       | text: Literal? {
   passed(number: Int)                           | `Tile {number} passed`
   failed(number: Int)                           | `Tile {number} failed`
   withdrawn                                     | `Approval withdrawn`
+  rested_on(number: Int)                        | `It rested on tile {number}.`
   contents                                      | `What was in the tile`
   portion(name: Text, batch: Int, weight: Text) | `{name}, batch {batch}: {weight}`
 }
@@ -24,7 +25,9 @@ pub view VerdictList(verdicts: List<Verdict>, stock: List<Material>) {
         <strong>{say(headline(verdict))}</strong>
         <small class="aside">"{locale.date(verdict.date)} · {verdict.keeper}"</small>
         if not verdict.note.is_blank() { <p class="note">{verdict.note}</p> }
-        if verdict.outcome is not :withdrawn {
+        if verdict.outcome is :withdrawn {
+          <p class="muted">{say(:rested_on(verdict.tile.number))}</p>
+        } else {
           <details>
             <summary>{say(:contents)}</summary>
             for portion in verdict.tile.mix key portion.material_id {
