@@ -1,0 +1,81 @@
+// A bucket goes by what was mixed in it, whatever has become of the recipe and the batches since.
+import json { Json }
+import time
+import ./components { Component, Tolerance }
+import ./mix { Mix, Portion, has_other_materials, has_same_materials, has_strayed, matches }
+import ./standing { Standing, Verdict, has_run, latest_pass, tile_that_ran }
+
+// The part of a bucket that only its potter and the keeper see.
+pub data Contents { recorded_on: time.Date, mix: Mix }
+
+pub Contents is Json
+
+// Why a bucket stands where it does. The first three have a tile's number.
+pub type Basis = passed(Int) | failed(Int) | has_run(Int) | no_tile
+
+pub fn bucket_standing(mix: Mix, verdicts: [Verdict], tolerance: Tolerance) -> Standing {
+  claim result == standing_by_the_rules(mix, verdicts, tolerance)
+
+  // Nothing goes in the kiln unless a tile like it has passed, with no withdrawal since. Nor does a
+  // makeup that the keeper has last seen run.
+  claim if result is :approved {
+    not has_run(mix, verdicts) and any i, verdict in verdicts {
+      verdict.outcome is :passed and counts_for(mix, verdicts, tolerance, i)
+    }
+  }
+
+  // A withdrawal stops every bucket.
+  claim if verdicts.last()?.outcome is some(:withdrawn) { result is :refused }
+
+  match basis_of(mix, verdicts, tolerance) {
+    :passed(_) => :approved
+    :failed(_) => :refused
+    :has_run(_) => :needs_retest
+    :no_tile if verdicts.is_empty() => :untested
+    :no_tile => if latest_pass(verdicts) is none { :refused } else { :needs_retest }
+  }
+}
+
+pub fn basis_of(mix: Mix, verdicts: [Verdict], tolerance: Tolerance) -> Basis {
+  latest = verdicts.last_where(verdict => {
+    verdict.outcome is :withdrawn
+      or (has_same_materials(mix, verdict.tile.mix) and matches(mix, verdict.tile.mix, tolerance))
+  }) else return :no_tile
+
+  match latest.outcome {
+    :withdrawn => :no_tile
+    :failed => :failed(latest.tile.number)
+    :passed if tile_that_ran(mix, verdicts) is some(number) => :has_run(number)
+    :passed => :passed(latest.tile.number)
+  }
+}
+
+// Rule 15 of NOTES.md, written without the code's helpers.
+pub spec fn standing_by_the_rules(
+  mix: [Portion],
+  verdicts: [Verdict],
+  tolerance: Tolerance,
+) -> Standing {
+  is_passed = any i, verdict in verdicts {
+    verdict.outcome is :passed
+      and counts_for(mix, verdicts, tolerance, i)
+      and every j in i + 1..verdicts.size { not counts_for(mix, verdicts, tolerance, j) }
+  }
+
+  if is_passed {
+    return if has_run(mix, verdicts) { :needs_retest } else { :approved }
+  }
+
+  if any i in 0..verdicts.size { counts_for(mix, verdicts, tolerance, i) } { return :refused }
+  last = verdicts.last() else return :untested
+  if last.outcome is :passed { :needs_retest } else { :refused }
+}
+
+// This verdict is from after the latest withdrawal, on a tile that has just the bucket's materials
+// and is within the tolerance of it.
+spec fn counts_for(mix: [Portion], verdicts: [Verdict], tolerance: Tolerance, at: Int) -> Bool {
+  tested = verdicts.get(at)?.tile.mix else return false
+  is_current = every j in at..verdicts.size { verdicts[j].outcome is not :withdrawn }
+  is_near = every component: Component { not has_strayed(mix, tested, tolerance, component) }
+  is_current and is_near and not has_other_materials(mix, tested)
+}
