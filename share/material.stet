@@ -24,6 +24,13 @@ pub fn Material.weigh_out(self, grams: Grams) -> Portion {
   Portion { material_id: @id, batch_number: @batches.size, analysis: @current().analysis, grams }
 }
 
+// The same from any batch. This is none if there's no batch of that number.
+pub fn Material.weigh_out_batch(self, batch_number: Int, grams: Grams) -> Portion? {
+  if batch_number < 1 { return none }
+  batch = try @batches.get(batch_number - 1)
+  Portion { material_id: @id, batch_number, analysis: batch.analysis, grams }
+}
+
 // A page may hear of a recipe just before it hears of a new material in it.
 pub fn material_name(stock: [Material], id: Str) -> Text {
   stock.first_where(it => it.id == id)?.name else "…"

@@ -7,7 +7,7 @@ import ../share/recipe { Recipe }
 import ../share/standing { Standing, Tile, Verdict, standing_of }
 import ../share/words { Name }
 import ./roles { Role }
-import ./state { Glaze, State }
+import ./state { Bucket, Glaze, State }
 import ./truth
 
 pub fn is_own(user: User, potter_id: Str) -> Bool { potter_id == user.id }
@@ -83,6 +83,12 @@ pub fn entry_to_change(db: State, user: User, id: Str) -> Entry {
   found = entry(db, user, id)
   if not is_own(user, found.potter_id) { fail calls.forbidden("Only its potter can do that.") }
   found
+}
+
+pub fn bucket_to_change(db: State, user: User, number: Int) -> Bucket {
+  bucket = db.buckets.get(number) else fail calls.not_found("That bucket isn't in the book.")
+  _ = entry_to_change(db, user, bucket.glaze_id)
+  bucket
 }
 
 pub fn own_entries(db: State, user: User) -> List<Entry> {

@@ -9,6 +9,7 @@ import ./main { play }
 import ./people { invited }
 import ./recipes { Written }
 import ./village { Village, add_material, ash_analysis, clay_analysis, pass }
+import ./buckets
 
 // This fails if a potter can see or change what's another's, or use what's only for keepers. It
 // finds each export by itself.
@@ -23,6 +24,7 @@ test "each route keeps users apart" with scenarios {
     :shared("/_calls/register/list"),
     :shared_input("/_calls/glazes/summaries", "material_id"),
     :shared_input("/_calls/recipes/*", "material_id"),
+    :shared_input("/_calls/buckets/record", "material_id"),
   ])
 }
 
@@ -120,5 +122,8 @@ fn add_glazes(potter: TestClient, keeper: TestClient, name: Str) {
   here = Village { keeper, lan: potter, ash, clay }
   honey = here.add_glaze("Honey {name}")
   potter.send(Server.firings.take_back(honey, Seen.of(here.hand_in(honey))))
-  _ = here.hand_in(here.approved_glaze("Jade {name}"))
+  jade = here.approved_glaze("Jade {name}")
+  _ = here.hand_in(jade)
+  potter.send(Server.buckets.set_empty(here.record_bucket(jade), true))
+  _ = here.record_bucket(jade)
 }

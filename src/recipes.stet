@@ -43,6 +43,7 @@ export mutation delete(user: User, edit db: State, id: Text, seen: Seen<Written>
   db.recipes.remove(id)
   db.tiles.remove(id)
   db.verdicts.remove(id)
+  for number in db.buckets_of(id) { db.buckets.remove(number) }
 }
 
 fn save(edit db: State, user: User, id: Str, written: Written) {

@@ -17,6 +17,8 @@ pub State is saved_state.Stored {
       inviters,
       tile_numbers,
       past_names,
+      buckets,
+      last_bucket_number,
       glazes,
       recipes,
       tiles,
@@ -76,7 +78,8 @@ pub State is saved_state.Stored {
     proved require kept_names
 
     leaves_nothing = glazes.all_changes(before.glazes, (id, _, row) => {
-      row is not none or not (recipes.has(id) or tiles.has(id) or verdicts.has(id))
+      has_buckets = buckets.count_by(it => it.glaze, id) > 0
+      row is not none or not (recipes.has(id) or tiles.has(id) or verdicts.has(id) or has_buckets)
     })
 
     kept_deletion = tx.keeps_rule("a deleted glaze leaves nothing in the book", leaves_nothing)
@@ -131,6 +134,14 @@ pub State is saved_state.Stored {
 
     kept_verdicts = tx.keeps_rule("nobody rewrites a past verdict", verdicts_stay(before, after))
     proved require kept_verdicts
+
+    are_numbered = last_bucket_number >= before.last_bucket_number
+      and buckets.all_changes(before.buckets, (number, old_row, _) => {
+        old_row is not none or before.last_bucket_number < number <= last_bucket_number
+      })
+
+    kept_bucket_numbers = tx.keeps_rule("no bucket's number is reused", are_numbered)
+    proved require kept_bucket_numbers
 
     // No mutation has to be stopped by the invariants below.
     if not tx.skips_proof {

@@ -7,6 +7,7 @@ import server/members
 import server/private_rows { Private }
 import server/saved_state
 import server/store
+import ../share/bucket { Contents }
 import ../share/components { Tolerance, usual_tolerance }
 import ../share/material { Material }
 import ../share/mix { Mix }
@@ -41,6 +42,14 @@ pub PastNameIndexes is store.Indexes<(Text, Text), ()> {
   fn add_keys(edit self, key: (Text, Text), _row: ()) { @name.add(name_key(key.1)) }
 }
 
+// The owner of `contents` is the glaze's potter.
+pub data Bucket { glaze_id: Text, contents: Private<Contents>, is_empty: Bool = false }
+pub data BucketIndexes { glaze: store.Index<Text> }
+
+pub BucketIndexes is store.Indexes<Int, Bucket> {
+  fn add_keys(edit self, _number: Int, bucket: Bucket) { @glaze.add(bucket.glaze_id) }
+}
+
 pub type State {
   pub names: store.Table<Text, Name> = store.Table(),  // by user id
   pub materials: store.Table<Text, Material, store.InMemory, MaterialIndexes> = store.Table(),
@@ -56,6 +65,10 @@ pub type State {
   // The names that glazes have given up since their first verdicts, by the glaze's id and the name.
   // These outlast the glaze.
   pub past_names: store.Table<(Text, Text), (), store.InMemory, PastNameIndexes> = store.Table(),
+
+  // By number. The last number outlasts its bucket.
+  pub buckets: store.Table<Int, Bucket, store.InMemory, BucketIndexes> = store.Table(),
+  pub last_bucket_number: Int = 0,
 
   // The rest are by the glaze's id. A private row's owner is the glaze's potter.
   pub glazes: store.Table<Text, Glaze, store.InMemory, GlazeIndexes> = store.Table(),
@@ -83,6 +96,11 @@ pub fn State.is_anothers_past_name(self, name: Str, glaze_id: Str) -> Bool {
   }
 
   @past_names.all_with_key(it => it.name, name_key(name)).keys().any(key => key.0 != glaze_id)
+}
+
+// Their numbers, lowest first.
+pub fn State.buckets_of(self, glaze_id: Str) -> List<Int> {
+  @buckets.all_with_key(it => it.glaze, glaze_id).keys()
 }
 
 // The recipe as it would be mixed today, from the batches that are in use.

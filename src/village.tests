@@ -9,10 +9,12 @@ import ../share/mix { Grams }
 import ../share/recipe { Ingredient }
 import ../share/standing { Tile }
 import ./account { joined, signed_in }
+import ./buckets { BucketSheet, Line }
 import ./firings { Judgment }
 import ./glazes { Sheet }
 import ./materials { Details, NewBatch }
 import ./recipes { Written }
+import ./tolerance
 
 pub const ash_analysis = Percentages {
   silica: 20,
@@ -55,9 +57,15 @@ pub fn Village.add_borax(self) -> Text {
 
 // Records a batch of ash that differs from the first only in its lime.
 pub fn Village.deliver_ash(self, lime: Percent) {
-  seen: Int = @keeper.send(Server.materials.one(@ash)).batches.size
-  batch = NewBatch { analysis: Percentages { ..ash_analysis, lime } }
+  batches = @keeper.send(Server.materials.one(@ash)).batches
+  seen: Int = batches.size
+  batch = NewBatch { analysis: Percentages { ..batches[0].analysis, lime } }
   @keeper.send(Server.materials.add_batch(@ash, Seen.of(seen), batch))
+}
+
+pub fn Village.tolerate_lime(self, lime: Percent) {
+  saved = @keeper.send(Server.tolerance.current())
+  _ = @keeper.send(Server.tolerance.update(Edit.of(saved, Percentages { ..saved, lime })))
 }
 
 pub fn Village.retire_ash(self) {
@@ -131,6 +139,36 @@ pub fn Village.fire(self, id: Str, has_passed: Bool = true) {
 pub fn Village.withdraw(self, id: Str) {
   latest = @sheet(id).verdicts.last_where(it => it.outcome is :passed) else panic("it never passed")
   @keeper.send(Server.firings.withdraw(id, Seen.of(latest), "It ran."))
+}
+
+// What a bucket's form shows when it's opened.
+pub fn Village.bucket_form(self, id: Str) -> List<Line> {
+  @sheet(id).mix
+    .map(it => Line { material_id: it.material_id, grams: it.grams, batch_number: it.batch_number })
+}
+
+// Returns the bucket's number. `first_batch` picks a batch of the recipe's first material.
+pub fn Village.record_bucket(self, id: Str, first_batch: Int? = none) -> Int {
+  var lines = @bucket_form(id)
+  if first_batch is some(picked) { lines[0].batch_number = picked }
+  @lan.send(Server.buckets.record(id, lines))
+}
+
+// Newest first.
+pub fn Village.buckets(self, id: Str) -> List<BucketSheet> {
+  @keeper.send(Server.buckets.of_glaze(id))
+}
+
+// Returns the village and the id of Lan's Jade, whose tile 1 passed with 20% lime. Buckets 1 and 3
+// have that too. Bucket 2 is from the ash that's now in use, and has 23%.
+pub fn shed() -> (Village, Text) {
+  here = Village.plain()
+  jade = here.approved_glaze("Jade", ash: 500, clay: 500)
+  _ = here.record_bucket(jade)
+  here.deliver_ash(46)
+  _ = here.record_bucket(jade)
+  _ = here.record_bucket(jade, first_batch: 1)
+  (here, jade)
 }
 
 // Reads back the table that has this label, as one text for each row.

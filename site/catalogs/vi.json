@@ -293,6 +293,7 @@
   "text: Tell the potter why.": "Hãy cho thợ gốm biết lý do.",
   "text: That account has been disabled.": "Tài khoản này đã bị khóa.",
   "text: That account needs a code to sign in, and this page can't take one.": "Tài khoản này cần mã để đăng nhập, nhưng trang này không nhận mã.",
+  "text: That bucket isn't in the book.": "Xô này không có trong sổ.",
   "text: That changed just as you pressed it, so nothing was done. Please check it and press again.": "Mục này thay đổi đúng lúc bạn bấm nên chưa thực hiện. Xin kiểm tra rồi bấm lại.",
   "text: That code is wrong or has expired.": "Mã không đúng hoặc đã hết hạn.",
   "text: That could be two numbers. Write {whole} or {decimal}.": "Số này có thể hiểu theo hai cách. Hãy viết {whole} hoặc {decimal}.",
@@ -326,6 +327,7 @@
   "text: The password is too long. It can be at most {count} bytes.": "Mật khẩu quá dài. Tối đa {count} byte.",
   "text: The password is too long. It can have at most {count} characters.": "Mật khẩu quá dài. Tối đa {count} ký tự.",
   "text: The password is too short. It needs at least {count} characters.": "Mật khẩu quá ngắn. Cần ít nhất {count} ký tự.",
+  "text: The recipe has changed since this form was opened. Cancel, and start again.": "Bài men đã thay đổi từ lúc mở biểu mẫu này. Hãy bấm Hủy rồi làm lại.",
   "text: The recipe or a batch has changed. Check that your tile matches.": "Bài men hoặc lô nguyên liệu đã thay đổi. Xin kiểm tra xem mẫu của bạn có còn khớp không.",
   "text: The register already has a glaze with that name.": "Trong sổ đã có men mang tên này.",
   "text: The server can't be reached. Please try again.": "Không kết nối được máy chủ. Xin thử lại.",
@@ -336,6 +338,7 @@
   "text: There have been too many attempts. Try again later.": "Đã thử quá nhiều lần. Xin thử lại sau.",
   "text: There have been too many tries. Please wait a while, and try again.": "Đã thử quá nhiều lần. Xin chờ một lát rồi thử lại.",
   "text: There's already a material with that name.": "Đã có nguyên liệu mang tên này.",
+  "text: There's no such batch.": "Không có lô này.",
   "text: There's no such material.": "Không có nguyên liệu này.",
   "text: There's nothing at this address.": "Không có gì ở địa chỉ này.",
   "text: These were put in another order while you were editing.": "Các mục này đã đổi thứ tự trong lúc bạn sửa.",

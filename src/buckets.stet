@@ -1,0 +1,80 @@
+// The buckets that a potter has mixed of a glaze.
+import calls
+import server/backend { Tx, User }
+import server/private_rows { Private }
+import ../share/bucket { Basis, Contents, basis_of, bucket_standing }
+import ../share/mix { Grams, Mix }
+import ../share/recipe { Recipe }
+import ../share/standing { Standing }
+import ../share/village_time { village_date }
+import ./access { Entry }
+import ./state { Bucket, State }
+
+// What a bucket's potter and the keeper are shown of it.
+pub data BucketSheet {
+  key number: Int,
+  contents: Contents,
+  is_empty: Bool,
+  standing: Standing,
+  basis: Basis,
+}
+
+// Newest first, with the empty ones.
+export query of_glaze(user: User, db: State, id: Text) -> List<BucketSheet> {
+  entry = access.entry(db, user, id)
+  db.buckets_of(id).reversed().map(number => BucketSheet(db, user, entry, number))
+}
+
+fn BucketSheet.new(db: State, user: User, entry: Entry, number: Int) -> BucketSheet {
+  bucket = db.buckets.get(number) else panic("the number is a saved bucket's")
+  contents = access.open(user, bucket.contents) else panic("a bucket is its glaze's potter's")
+  BucketSheet {
+    number,
+    contents,
+    is_empty: bucket.is_empty,
+    standing: bucket_standing(contents.mix, entry.verdicts, db.tolerance),
+    basis: basis_of(contents.mix, entry.verdicts, db.tolerance),
+  }
+}
+
+// One ingredient, as the potter's form showed it.
+pub data Line { material_id: Text, grams: Grams, batch_number: Int }
+
+// Returns the bucket's number.
+export mutation record(
+  user: User,
+  edit db: State,
+  edit tx: Tx,
+  id: Text,
+  lines: List<Line>,
+) -> Int {
+  entry = access.entry_to_change(db, user, id)
+  contents = Contents { recorded_on: village_date(tx.now), mix: mix_from(db, entry.recipe, lines) }
+  db.last_bucket_number += 1
+  number = db.last_bucket_number
+  db.buckets.insert(number, Bucket { glaze_id: id, contents: Private(user.id, contents) })
+  number
+}
+
+// The weights come from the recipe, and the batches from the form. A recipe has no material twice,
+// so if each of its ingredients is among as many lines, the form showed just those.
+fn mix_from(db: State, recipe: Recipe, lines: [Line]) -> Mix {
+  if lines.size != recipe.ingredients.size { fail recipe_has_changed() }
+  recipe.ingredients.map(ingredient => {
+    line = lines.first_where(it => it.material_id == ingredient.material_id)
+      else fail recipe_has_changed()
+    if line.grams != ingredient.grams { fail recipe_has_changed() }
+    stocked = db.materials.get(ingredient.material_id) else panic("a material is never removed")
+    stocked.weigh_out_batch(line.batch_number, ingredient.grams)
+      else fail calls.invalid("There's no such batch.")
+  })
+}
+
+fn recipe_has_changed() -> calls.CallError {
+  calls.invalid("The recipe has changed since this form was opened. Cancel, and start again.")
+}
+
+export mutation set_empty(user: User, edit db: State, number: Int, is_empty: Bool) {
+  bucket = access.bucket_to_change(db, user, number)
+  db.buckets.put(number, Bucket { ..bucket, is_empty })
+}
