@@ -26,6 +26,16 @@ pub fn Material.weigh_out(self, grams: Grams) -> Portion {
 
 // The same from any batch. This is none if there's no batch of that number.
 pub fn Material.weigh_out_batch(self, batch_number: Int, grams: Grams) -> Portion? {
+  claim (result is not none) == (1 <= batch_number <= @batches.size)
+  claim if result is some(portion) {
+    portion == Portion {
+      material_id: @id,
+      batch_number,
+      analysis: @batches[batch_number - 1].analysis,
+      grams,
+    }
+  }
+
   if batch_number < 1 { return none }
   batch = try @batches.get(batch_number - 1)
   Portion { material_id: @id, batch_number, analysis: batch.analysis, grams }

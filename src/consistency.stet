@@ -2,7 +2,10 @@
 part of state
 
 pub spec fn State.is_valid(self) -> Bool {
-  @rows_are_their_potters() and @materials_have_own_ids() and @recipes_can_be_mixed()
+  @rows_are_their_potters()
+    and @buckets_are_their_potters()
+    and @materials_have_own_ids()
+    and @recipes_can_be_mixed()
 }
 
 // A glaze has a recipe, and its private rows are its potter's. No private row is without a glaze.
@@ -12,6 +15,14 @@ spec fn State.rows_are_their_potters(self) -> Bool {
     @recipes.row(id)?.owner == potter_id
       and (if @tiles.row(id) is some(row) { row.owner == potter_id })
       and (if @verdicts.row(id) is some(row) { row.owner == potter_id })
+  }
+}
+
+spec fn State.buckets_are_their_potters(self) -> Bool {
+  every number: Int {
+    if @buckets.row(number) is some(row) {
+      @glazes.row(row.glaze_id)?.potter_id == row.contents.owner
+    }
   }
 }
 
@@ -46,6 +57,11 @@ fn State.potter_owns_rows(self, glaze_id: Str) -> Bool {
   is_absent_or(@recipes.get(glaze_id)?.owner, potter_id)
     and is_absent_or(@tiles.get(glaze_id)?.owner, potter_id)
     and is_absent_or(@verdicts.get(glaze_id)?.owner, potter_id)
+}
+
+fn State.potter_owns_bucket(self, number: Int) -> Bool {
+  bucket = @buckets.get(number) else return true
+  @glazes.get(bucket.glaze_id)?.potter_id == bucket.contents.owner
 }
 
 fn is_absent_or(owner: Str?, expected: Str?) -> Bool { owner is none or owner == expected }

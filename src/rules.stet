@@ -143,6 +143,21 @@ pub State is saved_state.Stored {
     kept_bucket_numbers = tx.keeps_rule("no bucket's number is reused", are_numbered)
     proved require kept_bucket_numbers
 
+    kept_own_buckets = tx.keeps_rule(
+      "only its potter can record a bucket or mark it empty",
+      changes_own_buckets(before, after, tx.user_id),
+    )
+    proved require kept_own_buckets
+
+    kept_mixes = tx.keeps_rule(
+      "a bucket records its recipe's weights, from batches in the book",
+      new_buckets_are_true(before, after),
+    )
+    proved require kept_mixes
+
+    kept_contents = tx.keeps_rule("what's in a bucket never changes", buckets_stay(before, after))
+    proved require kept_contents
+
     // No mutation has to be stopped by the invariants below.
     if not tx.skips_proof {
       proved require if before.is_valid() { after.is_valid() }
@@ -158,6 +173,16 @@ pub State is saved_state.Stored {
     owners_match = all_changed_glazes(before, after, id => after.potter_owns_rows(id))
     checks.guard_rule("a recipe, a tile or a verdict belongs to its glaze's potter", owners_match)
 
+    buckets_match = after.buckets.all_changes(
+      before.buckets,
+      (number, _, _) => after.potter_owns_bucket(number),
+    )
+      and after.glazes.all_changes(before.glazes, (id, _, _) => {
+        after.buckets_of(id).all(number => after.potter_owns_bucket(number))
+      })
+
+    checks.guard_rule("a bucket belongs to its glaze's potter", buckets_match)
+
     ids_match = after.materials.all_changes(before.materials, (id, _, row) => row?.id == id)
     checks.guard_rule("a material stays in the book, under its own id", ids_match)
 
@@ -171,7 +196,7 @@ pub State is saved_state.Stored {
     checks.guard_rule("a recipe's materials are in the book", are_stocked)
 
     // The prover doesn't get these from `have_passed`. List only what's guarded above.
-    all_hold = have_recipes and owners_match and ids_match and are_stocked
+    all_hold = have_recipes and owners_match and buckets_match and ids_match and are_stocked
     proved require if before.is_valid() and checks.have_passed() and all_hold { after.is_valid() }
   }
 }
@@ -299,6 +324,43 @@ fn added_verdicts(before: State, after: State, glaze_id: Str) -> List<Verdict> {
 fn verdicts_stay(before: State, after: State) -> Bool {
   after.verdicts.all_changes(before.verdicts, (id, old_row, new_row) => {
     not after.glazes.has(id) or begins_with(inside(new_row) else [], inside(old_row) else [])
+  })
+}
+
+fn changes_own_buckets(before: State, after: State, user_id: Str) -> Bool {
+  after.buckets.all_changes(before.buckets, (_, old_row, new_row) => {
+    bucket = old_row else (new_row else return true)
+    before.glazes.get(bucket.glaze_id)?.potter_id == user_id
+  })
+}
+
+fn new_buckets_are_true(before: State, after: State) -> Bool {
+  after.buckets.all_changes(before.buckets, (_, old_row, new_row) => {
+    if old_row is not none { return true }
+    bucket = new_row else return true
+    contents = inside(some(bucket.contents)) else return false
+    recipe = inside(before.recipes.get(bucket.glaze_id)) else return false
+    before.is_mixed_from(contents.mix, recipe)
+  })
+}
+
+fn State.is_mixed_from(self, mix: Mix, recipe: Recipe) -> Bool {
+  if mix.size != recipe.ingredients.size { return false }
+  for i, portion in mix {
+    line = recipe.ingredients[i]
+    stocked = @materials.get(line.material_id) else return false
+    if stocked.weigh_out_batch(portion.batch_number, line.grams) != portion { return false }
+  }
+
+  true
+}
+
+// A bucket goes only when its glaze is deleted.
+fn buckets_stay(before: State, after: State) -> Bool {
+  after.buckets.all_changes(before.buckets, (_, old_row, new_row) => {
+    was = old_row else return true
+    now = new_row else return not after.glazes.has(was.glaze_id)
+    now.glaze_id == was.glaze_id and now.contents == was.contents
   })
 }
 

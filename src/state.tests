@@ -3,6 +3,7 @@
 import time
 import ../share/components { Percentages }
 import ../share/material { Batch }
+import ../share/mix { Portion }
 import ../share/recipe { Ingredient }
 
 const first_batch = Batch {
@@ -29,8 +30,15 @@ const second_pass = Verdict { ..first_pass, tile: second_tile }
 const second_failure = Verdict { ..second_pass, outcome: :failed }
 const withdrawal = Verdict { ..first_pass, outcome: :withdrawn }
 
+fn bucket_of(glaze_id: Str, portion: Portion = ash.weigh_out(100), owner: Str = "lan") -> Bucket {
+  Bucket {
+    glaze_id,
+    contents: Private(owner, Contents { recorded_on: first_pass.date, mix: [portion] }),
+  }
+}
+
 // Lan has two glazes. Jade, which was once called Moss, has passed once and has a second tile
-// waiting. Honey has no tiles.
+// waiting. Honey has no tiles. Bucket 1 is of Jade, bucket 2 has gone, and bucket 3 is of Honey.
 fn sample_state() -> State {
   var sample = State {}
   sample.materials.insert("ash", ash)
@@ -42,7 +50,14 @@ fn sample_state() -> State {
   sample.past_names.insert(("jade", "moss"), ())
   hand_in(edit sample, "jade", second_tile)
   set_verdicts(edit sample, "jade", [first_pass])
+  add_bucket(edit sample, 1, bucket_of("jade"))
+  add_bucket(edit sample, 3, bucket_of("honey"))
   sample
+}
+
+fn add_bucket(edit db: State, number: Int, bucket: Bucket) {
+  db.buckets.put(number, bucket)
+  db.last_bucket_number = max(db.last_bucket_number, number)
 }
 
 fn hand_in(edit db: State, id: Str, tile: Tile) {
@@ -273,7 +288,7 @@ test "a deleted glaze leaves nothing in the book" {
   expect is_allowed("lan", db => delete_jade(edit db, leaving: "nothing"))
   expect broken_rule(each("minh", "keeper"), db => delete_jade(edit db, leaving: "nothing"))
     == "only its potter can change a glaze"
-  left = each("recipe", "tile", "verdicts")
+  left = each("recipe", "tile", "verdicts", "bucket")
   expect broken_rule("lan", db => delete_jade(edit db, leaving: left))
     == "a deleted glaze leaves nothing in the book"
 }
@@ -284,6 +299,49 @@ fn delete_jade(edit db: State, leaving: Str) {
   if leaving != "recipe" { db.recipes.remove("jade") }
   if leaving != "tile" { db.tiles.remove("jade") }
   if leaving != "verdicts" { db.verdicts.remove("jade") }
+  if leaving != "bucket" { db.buckets.remove(1) }
+}
+
+test "no bucket's number is reused" {
+  rule = "no bucket's number is reused"
+  expect is_allowed("lan", db => add_bucket(edit db, 4, bucket_of("jade")))
+  expect broken_rule("lan", db => add_bucket(edit db, 2, bucket_of("jade"))) == rule
+
+  // Each of these would let the next bucket repeat a number.
+  expect broken_rule("lan", db => db.buckets.put(4, bucket_of("jade"))) == rule
+  expect broken_rule("lan", db => { db.last_bucket_number = 2 }) == rule
+}
+
+test "only its potter can record a bucket or mark it empty" {
+  (rule, other) = ("only its potter can record a bucket or mark it empty", each("minh", "keeper"))
+  emptied = Bucket { ..bucket_of("jade"), is_empty: true }
+  expect is_allowed("lan", db => db.buckets.put(1, emptied))
+  expect broken_rule(other, db => db.buckets.put(1, emptied)) == rule
+  expect broken_rule(other, db => add_bucket(edit db, 4, bucket_of("jade"))) == rule
+}
+
+test "a bucket records its recipe's weights, from batches in the book" {
+  portion = each(
+    ash.weigh_out(101),
+    Portion { ..ash.weigh_out(100), material_id: "clay" },
+    Portion { ..ash.weigh_out(100), batch_number: 2 },
+    Portion { ..ash.weigh_out(100), analysis: Percentages { lime: 30 } },
+  )
+
+  expect broken_rule("lan", db => add_bucket(edit db, 4, bucket_of("jade", portion)))
+    == "a bucket records its recipe's weights, from batches in the book"
+}
+
+test "what's in a bucket never changes" {
+  rule = "what's in a bucket never changes"
+  changed = each(bucket_of("honey"), bucket_of("jade", ash.weigh_out(101)))
+  expect broken_rule("lan", db => db.buckets.put(1, changed)) == rule
+  expect broken_rule("lan", db => db.buckets.remove(1)) == rule
+}
+
+test "a bucket belongs to its glaze's potter" {
+  expect broken_rule("lan", db => add_bucket(edit db, 4, bucket_of("jade", owner: "minh")))
+    == "a bucket belongs to its glaze's potter"
 }
 
 test "every glaze has a recipe" {
