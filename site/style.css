@@ -96,6 +96,13 @@ main section { border-top-color: var(--glaze, var(--border)) }
 .verdicts details { padding: 0; border: 0; color: var(--muted-foreground); font-size: .875em }
 .verdicts summary { width: fit-content; padding-block: .25rem; font-weight: normal }
 
+.buckets { display: grid; grid-template-columns: repeat(auto-fill, minmax(min(22rem, 100%), 1fr)); align-items: start; gap: 1rem; padding: 0; list-style: none }
+.buckets > li { --gap: .625rem; margin: 0; padding: 1rem; border: 1px solid color-mix(in srgb, var(--glaze) 35%, transparent); border-radius: var(--radius); background: color-mix(in srgb, var(--glaze) 8%, var(--card)); break-inside: avoid }
+.buckets > .emptied { border: 1px dashed var(--border); background: none }
+.buckets .portions { color: var(--muted-foreground); font-size: .875em; overflow-wrap: anywhere }
+.buckets .figures dd { font-size: 1em }
+.buckets button { width: fit-content }
+
 .reading { --dot: #3c8f6e; display: flex; align-items: center; gap: 1rem; color: var(--muted-foreground) }
 .reading.over { --dot: var(--destructive); color: var(--dot); font-weight: 600 }
 tr:has(.over) { --row-background: color-mix(in srgb, #b4443a 8%, var(--background)) }

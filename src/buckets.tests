@@ -1,5 +1,6 @@
 import tasks
-import server/scenarios { anonymous, kill, start, wait }
+import test_tabs { BrowserTab, css }
+import server/scenarios { anonymous, becomes_true, kill, start, wait }
 import ./account { joined }
 import ./main { play }
 import ./village { Village, march, shed }
@@ -148,5 +149,95 @@ test "buckets that are recorded at once each get a number of their own" {
     simulate(only: [], () => {
       expect tasks.map_index(3, i => sheds[i].record_bucket(ids[i])).sorted() == [1, 2, 3]
     })
+  })
+}
+
+// ## Through the page
+
+fn outlook(tab: BrowserTab) -> List<Text> { tab.texts(css(".bucket-outlook .badge")) }
+
+test "a potter sees a bucket's standing before saving it, and reads it back" with test_tabs {
+  play(() => {
+    here = Village.plain()
+    jade = here.approved_glaze("Jade", ash: 500, clay: 500)
+    here.deliver_ash(46)
+    tab = here.lan.open_tab("/glazes/{jade}")
+    expect tab.is_visible("No bucket of this glaze has been recorded yet.")
+    tab.click("Record a bucket")
+    expect tab.texts(css("dialog label span")) == ["Ash, 500 g", "Clay, 500 g"]
+    tab.type("Batch of Ash", "Batch 1, of Mar 1, 2027")
+    expect outlook(tab) == ["Approved"]
+    tab.click("Save the bucket")
+    expect tab.is_visible("This is bucket 1. Write that on it.")
+
+    wait(9h)
+    tab.click("Record a bucket")
+    expect outlook(tab) == ["Needs retest"]
+    tab.set_network(:lost_reply(1))
+    tab.click("Save the bucket")
+    wait(45s)
+    here.reweigh(jade, 450, 550)
+    tab.reload()
+    expect tab.texts(css(".buckets .row > *"))
+      == ["Bucket 2", "Needs retest", "Mar 2, 2027", "Bucket 1", "Approved", "Mar 1, 2027"]
+    expect tab.texts(css(".buckets .basis")) == [
+      "No tile that still counts has its materials and is within the tolerance of it.",
+      "Approved by tile 1.",
+    ]
+    expect tab.texts(css(".portions div")) == [
+      "Ash, batch 2: 500 g",
+      "Clay, batch 1: 500 g",
+      "Ash, batch 1: 500 g",
+      "Clay, batch 1: 500 g",
+    ]
+    expect tab.texts(css(".buckets dd")).chunks(6).map(it => it.join(" "))
+      == ["35.00% 15.00% 23.00% 0.00% 0.00% 0.00%", "35.00% 15.00% 20.00% 0.00% 0.00% 0.00%"]
+  })
+}
+
+test "an open form keeps its batches and weights when the page hears of others" with test_tabs {
+  play(() => {
+    here = Village.plain()
+    milk = here.approved_glaze("Milk", ash: 500, clay: 500)
+    tab = here.lan.open_tab("/glazes/{milk}")
+    tab.click("Record a bucket")
+    here.deliver_ash(46)
+    expect becomes_true(15s, () => tab.count(css("dialog option")) == 3)
+    expect tab.value("Batch of Ash") == "1" and outlook(tab) == ["Approved"]
+    tab.click("Save the bucket")
+    expect here.buckets(milk).map(it => it.contents.mix[0].batch_number) == [1]
+
+    tab.click("Record a bucket")
+    here.reweigh(milk, 510, 500)
+    wait(15s)
+    expect tab.is_visible("Ash, 500 g")
+    tab.click("Save the bucket")
+    expect tab.has_text(css("dialog"), "The recipe has changed since this form was opened.")
+    tab.click("Cancel")
+    tab.click("Record a bucket")
+    expect tab.is_visible("Ash, 510 g")
+    tab.click("Save the bucket")
+    expect tab.texts(css(".buckets h3")) == ["Bucket 2", "Bucket 1"]
+  })
+}
+
+test "a potter marks a bucket empty and undoes that, and the keeper only reads" with test_tabs {
+  play(() => {
+    (here, jade) = shed()
+    here.fire(jade, has_passed: false)
+    tab = here.lan.open_tab("/glazes/{jade}")
+    tab.click("Mark bucket 1 empty")
+    office = here.keeper.open_tab("/glazes/{jade}")
+    expect office.texts(css(".emptied h3, .emptied .badge")) == ["Bucket 1", "Approved", "Empty"]
+    expect office.texts(css(".buckets .basis"))[1] == "Refused by tile 2."
+    expect office.count(css(".buckets button")) == 0 and not office.is_visible("Record a bucket")
+    tab.click("Bucket 1 isn't empty")
+    expect tab.count(css(".emptied")) == 0
+
+    // This tile has 22.08% lime, so it decides for bucket 2.
+    here.reweigh(jade, 480, 520)
+    here.fire(jade)
+    tab.reload()
+    expect tab.texts(css(".buckets .basis"))[1].starts_with("Its makeup is exactly that of tile 2,")
   })
 }

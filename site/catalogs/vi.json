@@ -12,6 +12,26 @@
   "site/src/batch_fields.Say.source: Where this batch came from": "Nguồn gốc của lô này",
   "site/src/batch_fields.Say.total: These add up to {figure}%.": "Tổng cộng {figure}%.",
   "site/src/batch_fields.Say.the_rest: The rest burns off in the kiln, or isn't tracked.": "Phần còn lại mất khi nung hoặc không được theo dõi.",
+  "site/src/bucket_form.Say.record: Record a bucket": "Ghi một xô men",
+  "site/src/bucket_form.Say.about: Pick the batch of each material that went into it. What's in a bucket can't be changed later.": "Hãy chọn lô đã dùng của từng nguyên liệu. Những gì có trong xô sẽ không sửa được nữa.",
+  "site/src/bucket_form.Say.batch_of: Batch of {name}": "Lô {name}",
+  "site/src/bucket_form.Say.batch: Batch {number}, of {day}": "Lô {number}, ngày {day}",
+  "site/src/bucket_form.Say.outlook: Its standing would be:": "Tình trạng của xô sẽ là:",
+  "site/src/bucket_form.Say.save: Save the bucket": "Lưu xô men",
+  "site/src/bucket_form.Say.saved: This is bucket {number}. Write that on it.": "Đây là xô {number}. Hãy ghi số này lên xô.",
+  "site/src/bucket_list.Say.title: Buckets": "Các xô men",
+  "site/src/bucket_list.Say.about: Each has its own standing, which a new batch or a change to the recipe doesn't affect.": "Mỗi xô có tình trạng riêng, không đổi khi có lô mới hay khi sửa bài men.",
+  "site/src/bucket_list.Say.none_yet: No bucket of this glaze has been recorded yet.": "Men này chưa có xô nào được ghi.",
+  "site/src/bucket_list.Say.numbered: Bucket {number}": "Xô {number}",
+  "site/src/bucket_list.Say.empty: Empty": "Đã hết",
+  "site/src/bucket_list.Say.passed: Approved by tile {number}.": "Được duyệt theo mẫu {number}.",
+  "site/src/bucket_list.Say.failed: Refused by tile {number}.": "Không được duyệt theo mẫu {number}.",
+  "site/src/bucket_list.Say.has_run: Its makeup is exactly that of tile {number}, which failed or had its approval withdrawn.": "Thành phần giống hệt mẫu {number}, là mẫu không đạt hoặc đã bị thu hồi phê duyệt.",
+  "site/src/bucket_list.Say.no_tile: No tile that still counts has its materials and is within the tolerance of it.": "Không có mẫu còn hiệu lực nào cùng nguyên liệu và nằm trong dung sai so với xô này.",
+  "site/src/bucket_list.Say.mark_empty: Mark it empty": "Đánh dấu đã hết",
+  "site/src/bucket_list.Say.mark_empty_of: Mark bucket {number} empty": "Đánh dấu đã hết xô {number}",
+  "site/src/bucket_list.Say.not_empty: It isn't empty": "Chưa hết",
+  "site/src/bucket_list.Say.not_empty_of: Bucket {number} isn't empty": "Xô {number} chưa hết",
   "site/src/changes.Say.new_batch: {name} went from batch {was} to batch {now}.": "{name} đã chuyển từ lô {was} sang lô {now}.",
   "site/src/changes.Say.reweighed: {name} went from {was} to {now}.": "{name} đã đổi từ {was} thành {now}.",
   "site/src/changes.Say.added: {name} was added.": "Đã thêm {name}.",

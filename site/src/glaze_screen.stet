@@ -5,9 +5,11 @@ import messages
 import router
 import widgets/dialog
 import ../../src/account
+import ../../src/buckets
 import ../../src/glazes { Sheet }
 import ../../src/materials
 import ../../src/recipes
+import ./bucket_list { BucketList }
 import ./comparison { MakeupReport }
 import ./layout { Heading, Shell }
 import ./standing_card { StandingCard }
@@ -32,6 +34,7 @@ view GlazeScreen(id: Text) at "/glazes/{id}" in Shell {
   live me = await Server.account.me()
   live sheet = await Server.glazes.one(id)
   live stock = await Server.materials.list()
+  live recorded = await Server.buckets.of_glaze(id)
 
   <Heading
     title={@sheet.written.name}
@@ -58,6 +61,7 @@ view GlazeScreen(id: Text) at "/glazes/{id}" in Shell {
       <VerdictList verdicts={@sheet.verdicts} stock={@stock}/>
     </section>
   </div>
+  <BucketList sheet={@sheet} recorded={@recorded} stock={@stock}/>
 }
 
 view DeleteButton(sheet: Sheet) {

@@ -2,6 +2,7 @@
 import locale
 import messages
 import ../../share/material { Material, material_name }
+import ../../share/mix { Mix }
 import ../../share/standing { Verdict }
 import ./makeup { in_grams }
 
@@ -30,15 +31,20 @@ pub view VerdictList(verdicts: List<Verdict>, stock: List<Material>) {
         } else {
           <details>
             <summary>{say(:contents)}</summary>
-            for portion in verdict.tile.mix key portion.material_id {
-              name = material_name(stock, portion.material_id)
-              <div>{say(:portion(name, portion.batch_number, in_grams(portion.grams)))}</div>
-            }
+            <Portions of={verdict.tile.mix} stock={stock}/>
           </details>
         }
       </li>
     }
   </ol>
+}
+
+// A line for each material, with its batch and its weight.
+pub view Portions(of: Mix, stock: List<Material>) {
+  for portion in of key portion.material_id {
+    name = material_name(stock, portion.material_id)
+    <div>{say(:portion(name, portion.batch_number, in_grams(portion.grams)))}</div>
+  }
 }
 
 fn headline(verdict: Verdict) -> Say {
