@@ -61,6 +61,10 @@ main section { border-top-color: var(--glaze, var(--border)) }
 .jars.roomy { grid-template-columns: repeat(auto-fill, minmax(min(22rem, 100%), 1fr)); gap: 1rem }
 .jars.roomy > li { --gap: .5rem; gap: 1rem; padding: 1rem }
 .roomy .jar { width: 5.5rem; height: 5.5rem }
+.jars:has(.listed-buckets) { align-items: start }
+.jars > li:has(.listed-buckets) { flex-wrap: wrap }
+.listed-buckets { flex-basis: 100%; margin: 0; padding: .25rem 0 0; border-top: 1px solid var(--border); list-style: none; font-size: .875em }
+.listed-buckets > li { display: flex; align-items: center; justify-content: space-between; gap: .5rem; margin: .25rem 0 }
 .name { color: inherit; font-weight: 600; text-decoration: none; overflow-wrap: anywhere }
 .covering::after { content: ""; position: absolute; inset: 0 }
 @media (width > 40rem) {

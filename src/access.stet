@@ -3,6 +3,7 @@
 import calls
 import server/backend { User }
 import server/private_rows { Private }
+import ../share/bucket { bucket_standing }
 import ../share/recipe { Recipe }
 import ../share/standing { Standing, Tile, Verdict, standing_of }
 import ../share/words { Name }
@@ -26,12 +27,24 @@ pub fn open<T>(user: User, stored: Private<T>) -> read T? {
   stored.read(private_rows.read_as(stored.owner))
 }
 
-// This is the one fact that anybody may learn from a glaze's private rows.
+// This and each bucket's standing are all that anybody may learn from a glaze's private rows.
 pub fn public_standing(db: State, id: Str) -> Standing {
   claim if db.is_valid() { truth.standing_today(db, id) == result }
 
   recipe = state.inside(db.recipes.get(id)) else panic("a glaze is saved with its recipe")
   standing_of(db.mix_of(recipe), state.inside(db.verdicts.get(id)) else [], db.tolerance)
+}
+
+pub fn public_bucket_standing(db: State, number: Int) -> Standing {
+  claim truth.bucket_standing_today(db, number) == result
+
+  bucket = db.buckets.get(number) else panic("the number is a saved bucket's")
+  contents = state.inside(some(bucket.contents)) else panic("a row opens for its owner")
+  bucket_standing(
+    contents.mix,
+    state.inside(db.verdicts.get(bucket.glaze_id)) else [],
+    db.tolerance,
+  )
 }
 
 // The user has to be that potter, or a keeper.

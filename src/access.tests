@@ -8,8 +8,8 @@ import ./firings { Judgment }
 import ./main { play }
 import ./people { invited }
 import ./recipes { Written }
-import ./village { Village, add_material, ash_analysis, clay_analysis, pass }
-import ./buckets
+import ./village { Village, add_material, ash_analysis, clay_analysis, pass, shed }
+import ./buckets { Line }
 
 // This fails if a potter can see or change what's another's, or use what's only for keepers. It
 // finds each export by itself.
@@ -91,6 +91,23 @@ test "a neighbor can't tell that a tile is waiting" with scenarios {
       owner: here.lan,
       outsiders: [minh, anonymous()],
       () => here.lan.post_call(Server.firings.hand_in(id, mix)),
+    )
+  })
+}
+
+// Either way, the bucket needs a retest.
+test "a neighbor can't tell what's in a bucket" with scenarios {
+  set_time_limit(5m)
+  two_worlds.run(play, worlds => {
+    ((here, jade), minh) = (shed(), joined("minh"))
+    here.deliver_ash(50)
+    newest = here.bucket_form(jade)
+    earlier = [Line { ..newest[0], batch_number: 2 }, newest[1]]
+    _ = worlds.secretly_either(
+      owner: here.lan,
+      outsiders: [minh, anonymous()],
+      () => here.lan.post_call(Server.buckets.record(jade, newest)),
+      () => here.lan.post_call(Server.buckets.record(jade, earlier)),
     )
   })
 }

@@ -18,9 +18,10 @@ import ./routes
 import ./secrecy  // so that it's proved
 import ./state { database }
 
-// Nothing else can look inside a recipe, a tile or a verdict.
+// Nothing else can look inside a recipe, a tile, a verdict or a bucket.
 claim never uses private_rows.read_as except [
   access.open,
+  access.public_bucket_standing,
   access.public_standing,
   state.State.invariants,
   state.State.rules,

@@ -5,8 +5,16 @@ import ./access
 import ./state { State }
 import ./truth
 
-// `id` is none unless the user may open the glaze.
-pub data Listing { key name: Text, standing: Standing, is_mine: Bool, id: Text? }
+pub data BucketListing { key number: Int, standing: Standing }
+
+// `id` is none unless the user may open the glaze. `buckets` leaves out the empty ones.
+pub data Listing {
+  key name: Text,
+  standing: Standing,
+  is_mine: Bool,
+  id: Text?,
+  buckets: List<BucketListing> = [],
+}
 
 export query list(user: User, db: State) -> List<Listing> {
   // Each glaze is listed once, with its own name and its own standing.
@@ -22,7 +30,16 @@ export query list(user: User, db: State) -> List<Listing> {
     standing: access.public_standing(db, id),
     is_mine: access.is_own(user, glaze.potter_id),
     id: if access.may_read(user, glaze.potter_id) { id } else { none },
+    buckets: buckets_in_use(db, id),
   })
+}
+
+// Lowest first.
+fn buckets_in_use(db: State, glaze_id: Str) -> List<BucketListing> {
+  db.buckets
+    .all_with_key(it => it.in_use, glaze_id)
+    .keys()
+    .map(number => BucketListing { number, standing: access.public_bucket_standing(db, number) })
 }
 
 // No glaze can take the register down for everyone. Nothing calls this.

@@ -4,7 +4,8 @@ import server/scenarios { anonymous, becomes_true }
 import ./account { joined }
 import ./firings { Judgment }
 import ./main { play }
-import ./village { Village, pass }
+import ./village { Village, pass, shed }
+import ./buckets
 
 with scenarios
 
@@ -103,5 +104,44 @@ test "each standing has its own advice and its own jar, most urgent first" with 
       expect tab.has_text(css(".standing-card"), advice)
       tab.back()
     }
+  })
+}
+
+test "a neighbor sees the standing of each bucket that isn't empty, and nothing more"
+    with test_tabs {
+  play(() => {
+    ((here, _), minh) = (shed(), joined("minh"))
+    tab = minh.open_tab("/")
+    expect names_under(tab, :needs_retest) == ["Jade"]
+    expect tab.texts(css(".listed-buckets li"))
+      == ["Bucket 1 Approved", "Bucket 2 Needs retest", "Bucket 3 Approved"]
+
+    here.lan.send(Server.buckets.set_empty(1, true))
+    expect becomes_true(15s, () => tab.count(css(".listed-buckets li")) == 2)
+    in_use = [
+      BucketListing { number: 2, standing: :needs_retest },
+      BucketListing { number: 3, standing: :approved },
+    ]
+    expect minh.send(Server.register.list()) == [
+      Listing { name: "Jade", standing: :needs_retest, is_mine: false, id: none, buckets: in_use },
+    ]
+  })
+}
+
+test "a bucket's whole number finds its glaze, unless it's empty" with test_tabs {
+  play(() => {
+    (here, _) = shed()
+    (honey, _) = (here.add_glaze("Honey"), here.add_glaze("Slip 3"))
+    for _ in 4..=12 { _ = here.record_bucket(honey) }
+    here.lan.send(Server.buckets.set_empty(1, true))
+    tab = joined("minh").open_tab("/")
+    expect tab.texts(css("section.is-untested .listed-buckets li"))
+      == List.filled_by(9, i => "Bucket {i + 4} Untested")
+    for (search, found) in [("2", "Jade"), (" 12 ", "Honey"), ("3", "Jade,Slip 3"), ("1", "")] {
+      tab.type("Find a glaze", search)
+      expect tab.texts(css(".name")).join(",") == found
+    }
+
+    expect tab.is_visible("No glaze has that name, or a bucket in use with that number.")
   })
 }

@@ -44,10 +44,15 @@ pub PastNameIndexes is store.Indexes<(Text, Text), ()> {
 
 // The owner of `contents` is the glaze's potter.
 pub data Bucket { glaze_id: Text, contents: Private<Contents>, is_empty: Bool = false }
-pub data BucketIndexes { glaze: store.Index<Text> }
+
+// Both are by the glaze's id. Empty buckets pile up, so `in_use` leaves them out.
+pub data BucketIndexes { glaze: store.Index<Text>, in_use: store.Index<Text> }
 
 pub BucketIndexes is store.Indexes<Int, Bucket> {
-  fn add_keys(edit self, _number: Int, bucket: Bucket) { @glaze.add(bucket.glaze_id) }
+  fn add_keys(edit self, _number: Int, bucket: Bucket) {
+    @glaze.add(bucket.glaze_id)
+    if not bucket.is_empty { @in_use.add(bucket.glaze_id) }
+  }
 }
 
 pub type State {

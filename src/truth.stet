@@ -1,6 +1,7 @@
 // What the book should say of a glaze, worked out from its rows as the brief describes. Only claims
 // use this. It doesn't call `mix_of` or `standing_of`, or a slip in those would change both.
 import server/backend { User }
+import ../share/bucket { standing_by_the_rules }
 import ../share/components { Component, Percentages, Tolerance }
 import ../share/mix { Portion, has_other_materials, has_strayed }
 import ../share/recipe { Recipe }
@@ -50,6 +51,17 @@ pub spec fn standing_from(mix: [Portion], verdicts: [Verdict], tolerance: Tolera
   if has_other_materials(mix, last.tile.mix) or has_run(mix, verdicts) { return :needs_retest }
   has_moved = any component: Component { has_strayed(mix, last.tile.mix, tolerance, component) }
   if has_moved { :needs_retest } else { :approved }
+}
+
+// This is none if there's no such bucket. It reads neither a recipe nor a material.
+pub spec fn bucket_standing_if(db: State, number: Int, tolerance: Tolerance) -> Standing? {
+  bucket = try db.buckets.row(number)
+  contents = try state.inside(some(bucket.contents))
+  standing_by_the_rules(contents.mix, verdicts_on(db, bucket.glaze_id), tolerance)
+}
+
+pub spec fn bucket_standing_today(db: State, number: Int) -> Standing? {
+  bucket_standing_if(db, number, db.tolerance)
 }
 
 pub spec fn may_open(db: State, user: User, glaze_id: Str) -> Bool {

@@ -164,6 +164,9 @@
   "site/src/register_screen.Say.refused: They failed a test, or the keeper withdrew their approval.": "Nung thử không đạt, hoặc đã bị trưởng lò thu hồi phê duyệt.",
   "site/src/register_screen.Say.approved: They passed a test firing, and still match what was tested.": "Đã nung thử đạt và vẫn khớp với mẫu đã thử.",
   "site/src/register_screen.Say.untested: They stay out of the kiln until a test tile has passed.": "Chưa được vào lò cho đến khi có mẫu thử đạt.",
+  "site/src/register_screen.Say.no_number: No glaze has that name, or a bucket in use with that number.": "Không có men nào mang tên này, hay có xô đang dùng mang số này.",
+  "site/src/register_screen.Say.search_by: Name or bucket number": "Tên men hoặc số xô",
+  "site/src/register_screen.Say.bucket: Bucket {number}": "Xô {number}",
   "site/src/reset_screens.Say.email: Email": "Email",
   "site/src/reset_screens.Say.sent: If that address has an account, a link is on its way. We send at most one every ten minutes. If your invitation has expired, ask to be invited again.": "Nếu địa chỉ này có tài khoản, liên kết đang được gửi đến. Mỗi mười phút chỉ gửi một lần. Nếu lời mời đã hết hạn, hãy nhờ mời lại.",
   "site/src/reset_screens.Say.forgot: Forgot your password?": "Quên mật khẩu?",

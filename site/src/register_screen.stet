@@ -6,7 +6,7 @@ import text_search
 import ../../share/standing { Standing }
 import ../../src/register { Listing }
 import ./layout { Heading, Shell }
-import ./standings { Jar, standing_name }
+import ./standings { Jar, StandingBadge, standing_name }
 
 table Say                            | text: Literal? {
   title                              | `Glaze register`
@@ -14,6 +14,9 @@ table Say                            | text: Literal? {
   search                             | `Find a glaze`
   empty                              | `No glazes have been entered yet.`
   no_match                           | `No glaze has that name.`
+  no_number                          | `No glaze has that name, or a bucket in use with that number.`
+  search_by                          | `Name or bucket number`
+  bucket(number: Int)                | `Bucket {number}`
   yours                              | `Yours`
   needs_retest                       | `Their approval doesn't cover them as they're mixed now. Keep them out of the kiln.`
   refused                            | `They failed a test, or the keeper withdrew their approval.`
@@ -33,13 +36,21 @@ view RegisterScreen(edit search: Text = "") at "/" in Shell {
       class="search"
       type="search"
       aria-label={say(:search)}
-      placeholder={say(:search)}
+      placeholder={say(:search_by)}
       value={edit @search}
     />
   </Heading>
   if @found.is_empty() {
     <p class="empty">
-      {say(if @listings.is_empty() { :empty } else { :no_match })}
+      {say(
+        if @listings.is_empty() {
+          :empty
+        } else if number_in(@search) is none {
+          :no_match
+        } else {
+          :no_number
+        }
+      )}
     </p>
   }
   for standing in Standing.all key standing {
@@ -47,8 +58,15 @@ view RegisterScreen(edit search: Text = "") at "/" in Shell {
   }
 }
 
+fn number_in(search: Str) -> Int? { search.trim().to_int() }
+
 fn matching(listings: [Listing], search: Str) -> List<Listing> {
-  var found = listings.filter(listing => text_search.contains(listing.name, search.trim()))
+  number = number_in(search)
+  var found = listings.filter(listing => {
+    text_search.contains(listing.name, search.trim())
+      or listing.buckets.any(it => it.number == number)
+  })
+
   locale.sort_by(edit found, listing => listing.name)
   found
 }
@@ -86,5 +104,12 @@ view ListedGlaze(listing: Listing) {
       if listing.is_mine { <small class="aside">{say(:yours)}</small> }
     </div>
     if listing.id is not none { <Icon name={icons.chevron_right} class="muted"/> }
+    if not listing.buckets.is_empty() {
+      <ul class="listed-buckets">
+        for bucket in listing.buckets {
+          <li>"{say(:bucket(bucket.number))} " <StandingBadge standing={bucket.standing}/></li>
+        }
+      </ul>
+    }
   </li>
 }
