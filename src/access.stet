@@ -3,7 +3,7 @@
 import calls
 import server/backend { User }
 import server/private_rows { Private }
-import ../share/bucket { bucket_standing }
+import ../share/bucket { Contents, bucket_standing }
 import ../share/recipe { Recipe }
 import ../share/standing { Standing, Tile, Verdict, standing_of }
 import ../share/words { Name }
@@ -96,6 +96,17 @@ pub fn entry_to_change(db: State, user: User, id: Str) -> Entry {
   found = entry(db, user, id)
   if not is_own(user, found.potter_id) { fail calls.forbidden("Only its potter can do that.") }
   found
+}
+
+// The user has to be the bucket's potter, or a keeper.
+pub fn contents_of(user: User, bucket: Bucket) -> Contents {
+  open(user, bucket.contents) else panic("a bucket is saved as its potter's")
+}
+
+// The user has to be the glaze's potter, or a keeper.
+pub fn verdicts_of(db: State, user: User, glaze_id: Str) -> List<Verdict> {
+  row = db.verdicts.get(glaze_id) else return []
+  open(user, row) else panic("a glaze's rows are its potter's")
 }
 
 pub fn bucket_to_change(db: State, user: User, number: Int) -> Bucket {

@@ -68,7 +68,7 @@ test "no tolerance makes up for a material that's been taken out" {
       iron: 100,
     }
 
-    expect here.keeper.send(Server.forecasts.of_tolerance(widest)).is_empty()
+    expect here.keeper.send(Server.forecasts.of_tolerance(widest)).glazes.is_empty()
     saved = here.keeper.send(Server.tolerance.current())
     _ = here.keeper.send(Server.tolerance.update(Edit.of(saved, widest)))
     expect agreed_standing(here, id) is :needs_retest

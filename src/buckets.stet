@@ -10,6 +10,17 @@ import ../share/village_time { village_date }
 import ./access { Entry }
 import ./state { Bucket, State }
 
+// A bucket as a list shows it. None of this is secret.
+pub data Label { key number: Int, glaze_name: Text, standing: Standing, is_empty: Bool }
+
+// This is none if there's no such bucket.
+pub fn label_of(db: State, number: Int) -> Label? {
+  bucket = try db.buckets.get(number)
+  glaze = db.glazes.get(bucket.glaze_id) else panic("a bucket goes when its glaze does")
+  standing = access.public_bucket_standing(db, number)
+  Label { number, glaze_name: glaze.name, standing, is_empty: bucket.is_empty }
+}
+
 // What a bucket's potter and the keeper are shown of it.
 pub data BucketSheet {
   key number: Int,
@@ -27,7 +38,7 @@ export query of_glaze(user: User, db: State, id: Text) -> List<BucketSheet> {
 
 fn BucketSheet.new(db: State, user: User, entry: Entry, number: Int) -> BucketSheet {
   bucket = db.buckets.get(number) else panic("the number is a saved bucket's")
-  contents = access.open(user, bucket.contents) else panic("a bucket is its glaze's potter's")
+  contents = access.contents_of(user, bucket)
   BucketSheet {
     number,
     contents,

@@ -1,10 +1,12 @@
 // What a batch or a tolerance would do to the approvals, before it's saved. These are for keepers
 // only, since trying made-up batches would give away what's in each recipe.
 import server/backend { Staff, User }
+import ../share/bucket { bucket_standing }
 import ../share/components { Analysis, Tolerance }
 import ../share/mix { Mix, Portion }
 import ../share/standing { standing_of }
 import ./access
+import ./buckets { Label, label_of }
 import ./glazes { Summary }
 import ./state { State }
 import ./truth
@@ -28,14 +30,34 @@ export query of_batch(
   })
 }
 
+// No batch changes a bucket's standing, but a tolerance can.
+pub data Shifts { glazes: List<Summary>, buckets: List<Label> }
+
 // allow(mass-assignment): Nothing is saved.
-export query of_tolerance(staff: Staff, db: State, tolerance: Tolerance) -> List<Summary> {
+export query of_tolerance(staff: Staff, db: State, tolerance: Tolerance) -> Shifts {
   claim succeeds
     and if db.is_valid() {
-      is_forecast(result, staff, db, tolerance, portion => portion)
+      is_forecast(result.glazes, staff, db, tolerance, portion => portion)
     }
 
-  changed_standings(staff, db, tolerance, portion => portion)
+  Shifts {
+    glazes: changed_standings(staff, db, tolerance, portion => portion),
+    buckets: changed_buckets(staff, db, tolerance),
+  }
+}
+
+// The buckets in use whose standing would change, lowest first, each with the one that it would
+// have.
+fn changed_buckets(staff: Staff, db: State, tolerance: Tolerance) -> List<Label> {
+  keeper = User.of_staff(staff)
+  db.buckets.all().keys().filter_map(number => {
+    bucket = try db.buckets.get(number)
+    if bucket.is_empty { return none }
+    label = try label_of(db, number)
+    verdicts = access.verdicts_of(db, keeper, bucket.glaze_id)
+    standing = bucket_standing(access.contents_of(keeper, bucket).mix, verdicts, tolerance)
+    if standing != label.standing { some(Label { ..label, standing }) } else { none }
+  })
 }
 
 // The glazes whose standing would change, each with the one that it would have.

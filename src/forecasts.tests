@@ -1,8 +1,8 @@
 import test_tabs { BrowserTab, css }
-import server/scenarios
+import server/scenarios { becomes_true }
 import ../share/components { usual_tolerance }
 import ./main { play }
-import ./village { Village, ash_analysis }
+import ./village { Village, ash_analysis, shed }
 
 with scenarios, test_tabs
 
@@ -39,6 +39,40 @@ test "a tighter tolerance ends the approvals that the keeper was warned of" {
     for address in ["/", "/glazes"] {
       expect here.lan.open_tab(address).texts(css(".is-needs_retest .name")) == ["Celadon"]
     }
+  })
+}
+
+test "a tolerance's forecast lists the buckets in use that a failed tile would come to cover" {
+  play(() => {
+    (here, jade) = shed()
+    here.fire(jade, has_passed: false)
+    tab = here.keeper.open_tab("/materials/tolerance")
+    tab.type("Lime", "2.99")
+    expect forecast(tab) == [] and tab.is_visible("No approval would change.")
+    tab.type("Lime", "3")
+    expect forecast(tab) == ["Bucket 1", "Would be refused", "Bucket 3", "Would be refused"]
+    expect not tab.is_visible("No approval would change.")
+
+    here.lan.send(Server.buckets.set_empty(1, true))
+    expect becomes_true(15s, () => forecast(tab) == ["Bucket 3", "Would be refused"])
+    expect tab.texts(css(".forecast small")) == ["Jade"]
+  })
+}
+
+test "a bucket is forecast with its glaze for a tolerance, and never for a batch" {
+  play(() => {
+    (here, _) = shed()
+    tab = here.keeper.open_tab("/materials/tolerance")
+    tab.type("Lime", "3")
+    expect forecast(tab) == ["Jade", "Would be approved again", "Bucket 2", "Would be approved"]
+    tab.click("Save the tolerance")
+    tab.click("Change the tolerance")
+    tab.type("Lime", "1")
+    expect forecast(tab) == ["Jade", "Would need a retest", "Bucket 2", "Would need a retest"]
+
+    tab.visit("/materials/{here.ash}/new-batch")
+    tab.type("Lime", "50")
+    expect forecast(tab) == ["Jade", "Would need a retest"]
   })
 }
 

@@ -52,9 +52,12 @@
   "site/src/firings_screen.Say.tile: Tile {number}, handed in by {potter} on {day}": "Mẫu {number}, {potter} nộp ngày {day}",
   "site/src/firings_screen.Say.every_glaze: Every glaze": "Tất cả các men",
   "site/src/forecast.Say.title: If you save this": "Nếu bạn lưu",
-  "site/src/forecast.Say.no_change: No approval would change.": "Không men nào đổi tình trạng.",
+  "site/src/forecast.Say.no_change: No approval would change.": "Không có tình trạng nào thay đổi.",
   "site/src/forecast.Say.lapses: Would need a retest": "Sẽ cần thử lại",
   "site/src/forecast.Say.returns: Would be approved again": "Sẽ được duyệt trở lại",
+  "site/src/forecast.Say.approves: Would be approved": "Sẽ được duyệt",
+  "site/src/forecast.Say.refuses: Would be refused": "Sẽ không được duyệt",
+  "site/src/forecast.Say.bucket: Bucket {number}": "Xô {number}",
   "site/src/glaze_screen.Say.yours: Only you and the keeper can see this page.": "Chỉ bạn và trưởng lò xem được trang này.",
   "site/src/glaze_screen.Say.theirs: This is {potter}'s private recipe.": "Đây là bài men riêng của {potter}.",
   "site/src/glaze_screen.Say.change: Edit the recipe": "Sửa bài men",

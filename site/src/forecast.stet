@@ -2,15 +2,18 @@
 import calls
 import messages
 import ../../share/components { Analysis, Tolerance }
-import ../../src/forecasts
-import ../../src/glazes { Summary }
+import ../../share/standing { Standing }
+import ../../src/forecasts { Shifts }
 import ./standings { Jar }
 
-table Say   | text: Literal? {
-  title     | `If you save this`
-  no_change | `No approval would change.`
-  lapses    | `Would need a retest`
-  returns   | `Would be approved again`
+table Say             | text: Literal? {
+  title               | `If you save this`
+  no_change           | `No approval would change.`
+  lapses              | `Would need a retest`
+  returns             | `Would be approved again`
+  approves            | `Would be approved`
+  refuses             | `Would be refused`
+  bucket(number: Int) | `Bucket {number}`
 }
 
 Say is translated
@@ -18,7 +21,7 @@ Say is translated
 pub view BatchForecast(material_id: Text, analysis: Analysis) {
   live changes = Server.forecasts.of_batch(material_id, analysis)
 
-  <Forecast latest={@changes}/>
+  <Forecast latest={@changes.map(glazes => Shifts { glazes, buckets: [] })}/>
 }
 
 pub view ToleranceForecast(tolerance: Tolerance) {
@@ -28,16 +31,18 @@ pub view ToleranceForecast(tolerance: Tolerance) {
 }
 
 // The last answer is dimmed while the next is on its way.
-view Forecast(latest: List<Summary>?) {
+view Forecast(latest: Shifts?) {
   live shown = calls.keep_previous(latest)
 
   changes = @shown.value else return
 
   <aside class="card stack forecast" aria-live="polite" aria-busy={@shown.is_stale}>
     <h2>{say(:title)}</h2>
-    if changes.is_empty() { <p class="muted">{say(:no_change)}</p> }
+    if changes.glazes.is_empty() and changes.buckets.is_empty() {
+      <p class="muted">{say(:no_change)}</p>
+    }
     <ul class="list">
-      for glaze in changes {
+      for glaze in changes.glazes {
         <li class="is-{glaze.standing.name}">
           <Jar standing={glaze.standing}/>
           <div><span class="name">{glaze.name}</span><small>{glaze.potter}</small></div>
@@ -46,6 +51,23 @@ view Forecast(latest: List<Summary>?) {
           </span>
         </li>
       }
+      for bucket in changes.buckets {
+        <li class="is-{bucket.standing.name}">
+          <Jar standing={bucket.standing}/>
+          <div>
+            <span class="name">{say(:bucket(bucket.number))}</span>
+            <small>{bucket.glaze_name}</small>
+          </div>
+          <span class="badge standing">{say(bucket_fate(bucket.standing))}</span>
+        </li>
+      }
     </ul>
   </aside>
+}
+
+// No tolerance makes a bucket untested.
+table bucket_fate(standing: Standing) -> Say {
+  :approved                  => :approves
+  :refused                   => :refuses
+  :needs_retest or :untested => :lapses
 }
