@@ -22,6 +22,7 @@ test "each route keeps users apart" with scenarios {
     :shared("/_calls/materials/one"),
     :shared("/_calls/tolerance/current"),
     :shared("/_calls/register/list"),
+    :shared("/_calls/loads/list"),
     :shared_input("/_calls/glazes/summaries", "material_id"),
     :shared_input("/_calls/recipes/*", "material_id"),
     :shared_input("/_calls/buckets/record", "material_id"),
@@ -125,7 +126,7 @@ fn set_up_users(name: Str) -> Customer {
       "/_calls/people/*", "/_calls/account/check_keeper", "/_calls/materials/add",
       "/_calls/materials/add_batch", "/_calls/materials/update", "/_calls/tolerance/update",
       "/_calls/forecasts/*", "/_calls/glazes/waiting", "/_calls/firings/judge",
-      "/_calls/firings/withdraw",
+      "/_calls/firings/withdraw", "/_calls/loads/look_up", "/_calls/loads/record",
     ],
     refused: [(signed_out, "/_calls/account/me")],
     leavers: [(leaver, keeper.new_call(Server.people.set_disabled(leaver_id, true)))],
@@ -142,5 +143,5 @@ fn add_glazes(potter: TestClient, keeper: TestClient, name: Str) {
   jade = here.approved_glaze("Jade {name}")
   _ = here.hand_in(jade)
   potter.send(Server.buckets.set_empty(here.record_bucket(jade), true))
-  _ = here.record_bucket(jade)
+  _ = here.load([here.record_bucket(jade)])
 }

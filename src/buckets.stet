@@ -28,6 +28,7 @@ pub data BucketSheet {
   is_empty: Bool,
   standing: Standing,
   basis: Basis,
+  loads: List<Int>,  // their numbers, lowest first
 }
 
 // Newest first, with the empty ones.
@@ -45,6 +46,7 @@ fn BucketSheet.new(db: State, user: User, entry: Entry, number: Int) -> BucketSh
     is_empty: bucket.is_empty,
     standing: bucket_standing(contents.mix, entry.verdicts, db.tolerance),
     basis: basis_of(contents.mix, entry.verdicts, db.tolerance),
+    loads: db.loads.all_with_key(it => it.bucket, number).keys(),
   }
 }
 

@@ -7,6 +7,7 @@ import ./buckets
 import ./firings
 import ./forecasts
 import ./glazes
+import ./loads
 import ./materials
 import ./people
 import ./recipes
@@ -29,6 +30,7 @@ pub fn add(edit router: backend.Router) {
   firings.add_routes(edit router)
   forecasts.add_routes(edit router)
   glazes.add_routes(edit router)
+  loads.add_routes(edit router)
   materials.add_routes(edit router)
   people.add_routes(edit router)
   recipes.add_routes(edit router)

@@ -19,6 +19,7 @@ pub State is saved_state.Stored {
       past_names,
       buckets,
       last_bucket_number,
+      loads,
       glazes,
       recipes,
       tiles,
@@ -157,6 +158,14 @@ pub State is saved_state.Stored {
 
     kept_contents = tx.keeps_rule("what's in a bucket never changes", buckets_stay(before, after))
     proved require kept_contents
+
+    only_added = loads.all_changes(before.loads, (_, old_row, _) => old_row is none and is_keeper)
+    kept_loads = tx.keeps_rule("only a keeper records a load, and nobody rewrites it", only_added)
+    proved require kept_loads
+
+    kept_kiln =
+      tx.keeps_rule("a load holds only approved buckets", loads_are_approved(before, after))
+    proved require kept_kiln
 
     // No mutation has to be stopped by the invariants below.
     if not tx.skips_proof {
@@ -362,6 +371,22 @@ fn buckets_stay(before: State, after: State) -> Bool {
     now = new_row else return not after.glazes.has(was.glaze_id)
     now.glaze_id == was.glaze_id and now.contents == was.contents
   })
+}
+
+fn loads_are_approved(before: State, after: State) -> Bool {
+  after.loads.all_changes(before.loads, (_, _, row) => {
+    load = row else return true
+    not load.lines.is_empty() and load.lines.all(line => before.may_load(line))
+  })
+}
+
+// The line's bucket is approved, and is of the glaze that it names.
+fn State.may_load(self, line: LoadLine) -> Bool {
+  bucket = @buckets.get(line.bucket) else return false
+  contents = inside(some(bucket.contents)) else return false
+  verdicts = inside(@verdicts.get(bucket.glaze_id)) else []
+  @glazes.get(bucket.glaze_id)?.name == line.glaze_name
+    and bucket_standing(contents.mix, verdicts, @tolerance) is :approved
 }
 
 // This reads anybody's row, so a claim in main.stet limits what may call it.

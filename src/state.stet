@@ -3,11 +3,13 @@
 part consistency
 part rules
 
+import json { Json }
+import time
 import server/members
 import server/private_rows { Private }
 import server/saved_state
 import server/store
-import ../share/bucket { Contents }
+import ../share/bucket { Contents, bucket_standing }
 import ../share/components { Tolerance, usual_tolerance }
 import ../share/material { Material }
 import ../share/mix { Mix }
@@ -55,6 +57,21 @@ pub BucketIndexes is store.Indexes<Int, Bucket> {
   }
 }
 
+// The names are as they were when the load was saved. The lines are in their buckets' order.
+pub data LoadLine { key bucket: Int, glaze_name: Text }
+pub data Load { key number: Int, date: time.Date, keeper: Text, lines: List<LoadLine> }
+
+// All of a load is meant for the page.
+pub Load is Json
+
+pub data LoadIndexes { bucket: store.Index<Int> }
+
+pub LoadIndexes is store.Indexes<Int, Load> {
+  fn add_keys(edit self, _number: Int, load: Load) {
+    for line in load.lines { @bucket.add(line.bucket) }
+  }
+}
+
 pub type State {
   pub names: store.Table<Text, Name> = store.Table(),  // by user id
   pub materials: store.Table<Text, Material, store.InMemory, MaterialIndexes> = store.Table(),
@@ -74,6 +91,9 @@ pub type State {
   // By number. The last number outlasts its bucket.
   pub buckets: store.Table<Int, Bucket, store.InMemory, BucketIndexes> = store.Table(),
   pub last_bucket_number: Int = 0,
+
+  // By number. These outlast their buckets.
+  pub loads: store.Table<Int, Load, store.InMemory, LoadIndexes> = store.Table(),
 
   // The rest are by the glaze's id. A private row's owner is the glaze's potter.
   pub glazes: store.Table<Text, Glaze, store.InMemory, GlazeIndexes> = store.Table(),

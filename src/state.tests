@@ -52,7 +52,14 @@ fn sample_state() -> State {
   set_verdicts(edit sample, "jade", [first_pass])
   add_bucket(edit sample, 1, bucket_of("jade"))
   add_bucket(edit sample, 3, bucket_of("honey"))
+  add_load(edit sample, 1, [jade_line])
   sample
+}
+
+const jade_line = LoadLine { bucket: 1, glaze_name: "jade" }
+
+fn add_load(edit db: State, number: Int, lines: List<LoadLine>) {
+  db.loads.put(number, Load { number, date: first_pass.date, keeper: "Tâm", lines })
 }
 
 fn add_bucket(edit db: State, number: Int, bucket: Bucket) {
@@ -342,6 +349,23 @@ test "what's in a bucket never changes" {
 test "a bucket belongs to its glaze's potter" {
   expect broken_rule("lan", db => add_bucket(edit db, 4, bucket_of("jade", owner: "minh")))
     == "a bucket belongs to its glaze's potter"
+}
+
+test "only a keeper records a load, and nobody rewrites it" {
+  rule = "only a keeper records a load, and nobody rewrites it"
+  expect is_allowed("keeper", db => add_load(edit db, 2, [jade_line]))
+  expect broken_rule("lan", db => add_load(edit db, 2, [jade_line])) == rule
+  expect broken_rule("keeper", db => add_load(edit db, 1, [jade_line, jade_line])) == rule
+  expect broken_rule(each("lan", "keeper"), db => db.loads.remove(1)) == rule
+}
+
+test "a load holds only approved buckets" {
+  rule = "a load holds only approved buckets"
+  expect broken_rule("keeper", db => add_load(edit db, 2, [])) == rule
+  for (bucket, glaze_name) in [(1, "honey"), (2, "jade"), (3, "honey")] {
+    lines: List<LoadLine> = [jade_line, LoadLine { bucket, glaze_name }]
+    expect broken_rule("keeper", db => add_load(edit db, 2, lines)) == rule
+  }
 }
 
 test "every glaze has a recipe" {

@@ -15,6 +15,7 @@ import ./glazes { Sheet }
 import ./materials { Details, NewBatch }
 import ./recipes { Written }
 import ./tolerance
+import ./loads
 
 pub const ash_analysis = Percentages {
   silica: 20,
@@ -158,6 +159,9 @@ pub fn Village.record_bucket(self, id: Str, first_batch: Int? = none) -> Int {
 pub fn Village.buckets(self, id: Str) -> List<BucketSheet> {
   @keeper.send(Server.buckets.of_glaze(id))
 }
+
+// Returns the load's number.
+pub fn Village.load(self, buckets: List<Int>) -> Int { @keeper.send(Server.loads.record(buckets)) }
 
 // Returns the village and the id of Lan's Jade, whose tile 1 passed with 20% lime. Buckets 1 and 3
 // have that too. Bucket 2 is from the ash that's now in use, and has 23%.

@@ -296,6 +296,7 @@
   "text: Enter a plain number such as 1.5, with at most 1 decimal place.": "Hãy nhập một số như 1,5, với tối đa 1 chữ số thập phân.",
   "text: Enter a plain number such as {example}, with at most {count} decimal places.": "Hãy nhập một số như {example}, với tối đa {count} chữ số thập phân.",
   "text: Enter a weight from 0.1 to 100,000 grams.": "Hãy nhập khối lượng từ 0,1 đến 100.000 gam.",
+  "text: Enter at least one bucket's number.": "Hãy nhập số của ít nhất một xô.",
   "text: Enter the year in full.": "Hãy nhập đủ bốn chữ số của năm.",
   "text: It will keep trying.": "Trang sẽ tiếp tục thử.",
   "text: Keep mine": "Giữ bản của tôi",
@@ -349,6 +350,7 @@
   "text: The components can't add up to more than 100%.": "Tổng các thành phần không được vượt quá 100%.",
   "text: The form was busy, so it didn't take what you typed: “{text}”": "Biểu mẫu đang bận nên chưa nhận nội dung bạn nhập: “{text}”",
   "text: The form was busy, so your last press didn't count.": "Biểu mẫu đang bận nên lần bấm vừa rồi không được tính.",
+  "text: The load wasn't saved. These buckets are unknown or not approved: {numbers}.": "Chưa lưu mẻ nung. Các xô sau không có trong sổ hoặc chưa được duyệt: {numbers}.",
   "text: The password can't be the name that you sign in with.": "Mật khẩu không được trùng với tên đăng nhập.",
   "text: The password is too long. It can be at most {count} bytes.": "Mật khẩu quá dài. Tối đa {count} byte.",
   "text: The password is too long. It can have at most {count} characters.": "Mật khẩu quá dài. Tối đa {count} ký tự.",
