@@ -14,7 +14,7 @@ main section { border-top-color: var(--glaze, var(--border)) }
   .own > .language { flex-basis: 100% }
 }
 
-/* A keeper's five links have to fit across a phone, in Vietnamese too. */
+/* A keeper's six links have to fit across a phone, in Vietnamese too. */
 @media (width <= 40rem) {
   .shell > header nav a { min-width: 0; padding-inline: 0 }
 }
@@ -78,6 +78,13 @@ main section { border-top-color: var(--glaze, var(--border)) }
 .with-forecast { --column-width: 24rem; align-items: start }
 .forecast .jar { width: 2.5rem; height: 2.5rem }
 .forecast[aria-busy=true] { opacity: .5 }
+
+/* Loads */
+.loads td { vertical-align: top }
+.load-lines { display: flex; flex-wrap: wrap; gap: .25rem .375rem; margin: 0; padding: 0; list-style: none }
+.load-lines > li { margin: 0; padding: 0 .5rem; border: 1px solid var(--border); border-radius: var(--radius); overflow-wrap: anywhere }
+.load-form > .stack { --gap: .375rem }
+.entered { display: inline-flex; flex-wrap: wrap; align-items: center; gap: .125rem .375rem; white-space: normal; overflow-wrap: anywhere }
 
 /* A glaze's page */
 .standing-card { display: grid; grid-template-columns: auto 1fr; align-items: center; gap: .75rem 1.25rem; padding: 1.25rem; border: 1px solid color-mix(in srgb, var(--glaze) 35%, transparent); border-radius: var(--radius); background: color-mix(in srgb, var(--glaze) 8%, var(--card)) }

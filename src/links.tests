@@ -9,8 +9,8 @@ with scenarios, test_tabs
 // `screens` is how many they can reach, in a village with two materials and one glaze.
 table Reader | screens: Int {
   visitor    | 2
-  potter     | 9
-  keeper     | 14
+  potter     | 10
+  keeper     | 16
 }
 
 fn first_screen(reader: Reader) -> BrowserTab {

@@ -1,10 +1,11 @@
 import calls { Seen }
 import tasks
-import server/scenarios { anonymous, kill, start, wait }
+import test_tabs { BrowserTab, css }
+import server/scenarios { anonymous, becomes_true, kill, start, wait }
 import ./account { joined }
 import ./main { play }
 import ./people { invited }
-import ./village { Village, march, shed }
+import ./village { Village, march, rows_of, shed }
 import ./firings
 
 with scenarios
@@ -105,5 +106,72 @@ test "a load is saved once, even if the server crashes or its disk fails" {
     _ = simulate(() => same_call.post_call(Server.loads.record([1, 3])))
     expect same_call.send(Server.loads.record([1, 3])) == 1
     expect here.lan.send(Server.loads.list()).map(it => it.lines) == [[line(1), line(3)]]
+  })
+}
+
+// ## Through the page
+
+fn chips(tab: BrowserTab) -> List<Text> { tab.texts(css(".chip .entered")) }
+
+test "a keeper sees each bucket while entering a load, and everyone reads it back" with test_tabs {
+  play(() => {
+    (here, jade) = shed()
+    here.lan.send(Server.buckets.set_empty(1, true))
+    tab = here.keeper.open_tab("/loads")
+    expect tab.is_visible("No loads have been recorded yet.")
+    tab.click("Record a load")
+    tab.click("Save the load")
+    expect tab.has_text(css("form"), "Enter at least one bucket's number.")
+
+    tab.type("Bucket numbers", "3")
+    expect tab.texts(css("[role=option]")) == ["3 Jade Approved"]
+    tab.type("Bucket numbers", "3, 2 9, 1, 3,")
+    expect chips(tab)
+      == ["3 Jade Approved", "2 Jade Needs retest", "9 Unknown", "1 Jade Approved Empty"]
+    tab.click("Save the load")
+    expect tab.has_text(css("form"), refusal_of("2, 9"))
+    for number in [2, 9] { tab.click("Remove: {number}") }
+    tab.click("Save the load")
+    expect tab.address() == "/loads"
+
+    here.rename(jade, "Pine")
+    wait(9h)
+    _ = here.load([3])
+    next_door = joined("minh").open_tab("/loads")
+    expect rows_of(next_door, "Kiln loads") == [
+      "Load 2 | Mar 2, 2027 | Kiln keeper | 3 · Pine",
+      "Load 1 | Mar 1, 2027 | Kiln keeper | 1 · Jade 3 · Jade",
+    ]
+    expect not next_door.is_visible("Record a load")
+    expect here.lan.open_tab("/glazes/{jade}").texts(css(".buckets h3, .in-loads"))
+      == ["Bucket 3", "In loads 1 and 2.", "Bucket 2", "Bucket 1", "In load 1."]
+  })
+}
+
+test "a number that's still being typed is in the load, and a mistyped one stops it"
+    with test_tabs {
+  play(() => {
+    (here, _) = shed()
+    tab = here.keeper.open_tab("/loads/new")
+    tab.type("Bucket numbers", "1, 3x")
+    tab.click("Save the load")
+    expect tab.has_text(css("form"), "“3x” isn't a bucket's number.")
+    tab.click("Remove: 3x")
+    tab.type("Bucket numbers", "3")
+    tab.click("Save the load")
+    expect here.lan.send(Server.loads.list()).map(it => it.lines) == [[line(1), line(3)]]
+  })
+}
+
+test "a keeper who saw a bucket approved can't load it after a withdrawal" with test_tabs {
+  play(() => {
+    ((here, jade), (second_keeper, _)) = (shed(), invited("tam", :keeper))
+    tab = second_keeper.open_tab("/loads/new")
+    tab.type("Bucket numbers", "3,")
+    expect chips(tab) == ["3 Jade Approved"]
+    here.withdraw(jade)
+    tab.click("Save the load")
+    expect tab.has_text(css("form"), refusal_of("3"))
+    expect becomes_true(15s, () => chips(tab) == ["3 Jade Refused"])
   })
 }

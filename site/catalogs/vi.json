@@ -32,6 +32,7 @@
   "site/src/bucket_list.Say.mark_empty_of: Mark bucket {number} empty": "Đánh dấu đã hết xô {number}",
   "site/src/bucket_list.Say.not_empty: It isn't empty": "Chưa hết",
   "site/src/bucket_list.Say.not_empty_of: Bucket {number} isn't empty": "Xô {number} chưa hết",
+  "site/src/bucket_list.Say.loads: {count, plural, one {In load {numbers}.} other {In loads {numbers}.}}": "{count, plural, other {Có trong mẻ nung {numbers}.}}",
   "site/src/changes.Say.new_batch: {name} went from batch {was} to batch {now}.": "{name} đã chuyển từ lô {was} sang lô {now}.",
   "site/src/changes.Say.reweighed: {name} went from {was} to {now}.": "{name} đã đổi từ {was} thành {now}.",
   "site/src/changes.Say.added: {name} was added.": "Đã thêm {name}.",
@@ -77,6 +78,16 @@
   "site/src/layout.Say.my_glazes: My glazes": "Men của tôi",
   "site/src/layout.Say.materials: Materials": "Nguyên liệu",
   "site/src/layout.Say.people: People": "Thành viên",
+  "site/src/layout.Say.loads: Loads": "Mẻ nung",
+  "site/src/loads_screen.Say.title: Kiln loads": "Các mẻ nung",
+  "site/src/loads_screen.Say.about: The buckets that each firing's pots were dipped in, newest first.": "Các xô men đã dùng cho từng mẻ nung, mẻ mới nhất xếp trước.",
+  "site/src/loads_screen.Say.record: Record a load": "Ghi mẻ nung",
+  "site/src/loads_screen.Say.empty: No loads have been recorded yet.": "Chưa có mẻ nung nào được ghi.",
+  "site/src/loads_screen.Say.numbered: Load {number}": "Mẻ {number}",
+  "site/src/loads_screen.Say.load: Load": "Mẻ",
+  "site/src/loads_screen.Say.day: Day": "Ngày",
+  "site/src/loads_screen.Say.keeper: Keeper": "Trưởng lò",
+  "site/src/loads_screen.Say.buckets: Buckets": "Các xô men",
   "site/src/makeup.Say.silica: Silica": "Silic",
   "site/src/makeup.Say.alumina: Alumina": "Nhôm",
   "site/src/makeup.Say.lime: Lime": "Vôi",
@@ -115,6 +126,14 @@
   "site/src/new_batch_screen.Say.title: New batch of {name}": "Lô mới: {name}",
   "site/src/new_batch_screen.Say.about: Once it's saved, every glaze that has this material is worked out from these figures.": "Sau khi lưu, mọi men có nguyên liệu này sẽ được tính theo các số liệu dưới đây.",
   "site/src/new_batch_screen.Say.save: Put this batch in use": "Dùng lô này",
+  "site/src/new_load_screen.Say.title: Record a load": "Ghi mẻ nung",
+  "site/src/new_load_screen.Say.about: Enter every bucket that its pots were dipped in. A load can't be changed once it's saved.": "Hãy nhập mọi xô men đã dùng để nhúng đồ trong mẻ này. Mẻ nung đã lưu thì không sửa được.",
+  "site/src/new_load_screen.Say.numbers: Bucket numbers": "Số của các xô",
+  "site/src/new_load_screen.Say.hint: Put a comma after each number. Empty buckets are allowed.": "Gõ dấu phẩy sau mỗi số. Có thể nhập cả xô đã hết.",
+  "site/src/new_load_screen.Say.unknown: Unknown": "Không có trong sổ",
+  "site/src/new_load_screen.Say.empty: Empty": "Đã hết",
+  "site/src/new_load_screen.Say.not_a_number: “{text}” isn't a bucket's number.": "“{text}” không phải là số của một xô.",
+  "site/src/new_load_screen.Say.save: Save the load": "Lưu mẻ nung",
   "site/src/new_material_screen.Say.title: Add a material": "Thêm nguyên liệu",
   "site/src/new_material_screen.Say.name: Name": "Tên",
   "site/src/new_material_screen.Say.about: Enter each component as a percentage of the dry weight.": "Nhập từng thành phần theo phần trăm khối lượng khô.",
@@ -243,6 +262,7 @@
   "site/src/weighing_table.Say.grams: In the recipe": "Theo bài men",
   "site/src/weighing_table.Say.scaled: Weigh out": "Cần cân",
   "site/src/weighing_table.Say.wanted: Grams to mix": "Số gam muốn pha",
+  "site/src/weighing_table.Say.batch: Batch": "Lô",
   "deps/extra/data_table/data_table.Say.table_search: Search": "Tìm kiếm",
   "deps/extra/data_table/data_table.Say.table_filter: Filter by {column}": "Lọc theo {column}",
   "deps/extra/data_table/data_table.Say.table_filter_in_use: Filter by {column} ({count, number})": "Lọc theo {column} ({count, number})",
@@ -284,12 +304,14 @@
   "text: A row": "Một dòng",
   "text: A service that this site needs isn't available. Please try again.": "Một dịch vụ mà trang cần hiện không dùng được. Xin thử lại.",
   "text: A tile of this glaze is already waiting.": "Men này đã có một mẫu đang chờ.",
+  "text: Added": "Đã thêm",
   "text: Another batch has just been recorded. Check that this one is newer.": "Vừa có một lô khác được ghi. Xin kiểm tra xem lô này có mới hơn không.",
   "text: Another tile has been handed in instead of that one.": "Một mẫu khác đã được nộp thay cho mẫu đó.",
   "text: Cancel": "Hủy",
   "text: Choose one of the options.": "Hãy chọn một mục.",
   "text: Dismiss": "Đóng",
   "text: Done": "Xong",
+  "text: Editing": "Đang sửa",
   "text: Enter a date.": "Hãy nhập ngày.",
   "text: Enter a name of up to 60 characters.": "Hãy nhập tên, tối đa 60 ký tự.",
   "text: Enter a number from 0 to 100.": "Hãy nhập một số từ 0 đến 100.",
@@ -310,6 +332,8 @@
   "text: Part of this form may not have loaded. Continue anyway?": "Một phần biểu mẫu có thể chưa tải xong. Vẫn tiếp tục?",
   "text: Please sign in.": "Xin hãy đăng nhập.",
   "text: Reload": "Tải lại",
+  "text: Remove": "Bỏ",
+  "text: Removed": "Đã bỏ",
   "text: Sign in again first.": "Xin đăng nhập lại trước.",
   "text: Signing out. Please keep this page open while your changes are sent.": "Đang đăng xuất. Xin giữ trang này mở trong lúc gửi các thay đổi.",
   "text: Some changes haven't been saved. Sign out anyway?": "Một số thay đổi chưa được lưu. Vẫn đăng xuất?",

@@ -6,10 +6,12 @@ import ./account_screen
 import ./firings_screen
 import ./glaze_screen
 import ./layout { Layout, VisitorFrame }
+import ./loads_screen
 import ./material_screen
 import ./materials_screen
 import ./my_glazes_screen
 import ./new_batch_screen
+import ./new_load_screen
 import ./new_material_screen
 import ./people_screen
 import ./recipe_screens

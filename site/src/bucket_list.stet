@@ -10,20 +10,21 @@ import ./makeup { Figures }
 import ./standings { StandingBadge }
 import ./verdict_list { Portions }
 
-table Say                    | text: Literal? {
-  title                      | `Buckets`
-  about                      | `Each has its own standing, which a new batch or a change to the recipe doesn't affect.`
-  none_yet                   | `No bucket of this glaze has been recorded yet.`
-  numbered(number: Int)      | `Bucket {number}`
-  empty                      | `Empty`
-  passed(number: Int)        | `Approved by tile {number}.`
-  failed(number: Int)        | `Refused by tile {number}.`
-  has_run(number: Int)       | `Its makeup is exactly that of tile {number}, which failed or had its approval withdrawn.`
-  no_tile                    | `No tile that still counts has its materials and is within the tolerance of it.`
-  mark_empty                 | `Mark it empty`
-  mark_empty_of(number: Int) | `Mark bucket {number} empty`
-  not_empty                  | `It isn't empty`
-  not_empty_of(number: Int)  | `Bucket {number} isn't empty`
+table Say                          | text: Literal? {
+  title                            | `Buckets`
+  about                            | `Each has its own standing, which a new batch or a change to the recipe doesn't affect.`
+  none_yet                         | `No bucket of this glaze has been recorded yet.`
+  numbered(number: Int)            | `Bucket {number}`
+  empty                            | `Empty`
+  passed(number: Int)              | `Approved by tile {number}.`
+  failed(number: Int)              | `Refused by tile {number}.`
+  has_run(number: Int)             | `Its makeup is exactly that of tile {number}, which failed or had its approval withdrawn.`
+  no_tile                          | `No tile that still counts has its materials and is within the tolerance of it.`
+  loads(count: Int, numbers: Text) | `{count, plural, one {In load {numbers}.} other {In loads {numbers}.}}`
+  mark_empty                       | `Mark it empty`
+  mark_empty_of(number: Int)       | `Mark bucket {number} empty`
+  not_empty                        | `It isn't empty`
+  not_empty_of(number: Int)        | `Bucket {number} isn't empty`
 }
 
 Say is translated
@@ -54,6 +55,11 @@ view BucketCard(bucket: BucketSheet, stock: List<Material>, is_mine: Bool) {
     <p class="basis">{say(explanation(bucket))}</p>
     <div class="portions"><Portions of={bucket.contents.mix} stock={stock}/></div>
     <Figures of={makeup_of(bucket.contents.mix)} unit="%"/>
+    if not bucket.loads.is_empty() {
+      <p class="in-loads">
+        {say(:loads(bucket.loads.size, locale.list(bucket.loads.map(it => "{it}"))))}
+      </p>
+    }
     if is_mine {
       <EmptyButton number={bucket.number} is_empty={bucket.is_empty}/>
     }

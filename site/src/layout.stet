@@ -16,6 +16,7 @@ table Say       | text: Literal? {
   register      | `Register`
   my_glazes     | `My glazes`
   materials     | `Materials`
+  loads         | `Loads`
   firings       | `Firings`
   people        | `People`
 }
@@ -60,6 +61,7 @@ pub view Shell(children: view()) in Layout {
         <NavLink to="/"><Icon name={icons.book_open}/>{say(:register)}</NavLink>
         <NavLink to="/glazes"><Icon name={icons.paint_bucket}/>{say(:my_glazes)}</NavLink>
         <NavLink to="/materials"><Icon name={icons.mountain}/>{say(:materials)}</NavLink>
+        <NavLink to="/loads"><Icon name={icons.layers}/>{say(:loads)}</NavLink>
         if @me.is_keeper {
           <NavLink to="/firings"><Icon name={icons.flame}/>{say(:firings)}</NavLink>
           <NavLink to="/people"><Icon name={icons.users}/>{say(:people)}</NavLink>
