@@ -272,6 +272,17 @@ test "the keeper works through the tiles that are waiting" with test_tabs {
   })
 }
 
+test "the table of every glaze goes by standing and then name, and shows no ranks" with test_tabs {
+  play(() => {
+    here = Village()
+    for name in ["Slip", "amber", "Đất", "Honey"] { _ = here.add_glaze(name) }
+    _ = here.approved_glaze("Tenmoku")
+    tab = here.keeper.open_tab("/firings")
+    expect tab.texts(css("th")) == ["Glaze", "Potter", "Standing"]
+    expect tab.texts(css("td a")) == ["Tenmoku", "amber", "Đất", "Honey", "Slip"]
+  })
+}
+
 test "a tile that replaces another isn't shown to the keeper as the same one" with test_tabs {
   play(() => {
     here = Village()

@@ -131,6 +131,23 @@ test "a potter is told what has changed since their tile was mixed" {
   })
 }
 
+test "a card that says the makeup has moved leads its potter to suggested weights" {
+  play(() => {
+    here = Village()
+    (id, link) =
+      (here.approved_glaze("Celadon"), "Edit the recipe, and the book can suggest weights")
+    expect not here.lan.open_tab("/glazes/{id}").is_visible(link)
+    here.deliver_ash(44)
+    expect not here.keeper.open_tab("/glazes/{id}").is_visible(link)
+    tab = here.lan.open_tab("/glazes/{id}")
+    tab.click(link)
+    expect tab.is_visible("Suggest weights")
+
+    here.remix(id, [(here.ash, 400)])
+    expect not here.lan.open_tab("/glazes/{id}").is_visible(link)
+  })
+}
+
 test "listing the same ingredients in another order isn't called a change" {
   play(() => {
     here = Village()

@@ -227,6 +227,7 @@
   "site/src/standing_card.Say.take_back: Take the tile back": "Rút lại mẫu",
   "site/src/standing_card.Say.ask_take_back: Take this tile back without a verdict?": "Rút lại mẫu này khi chưa có kết quả?",
   "site/src/standing_card.Say.accept_take_back: Take it back": "Rút lại",
+  "site/src/standing_card.Say.suggest: Edit the recipe, and the book can suggest weights": "Sửa bài men, sổ có thể gợi ý khối lượng cho bạn",
   "site/src/standings.Say.needs_retest: Needs retest": "Cần thử lại",
   "site/src/standings.Say.refused: Refused": "Không được duyệt",
   "site/src/standings.Say.approved: Approved": "Đã duyệt",

@@ -2,6 +2,7 @@
 import fields
 import messages
 import extra/data_table { column }
+import extra/text_order
 import ../../share/standing { Standing }
 import ../../src/glazes { Summary }
 import ./standings { StandingBadge }
@@ -17,15 +18,22 @@ Say is translated
 data Row { id: Text, name: Text, potter: Text, standing: Standing }
 Row is fields.Fields
 
-pub view GlazeTable(title: Str, summaries: List<Summary>) {
-  live rows =
+// The table keeps this order within a standing. If it sorted by both, its headers would show ranks.
+fn rows_by_name(summaries: [Summary]) -> List<Row> {
+  var rows =
     summaries.map(it => Row { id: it.id, name: it.name, potter: it.potter, standing: it.standing })
+  text_order.sort_by(edit rows, row => row.name)
+  rows
+}
+
+pub view GlazeTable(title: Str, summaries: List<Summary>) {
+  live rows = rows_by_name(summaries)
   live columns = [
     column("name", say(:glaze), cell_class: "wrap"),
     column("potter", say(:potter), cell_class: "wrap"),
     column("standing", say(:standing), cell_class: "card-top"),
   ]
-  live table = data_table.table(@rows, row => row.id, @columns, default_sort: "standing,name")
+  live table = data_table.table(@rows, row => row.id, @columns, default_sort: "standing")
 
   if summaries.is_empty() { return }
 

@@ -19,6 +19,7 @@ table Say                         | text: Literal? {
   refused                         | `Keep it out of the kiln until a new tile passes.`
   approved                        | `It may go in the shared kiln.`
   untested                        | `It stays out of the kiln until a test tile has passed.`
+  suggest                         | `Edit the recipe, and the book can suggest weights`
   since(number: Int)              | `Since tile {number} was mixed:`
   waiting(number: Int, day: Text) | `Tile {number} was handed in on {day}, and is waiting for the keeper.`
   hand_in                         | `Hand in a test tile`
@@ -60,6 +61,9 @@ pub view StandingCard(sheet: Sheet, stock: List<Material>, is_keeper: Bool) {
           today={sheet.mix}
           stock={stock}
         />
+      }
+      if sheet.is_mine and advice(sheet) is :needs_retest {
+        <p><a href="/glazes/{sheet.id}/edit">{say(:suggest)}</a></p>
       }
       if sheet.tile is some(tile) {
         <p role="status">
