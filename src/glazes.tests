@@ -75,6 +75,10 @@ test "a potter deletes a glaze, which frees its name unless it was judged" {
     if is_judged { here.fire(id) }
     tab = here.lan.open_tab("/glazes/{id}")
     tab.click("Delete")
+    for warning in ["its buckets", "Loads keep their lines.", "its name can't be used again."] {
+      expect tab.has_text(css("dialog"), warning)
+    }
+
     tab.click(css("dialog button", text: "Delete"))
     expect tab.address() == "/glazes" and tab.count(css(".jars li")) == 0
 

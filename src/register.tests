@@ -36,7 +36,10 @@ test "a neighbor's open register shows which approvals a new batch ends" with te
 
     // Celadon's lime falls by 2 points, and Slip's by half of one.
     here.deliver_ash(35)
-    expect becomes_true(15s, () => tab.is_visible("1 of 4 glazes may go in the shared kiln today."))
+    expect becomes_true(
+      15s,
+      () => tab.is_visible("1 of 4 glazes would be approved if mixed today."),
+    )
     expect Standing.all.map(it => names_under(tab, it).join(","))
       == ["Celadon", "Runny", "Slip", "Honey"]
     expect Standing.all.all(it => tab.count(css("section.is-{it.name} .jar.is-{it.name}")) == 1)
@@ -84,7 +87,7 @@ test "each standing has its own advice and its own jar, most urgent first" with 
     here.deliver_ash(35)
     tab = here.lan.open_tab("/")
     expect tab.texts(css("section hgroup p")) == [
-      "Their approval doesn't cover them as they're mixed now. Keep them out of the kiln.",
+      "Their approval doesn't cover them as they'd be mixed today. Use only their approved buckets.",
       "They failed a test, or the keeper withdrew their approval.",
       "They passed a test firing, and still match what was tested.",
       "They stay out of the kiln until a test tile has passed.",
@@ -143,5 +146,18 @@ test "a bucket's whole number finds its glaze, unless it's empty" with test_tabs
     }
 
     expect tab.is_visible("No glaze has that name, or a bucket in use with that number.")
+  })
+}
+
+test "wherever a glaze's standing is shown, it's said to be for today's mix" with test_tabs {
+  play(() => {
+    (here, jade) = shed()
+    tabs =
+      ["/", "/glazes", "/glazes/{jade}", "/materials/{here.ash}"].map(it => here.lan.open_tab(it))
+    for tab in tabs + [here.keeper.open_tab("/firings")] {
+      expect tab.is_visible(
+        "A glaze's standing is for today's recipe and batches. A bucket goes by its own."
+      )
+    }
   })
 }

@@ -64,7 +64,7 @@
   "site/src/glaze_screen.Say.change: Edit the recipe": "Sửa bài men",
   "site/src/glaze_screen.Say.delete: Delete": "Xóa",
   "site/src/glaze_screen.Say.ask_delete: Delete {name}?": "Xóa {name}?",
-  "site/src/glaze_screen.Say.delete_detail: Its recipe, its firings and any approval will be gone for good.": "Bài men, các lần nung thử và kết quả duyệt sẽ mất vĩnh viễn.",
+  "site/src/glaze_screen.Say.delete_detail: Its recipe, its test firings, its buckets and any approval will be gone for good. Loads keep their lines. Once a glaze has been judged, its name can't be used again.": "Bài men, các lần nung thử, các xô và kết quả duyệt sẽ mất vĩnh viễn. Các mẻ nung vẫn giữ nguyên những dòng đã ghi. Tên của men đã từng được đánh giá sẽ không dùng lại được.",
   "site/src/glaze_screen.Say.firings: Test firings": "Các lần nung thử",
   "site/src/glaze_screen.Say.recipe: Recipe": "Bài men",
   "site/src/glaze_table.Say.glaze: Glaze": "Men",
@@ -119,12 +119,12 @@
   "site/src/materials_screen.Say.about_limits: An approval holds only while every component is within this many percentage points of the tile that was tested.": "Men chỉ còn được duyệt khi mọi thành phần lệch không quá chừng này điểm phần trăm so với mẫu đã nung thử.",
   "site/src/materials_screen.Say.change_limits: Change the tolerance": "Đổi dung sai",
   "site/src/my_glazes_screen.Say.title: My glazes": "Men của tôi",
-  "site/src/my_glazes_screen.Say.about: Only you and the keeper can open these. Neighbors see just a name and a standing.": "Chỉ bạn và trưởng lò mở được các bài men này. Hàng xóm chỉ thấy tên và tình trạng.",
+  "site/src/my_glazes_screen.Say.about: Only you and the keeper can open these. Neighbors see just a name and a standing, and each bucket's number, standing and loads.": "Chỉ bạn và trưởng lò mở được các bài men này. Hàng xóm chỉ thấy tên và tình trạng, cùng số, tình trạng và các mẻ nung của từng xô.",
   "site/src/my_glazes_screen.Say.empty: Write down your first recipe, and the book will work out its makeup.": "Hãy ghi bài men đầu tiên, sổ sẽ tính thành phần giúp bạn.",
   "site/src/my_glazes_screen.Say.add: New glaze": "Men mới",
   "site/src/my_glazes_screen.Say.waiting: Tile {number} is waiting to be fired": "Mẫu {number} đang chờ nung",
   "site/src/new_batch_screen.Say.title: New batch of {name}": "Lô mới: {name}",
-  "site/src/new_batch_screen.Say.about: Once it's saved, every glaze that has this material is worked out from these figures.": "Sau khi lưu, mọi men có nguyên liệu này sẽ được tính theo các số liệu dưới đây.",
+  "site/src/new_batch_screen.Say.about: Once it's saved, every glaze that has this material is worked out from these figures. Buckets keep the batches that they were mixed from.": "Sau khi lưu, mọi men có nguyên liệu này sẽ được tính theo các số liệu dưới đây. Các xô vẫn giữ lô đã dùng khi pha.",
   "site/src/new_batch_screen.Say.save: Put this batch in use": "Dùng lô này",
   "site/src/new_load_screen.Say.title: Record a load": "Ghi mẻ nung",
   "site/src/new_load_screen.Say.about: Enter every bucket that its pots were dipped in. A load can't be changed once it's saved.": "Hãy nhập mọi xô men đã dùng để nhúng đồ trong mẻ này. Mẻ nung đã lưu thì không sửa được.",
@@ -180,9 +180,9 @@
   "site/src/register_screen.Say.empty: No glazes have been entered yet.": "Chưa có men nào trong sổ.",
   "site/src/register_screen.Say.yours: Yours": "Của bạn",
   "site/src/register_screen.Say.no_match: No glaze has that name.": "Không có men nào mang tên này.",
-  "site/src/register_screen.Say.summary: {approved} of {total, plural, one {# glaze} other {# glazes}} may go in the shared kiln today.": "Hôm nay có {approved} trên {total} men được vào lò chung.",
+  "site/src/register_screen.Say.summary: {approved} of {total, plural, one {# glaze} other {# glazes}} would be approved if mixed today.": "Nếu pha hôm nay, {approved} trên {total} men sẽ được duyệt.",
   "site/src/register_screen.Say.search: Find a glaze": "Tìm men",
-  "site/src/register_screen.Say.needs_retest: Their approval doesn't cover them as they're mixed now. Keep them out of the kiln.": "Phê duyệt trước đây không áp dụng cho men như đang pha hiện nay. Xin đừng đưa vào lò.",
+  "site/src/register_screen.Say.needs_retest: Their approval doesn't cover them as they'd be mixed today. Use only their approved buckets.": "Phê duyệt trước đây không áp dụng cho men nếu pha hôm nay. Chỉ dùng các xô đã duyệt.",
   "site/src/register_screen.Say.refused: They failed a test, or the keeper withdrew their approval.": "Nung thử không đạt, hoặc đã bị trưởng lò thu hồi phê duyệt.",
   "site/src/register_screen.Say.approved: They passed a test firing, and still match what was tested.": "Đã nung thử đạt và vẫn khớp với mẫu đã thử.",
   "site/src/register_screen.Say.untested: They stay out of the kiln until a test tile has passed.": "Chưa được vào lò cho đến khi có mẫu thử đạt.",
@@ -232,6 +232,7 @@
   "site/src/standings.Say.refused: Refused": "Không được duyệt",
   "site/src/standings.Say.approved: Approved": "Đã duyệt",
   "site/src/standings.Say.untested: Untested": "Chưa thử",
+  "site/src/standings.Say.for_today: A glaze's standing is for today's recipe and batches. A bucket goes by its own.": "Tình trạng của men tính theo bài men và các lô hôm nay. Mỗi xô có tình trạng riêng.",
   "site/src/tolerance_screen.Say.title: Tolerance": "Dung sai",
   "site/src/tolerance_screen.Say.about: How far each component may move from the tested makeup, either way. With 1 point for lime, a glaze that was tested at 16% stays approved from 15% to 17%.": "Mức mỗi thành phần được phép tăng hoặc giảm so với mẫu đã nung thử. Nếu dung sai của vôi là 1 điểm, men đã thử ở 16% vẫn được duyệt từ 15% đến 17%.",
   "site/src/tolerance_screen.Say.save: Save the tolerance": "Lưu dung sai",
@@ -248,7 +249,7 @@
   "site/src/verdict_forms.Say.fired_on: Fired on": "Ngày nung",
   "site/src/verdict_forms.Say.note: Note for the potter": "Lời nhắn cho thợ gốm",
   "site/src/verdict_forms.Say.saved: The verdict has been saved.": "Đã lưu kết quả.",
-  "site/src/verdict_forms.Say.withdraw_detail: This withdraws the pass of tile {number}. Everyone will see this glaze as refused, until a new tile passes.": "Việc này thu hồi kết quả đạt của mẫu {number}. Mọi người sẽ thấy men này không được duyệt, cho đến khi có mẫu mới đạt.",
+  "site/src/verdict_forms.Say.withdraw_detail: This withdraws the pass of tile {number}. Everyone will see this glaze and all its buckets as refused, until a new tile passes.": "Việc này thu hồi kết quả đạt của mẫu {number}. Mọi người sẽ thấy men này và mọi xô của nó không được duyệt, cho đến khi có mẫu mới đạt.",
   "site/src/verdict_forms.Say.ends_tile: This also ends tile {number}, which is waiting. It will get no verdict, so the potter has to hand in another.": "Việc này cũng hủy mẫu {number} đang chờ. Mẫu đó sẽ không được đánh giá, nên thợ gốm phải nộp mẫu khác.",
   "site/src/verdict_forms.Say.accept_withdraw: Withdraw it": "Thu hồi",
   "site/src/verdict_list.Say.empty: No tile of this glaze has been fired yet.": "Men này chưa có mẫu nào được nung.",

@@ -22,7 +22,7 @@ table Say                | text: Literal? {
   change                 | `Edit the recipe`
   delete                 | `Delete`
   ask_delete(name: Text) | `Delete {name}?`
-  delete_detail          | `Its recipe, its firings and any approval will be gone for good.`
+  delete_detail          | `Its recipe, its test firings, its buckets and any approval will be gone for good. Loads keep their lines. Once a glaze has been judged, its name can't be used again.`
   makeup                 | `Makeup`
   firings                | `Test firings`
   recipe                 | `Recipe`

@@ -5,7 +5,7 @@ import extra/data_table { column }
 import extra/text_order
 import ../../share/standing { Standing }
 import ../../src/glazes { Summary }
-import ./standings { StandingBadge }
+import ./standings { ForToday, StandingBadge }
 
 table Say  | text: Literal? {
   glaze    | `Glaze`
@@ -39,7 +39,7 @@ pub view GlazeTable(title: Str, summaries: List<Summary>) {
 
   <section>
     <header>
-      <h2>{title}</h2>
+      <hgroup><h2>{title}</h2><ForToday/></hgroup>
       if summaries.size > 10 {
         <div class="search"><data_table.Search table={@table}/></div>
       }

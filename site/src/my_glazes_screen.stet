@@ -6,11 +6,11 @@ import ../../share/mix { makeup_of }
 import ../../src/glazes { Sheet }
 import ./layout { Heading, Shell }
 import ./makeup { MakeupBar }
-import ./standings { Jar, StandingBadge }
+import ./standings { ForToday, Jar, StandingBadge }
 
 table Say              | text: Literal? {
   title                | `My glazes`
-  about                | `Only you and the keeper can open these. Neighbors see just a name and a standing.`
+  about                | `Only you and the keeper can open these. Neighbors see just a name and a standing, and each bucket's number, standing and loads.`
   add                  | `New glaze`
   empty                | `Write down your first recipe, and the book will work out its makeup.`
   waiting(number: Int) | `Tile {number} is waiting to be fired`
@@ -25,7 +25,7 @@ view MyGlazesScreen() at "/glazes" in Shell {
   <Heading title={say(:title)} about={say(:about)}>
     <a class="button primary" href="/glazes/new"><Icon name={icons.plus}/>{say(:add)}</a>
   </Heading>
-  if @sheets.is_empty() { <p class="empty">{say(:empty)}</p> }
+  if @sheets.is_empty() { <p class="empty">{say(:empty)}</p> } else { <ForToday/> }
   <ul class="jars roomy">
     for sheet in @in_order { <GlazeCard sheet={sheet}/> }
   </ul>

@@ -10,7 +10,7 @@ import ./layout { Heading, KeepersOnly }
 
 table Say           | text: Literal? {
   title(name: Text) | `New batch of {name}`
-  about             | `Once it's saved, every glaze that has this material is worked out from these figures.`
+  about             | `Once it's saved, every glaze that has this material is worked out from these figures. Buckets keep the batches that they were mixed from.`
   save              | `Put this batch in use`
   cancel            | `Cancel`
 }

@@ -6,11 +6,11 @@ import text_search
 import ../../share/standing { Standing }
 import ../../src/register { Listing }
 import ./layout { Heading, Shell }
-import ./standings { Jar, StandingBadge, standing_name }
+import ./standings { ForToday, Jar, StandingBadge, standing_name }
 
 table Say                            | text: Literal? {
   title                              | `Glaze register`
-  summary(approved: Int, total: Int) | `{approved} of {total, plural, one {# glaze} other {# glazes}} may go in the shared kiln today.`
+  summary(approved: Int, total: Int) | `{approved} of {total, plural, one {# glaze} other {# glazes}} would be approved if mixed today.`
   search                             | `Find a glaze`
   empty                              | `No glazes have been entered yet.`
   no_match                           | `No glaze has that name.`
@@ -18,7 +18,7 @@ table Say                            | text: Literal? {
   search_by                          | `Name or bucket number`
   bucket(number: Int)                | `Bucket {number}`
   yours                              | `Yours`
-  needs_retest                       | `Their approval doesn't cover them as they're mixed now. Keep them out of the kiln.`
+  needs_retest                       | `Their approval doesn't cover them as they'd be mixed today. Use only their approved buckets.`
   refused                            | `They failed a test, or the keeper withdrew their approval.`
   approved                           | `They passed a test firing, and still match what was tested.`
   untested                           | `They stay out of the kiln until a test tile has passed.`
@@ -40,6 +40,7 @@ view RegisterScreen(edit search: Text = "") at "/" in Shell {
       value={edit @search}
     />
   </Heading>
+  if not @listings.is_empty() { <ForToday/> }
   if @found.is_empty() {
     <p class="empty">
       {say(

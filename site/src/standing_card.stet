@@ -9,7 +9,7 @@ import ../../share/village_time { village_date }
 import ../../src/firings
 import ../../src/glazes { Sheet }
 import ./changes { Changes }
-import ./standings { Jar, standing_name }
+import ./standings { ForToday, Jar, standing_name }
 import ./verdict_forms { JudgeButton, OutdatedTile, WithdrawButton }
 
 table Say                         | text: Literal? {
@@ -52,6 +52,7 @@ pub view StandingCard(sheet: Sheet, stock: List<Material>, is_keeper: Bool) {
     <hgroup>
       <h2>{standing_name(sheet.standing)}</h2>
       <p>{say(advice(sheet))}</p>
+      <ForToday/>
     </hgroup>
     <div class="stack">
       if latest_pass(sheet.verdicts) is some(pass) {

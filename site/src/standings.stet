@@ -7,6 +7,7 @@ table Say      | text: Literal? {
   refused      | `Refused`
   approved     | `Approved`
   untested     | `Untested`
+  for_today    | `A glaze's standing is for today's recipe and batches. A bucket goes by its own.`
 }
 
 Say is translated
@@ -21,6 +22,9 @@ pub table standing_name(standing: Standing) -> Text {
 pub view StandingBadge(standing: Standing) {
   <span class="badge standing is-{standing.name}">{standing_name(standing)}</span>
 }
+
+// This goes with a glaze's standing, so that nobody takes it for that of a bucket.
+pub view ForToday() { <p class="muted for-today">{say(:for_today)}</p> }
 
 const jar = "M24 6H40V9L38 11V15C48 18 53 25 53 32C53 42 46 50 42 57H22C18 50 11 42 11 32C11 25 16 18 26 15V11L24 9Z"
 const glazed_top = "M24 6H40V9L38 11V15C48 18 53 25 53 32C53 36 52 39.5 50.4 43Q32 49 13.6 43C12 39.5 11 36 11 32C11 25 16 18 26 15V11L24 9Z"

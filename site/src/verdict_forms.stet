@@ -22,7 +22,7 @@ table Say                              | text: Literal? {
   save                                 | `Save the verdict`
   saved                                | `The verdict has been saved.`
   withdraw                             | `Withdraw the approval`
-  withdraw_detail(number: Int)         | `This withdraws the pass of tile {number}. Everyone will see this glaze as refused, until a new tile passes.`
+  withdraw_detail(number: Int)         | `This withdraws the pass of tile {number}. Everyone will see this glaze and all its buckets as refused, until a new tile passes.`
   ends_tile(number: Int)               | `This also ends tile {number}, which is waiting. It will get no verdict, so the potter has to hand in another.`
   accept_withdraw                      | `Withdraw it`
   cancel                               | `Cancel`
