@@ -16,7 +16,7 @@ main section { border-top-color: var(--glaze, var(--border)) }
 
 /* A keeper's six links have to fit across a phone, in Vietnamese too. */
 @media (width <= 40rem) {
-  .shell > header nav a { min-width: 0; padding-inline: 0 }
+  .shell > header nav a { flex: 1 1 auto; min-width: 0; padding-inline: 0 }
 }
 
 .me { flex: 1;  display: flex; align-items: center; gap: .5rem; color: inherit; text-decoration: none }
@@ -80,7 +80,11 @@ main section { border-top-color: var(--glaze, var(--border)) }
 .forecast[aria-busy=true] { opacity: .5 }
 
 /* Loads */
-.loads td { vertical-align: top }
+.loads td:last-child { flex-basis: 100% }
+@media (width > 40rem) {
+  .loads td:last-child { width: 60%; padding-block: .5rem }
+}
+
 .load-lines { display: flex; flex-wrap: wrap; gap: .25rem .375rem; margin: 0; padding: 0; list-style: none }
 .load-lines > li { margin: 0; padding: 0 .5rem; border: 1px solid var(--border); border-radius: var(--radius); overflow-wrap: anywhere }
 .load-form > .stack { --gap: .375rem }

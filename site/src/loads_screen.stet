@@ -38,7 +38,7 @@ view LoadsScreen() at "/loads" in Shell {
   })
 
   live columns = [
-    column("number", say(:load), sortable: false),
+    column("number", say(:load), sortable: false, has_data: false),
     column("date", say(:day), sortable: false),
     column("keeper", say(:keeper), sortable: false, cell_class: "wrap"),
     column("buckets", say(:buckets), sortable: false, cell_class: "wrap", has_data: false),
