@@ -1,8 +1,8 @@
 // Plays generated steps on the server and on a plain model of NOTES.md, which shares none of its
 // code. The proofs say what may be saved. This checks that what's asked for is saved.
-import calls { Edit, Seen }
+import calls { Seen }
 import server/scenarios { kill, start }
-import ../share/components { Hundredths, Percentages }
+import ../share/components { Hundredths }
 import ../share/mix { Tenths }
 import ../share/standing { Standing, Tile, Verdict }
 import ./account { joined }
@@ -10,9 +10,10 @@ import ./firings { Judgment }
 import ./main { play }
 import ./village { Village, add_material, clay_analysis, march, pass }
 import ./recipes
-import ./tolerance
 import ./register
 import ./glazes
+import ./buckets
+import ./loads
 
 type Pot = celadon | slip
 
@@ -47,17 +48,29 @@ type Deed =
   | judge(has_passed: Bool)
   | withdraw
 
-type Step = on(Pot, Deed) | deliver(Delivery) | tolerate(Limit) | crash
+// The first six buckets are there from the start, so this may be a new one's or nobody's.
+type BucketNumber = Int where 1 <= it <= 8
+
+type Step =
+  | on(Pot, Deed)
+  | deliver(Delivery)
+  | tolerate(Limit)
+  | mix_bucket(Pot, has_first_ash: Bool)
+  | set_empty(BucketNumber, is_empty: Bool)
+  | load(BucketNumber, BucketNumber)
+  | crash
+
 type Steps = List<Step> where 8 <= it.size <= 20
 
 // In hundred-thousandths of a percent, which is exact for a kilogram.
 type Makeup = List<Int>
 
 data ModelTile { makeup: Makeup, has_kaolin: Bool }
+data ModelBucket { number: Int, mix: ModelTile, is_empty: Bool = false }
 
 // `passed` is the tile of the last verdict, if that was a pass. `to_withdraw` is the latest pass,
 // until it's withdrawn. `ran` has the makeups that have failed or been withdrawn, and haven't
-// passed since.
+// passed since. `judged` has each tile since the latest withdrawal, and whether it passed.
 data ModelGlaze {
   ash: Int = 400,
   has_kaolin: Bool = false,
@@ -66,9 +79,18 @@ data ModelGlaze {
   to_withdraw: ModelTile? = none,
   ran: List<Makeup> = [],
   verdicts: Int = 0,
+  judged: List<(ModelTile, Bool)> = [],
+  buckets: List<ModelBucket> = [],
 }
 
-data Model { glazes: List<ModelGlaze>, ash_lime: Int = 4000, lime_limit: Int = 100 }
+// Each load is its buckets' numbers.
+data Model {
+  glazes: List<ModelGlaze>,
+  ash_lime: Int = 4000,
+  lime_limit: Int = 100,
+  buckets_mixed: Int = 0,
+  loads: List<List<Int>> = [],
+}
 
 fn makeup(ash: Int, ash_lime: Int) -> Makeup {
   (of_ash, of_clay) = ([2000, 500, ash_lime, 400, 1000, 100], [6000, 2500, 0, 0, 200, 300])
@@ -88,7 +110,62 @@ fn Model.standing(self, glaze: ModelGlaze) -> Standing {
   :approved
 }
 
-// Returns false if the book should refuse it.
+fn Model.bucket_standing(self, glaze: ModelGlaze, mix: ModelTile) -> Standing {
+  limits = [200, 100, @lime_limit, 50, 50, 50]
+  var standing = if @standing(glaze) is :approved {
+    Standing.needs_retest
+  } else {
+    @standing(glaze)
+  }
+
+  for (tile, has_passed) in glaze.judged {
+    gaps = List.filled_by(6, i => (mix.makeup[i] - tile.makeup[i]).abs() - 1000 * limits[i])
+    if tile.has_kaolin == mix.has_kaolin and gaps.all(gap => gap <= 0) {
+      standing = if has_passed { :approved } else { :refused }
+    }
+  }
+
+  if standing is :approved and glaze.ran.has(mix.makeup) { :needs_retest } else { standing }
+}
+
+// The number and standing of each that isn't empty.
+fn Model.in_use(self, glaze: ModelGlaze) -> List<(Int, Standing)> {
+  glaze.buckets
+    .filter(it => not it.is_empty)
+    .map(it => (it.number, @bucket_standing(glaze, it.mix)))
+}
+
+// Returns the bucket's number.
+fn Model.mix_bucket(edit self, pot: Pot, has_first_ash: Bool) -> Int {
+  @buckets_mixed += 1
+  edit glaze = @glazes[Int(pot)]
+  ash_lime = if has_first_ash { 4000 } else { @ash_lime }
+  mix = ModelTile { makeup: makeup(glaze.ash, ash_lime), has_kaolin: glaze.has_kaolin }
+  glaze.buckets.push(ModelBucket { number: @buckets_mixed, mix })
+  @buckets_mixed
+}
+
+// This and the next two return false if the book should refuse the step.
+fn Model.set_empty(edit self, number: Int, is_empty: Bool) -> Bool {
+  for edit glaze in @glazes {
+    at = glaze.buckets.find_where(it => it.number == number) else continue
+    glaze.buckets[at].is_empty = is_empty
+    return true
+  }
+
+  false
+}
+
+fn Model.load(edit self, a: Int, b: Int) -> Bool {
+  approved = @glazes.flat_map(glaze => {
+    glaze.buckets.filter(it => @bucket_standing(glaze, it.mix) is :approved).map(it => it.number)
+  })
+
+  if not (approved.has(a) and approved.has(b)) { return false }
+  @loads.push(if a == b { [a] } else { [min(a, b), max(a, b)] })
+  true
+}
+
 fn ModelGlaze.apply(edit self, deed: Deed, ash_lime: Int) -> Bool {
   match deed {
     :reweigh(weighing) => @ash = weighing.ash
@@ -102,6 +179,7 @@ fn ModelGlaze.apply(edit self, deed: Deed, ash_lime: Int) -> Bool {
     :judge(has_passed) if @waiting is some(tile) => {
       if has_passed { @ran.retain(it => it != tile.makeup) } else { @ran.push(tile.makeup) }
       @passed = if has_passed { @waiting } else { none }
+      @judged.push((tile, has_passed))
       if has_passed { @to_withdraw = @waiting }
       @waiting = none
       @verdicts += 1
@@ -110,6 +188,7 @@ fn ModelGlaze.apply(edit self, deed: Deed, ash_lime: Int) -> Bool {
       @ran.push(tile.makeup)
       @passed = none
       @to_withdraw = none
+      @judged.clear()
       @waiting = none
       @verdicts += 1
     }
@@ -159,12 +238,6 @@ fn send(here: Village, kaolin: Text, edit id: Text, deed: Deed) -> Bool {
   true
 }
 
-fn set_lime_tolerance(here: Village, limit: Limit) {
-  saved = here.keeper.send(Server.tolerance.current())
-  wanted = Percentages { ..saved, lime: Hundredths.units(limit.lime) }
-  _ = here.keeper.send(Server.tolerance.update(Edit.of(saved, wanted)))
-}
-
 test "the book agrees with a plain model, whatever happens in whatever order" (steps: Steps)
     with scenarios {
   set_time_limit(5m)
@@ -193,9 +266,19 @@ test "the book agrees with a plain model, whatever happens in whatever order" (s
       to_withdraw: usual,
       ran: [makeup(425, 4000)],
       verdicts: 2,
+      judged: [(ModelTile { ..usual, makeup: makeup(425, 4000) }, false), (usual, true)],
     }
 
     var model = Model { glazes: [approved, ModelGlaze { ..approved, waiting: usual }] }
+
+    // Each has a bucket of every weighing, and ends with the usual one.
+    for pot in Pot.all {
+      for weighing in Weighing.all.reversed() {
+        expect model.glazes[Int(pot)].apply(:reweigh(weighing), model.ash_lime)
+        expect send(here, kaolin, edit ids[Int(pot)], :reweigh(weighing))
+        expect here.record_bucket(ids[Int(pot)]) == model.mix_bucket(pot, has_first_ash: true)
+      }
+    }
 
     for step in steps {
       match step {
@@ -213,8 +296,23 @@ test "the book agrees with a plain model, whatever happens in whatever order" (s
           model.ash_lime = delivery.lime
         }
         :tolerate(limit) => {
-          set_lime_tolerance(here, limit)
+          here.tolerate_lime(Hundredths.units(limit.lime))
           model.lime_limit = limit.lime
+        }
+        :mix_bucket(pot, has_first_ash) => {
+          number = here.record_bucket(ids[Int(pot)], if has_first_ash { 1 } else { none })
+          expect number == model.mix_bucket(pot, has_first_ash)
+        }
+        :set_empty(number, is_empty) => {
+          reply = here.lan.post_call(Server.buckets.set_empty(number, is_empty))
+          expect reply.status() == if model.set_empty(number, is_empty) { 200 } else { 404 }
+        }
+        :load(a, b) => {
+          if model.load(a, b) {
+            expect here.load([a, b]) == model.loads.size
+          } else {
+            expect here.load([a, b]) fails refusal and refusal.kind is :invalid
+          }
         }
         :crash => {
           kill()
@@ -225,6 +323,10 @@ test "the book agrees with a plain model, whatever happens in whatever order" (s
       listings = minh.send(Server.register.list()).sorted_by(it => it.name[..])
       expect listings.map(it => it.name.replace("+", "")) == ["celadon", "slip"]
       expect listings.map(it => it.standing) == model.glazes.map(it => model.standing(it))
+      expect listings.map(it => it.buckets.map(bucket => (bucket.number, bucket.standing)))
+        == model.glazes.map(it => model.in_use(it))
+      expect minh.send(Server.loads.list()).map(it => it.lines.map(line => line.bucket))
+        == model.loads.reversed()
 
       sheets = here.lan.send(Server.glazes.mine()).sorted_by(it => it.written.name[..])
       expect sheets.map(it => (it.tile is none, Int(it.verdicts.size)))

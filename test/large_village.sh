@@ -1,8 +1,9 @@
 #!/bin/sh
 # Fills the built server with more than a village would: 500 approved glazes of 20 materials each,
-# with 50 batches of every material. One more batch then has to end every approval.
+# with 50 batches of every material. Each has 4 buckets, and there are 500 loads of 40 and one of
+# them all. One more batch then has to end every glaze's approval, and no bucket's.
 PYTHONPATH="$(dirname "$0")" exec python3 -B - <<'END'
-import time
+import time, urllib.error
 import built_server
 
 
@@ -20,6 +21,16 @@ def add_approved_glaze(name, materials):
     call("firings/hand_in", id=id, seen=call("glazes/one", id=id)["mix"])
     judgment = {"has_passed": True, "fired_on": call("firings/today"), "note": ""}
     call("firings/judge", id=id, seen=call("glazes/one", id=id)["tile"], judgment=judgment)
+    for batch_number in [50, 50, 25, 1]:
+        call("buckets/record", id=id, lines=[line | {"batch_number": batch_number} for line in ingredients])
+    return id
+
+
+def timed(route, **arguments):
+    started = time.monotonic()
+    answer = call(route, **arguments)
+    print(f"{route} took {time.monotonic() - started:.2f} s.")
+    return answer
 
 
 def standings():
@@ -29,12 +40,29 @@ def standings():
 with built_server.as_keeper() as server:
     call = server.call
     materials = [add_material(f"Material {number}") for number in range(20)]
-    for number in range(500):
-        add_approved_glaze(f"Glaze {number}", materials)
+    glazes = [add_approved_glaze(f"Glaze {number}", materials) for number in range(500)]
     assert standings() == ["approved"] * 500
 
     call("materials/add_batch", id=materials[0], seen=50, batch={"analysis": {"silica": 50, "lime": 30.01}})
     started = time.monotonic()
     assert standings() == ["needs_retest"] * 500
     print(f"The register took {time.monotonic() - started:.2f} s.")
+
+    buckets = list(range(1, 2001))
+    listed = [bucket for listing in call("register/list") for bucket in listing["buckets"]]
+    assert listed == [{"number": number, "standing": "approved"} for number in buckets]
+    assert len(timed("forecasts/of_tolerance", tolerance={"lime": 2})["glazes"]) == 500
+    for first in range(500):
+        call("loads/record", numbers=buckets[first : first + 40])
+    assert len(timed("loads/look_up", numbers=buckets)) == 2000
+    assert timed("loads/record", numbers=buckets[::-1] + buckets) == 501
+    assert [load["number"] for load in timed("loads/list")] == list(range(501, 0, -1))
+    assert timed("buckets/of_glaze", id=glazes[9])[0]["loads"] == list(range(1, 41)) + [501]
+
+    unknown = list(range(2001, 4001))
+    try:
+        call("loads/record", numbers=buckets + unknown)
+        raise AssertionError("A load of unknown buckets was saved.")
+    except urllib.error.HTTPError as refusal:
+        assert ", ".join(map(str, unknown)) in refusal.read().decode()
 END
