@@ -56,6 +56,8 @@ pub spec fn standing_by_the_rules(
   verdicts: [Verdict],
   tolerance: Tolerance,
 ) -> Standing {
+  opaque  // The proofs about lists only need this to be the same for the same bucket.
+
   is_passed = any i, verdict in verdicts {
     verdict.outcome is :passed
       and counts_for(mix, verdicts, tolerance, i)

@@ -79,8 +79,19 @@ pub fn latest_pass(verdicts: [Verdict]) -> read Verdict? {
 
 // The latest pass, even if a tile has failed since, unless a withdrawal has already followed it.
 pub fn pass_to_withdraw(verdicts: [Verdict]) -> read Verdict? {
+  claim (result is not none) == any i in 0..verdicts.size { is_open_pass(verdicts, i) }
+  claim every i, verdict in verdicts {
+    if is_open_pass(verdicts, i) { result == verdict }
+  }
+
   latest = try verdicts.last_where(verdict => verdict.outcome is not :failed)
   if latest.outcome is :passed { latest } else { none }
+}
+
+// This verdict is a pass, and only failures have followed it.
+spec fn is_open_pass(verdicts: [Verdict], at: Int) -> Bool {
+  verdicts.get(at)?.outcome is some(:passed)
+    and every j in at + 1..verdicts.size { verdicts[j].outcome is :failed }
 }
 
 // A tile of just this makeup failed or was withdrawn, and none has passed since.

@@ -9,12 +9,22 @@ import ../share/standing { Standing }
 import ../share/village_time { village_date }
 import ./access { Entry }
 import ./state { Bucket, State }
+import ./truth
 
 // A bucket as a list shows it. None of this is secret.
 pub data Label { key number: Int, glaze_name: Text, standing: Standing, is_empty: Bool }
 
 // This is none if there's no such bucket.
 pub fn label_of(db: State, number: Int) -> Label? {
+  claim (result is none) == (db.buckets.row(number) is none)
+  claim if result is some(label) {
+    label.number == number
+      and db.buckets.row(number) is some(bucket)
+      and label.is_empty == bucket.is_empty
+      and db.glazes.row(bucket.glaze_id)?.name == label.glaze_name
+      and truth.bucket_standing_today(db, number) == label.standing
+  }
+
   bucket = try db.buckets.get(number)
   glaze = db.glazes.get(bucket.glaze_id) else panic("a bucket goes when its glaze does")
   standing = access.public_bucket_standing(db, number)
@@ -33,11 +43,27 @@ pub data BucketSheet {
 
 // Newest first, with the empty ones.
 export query of_glaze(user: User, db: State, id: Text) -> List<BucketSheet> {
+  claim if db.is_valid() { succeeds == truth.may_open(db, user, id) }
+  claim if succeeds {
+    every sheet in result { sheet.is_true(db) }
+  }
+
+  claim if succeeds {
+    every number: Int {
+      (db.buckets.row(number)?.glaze_id == id) == any sheet in result { sheet.number == number }
+    }
+  }
+
   entry = access.entry(db, user, id)
   db.buckets_of(id).reversed().map(number => BucketSheet(db, user, entry, number))
 }
 
 fn BucketSheet.new(db: State, user: User, entry: Entry, number: Int) -> BucketSheet {
+  claim result.number == number
+  claim if entry.is_saved_in(db) and db.buckets.row(number)?.glaze_id == entry.id {
+    result.is_true(db)
+  }
+
   bucket = db.buckets.get(number) else panic("the number is a saved bucket's")
   contents = access.contents_of(user, bucket)
   BucketSheet {
@@ -48,6 +74,13 @@ fn BucketSheet.new(db: State, user: User, entry: Entry, number: Int) -> BucketSh
     basis: basis_of(contents.mix, entry.verdicts, db.tolerance),
     loads: db.loads.all_with_key(it => it.bucket, number).keys(),
   }
+}
+
+spec fn BucketSheet.is_true(self, db: State) -> Bool {
+  bucket = db.buckets.row(@number) else return false
+  state.inside(some(bucket.contents)) == @contents
+    and @is_empty == bucket.is_empty
+    and truth.bucket_standing_today(db, @number) == @standing
 }
 
 // One ingredient, as the potter's form showed it.
@@ -72,6 +105,13 @@ export mutation record(
 // The weights come from the recipe, and the batches from the form. A recipe has no material twice,
 // so if each of its ingredients is among as many lines, the form showed just those.
 fn mix_from(db: State, recipe: Recipe, lines: [Line]) -> Mix {
+  claim if succeeds {
+    result.size == recipe.ingredients.size and every i, ingredient in recipe.ingredients {
+      db.materials.row(ingredient.material_id) is some(stocked)
+        and stocked.weigh_out_batch(result[i].batch_number, ingredient.grams) == result[i]
+    }
+  }
+
   if lines.size != recipe.ingredients.size { fail recipe_has_changed() }
   recipe.ingredients.map(ingredient => {
     line = lines.first_where(it => it.material_id == ingredient.material_id)

@@ -40,6 +40,8 @@ export query of_tolerance(staff: Staff, db: State, tolerance: Tolerance) -> Shif
       is_forecast(result.glazes, staff, db, tolerance, portion => portion)
     }
 
+  claim if succeeds { is_bucket_forecast(result.buckets, db, tolerance) }
+
   Shifts {
     glazes: changed_standings(staff, db, tolerance, portion => portion),
     buckets: changed_buckets(staff, db, tolerance),
@@ -49,6 +51,8 @@ export query of_tolerance(staff: Staff, db: State, tolerance: Tolerance) -> Shif
 // The buckets in use whose standing would change, lowest first, each with the one that it would
 // have.
 fn changed_buckets(staff: Staff, db: State, tolerance: Tolerance) -> List<Label> {
+  claim is_bucket_forecast(result, db, tolerance)
+
   keeper = User.of_staff(staff)
   db.buckets.all().keys().filter_map(number => {
     bucket = try db.buckets.get(number)
@@ -97,6 +101,21 @@ spec fn is_forecast(
     would_change = truth.standing_if(db, id, tolerance, imagined) != truth.standing_today(db, id)
     (would_change and truth.may_open(db, User.of_staff(staff), id))
       == any summary in forecast { summary.id == id }
+  }
+
+  is_right and is_complete
+}
+
+spec fn is_bucket_forecast(forecast: [Label], db: State, tolerance: Tolerance) -> Bool {
+  is_right = every label in forecast {
+    truth.bucket_standing_if(db, label.number, tolerance) == label.standing
+  }
+
+  is_complete = every number: Int {
+    would_change =
+      truth.bucket_standing_if(db, number, tolerance) != truth.bucket_standing_today(db, number)
+    (would_change and db.buckets.row(number)?.is_empty == false)
+      == any label in forecast { label.number == number }
   }
 
   is_right and is_complete

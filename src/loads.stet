@@ -5,6 +5,7 @@ import ../share/village_time { village_date }
 import ./account
 import ./buckets { Label, label_of }
 import ./state { Load, LoadLine, State }
+import ./truth
 
 // Newest first.
 export query list(_: User, db: State) -> List<Load> { db.loads.all().reversed().values() }
@@ -16,6 +17,17 @@ export query look_up(_: Staff, db: State, numbers: List<Int>) -> List<Label> {
 
 // Returns the load's number.
 export mutation record(staff: Staff, edit db: State, edit tx: Tx, numbers: List<Int>) -> Int {
+  claim succeeds
+    == (not numbers.is_empty() and every number in numbers {
+      truth.bucket_standing_today(old db, number) is some(:approved)
+    })
+
+  claim if succeeds {
+    db.loads.row(result) is some(load) and every number: Int {
+      numbers.has(number) == any line in load.lines { line.bucket == number }
+    }
+  }
+
   if numbers.is_empty() { fail calls.invalid("Enter at least one bucket's number.") }
   lines = approved_lines(db, lowest_first(numbers))
   number = db.loads.size() + 1
@@ -26,28 +38,41 @@ export mutation record(staff: Staff, edit db: State, edit tx: Tx, numbers: List<
 
 // Refuses them all unless each is an approved bucket's.
 fn approved_lines(db: State, numbers: [Int]) -> List<LoadLine> {
-  var lines = List<LoadLine>(), refused = List<Int>()
-  for number in numbers {
-    if label_of(db, number) is some(label) and label.standing is :approved {
-      lines.push(LoadLine { bucket: number, glaze_name: label.glaze_name })
-    } else {
-      refused.push(number)
+  claim succeeds
+    == every number in numbers { truth.bucket_standing_today(db, number) is some(:approved) }
+  claim if succeeds { result.map(line => line.bucket) == numbers }
+  claim if succeeds {
+    every line in result {
+      db.buckets.row(line.bucket) is some(bucket)
+        and db.glazes.row(bucket.glaze_id)?.name == line.glaze_name
     }
   }
 
+  refused = numbers.filter(number => label_of(db, number)?.standing is not some(:approved))
   if not refused.is_empty() {
     fail calls.invalid(
       `The load wasn't saved. These buckets are unknown or not approved: {numbers}.`
     ).with_value("numbers", refused.map(number => "{number}").join(", "))
   }
 
-  lines
+  numbers.map(number => LoadLine {
+    bucket: number,
+    glaze_name: label_of(db, number)?.glaze_name else panic("an unknown number was refused"),
+  })
 }
 
 // A repeat counts once.
 fn lowest_first(numbers: [Int]) -> List<Int> {
+  claim every number: Int { result.has(number) == numbers.has(number) }
+  claim every i in 1..result.size { result[i - 1] < result[i] }
+
+  sorted = numbers.sorted()
   var once = List<Int>()
-  for number in numbers.sorted() {
+  for at, number in sorted {
+    invariant every it: Int { once.has(it) == sorted[..at].has(it) }
+    invariant once.last() == sorted[..at].last()
+      and every i in 1..once.size { once[i - 1] < once[i] }
+
     if once.last() != number { once.push(number) }
   }
 

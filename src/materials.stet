@@ -5,6 +5,7 @@ import ../share/components { Analysis }
 import ../share/material { Batch, Material }
 import ../share/words { Name, Note, name_key }
 import ./state { State }
+import ./truth
 
 pub data NewBatch { analysis: Analysis, source: Note = "" }
 pub data Details { name: Name, is_retired: Bool }
@@ -36,6 +37,8 @@ export mutation add_batch(
   seen: Seen<Int>,
   batch: NewBatch,
 ) {
+  claim truth.buckets_stand_alike(db, old db)
+
   var row = find(db, id)
   seen.check_unchanged(
     row.batches.size,

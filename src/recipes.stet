@@ -6,6 +6,7 @@ import ../share/recipe { Ingredient, Ingredients, Recipe }
 import ../share/words { Name, Note, name_key }
 import ./access { Entry }
 import ./state { Glaze, State }
+import ./truth
 
 // The part of a glaze that its potter writes.
 pub data Written { name: Name, ingredients: Ingredients, notes: Note = "" }
@@ -27,6 +28,8 @@ export mutation add(user: User, edit db: State, edit tx: Tx, written: Written) -
 }
 
 export mutation update(user: User, edit db: State, id: Text, change: Edit<Written>) -> Written {
+  claim truth.buckets_stand_alike(db, old db)
+
   entry = access.entry_to_change(db, user, id)
   written = change.over(Written(entry))
   check_ingredients(db, written.ingredients, entry.recipe.ingredients)
@@ -43,7 +46,7 @@ export mutation delete(user: User, edit db: State, id: Text, seen: Seen<Written>
   db.recipes.remove(id)
   db.tiles.remove(id)
   db.verdicts.remove(id)
-  for number in db.buckets_of(id) { db.buckets.remove(number) }
+  db.remove_buckets_of(id)
 }
 
 fn save(edit db: State, user: User, id: Str, written: Written) {

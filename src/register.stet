@@ -25,6 +25,10 @@ export query list(user: User, db: State) -> List<Listing> {
     }
   }
 
+  claim if succeeds {
+    every i, (id, _) in db.glazes.entries() { are_in_use(result[i].buckets, db, id) }
+  }
+
   db.glazes.all().to_list().map(((id, glaze)) => Listing {
     name: glaze.name,
     standing: access.public_standing(db, id),
@@ -34,12 +38,24 @@ export query list(user: User, db: State) -> List<Listing> {
   })
 }
 
-// Lowest first.
 fn buckets_in_use(db: State, glaze_id: Str) -> List<BucketListing> {
+  claim are_in_use(result, db, glaze_id)
+
   db.buckets
     .all_with_key(it => it.in_use, glaze_id)
     .keys()
     .map(number => BucketListing { number, standing: access.public_bucket_standing(db, number) })
+}
+
+// These are just the glaze's buckets that aren't empty, lowest first, each with its own standing.
+pub spec fn are_in_use(listed: [BucketListing], db: State, glaze_id: Str) -> Bool {
+  is_right = every it in listed { truth.bucket_standing_today(db, it.number) == it.standing }
+  is_complete = every number: Int {
+    is_due = db.buckets.row(number) is some(row) and row.glaze_id == glaze_id and not row.is_empty
+    is_due == any it in listed { it.number == number }
+  }
+
+  is_right and is_complete and listed.strictly_sorted((a, b) => a.number < b.number)
 }
 
 // No glaze can take the register down for everyone. Nothing calls this.
@@ -48,4 +64,12 @@ pub fn standing_is_always_found(db: State, id: Str) {
   claim never panics
 
   _ = access.public_standing(db, id)
+}
+
+// Nor can a bucket.
+pub fn bucket_standing_is_always_found(db: State, number: Int) {
+  proved require db.buckets.has(number)
+  claim never panics
+
+  _ = access.public_bucket_standing(db, number)
 }

@@ -79,7 +79,7 @@ pub State is saved_state.Stored {
     proved require kept_names
 
     leaves_nothing = glazes.all_changes(before.glazes, (id, _, row) => {
-      has_buckets = buckets.count_by(it => it.glaze, id) > 0
+      has_buckets = not after.buckets_of(id).is_empty()
       row is not none or not (recipes.has(id) or tiles.has(id) or verdicts.has(id) or has_buckets)
     })
 
@@ -298,17 +298,13 @@ fn judgments_use_up_tiles(before: State, after: State) -> Bool {
   })
 }
 
-// Only failures can come between a pass and its withdrawal.
+// The next rule makes a withdrawal the only verdict of its change.
 fn withdrawals_follow_passes(before: State, after: State) -> Bool {
-  after.verdicts.all_changes(before.verdicts, (_, old_row, new_row) => {
-    (was, now) = (inside(old_row) else [], inside(new_row) else [])
-    for i in was.size..now.size {
-      if now[i].outcome is not :withdrawn { continue }
-      earlier = now[..i].last_where(verdict => verdict.outcome is not :failed) else return false
-      if earlier.outcome is not :passed or earlier.tile != now[i].tile { return false }
-    }
-
-    true
+  after.verdicts.all_changes(before.verdicts, (id, old_row, _) => {
+    was = inside(old_row) else []
+    added_verdicts(before, after, id).all(
+      verdict => verdict.outcome is not :withdrawn or pass_to_withdraw(was)?.tile == verdict.tile
+    )
   })
 }
 
@@ -382,6 +378,11 @@ fn loads_are_approved(before: State, after: State) -> Bool {
 
 // The line's bucket is approved, and is of the glaze that it names.
 fn State.may_load(self, line: LoadLine) -> Bool {
+  claim result
+    == (@buckets.row(line.bucket) is some(row)
+      and @glazes.row(row.glaze_id)?.name == line.glaze_name
+      and truth.bucket_standing_today(self, line.bucket) is some(:approved))
+
   bucket = @buckets.get(line.bucket) else return false
   contents = inside(some(bucket.contents)) else return false
   verdicts = inside(@verdicts.get(bucket.glaze_id)) else []

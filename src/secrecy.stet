@@ -1,22 +1,35 @@
-// Proofs that a neighbor is told nothing of a glaze's private rows but its standing. Each asks the
-// server something, swaps those rows for any others, and asks again. Nothing calls these.
+// Proofs that a neighbor is told nothing of a glaze's private rows but its standing and its
+// buckets'. Each asks the server something, swaps those rows for any others, and asks again.
+// Nothing calls these.
 import calls { CallError, Edit, Seen }
 import error
 import server/backend { Tx, User }
 import server/private_rows { Private }
+import ../share/bucket { Contents }
 import ../share/mix { Mix }
 import ../share/recipe { Recipe }
 import ../share/standing { Tile, Verdict }
 import ./access
+import ./buckets { Line }
 import ./firings
 import ./glazes
+import ./loads
 import ./recipes { Written }
-import ./register
+import ./register { BucketListing, are_in_use }
 import ./roles { Role }
-import ./state { State }
+import ./state { Bucket, State }
+import ./truth
 
-// Other private rows for a glaze. It may gain or lose a waiting tile, or its verdicts.
-pub data Swap { glaze_id: Text, recipe: Recipe, tile: Tile?, verdicts: List<Verdict>? }
+// Other private rows for a glaze. It may gain or lose a waiting tile, or its verdicts. If the
+// bucket is one of its own, that gets other contents.
+pub data Swap {
+  glaze_id: Text,
+  recipe: Recipe,
+  tile: Tile?,
+  verdicts: List<Verdict>?,
+  bucket_number: Int,
+  contents: Contents,
+}
 
 fn Swap.apply(self, edit db: State) {
   glaze = db.glazes.get(@glaze_id) else return
@@ -31,6 +44,13 @@ fn Swap.apply(self, edit db: State) {
     db.verdicts.put(@glaze_id, Private(glaze.potter_id, verdicts))
   } else {
     db.verdicts.remove(@glaze_id)
+  }
+
+  if db.buckets.get(@bucket_number) is some(bucket) and bucket.glaze_id == @glaze_id {
+    db.buckets.put(@bucket_number, Bucket {
+      ..bucket,
+      contents: Private(glaze.potter_id, @contents),
+    })
   }
 }
 
@@ -54,14 +74,41 @@ fn answer<T>(ask: fn() -> T fails CallError | error.Error) -> Answer<T> {
 }
 
 pub fn register_shows_only_standing(edit db: State, user: User, swap: Swap) -> Bool fails nothing {
-  claim result
+  claim if truth.buckets_stand_alike(db, old db) { result }
 
   if not db.glazes.has(swap.glaze_id) { return true }
   standing = access.public_standing(db, swap.glaze_id)
   before = register.list(user, db) catch _ { return false }
+  spec was = db
   swap.apply(edit db)
   after = register.list(user, db) catch _ { return false }
+  prove every i, (id, _) in db.glazes.entries() {
+    if truth.buckets_stand_alike(db, was) { after[i].buckets == before[i].buckets }
+  } by {
+    if truth.buckets_stand_alike(db, was) {
+      listed_alike(after[i].buckets, before[i].buckets, db, was, id)
+    }
+  }
+
   access.public_standing(db, swap.glaze_id) != standing or after == before
+}
+
+// A glaze's list of buckets is fixed by their standings, their glazes and which of them are empty.
+proof fn listed_alike(a: [BucketListing], b: [BucketListing], db: State, other: State, id: Str) {
+  require are_in_use(a, db, id)
+    and are_in_use(b, other, id)
+    and truth.buckets_stand_alike(db, other)
+  require every number: Int {
+    (row, other_row) = (db.buckets.row(number), other.buckets.row(number))
+    row?.glaze_id == other_row?.glaze_id and row?.is_empty == other_row?.is_empty
+  }
+
+  claim a == b
+
+  prove every it in a { b.has(it) }
+  prove every it in b { a.has(it) }
+
+  same_members_sorted(a, b, (x, y) => x.number < y.number)
 }
 
 pub fn opening_a_glaze_tells_nothing(
@@ -76,6 +123,19 @@ pub fn opening_a_glaze_tells_nothing(
   before = (answer(() => glazes.one(user, db, id)), answer(() => recipes.to_edit(user, db, id)))
   swap.apply(edit db)
   after = (answer(() => glazes.one(user, db, id)), answer(() => recipes.to_edit(user, db, id)))
+  proof_only(identical(before, after))
+}
+
+pub fn buckets_and_loads_tell_nothing(edit db: State, user: User, swap: Swap) -> ProofOnly<Bool>
+    fails nothing {
+  proved require db.is_valid() and swap.is_hidden_from(user, db)
+  claim result
+
+  before =
+    (answer(() => buckets.of_glaze(user, db, swap.glaze_id)), answer(() => loads.list(user, db)))
+  swap.apply(edit db)
+  after =
+    (answer(() => buckets.of_glaze(user, db, swap.glaze_id)), answer(() => loads.list(user, db)))
   proof_only(identical(before, after))
 }
 
@@ -111,6 +171,7 @@ pub type Guess =
   | delete(Seen<Written>)
   | hand_in(Seen<Mix>)
   | take_back(Seen<Tile>)
+  | record_bucket(List<Line>)
 
 fn Guess.send(self, user: User, edit db: State, edit tx: Tx, id: Text) {
   match self {
@@ -118,6 +179,7 @@ fn Guess.send(self, user: User, edit db: State, edit tx: Tx, id: Text) {
     :delete(seen) => recipes.delete(user, edit db, id, seen)
     :hand_in(seen) => firings.hand_in(user, edit db, edit tx, id, seen)
     :take_back(seen) => firings.take_back(user, edit db, id, seen)
+    :record_bucket(lines) => { _ = buckets.record(user, edit db, edit tx, id, lines) }
   }
 }
 

@@ -14,7 +14,7 @@ import ../share/components { Tolerance, usual_tolerance }
 import ../share/material { Material }
 import ../share/mix { Mix }
 import ../share/recipe { Recipe }
-import ../share/standing { Tile, Verdict }
+import ../share/standing { Tile, Verdict, pass_to_withdraw }
 import ../share/words { Name, name_key }
 import ./roles { Role }
 import ./truth
@@ -125,7 +125,22 @@ pub fn State.is_anothers_past_name(self, name: Str, glaze_id: Str) -> Bool {
 
 // Their numbers, lowest first.
 pub fn State.buckets_of(self, glaze_id: Str) -> List<Int> {
+  claim every number: Int {
+    result.has(number) == (@buckets.row(number)?.glaze_id == glaze_id)
+  }
+
   @buckets.all_with_key(it => it.glaze, glaze_id).keys()
+}
+
+pub fn State.remove_buckets_of(edit self, glaze_id: Str) {
+  claim every number: Int { @buckets.row(number)?.glaze_id != glaze_id }
+
+  numbers = @buckets_of(glaze_id)
+  for done, number in numbers {
+    invariant every i in 0..done { @buckets.row(numbers[i]) is none }
+
+    @buckets.remove(number)
+  }
 }
 
 // The recipe as it would be mixed today, from the batches that are in use.

@@ -64,6 +64,12 @@ pub spec fn bucket_standing_today(db: State, number: Int) -> Standing? {
   bucket_standing_if(db, number, db.tolerance)
 }
 
+pub spec fn buckets_stand_alike(db: State, other: State) -> Bool {
+  every number: Int {
+    bucket_standing_today(db, number) == bucket_standing_today(other, number)
+  }
+}
+
 pub spec fn may_open(db: State, user: User, glaze_id: Str) -> Bool {
   glaze = db.glazes.row(glaze_id) else return false
   glaze.potter_id == user.id or user.role >= Role.keeper.rank()
