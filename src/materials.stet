@@ -5,7 +5,6 @@ import ../share/components { Analysis }
 import ../share/material { Batch, Material }
 import ../share/words { Name, Note, name_key }
 import ./state { State }
-import ./truth
 
 pub data NewBatch { analysis: Analysis, source: Note = "" }
 pub data Details { name: Name, is_retired: Bool }
@@ -37,8 +36,6 @@ export mutation add_batch(
   seen: Seen<Int>,
   batch: NewBatch,
 ) {
-  claim truth.buckets_stand_alike(db, old db)
-
   var row = find(db, id)
   seen.check_unchanged(
     row.batches.size,

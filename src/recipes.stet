@@ -6,7 +6,6 @@ import ../share/recipe { Ingredient, Ingredients, Recipe }
 import ../share/words { Name, Note, name_key }
 import ./access { Entry }
 import ./state { Glaze, State }
-import ./truth
 
 // The part of a glaze that its potter writes.
 pub data Written { name: Name, ingredients: Ingredients, notes: Note = "" }
@@ -28,8 +27,6 @@ export mutation add(user: User, edit db: State, edit tx: Tx, written: Written) -
 }
 
 export mutation update(user: User, edit db: State, id: Text, change: Edit<Written>) -> Written {
-  claim truth.buckets_stand_alike(db, old db)
-
   entry = access.entry_to_change(db, user, id)
   written = change.over(Written(entry))
   check_ingredients(db, written.ingredients, entry.recipe.ingredients)
