@@ -57,5 +57,5 @@ None.
 - A bucket of any standing can be recorded, and so can one with a retired material. One that's recorded by mistake can only be marked empty.
 - A glaze's page lists all its buckets, newest first. The register lists those that aren't empty, lowest first. A search for the whole number of one of those finds its glaze, as well as any glaze with that in its name.
 - A tolerance's forecast lists the buckets whose standing would change, apart from empty ones.
-- A load may have empty buckets, and a repeated number counts once. If any number is unknown or not Approved, the whole load is refused, and the message names every such number.
+- A load may have empty buckets, and a repeated number counts once. If any number is unknown or not Approved, the whole load is refused, and the message names every such number. The form also won't save a load with anything in it that isn't a whole number.
 - Loads are numbered from 1, and listed newest first. Each keeps its keeper's name and its glazes' names as they were, with its buckets lowest first.

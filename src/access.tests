@@ -5,6 +5,7 @@ import server/two_worlds
 import ../share/standing { Verdict }
 import ./account { joined, signed_in }
 import ./firings { Judgment }
+import ./loads
 import ./main { play }
 import ./people { invited }
 import ./recipes { Written }
@@ -35,6 +36,7 @@ test "only a keeper can tell what a potter's email address is" with scenarios {
   set_time_limit(5m)
   two_worlds.run(play, worlds => {
     (keeper, (bo, _)) = (signed_in("keeper"), invited("bo"))
+    for outsider in [bo, anonymous()] { _ = outsider.post_call(Server.loads.record([1])) }
     _ = worlds.secretly_either(
       owner: keeper,
       outsiders: [bo, anonymous()],
@@ -78,6 +80,7 @@ test "a neighbor can't tell what the keeper said of a tile" with scenarios {
     guess = Seen.of(Verdict { ..here.sheet(id).verdicts[0], note: remark.note })
     for outsider in [minh, anonymous()] {
       _ = outsider.post_call(Server.firings.withdraw(id, guess, "It ran."))
+      _ = outsider.post_call(Server.loads.record([1]))
     }
   })
 }
