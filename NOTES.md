@@ -1,7 +1,7 @@
 # Notes
 
 ## Open questions
-None.
+- **Is it enough that only a keeper sees all of a batch's buckets?** The ticket asks for "the buckets that were mixed from it", and doesn't say for whom. A neighbor's bucket under a batch of ash would show that their glaze has ash, against rule 2, and so would a count or a load that included it. So a potter is shown only their own, and the page says so.
 
 ## Who may do what
 - **A visitor** can only sign in. People join by a keeper's invitation.
@@ -10,7 +10,7 @@ None.
 
 ## Rules that must always hold
 1. A glaze's standing is for today's recipe and batches. It's approved only while the keeper's last word on it was a pass, it has exactly that tile's materials, in any order, and every component is within the keeper's tolerance of that tile. It's never approved at a makeup for which its last verdict was a failure or a withdrawal.
-2. Nobody but its potter and a keeper sees a glaze's ingredients, weights, notes, makeup or test firings. Neighbors see only a bucket's number, its glaze's name, its standing, whether it's empty, and its loads.
+2. Nobody but its potter and a keeper sees a glaze's ingredients, weights, notes, makeup or test firings. Neighbors see only a bucket's number, its glaze's name, its standing, whether it's empty, and its loads. So a material's page lists and sums up only a potter's own buckets, and everyone's for a keeper.
 3. Only its potter can change or delete a glaze, and it never becomes someone else's.
 4. Only a keeper can change the materials or the tolerance.
 5. Only a keeper can pass or fail a tile, or withdraw an approval.
@@ -28,6 +28,7 @@ None.
     - With none, it's Untested or Refused if its glaze is, and otherwise Needs retest.
     - The exact makeup of a failed or withdrawn tile turns Approved into Needs retest, unless that makeup has passed since.
 16. Only a keeper records a load. It holds only buckets that were Approved when it was saved, and at least one. Nobody rewrites it.
+17. A bucket is never listed under a batch that it wasn't mixed from. A listed bucket has the same standing and loads as on its glaze's page.
 
 ## Other rules
 - The components are silica, alumina, lime, magnesia, alkalis and iron, each recorded to 0.01%.
@@ -56,6 +57,9 @@ None.
 - A bucket's form keeps the weights and batches that it opened with: the newest batches, unless the potter picks others. Saving is refused if the ingredients or weights have changed since. A new name, new notes or another order isn't such a change.
 - A bucket of any standing can be recorded, and so can one with a retired material. One that's recorded by mistake can only be marked empty.
 - A glaze's page lists all its buckets, newest first. The register lists those that aren't empty, lowest first. A search for the whole number of one of those finds its glaze, as well as any glaze with that in its name.
-- A tolerance's forecast lists the buckets whose standing would change, apart from empty ones.
+- A material's page has its batches newest first, each with the buckets that recorded it, lowest first, under their glazes' present names. That includes empty buckets, and holds even if another batch has the same figures, the material is retired or the recipe no longer has it. Tiles aren't listed.
+- A line above a batch's buckets gives how many there are, how many aren't empty, and their loads, each once and lowest first. A batch with nothing to list says so.
+- The advice on a glaze's card speaks of a mix made today.
+- A tolerance's forecast lists the buckets whose standing would change, apart from empty ones. A tighter tolerance may turn a Refused bucket Approved.
 - A load may have empty buckets, and a repeated number counts once. If any number is unknown or not Approved, the whole load is refused, and the message names every such number. The form also won't save a load with anything in it that isn't a whole number.
 - Loads are numbered from 1, and listed newest first. Each keeps its keeper's name and its glazes' names as they were, with its buckets lowest first.
