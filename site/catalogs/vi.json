@@ -213,12 +213,12 @@
   "site/src/sign_in.Say.ended: Your session has ended.": "Phiên đăng nhập đã kết thúc.",
   "site/src/sign_in.Say.leave: Continue as a visitor": "Tiếp tục mà không đăng nhập",
   "site/src/standing_card.Say.waiting: Tile {number} was handed in on {day}, and is waiting for the keeper.": "Mẫu {number} đã nộp ngày {day} và đang chờ trưởng lò.",
-  "site/src/standing_card.Say.needs_retest: Its makeup has moved past the tolerance. Keep it out of the kiln until a new tile passes, or the makeup is back within it.": "Thành phần đã lệch quá dung sai. Đừng đưa vào lò cho đến khi có mẫu mới đạt, hoặc thành phần trở lại trong dung sai.",
-  "site/src/standing_card.Say.other_materials: Its materials aren't those of the tile that passed. Keep it out of the kiln until a new tile passes, or it has just those materials again and is within the tolerance.": "Nguyên liệu không còn giống mẫu đã đạt. Đừng đưa vào lò cho đến khi có mẫu mới đạt, hoặc men trở lại đúng các nguyên liệu đó và nằm trong dung sai.",
-  "site/src/standing_card.Say.has_run: Its makeup is exactly that of tile {number}, which failed or had its approval withdrawn. Keep it out of the kiln until a tile of this makeup passes, or the makeup changes.": "Thành phần giống hệt mẫu {number}, là mẫu không đạt hoặc đã bị thu hồi phê duyệt. Đừng đưa vào lò cho đến khi có mẫu cùng thành phần này đạt, hoặc thành phần thay đổi.",
-  "site/src/standing_card.Say.refused: Keep it out of the kiln until a new tile passes.": "Đừng đưa vào lò cho đến khi có mẫu mới đạt.",
-  "site/src/standing_card.Say.approved: It may go in the shared kiln.": "Men này được vào lò chung.",
-  "site/src/standing_card.Say.untested: It stays out of the kiln until a test tile has passed.": "Men này chưa được vào lò cho đến khi có mẫu thử đạt.",
+  "site/src/standing_card.Say.needs_retest: Its makeup has moved past the tolerance. Keep a mix made today out of the kiln until a new tile passes, or the makeup is back within it.": "Thành phần đã lệch quá dung sai. Đừng đưa men pha hôm nay vào lò cho đến khi có mẫu mới đạt, hoặc thành phần trở lại trong dung sai.",
+  "site/src/standing_card.Say.other_materials: Its materials aren't those of the tile that passed. Keep a mix made today out of the kiln until a new tile passes, or the recipe has just those materials again and is within the tolerance.": "Nguyên liệu không còn giống mẫu đã đạt. Đừng đưa men pha hôm nay vào lò cho đến khi có mẫu mới đạt, hoặc men trở lại đúng các nguyên liệu đó và nằm trong dung sai.",
+  "site/src/standing_card.Say.has_run: Its makeup is exactly that of tile {number}, which failed or had its approval withdrawn. Keep a mix made today out of the kiln until a tile of this makeup passes, or the makeup changes.": "Thành phần giống hệt mẫu {number}, là mẫu không đạt hoặc đã bị thu hồi phê duyệt. Đừng đưa men pha hôm nay vào lò cho đến khi có mẫu cùng thành phần này đạt, hoặc thành phần thay đổi.",
+  "site/src/standing_card.Say.refused: Keep a mix made today out of the kiln until a new tile passes.": "Đừng đưa men pha hôm nay vào lò cho đến khi có mẫu mới đạt.",
+  "site/src/standing_card.Say.approved: A mix made today may go in the shared kiln.": "Men pha hôm nay được vào lò chung.",
+  "site/src/standing_card.Say.untested: A mix made today stays out of the kiln until a test tile has passed.": "Men pha hôm nay chưa được vào lò cho đến khi có mẫu thử đạt.",
   "site/src/standing_card.Say.since: Since tile {number} was mixed:": "Từ khi pha mẫu {number}:",
   "site/src/standing_card.Say.hand_in: Hand in a test tile": "Nộp mẫu thử",
   "site/src/standing_card.Say.ask_hand_in: Is your tile mixed to this recipe?": "Mẫu của bạn có pha đúng bài men này không?",

@@ -13,12 +13,12 @@ import ./standings { ForToday, Jar, standing_name }
 import ./verdict_forms { JudgeButton, OutdatedTile, WithdrawButton }
 
 table Say                         | text: Literal? {
-  needs_retest                    | `Its makeup has moved past the tolerance. Keep it out of the kiln until a new tile passes, or the makeup is back within it.`
-  other_materials                 | `Its materials aren't those of the tile that passed. Keep it out of the kiln until a new tile passes, or it has just those materials again and is within the tolerance.`
-  has_run(number: Int)            | `Its makeup is exactly that of tile {number}, which failed or had its approval withdrawn. Keep it out of the kiln until a tile of this makeup passes, or the makeup changes.`
-  refused                         | `Keep it out of the kiln until a new tile passes.`
-  approved                        | `It may go in the shared kiln.`
-  untested                        | `It stays out of the kiln until a test tile has passed.`
+  needs_retest                    | `Its makeup has moved past the tolerance. Keep a mix made today out of the kiln until a new tile passes, or the makeup is back within it.`
+  other_materials                 | `Its materials aren't those of the tile that passed. Keep a mix made today out of the kiln until a new tile passes, or the recipe has just those materials again and is within the tolerance.`
+  has_run(number: Int)            | `Its makeup is exactly that of tile {number}, which failed or had its approval withdrawn. Keep a mix made today out of the kiln until a tile of this makeup passes, or the makeup changes.`
+  refused                         | `Keep a mix made today out of the kiln until a new tile passes.`
+  approved                        | `A mix made today may go in the shared kiln.`
+  untested                        | `A mix made today stays out of the kiln until a test tile has passed.`
   suggest                         | `Edit the recipe, and the book can suggest weights`
   since(number: Int)              | `Since tile {number} was mixed:`
   waiting(number: Int, day: Text) | `Tile {number} was handed in on {day}, and is waiting for the keeper.`
