@@ -115,6 +115,13 @@ pub fn bucket_to_change(db: State, user: User, number: Int) -> Bucket {
   bucket
 }
 
+// The numbers of a potter's own buckets, or of all of them for a keeper, lowest first.
+pub fn readable_buckets(db: State, user: User) -> List<Int> {
+  db.buckets.all().keys().filter(number => {
+    db.buckets.get(number) is some(bucket) and may_read(user, bucket.contents.owner)
+  })
+}
+
 pub fn own_entries(db: State, user: User) -> List<Entry> {
   claim every found in result { found.is_saved_in(db) }
   claim if db.is_valid() {

@@ -1,6 +1,6 @@
 import calls { Edit, Seen }
 import server/access_test { Customer }
-import server/scenarios { TestClient, anonymous }
+import server/scenarios { Reply, TestClient, anonymous }
 import server/two_worlds
 import ../share/standing { Verdict }
 import ./account { joined, signed_in }
@@ -25,6 +25,7 @@ test "each route keeps users apart" with scenarios {
     :shared("/_calls/register/list"),
     :shared("/_calls/loads/list"),
     :shared_input("/_calls/glazes/summaries", "material_id"),
+    :shared_input("/_calls/batches/trails", "material_id"),
     :shared_input("/_calls/recipes/*", "material_id"),
     :shared_input("/_calls/buckets/record", "material_id"),
   ])
@@ -114,6 +115,29 @@ test "a neighbor can't tell what's in a bucket" with scenarios {
       () => here.lan.post_call(Server.buckets.record(jade, earlier)),
     )
   })
+}
+
+// Either way, the bucket needs a retest and the glaze's recipe ends up the same.
+test "a neighbor can't tell which materials went into a bucket" with scenarios {
+  set_time_limit(5m)
+  two_worlds.run(play, worlds => {
+    ((here, jade), minh) = (shed(), joined("minh"))
+    next_door = Village { ..here, lan: copy minh }
+    _ = next_door.record_bucket(next_door.add_glaze("Milk"))
+    _ = worlds.secretly_either(
+      owner: here.lan,
+      outsiders: [minh, anonymous()],
+      () => record_bucket_of(here, jade, here.ash),
+      () => record_bucket_of(here, jade, here.clay),
+    )
+
+    here.reweigh(jade, 500, 500)
+  })
+}
+
+fn record_bucket_of(here: Village, id: Str, material_id: Text) -> Reply {
+  here.remix(id, [(material_id, 500)])
+  here.lan.post_call(Server.buckets.record(id, here.bucket_form(id)))
 }
 
 // This is called for each of two potters, on one server.

@@ -74,7 +74,7 @@ fn BucketSheet.new(db: State, user: User, entry: Entry, number: Int) -> BucketSh
     is_empty: bucket.is_empty,
     standing: bucket_standing(contents.mix, entry.verdicts, db.tolerance),
     basis: basis_of(contents.mix, entry.verdicts, db.tolerance),
-    loads: db.loads.all_with_key(it => it.bucket, number).keys(),
+    loads: db.loads_of(number),
   }
 }
 

@@ -62,7 +62,7 @@ fn approved_lines(db: State, numbers: [Int]) -> List<LoadLine> {
 }
 
 // A repeat counts once.
-fn lowest_first(numbers: [Int]) -> List<Int> {
+pub fn lowest_first(numbers: [Int]) -> List<Int> {
   claim every number: Int { result.has(number) == numbers.has(number) }
   claim every i in 1..result.size { result[i - 1] < result[i] }
 

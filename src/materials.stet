@@ -53,7 +53,7 @@ export mutation update(_: Staff, edit db: State, id: Text, change: Edit<Details>
   details
 }
 
-fn find(db: State, id: Str) -> Material {
+pub fn find(db: State, id: Str) -> Material {
   db.materials.get(id) else fail calls.not_found("There's no such material.")
 }
 

@@ -3,6 +3,7 @@ import server/backend
 import server/http
 import ./account
 import ./account_mail
+import ./batches
 import ./buckets
 import ./firings
 import ./forecasts
@@ -26,6 +27,7 @@ pub fn config() -> http.Config {
 // A file's add_routes serves its queries and mutations.
 pub fn add(edit router: backend.Router) {
   account.add_routes(edit router)
+  batches.add_routes(edit router)
   buckets.add_routes(edit router)
   firings.add_routes(edit router)
   forecasts.add_routes(edit router)

@@ -132,6 +132,11 @@ pub fn State.buckets_of(self, glaze_id: Str) -> List<Int> {
   @buckets.all_with_key(it => it.glaze, glaze_id).keys()
 }
 
+// The numbers of the loads that this bucket went into, lowest first.
+pub fn State.loads_of(self, bucket_number: Int) -> List<Int> {
+  @loads.all_with_key(it => it.bucket, bucket_number).keys()
+}
+
 pub fn State.remove_buckets_of(edit self, glaze_id: Str) {
   claim every number: Int { @buckets.row(number)?.glaze_id != glaze_id }
 
