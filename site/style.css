@@ -90,6 +90,14 @@ main section { border-top-color: var(--glaze, var(--border)) }
 .load-form > .stack { --gap: .375rem }
 .entered { display: inline-flex; flex-wrap: wrap; align-items: center; gap: .125rem .375rem; white-space: normal; overflow-wrap: anywhere }
 
+/* Where each batch went. The tables' columns line up from one batch to the next. */
+.trail { --gap: .5rem; margin-top: 1.5rem; padding-inline-start: .875rem; border-inline-start: 3px solid var(--border) }
+.trail h3 { font-size: 1em }
+@media (width > 40rem) {
+  .trail th { width: 16% }
+  .trail th:is(:nth-child(2), :last-child) { width: 26% }
+}
+
 /* A glaze's page */
 .standing-card { display: grid; grid-template-columns: auto 1fr; align-items: center; gap: .75rem 1.25rem; padding: 1.25rem; border: 1px solid color-mix(in srgb, var(--glaze) 35%, transparent); border-radius: var(--radius); background: color-mix(in srgb, var(--glaze) 8%, var(--card)) }
 .standing-card > hgroup > h2 { color: color-mix(in srgb, var(--glaze) 45%, var(--foreground)) }

@@ -12,6 +12,24 @@
   "site/src/batch_fields.Say.source: Where this batch came from": "Nguồn gốc của lô này",
   "site/src/batch_fields.Say.total: These add up to {figure}%.": "Tổng cộng {figure}%.",
   "site/src/batch_fields.Say.the_rest: The rest burns off in the kiln, or isn't tracked.": "Phần còn lại mất khi nung hoặc không được theo dõi.",
+  "site/src/batch_trails.Say.title: Where each batch went": "Từng lô đã dùng vào đâu",
+  "site/src/batch_trails.Say.about: Every potter's buckets, with the empty ones, since their pots may be waiting.": "Xô của tất cả mọi người, kể cả xô đã hết, vì đồ đã nhúng có thể còn chờ nung.",
+  "site/src/batch_trails.Say.about_yours: Only your own buckets are listed and counted, with the empty ones. The keeper sees everyone's.": "Chỉ liệt kê và đếm các xô của bạn, kể cả xô đã hết. Trưởng lò xem được xô của mọi người.",
+  "site/src/batch_trails.Say.batch: Batch {number}": "Lô {number}",
+  "site/src/batch_trails.Say.nothing: No bucket in the book was mixed from this batch.": "Trong sổ không có xô nào pha từ lô này.",
+  "site/src/batch_trails.Say.nothing_of_yours: No bucket of yours in the book was mixed from this batch.": "Trong sổ không có xô nào của bạn pha từ lô này.",
+  "site/src/batch_trails.Say.counts: {total, plural, one {# bucket} other {# buckets}}, {not_empty} not empty.": "{total, plural, other {# xô}}, {not_empty} xô chưa hết.",
+  "site/src/batch_trails.Say.in_loads: {count, plural, =0 {In no loads.} one {In load {numbers}.} other {In loads {numbers}.}}": "{count, plural, =0 {Chưa có trong mẻ nung nào.} other {Có trong mẻ nung {numbers}.}}",
+  "site/src/batch_trails.Say.buckets_of: Buckets from batch {number}": "Các xô pha từ lô {number}",
+  "site/src/batch_trails.Say.numbered: Bucket {number}": "Xô {number}",
+  "site/src/batch_trails.Say.bucket: Bucket": "Xô",
+  "site/src/batch_trails.Say.glaze: Glaze": "Men",
+  "site/src/batch_trails.Say.standing: Standing": "Tình trạng",
+  "site/src/batch_trails.Say.contents: Contents": "Men trong xô",
+  "site/src/batch_trails.Say.loads: Loads": "Mẻ nung",
+  "site/src/batch_trails.Say.empty: Empty": "Đã hết",
+  "site/src/batch_trails.Say.not_empty: Not empty": "Chưa hết",
+  "site/src/batch_trails.Say.no_loads: None": "Chưa có",
   "site/src/bucket_form.Say.record: Record a bucket": "Ghi một xô men",
   "site/src/bucket_form.Say.about: Pick the batch of each material that went into it. What's in a bucket can't be changed later.": "Hãy chọn lô đã dùng của từng nguyên liệu. Những gì có trong xô sẽ không sửa được nữa.",
   "site/src/bucket_form.Say.batch_of: Batch of {name}": "Lô {name}",

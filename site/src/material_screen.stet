@@ -1,4 +1,4 @@
-// One material, and every batch of it that the village has had.
+// One material, and every batch of it that the village has had, with where each one went.
 import editing { Draft }
 import icons { Icon }
 import locale
@@ -7,9 +7,11 @@ import widgets/dialog
 import ../../share/material { Batch, Material }
 import ../../share/village_time { village_date }
 import ../../src/account
+import ../../src/batches
 import ../../src/glazes
 import ../../src/materials { Details }
 import ./analysis_table { AnalysisRow, AnalysisTable }
+import ./batch_trails { BatchTrails }
 import ./glaze_table { GlazeTable }
 import ./layout { Field, Heading, Shell }
 
@@ -37,6 +39,7 @@ view MaterialScreen(id: Text) at "/materials/{id}" in Shell {
   live me = await Server.account.me()
   live shown = await Server.materials.one(id)
   live made_with_it = await Server.glazes.summaries(id)
+  live trails = await Server.batches.trails(id)
   var is_editing = false
 
   <Heading title={@shown.name} about={say(:about)}>
@@ -53,6 +56,7 @@ view MaterialScreen(id: Text) at "/materials/{id}" in Shell {
     title={say(if @me.is_keeper { :used_by } else { :used_by_you })}
     summaries={@made_with_it}
   />
+  <BatchTrails trails={@trails} is_keeper={@me.is_keeper}/>
   if @is_editing {
     <MaterialEditor saved={@shown} on.close={@is_editing = false}/>
   }
