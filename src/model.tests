@@ -12,6 +12,7 @@ import ./village { Village, add_material, clay_analysis, march, pass }
 import ./recipes
 import ./register
 import ./glazes
+import ./batches { MixedBucket, Trail }
 import ./buckets
 import ./loads
 
@@ -66,7 +67,7 @@ type Steps = List<Step> where 8 <= it.size <= 20
 type Makeup = List<Int>
 
 data ModelTile { makeup: Makeup, has_kaolin: Bool }
-data ModelBucket { number: Int, mix: ModelTile, is_empty: Bool = false }
+data ModelBucket { number: Int, mix: ModelTile, ash_batch: Int, is_empty: Bool = false }
 
 // `passed` is the tile of the last verdict, if that was a pass. `to_withdraw` is the latest pass,
 // until it's withdrawn. `ran` has the makeups that have failed or been withdrawn, and haven't
@@ -87,6 +88,7 @@ data ModelGlaze {
 data Model {
   glazes: List<ModelGlaze>,
   ash_lime: Int = 4000,
+  ash_batches: Int = 1,
   lime_limit: Int = 100,
   buckets_mixed: Int = 0,
   loads: List<List<Int>> = [],
@@ -135,13 +137,47 @@ fn Model.in_use(self, glaze: ModelGlaze) -> List<(Int, Standing)> {
     .map(it => (it.number, @bucket_standing(glaze, it.mix)))
 }
 
+// What a material's page has for a batch. `glazes` has each one's id and name.
+fn Model.trail(
+  self,
+  glazes: [(Text, Text)],
+  batch_number: Int,
+  has_it: fn(ModelBucket) -> Bool,
+) -> Trail {
+  var trail = Trail { batch_number, buckets: [], not_empty: 0, loads: [] }
+  for number in 1..=@buckets_mixed {
+    for pot, glaze in @glazes {
+      bucket = glaze.buckets.first_where(it => it.number == number and has_it(it)) else continue
+      if not bucket.is_empty { trail.not_empty += 1 }
+      trail.buckets.push(MixedBucket {
+        number,
+        glaze_id: glazes[pot].0,
+        glaze_name: glazes[pot].1,
+        standing: @bucket_standing(glaze, bucket.mix),
+        is_empty: bucket.is_empty,
+        loads: [],
+      })
+    }
+  }
+
+  for i, load in @loads {
+    if trail.buckets.any(it => load.has(it.number)) { trail.loads.push(i + 1) }
+    for edit bucket in trail.buckets {
+      if load.has(bucket.number) { bucket.loads.push(i + 1) }
+    }
+  }
+
+  trail
+}
+
 // Returns the bucket's number.
 fn Model.mix_bucket(edit self, pot: Pot, has_first_ash: Bool) -> Int {
   @buckets_mixed += 1
   edit glaze = @glazes[Int(pot)]
   ash_lime = if has_first_ash { 4000 } else { @ash_lime }
   mix = ModelTile { makeup: makeup(glaze.ash, ash_lime), has_kaolin: glaze.has_kaolin }
-  glaze.buckets.push(ModelBucket { number: @buckets_mixed, mix })
+  ash_batch = if has_first_ash { 1 } else { @ash_batches }
+  glaze.buckets.push(ModelBucket { number: @buckets_mixed, mix, ash_batch })
   @buckets_mixed
 }
 
@@ -294,6 +330,7 @@ test "the book agrees with a plain model, whatever happens in whatever order" (s
         :deliver(delivery) => {
           here.deliver_ash(Hundredths.units(delivery.lime))
           model.ash_lime = delivery.lime
+          model.ash_batches += 1
         }
         :tolerate(limit) => {
           here.tolerate_lime(Hundredths.units(limit.lime))
@@ -331,6 +368,15 @@ test "the book agrees with a plain model, whatever happens in whatever order" (s
       sheets = here.lan.send(Server.glazes.mine()).sorted_by(it => it.written.name[..])
       expect sheets.map(it => (it.tile is none, Int(it.verdicts.size)))
         == model.glazes.map(it => (it.waiting is none, it.verdicts))
+
+      named = sheets.map(it => (it.id, Text(it.written.name)))
+      expect here.keeper.send(Server.batches.trails(here.ash)) == List.filled_by(
+        model.ash_batches,
+        i => model.trail(named, i + 1, it => it.ash_batch == i + 1),
+      )
+      expect here.lan.send(Server.batches.trails(kaolin))
+        == [model.trail(named, 1, it => it.mix.has_kaolin)]
+      expect minh.send(Server.batches.trails(here.clay)) == [model.trail(named, 1, _ => false)]
     }
   })
 }

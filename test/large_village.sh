@@ -59,6 +59,11 @@ with built_server.as_keeper() as server:
     assert [load["number"] for load in timed("loads/list")] == list(range(501, 0, -1))
     assert timed("buckets/of_glaze", id=glazes[9])[0]["loads"] == list(range(1, 41)) + [501]
 
+    trails = timed("batches/trails", material_id=materials[0])
+    assert {trail["batch_number"]: trail["not_empty"] for trail in trails if trail["buckets"]} == {1: 500, 25: 500, 50: 1000}
+    assert [bucket["number"] for bucket in trails[0]["buckets"]] == buckets[3::4]
+    assert len(trails) == 51 and trails[0]["loads"] == list(range(1, 502))
+
     unknown = list(range(2001, 4001))
     try:
         call("loads/record", numbers=buckets + unknown)
