@@ -117,6 +117,13 @@ pub fn bucket_to_change(db: State, user: User, number: Int) -> Bucket {
 
 // The numbers of a potter's own buckets, or of all of them for a keeper, lowest first.
 pub fn readable_buckets(db: State, user: User) -> List<Int> {
+  claim result.strictly_sorted((a, b) => a < b)
+  claim if db.buckets_are_their_potters() {
+    every number: Int {
+      result.has(number) == truth.may_open_bucket(db, user, number)
+    }
+  }
+
   db.buckets.all().keys().filter(number => {
     db.buckets.get(number) is some(bucket) and may_read(user, bucket.contents.owner)
   })

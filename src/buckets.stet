@@ -83,6 +83,7 @@ spec fn BucketSheet.is_true(self, db: State) -> Bool {
   state.inside(some(bucket.contents)) == @contents
     and @is_empty == bucket.is_empty
     and truth.bucket_standing_today(db, @number) == @standing
+    and truth.are_loads_of(@loads, db, @number)
 }
 
 // One ingredient, as the potter's form showed it.

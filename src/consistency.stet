@@ -18,7 +18,7 @@ spec fn State.rows_are_their_potters(self) -> Bool {
   }
 }
 
-spec fn State.buckets_are_their_potters(self) -> Bool {
+pub spec fn State.buckets_are_their_potters(self) -> Bool {
   every number: Int {
     if @buckets.row(number) is some(row) {
       @glazes.row(row.glaze_id)?.potter_id == row.contents.owner

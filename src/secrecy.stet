@@ -10,6 +10,7 @@ import ../share/mix { Mix }
 import ../share/recipe { Recipe }
 import ../share/standing { Tile, Verdict }
 import ./access
+import ./batches { MixedBucket, Trail }
 import ./buckets { Line }
 import ./firings
 import ./glazes
@@ -163,6 +164,85 @@ pub fn summaries_tell_nothing(
   swap.apply(edit db)
   after = answer(() => glazes.summaries(user, db, material_id))
   proof_only(identical(before, after))
+}
+
+pub fn batches_tell_nothing(
+  edit db: State,
+  user: User,
+  swap: Swap,
+  material_id: Text,
+) -> ProofOnly<Bool> fails nothing {
+  proved require db.is_valid() and swap.is_hidden_from(user, db)
+  claim result
+
+  before = answer(() => batches.trails(user, db, material_id))
+  spec was = db
+  swap.apply(edit db)
+  prove own_buckets_alike(db, was, user)
+  after = answer(() => batches.trails(user, db, material_id))
+  if before is :replied(first) and after is :replied(second) {
+    prove every i in 0..first.size { identical(second[i], first[i]) } by {
+      trails_alike(second[i], first[i], db, was, user, material_id)
+    }
+  }
+
+  proof_only(identical(before, after))
+}
+
+// The two books have the same loads, and agree on each bucket that the user may open.
+spec fn own_buckets_alike(db: State, other: State, user: User) -> Bool {
+  every number: Int {
+    identical(db.loads.row(number), other.loads.row(number))
+      and truth.may_open_bucket(db, user, number) == truth.may_open_bucket(other, user, number)
+      and if truth.may_open_bucket(db, user, number) and db.buckets.row(number) is some(bucket) {
+        identical(db.buckets.row(number), other.buckets.row(number))
+          and identical(db.glazes.row(bucket.glaze_id), other.glazes.row(bucket.glaze_id))
+          and truth.bucket_standing_today(db, number) == truth.bucket_standing_today(other, number)
+      }
+  }
+}
+
+// A batch's list and its totals are fixed by the buckets that the user may open.
+proof fn trails_alike(a: Trail, b: Trail, db: State, other: State, user: User, material_id: Str) {
+  require a.is_true(db) and a.is_complete(db, user, material_id)
+  require b.is_true(other) and b.is_complete(other, user, material_id)
+  require a.batch_number == b.batch_number and own_buckets_alike(db, other, user)
+  claim identical(a, b)
+
+  prove every x in a.buckets {
+    every y in b.buckets {
+      if x.number == y.number { identical(x, y) }
+    }
+  } by {
+    if x.number == y.number { buckets_alike(x, y, db, other, user) }
+  }
+
+  prove every x in a.buckets {
+    any y in b.buckets { y.number == x.number }
+  }
+
+  prove every y in b.buckets {
+    any x in a.buckets { y.number == x.number }
+  }
+
+  prove every it in a.buckets { b.buckets.has(it) }
+  prove every it in b.buckets { a.buckets.has(it) }
+
+  same_members_sorted(a.buckets, b.buckets, (x, y) => x.number < y.number)
+  prove every it in a.loads { b.loads.has(it) }
+  prove every it in b.loads { a.loads.has(it) }
+  same_members_sorted(a.loads, b.loads, (x, y) => x < y)
+}
+
+proof fn buckets_alike(a: MixedBucket, b: MixedBucket, db: State, other: State, user: User) {
+  require a.is_true(db) and b.is_true(other) and a.number == b.number
+  require truth.may_open_bucket(db, user, a.number) and own_buckets_alike(db, other, user)
+  claim identical(a, b)
+
+  prove every it in a.loads { b.loads.has(it) }
+  prove every it in b.loads { a.loads.has(it) }
+
+  same_members_sorted(a.loads, b.loads, (x, y) => x < y)
 }
 
 // These mutations compare what they're sent with the private rows, so each could confirm a guess.

@@ -68,6 +68,11 @@ pub data LoadIndexes { bucket: store.Index<Int> }
 
 pub LoadIndexes is store.Indexes<Int, Load> {
   fn add_keys(edit self, _number: Int, load: Load) {
+    claim every number: Int {
+      @bucket.has(number)
+        == ((old @bucket).has(number) or any line in load.lines { line.bucket == number })
+    }
+
     for line in load.lines { @bucket.add(line.bucket) }
   }
 }
@@ -134,6 +139,8 @@ pub fn State.buckets_of(self, glaze_id: Str) -> List<Int> {
 
 // The numbers of the loads that this bucket went into, lowest first.
 pub fn State.loads_of(self, bucket_number: Int) -> List<Int> {
+  claim truth.are_loads_of(result, self, bucket_number)
+
   @loads.all_with_key(it => it.bucket, bucket_number).keys()
 }
 

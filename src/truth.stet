@@ -70,6 +70,29 @@ pub spec fn buckets_stand_alike(db: State, other: State) -> Bool {
   }
 }
 
+pub spec fn was_mixed_from(db: State, number: Int, material_id: Str, batch_number: Int) -> Bool {
+  bucket = db.buckets.row(number) else return false
+  contents = state.inside(some(bucket.contents)) else return false
+  any it in contents.mix {
+    it.material_id == material_id and it.batch_number == batch_number
+  }
+}
+
+// These are the numbers of just the loads that have the bucket, each once and lowest first.
+pub spec fn are_loads_of(numbers: [Int], db: State, bucket_number: Int) -> Bool {
+  is_complete = every number: Int {
+    has_it = db.loads.row(number) is some(load)
+      and any line in load.lines { line.bucket == bucket_number }
+    numbers.has(number) == has_it
+  }
+
+  is_complete and numbers.strictly_sorted((a, b) => a < b)
+}
+
+pub spec fn may_open_bucket(db: State, user: User, number: Int) -> Bool {
+  db.buckets.row(number) is some(bucket) and may_open(db, user, bucket.glaze_id)
+}
+
 pub spec fn may_open(db: State, user: User, glaze_id: Str) -> Bool {
   glaze = db.glazes.row(glaze_id) else return false
   glaze.potter_id == user.id or user.role >= Role.keeper.rank()
