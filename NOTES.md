@@ -58,7 +58,7 @@
 - A bucket of any standing can be recorded, and so can one with a retired material. One that's recorded by mistake can only be marked empty.
 - A glaze's page lists all its buckets, newest first. The register lists those that aren't empty, lowest first. A search for the whole number of one of those finds its glaze, as well as any glaze with that in its name.
 - A material's page has its batches newest first, each with the buckets that recorded it, lowest first, under their glazes' present names. That includes empty buckets, and holds even if another batch has the same figures, the material is retired or the recipe no longer has it. Tiles aren't listed.
-- A line above a batch's buckets gives how many there are, how many aren't empty, and their loads, each once and lowest first. A batch with nothing to list says so.
+- A line above a batch's buckets gives how many there are, how many aren't empty, and their loads, each once and lowest first. A long list is in pages, and the line covers them all. A batch with nothing to list says so.
 - The advice on a glaze's card speaks of a mix made today.
 - A tolerance's forecast lists the buckets whose standing would change, apart from empty ones. A tighter tolerance may turn a Refused bucket Approved.
 - A load may have empty buckets, and a repeated number counts once. If any number is unknown or not Approved, the whole load is refused, and the message names every such number. The form also won't save a load with anything in it that isn't a whole number.

@@ -6,9 +6,13 @@ The keeper records the makeup of each batch of ash, clay or stone. Potters write
 
 A glaze's standing is for today's recipe and batches, but pots are dipped in buckets that were mixed weeks ago. So a potter records each bucket, which gets a number and a standing of its own. Before a firing, the keeper records a load of approved buckets, and everyone can look back at what was in the kiln.
 
+If a batch turns out to be bad, its material's page shows the buckets that were mixed from it, and the loads that they went into. The keeper sees them all. A potter sees only their own, since a neighbor's would give away an ingredient.
+
 ## What it can't tell you
 - **The book takes a potter's word for what's in a bucket.** It can't tell if one was mixed differently, topped up or given the wrong number.
 - **A tile is always of today's recipe and batches.** So an older bucket can't be tested by itself, and is only approved by a tile that's within the tolerance of it.
+- **Correcting a mistyped batch doesn't correct its buckets.** The correction is a new batch. Buckets that recorded the old one keep its figures and their standings, and stay listed under it.
+- **A deleted glaze's buckets drop out of a batch's list,** and no longer count toward its loads. So a batch may have gone into more firings than its line gives. The loads keep their lines, but not which batches those were mixed from.
 - **The book sees only six components.** A batch that differs in anything else keeps its approvals.
 - **A mix that's merely near a failed one can be Approved.** Only the exact makeup of a failed or withdrawn tile needs a retest, and a change of 0.1 g can get past that.
 - **Names can be made to look alike,** as with Cyrillic letters, and the book takes those for different names.
@@ -31,12 +35,15 @@ The proofs are about the server and the chemistry, and about calls that return. 
   - A forecast lists just the glazes whose standing would change, each with the one that it would have.
 - **A bucket's standing** (share/bucket.stet) is the one that rule 15 in NOTES.md gives. It's never Approved unless a tile like it has passed since the latest withdrawal, and every bucket is Refused while a withdrawal is the last verdict.
   - No edit of a recipe, and no new batch, changes it.
-  - The register lists just a glaze's buckets that aren't empty, lowest first, each with that standing, and working it out never panics. A glaze's page is sent all of its buckets, each with its own contents and standing.
+  - The register lists just a glaze's buckets that aren't empty, lowest first, each with that standing, and working it out never panics. A glaze's page is sent all of its buckets, each with its own contents, standing and loads.
   - A tolerance's forecast lists just the buckets that aren't empty and whose standing would change, each with the one that it would have.
 - **A load** (src/loads.stet) is accepted exactly when it has at least one number and each is an Approved bucket's. It then has just those buckets, under their glazes' names at that moment.
+- **Where a batch went** (src/batches.stet). For each of a material's batches, the server sends just the buckets that recorded it and whose glazes the user may open, each once and lowest first.
+  - Each has its glaze's present name, whether it's empty, and the same standing and loads as its glaze's page is sent.
+  - The count of those that aren't empty, and the batch's loads, are of just those buckets. Each load comes once, lowest first.
 - **Privacy** (src/secrecy.stet). A glaze's sheet and its list of buckets open for its potter and for a keeper, and for nobody else. The compiler checks that a saved recipe, tile, verdict or bucket's contents is only read for one of them, apart from by the store's rules and invariants and the two functions that return a standing. If a glaze's recipe, tile and verdicts, and the day and mix of any one of its buckets, are swapped for any others:
   - the register's answer is the same, as long as the glaze's and the buckets' standings are;
-  - a neighbor gets the same answer or refusal when they open any glaze, or ask for its buckets, the loads, their own list or summaries;
+  - a neighbor gets the same answer or refusal when they open any glaze, or ask for its buckets, the loads, their own list, summaries or where a material's batches went;
   - a neighbor gets the same answer when they try to edit it, delete it, hand in its tile, take that back or record a bucket of it.
 - **Changes,** for every mutation (src/rules.stet):
   - Only a keeper changes the materials or the tolerance, or gives a verdict.
@@ -62,7 +69,7 @@ The proofs are about the server and the chemistry, and about calls that return. 
 - That an allowed change goes through and saves what was asked for. src/model.tests compares the server with a plain model for that.
 - Which reason a card gives for a retest, and which tile it or a bucket names.
 - That a bucket gets the batches that its form showed, and is refused if the recipe has changed.
-- The day of a bucket or a load, a load's number and keeper, which loads are listed for a bucket, and which numbers a refused load's message names.
+- The day of a bucket or a load, a load's number and keeper, and which numbers a refused load's message names.
 - That a book from before buckets opens with the same standings (test/earlier_book.sh). Once a book has a bucket, that earlier release won't open it.
 - That a glaze which was never judged frees its name, which names count as the same, and which lines of the register are marked as yours or link to their glaze.
 - The order of the other lists, which glazes a material's page lists, firing dates, retired materials, accounts and mail.
