@@ -27,37 +27,46 @@ Open http://127.0.0.1:8081 and sign in as that keeper. Add the materials, and in
 To check it, run `stet prove --thorough` and `stet test --thorough --scripts`. The tests need Node 22.15 or later, Python 3.9 or later, and Chromium.
 
 ## What's proved
-The proofs are about the server and the chemistry, and about calls that return. They trust Stet's store, and its word on who is calling. Many assume that the tables agree, as described below.
+The proofs are about what the server saves and sends, and about the chemistry. They don't cover the page, or a call that crashes unless that's said. They trust Stet's store, and its word on who is calling. Who gets to be a keeper is only tested.
 
-- **Standing** (src/truth.stet). A glaze is approved exactly when its last verdict is a pass, today's mix has just that tile's materials, no component is past today's tolerance from that tile, and no tile of exactly today's makeup has failed or been withdrawn without one passing since. Today's mix has the recipe's materials and weights, and the number and makeup of each one's newest batch.
-  - The register, a glaze's sheet and each summary give that standing, from that glaze's own recipe and verdicts. A sheet's recipe, mix, tile and verdicts are that glaze's too.
-  - The register lists every glaze, and working out its standing never panics. A potter's list has just their own glazes, and the keeper's has just those with a tile waiting.
-  - A forecast lists just the glazes whose standing would change, each with the one that it would have.
-- **A bucket's standing** (share/bucket.stet) is the one that rule 15 in NOTES.md gives. It's never Approved unless a tile like it has passed since the latest withdrawal, and every bucket is Refused while a withdrawal is the last verdict.
+- **A glaze's standing** (src/truth.stet) is for today's mix, which is its recipe with the newest batch of each material. It's Approved exactly when all of these hold:
+  - its last verdict is a pass;
+  - today's mix has just that tile's materials;
+  - every component is within today's tolerance of that tile;
+  - no tile of exactly today's makeup has failed or been withdrawn, unless one has passed since.
+- **A bucket's standing** (share/bucket.stet) follows rule 15 in NOTES.md.
+  - It's never Approved unless a tile with its materials, and within the tolerance of it, has passed since its glaze's latest withdrawal. While a withdrawal is a glaze's last verdict, all its buckets are Refused.
   - No edit of a recipe, and no new batch, changes it.
-  - The register lists just a glaze's buckets that aren't empty, lowest first, each with that standing, and working it out never panics. A glaze's page is sent all of its buckets, each with its own contents, standing and loads.
-  - A tolerance's forecast lists just the buckets that aren't empty and whose standing would change, each with the one that it would have.
-- **A load** (src/loads.stet) is accepted exactly when it has at least one number and each is an Approved bucket's. It then has just those buckets, under their glazes' names at that moment.
-- **Where a batch went** (src/batches.stet). For each of a material's batches, the server sends just the buckets that recorded it and whose glazes the user may open, each once and lowest first.
-  - Each has its glaze's present name, whether it's empty, and the same standing and loads as its glaze's page is sent.
-  - The count of those that aren't empty, and the batch's loads, are of just those buckets. Each load comes once, lowest first.
-- **Privacy** (src/secrecy.stet). A glaze's sheet and its list of buckets open for its potter and for a keeper, and for nobody else. The compiler checks that a saved recipe, tile, verdict or bucket's contents is only read for one of them, apart from by the store's rules and invariants and the two functions that return a standing. If a glaze's recipe, tile and verdicts, and the day and mix of any one of its buckets, are swapped for any others:
-  - the register's answer is the same, as long as the glaze's and the buckets' standings are;
-  - a neighbor gets the same answer or refusal when they open any glaze, or ask for its buckets, the loads, their own list, summaries or where a material's batches went;
-  - a neighbor gets the same answer when they try to edit it, delete it, hand in its tile, take that back or record a bucket of it.
-- **Changes,** for every mutation (src/rules.stet):
-  - Only a keeper changes the materials or the tolerance, or gives a verdict.
-  - Only its potter changes or deletes a glaze's name and recipe, and a deleted glaze leaves no recipe, tile, verdict or bucket.
-  - A name that a judged glaze gives up, by a rename or a deletion, is kept for good, and no other glaze is given it. That covers neither a name that was given up before the book kept them, nor a twin that already bears it.
-  - A tile records today's mix as of the moment when it's handed in. It then waits until it's judged, or the approval is withdrawn, or its potter takes it back or deletes the glaze.
-  - A new tile's number is higher than any that its potter has had, so a replacement can't pass for the tile in the kiln. Tiles from before the book kept that count aren't covered.
-  - A pass or a failure is for the tile that was waiting, and uses it up. A withdrawal is of the latest pass, which only failures have followed. It leaves no tile waiting, and the number of one that it ends stays used. A withdrawal that an earlier release saved isn't covered, and NOTES.md says what becomes of its tile.
-  - Only its potter records a bucket or marks it empty. A new bucket has the recipe's materials and weights, from batches that are in the book, and a number higher than any that has been given. Its glaze, day and mix never change, and it goes only when its glaze does.
-  - Only a keeper records a load. Each of its buckets was Approved just before it was saved, and no load is changed or removed.
-  - An invitation is only ever put down to the keeper who is acting. Withdrawing it when they're removed is only tested.
-  - Past batches are never rewritten, and nor are the verdicts on a glaze that's still in the book.
-- **The tables agree** in a new book, and after every mutation (src/consistency.stet). Every glaze has a recipe, whose materials are all in the book under their own ids. Every recipe, tile, verdict and bucket has a glaze, and is saved as its potter's.
-- **Suggested weights** (share/rebalance.stet) keep each line's material, batch and place, and keep the total. None moves by more than half, and one that's under 5% of the total doesn't move.
+- **The lists give those standings.**
+  - The register has every glaze, with its buckets that aren't empty, lowest first. Working out a standing can't crash it.
+  - A glaze's page has that glaze's own recipe, tile and verdicts, and all its buckets, each with its own contents and loads.
+  - "My glazes" has just the potter's own, and the keeper's list of tiles has just those that are waiting.
+  - The forecast for a new batch or tolerance has just the glazes whose standing would change, each with its new standing. A tolerance's does the same for buckets that aren't empty. The names beside them are only tested.
+- **A load** (src/loads.stet) is accepted exactly when it has at least one number, and each is an Approved bucket's. It's saved with just those buckets, under their glazes' names at that moment. The standings that are shown while it's being entered are only tested.
+- **Where a batch went** (src/batches.stet). Each batch lists just the buckets in the book that recorded it, each once and lowest first. A keeper gets everyone's, and a potter their own.
+  - Each has its glaze's present name, whether it's empty, and the same standing and loads as on its glaze's page.
+  - The batch's loads, and its count of buckets that aren't empty, are of just those buckets. Each load comes once, lowest first.
+- **Privacy** (src/secrecy.stet). A glaze's page and its buckets open for its potter and for a keeper, and for nobody else.
+  - The compiler checks that a saved recipe, tile, verdict or bucket's contents is read for nobody else, except to work out a standing or to check the rules below.
+  - The register gives away nothing of those but the standings.
+  - Whatever those hold for a glaze, a neighbor gets the same answer when they open it or any other, ask for its buckets, or list the loads, their own glazes or where a batch went.
+  - They also get the same answer when they try to edit or delete it, hand in or take back its tile, or record a bucket of it. So a refusal can't confirm a guess.
+  - The rest of privacy is only tested.
+- **No change breaks these rules** (src/rules.stet). They say what can't be saved. That a change saves what was asked for is only tested, even that a tile which the keeper fails is saved as failed.
+  - Only a keeper changes the materials or the tolerance, gives a verdict or records a load.
+  - Only its potter changes or deletes a glaze, records a bucket of it, or marks one empty.
+  - No past batch or load is changed or removed. Nor is a verdict, or a bucket's glaze, day or mix, until the glaze is deleted. A deleted glaze leaves no recipe, tile, verdict or bucket.
+  - A name that a judged glaze gives up, by a rename or a deletion, is never given to another glaze.
+  - A tile records the mix as it was when it was handed in. It waits until it's judged, the approval is withdrawn, or its potter takes it back or deletes the glaze.
+  - A new tile's number is higher than any that its potter has had, so a replacement can't pass for the tile in the kiln.
+  - A pass or a failure is for the tile that was waiting, and a tile is judged only once.
+  - A withdrawal is of the latest pass, which only failures have followed. It ends any waiting tile, whose number stays used.
+  - A new bucket has the recipe's materials and weights, from batches that are in the book, and a number higher than any before it.
+  - An invitation is never put down to anyone but the keeper who sends it. Withdrawing it when they're removed is only tested.
+- **The tables agree** in a new book, and after every change (src/consistency.stet). Every glaze has a recipe, of materials that are in the book. Every recipe, tile, verdict and bucket has a glaze, and is saved as its potter's. Many of the proofs above rest on this.
+- **Suggested weights** (share/rebalance.stet) change only the grams, and keep the total. None moves by more than half, and one that's under 5% of the total doesn't move.
+
+The rules for changes don't reach back to what an earlier release saved. Such a book may have two glazes of one name, given-up names and tile numbers that it didn't keep, or a tile left waiting through a withdrawal. NOTES.md says what becomes of the shared name and the waiting tile.
 
 ## What's checked as it runs
 - On every call: a material's components add up to at most 100%, a glaze or a material isn't given a name that another has now, and only a keeper sets someone else's name. People may share a name.
@@ -72,11 +81,12 @@ The proofs are about the server and the chemistry, and about calls that return. 
 - The day of a bucket or a load, a load's number and keeper, and which numbers a refused load's message names.
 - That a book from before buckets opens with the same standings (test/earlier_book.sh). Once a book has a bucket, that earlier release won't open it.
 - That a glaze which was never judged frees its name, which names count as the same, and which lines of the register are marked as yours or link to their glaze.
+- That the lists of loads, materials and people show what was saved.
 - The order of the other lists, which glazes a material's page lists, firing dates, retired materials, accounts and mail.
 - Screens that are out of date, people acting at once, lost replies, crashes and restarts.
 - The rest of privacy: that visitors are refused, that potters are refused the keeper's routes, that no other route tells a neighbor anything, and that nothing private is copied elsewhere. Nothing checks what a reply's timing gives away, or what a neighbor can work out from watching standings change.
 
-No native speaker has read the Vietnamese. NOTES.md has the rules.
+No native speaker has read the Vietnamese. NOTES.md has the rules, and REVIEWS.md what a review found.
 
 ## Reading the code
 - share/ has the chemistry, which both sides use. Start with mix.stet, standing.stet and bucket.stet.
