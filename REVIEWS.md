@@ -35,3 +35,32 @@ Each of these follows the rules as written, and could hurt someone. All were tri
 6. **A mix that's 0.1 g from a failed tile can be Approved.** A tile fails at 520 to 480, and one passes at 500 to 500. At 520.1 to 480, the glaze and its bucket are Approved. You've accepted this limit before.
 7. **Names can look or sound alike.** "Men lam" and "Menlam" are different names, though NOTES.md says that spacing doesn't count. So are "Jade" and "Ｊａｄｅ". You've accepted look-alikes before.
 8. **An old material's page is slow.** With 300 batches of 30 buckets each, the keeper's page took about 11 s to appear on a desktop machine. The other screens took about 2 s or less. Should old batches start closed?
+
+## 2027-01-08, a second review, of commit 75ee923
+One small bug was found, in the layout on a phone. I found no standing that breaks the rules, and no leaked recipe, loss of saved data or panic. The code is the same as in the review above, whose findings aren't repeated.
+
+### What was tried
+All of this was on the built server, by HTTP and in Chromium. I didn't try a release, a backup or a real phone.
+- **Screens:** a glaze's page at widths from 360 to 1,200 px in both languages, and most others at 360 and 412 px in Vietnamese.
+- **Half-filled forms:** a reload, Back and a change of language in five forms; Back under an open confirmation; and a note for one potter's tile, followed by another's form.
+- **Changes under a form:** another keeper's batch or tolerance, a retired material, a deleted glaze, a forecast while offline, and closing or typing in a form as it's saved.
+- **Sessions:** one that ends with a recipe or a bucket's form open, and then the same potter or a neighbor signing in there.
+- **Running it:** restarts with ADMIN_EMAIL set to a demoted, disabled, potter's or new address; HOSTS behind a proxy; DATA_THERE; a mail relay that's down, refuses or defers, with a kill meanwhile; and an open register through a restart.
+- **Input and size:** a Vietnamese input method, searches with and without tone marks, odd email addresses, a 21st ingredient, and a glaze of 20 ingredients with 300 verdicts and 300 buckets, whose page took about 3 s.
+
+### Bugs
+1. **On a phone, a recipe's weights are out of sight.**
+   - Input: Jade is 500 g of Ash and 500 g of Clay. Lan opens its page on a screen that's 412 px wide, as many Android phones are. She then types 25000 in "Grams to mix".
+   - Right: she sees 500 g beside each material, and then 12,500 g. This is the table that she weighs from.
+   - Seen: the recipe has half the screen, beside "Test firings", and reads "Ash 1" and "Clay 1". Those are batch numbers, and no weight shows until the table is scrolled sideways. The table is cut off from 412 to 640 px, and at 820 and 900 px, in both languages.
+   - Also seen: at 360 px the recipe fits, but the whole "Weigh out" column is out of sight. So after typing 25000 she still reads 500 g. At 390 px in Vietnamese, 12.500 g is cut to about "12.5". That column is out of sight at 1,024 px too.
+
+### For the owner to decide
+Each of these follows the rules as written, and could hurt someone. All were tried.
+1. **Correcting a mistyped batch doesn't correct its tiles, so the book can suggest and approve a mix that's past the tolerance.** An ash with lime 40 is recorded as 46. Jade passes at 500 g of Ash to 500 g of Clay, which really has 20% lime, and is put down as 23%. The keeper corrects the ash with a new batch, as NOTES.md says to. The very mix that passed now needs a retest, and its card points to suggested weights. Those are 550 to 450, with 22% lime, which is twice the tolerance from what was really fired. The glaze is then Approved, and a load of its bucket is saved. README.md warns only of buckets, and a batch's list leaves out tiles. Should a keeper be able to mark a batch as mistyped, so that its tiles stop counting?
+2. **A mix that ran stays Approved under another name.** Lan's Jade and Pine have the same weights and batches, and both passed. Jade runs, and the keeper withdraws it. Pine and its bucket stay Approved, and a load of it is saved. If she deletes Jade and enters its recipe as Moss, that's Untested, with no sign that the mix ran. Should the keeper be told of other glazes with a withdrawn tile's makeup?
+3. **A half-entered load or new recipe is lost by a look at another screen.** The keeper enters "1,2,3," for a load, opens the register, and goes Back. The form is empty, with no notice, and a reload does the same. A new recipe is emptied too, and a notice quotes its name and weights without their materials. The forms for a batch, a material and a recipe's changed weights do come back. Should these two?
+4. **A form is easily saved before it's finished.** Enter in "Where this batch came from", the first field, puts a batch in use with the last one's figures, and no batch can be removed. Enter after a new material's name saves it with every component at 0. A recipe is saved without a material that's typed in "Add a material" and not picked, with no warning. Should these ask first?
+5. **The keeper can't see what's in a waiting tile.** If its potter changes the recipe, the page says that the glaze no longer matches its tile, and shows only the new recipe. "What was in the tile" appears after the verdict. Should it be shown before the tile goes in the shared kiln?
+6. **A potter who has left leaves buckets that nobody can mark empty.** They stay in the register as in use. Their waiting tile also stays on the keeper's list until it's given a verdict or the approval is withdrawn. Should a keeper be able to clear those?
+7. **A neighbor can work out part of a recipe from its standing.** Ash goes from lime 40 to 42.2, and Jade stays Approved. At 42.4 it needs a retest. With the usual tolerance, that tells Minh that it's about 42% to 45% Ash, and it has 43.7%. NOTES.md names this limit, but the page tells potters that their recipes stay between them and the keeper. Should it mention this?
