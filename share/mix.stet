@@ -7,6 +7,9 @@ pub const max_ingredients = 20
 pub type Tenths = Decimal(1)
 pub type Grams = Tenths where 0 < it <= 100_000, "Enter a weight from 0.1 to 100,000 grams."
 
+// A material's id, and the number of one of its batches.
+pub type BatchKey = (Text, Int)
+
 // So many grams of one batch of a material.
 pub data Portion { material_id: Text, batch_number: Int, analysis: Analysis, grams: Grams }
 

@@ -21,6 +21,7 @@ test "each route keeps users apart" with scenarios {
     :shared("/_calls/reset/*"),
     :shared("/_calls/materials/list"),
     :shared("/_calls/materials/one"),
+    :shared("/_calls/materials/mistyped"),
     :shared("/_calls/tolerance/current"),
     :shared("/_calls/register/list"),
     :shared("/_calls/loads/list"),
@@ -151,7 +152,8 @@ fn set_up_users(name: Str) -> Customer {
     staff: [copy keeper],
     staff_only: [
       "/_calls/people/*", "/_calls/account/check_keeper", "/_calls/materials/add",
-      "/_calls/materials/add_batch", "/_calls/materials/update", "/_calls/tolerance/update",
+      "/_calls/materials/add_batch", "/_calls/materials/update", "/_calls/materials/set_mistyped",
+      "/_calls/tolerance/update",
       "/_calls/forecasts/*", "/_calls/glazes/waiting", "/_calls/firings/judge",
       "/_calls/firings/withdraw", "/_calls/loads/look_up", "/_calls/loads/record",
     ],

@@ -53,6 +53,31 @@ export mutation update(_: Staff, edit db: State, id: Text, change: Edit<Details>
   details
 }
 
+// The numbers of the material's batches that are marked as mistyped, lowest first.
+export query mistyped(_: User, db: State, id: Text) -> List<Int> {
+  db.mistyped.all().under(id).keys().map(key => key.1)
+}
+
+export mutation set_mistyped(
+  _: Staff,
+  edit db: State,
+  id: Text,
+  batch_number: Int,
+  is_mistyped: Bool,
+) {
+  in_use = find(db, id).batches.size
+  if not 1 <= batch_number <= in_use { fail calls.invalid("There's no such batch.") }
+  if is_mistyped and batch_number == in_use {
+    fail calls.invalid("This batch is in use. Record the right figures as a new batch first.")
+  }
+
+  if is_mistyped {
+    db.mistyped.put((id, batch_number), ())
+  } else {
+    db.mistyped.remove((id, batch_number))
+  }
+}
+
 pub fn find(db: State, id: Str) -> Material {
   db.materials.get(id) else fail calls.not_found("There's no such material.")
 }

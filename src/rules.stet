@@ -14,6 +14,7 @@ pub State is saved_state.Stored {
       names,
       materials,
       tolerance,
+      mistyped,
       inviters,
       tile_numbers,
       past_names,
@@ -64,6 +65,19 @@ pub State is saved_state.Stored {
 
     kept_batches = tx.keeps_rule("nobody rewrites a past batch", batches_stay(before, after))
     proved require kept_batches
+
+    same_marks = mistyped.all_changes(before.mistyped, (_, _, _) => false)
+    kept_marks =
+      tx.keeps_rule("only a keeper marks a batch, or undoes that", is_keeper or same_marks)
+    proved require kept_marks
+
+    // Batches are only added, so a marked one never comes back into use.
+    are_past = mistyped.all_changes(before.mistyped, (key, _, row) => {
+      row is none or (materials.get(key.0) is some(stocked) and 1 <= key.1 < stocked.batches.size)
+    })
+
+    kept_in_use = tx.keeps_rule("only a batch that has been replaced is marked", are_past)
+    proved require kept_in_use
 
     kept_glazes = tx.keeps_rule(
       "only its potter can change a glaze",

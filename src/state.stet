@@ -12,7 +12,7 @@ import server/store
 import ../share/bucket { Contents, bucket_standing }
 import ../share/components { Tolerance, usual_tolerance }
 import ../share/material { Material }
-import ../share/mix { Mix }
+import ../share/mix { BatchKey, Mix }
 import ../share/recipe { Recipe }
 import ../share/standing { Tile, Verdict, pass_to_withdraw }
 import ../share/words { Name, name_key }
@@ -81,6 +81,9 @@ pub type State {
   pub names: store.Table<Text, Name> = store.Table(),  // by user id
   pub materials: store.Table<Text, Material, store.InMemory, MaterialIndexes> = store.Table(),
   pub tolerance: Tolerance = usual_tolerance,
+
+  // The batches that a keeper has marked as mistyped.
+  pub mistyped: store.Table<BatchKey, ()> = store.Table(),
 
   // By user id, the keeper who last sent their invitation. They may have accepted it since.
   pub inviters: store.Table<Text, Text> = store.Table(),

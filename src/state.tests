@@ -158,6 +158,29 @@ test "nobody rewrites a past batch" {
   expect broken_rule("keeper", db => db.materials.remove("ash")) == rule
 }
 
+// Changes the marks from `was` to `now`, in a sample whose ash has a second batch.
+fn broken_by_marks(user_id: Str, was: [BatchKey], now: [BatchKey]) -> Text? {
+  role: Role = if user_id == "keeper" { :keeper } else { :potter }
+  var before = sample_state(), tx = saved_state.fake_tx(user_id, Moment.epoch(), role.rank())
+  before.materials.put("ash", Material { ..ash, batches: [first_batch, first_batch] })
+  var after = copy before
+  for key in was { before.mistyped.put(key, ()) }
+  for key in now { after.mistyped.put(key, ()) }
+  saved_state.run_rules(before, after, edit tx)
+  tx.broken_rule.map(rule => "{rule.text()}")
+}
+
+test "only a keeper marks a batch, or undoes that" {
+  (was, now) = each<(List<BatchKey>, List<BatchKey>)>(([], [("ash", 1)]), ([("ash", 1)], []))
+  expect broken_by_marks("keeper", was, now) is none
+  expect broken_by_marks("lan", was, now) == "only a keeper marks a batch, or undoes that"
+}
+
+test "only a batch that has been replaced is marked" {
+  key = each<BatchKey>(("ash", 0), ("ash", 2), ("ash", 3), ("clay", 1))
+  expect broken_by_marks("keeper", [], [key]) == "only a batch that has been replaced is marked"
+}
+
 test "only its potter can change a glaze" {
   rule = "only its potter can change a glaze"
   (other, edited) = (each("minh", "keeper"), Recipe { ..all_ash, notes: "Sieve twice." })

@@ -414,6 +414,7 @@
   "text: There's no such material.": "Không có nguyên liệu này.",
   "text: There's nothing at this address.": "Không có gì ở địa chỉ này.",
   "text: These were put in another order while you were editing.": "Các mục này đã đổi thứ tự trong lúc bạn sửa.",
+  "text: This batch is in use. Record the right figures as a new batch first.": "Lô này đang dùng. Hãy ghi số liệu đúng thành một lô mới trước.",
   "text: This browser is too old for this page, so parts of it may not work.": "Trình duyệt này quá cũ nên một số phần của trang có thể không chạy.",
   "text: This changed to “{text}” while you were editing.": "Mục này đã đổi thành “{text}” trong lúc bạn sửa.",
   "text: This changed while you were editing.": "Mục này đã thay đổi trong lúc bạn sửa.",
