@@ -1,11 +1,19 @@
 // A keeper marks a batch whose figures were mistyped, and nothing is approved by those figures.
+import calls { Seen }
 import tasks
 import server/scenarios { anonymous, kill, start }
+import ../share/components { Percentages }
+import ../share/standing { Standing }
 import ./account { joined }
+import ./batches
+import ./firings
+import ./forecasts
+import ./loads
+import ./register
 import ./main { play }
 import ./materials
 import ./people { invited }
-import ./village { Village }
+import ./village { Village, pass }
 
 with scenarios
 
@@ -62,5 +70,131 @@ test "two keepers who mark batches at once lose neither mark" {
       _ = tasks.map_index(2, i => offices[i].mark_ash(i + 1))
       expect marks(here) == [1, 2]
     })
+  })
+}
+
+// ## What a mark does
+
+// The glaze's standing and then its buckets', lowest first, on which its page and the register
+// agree.
+fn standings(here: Village, id: Str) -> List<Standing> {
+  sheet = here.sheet(id)
+  listed = here.lan.send(Server.register.list()).first_where(it => it.id == id)
+    else panic("every glaze is listed")
+  of_buckets = here.buckets(id).reversed().map(it => it.standing)
+  expect listed.standing == sheet.standing and listed.buckets.map(it => it.standing) == of_buckets
+  [sheet.standing] + of_buckets
+}
+
+// Returns the village and the id of Lan's Jade. Its tile 1 really had 20% lime, and was put down as
+// 23% by batch 2. Batch 3 corrects that, and Jade and bucket 1 now have 22%.
+fn corrected() -> (Village, Text) {
+  here = Village.plain()
+  here.deliver_ash(46)
+  jade = here.approved_glaze("Jade", ash: 500, clay: 500)
+  here.deliver_ash(40)
+  here.reweigh(jade, 550, 450)
+  _ = here.record_bucket(jade)
+  (here, jade)
+}
+
+test "a tile of a marked batch approves nothing, so it takes a new tile" {
+  play(() => {
+    (here, jade) = corrected()
+    expect standings(here, jade) == [:approved, :approved]
+    here.mark_ash(2)
+    expect standings(here, jade) == [:needs_retest, :needs_retest]
+    expect here.load([1]) fails e and e.message.ends_with("not approved: 1.")
+
+    here.reweigh(jade, 500, 500)
+    here.fire(jade)
+    _ = here.record_bucket(jade)
+    expect standings(here, jade) == [:approved, :needs_retest, :approved]
+  })
+}
+
+test "a bucket of a marked batch needs a retest, and stays in its batch's list and its load" {
+  play(() => {
+    here = Village.plain()
+    jade = here.approved_glaze("Jade", ash: 500, clay: 500)
+    _ = here.record_bucket(jade)
+    here.deliver_ash(41)
+    _ = here.load([here.record_bucket(jade)])
+    saved = here.lan.send(Server.loads.list())
+    here.deliver_ash(47)
+    here.mark_ash(2)
+    expect here.record_bucket(jade, first_batch: 2) == 3
+    for _ in 0..2 {
+      expect standings(here, jade)[1..] == [:approved, :needs_retest, :needs_retest]
+      trail = here.keeper.send(Server.batches.trails(here.ash))[1]
+      expect trail.buckets.map(it => (it.number, it.standing, it.loads.size))
+        == [(2, :needs_retest, 1), (3, :needs_retest, 0)]
+      expect trail.loads == [1] and here.lan.send(Server.loads.list()) == saved
+      expect here.load([1, 2]) fails e and e.message.ends_with("not approved: 2.")
+      kill()
+      start([])
+    }
+
+    here.mark_ash(2, is_mistyped: false)
+    expect standings(here, jade)[1..] == [:approved, :approved, :approved]
+  })
+}
+
+test "a failure and a withdrawal count as before, and a waiting tile's pass doesn't" {
+  play(() => {
+    here = Village.plain()
+    jade = here.approved_glaze("Jade", ash: 500, clay: 500)
+    _ = here.record_bucket(jade)
+    here.deliver_ash(41)
+    (waiting, pine) = (here.hand_in(jade), here.add_glaze("Pine", ash: 500, clay: 500))
+    here.fire(pine, has_passed: false)
+    _ = here.record_bucket(pine)
+    here.deliver_ash(40)
+    here.mark_ash(2)
+    expect standings(here, jade) == [:approved, :approved]
+    expect standings(here, pine) == [:refused, :refused]
+
+    here.keeper.send(Server.firings.judge(jade, Seen.of(waiting), pass))
+    expect standings(here, jade) == [:needs_retest, :approved]
+    expect here.buckets(jade)[0].basis == :passed(1)
+    anything = Percentages {
+      silica: 100,
+      alumina: 100,
+      lime: 100,
+      magnesia: 100,
+      alkalis: 100,
+      iron: 100,
+    }
+
+    shifts = here.keeper.send(Server.forecasts.of_tolerance(anything))
+    expect shifts.glazes == [] and shifts.buckets == []
+    as_tested = waiting.mix[0].analysis
+    expect here.keeper.send(Server.forecasts.of_batch(here.ash, as_tested)) == []
+
+    here.withdraw(jade)
+    expect standings(here, jade) == [:refused, :refused]
+  })
+}
+
+test "a pass of a marked batch clears no failed makeup" {
+  play(() => {
+    here = Village.plain()
+    jade = here.add_glaze("Jade", ash: 500, clay: 500)
+    here.fire(jade, has_passed: false)
+    _ = here.record_bucket(jade)
+    here.deliver_ash(40)
+    here.fire(jade)
+    expect standings(here, jade) == [:approved, :approved]
+    here.deliver_ash(40)
+    here.mark_ash(2)
+    expect standings(here, jade) == [:needs_retest, :refused]
+    expect here.buckets(jade)[0].basis == :failed(1)
+
+    here.reweigh(jade, 510, 490)
+    here.fire(jade)
+    expect standings(here, jade) == [:approved, :needs_retest]
+    here.reweigh(jade, 500, 500)
+    expect standings(here, jade) == [:needs_retest, :needs_retest]
+    expect here.buckets(jade)[0].basis == :has_run(1)
   })
 }
