@@ -13,6 +13,7 @@ import server/http
 import server/private_rows
 import server/saved_state
 import ./access
+import ./mistyped  // so that it's proved
 import ./people
 import ./routes
 import ./secrecy  // so that it's proved

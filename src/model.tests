@@ -52,9 +52,13 @@ type Deed =
 // The first six buckets are there from the start, so this may be a new one's or nobody's.
 type BucketNumber = Int where 1 <= it <= 8
 
+// The ash has three batches from the start.
+type BatchNumber = Int where 1 <= it <= 4
+
 type Step =
   | on(Pot, Deed)
   | deliver(Delivery)
+  | mark(BatchNumber, is_mistyped: Bool)
   | tolerate(Limit)
   | mix_bucket(Pot, has_first_ash: Bool)
   | set_empty(BucketNumber, is_empty: Bool)
@@ -66,20 +70,19 @@ type Steps = List<Step> where 8 <= it.size <= 20
 // In hundred-thousandths of a percent, which is exact for a kilogram.
 type Makeup = List<Int>
 
-data ModelTile { makeup: Makeup, has_kaolin: Bool }
-data ModelBucket { number: Int, mix: ModelTile, ash_batch: Int, is_empty: Bool = false }
+data ModelTile { makeup: Makeup, has_kaolin: Bool, ash_batch: Int }
+data ModelBucket { number: Int, mix: ModelTile, is_empty: Bool = false }
 
 // `passed` is the tile of the last verdict, if that was a pass. `to_withdraw` is the latest pass,
-// until it's withdrawn. `ran` has the makeups that have failed or been withdrawn, and haven't
-// passed since. `judged` has each tile since the latest withdrawal, and whether it passed.
+// until it's withdrawn. `verdicts` has the tile of every verdict, and whether that was a pass.
+// `judged` has just those since the latest withdrawal.
 data ModelGlaze {
   ash: Int = 400,
   has_kaolin: Bool = false,
   waiting: ModelTile? = none,
   passed: ModelTile? = none,
   to_withdraw: ModelTile? = none,
-  ran: List<Makeup> = [],
-  verdicts: Int = 0,
+  verdicts: List<(ModelTile, Bool)> = [],
   judged: List<(ModelTile, Bool)> = [],
   buckets: List<ModelBucket> = [],
 }
@@ -88,7 +91,8 @@ data ModelGlaze {
 data Model {
   glazes: List<ModelGlaze>,
   ash_lime: Int = 4000,
-  ash_batches: Int = 1,
+  ash_batches: Int = 3,
+  marked: Set<Int> = Set(),
   lime_limit: Int = 100,
   buckets_mixed: Int = 0,
   loads: List<List<Int>> = [],
@@ -99,12 +103,27 @@ fn makeup(ash: Int, ash_lime: Int) -> Makeup {
   List.filled_by(6, i => ash * of_ash[i] + (1000 - ash) * of_clay[i])
 }
 
+// This makeup has failed or been withdrawn, and no pass has cleared it since.
+fn Model.has_run(self, glaze: ModelGlaze, wanted: Makeup) -> Bool {
+  var ran = List<Makeup>()
+  for (tile, has_passed) in glaze.verdicts {
+    if not has_passed {
+      ran.push(tile.makeup)
+    } else if not @marked.has(tile.ash_batch) {
+      ran.retain(it => it != tile.makeup)
+    }
+  }
+
+  ran.has(wanted)
+}
+
 fn Model.standing(self, glaze: ModelGlaze) -> Standing {
-  if glaze.verdicts == 0 { return :untested }
+  if glaze.verdicts.is_empty() { return :untested }
   tested = glaze.passed else return :refused
+  if @marked.has(tested.ash_batch) { return :needs_retest }
   if glaze.has_kaolin != tested.has_kaolin { return :needs_retest }
   (now, limits) = (makeup(glaze.ash, @ash_lime), [200, 100, @lime_limit, 50, 50, 50])
-  if glaze.ran.has(now) { return :needs_retest }
+  if @has_run(glaze, now) { return :needs_retest }
   for i, limit in limits {
     if (now[i] - tested.makeup[i]).abs() > 1000 * limit { return :needs_retest }
   }
@@ -121,13 +140,15 @@ fn Model.bucket_standing(self, glaze: ModelGlaze, mix: ModelTile) -> Standing {
   }
 
   for (tile, has_passed) in glaze.judged {
+    if has_passed and @marked.has(tile.ash_batch) { continue }
     gaps = List.filled_by(6, i => (mix.makeup[i] - tile.makeup[i]).abs() - 1000 * limits[i])
     if tile.has_kaolin == mix.has_kaolin and gaps.all(gap => gap <= 0) {
       standing = if has_passed { :approved } else { :refused }
     }
   }
 
-  if standing is :approved and glaze.ran.has(mix.makeup) { :needs_retest } else { standing }
+  is_doubtful = @has_run(glaze, mix.makeup) or @marked.has(mix.ash_batch)
+  if standing is :approved and is_doubtful { :needs_retest } else { standing }
 }
 
 // The number and standing of each that isn't empty.
@@ -175,13 +196,19 @@ fn Model.mix_bucket(edit self, pot: Pot, has_first_ash: Bool) -> Int {
   @buckets_mixed += 1
   edit glaze = @glazes[Int(pot)]
   ash_lime = if has_first_ash { 4000 } else { @ash_lime }
-  mix = ModelTile { makeup: makeup(glaze.ash, ash_lime), has_kaolin: glaze.has_kaolin }
   ash_batch = if has_first_ash { 1 } else { @ash_batches }
-  glaze.buckets.push(ModelBucket { number: @buckets_mixed, mix, ash_batch })
+  mix = ModelTile { makeup: makeup(glaze.ash, ash_lime), has_kaolin: glaze.has_kaolin, ash_batch }
+  glaze.buckets.push(ModelBucket { number: @buckets_mixed, mix })
   @buckets_mixed
 }
 
-// This and the next two return false if the book should refuse the step.
+// This and the next three return false if the book should refuse the step.
+fn Model.mark(edit self, number: Int, is_mistyped: Bool) -> Bool {
+  if number > @ash_batches or (is_mistyped and number == @ash_batches) { return false }
+  if is_mistyped { _ = @marked.add(number) } else { _ = @marked.swap_remove(number) }
+  true
+}
+
 fn Model.set_empty(edit self, number: Int, is_empty: Bool) -> Bool {
   for edit glaze in @glazes {
     at = glaze.buckets.find_where(it => it.number == number) else continue
@@ -202,7 +229,7 @@ fn Model.load(edit self, a: Int, b: Int) -> Bool {
   true
 }
 
-fn ModelGlaze.apply(edit self, deed: Deed, ash_lime: Int) -> Bool {
+fn ModelGlaze.apply(edit self, deed: Deed, ash_lime: Int, ash_batch: Int) -> Bool {
   match deed {
     :reweigh(weighing) => @ash = weighing.ash
     :swap_clay => @has_kaolin = not @has_kaolin
@@ -210,23 +237,22 @@ fn ModelGlaze.apply(edit self, deed: Deed, ash_lime: Int) -> Bool {
     :hand_in if @waiting is none => @waiting = ModelTile {
       makeup: makeup(@ash, ash_lime),
       has_kaolin: @has_kaolin,
+      ash_batch,
     }
     :take_back if @waiting is not none => @waiting = none
     :judge(has_passed) if @waiting is some(tile) => {
-      if has_passed { @ran.retain(it => it != tile.makeup) } else { @ran.push(tile.makeup) }
+      @verdicts.push((tile, has_passed))
       @passed = if has_passed { @waiting } else { none }
       @judged.push((tile, has_passed))
       if has_passed { @to_withdraw = @waiting }
       @waiting = none
-      @verdicts += 1
     }
     :withdraw if @to_withdraw is some(tile) => {
-      @ran.push(tile.makeup)
+      @verdicts.push((tile, false))
       @passed = none
       @to_withdraw = none
       @judged.clear()
       @waiting = none
-      @verdicts += 1
     }
     else => return false
   }
@@ -278,16 +304,19 @@ test "the book agrees with a plain model, whatever happens in whatever order" (s
     with scenarios {
   set_time_limit(5m)
   play(() => {
-    // Both glazes begin approved, after failing with nudged weights. Slip has another tile waiting.
+    // Both glazes begin approved by batch 2 of the ash, after failing with nudged weights of batch
+    // 1. Slip has another tile waiting, of batch 3. The three batches have the same figures.
     (here, minh) = (Village(), joined("minh"))
     kaolin = add_material(here.keeper, "Kaolin", clay_analysis)
     var ids = Pot.all.map(pot => here.add_glaze(pot.name, ash: 425, clay: 575))
+    for id in ids { here.fire(id, has_passed: false) }
+    here.deliver_ash(40)
     for id in ids {
-      here.fire(id, has_passed: false)
       here.reweigh(id, 400, 600)
       here.fire(id)
     }
 
+    here.deliver_ash(40)
     _ = here.hand_in(ids[1])
     var labels = Set<(Pot, Int)>()
     for pot in Pot.all {
@@ -296,30 +325,27 @@ test "the book agrees with a plain model, whatever happens in whatever order" (s
       if sheet.tile is some(tile) { expect labels.add((pot, tile.number)) }
     }
 
-    usual = ModelTile { makeup: makeup(400, 4000), has_kaolin: false }
-    approved = ModelGlaze {
-      passed: usual,
-      to_withdraw: usual,
-      ran: [makeup(425, 4000)],
-      verdicts: 2,
-      judged: [(ModelTile { ..usual, makeup: makeup(425, 4000) }, false), (usual, true)],
-    }
-
-    var model = Model { glazes: [approved, ModelGlaze { ..approved, waiting: usual }] }
+    usual = ModelTile { makeup: makeup(400, 4000), has_kaolin: false, ash_batch: 2 }
+    nudged = ModelTile { ..usual, makeup: makeup(425, 4000), ash_batch: 1 }
+    judged: List<(ModelTile, Bool)> = [(nudged, false), (usual, true)]
+    approved = ModelGlaze { passed: usual, to_withdraw: usual, verdicts: judged, judged }
+    waiting = ModelTile { ..usual, ash_batch: 3 }
+    var model = Model { glazes: [approved, ModelGlaze { ..approved, waiting }] }
 
     // Each has a bucket of every weighing, and ends with the usual one.
     for pot in Pot.all {
       for weighing in Weighing.all.reversed() {
-        expect model.glazes[Int(pot)].apply(:reweigh(weighing), model.ash_lime)
+        expect model.glazes[Int(pot)].apply(:reweigh(weighing), model.ash_lime, model.ash_batches)
         expect send(here, kaolin, edit ids[Int(pot)], :reweigh(weighing))
-        expect here.record_bucket(ids[Int(pot)]) == model.mix_bucket(pot, has_first_ash: true)
+        expect here.record_bucket(ids[Int(pot)], first_batch: 1)
+          == model.mix_bucket(pot, has_first_ash: true)
       }
     }
 
     for step in steps {
       match step {
         :on(pot, deed) => {
-          is_allowed = model.glazes[Int(pot)].apply(deed, model.ash_lime)
+          is_allowed = model.glazes[Int(pot)].apply(deed, model.ash_lime, model.ash_batches)
           expect send(here, kaolin, edit ids[Int(pot)], deed) == is_allowed
 
           // The keeper tells which tile came out of the kiln by its glaze's name and its number.
@@ -331,6 +357,13 @@ test "the book agrees with a plain model, whatever happens in whatever order" (s
           here.deliver_ash(Hundredths.units(delivery.lime))
           model.ash_lime = delivery.lime
           model.ash_batches += 1
+        }
+        :mark(number, is_mistyped) => {
+          if model.mark(number, is_mistyped) {
+            here.mark_ash(number, is_mistyped)
+          } else {
+            expect here.mark_ash(number, is_mistyped) fails refusal and refusal.kind is :invalid
+          }
         }
         :tolerate(limit) => {
           here.tolerate_lime(Hundredths.units(limit.lime))
@@ -367,12 +400,12 @@ test "the book agrees with a plain model, whatever happens in whatever order" (s
 
       sheets = here.lan.send(Server.glazes.mine()).sorted_by(it => it.written.name[..])
       expect sheets.map(it => (it.tile is none, Int(it.verdicts.size)))
-        == model.glazes.map(it => (it.waiting is none, it.verdicts))
+        == model.glazes.map(it => (it.waiting is none, Int(it.verdicts.size)))
 
       named = sheets.map(it => (it.id, Text(it.written.name)))
       expect here.keeper.send(Server.batches.trails(here.ash)) == List.filled_by(
         model.ash_batches,
-        i => model.trail(named, i + 1, it => it.ash_batch == i + 1),
+        i => model.trail(named, i + 1, it => it.mix.ash_batch == i + 1),
       )
       expect here.lan.send(Server.batches.trails(kaolin))
         == [model.trail(named, 1, it => it.mix.has_kaolin)]

@@ -1,0 +1,40 @@
+// Proofs that nothing is approved by a batch that's marked as mistyped. They're about the standings
+// in truth.stet, which every list, forecast and load is proved to go by.
+import ../share/components { Component, Tolerance }
+import ../share/mix { Portion, has_other_materials, has_strayed }
+import ./state { State }
+import ./truth
+
+// This reads the table itself, and shares no helper with the rules.
+spec fn is_unmarked(db: State, mix: [Portion]) -> Bool {
+  every it in mix { db.mistyped.row((it.material_id, it.batch_number)) is none }
+}
+
+// This holds whatever the mix and the tolerance, and so of a forecast too.
+pub proof fn no_glaze_rests_on_a_mark(
+  db: State,
+  id: Str,
+  tolerance: Tolerance,
+  imagined: fn(Portion) -> Portion,
+) {
+  spec is_sound = truth.verdicts_on(db, id).last() is some(last) and is_unmarked(db, last.tile.mix)
+  claim if truth.standing_today(db, id) is some(:approved) { is_sound }
+  claim if truth.standing_if(db, id, tolerance, imagined) is some(:approved) { is_sound }
+}
+
+// An approved bucket has no marked batch, and is like a tile that passed and has none either.
+pub proof fn no_bucket_rests_on_a_mark(db: State, number: Int, tolerance: Tolerance) {
+  claim if truth.bucket_standing_if(db, number, tolerance) is some(:approved) {
+    db.buckets.row(number) is some(bucket)
+      and state.inside(some(bucket.contents)) is some(contents)
+      and is_unmarked(db, contents.mix)
+      and any verdict in truth.verdicts_on(db, bucket.glaze_id) {
+        verdict.outcome is :passed
+          and is_unmarked(db, verdict.tile.mix)
+          and not has_other_materials(contents.mix, verdict.tile.mix)
+          and every component: Component {
+            not has_strayed(contents.mix, verdict.tile.mix, tolerance, component)
+          }
+      }
+  }
+}
