@@ -2,7 +2,10 @@
 import json { Json }
 import time
 import ./components { Component, Tolerance }
-import ./mix { Mix, Portion, has_other_materials, has_same_materials, has_strayed, matches }
+import ./mix {
+  BatchKey, Mix, Portion, has_marked_batch, has_mistyped, has_other_materials, has_same_materials,
+  has_strayed, matches,
+}
 import ./standing { Standing, Verdict, has_run, latest_pass, tile_that_ran }
 
 // The part of a bucket that only its potter and the keeper see.
@@ -10,42 +13,56 @@ pub data Contents { recorded_on: time.Date, mix: Mix }
 
 pub Contents is Json
 
-// Why a bucket stands where it does. The first three have a tile's number.
-pub type Basis = passed(Int) | failed(Int) | has_run(Int) | no_tile
+// Why a bucket stands where it does. The first three have a tile's number. `mistyped` is for a
+// bucket that would be approved, but for a marked batch of its own.
+pub type Basis = passed(Int) | failed(Int) | has_run(Int) | mistyped | no_tile
 
-pub fn bucket_standing(mix: Mix, verdicts: [Verdict], tolerance: Tolerance) -> Standing {
-  claim result == standing_by_the_rules(mix, verdicts, tolerance)
+pub fn bucket_standing(
+  mix: Mix,
+  verdicts: [Verdict],
+  tolerance: Tolerance,
+  mistyped: [BatchKey],
+) -> Standing {
+  claim result == standing_by_the_rules(mix, verdicts, tolerance, mistyped)
 
   // Nothing goes in the kiln unless a tile like it has passed, with no withdrawal since. Nor does a
   // makeup that the keeper has last seen run.
   claim if result is :approved {
-    not has_run(mix, verdicts) and any i, verdict in verdicts {
-      verdict.outcome is :passed and counts_for(mix, verdicts, tolerance, i)
+    not has_run(mix, verdicts, mistyped) and any i, verdict in verdicts {
+      verdict.outcome is :passed and counts_for(mix, verdicts, tolerance, mistyped, i)
     }
   }
 
   // A withdrawal stops every bucket.
   claim if verdicts.last()?.outcome is some(:withdrawn) { result is :refused }
 
-  match basis_of(mix, verdicts, tolerance) {
+  match basis_of(mix, verdicts, tolerance, mistyped) {
     :passed(_) => :approved
     :failed(_) => :refused
-    :has_run(_) => :needs_retest
+    :has_run(_) | :mistyped => :needs_retest
     :no_tile if verdicts.is_empty() => :untested
     :no_tile => if latest_pass(verdicts) is none { :refused } else { :needs_retest }
   }
 }
 
-pub fn basis_of(mix: Mix, verdicts: [Verdict], tolerance: Tolerance) -> Basis {
+pub fn basis_of(
+  mix: Mix,
+  verdicts: [Verdict],
+  tolerance: Tolerance,
+  mistyped: [BatchKey],
+) -> Basis {
   latest = verdicts.last_where(verdict => {
     verdict.outcome is :withdrawn
-      or (has_same_materials(mix, verdict.tile.mix) and matches(mix, verdict.tile.mix, tolerance))
+      or (has_same_materials(mix, verdict.tile.mix)
+        and matches(mix, verdict.tile.mix, tolerance)
+        and not verdict.is_void(mistyped))
   }) else return :no_tile
 
   match latest.outcome {
     :withdrawn => :no_tile
     :failed => :failed(latest.tile.number)
-    :passed if tile_that_ran(mix, verdicts) is some(number) => :has_run(number)
+    :passed if tile_that_ran(mix, verdicts, mistyped) is some(number) => :has_run(number)
+    :passed if has_mistyped(mix, mistyped) => :mistyped
     :passed => :passed(latest.tile.number)
   }
 }
@@ -55,29 +72,41 @@ pub spec fn standing_by_the_rules(
   mix: [Portion],
   verdicts: [Verdict],
   tolerance: Tolerance,
+  mistyped: [BatchKey],
 ) -> Standing {
   opaque  // The proofs about lists only need this to be the same for the same bucket.
 
   is_passed = any i, verdict in verdicts {
     verdict.outcome is :passed
-      and counts_for(mix, verdicts, tolerance, i)
-      and every j in i + 1..verdicts.size { not counts_for(mix, verdicts, tolerance, j) }
+      and counts_for(mix, verdicts, tolerance, mistyped, i)
+      and every j in i + 1..verdicts.size { not counts_for(mix, verdicts, tolerance, mistyped, j) }
   }
 
   if is_passed {
-    return if has_run(mix, verdicts) { :needs_retest } else { :approved }
+    is_doubtful = has_run(mix, verdicts, mistyped) or has_marked_batch(mix, mistyped)
+    return if is_doubtful { :needs_retest } else { :approved }
   }
 
-  if any i in 0..verdicts.size { counts_for(mix, verdicts, tolerance, i) } { return :refused }
+  if any i in 0..verdicts.size { counts_for(mix, verdicts, tolerance, mistyped, i) } {
+    return :refused
+  }
+
   last = verdicts.last() else return :untested
   if last.outcome is :passed { :needs_retest } else { :refused }
 }
 
 // This verdict is from after the latest withdrawal, on a tile that has just the bucket's materials
-// and is within the tolerance of it.
-spec fn counts_for(mix: [Portion], verdicts: [Verdict], tolerance: Tolerance, at: Int) -> Bool {
+// and is within the tolerance of it. If it's a pass, the tile has no marked batch.
+spec fn counts_for(
+  mix: [Portion],
+  verdicts: [Verdict],
+  tolerance: Tolerance,
+  mistyped: [BatchKey],
+  at: Int,
+) -> Bool {
   tested = verdicts.get(at)?.tile.mix else return false
   is_current = every j in at..verdicts.size { verdicts[j].outcome is not :withdrawn }
   is_near = every component: Component { not has_strayed(mix, tested, tolerance, component) }
-  is_current and is_near and not has_other_materials(mix, tested)
+  is_trusted = verdicts[at].outcome is not :passed or not has_marked_batch(tested, mistyped)
+  is_current and is_near and is_trusted and not has_other_materials(mix, tested)
 }

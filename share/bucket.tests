@@ -9,7 +9,10 @@ fn with_lime(lime: Percent) -> Mix { [portion(100, Percentages { lime })] }
 fn after(history: [(Outcome, Percent)], bucket: Mix) -> (Standing, Basis) {
   var verdicts = history.map(((outcome, lime)) => verdict_on(with_lime(lime), outcome))
   for i in 0..verdicts.size { verdicts[i].tile.number = i + 1 }
-  (bucket_standing(bucket, verdicts, usual_tolerance), basis_of(bucket, verdicts, usual_tolerance))
+  (
+    bucket_standing(bucket, verdicts, usual_tolerance, []),
+    basis_of(bucket, verdicts, usual_tolerance, []),
+  )
 }
 
 test "the last tile within the tolerance decides, and no other" {

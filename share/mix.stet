@@ -132,3 +132,18 @@ pub spec fn has_other_materials(now: [Portion], tested: [Portion]) -> Bool {
 
   is_added or is_removed
 }
+
+// `mistyped` has the batches that a keeper has marked.
+pub fn Portion.is_mistyped(self, mistyped: [BatchKey]) -> Bool {
+  mistyped.any(key => key.1 == @batch_number and key.0 == @material_id)
+}
+
+pub fn has_mistyped(mix: Mix, mistyped: [BatchKey]) -> Bool {
+  claim result == has_marked_batch(mix, mistyped)
+
+  mix.any(portion => portion.is_mistyped(mistyped))
+}
+
+pub spec fn has_marked_batch(mix: [Portion], mistyped: [BatchKey]) -> Bool {
+  any it in mix { mistyped.has((it.material_id, it.batch_number)) }
+}

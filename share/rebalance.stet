@@ -1,7 +1,7 @@
 // Looks for weights that bring a glaze back within tolerance of its tested tile, as after a new
 // batch. A rough search proposes them, and the exact comparison decides.
 import ./components { Component, Percentages, Tolerance }
-import ./mix { Grams, Mix, Portion, Tenths, makeup_of }
+import ./mix { BatchKey, Grams, Mix, Portion, Tenths, makeup_of }
 import ./standing { Verdict, latest_pass, standing_of, tile_that_ran }
 
 // Each move is half a percent of the total weight.
@@ -13,13 +13,20 @@ const max_moves = 60
 const comfortable_strain = 0.5 * 0.5 * 0.5 * 0.5
 
 // None doesn't show that there are no such weights, since the search may miss them.
-pub fn rebalance(today: Mix, verdicts: [Verdict], tolerance: Tolerance) -> Mix? {
+pub fn rebalance(
+  today: Mix,
+  verdicts: [Verdict],
+  tolerance: Tolerance,
+  mistyped: [BatchKey],
+) -> Mix? {
   claim if result is some(suggested) { is_reweighing(suggested, today) }
-  claim if result is some(suggested) { standing_of(suggested, verdicts, tolerance) is :approved }
+  claim if result is some(suggested) {
+    standing_of(suggested, verdicts, tolerance, mistyped) is :approved
+  }
 
   pass = try latest_pass(verdicts)
-  proposed = search(today, makeup_of(pass.tile.mix), verdicts, tolerance)
-  if standing_of(proposed, verdicts, tolerance) is :approved { proposed } else { none }
+  proposed = search(today, makeup_of(pass.tile.mix), verdicts, tolerance, mistyped)
+  if standing_of(proposed, verdicts, tolerance, mistyped) is :approved { proposed } else { none }
 }
 
 // The page copies just the grams, by position, so each line has to keep its material and batch. The
@@ -38,13 +45,19 @@ spec fn is_reweighing(suggested: [Portion], today: [Portion]) -> Bool {
 }
 
 // Keeps making whichever move helps most, and doesn't settle for a makeup that has run.
-fn search(start: Mix, target: Percentages, verdicts: [Verdict], tolerance: Tolerance) -> Mix {
+fn search(
+  start: Mix,
+  target: Percentages,
+  verdicts: [Verdict],
+  tolerance: Tolerance,
+  mistyped: [BatchKey],
+) -> Mix {
   var best: Mix = start
   for _ in 0..max_moves {
     invariant is_reweighing(best, start)
 
     current = strain(best, target, tolerance)
-    if current <= comfortable_strain and tile_that_ran(best, verdicts) is none { break }
+    if current <= comfortable_strain and tile_that_ran(best, verdicts, mistyped) is none { break }
     next = moves_from(best, start).min_by(moved => strain(moved, target, tolerance)) else break
     if strain(next, target, tolerance) >= current { break }
     best = next

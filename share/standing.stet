@@ -3,8 +3,8 @@ import json { Json }
 import time
 import ./components { Component, Tolerance }
 import ./mix {
-  Mix, Portion, has_other_materials, has_same_makeup, has_same_materials, has_strayed, matches,
-  matches_exactly,
+  BatchKey, Mix, Portion, has_marked_batch, has_mistyped, has_other_materials, has_same_makeup,
+  has_same_materials, has_strayed, matches, matches_exactly,
 }
 import ./words { Note }
 
@@ -21,16 +21,27 @@ pub data Verdict { tile: Tile, outcome: Outcome, date: time.Date, note: Note, ke
 pub Tile is Json
 pub Verdict is Json
 
+// Nobody knows what was in a tile of a mistyped batch, so its pass vouches for no makeup.
+pub fn Verdict.is_void(self, mistyped: [BatchKey]) -> Bool {
+  @outcome is :passed and has_mistyped(@tile.mix, mistyped)
+}
+
 // These are in the order that the register lists them.
 pub type Standing = needs_retest | refused | approved | untested
 
-// A standing is never saved, so it can't fall behind a batch, a recipe or the tolerance.
-pub fn standing_of(today: Mix, verdicts: [Verdict], tolerance: Tolerance) -> Standing {
+// A standing is never saved, so it can't fall behind a batch, a mark, a recipe or the tolerance.
+pub fn standing_of(
+  today: Mix,
+  verdicts: [Verdict],
+  tolerance: Tolerance,
+  mistyped: [BatchKey],
+) -> Standing {
   claim (result is :approved)
     == (verdicts.last() is some(last)
       and last.outcome is :passed
+      and not has_marked_batch(last.tile.mix, mistyped)
       and not has_other_materials(today, last.tile.mix)
-      and not has_run(today, verdicts)
+      and not has_run(today, verdicts, mistyped)
       and every component: Component {
         not has_strayed(today, last.tile.mix, tolerance, component)
       })
@@ -46,28 +57,37 @@ pub fn standing_of(today: Mix, verdicts: [Verdict], tolerance: Tolerance) -> Sta
   }
 
   // Nor does a makeup that the keeper has last seen run, whatever else has passed.
-  claim if result is :approved { not has_run(today, verdicts) }
+  claim if result is :approved { not has_run(today, verdicts, mistyped) }
 
   if verdicts.is_empty() { return :untested }
   if latest_pass(verdicts) is none { return :refused }
-  if lapse_of(today, verdicts, tolerance) is none { :approved } else { :needs_retest }
+  if lapse_of(today, verdicts, tolerance, mistyped) is none { :approved } else { :needs_retest }
 }
 
-pub type Lapse = other_materials | strayed | has_run(tile_number: Int)
+pub type Lapse = mistyped | other_materials | strayed | has_run(tile_number: Int)
 
 // The first reason why a glaze needs a retest, or none if it has any other standing.
-pub fn lapse_of(today: Mix, verdicts: [Verdict], tolerance: Tolerance) -> Lapse? {
+pub fn lapse_of(
+  today: Mix,
+  verdicts: [Verdict],
+  tolerance: Tolerance,
+  mistyped: [BatchKey],
+) -> Lapse? {
   pass = try latest_pass(verdicts)
+  if pass.is_void(mistyped) { return :mistyped }
   if not has_same_materials(today, pass.tile.mix) { return :other_materials }
   if not matches(today, pass.tile.mix, tolerance) { return :strayed }
-  :has_run(try tile_that_ran(today, verdicts))
+  :has_run(try tile_that_ran(today, verdicts, mistyped))
 }
 
-// The number of the latest tile of just this makeup, if it failed or was withdrawn.
-pub fn tile_that_ran(mix: Mix, verdicts: [Verdict]) -> Int? {
-  claim (result is not none) == has_run(mix, verdicts)
+// The number of the latest tile of just this makeup that counts, if it failed or was withdrawn.
+pub fn tile_that_ran(mix: Mix, verdicts: [Verdict], mistyped: [BatchKey]) -> Int? {
+  claim (result is not none) == has_run(mix, verdicts, mistyped)
 
-  latest = try verdicts.last_where(verdict => matches_exactly(mix, verdict.tile.mix))
+  latest = try verdicts.last_where(verdict => {
+    matches_exactly(mix, verdict.tile.mix) and not verdict.is_void(mistyped)
+  })
+
   if latest.outcome is :passed { none } else { latest.tile.number }
 }
 
@@ -94,13 +114,16 @@ spec fn is_open_pass(verdicts: [Verdict], at: Int) -> Bool {
     and every j in at + 1..verdicts.size { verdicts[j].outcome is :failed }
 }
 
-// A tile of just this makeup failed or was withdrawn, and none has passed since.
-pub spec fn has_run(mix: [Portion], verdicts: [Verdict]) -> Bool {
+// A tile of just this makeup failed or was withdrawn, and none without a marked batch has passed
+// since.
+pub spec fn has_run(mix: [Portion], verdicts: [Verdict], mistyped: [BatchKey]) -> Bool {
   any i, verdict in verdicts {
     verdict.outcome is not :passed
       and has_same_makeup(mix, verdict.tile.mix)
       and every j in i + 1..verdicts.size {
-        not (verdicts[j].outcome is :passed and has_same_makeup(mix, verdicts[j].tile.mix))
+        not (verdicts[j].outcome is :passed
+          and has_same_makeup(mix, verdicts[j].tile.mix)
+          and not has_marked_batch(verdicts[j].tile.mix, mistyped))
       }
   }
 }

@@ -59,7 +59,8 @@ fn changed_buckets(staff: Staff, db: State, tolerance: Tolerance) -> List<Label>
     if bucket.is_empty { return none }
     label = try label_of(db, number)
     verdicts = access.verdicts_of(db, keeper, bucket.glaze_id)
-    standing = bucket_standing(access.contents_of(keeper, bucket).mix, verdicts, tolerance)
+    standing =
+      bucket_standing(access.contents_of(keeper, bucket).mix, verdicts, tolerance, db.marks())
     if standing != label.standing { some(Label { ..label, standing }) } else { none }
   })
 }
@@ -76,7 +77,7 @@ fn changed_standings(
   access.readable_entries(db, User.of_staff(staff)).filter_map(entry => {
     summary = Summary(db, entry)
     mix: Mix = db.mix_of(entry.recipe).map(imagined)
-    standing = standing_of(mix, entry.verdicts, tolerance)
+    standing = standing_of(mix, entry.verdicts, tolerance, db.marks())
     prove if db.is_valid() {
       truth.standing_today(db, entry.id) == summary.standing
         and truth.standing_if(db, entry.id, tolerance, imagined) == standing

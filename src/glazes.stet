@@ -1,7 +1,7 @@
 // What a glaze's potter and the keeper are shown of it.
 import server/backend { Staff, User }
 import ../share/components { Tolerance }
-import ../share/mix { Mix }
+import ../share/mix { BatchKey, Mix }
 import ../share/standing { Standing, Tile, Verdict, standing_of }
 import ./access { Entry }
 import ./account
@@ -9,7 +9,7 @@ import ./recipes { Written }
 import ./state { State }
 import ./truth
 
-// `mix` is the recipe as it would be mixed today.
+// `mix` is the recipe as it would be mixed today. `mistyped` has every marked batch in the book.
 pub data Sheet {
   key id: Text,
   potter: Text,
@@ -17,6 +17,7 @@ pub data Sheet {
   written: Written,
   mix: Mix,
   tolerance: Tolerance,
+  mistyped: List<BatchKey>,
   standing: Standing,
   tile: Tile?,
   verdicts: List<Verdict>,
@@ -34,13 +35,15 @@ fn Sheet.new(db: State, user: User, entry: Entry) -> Sheet {
     written: Written(entry),
     mix,
     tolerance: db.tolerance,
-    standing: standing_of(mix, entry.verdicts, db.tolerance),
+    mistyped: db.marks(),
+    standing: standing_of(mix, entry.verdicts, db.tolerance, db.marks()),
     tile: entry.tile,
     verdicts: entry.verdicts,
   }
 }
 
-// All that's on the sheet is from the rows of the glaze that it names, and from today's tolerance.
+// All that's on the sheet is from the rows of the glaze that it names, and from today's tolerance
+// and marks.
 spec fn Sheet.is_true(self, db: State) -> Bool {
   glaze = db.glazes.row(@id) else return false
   recipe = state.inside(db.recipes.row(@id)) else return false
@@ -48,6 +51,7 @@ spec fn Sheet.is_true(self, db: State) -> Bool {
     and db.names.row(glaze.potter_id) == @potter
     and @mix == truth.mixed_today(db, recipe)
     and @tolerance == db.tolerance
+    and @mistyped == truth.marks(db)
     and truth.standing_today(db, @id) == @standing
     and @tile == state.inside(db.tiles.row(@id))
     and @verdicts == truth.verdicts_on(db, @id)
@@ -103,7 +107,7 @@ pub fn Summary.new(db: State, entry: Entry) -> Summary {
     id: entry.id,
     name: entry.name,
     potter: account.name_of(db, entry.potter_id),
-    standing: standing_of(db.mix_of(entry.recipe), entry.verdicts, db.tolerance),
+    standing: standing_of(db.mix_of(entry.recipe), entry.verdicts, db.tolerance, db.marks()),
   }
 }
 

@@ -4,7 +4,6 @@ import tasks
 import server/scenarios { anonymous, kill, start }
 import ../share/components { Percentages }
 import ../share/standing { Standing }
-import ./account { joined }
 import ./batches
 import ./firings
 import ./forecasts
@@ -126,6 +125,7 @@ test "a bucket of a marked batch needs a retest, and stays in its batch's list a
     expect here.record_bucket(jade, first_batch: 2) == 3
     for _ in 0..2 {
       expect standings(here, jade)[1..] == [:approved, :needs_retest, :needs_retest]
+      expect here.buckets(jade).map(it => it.basis) == [:mistyped, :mistyped, :passed(1)]
       trail = here.keeper.send(Server.batches.trails(here.ash))[1]
       expect trail.buckets.map(it => (it.number, it.standing, it.loads.size))
         == [(2, :needs_retest, 1), (3, :needs_retest, 0)]

@@ -131,6 +131,12 @@ pub fn State.is_anothers_past_name(self, name: Str, glaze_id: Str) -> Bool {
   @past_names.all_with_key(it => it.name, name_key(name)).keys().any(key => key.0 != glaze_id)
 }
 
+pub fn State.marks(self) -> List<BatchKey> {
+  claim result == truth.marks(self)
+
+  @mistyped.all().to_list().map(entry => entry.0)
+}
+
 // Their numbers, lowest first.
 pub fn State.buckets_of(self, glaze_id: Str) -> List<Int> {
   claim every number: Int {

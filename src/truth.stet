@@ -3,7 +3,7 @@
 import server/backend { User }
 import ../share/bucket { standing_by_the_rules }
 import ../share/components { Component, Percentages, Tolerance }
-import ../share/mix { Portion, has_other_materials, has_strayed }
+import ../share/mix { BatchKey, Portion, has_marked_batch, has_other_materials, has_strayed }
 import ../share/recipe { Recipe }
 import ../share/standing { Standing, Verdict, has_run }
 import ./roles { Role }
@@ -26,10 +26,12 @@ pub spec fn verdicts_on(db: State, glaze_id: Str) -> [Verdict] {
   state.inside(db.verdicts.row(glaze_id)) else []
 }
 
+pub spec fn marks(db: State) -> [BatchKey] { db.mistyped.entries().map(entry => entry.0) }
+
 // This is none for a glaze that has no recipe.
 pub spec fn standing_today(db: State, glaze_id: Str) -> Standing? {
   recipe = try state.inside(db.recipes.row(glaze_id))
-  standing_from(mixed_today(db, recipe), verdicts_on(db, glaze_id), db.tolerance)
+  standing_from(mixed_today(db, recipe), verdicts_on(db, glaze_id), db.tolerance, marks(db))
 }
 
 // Its standing under another tolerance, with each portion of today's mix as it's `imagined`.
@@ -40,15 +42,29 @@ pub spec fn standing_if(
   imagined: fn(Portion) -> Portion,
 ) -> Standing? {
   recipe = try state.inside(db.recipes.row(glaze_id))
-  standing_from(mixed_today(db, recipe).map(imagined), verdicts_on(db, glaze_id), tolerance)
+  standing_from(
+    mixed_today(db, recipe).map(imagined),
+    verdicts_on(db, glaze_id),
+    tolerance,
+    marks(db),
+  )
 }
 
-pub spec fn standing_from(mix: [Portion], verdicts: [Verdict], tolerance: Tolerance) -> Standing {
+pub spec fn standing_from(
+  mix: [Portion],
+  verdicts: [Verdict],
+  tolerance: Tolerance,
+  mistyped: [BatchKey],
+) -> Standing {
   opaque  // The proofs about lists only need this to be the same for the same glaze.
 
   last = verdicts.last() else return :untested
   if last.outcome is not :passed { return :refused }
-  if has_other_materials(mix, last.tile.mix) or has_run(mix, verdicts) { return :needs_retest }
+  if has_marked_batch(last.tile.mix, mistyped) { return :needs_retest }
+  if has_other_materials(mix, last.tile.mix) or has_run(mix, verdicts, mistyped) {
+    return :needs_retest
+  }
+
   has_moved = any component: Component { has_strayed(mix, last.tile.mix, tolerance, component) }
   if has_moved { :needs_retest } else { :approved }
 }
@@ -57,7 +73,7 @@ pub spec fn standing_from(mix: [Portion], verdicts: [Verdict], tolerance: Tolera
 pub spec fn bucket_standing_if(db: State, number: Int, tolerance: Tolerance) -> Standing? {
   bucket = try db.buckets.row(number)
   contents = try state.inside(some(bucket.contents))
-  standing_by_the_rules(contents.mix, verdicts_on(db, bucket.glaze_id), tolerance)
+  standing_by_the_rules(contents.mix, verdicts_on(db, bucket.glaze_id), tolerance, marks(db))
 }
 
 pub spec fn bucket_standing_today(db: State, number: Int) -> Standing? {

@@ -1,7 +1,8 @@
 #!/bin/sh
 # Fills the built server with more than a village would: 500 approved glazes of 20 materials each,
 # with 50 batches of every material. Each has 4 buckets, and there are 500 loads of 40 and one of
-# them all. One more batch then has to end every glaze's approval, and no bucket's.
+# them all. One more batch then has to end every glaze's approval, and no bucket's. Then
+# nearly every batch is marked as mistyped.
 PYTHONPATH="$(dirname "$0")" exec python3 -B - <<'END'
 import time, urllib.error
 import built_server
@@ -70,4 +71,20 @@ with built_server.as_keeper() as server:
         raise AssertionError("A load of unknown buckets was saved.")
     except urllib.error.HTTPError as refusal:
         assert ", ".join(map(str, unknown)) in refusal.read().decode()
+
+    # The tiles and half of the buckets are of batch 50, and every earlier one is marked.
+    for id in materials:
+        for batch_number in range(1, 50):
+            call("materials/set_mistyped", id=id, batch_number=batch_number, is_mistyped=True)
+    assert timed("materials/mistyped", id=materials[0]) == list(range(1, 50))
+    listed = [bucket for listing in timed("register/list") for bucket in listing["buckets"]]
+    assert [bucket["standing"] for bucket in listed] == ["approved", "approved", "needs_retest", "needs_retest"] * 500
+    assert len(timed("forecasts/of_tolerance", tolerance={"lime": 2})["glazes"]) == 500
+    assert len(timed("glazes/mine")) == 500
+    assert len(timed("batches/trails", material_id=materials[0])) == 51
+    assert timed("loads/record", numbers=buckets[0::4] + buckets[1::4]) == 502
+
+    timed("materials/set_mistyped", id=materials[0], batch_number=50, is_mistyped=True)
+    assert {label["standing"] for label in timed("loads/look_up", numbers=buckets)} == {"needs_retest"}
+    assert timed("forecasts/of_tolerance", tolerance={"lime": 2}) == {"glazes": [], "buckets": []}
 END

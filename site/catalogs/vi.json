@@ -45,6 +45,7 @@
   "site/src/bucket_list.Say.passed: Approved by tile {number}.": "Được duyệt theo mẫu {number}.",
   "site/src/bucket_list.Say.failed: Refused by tile {number}.": "Không được duyệt theo mẫu {number}.",
   "site/src/bucket_list.Say.has_run: Its makeup is exactly that of tile {number}, which failed or had its approval withdrawn.": "Thành phần giống hệt mẫu {number}, là mẫu không đạt hoặc đã bị thu hồi phê duyệt.",
+  "site/src/bucket_list.Say.mistyped: A tile like it passed, but the bucket's own figures are wrong. Record it again with the right batch.": "Có mẫu giống xô này đã đạt, nhưng số liệu của chính xô này bị sai. Hãy ghi lại xô với lô đúng.",
   "site/src/bucket_list.Say.no_tile: No tile that still counts has its materials and is within the tolerance of it.": "Không có mẫu còn hiệu lực nào cùng nguyên liệu và nằm trong dung sai so với xô này.",
   "site/src/bucket_list.Say.mark_empty: Mark it empty": "Đánh dấu đã hết",
   "site/src/bucket_list.Say.mark_empty_of: Mark bucket {number} empty": "Đánh dấu đã hết xô {number}",

@@ -70,7 +70,9 @@ view BucketForm(sheet: Sheet, stock: List<Material>, on.close) {
       if @picked is some(picked) {
         <p class="bucket-outlook" role="status">
           "{say(:outlook)} "
-          <StandingBadge standing={bucket_standing(picked, sheet.verdicts, sheet.tolerance)}/>
+          <StandingBadge
+            standing={bucket_standing(picked, sheet.verdicts, sheet.tolerance, sheet.mistyped)}
+          />
         </p>
       }
       <footer>

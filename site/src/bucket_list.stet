@@ -19,6 +19,7 @@ table Say                          | text: Literal? {
   passed(number: Int)              | `Approved by tile {number}.`
   failed(number: Int)              | `Refused by tile {number}.`
   has_run(number: Int)             | `Its makeup is exactly that of tile {number}, which failed or had its approval withdrawn.`
+  mistyped                         | `A tile like it passed, but the bucket's own figures are wrong. Record it again with the right batch.`
   no_tile                          | `No tile that still counts has its materials and is within the tolerance of it.`
   loads(count: Int, numbers: Text) | `{count, plural, one {In load {numbers}.} other {In loads {numbers}.}}`
   mark_empty                       | `Mark it empty`
@@ -71,6 +72,7 @@ fn explanation(bucket: BucketSheet) -> Say {
     :passed(number) => :passed(number)
     :failed(number) => :failed(number)
     :has_run(number) => :has_run(number)
+    :mistyped => :mistyped
     :no_tile => :no_tile
   }
 }

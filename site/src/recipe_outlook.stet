@@ -54,10 +54,10 @@ pub view RecipeOutlook(stock: List<Material>, edit recipe: Draft<Written>, saved
 
 view ApprovalOutlook(typed: Mix, sheet: Sheet, on.suggest: Mix) {
   var tried_in_vain: Mix? = none
-  live outlook = standing_of(typed, sheet.verdicts, sheet.tolerance)
+  live outlook = standing_of(typed, sheet.verdicts, sheet.tolerance, sheet.mistyped)
 
   fn suggest() {
-    match rebalance(typed, sheet.verdicts, sheet.tolerance) {
+    match rebalance(typed, sheet.verdicts, sheet.tolerance, sheet.mistyped) {
       some(suggested) => on.suggest(suggested)
       none => @tried_in_vain = typed
     }
@@ -65,7 +65,7 @@ view ApprovalOutlook(typed: Mix, sheet: Sheet, on.suggest: Mix) {
 
   <div class="row outlook" role="status">
     if @outlook is :approved { <strong class="success">{say(:holds)}</strong> }
-    if lapse_of(typed, sheet.verdicts, sheet.tolerance) is some(:other_materials) {
+    if lapse_of(typed, sheet.verdicts, sheet.tolerance, sheet.mistyped) is some(:other_materials) {
       <strong class="warning">{say(:other_materials)}</strong>
     } else if @outlook is :needs_retest {
       <strong class="warning">{say(:lapses)}</strong>

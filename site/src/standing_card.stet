@@ -35,7 +35,7 @@ Say is translated
 
 fn advice(sheet: Sheet) -> Say {
   match sheet.standing {
-    :needs_retest => match lapse_of(sheet.mix, sheet.verdicts, sheet.tolerance) {
+    :needs_retest => match lapse_of(sheet.mix, sheet.verdicts, sheet.tolerance, sheet.mistyped) {
       some(:other_materials) => :other_materials
       some(:has_run(number)) => :has_run(number)
       else => :needs_retest

@@ -78,7 +78,7 @@ pub view OutdatedTile(sheet: Sheet, tile: Tile) {
 fn would_approve(sheet: Sheet, tile: Tile) -> Bool {
   date = village_date(tile.handed_in_at)
   pass = Verdict { tile, outcome: :passed, date, note: "", keeper: "" }
-  standing_of(sheet.mix, sheet.verdicts + [pass], sheet.tolerance) is :approved
+  standing_of(sheet.mix, sheet.verdicts + [pass], sheet.tolerance, sheet.mistyped) is :approved
 }
 
 pub view WithdrawButton(id: Text, pass: Verdict, waiting: Tile?) {
