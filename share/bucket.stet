@@ -110,3 +110,22 @@ spec fn counts_for(
   is_trusted = verdicts[at].outcome is not :passed or not has_marked_batch(tested, mistyped)
   is_current and is_near and is_trusted and not has_other_materials(mix, tested)
 }
+
+// A mark only takes passes away, so it can't uncover an approval.
+pub proof fn more_marks_approve_no_more(
+  mix: Mix,
+  verdicts: [Verdict],
+  tolerance: Tolerance,
+  fewer: [BatchKey],
+  more: [BatchKey],
+) {
+  require every key in fewer { more.has(key) }
+  claim if standing_by_the_rules(mix, verdicts, tolerance, more) is :approved {
+    standing_by_the_rules(mix, verdicts, tolerance, fewer) is :approved
+  }
+
+  prove if has_run(mix, verdicts, fewer) { has_run(mix, verdicts, more) }
+  prove if bucket_standing(mix, verdicts, tolerance, more) is :approved {
+    bucket_standing(mix, verdicts, tolerance, fewer) is :approved
+  }
+}

@@ -36,7 +36,7 @@ pub fn public_standing(db: State, id: Str) -> Standing {
     db.mix_of(recipe),
     state.inside(db.verdicts.get(id)) else [],
     db.tolerance,
-    db.marks(),
+    db.mistyped,
   )
 }
 
@@ -49,7 +49,7 @@ pub fn public_bucket_standing(db: State, number: Int) -> Standing {
     contents.mix,
     state.inside(db.verdicts.get(bucket.glaze_id)) else [],
     db.tolerance,
-    db.marks(),
+    db.mistyped,
   )
 }
 

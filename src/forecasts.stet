@@ -5,7 +5,7 @@ import ../share/bucket { bucket_standing }
 import ../share/components { Analysis, Tolerance }
 import ../share/mix { Mix, Portion }
 import ../share/standing { standing_of }
-import ./access
+import ./access { Entry }
 import ./buckets { Label, label_of }
 import ./glazes { Summary }
 import ./state { State }
@@ -60,7 +60,7 @@ fn changed_buckets(staff: Staff, db: State, tolerance: Tolerance) -> List<Label>
     label = try label_of(db, number)
     verdicts = access.verdicts_of(db, keeper, bucket.glaze_id)
     standing =
-      bucket_standing(access.contents_of(keeper, bucket).mix, verdicts, tolerance, db.marks())
+      bucket_standing(access.contents_of(keeper, bucket).mix, verdicts, tolerance, db.mistyped)
     if standing != label.standing { some(Label { ..label, standing }) } else { none }
   })
 }
@@ -74,17 +74,26 @@ fn changed_standings(
 ) -> List<Summary> {
   claim if db.is_valid() { is_forecast(result, staff, db, tolerance, imagined) }
 
-  access.readable_entries(db, User.of_staff(staff)).filter_map(entry => {
-    summary = Summary(db, entry)
-    mix: Mix = db.mix_of(entry.recipe).map(imagined)
-    standing = standing_of(mix, entry.verdicts, tolerance, db.marks())
-    prove if db.is_valid() {
-      truth.standing_today(db, entry.id) == summary.standing
-        and truth.standing_if(db, entry.id, tolerance, imagined) == standing
-    }
+  access.readable_entries(db, User.of_staff(staff))
+    .filter_map(entry => changed_standing(db, entry, tolerance, imagined))
+}
 
-    if standing != summary.standing { some(Summary { ..summary, standing }) } else { none }
-  })
+fn changed_standing(
+  db: State,
+  entry: Entry,
+  tolerance: Tolerance,
+  imagined: fn(Portion) -> Portion,
+) -> Summary? {
+  claim if db.is_valid() and entry.is_saved_in(db) {
+    forecast = truth.standing_if(db, entry.id, tolerance, imagined)
+    (result is none) == (forecast == truth.standing_today(db, entry.id))
+      and if result is some(summary) { summary.id == entry.id and forecast == summary.standing }
+  }
+
+  summary = Summary(db, entry)
+  mix: Mix = db.mix_of(entry.recipe).map(imagined)
+  standing = standing_of(mix, entry.verdicts, tolerance, db.mistyped)
+  if standing != summary.standing { some(Summary { ..summary, standing }) } else { none }
 }
 
 spec fn is_forecast(

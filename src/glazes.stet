@@ -35,8 +35,8 @@ fn Sheet.new(db: State, user: User, entry: Entry) -> Sheet {
     written: Written(entry),
     mix,
     tolerance: db.tolerance,
-    mistyped: db.marks(),
-    standing: standing_of(mix, entry.verdicts, db.tolerance, db.marks()),
+    mistyped: db.mistyped,
+    standing: standing_of(mix, entry.verdicts, db.tolerance, db.mistyped),
     tile: entry.tile,
     verdicts: entry.verdicts,
   }
@@ -51,7 +51,7 @@ spec fn Sheet.is_true(self, db: State) -> Bool {
     and db.names.row(glaze.potter_id) == @potter
     and @mix == truth.mixed_today(db, recipe)
     and @tolerance == db.tolerance
-    and @mistyped == truth.marks(db)
+    and @mistyped == db.mistyped
     and truth.standing_today(db, @id) == @standing
     and @tile == state.inside(db.tiles.row(@id))
     and @verdicts == truth.verdicts_on(db, @id)
@@ -107,7 +107,7 @@ pub fn Summary.new(db: State, entry: Entry) -> Summary {
     id: entry.id,
     name: entry.name,
     potter: account.name_of(db, entry.potter_id),
-    standing: standing_of(db.mix_of(entry.recipe), entry.verdicts, db.tolerance, db.marks()),
+    standing: standing_of(db.mix_of(entry.recipe), entry.verdicts, db.tolerance, db.mistyped),
   }
 }
 

@@ -55,7 +55,7 @@ export mutation update(_: Staff, edit db: State, id: Text, change: Edit<Details>
 
 // The numbers of the material's batches that are marked as mistyped, lowest first.
 export query mistyped(_: User, db: State, id: Text) -> List<Int> {
-  db.mistyped.all().under(id).keys().map(key => key.1)
+  db.mistyped.filter(key => key.0 == id).map(key => key.1).sorted()
 }
 
 export mutation set_mistyped(
@@ -71,11 +71,8 @@ export mutation set_mistyped(
     fail calls.invalid("This batch is in use. Record the right figures as a new batch first.")
   }
 
-  if is_mistyped {
-    db.mistyped.put((id, batch_number), ())
-  } else {
-    db.mistyped.remove((id, batch_number))
-  }
+  db.mistyped.retain(key => key != (id, batch_number))
+  if is_mistyped { db.mistyped.push((id, batch_number)) }
 }
 
 pub fn find(db: State, id: Str) -> Material {

@@ -1,13 +1,16 @@
 // Proofs that nothing is approved by a batch that's marked as mistyped. They're about the standings
 // in truth.stet, which every list, forecast and load is proved to go by.
+import server/backend { Staff }
+import ../share/bucket { more_marks_approve_no_more }
 import ../share/components { Component, Tolerance }
-import ../share/mix { Portion, has_other_materials, has_strayed }
+import ../share/mix { BatchKey, Portion, has_other_materials, has_strayed }
+import ./materials
 import ./state { State }
 import ./truth
 
-// This reads the table itself, and shares no helper with the rules.
+// This shares no helper with the rules.
 spec fn is_unmarked(db: State, mix: [Portion]) -> Bool {
-  every it in mix { db.mistyped.row((it.material_id, it.batch_number)) is none }
+  every it in mix { not db.mistyped.has((it.material_id, it.batch_number)) }
 }
 
 // This holds whatever the mix and the tolerance, and so of a forecast too.
@@ -36,5 +39,43 @@ pub proof fn no_bucket_rests_on_a_mark(db: State, number: Int, tolerance: Tolera
             not has_strayed(contents.mix, verdict.tile.mix, tolerance, component)
           }
       }
+  }
+}
+
+// Marking a batch, or undoing that, changes that one mark and nothing else. Nothing calls these.
+pub fn marking_rewrites_nothing(staff: Staff, edit db: State, key: BatchKey, is_mistyped: Bool) {
+  claim identical(db, State { ..old db, mistyped: db.mistyped })
+  claim every it: BatchKey {
+    db.mistyped.has(it)
+      == if succeeds and it == key { is_mistyped } else { (old db).mistyped.has(it) }
+  }
+
+  materials.set_mistyped(staff, edit db, key.0, key.1, is_mistyped)
+}
+
+pub fn marking_approves_nothing(staff: Staff, edit db: State, key: BatchKey) {
+  claim every id: Text {
+    if truth.standing_today(db, id) is some(:approved) {
+      truth.standing_today(old db, id) is some(:approved)
+    }
+  }
+
+  claim every number: Int {
+    if truth.bucket_standing_today(db, number) is some(:approved) {
+      truth.bucket_standing_today(old db, number) is some(:approved)
+    }
+  }
+
+  spec was = db
+  marking_rewrites_nothing(staff, edit db, key, true)
+  prove every number: Int {
+    if truth.bucket_standing_today(db, number) is some(:approved) {
+      truth.bucket_standing_today(was, number) is some(:approved)
+    }
+  } by {
+    if db.buckets.row(number) is some(bucket) and state.inside(some(bucket.contents)) is some(it) {
+      verdicts = truth.verdicts_on(db, bucket.glaze_id)
+      more_marks_approve_no_more(it.mix, verdicts, db.tolerance, was.mistyped, db.mistyped)
+    }
   }
 }

@@ -82,8 +82,8 @@ pub type State {
   pub materials: store.Table<Text, Material, store.InMemory, MaterialIndexes> = store.Table(),
   pub tolerance: Tolerance = usual_tolerance,
 
-  // The batches that a keeper has marked as mistyped.
-  pub mistyped: store.Table<BatchKey, ()> = store.Table(),
+  // The batches that a keeper has marked. There are few, and every standing reads them all.
+  pub mistyped: List<BatchKey> = [],
 
   // By user id, the keeper who last sent their invitation. They may have accepted it since.
   pub inviters: store.Table<Text, Text> = store.Table(),
@@ -129,12 +129,6 @@ pub fn State.is_anothers_past_name(self, name: Str, glaze_id: Str) -> Bool {
   }
 
   @past_names.all_with_key(it => it.name, name_key(name)).keys().any(key => key.0 != glaze_id)
-}
-
-pub fn State.marks(self) -> List<BatchKey> {
-  claim result == truth.marks(self)
-
-  @mistyped.all().to_list().map(entry => entry.0)
 }
 
 // Their numbers, lowest first.

@@ -163,9 +163,9 @@ fn broken_by_marks(user_id: Str, was: [BatchKey], now: [BatchKey]) -> Text? {
   role: Role = if user_id == "keeper" { :keeper } else { :potter }
   var before = sample_state(), tx = saved_state.fake_tx(user_id, Moment.epoch(), role.rank())
   before.materials.put("ash", Material { ..ash, batches: [first_batch, first_batch] })
+  before.mistyped = was
   var after = copy before
-  for key in was { before.mistyped.put(key, ()) }
-  for key in now { after.mistyped.put(key, ()) }
+  after.mistyped = now
   saved_state.run_rules(before, after, edit tx)
   tx.broken_rule.map(rule => "{rule.text()}")
 }

@@ -26,12 +26,10 @@ pub spec fn verdicts_on(db: State, glaze_id: Str) -> [Verdict] {
   state.inside(db.verdicts.row(glaze_id)) else []
 }
 
-pub spec fn marks(db: State) -> [BatchKey] { db.mistyped.entries().map(entry => entry.0) }
-
 // This is none for a glaze that has no recipe.
 pub spec fn standing_today(db: State, glaze_id: Str) -> Standing? {
   recipe = try state.inside(db.recipes.row(glaze_id))
-  standing_from(mixed_today(db, recipe), verdicts_on(db, glaze_id), db.tolerance, marks(db))
+  standing_from(mixed_today(db, recipe), verdicts_on(db, glaze_id), db.tolerance, db.mistyped)
 }
 
 // Its standing under another tolerance, with each portion of today's mix as it's `imagined`.
@@ -46,7 +44,7 @@ pub spec fn standing_if(
     mixed_today(db, recipe).map(imagined),
     verdicts_on(db, glaze_id),
     tolerance,
-    marks(db),
+    db.mistyped,
   )
 }
 
@@ -73,7 +71,7 @@ pub spec fn standing_from(
 pub spec fn bucket_standing_if(db: State, number: Int, tolerance: Tolerance) -> Standing? {
   bucket = try db.buckets.row(number)
   contents = try state.inside(some(bucket.contents))
-  standing_by_the_rules(contents.mix, verdicts_on(db, bucket.glaze_id), tolerance, marks(db))
+  standing_by_the_rules(contents.mix, verdicts_on(db, bucket.glaze_id), tolerance, db.mistyped)
 }
 
 pub spec fn bucket_standing_today(db: State, number: Int) -> Standing? {
