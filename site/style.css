@@ -78,6 +78,7 @@ main section { border-top-color: var(--glaze, var(--border)) }
 .with-forecast { --column-width: 24rem; align-items: start }
 .forecast .jar { width: 2.5rem; height: 2.5rem }
 .forecast[aria-busy=true] { opacity: .5 }
+.mark { font-size: .875em; font-weight: normal }
 
 /* Loads */
 .loads td:last-child { flex-basis: 100% }

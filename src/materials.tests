@@ -78,8 +78,8 @@ test "a new batch takes over, and the earlier one stays on record" with test_tab
     expect tab.is_visible("These add up to 74.25%.")
     tab.click("Put this batch in use")
     expect rows_of(tab, "Batches") == [
-      "Batch 2 In use Mar 1, 2027 · Bakery | 20.00 | 5.00 | 34.25 | 4.00 | 10.00 | 1.00 | ",
-      "Batch 1 Mar 1, 2027 | 20.00 | 5.00 | 40.00 | 4.00 | 10.00 | 1.00 | ",
+      "Batch 2 In use Mar 1, 2027 · Bakery Mark as mistyped | 20.00 | 5.00 | 34.25 | 4.00 | 10.00 | 1.00 | ",
+      "Batch 1 Mar 1, 2027 Mark as mistyped | 20.00 | 5.00 | 40.00 | 4.00 | 10.00 | 1.00 | ",
     ]
 
     tab.click("Materials")

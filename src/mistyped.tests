@@ -1,9 +1,11 @@
 // A keeper marks a batch whose figures were mistyped, and nothing is approved by those figures.
 import calls { Seen }
 import tasks
-import server/scenarios { anonymous, kill, start }
+import test_tabs { BrowserTab, css }
+import server/scenarios { anonymous, becomes_true, kill, start }
 import ../share/components { Percentages }
 import ../share/standing { Standing }
+import ./account { joined }
 import ./batches
 import ./firings
 import ./forecasts
@@ -12,7 +14,7 @@ import ./register
 import ./main { play }
 import ./materials
 import ./people { invited }
-import ./village { Village, pass }
+import ./village { Village, pass, rows_of }
 
 with scenarios
 
@@ -196,5 +198,49 @@ test "a pass of a marked batch clears no failed makeup" {
     here.reweigh(jade, 500, 500)
     expect standings(here, jade) == [:needs_retest, :needs_retest]
     expect here.buckets(jade)[0].basis == :has_run(1)
+  })
+}
+
+// ## Through the page
+
+test "the keeper marks a batch and undoes that, and a neighbor sees the mark" with test_tabs {
+  play(() => {
+    (here, _) = corrected()
+    address = "/materials/{here.ash}"
+    (office, next_door) = (here.keeper.open_tab(address), joined("minh").open_tab(address))
+    office.click("Mark batch 3 as mistyped")
+    office.click(css("dialog button", text: "Mark as mistyped"))
+    expect office.screen().contains(in_use) and marks(here) == []
+
+    office.click("Mark batch 2 as mistyped")
+    office.click(css("dialog button", text: "Mark as mistyped"))
+    expect rows_of(office, "Glazes that have it") == ["Jade | lan | Needs retest"]
+    expect becomes_true(15s, () => next_door.is_visible("Mistyped"))
+    expect rows_of(next_door, "Batches") == [
+      "Batch 3 In use Mar 1, 2027 | 20.00 | 5.00 | 40.00 | 0.00 | 0.00 | 0.00 | ",
+      "Batch 2 Mistyped Mar 1, 2027 | 20.00 | 5.00 | 46.00 | 0.00 | 0.00 | 0.00 | ",
+      "Batch 1 Mar 1, 2027 | 20.00 | 5.00 | 40.00 | 0.00 | 0.00 | 0.00 | ",
+    ]
+    next_door.click("Register")
+    expect next_door.texts(css(".is-needs_retest .name, .listed-buckets li"))
+      == ["Jade", "Bucket 1 Needs retest"]
+    expect not next_door.screen().contains("Ash")
+
+    office.click("Undo the mark on batch 2")
+    office.click(css("dialog button", text: "Undo the mark"))
+    expect rows_of(office, "Glazes that have it") == ["Jade | lan | Approved"]
+    expect not office.is_visible("Mistyped")
+  })
+}
+
+test "a keeper's answer doesn't undo a mark that another made meanwhile" with test_tabs {
+  play(() => {
+    (here, _) = corrected()
+    office = here.keeper.open_tab("/materials/{here.ash}")
+    office.click("Mark batch 2 as mistyped")
+    here.mark_ash(2)
+    expect becomes_true(15s, () => office.count(css(".mistyped")) == 1)
+    office.click(css("dialog button", text: "Mark as mistyped"))
+    expect marks(here) == [2]
   })
 }

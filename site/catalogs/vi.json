@@ -8,6 +8,7 @@
   "site/src/account_screen.Say.change_password: Change password": "Đổi mật khẩu",
   "site/src/account_screen.Say.password_changed: Your password has been changed.": "Đã đổi mật khẩu của bạn.",
   "site/src/analysis_table.Say.makeup: Makeup": "Thành phần",
+  "site/src/analysis_table.Say.mistyped: Mistyped": "Ghi nhầm",
   "site/src/app.Say.go_home: Go to the register": "Về sổ men",
   "site/src/batch_fields.Say.source: Where this batch came from": "Nguồn gốc của lô này",
   "site/src/batch_fields.Say.total: These add up to {figure}%.": "Tổng cộng {figure}%.",
@@ -122,6 +123,14 @@
   "site/src/material_screen.Say.batch: Batch": "Lô",
   "site/src/material_screen.Say.numbered: Batch {number}": "Lô {number}",
   "site/src/material_screen.Say.in_use: In use": "Đang dùng",
+  "site/src/material_screen.Say.mark: Mark as mistyped": "Đánh dấu ghi nhầm",
+  "site/src/material_screen.Say.mark_of: Mark batch {number} as mistyped": "Đánh dấu ghi nhầm lô {number}",
+  "site/src/material_screen.Say.ask_mark: Were batch {number}'s figures mistyped?": "Số liệu của lô {number} bị ghi nhầm?",
+  "site/src/material_screen.Say.mark_detail: While it's marked, no tile that has it approves anything, and no bucket that has it is approved. Its figures stay, and everyone sees the mark.": "Khi còn dấu này, mẫu có lô đó không được dùng để duyệt, và xô có lô đó không được duyệt. Số liệu vẫn giữ nguyên, và mọi người đều thấy dấu.",
+  "site/src/material_screen.Say.unmark: Undo the mark": "Bỏ dấu ghi nhầm",
+  "site/src/material_screen.Say.unmark_of: Undo the mark on batch {number}": "Bỏ dấu ghi nhầm của lô {number}",
+  "site/src/material_screen.Say.ask_unmark: Were batch {number}'s figures right after all?": "Số liệu của lô {number} thật ra là đúng?",
+  "site/src/material_screen.Say.unmark_detail: Its tiles will count again, and its buckets may be approved.": "Các mẫu có lô này sẽ được tính lại, và các xô có lô này có thể được duyệt.",
   "site/src/material_screen.Say.used_by: Glazes that have it": "Các men có nguyên liệu này",
   "site/src/material_screen.Say.used_by_you: Your glazes that have it": "Men của bạn có nguyên liệu này",
   "site/src/material_screen.Say.editor: Edit this material": "Sửa nguyên liệu này",
@@ -145,6 +154,7 @@
   "site/src/new_batch_screen.Say.title: New batch of {name}": "Lô mới: {name}",
   "site/src/new_batch_screen.Say.about: Once it's saved, every glaze that has this material is worked out from these figures. Buckets keep the batches that they were mixed from.": "Sau khi lưu, mọi men có nguyên liệu này sẽ được tính theo các số liệu dưới đây. Các xô vẫn giữ lô đã dùng khi pha.",
   "site/src/new_batch_screen.Say.save: Put this batch in use": "Dùng lô này",
+  "site/src/new_batch_screen.Say.correcting: If this corrects a mistyped batch, mark that one as mistyped once you've saved this.": "Nếu lô này sửa cho một lô bị ghi nhầm, hãy đánh dấu ghi nhầm lô đó sau khi lưu.",
   "site/src/new_load_screen.Say.title: Record a load": "Ghi mẻ nung",
   "site/src/new_load_screen.Say.about: Enter every bucket that its pots were dipped in. A load can't be changed once it's saved.": "Hãy nhập mọi xô men đã dùng để nhúng đồ trong mẻ này. Mẻ nung đã lưu thì không sửa được.",
   "site/src/new_load_screen.Say.numbers: Bucket numbers": "Số của các xô",

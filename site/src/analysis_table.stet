@@ -7,6 +7,7 @@ import ./makeup { MakeupBar, component_name, figure }
 
 table Say | text: Literal? {
   makeup  | `Makeup`
+  mistyped | `Mistyped`
 }
 
 Say is translated
@@ -18,12 +19,14 @@ pub data AnalysisRow {
   badge: Text?,
   remark: Text? = none,
   material_id: Text? = none,
+  batch_number: Int? = none,
+  is_mistyped: Bool = false,
 }
 
 pub AnalysisRow is fields.Fields
 
-// `heading` is over the first column.
-pub view AnalysisTable(rows: List<AnalysisRow>, label: Str, heading: Str, sort: Str = "") {
+// `heading` is over the first column, and `actions` goes under each row's name.
+pub view AnalysisTable(rows: List<AnalysisRow>, label: Str, heading: Str, sort: Str = "", actions: view(AnalysisRow) = view(_row) {}) {
   live columns = columns_under(heading)
   live table = data_table.table(rows, row => row.name, @columns, default_sort: sort)
 
@@ -33,6 +36,7 @@ pub view AnalysisTable(rows: List<AnalysisRow>, label: Str, heading: Str, sort: 
         {figure(row.analysis.get(component))}
       } else if field == "name" {
         <RowName row={row}/>
+        actions(row)
       } else {
         <MakeupBar makeup={row.analysis}/>
       }
@@ -49,6 +53,7 @@ view RowName(row: AnalysisRow) {
       "{row.name}"
     }
     if row.badge is some(badge) { <span class="badge">" {badge}"</span> }
+    if row.is_mistyped { <span class="badge danger mistyped">" {say(:mistyped)}"</span> }
   </div>
   if row.remark is some(remark) { <small class="aside">" {remark}"</small> }
 }

@@ -24,6 +24,14 @@ table Say               | text: Literal? {
   batch                 | `Batch`
   numbered(number: Int) | `Batch {number}`
   in_use                | `In use`
+  mark | `Mark as mistyped`
+  mark_of(number: Int) | `Mark batch {number} as mistyped`
+  ask_mark(number: Int) | `Were batch {number}'s figures mistyped?`
+  mark_detail | `While it's marked, no tile that has it approves anything, and no bucket that has it is approved. Its figures stay, and everyone sees the mark.`
+  unmark | `Undo the mark`
+  unmark_of(number: Int) | `Undo the mark on batch {number}`
+  ask_unmark(number: Int) | `Were batch {number}'s figures right after all?`
+  unmark_detail | `Its tiles will count again, and its buckets may be approved.`
   used_by               | `Glazes that have it`
   used_by_you           | `Your glazes that have it`
   editor                | `Edit this material`
@@ -38,6 +46,7 @@ Say is translated
 view MaterialScreen(id: Text) at "/materials/{id}" in Shell {
   live me = await Server.account.me()
   live shown = await Server.materials.one(id)
+  live mistyped = await Server.materials.mistyped(id)
   live made_with_it = await Server.glazes.summaries(id)
   live trails = await Server.batches.trails(id)
   var is_editing = false
@@ -51,7 +60,13 @@ view MaterialScreen(id: Text) at "/materials/{id}" in Shell {
     }
   </Heading>
   if @shown.is_retired { <p class="alert">{say(:is_retired)}</p> }
-  <AnalysisTable rows={batch_rows(@shown.batches)} label={say(:batches)} heading={say(:batch)}/>
+  <AnalysisTable rows={batch_rows(@shown.batches, @mistyped)} label={say(:batches)} heading={say(:batch)}>
+    view actions(row) {
+      if @me.is_keeper and row.batch_number is some(number) {
+        <MarkButton material_id={id} number={number} is_mistyped={row.is_mistyped}/>
+      }
+    }
+  </AnalysisTable>
   <GlazeTable
     title={say(if @me.is_keeper { :used_by } else { :used_by_you })}
     summaries={@made_with_it}
@@ -62,7 +77,7 @@ view MaterialScreen(id: Text) at "/materials/{id}" in Shell {
   }
 }
 
-fn batch_rows(batches: [Batch]) -> List<AnalysisRow> {
+fn batch_rows(batches: [Batch], mistyped: [Int]) -> List<AnalysisRow> {
   var rows = List<AnalysisRow>()
   for i, batch in reverse batches {
     day = locale.date(village_date(batch.recorded_at))
@@ -71,10 +86,33 @@ fn batch_rows(batches: [Batch]) -> List<AnalysisRow> {
       analysis: batch.analysis,
       badge: if i + 1 == batches.size { say(:in_use) } else { none },
       remark: if batch.source.is_blank() { day } else { "{day} · {batch.source}" },
+      batch_number: i + 1,
+      is_mistyped: mistyped.has(i + 1),
     })
   }
 
   rows
+}
+
+view MarkButton(material_id: Text, number: Int, is_mistyped: Bool) {
+  // `wanted` is fixed at the press, so another keeper's mark can't turn the answer around.
+  fn ask(wanted: Bool) {
+    if await dialog.confirm(
+      say(if wanted { :ask_mark(number) } else { :ask_unmark(number) }),
+      detail: say(if wanted { :mark_detail } else { :unmark_detail }),
+      accept: say(if wanted { :mark } else { :unmark }),
+    ) {
+      await Server.materials.set_mistyped(material_id, number, wanted)
+    }
+  }
+
+  <button
+    class="link mark"
+    aria-label={say(if is_mistyped { :unmark_of(number) } else { :mark_of(number) })}
+    on.click={await ask(not is_mistyped)}
+  >
+    " {say(if is_mistyped { :unmark } else { :mark })}"
+  </button>
 }
 
 view MaterialEditor(saved: Material, on.close) {

@@ -11,6 +11,7 @@ import ./layout { Heading, KeepersOnly }
 table Say           | text: Literal? {
   title(name: Text) | `New batch of {name}`
   about             | `Once it's saved, every glaze that has this material is worked out from these figures. Buckets keep the batches that they were mixed from.`
+  correcting | `If this corrects a mistyped batch, mark that one as mistyped once you've saved this.`
   save              | `Put this batch in use`
   cancel            | `Cancel`
 }
@@ -35,6 +36,7 @@ view NewBatchScreen(id: Text) at "/materials/{id}/new-batch" in KeepersOnly {
       }
     >
       <BatchFields batch={edit @batch}/>
+      <p class="muted">{say(:correcting)}</p>
       <footer>
         <button type="button" on.click={router.push("/materials/{id}")}>{say(:cancel)}</button>
         <button class="primary">{say(:save)}</button>
