@@ -110,6 +110,7 @@ main section { border-top-color: var(--glaze, var(--border)) }
 
 .changes > p { font-weight: 500 }
 .changes > ul { margin: .25rem 0 0; padding-inline-start: 1.25rem; list-style: disc }
+p.mistyped { overflow-wrap: anywhere }
 .note { white-space: pre-line; overflow-wrap: anywhere }
 .scale { display: flex; align-items: center; gap: .5rem }
 .scale input { width: 6.5rem; text-align: end }

@@ -12,7 +12,7 @@ import ./forecasts
 import ./loads
 import ./register
 import ./main { play }
-import ./materials
+import ./materials { NewBatch }
 import ./people { invited }
 import ./village { Village, pass, rows_of }
 
@@ -242,5 +242,100 @@ test "a keeper's answer doesn't undo a mark that another made meanwhile" with te
     expect becomes_true(15s, () => office.count(css(".mistyped")) == 1)
     office.click(css("dialog button", text: "Mark as mistyped"))
     expect marks(here) == [2]
+  })
+}
+
+const ash_2 = "Batch 2 of Ash is marked as mistyped."
+
+test "a card names its tile's marked batches, and no weights are suggested" with test_tabs {
+  play(() => {
+    (here, jade) = corrected()
+    here.reweigh(jade, 500, 500)
+    (tab, editor) = (here.lan.open_tab("/glazes/{jade}"), here.lan.open_tab("/glazes/{jade}/edit"))
+    link = "Edit the recipe, and the book can suggest weights"
+    expect tab.is_visible(link) and editor.is_visible("Suggest weights")
+    expect [tab, editor].all(it => it.count(css(".comparison")) == 1)
+
+    here.mark_ash(1)
+    here.mark_ash(2)
+    expect becomes_true(15s, () => tab.texts(css(".mistyped")) == [ash_2])
+    expect tab.has_text(css(".standing-card"), "had a batch whose figures were mistyped")
+    expect not tab.is_visible(link) and tab.texts(css(".buckets .standing")) == ["Needs retest"]
+    expect becomes_true(15s, () => not editor.is_visible("Suggest weights"))
+    editor.type("Grams of Ash", "550")
+    editor.type("Grams of Clay", "450")
+    expect editor.texts(css(".outlook"))
+      == ["Its tile had a mistyped batch, so it needs a retest whatever the weights."]
+    expect [tab, editor].all(it => it.count(css(".comparison")) == 0)
+
+    next_batch = NewBatch { analysis: Percentages { silica: 50, alumina: 25 } }
+    here.keeper.send(Server.materials.add_batch(here.clay, Seen.of(1), next_batch))
+    here.keeper.send(Server.materials.set_mistyped(here.clay, 1, true))
+    here.remix(jade, [(here.add_borax(), 500)])
+    tab.reload()
+    expect tab.texts(css(".standing-card .mistyped"))
+      == [ash_2, "Batch 1 of Clay is marked as mistyped."]
+    expect tab.has_text(css(".standing-card"), "had a batch whose figures were mistyped")
+  })
+}
+
+test "a bucket of a marked batch can be recorded, and its card names the batch" with test_tabs {
+  play(() => {
+    here = Village.plain()
+    jade = here.approved_glaze("Jade", ash: 500, clay: 500)
+    here.deliver_ash(41)
+    here.deliver_ash(40)
+    here.mark_ash(2)
+    tab = here.lan.open_tab("/glazes/{jade}")
+    tab.click("Record a bucket")
+    expect tab.texts(css("dialog .mistyped, .bucket-outlook .badge")) == ["Approved"]
+    tab.type("Batch of Ash", "Batch 2, of Mar 1, 2027")
+    expect tab.texts(css("dialog .mistyped, .bucket-outlook .badge")) == [ash_2, "Needs retest"]
+    tab.click("Save the bucket")
+    expect tab.texts(css(".buckets .standing, .basis, .mistyped")) == [
+      "Needs retest",
+      "A tile like it passed, but the bucket's own figures are wrong. Record it again with the right batch.",
+      ash_2,
+    ]
+  })
+}
+
+test "the keeper is warned that a tile of a marked batch won't approve its glaze" with test_tabs {
+  play(() => {
+    here = Village.plain()
+    jade = here.approved_glaze("Jade", ash: 500, clay: 500)
+    here.deliver_ash(41)
+    _ = here.hand_in(jade)
+    here.deliver_ash(40)
+    office = here.keeper.open_tab("/firings")
+    expect office.texts(css(".warning")) == []
+    here.mark_ash(2)
+    warning = "This tile has a batch that's marked as mistyped, so a pass won't approve the glaze."
+    expect becomes_true(15s, () => office.texts(css(".warning")) == [warning])
+    expect here.lan.open_tab("/glazes/{jade}").texts(css(".warning")) == [warning]
+
+    office.click("Record the firing of Jade")
+    expect office.texts(css("dialog .warning")) == [warning]
+    office.click("It passed")
+    office.click("Save the verdict")
+    expect rows_of(office, "Every glaze") == ["Jade | lan | Needs retest"]
+  })
+}
+
+test "a card names the failed tile that only a marked batch's pass had cleared" with test_tabs {
+  play(() => {
+    here = Village.plain()
+    jade = here.add_glaze("Jade", ash: 500, clay: 500)
+    here.fire(jade, has_passed: false)
+    here.deliver_ash(40)
+    here.fire(jade)
+    here.deliver_ash(40)
+    here.mark_ash(2)
+    here.reweigh(jade, 510, 490)
+    here.fire(jade)
+    here.reweigh(jade, 500, 500)
+    tab = here.lan.open_tab("/glazes/{jade}")
+    expect tab.has_text(css(".standing-card"), "Its makeup is exactly that of tile 1,")
+    expect tab.count(css(".mistyped")) == 0
   })
 }

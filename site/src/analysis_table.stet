@@ -5,8 +5,8 @@ import extra/data_table
 import ../../share/components { Component, Percentages }
 import ./makeup { MakeupBar, component_name, figure }
 
-table Say | text: Literal? {
-  makeup  | `Makeup`
+table Say  | text: Literal? {
+  makeup   | `Makeup`
   mistyped | `Mistyped`
 }
 
@@ -26,7 +26,13 @@ pub data AnalysisRow {
 pub AnalysisRow is fields.Fields
 
 // `heading` is over the first column, and `actions` goes under each row's name.
-pub view AnalysisTable(rows: List<AnalysisRow>, label: Str, heading: Str, sort: Str = "", actions: view(AnalysisRow) = view(_row) {}) {
+pub view AnalysisTable(
+  rows: List<AnalysisRow>,
+  label: Str,
+  heading: Str,
+  sort: Str = "",
+  actions: view(AnalysisRow) = view(_row) {},
+) {
   live columns = columns_under(heading)
   live table = data_table.table(rows, row => row.name, @columns, default_sort: sort)
 
@@ -53,7 +59,9 @@ view RowName(row: AnalysisRow) {
       "{row.name}"
     }
     if row.badge is some(badge) { <span class="badge">" {badge}"</span> }
-    if row.is_mistyped { <span class="badge danger mistyped">" {say(:mistyped)}"</span> }
+    if row.is_mistyped {
+      <span class="badge danger mistyped">" {say(:mistyped)}"</span>
+    }
   </div>
   if row.remark is some(remark) { <small class="aside">" {remark}"</small> }
 }

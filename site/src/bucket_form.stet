@@ -11,6 +11,7 @@ import ../../share/village_time { village_date }
 import ../../src/buckets { Line }
 import ../../src/glazes { Sheet }
 import ./makeup { in_grams }
+import ./mistyped_batches { MistypedBatches }
 import ./standings { StandingBadge }
 
 table Say                       | text: Literal? {
@@ -68,6 +69,7 @@ view BucketForm(sheet: Sheet, stock: List<Material>, on.close) {
         </label>
       }
       if @picked is some(picked) {
+        <MistypedBatches of={picked} mistyped={sheet.mistyped} stock={stock}/>
         <p class="bucket-outlook" role="status">
           "{say(:outlook)} "
           <StandingBadge

@@ -2,11 +2,12 @@
 import locale
 import messages
 import ../../share/material { Material }
-import ../../share/mix { makeup_of }
+import ../../share/mix { BatchKey, makeup_of }
 import ../../src/buckets { BucketSheet }
 import ../../src/glazes { Sheet }
 import ./bucket_form { RecordBucketButton }
 import ./makeup { Figures }
+import ./mistyped_batches { MistypedBatches }
 import ./standings { StandingBadge }
 import ./verdict_list { Portions }
 
@@ -39,13 +40,23 @@ pub view BucketList(sheet: Sheet, recorded: List<BucketSheet>, stock: List<Mater
     if recorded.is_empty() { <p class="muted">{say(:none_yet)}</p> }
     <ol class="buckets">
       for bucket in recorded {
-        <BucketCard bucket={bucket} stock={stock} is_mine={sheet.is_mine}/>
+        <BucketCard
+          bucket={bucket}
+          mistyped={sheet.mistyped}
+          stock={stock}
+          is_mine={sheet.is_mine}
+        />
       }
     </ol>
   </section>
 }
 
-view BucketCard(bucket: BucketSheet, stock: List<Material>, is_mine: Bool) {
+view BucketCard(
+  bucket: BucketSheet,
+  mistyped: List<BatchKey>,
+  stock: List<Material>,
+  is_mine: Bool,
+) {
   <li class="stack is-{bucket.standing.name}" class.emptied={bucket.is_empty}>
     <div class="row">
       <h3>{say(:numbered(bucket.number))}</h3>
@@ -54,6 +65,7 @@ view BucketCard(bucket: BucketSheet, stock: List<Material>, is_mine: Bool) {
       <small class="muted end">{locale.date(bucket.contents.recorded_on)}</small>
     </div>
     <p class="basis">{say(explanation(bucket))}</p>
+    <MistypedBatches of={bucket.contents.mix} mistyped={mistyped} stock={stock}/>
     <div class="portions"><Portions of={bucket.contents.mix} stock={stock}/></div>
     <Figures of={makeup_of(bucket.contents.mix)} unit="%"/>
     if not bucket.loads.is_empty() {

@@ -4,7 +4,8 @@ import messages
 import extra/data_table { column }
 import ../../share/components { Component, Hundredths, Tolerance }
 import ../../share/mix { Mix, is_within, makeup_of, share_of }
-import ../../share/standing { Verdict, latest_pass }
+import ../../share/standing { latest_pass }
+import ../../src/glazes { Sheet }
 import ./makeup { ComponentName, Figures, MakeupBar, figure }
 
 table Say            | text: Literal? {
@@ -22,10 +23,11 @@ table Say            | text: Literal? {
 
 Say is translated
 
-pub view MakeupReport(today: Mix, verdicts: List<Verdict>, tolerance: Tolerance) {
+// A mistyped tile isn't compared, or a mix could read as within a tolerance that it's really past.
+pub view MakeupReport(today: Mix, sheet: Sheet) {
   <MakeupBar makeup={makeup_of(today)}/>
-  if latest_pass(verdicts) is some(pass) {
-    <Comparison today={today} tested={pass.tile.mix} tolerance={tolerance}/>
+  if latest_pass(sheet.verdicts) is some(pass) and not pass.is_void(sheet.mistyped) {
+    <Comparison today={today} tested={pass.tile.mix} tolerance={sheet.tolerance}/>
   } else {
     <Figures of={makeup_of(today)} unit="%"/>
   }

@@ -48,7 +48,7 @@ view GlazeScreen(id: Text) at "/glazes/{id}" in Shell {
   <StandingCard sheet={@sheet} stock={@stock} is_keeper={@me.is_keeper}/>
   <section>
     <h2>{say(:makeup)}</h2>
-    <MakeupReport today={@sheet.mix} verdicts={@sheet.verdicts} tolerance={@sheet.tolerance}/>
+    <MakeupReport today={@sheet.mix} sheet={@sheet}/>
   </section>
   <div class="columns">
     <section>

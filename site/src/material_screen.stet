@@ -15,30 +15,30 @@ import ./batch_trails { BatchTrails }
 import ./glaze_table { GlazeTable }
 import ./layout { Field, Heading, Shell }
 
-table Say               | text: Literal? {
-  about                 | `Every batch that the village has had, newest first.`
-  change                | `Edit`
-  new_batch             | `Record a new batch`
-  is_retired            | `This material is retired. It stays in the recipes that have it.`
-  batches               | `Batches`
-  batch                 | `Batch`
-  numbered(number: Int) | `Batch {number}`
-  in_use                | `In use`
-  mark | `Mark as mistyped`
-  mark_of(number: Int) | `Mark batch {number} as mistyped`
-  ask_mark(number: Int) | `Were batch {number}'s figures mistyped?`
-  mark_detail | `While it's marked, no tile that has it approves anything, and no bucket that has it is approved. Its figures stay, and everyone sees the mark.`
-  unmark | `Undo the mark`
-  unmark_of(number: Int) | `Undo the mark on batch {number}`
+table Say                 | text: Literal? {
+  about                   | `Every batch that the village has had, newest first.`
+  change                  | `Edit`
+  new_batch               | `Record a new batch`
+  is_retired              | `This material is retired. It stays in the recipes that have it.`
+  batches                 | `Batches`
+  batch                   | `Batch`
+  numbered(number: Int)   | `Batch {number}`
+  in_use                  | `In use`
+  mark                    | `Mark as mistyped`
+  mark_of(number: Int)    | `Mark batch {number} as mistyped`
+  ask_mark(number: Int)   | `Were batch {number}'s figures mistyped?`
+  mark_detail             | `While it's marked, no tile that has it approves anything, and no bucket that has it is approved. Its figures stay, and everyone sees the mark.`
+  unmark                  | `Undo the mark`
+  unmark_of(number: Int)  | `Undo the mark on batch {number}`
   ask_unmark(number: Int) | `Were batch {number}'s figures right after all?`
-  unmark_detail | `Its tiles will count again, and its buckets may be approved.`
-  used_by               | `Glazes that have it`
-  used_by_you           | `Your glazes that have it`
-  editor                | `Edit this material`
-  name                  | `Name`
-  retire                | `Retired, so that it can't be added to a recipe`
-  save                  | `Save`
-  cancel                | `Cancel`
+  unmark_detail           | `Its tiles will count again, and its buckets may be approved.`
+  used_by                 | `Glazes that have it`
+  used_by_you             | `Your glazes that have it`
+  editor                  | `Edit this material`
+  name                    | `Name`
+  retire                  | `Retired, so that it can't be added to a recipe`
+  save                    | `Save`
+  cancel                  | `Cancel`
 }
 
 Say is translated
@@ -60,7 +60,11 @@ view MaterialScreen(id: Text) at "/materials/{id}" in Shell {
     }
   </Heading>
   if @shown.is_retired { <p class="alert">{say(:is_retired)}</p> }
-  <AnalysisTable rows={batch_rows(@shown.batches, @mistyped)} label={say(:batches)} heading={say(:batch)}>
+  <AnalysisTable
+    rows={batch_rows(@shown.batches, @mistyped)}
+    label={say(:batches)}
+    heading={say(:batch)}
+  >
     view actions(row) {
       if @me.is_keeper and row.batch_number is some(number) {
         <MarkButton material_id={id} number={number} is_mistyped={row.is_mistyped}/>

@@ -11,7 +11,7 @@ import ./layout { Heading, KeepersOnly }
 table Say           | text: Literal? {
   title(name: Text) | `New batch of {name}`
   about             | `Once it's saved, every glaze that has this material is worked out from these figures. Buckets keep the batches that they were mixed from.`
-  correcting | `If this corrects a mistyped batch, mark that one as mistyped once you've saved this.`
+  correcting        | `If this corrects a mistyped batch, mark that one as mistyped once you've saved this.`
   save              | `Put this batch in use`
   cancel            | `Cancel`
 }

@@ -18,6 +18,7 @@ table Say             | text: Literal? {
   holds               | `With these weights, the approval holds.`
   lapses              | `With these weights, it needs a retest.`
   other_materials     | `With these materials, it needs a retest.`
+  mistyped            | `Its tile had a mistyped batch, so it needs a retest whatever the weights.`
   suggest             | `Suggest weights`
   none_found          | `The book found no weights that would do. Hand in a new tile.`
 }
@@ -43,7 +44,7 @@ pub view RecipeOutlook(stock: List<Material>, edit recipe: Draft<Written>, saved
           sheet={sheet}
           on.suggest={for i, portion in value { @recipe.ingredients[i].grams.set(portion.grams) }}
         />
-        <MakeupReport today={typed} verdicts={sheet.verdicts} tolerance={sheet.tolerance}/>
+        <MakeupReport today={typed} sheet={sheet}/>
       } else {
         <MakeupBar makeup={makeup_of(typed)}/>
         <Figures of={makeup_of(typed)} unit="%"/>
@@ -55,6 +56,7 @@ pub view RecipeOutlook(stock: List<Material>, edit recipe: Draft<Written>, saved
 view ApprovalOutlook(typed: Mix, sheet: Sheet, on.suggest: Mix) {
   var tried_in_vain: Mix? = none
   live outlook = standing_of(typed, sheet.verdicts, sheet.tolerance, sheet.mistyped)
+  live lapse = lapse_of(typed, sheet.verdicts, sheet.tolerance, sheet.mistyped)
 
   fn suggest() {
     match rebalance(typed, sheet.verdicts, sheet.tolerance, sheet.mistyped) {
@@ -65,7 +67,9 @@ view ApprovalOutlook(typed: Mix, sheet: Sheet, on.suggest: Mix) {
 
   <div class="row outlook" role="status">
     if @outlook is :approved { <strong class="success">{say(:holds)}</strong> }
-    if lapse_of(typed, sheet.verdicts, sheet.tolerance, sheet.mistyped) is some(:other_materials) {
+    if @lapse is some(:mistyped) {
+      <strong class="warning">{say(:mistyped)}</strong>
+    } else if @lapse is some(:other_materials) {
       <strong class="warning">{say(:other_materials)}</strong>
     } else if @outlook is :needs_retest {
       <strong class="warning">{say(:lapses)}</strong>

@@ -3,6 +3,7 @@ import calls
 import messages
 import widgets/dialog
 import widgets/toasts
+import ../../share/mix { has_mistyped }
 import ../../share/standing { Tile, Verdict, standing_of }
 import ../../share/village_time { village_date }
 import ../../src/firings
@@ -14,6 +15,7 @@ table Say                              | text: Literal? {
   judge_glaze(name: Text)              | `Record the firing of {name}`
   judge_title(name: Text, number: Int) | `{name}, tile {number}`
   outdated                             | `This glaze no longer matches its tile. Even if the tile passes, it will need a retest.`
+  mistyped                             | `This tile has a batch that's marked as mistyped, so a pass won't approve the glaze.`
   result                               | `How did it come out?`
   passed                               | `It passed`
   failed                               | `It failed`
@@ -70,9 +72,13 @@ pub view JudgeButton(sheet: Sheet, tile: Tile) {
   }
 }
 
-// Warns that a batch or the recipe has moved on while a tile was waiting.
+// Warns that a batch or the recipe has moved on, or a batch was marked, while a tile was waiting.
 pub view OutdatedTile(sheet: Sheet, tile: Tile) {
-  if not would_approve(sheet, tile) { <p class="warning">{say(:outdated)}</p> }
+  if has_mistyped(tile.mix, sheet.mistyped) {
+    <p class="warning">{say(:mistyped)}</p>
+  } else if not would_approve(sheet, tile) {
+    <p class="warning">{say(:outdated)}</p>
+  }
 }
 
 fn would_approve(sheet: Sheet, tile: Tile) -> Bool {
