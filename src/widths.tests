@@ -1,8 +1,9 @@
 // What a potter weighs from has to show whole on any screen. These run in Chromium, for its layout.
 import test_tabs { BrowserTab, css }
 import server/scenarios
+import ../share/components { Percentages }
 import ./main { play }
-import ./village { Village }
+import ./village { Village, add_material }
 
 with scenarios, test_tabs
 
@@ -34,5 +35,52 @@ test "a recipe's weights and its makeup's result show whole" {
       tab.type(language.wanted, "25000")
       expect shows_whole(tab, width, css("td", text: language.scaled), 2)
     }
+  })
+}
+
+// Every 20 px, and on both sides of the widths at which the layout changes.
+fn widths() -> List<Int> {
+  List.filled_by(48, i => 360 + 20 * i) + [641, 768, 769, 1920]
+}
+
+// Nothing has to be scrolled to sideways, and no cell or field is cut off.
+fn expect_whole_at_any_width(tab: BrowserTab) {
+  boxes = css("html, .data-table, th, td, .portions, .changes, .ingredient input, dialog")
+  var too_narrow = List<Int>()
+  for width in widths() {
+    tab.resize(width, 800)
+    if tab.overflows_horizontally(boxes) { too_narrow.push(width) }
+  }
+
+  expect too_narrow == []
+}
+
+test "the longest names, weights and shifts show whole wherever a recipe does" {
+  set_time_limit(5m)
+  play(() => {
+    (here, language) = (Village.plain(), each(Language.en, :vi))
+    one_word = add_material(here.keeper, "W".repeat(60), Percentages { magnesia: 100 })
+    words = add_material(here.keeper, "Tro nghiêng ".repeat(5), Percentages { alkalis: 100 })
+    jade = here.add_glaze("Jade")
+    here.remix(jade, [(one_word, 0.1), (words, 100_000), (here.ash, 0.1)])
+    here.fire(jade)
+    here.remix(jade, [(one_word, 99_999.9), (words, 0.1), (here.ash, 0.1)])
+    _ = here.record_bucket(jade)
+    for _ in 2..=100 { here.deliver_ash(40) }
+
+    tab = here.lan.open_tab("/glazes/{jade}?lang={language.name}")
+    tab.click(css("summary"))
+    expect tab.count(css(".over")) == 2
+    for wanted in ["", "100000"] {
+      tab.type(language.wanted, wanted)
+      expect_whole_at_any_width(tab)
+    }
+
+    tab.click(css("section > header > button"))
+    expect tab.count(css("dialog select")) == 3
+    expect_whole_at_any_width(tab)
+    tab.visit("/glazes/{jade}/edit?lang={language.name}")
+    expect tab.count(css(".over")) == 2
+    expect_whole_at_any_width(tab)
   })
 }
