@@ -108,6 +108,7 @@ main section { border-top-color: var(--glaze, var(--border)) }
   .standing-card > .stack { grid-column: 2 }
 }
 
+.changes { overflow-wrap: anywhere }
 .changes > p { font-weight: 500 }
 .changes > ul { margin: .25rem 0 0; padding-inline-start: 1.25rem; list-style: disc }
 p.mistyped { overflow-wrap: anywhere }
@@ -118,7 +119,7 @@ p.mistyped { overflow-wrap: anywhere }
 .verdicts { display: grid; gap: 1rem; padding: 0; list-style: none }
 .verdicts > li { margin: 0; padding-inline-start: .875rem; border-inline-start: 3px solid #b4443a }
 .verdicts > .was-passed { border-color: #79b29b }
-.verdicts details { padding: 0; border: 0; color: var(--muted-foreground); font-size: .875em }
+.verdicts details { padding: 0; border: 0; color: var(--muted-foreground); font-size: .875em; overflow-wrap: anywhere }
 .verdicts summary { width: fit-content; padding-block: .25rem; font-weight: normal }
 
 .buckets { display: grid; grid-template-columns: repeat(auto-fill, minmax(min(22rem, 100%), 1fr)); align-items: start; gap: 1rem; padding: 0; list-style: none }
@@ -126,6 +127,7 @@ p.mistyped { overflow-wrap: anywhere }
 .buckets > .emptied { border: 1px dashed var(--border); background: none }
 .buckets .portions { color: var(--muted-foreground); font-size: .875em; overflow-wrap: anywhere }
 .buckets .figures dd { font-size: 1em }
+.bucket-form label { overflow-wrap: anywhere }
 .buckets button { width: fit-content }
 
 .reading { --dot: #3c8f6e; display: flex; align-items: center; gap: 1rem; color: var(--muted-foreground) }
@@ -134,10 +136,22 @@ tr:has(.over) { --row-background: color-mix(in srgb, #b4443a 8%, var(--backgroun
 .gauge { position: relative; width: clamp(3.5rem, 12vw, 11rem); height: .5rem; border-radius: 1rem; background: linear-gradient(to right, var(--border) 25%, #79b29b99 25% 75%, var(--border) 75%) }
 .gauge > span { position: absolute; top: 50%; width: .875rem; height: .875rem; translate: -50% -50%; border: 2px solid var(--background); border-radius: 50%; background: var(--dot) }
 
-/* On a phone, the comparison fits without its gauges and its column of shifts. */
-@media (width <= 40rem) {
+/* These tables never scroll sideways. Their words wrap, and their figures stay whole. */
+.recipe-and-firings { --column-width: 26rem }
+.weighing, .comparison { container-type: inline-size }
+:is(.weighing, .comparison) :is(th, th *), .reading { white-space: normal }
+.weighing th button { text-align: inherit }
+.weighing .wrap { min-width: 0; overflow-wrap: anywhere }
+@container (width <= 40rem) {
+  .weighing :is(th, td) { padding-inline: .3rem }
+
+  /* The comparison fits without its gauges and its column of shifts. */
   .gauge, .comparison tr > :nth-child(4) { display: none }
   .comparison :is(th, td) { padding-inline: .3rem; font-size: .8125rem }
+}
+
+@container (width <= 20rem) {
+  .comparison :is(th, td) { padding-inline: .2rem; font-size: .75rem }
 }
 
 /* Writing a recipe */

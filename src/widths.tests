@@ -1,5 +1,5 @@
 // What a potter weighs from has to show whole on any screen. These run in Chromium, for its layout.
-import test_tabs { BrowserTab, css }
+import test_tabs { BrowserTab, css, open_blank_tab }
 import server/scenarios
 import ../share/components { Percentages }
 import ./main { play }
@@ -45,7 +45,9 @@ fn widths() -> List<Int> {
 
 // Nothing has to be scrolled to sideways, and no cell or field is cut off.
 fn expect_whole_at_any_width(tab: BrowserTab) {
-  boxes = css("html, .data-table, th, td, .portions, .changes, .ingredient input, dialog")
+  // A header's sort button is meant to reach a little past its cell.
+  cells = "td, th button, th:not(:has(button))"
+  boxes = css("html, .data-table, {cells}, .portions, .changes, .ingredient input, dialog")
   var too_narrow = List<Int>()
   for width in widths() {
     tab.resize(width, 800)
@@ -56,7 +58,7 @@ fn expect_whole_at_any_width(tab: BrowserTab) {
 }
 
 test "the longest names, weights and shifts show whole wherever a recipe does" {
-  set_time_limit(5m)
+  set_time_limit(10m)
   play(() => {
     (here, language) = (Village.plain(), each(Language.en, :vi))
     one_word = add_material(here.keeper, "W".repeat(60), Percentages { magnesia: 100 })
@@ -68,7 +70,11 @@ test "the longest names, weights and shifts show whole wherever a recipe does" {
     _ = here.record_bucket(jade)
     for _ in 2..=100 { here.deliver_ash(40) }
 
-    tab = here.lan.open_tab("/glazes/{jade}?lang={language.name}")
+    // Lan's browser is signed in by its first tab. A touch screen gets larger controls.
+    here.lan.open_tab("/").close()
+    tab = open_blank_tab(browser: "lan")
+    if each(false, true) { tab.add_touch_screen() }
+    tab.visit("/glazes/{jade}?lang={language.name}")
     tab.click(css("summary"))
     expect tab.count(css(".over")) == 2
     for wanted in ["", "100000"] {
@@ -80,6 +86,7 @@ test "the longest names, weights and shifts show whole wherever a recipe does" {
     expect tab.count(css("dialog select")) == 3
     expect_whole_at_any_width(tab)
     tab.visit("/glazes/{jade}/edit?lang={language.name}")
+    tab.type(css("#grams-0"), "100000.0")
     expect tab.count(css(".over")) == 2
     expect_whole_at_any_width(tab)
   })

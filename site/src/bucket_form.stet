@@ -48,6 +48,7 @@ view BucketForm(sheet: Sheet, stock: List<Material>, on.close) {
 
   <dialog.Dialog aria-label={say(:record)} on.close={on.close()}>
     <form
+      class="bucket-form"
       data-never-store=""
       on.submit={
         number = await Server.buckets.record(sheet.id, @lines)

@@ -50,7 +50,7 @@ view GlazeScreen(id: Text) at "/glazes/{id}" in Shell {
     <h2>{say(:makeup)}</h2>
     <MakeupReport today={@sheet.mix} sheet={@sheet}/>
   </section>
-  <div class="columns">
+  <div class="columns recipe-and-firings">
     <section>
       <h2>{say(:recipe)}</h2>
       <WeighingTable portions={@sheet.mix} stock={@stock}/>

@@ -33,7 +33,7 @@ pub view WeighingTable(portions: Mix, stock: List<Material>) {
   ]
   live table = data_table.table(@lines, line => line.id, @columns)
 
-  <data_table.Table table={@table} label={say(:label)} cards={false}>
+  <data_table.Table table={@table} label={say(:label)} cards={false} class="weighing">
     view cell(line, field) {
       match field {
         "grams" => "{in_grams(line.grams)}"
