@@ -1,0 +1,41 @@
+// The search over a table of glazes, on a material's page and under Firings.
+import test_tabs { BrowserTab, css }
+import server/scenarios { wait }
+import ./main { play }
+import ./village { Village }
+
+with scenarios, test_tabs
+
+const others: List<Text> = [
+  "Amber", "Bone", "Coal", "Dew", "Fog", "Gold", "Honey", "Ink", "Milk", "Pine",
+]
+
+// Lan has eleven glazes. Jade needs a retest, and the others are untested. Returns their ids, with
+// Jade's last.
+fn eleven_glazes() -> (Village, List<Text>) {
+  here = Village.plain()
+  var ids = others.map(name => here.add_glaze(name, ash: 500, clay: 500))
+  ids.push(here.approved_glaze("Jade", ash: 500, clay: 500))
+  here.deliver_ash(46)
+  (here, ids)
+}
+
+fn listed(tab: BrowserTab) -> List<Text> { tab.texts(css("td .row-link")) }
+
+fn search(tab: BrowserTab, words: Str) -> List<Text> {
+  tab.type(css(".search input"), words)
+  wait(1s)
+  listed(tab)
+}
+
+test "a search for a standing goes by the words on the screen" {
+  play(() => {
+    (here, _) = eleven_glazes()
+    tab = here.keeper.open_tab(each("/materials/{here.ash}", "/firings"))
+    expect search(tab, "Needs retest") == ["Jade"]
+    tab.click("Tiếng Việt")
+    expect search(tab, "Cần thử lại") == ["Jade"]
+    expect search(tab, "Chưa thử") == others
+    expect search(tab, "Needs retest") == []
+  })
+}
