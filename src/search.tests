@@ -1,6 +1,8 @@
 // The search over a table of glazes, on a material's page and under Firings.
 import test_tabs { BrowserTab, css }
+import text_search
 import server/scenarios { wait }
+import ./account { joined }
 import ./main { play }
 import ./village { Village }
 
@@ -37,5 +39,34 @@ test "a search for a standing goes by the words on the screen" {
     expect search(tab, "Cần thử lại") == ["Jade"]
     expect search(tab, "Chưa thử") == others
     expect search(tab, "Needs retest") == []
+  })
+}
+
+// Each row's cells, as they read.
+fn rows(tab: BrowserTab) -> List<List<Text>> {
+  tab.texts(css("tr:has(.row-link) > td")).chunks(3).map(cells => cells.map(cell => cell))
+}
+
+test "any cell's words, in either language, find just the rows that show them" {
+  set_time_limit(2m)
+  play(() => {
+    (here, ids) = eleven_glazes()
+    here.fire(ids[0])
+    here.fire(ids[1], has_passed: false)
+    _ = Village { ..here, lan: joined("minh") }.add_glaze("Men đỏ")
+    address = each("/materials/{here.ash}", "/firings")
+    tabs = ["en", "vi"].map(it => here.keeper.open_tab("{address}?lang={it}", browser: it))
+    cells = Set.of(tabs.flat_map(tab => rows(tab).flat_map(row => row)))
+    for tab in tabs {
+      shown = rows(tab)
+      expect shown.size == 12
+      for cell in cells {
+        matching = shown.filter(row => {
+          cell.words().list().all(word => text_search.contains(row.join(" "), word))
+        })
+
+        expect search(tab, cell) == matching.map(row => row[0])
+      }
+    }
   })
 }
