@@ -5,7 +5,7 @@ import extra/data_table { column }
 import extra/text_order
 import ../../share/standing { Standing }
 import ../../src/glazes { Summary }
-import ./standings { ForToday, StandingBadge }
+import ./standings { ForToday, StandingBadge, standing_name }
 
 table Say  | text: Literal? {
   glaze    | `Glaze`
@@ -26,12 +26,17 @@ fn rows_by_name(summaries: [Summary]) -> List<Row> {
   rows
 }
 
+// Without these, the search would go by the standings' names in the code.
+fn standing_labels() -> List<data_table.FilterOption> {
+  Standing.all.map(it => data_table.FilterOption { value: it.name, label: standing_name(it) })
+}
+
 pub view GlazeTable(title: Str, summaries: List<Summary>) {
   live rows = rows_by_name(summaries)
   live columns = [
     column("name", say(:glaze), cell_class: "wrap"),
     column("potter", say(:potter), cell_class: "wrap"),
-    column("standing", say(:standing), cell_class: "card-top"),
+    column("standing", say(:standing), options: standing_labels(), cell_class: "card-top"),
   ]
   live table = data_table.table(@rows, row => row.id, @columns, default_sort: "standing")
 
