@@ -1,7 +1,7 @@
 // The search over a table of glazes, on a material's page and under Firings.
 import test_tabs { BrowserTab, css }
 import text_search
-import server/scenarios { wait }
+import server/scenarios { becomes_true, wait }
 import ./account { joined }
 import ./main { play }
 import ./village { Village }
@@ -22,10 +22,12 @@ fn eleven_glazes() -> (Village, List<Text>) {
   (here, ids)
 }
 
+const search_box = css(".search input")
+
 fn listed(tab: BrowserTab) -> List<Text> { tab.texts(css("td .row-link")) }
 
 fn search(tab: BrowserTab, words: Str) -> List<Text> {
-  tab.type(css(".search input"), words)
+  tab.type(search_box, words)
   wait(1s)
   listed(tab)
 }
@@ -68,5 +70,19 @@ test "any cell's words, in either language, find just the rows that show them" {
         expect search(tab, cell) == matching.map(row => row[0])
       }
     }
+  })
+}
+
+test "a search stays in view when the list shrinks under it" {
+  play(() => {
+    (here, ids) = eleven_glazes()
+    (tab, milk) = (here.keeper.open_tab("/materials/{here.ash}"), ids[8])
+    expect search(tab, "Jade") == ["Jade"]
+    if each(true, false) { here.remix(milk, [(here.clay, 500)]) } else { here.delete(milk) }
+    wait(15s)
+    expect listed(tab) == ["Jade"] and tab.is_visible(search_box)
+    expect tab.value(search_box) == "Jade"
+    expect search(tab, "") == ["Jade"] + others.filter(name => name != "Milk")
+    expect not tab.is_visible(search_box)
   })
 }
