@@ -86,3 +86,43 @@ test "a search stays in view when the list shrinks under it" {
     expect not tab.is_visible(search_box)
   })
 }
+
+// The list is long enough for a search box at 11, and for a second page at 26.
+type Length = Int where 0 <= it <= 27
+
+table Typed  | text: Str {
+  nothing    | ""
+  one_name   | "Glaze 07"
+  some_names | "Glaze 1"
+  no_name    | "Jade"
+}
+
+type Steps = List<(Typed, Length)> where 2 <= it.size <= 4
+
+test "a glaze is left out only by a search or a page that's in view" (steps: Steps) {
+  set_time_limit(5m)
+  play(() => {
+    here = Village.plain()
+    var ids = List<Text>(), typed = ""
+    tab = here.keeper.open_tab(each("/materials/{here.ash}", "/firings"))
+    opening: [(Typed, Length)] = [(:nothing, 11)]
+    for (next, length) in opening + steps {
+      if tab.is_visible(search_box) {
+        typed = next.text
+        _ = search(tab, typed)
+      }
+
+      while ids.size > length { here.delete(ids.pop() else never) }
+      while ids.size < length { ids.push(here.add_glaze("Glaze {ids.size.zero_pad(2)}")) }
+      wait(15s)
+      if listed(tab).size < length {
+        is_searching = tab.is_visible(search_box) and not typed.is_empty()
+        expect if is_searching {
+          tab.value(search_box) == typed
+        } else {
+          tab.is_visible("Next page")
+        }
+      }
+    }
+  })
+}
