@@ -99,12 +99,15 @@ table Typed  | text: Str {
 
 type Steps = List<(Typed, Length)> where 2 <= it.size <= 4
 
-test "a glaze is left out only by a search or a page that's in view" (steps: Steps) {
+test "a glaze is left out only by a search or a page that's in view" (
+  steps: Steps,
+  is_firings: Bool,
+) {
   set_time_limit(5m)
   play(() => {
     here = Village.plain()
     var ids = List<Text>(), typed = ""
-    tab = here.keeper.open_tab(each("/materials/{here.ash}", "/firings"))
+    tab = here.keeper.open_tab(if is_firings { "/firings" } else { "/materials/{here.ash}" })
     opening: [(Typed, Length)] = [(:nothing, 11)]
     for (next, length) in opening + steps {
       if tab.is_visible(search_box) {

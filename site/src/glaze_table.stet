@@ -45,7 +45,7 @@ pub view GlazeTable(title: Str, summaries: List<Summary>) {
   <section>
     <header>
       <hgroup><h2>{title}</h2><ForToday/></hgroup>
-      if summaries.size > 10 {
+      if summaries.size > 10 or not @table.shown_query.search.is_empty() {
         <div class="search"><data_table.Search table={@table}/></div>
       }
     </header>
