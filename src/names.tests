@@ -6,7 +6,7 @@ import ./account { joined }
 import ./firings
 import ./main { play }
 import ./register
-import ./village { Village }
+import ./village { Village, add_material, ash_analysis }
 import ./recipes
 
 with scenarios
@@ -61,6 +61,26 @@ test "no neighbor gets a judged glaze's name by asking for it as it's given up" 
         }
       })
     })
+  })
+}
+
+test "a blank Braille character in a name counts as a space" {
+  play(() => {
+    here = Village.plain()
+    next_door = Village { ..here, lan: joined("minh") }
+    for name in ["Jade", "Men lam"] { _ = here.add_glaze(name) }
+    blank = "Enter a name of up to 60 characters."
+    expect next_door.add_glaze("\u{2800}") fails e and e.message == blank
+    for name in ["Jade\u{2800}", "Men\u{2800}lam"] {
+      expect next_door.add_glaze(name) fails e
+        and e.message == "The register already has a glaze with that name."
+    }
+
+    id = next_door.add_glaze("Menlam")
+    expect next_door.rename(id, "\u{2800}") fails e and e.message == blank
+    expect add_material(here.keeper, "\u{2800}", ash_analysis) fails e and e.message == blank
+    expect add_material(here.keeper, "Ash\u{2800}", ash_analysis) fails e
+      and e.message == "There's already a material with that name."
   })
 }
 
