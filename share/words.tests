@@ -22,6 +22,7 @@ table Gap  | text: Str {
   no_break | "\u{a0}"
   narrow   | "\u{202f}"
   line     | "\n"
+  braille  | "\u{2800}"
   padded   | " \u{200b} "
 }
 
@@ -61,6 +62,23 @@ test "a different word makes a different name" (one: Typing, other: Typing) {
       is_same = name_key(one.apply([first, :skin])) == name_key(other.apply([second, :skin]))
       expect is_same == (first == second)
     }
+  }
+}
+
+// Whatever takes up room and draws nothing.
+fn blanks() -> List<Char> {
+  spaces =
+    List.filled_by(0x3001, code => Char.of(code)).filter_map(it => it).filter(it => it.is_space())
+  spaces + ['\u{2800}']
+}
+
+test "any blank is a space wherever it stands, and blanks alone are no name" (typing: Typing) {
+  (first, second) = (typing.apply([:stone]), typing.apply([:jade]))
+  for character in blanks() {
+    blank = "{character}{typing.stowaway.text}"
+    expect name_key(blank) == "" and name_key("{blank}{typing.gap.text}{blank}") == ""
+    expect name_key("{blank}{first}{blank}{second}{blank}") == name_key("đá thúy")
+    expect name_key("{first}{blank}{second}") != name_key("{first}{second}")
   }
 }
 
