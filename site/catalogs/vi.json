@@ -114,6 +114,14 @@
   "site/src/makeup.Say.magnesia: Magnesia": "Magie",
   "site/src/makeup.Say.alkalis: Alkalis": "Kiềm",
   "site/src/makeup.Say.iron: Iron": "Sắt",
+  "site/src/mark_button.Say.mark: Mark as mistyped": "Đánh dấu ghi nhầm",
+  "site/src/mark_button.Say.mark_of: Mark batch {number} as mistyped": "Đánh dấu ghi nhầm lô {number}",
+  "site/src/mark_button.Say.ask_mark: Were batch {number}'s figures mistyped?": "Số liệu của lô {number} bị ghi nhầm?",
+  "site/src/mark_button.Say.mark_detail: While it's marked, no tile that has it approves anything, and no bucket that has it is approved. Its figures stay, and everyone sees the mark.": "Khi còn dấu này, mẫu có lô đó không được dùng để duyệt, và xô có lô đó không được duyệt. Số liệu vẫn giữ nguyên, và mọi người đều thấy dấu.",
+  "site/src/mark_button.Say.unmark: Undo the mark": "Bỏ dấu ghi nhầm",
+  "site/src/mark_button.Say.unmark_of: Undo the mark on batch {number}": "Bỏ dấu ghi nhầm của lô {number}",
+  "site/src/mark_button.Say.ask_unmark: Were batch {number}'s figures right after all?": "Số liệu của lô {number} thật ra là đúng?",
+  "site/src/mark_button.Say.unmark_detail: Its tiles will count again, and its buckets may be approved.": "Các mẫu có lô này sẽ được tính lại, và các xô có lô này có thể được duyệt.",
   "site/src/material_screen.Say.name: Name": "Tên",
   "site/src/material_screen.Say.new_batch: Record a new batch": "Ghi lô mới",
   "site/src/material_screen.Say.about: Every batch that the village has had, newest first.": "Mọi lô làng đã dùng, lô mới nhất xếp trước.",
@@ -123,14 +131,6 @@
   "site/src/material_screen.Say.batch: Batch": "Lô",
   "site/src/material_screen.Say.numbered: Batch {number}": "Lô {number}",
   "site/src/material_screen.Say.in_use: In use": "Đang dùng",
-  "site/src/material_screen.Say.mark: Mark as mistyped": "Đánh dấu ghi nhầm",
-  "site/src/material_screen.Say.mark_of: Mark batch {number} as mistyped": "Đánh dấu ghi nhầm lô {number}",
-  "site/src/material_screen.Say.ask_mark: Were batch {number}'s figures mistyped?": "Số liệu của lô {number} bị ghi nhầm?",
-  "site/src/material_screen.Say.mark_detail: While it's marked, no tile that has it approves anything, and no bucket that has it is approved. Its figures stay, and everyone sees the mark.": "Khi còn dấu này, mẫu có lô đó không được dùng để duyệt, và xô có lô đó không được duyệt. Số liệu vẫn giữ nguyên, và mọi người đều thấy dấu.",
-  "site/src/material_screen.Say.unmark: Undo the mark": "Bỏ dấu ghi nhầm",
-  "site/src/material_screen.Say.unmark_of: Undo the mark on batch {number}": "Bỏ dấu ghi nhầm của lô {number}",
-  "site/src/material_screen.Say.ask_unmark: Were batch {number}'s figures right after all?": "Số liệu của lô {number} thật ra là đúng?",
-  "site/src/material_screen.Say.unmark_detail: Its tiles will count again, and its buckets may be approved.": "Các mẫu có lô này sẽ được tính lại, và các xô có lô này có thể được duyệt.",
   "site/src/material_screen.Say.used_by: Glazes that have it": "Các men có nguyên liệu này",
   "site/src/material_screen.Say.used_by_you: Your glazes that have it": "Men của bạn có nguyên liệu này",
   "site/src/material_screen.Say.editor: Edit this material": "Sửa nguyên liệu này",

@@ -4,6 +4,7 @@ import messages
 import extra/data_table
 import ../../share/components { Component, Percentages }
 import ./makeup { MakeupBar, component_name, figure }
+import ./mark_button { MarkButton }
 
 table Say  | text: Literal? {
   makeup   | `Makeup`
@@ -25,13 +26,14 @@ pub data AnalysisRow {
 
 pub AnalysisRow is fields.Fields
 
-// `heading` is over the first column, and `actions` goes under each row's name.
+// `heading` is over the first column. `may_mark` is the material's id, if the rows are its batches
+// and the user may mark them.
 pub view AnalysisTable(
   rows: List<AnalysisRow>,
   label: Str,
   heading: Str,
   sort: Str = "",
-  actions: view(AnalysisRow) = view(_row) {},
+  may_mark: Text? = none,
 ) {
   live columns = columns_under(heading)
   live table = data_table.table(rows, row => row.name, @columns, default_sort: sort)
@@ -42,7 +44,9 @@ pub view AnalysisTable(
         {figure(row.analysis.get(component))}
       } else if field == "name" {
         <RowName row={row}/>
-        actions(row)
+        if may_mark is some(id) and row.batch_number is some(number) {
+          <MarkButton material_id={id} number={number} is_mistyped={row.is_mistyped}/>
+        }
       } else {
         <MakeupBar makeup={row.analysis}/>
       }

@@ -15,30 +15,22 @@ import ./batch_trails { BatchTrails }
 import ./glaze_table { GlazeTable }
 import ./layout { Field, Heading, Shell }
 
-table Say                 | text: Literal? {
-  about                   | `Every batch that the village has had, newest first.`
-  change                  | `Edit`
-  new_batch               | `Record a new batch`
-  is_retired              | `This material is retired. It stays in the recipes that have it.`
-  batches                 | `Batches`
-  batch                   | `Batch`
-  numbered(number: Int)   | `Batch {number}`
-  in_use                  | `In use`
-  mark                    | `Mark as mistyped`
-  mark_of(number: Int)    | `Mark batch {number} as mistyped`
-  ask_mark(number: Int)   | `Were batch {number}'s figures mistyped?`
-  mark_detail             | `While it's marked, no tile that has it approves anything, and no bucket that has it is approved. Its figures stay, and everyone sees the mark.`
-  unmark                  | `Undo the mark`
-  unmark_of(number: Int)  | `Undo the mark on batch {number}`
-  ask_unmark(number: Int) | `Were batch {number}'s figures right after all?`
-  unmark_detail           | `Its tiles will count again, and its buckets may be approved.`
-  used_by                 | `Glazes that have it`
-  used_by_you             | `Your glazes that have it`
-  editor                  | `Edit this material`
-  name                    | `Name`
-  retire                  | `Retired, so that it can't be added to a recipe`
-  save                    | `Save`
-  cancel                  | `Cancel`
+table Say               | text: Literal? {
+  about                 | `Every batch that the village has had, newest first.`
+  change                | `Edit`
+  new_batch             | `Record a new batch`
+  is_retired            | `This material is retired. It stays in the recipes that have it.`
+  batches               | `Batches`
+  batch                 | `Batch`
+  numbered(number: Int) | `Batch {number}`
+  in_use                | `In use`
+  used_by               | `Glazes that have it`
+  used_by_you           | `Your glazes that have it`
+  editor                | `Edit this material`
+  name                  | `Name`
+  retire                | `Retired, so that it can't be added to a recipe`
+  save                  | `Save`
+  cancel                | `Cancel`
 }
 
 Say is translated
@@ -64,13 +56,8 @@ view MaterialScreen(id: Text) at "/materials/{id}" in Shell {
     rows={batch_rows(@shown.batches, @mistyped)}
     label={say(:batches)}
     heading={say(:batch)}
-  >
-    view actions(row) {
-      if @me.is_keeper and row.batch_number is some(number) {
-        <MarkButton material_id={id} number={number} is_mistyped={row.is_mistyped}/>
-      }
-    }
-  </AnalysisTable>
+    may_mark={if @me.is_keeper { some(id) } else { none }}
+  />
   <GlazeTable
     title={say(if @me.is_keeper { :used_by } else { :used_by_you })}
     summaries={@made_with_it}
@@ -96,27 +83,6 @@ fn batch_rows(batches: [Batch], mistyped: [Int]) -> List<AnalysisRow> {
   }
 
   rows
-}
-
-view MarkButton(material_id: Text, number: Int, is_mistyped: Bool) {
-  // `wanted` is fixed at the press, so another keeper's mark can't turn the answer around.
-  fn ask(wanted: Bool) {
-    if await dialog.confirm(
-      say(if wanted { :ask_mark(number) } else { :ask_unmark(number) }),
-      detail: say(if wanted { :mark_detail } else { :unmark_detail }),
-      accept: say(if wanted { :mark } else { :unmark }),
-    ) {
-      await Server.materials.set_mistyped(material_id, number, wanted)
-    }
-  }
-
-  <button
-    class="link mark"
-    aria-label={say(if is_mistyped { :unmark_of(number) } else { :mark_of(number) })}
-    on.click={await ask(not is_mistyped)}
-  >
-    " {say(if is_mistyped { :unmark } else { :mark })}"
-  </button>
 }
 
 view MaterialEditor(saved: Material, on.close) {
