@@ -12,8 +12,11 @@ pub type Note = Text where it.char_count() <= 500, "Keep this to 500 characters.
 pub fn name_key(name: Str) -> Text {
   visible = unicode.split_where(name, is_invisible).join("")
 
+  // The blank Braille character draws as a space, though Unicode doesn't count it as one.
+  spaced = visible.replace("\u{2800}", " ")
+
   // In capitals the Icelandic ð looks just like đ, and older Vietnamese text has it in its place.
-  folded = unicode.name_key(visible).replace("ð", "đ")
+  folded = unicode.name_key(spaced).replace("ð", "đ")
   unicode.words(folded).map(with_tones_after_vowels).join(" ")
 }
 

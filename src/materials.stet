@@ -81,12 +81,15 @@ pub fn find(db: State, id: Str) -> Material {
 
 fn check_name_is_free(db: State, name: Str, own_id: Str) {
   key = name_key(name)
+  holders = db.materials.all_with_key(it => it.name, key).keys()
+
+  // A name that's already in the book stays, even one that would be refused today.
+  if holders.has(own_id) { return }
   if key.is_empty() {
     fail calls.invalid("Enter a name of up to 60 characters.", field: "name")
   }
 
-  holders = db.materials.all_with_key(it => it.name, key).keys()
-  if not holders.is_empty() and not holders.has(own_id) {
+  if not holders.is_empty() {
     fail calls.invalid("There's already a material with that name.", field: "name")
   }
 }

@@ -60,12 +60,14 @@ fn give_up_name(edit db: State, entry: Entry) {
 
 fn check_name_is_free(db: State, name: Str, own_id: Str) {
   key = name_key(name)
+  holders = db.glazes.all_with_key(it => it.name, key).keys()
+
+  // A name that's already in the book stays, even one that would be refused today.
+  if holders.has(own_id) { return }
   if key.is_empty() {
     fail calls.invalid("Enter a name of up to 60 characters.", field: "name")
   }
 
-  holders = db.glazes.all_with_key(it => it.name, key).keys()
-  if holders.has(own_id) { return }
   if not holders.is_empty() {
     fail calls.invalid("The register already has a glaze with that name.", field: "name")
   }
