@@ -8,15 +8,29 @@ A glaze's standing is for today's recipe and batches, but pots are dipped in buc
 
 If a batch turns out to be bad, its material's page shows the buckets that were mixed from it, and the loads that they went into. The keeper sees them all. A potter sees only their own, since a neighbor's would give away an ingredient.
 
+If a batch's figures were mistyped, the keeper records the right ones as a new batch, and then marks the old one as mistyped on the material's page. While it's marked, no tile that has it approves anything, and no bucket that has it is Approved. The mark can be undone.
+
 ## What it can't tell you
 - **The book takes a potter's word for what's in a bucket.** It can't tell if one was mixed differently, topped up or given the wrong number.
 - **A tile is always of today's recipe and batches.** So an older bucket can't be tested by itself, and is only approved by a tile that's within the tolerance of it.
-- **Correcting a mistyped batch doesn't correct its buckets.** The correction is a new batch. Buckets that recorded the old one keep its figures and their standings, and stay listed under it.
+- **Nothing is worked out again from a mistyped batch's right figures.** So it takes a new tile, and recording the bucket again. The book can't tell a correction from a delivery, so the wrong figures go on counting until the keeper marks them.
 - **A deleted glaze's buckets drop out of a batch's list,** and no longer count toward its loads. So a batch may have gone into more firings than its line gives. The loads keep their lines, but not which batches those were mixed from.
 - **The book sees only six components.** A batch that differs in anything else keeps its approvals.
 - **A mix that's merely near a failed one can be Approved.** Only the exact makeup of a failed or withdrawn tile needs a retest, and a change of 0.1 g can get past that.
-- **Names can be made to look alike,** as with Cyrillic letters, and the book takes those for different names.
+- **A bucket that ran can be Approved again.** A withdrawal names the latest pass and not a bucket, so a later tile that's near the bucket approves it.
+- **A verdict is on one glaze.** The same mix under another name keeps its own standing, and starts as Untested if it's entered anew.
+- **A glaze and a bucket of today's mix can stand differently,** since the glaze goes by its last verdict, and the bucket by the tiles that are like it. A load goes by the bucket.
+- **Names can be made to look alike,** as with Cyrillic or full-width letters, and the book takes those for different names. So are "Menlam" and "Men lam".
 - **Accepted invitations need checking when a keeper leaves.** Disabling or demoting a keeper withdraws only their unaccepted ones, and none from before the book kept their senders. So look through People for any account or invitation that might be theirs.
+
+## Other limits
+- **A neighbor can work out part of a recipe** by watching its standing as batches come or are marked. The page doesn't warn of that.
+- **Only the keeper can warn the village of a bad batch,** since nobody else sees all its buckets.
+- **The keeper sees what was in a tile only after its verdict.** While it waits, the page shows today's recipe.
+- **Nobody can mark a departed potter's buckets empty,** and their waiting tile stays until a verdict or a withdrawal.
+- **A half-entered load or new recipe is lost** on Back or a reload.
+- **A form can be saved before it's finished.** Enter saves a batch or a material as it stands, and a recipe is saved without a material that was typed and not picked.
+- **An old material's page is slow.** With 300 batches of 30 buckets each, the keeper's took about 11 s.
 
 ## Starting it
 
@@ -30,13 +44,16 @@ To check it, run `stet prove --thorough` and `stet test --thorough --scripts`. T
 The proofs are about what the server saves and sends, and about the chemistry. They don't cover the page, or a call that crashes unless that's said. They trust Stet's store, and its word on who is calling. Who gets to be a keeper is only tested.
 
 - **A glaze's standing** (src/truth.stet) is for today's mix, which is its recipe with the newest batch of each material. It's Approved exactly when all of these hold:
-  - its last verdict is a pass;
+  - its last verdict is a pass, of a tile that has no marked batch;
   - today's mix has just that tile's materials;
   - every component is within today's tolerance of that tile;
-  - no tile of exactly today's makeup has failed or been withdrawn, unless one has passed since.
+  - no tile of exactly today's makeup has failed or been withdrawn, unless one with no marked batch has passed since.
 - **A bucket's standing** (share/bucket.stet) follows rule 15 in NOTES.md.
   - It's never Approved unless a tile with its materials, and within the tolerance of it, has passed since its glaze's latest withdrawal. While a withdrawal is a glaze's last verdict, all its buckets are Refused.
   - No edit of a recipe, and no new batch, changes it.
+- **Mistyped batches** (src/mistyped.stet). No glaze or bucket is Approved by a tile that has a marked batch, and no bucket that has one is Approved, today or in a forecast.
+  - Marking a batch makes nothing Approved that wasn't.
+  - Marking one, or undoing that, changes just that mark. That it's accepted when it should be, and which marks a material's page shows, are only tested.
 - **The lists give those standings.**
   - The register has every glaze, with its buckets that aren't empty, lowest first. Working out a standing can't crash it.
   - A glaze's page has that glaze's own recipe, tile and verdicts, and all its buckets, each with its own contents and loads.
@@ -54,6 +71,7 @@ The proofs are about what the server saves and sends, and about the chemistry. T
   - The rest of privacy is only tested.
 - **No change breaks these rules** (src/rules.stet). They say what can't be saved. That a change saves what was asked for is only tested, even that a tile which the keeper fails is saved as failed.
   - Only a keeper changes the materials or the tolerance, gives a verdict or records a load.
+  - Only a keeper marks a batch or undoes that, and only a batch that a newer one has replaced is marked.
   - Only its potter changes or deletes a glaze, records a bucket of it, or marks one empty.
   - No past batch or load is changed or removed. Nor is a verdict, or a bucket's glaze, day or mix, until the glaze is deleted. A deleted glaze leaves no recipe, tile, verdict or bucket.
   - A name that a judged glaze gives up, by a rename or a deletion, is never given to another glaze.
@@ -66,7 +84,7 @@ The proofs are about what the server saves and sends, and about the chemistry. T
 - **The tables agree** in a new book, and after every change (src/consistency.stet). Every glaze has a recipe, of materials that are in the book. Every recipe, tile, verdict and bucket has a glaze, and is saved as its potter's. Many of the proofs above rest on this.
 - **Suggested weights** (share/rebalance.stet) change only the grams, and keep the total. None moves by more than half, and one that's under 5% of the total doesn't move.
 
-The rules for changes don't reach back to what an earlier release saved. Such a book may have two glazes of one name, given-up names and tile numbers that it didn't keep, or a tile left waiting through a withdrawal. NOTES.md says what becomes of the shared name and the waiting tile.
+The rules for changes don't reach back to what an earlier release saved. Such a book may have two glazes of one name, a blank name, given-up names and tile numbers that it didn't keep, or a tile left waiting through a withdrawal. NOTES.md says what becomes of the shared or blank name, and the waiting tile.
 
 ## What's checked as it runs
 - On every call: a material's components add up to at most 100%, a glaze or a material isn't given a name that another has now, and only a keeper sets someone else's name. People may share a name.
@@ -75,11 +93,12 @@ The rules for changes don't reach back to what an earlier release saved. Such a 
 
 ## What's only tested
 - Everything on the page: its figures, lists and drawings, the outlook for a recipe or a bucket that's being entered, the search, reading a load's numbers from its field, and putting suggested weights in their fields.
+- That weights show whole, which is tried in Chromium at every 20 px from 360 to 1,300, and not on a real phone.
 - That an allowed change goes through and saves what was asked for. src/model.tests compares the server with a plain model for that.
-- Which reason a card gives for a retest, and which tile it or a bucket names.
+- Which reason a card gives for a retest, and which tile or marked batch it or a bucket names.
 - That a bucket gets the batches that its form showed, and is refused if the recipe has changed.
 - The day of a bucket or a load, a load's number and keeper, and which numbers a refused load's message names.
-- That a book from before buckets opens with the same standings (test/earlier_book.sh). Once a book has a bucket, that earlier release won't open it.
+- That a book from before buckets, or one with blank names, opens with the same standings (test/earlier_book.sh, test/blank_names.sh). Once a book has a bucket or a marked batch, a release from before those won't open it.
 - That a glaze which was never judged frees its name, which names count as the same, and which lines of the register are marked as yours or link to their glaze.
 - That the lists of loads, materials and people show what was saved.
 - The order of the other lists, which glazes a material's page lists, firing dates, retired materials, accounts and mail.
@@ -90,7 +109,7 @@ No native speaker has read the Vietnamese. NOTES.md has the rules, and REVIEWS.m
 
 ## Reading the code
 - share/ has the chemistry, which both sides use. Start with mix.stet, standing.stet and bucket.stet.
-- src/ is the server: state.stet has the data, rules.stet what may change, and access.stet who may see it. truth.stet and secrecy.stet are only for proofs.
+- src/ is the server: state.stet has the data, rules.stet what may change, and access.stet who may see it. truth.stet, secrecy.stet and mistyped.stet are only for proofs.
 - site/src/ is the page. Each file has its English in a table, and site/catalogs/vi.json has the Vietnamese. `stet build` lists what's untranslated, apart from the messages that are passed to `check_unchanged`.
 
 The page uses Stet's look, data tables, combobox, dialogs, menus, toasts and icons. It leaves out tabs, so that no standing is hidden behind one, and tooltips, which a phone can't hover over. A load's buckets use MultiSelect, but ingredients use the plain combobox, since each needs a weight. A glaze's buckets are cards and not a table, since each has a list of its own.

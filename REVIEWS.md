@@ -1,4 +1,5 @@
 # Reviews
+The bugs in these two reviews have been fixed, and a keeper can now mark a batch as mistyped. The owner has settled their other questions as the program stands, and README.md gives those limits.
 
 ## 2027-01-08, of commit 9938412
 Three small bugs were found. I found no wrong standing, leaked recipe, lost data or panic.
