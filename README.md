@@ -13,7 +13,7 @@ If a batch's figures were mistyped, the keeper records the right ones as a new b
 ## What it can't tell you
 - **The book takes a potter's word for what's in a bucket.** It can't tell if one was mixed differently, topped up or given the wrong number.
 - **A tile is always of today's recipe and batches.** So an older bucket can't be tested by itself, and is only approved by a tile that's within the tolerance of it.
-- **Nothing is worked out again from a mistyped batch's right figures.** So it takes a new tile, and recording the bucket again. The book can't tell a correction from a delivery, so the wrong figures go on counting until the keeper marks them.
+- **Nothing is worked out again from a mistyped batch's right figures.** So it takes a new tile, and recording the bucket again while the recipe has its weights. The book can't tell a correction from a delivery, so the wrong figures go on counting until the keeper marks them.
 - **A deleted glaze's buckets drop out of a batch's list,** and no longer count toward its loads. So a batch may have gone into more firings than its line gives. The loads keep their lines, but not which batches those were mixed from.
 - **The book sees only six components.** A batch that differs in anything else keeps its approvals.
 - **A mix that's merely near a failed one can be Approved.** Only the exact makeup of a failed or withdrawn tile needs a retest, and a change of 0.1 g can get past that.
