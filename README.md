@@ -48,7 +48,7 @@ The proofs are about what the server saves and sends, and about the chemistry. T
   - today's mix has just that tile's materials;
   - every component is within today's tolerance of that tile;
   - no tile of exactly today's makeup has failed or been withdrawn, unless one with no marked batch has passed since.
-- **A bucket's standing** (share/bucket.stet) follows rule 15 in NOTES.md.
+- **A bucket's standing** (share/bucket.stet) follows rules 2 and 3 in NOTES.md.
   - It's never Approved unless a tile with its materials, and within the tolerance of it, has passed since its glaze's latest withdrawal. While a withdrawal is a glaze's last verdict, all its buckets are Refused.
   - No edit of a recipe, and no new batch, changes it.
 - **Mistyped batches** (src/mistyped.stet). No glaze or bucket is Approved by a tile that has a marked batch, and no bucket that has one is Approved, today or in a forecast.
@@ -105,7 +105,7 @@ The rules for changes don't reach back to what an earlier release saved. Such a 
 - Screens that are out of date, people acting at once, lost replies, crashes and restarts.
 - The rest of privacy: that visitors are refused, that potters are refused the keeper's routes, that no other route tells a neighbor anything, and that nothing private is copied elsewhere. Nothing checks what a reply's timing gives away, or what a neighbor can work out from watching standings change.
 
-No native speaker has read the Vietnamese. NOTES.md has the rules, and REVIEWS.md what a review found.
+No native speaker has read the Vietnamese. NOTES.md has the rules.
 
 ## Reading the code
 - share/ has the chemistry, which both sides use. Start with mix.stet, standing.stet and bucket.stet.

@@ -67,7 +67,7 @@ pub fn basis_of(
   }
 }
 
-// Rule 15 of NOTES.md, written without the code's helpers.
+// Rules 2 and 3 of NOTES.md, written without the code's helpers.
 pub spec fn standing_by_the_rules(
   mix: [Portion],
   verdicts: [Verdict],
