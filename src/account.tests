@@ -1,10 +1,11 @@
 // Scenes get their users from `joined`, `signed_in` and `join_by_form`, and from people.tests.
-import test_tabs { BrowserTab, open_tab }
+import test_tabs { BrowserTab, css, open_tab }
 import server/scenarios {
-  Checkpoint, Reply, TestClient, anonymous, as_user, becomes_true, checkpoint, last_as_reply,
+  Checkpoint, Reply, TestClient, anonymous, as_user, becomes_true, checkpoint, last_as_reply, wait,
 }
 import ./main { play }
 import ./people { invited }
+import ./village { Village, rows_of }
 
 // `Server.FILE.NAME(…)` makes the call that the page would. A client's `send` sends it and returns
 // the result, or fails as it would on the page. `post_call` returns the whole reply.
@@ -81,6 +82,22 @@ test "nobody joins without the code that was mailed to their address" with scena
   })
 }
 
+test "a visitor is told to ask for an invitation, and can't join without one"
+    with scenarios, test_tabs {
+  play(() => {
+    (tab, since) = (open_tab("/"), checkpoint())
+    expect tab.is_visible("New here? Ask the kiln keeper for an invitation.")
+    expect tab.texts(css("button, a")) == ["Sign in", "Forgot your password?", "Tiếng Việt"]
+
+    joining = Server.account.join("Ann", "ann@example.com", "a-password", none)
+    expect anonymous().send(joining) fails e
+      and e.kind is :forbidden
+      and e.message == "You need an invitation to join."
+    wait(15m)
+    expect since.outgoing_calls("MAIL").is_empty()
+  })
+}
+
 test "the first keeper gives their own name" with scenarios, test_tabs {
   play(() => {
     keeper = signed_in("keeper")
@@ -88,5 +105,25 @@ test "the first keeper gives their own name" with scenarios, test_tabs {
     tab.type("Your name", "Bác Tâm")
     tab.click("Change name")
     expect keeper.send(Server.account.me()).name == "Bác Tâm"
+  })
+}
+
+test "a keeper's new name is on their glaze and later loads, and not on earlier records"
+    with scenarios, test_tabs {
+  play(() => {
+    village = Village.plain()
+    here = Village { ..village, lan: copy village.keeper }
+    jade = here.approved_glaze("Jade", ash: 500, clay: 500)
+    _ = here.load([here.record_bucket(jade)])
+    _ = here.keeper.send(Server.account.rename(Edit.of("Kiln keeper", "Tâm")))
+    _ = here.load([1])
+
+    tab = here.keeper.open_tab("/glazes/{jade}")
+    expect tab.texts(css(".verdicts small")) == ["Mar 1, 2027 · Kiln keeper"]
+    tab.click("Loads")
+    expect rows_of(tab, "Kiln loads")
+      == ["Load 2 | Mar 1, 2027 | Tâm | 1 · Jade", "Load 1 | Mar 1, 2027 | Kiln keeper | 1 · Jade"]
+    tab.click("Firings")
+    expect rows_of(tab, "Every glaze") == ["Jade | Tâm | Approved"]
   })
 }

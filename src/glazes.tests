@@ -26,6 +26,19 @@ test "a potter reads their recipe, and scales it for a bucket" {
   })
 }
 
+test "a scaled weight is rounded to 0.1 g, even if that leaves nothing" {
+  play(() => {
+    here = Village.plain()
+    jade = here.add_glaze("Jade")
+    here.remix(jade, [(here.ash, 500), (here.clay, 500), (here.add_borax(), 0.1)])
+    tab = here.lan.open_tab("/glazes/{jade}")
+    tab.type("Grams to mix", "100")
+    expect tab.texts(css(".weighing strong")) == ["50 g", "50 g", "0 g"]
+    tab.type("Grams to mix", "10001")
+    expect tab.texts(css(".weighing strong")) == ["5,000 g", "5,000 g", "1 g"]
+  })
+}
+
 test "each component is shown beside the tested tile's" {
   play(() => {
     here = Village()

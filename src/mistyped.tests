@@ -339,3 +339,55 @@ test "a card names the failed tile that only a marked batch's pass had cleared" 
     expect tab.count(css(".mistyped")) == 0
   })
 }
+
+test "a bucket's card names a marked batch of its own, whatever its reason for a retest"
+    with test_tabs {
+  play(() => {
+    here = Village.plain()
+    jade = here.add_glaze("Jade", ash: 500, clay: 500)
+    here.fire(jade, has_passed: false)
+    here.reweigh(jade, 510, 490)
+    here.fire(jade)
+    here.deliver_ash(40)
+    here.reweigh(jade, 500, 500)
+    _ = here.record_bucket(jade)
+    here.deliver_ash(40)
+    here.mark_ash(2)
+
+    tab = here.lan.open_tab("/glazes/{jade}")
+    has_run = "Its makeup is exactly that of tile 1, which failed or had its approval withdrawn."
+    bucket_card = css(".buckets .standing, .buckets p")
+    expect tab.texts(bucket_card) == ["Needs retest", has_run, ash_2]
+    expect tab.has_text(css(".standing-card"), has_run)
+    expect tab.count(css(".standing-card .mistyped")) == 0
+
+    here.mark_ash(2, is_mistyped: false)
+    tab.reload()
+    expect tab.texts(bucket_card) == ["Needs retest", has_run]
+  })
+}
+
+test "the keeper marks a batch on the table's second page, and stays there" with test_tabs {
+  play(() => {
+    here = Village.plain()
+    for number in 2..=27 {
+      here.deliver_ash(if number == 2 { 46 } else { 40 })
+    }
+
+    office = here.keeper.open_tab("/materials/{here.ash}")
+    expect rows_of(office, "Batches").map(row => row.words().list()[1].to_int())
+      == List.filled_by(25, i => some(27 - i))
+
+    office.click("Next page")
+    office.click("Mark batch 2 as mistyped")
+    office.click(css("dialog button", text: "Mark as mistyped"))
+    expect rows_of(office, "Batches") == [
+      "Batch 2 Mistyped Mar 1, 2027 Undo the mark | 20.00 | 5.00 | 46.00 | 0.00 | 0.00 | 0.00 | ",
+      "Batch 1 Mar 1, 2027 Mark as mistyped | 20.00 | 5.00 | 40.00 | 0.00 | 0.00 | 0.00 | ",
+    ]
+
+    office.click("Materials")
+    expect rows_of(office, "Materials")[0] == "Ash | 20.00 | 5.00 | 40.00 | 0.00 | 0.00 | 0.00 | "
+    expect office.count(css(".mistyped, tbody button")) == 0
+  })
+}

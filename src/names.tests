@@ -1,10 +1,12 @@
 // Neighbors go by the name on the bucket, so a judged glaze keeps every name that it has borne.
-import calls { Seen }
+import calls { Edit, Seen }
 import tasks
+import test_tabs
 import server/scenarios { kill, start }
 import ./account { joined }
 import ./firings
 import ./main { play }
+import ./materials { Details }
 import ./register
 import ./village { Village, add_material, ash_analysis }
 import ./recipes
@@ -81,6 +83,48 @@ test "a blank Braille character in a name counts as a space" {
     expect add_material(here.keeper, "\u{2800}", ash_analysis) fails e and e.message == blank
     expect add_material(here.keeper, "Ash\u{2800}", ash_analysis) fails e
       and e.message == "There's already a material with that name."
+  })
+}
+
+fn edit_material(here: Village, id: Str, name: Str, is_retired: Bool = false) {
+  saved = here.keeper.send(Server.materials.one(id))
+  was = Details { name: saved.name, is_retired: saved.is_retired }
+  _ = here.keeper.send(Server.materials.update(id, Edit.of(was, Details { name, is_retired })))
+}
+
+test "a material frees a name by a rename and not by retiring, and a glaze may share it" {
+  play(() => {
+    here = Village.plain()
+    jade = here.approved_glaze("Jade", ash: 500, clay: 500)
+    edit_material(here, here.ash, "Wood ash")
+    _ = add_material(here.keeper, "Ash", ash_analysis)
+    expect here.sheet(jade).standing is :approved
+
+    edit_material(here, here.clay, "Clay", is_retired: true)
+    expect add_material(here.keeper, "CLAY", ash_analysis) fails e
+      and e.message == "There's already a material with that name."
+    edit_material(here, here.clay, "CLAY")
+    _ = here.add_glaze("Clay")
+    _ = add_material(here.keeper, "Jade", ash_analysis)
+    expect here.lan.send(Server.materials.list()).map(it => it.name)
+      == ["Wood ash", "CLAY", "Ash", "Jade"]
+  })
+}
+
+test "a name has up to 60 characters" with test_tabs {
+  play(() => {
+    here = Village.plain()
+    for (tab, save) in [
+      (here.lan.open_tab("/glazes/{here.add_glaze("Jade")}/edit"), "Save the recipe"),
+      (here.keeper.open_tab("/materials/new"), "Save the material"),
+    ] {
+      tab.type("Name", "ọ".repeat(61))
+      tab.click(save)
+      expect tab.is_visible("Enter a name of up to 60 characters.")
+      tab.type("Name", "ọ".repeat(60))
+      tab.click(save)
+      expect not tab.is_visible(save) and tab.is_visible("ọ".repeat(60))
+    }
   })
 }
 

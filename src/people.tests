@@ -1,9 +1,13 @@
+import calls { Seen }
 import tasks
 import test_tabs { open_tab }
 import server/scenarios { TestClient, anonymous, checkpoint, kill, start, wait }
+import ../share/standing { Standing }
 import ./account { mailed_code, signed_in }
 import ./main { play }
 import ./people
+import ./recipes
+import ./register
 import ./reset
 import ./roles { Role }
 import ./village { Village }
@@ -87,6 +91,34 @@ test "a potter who has joined can't be withdrawn or invited again" with scenario
     expect here.keeper.send(Server.people.withdraw(id_of(here.keeper, "lan"))) fails e
       and e.kind is :invalid
     expect here.sheet(id).potter == "lan"
+  })
+}
+
+// Each glaze's name and standing, with its buckets' standings.
+fn register_of(reader: TestClient) -> List<(Text, Standing, List<Standing>)> {
+  reader.send(Server.register.list())
+    .map(it => (it.name, it.standing, it.buckets.map(bucket => bucket.standing)))
+}
+
+test "a disabled potter's glaze keeps its name, its standing and its bucket" with scenarios {
+  play(() => {
+    here = Village.plain()
+    next_door = Village { ..here, lan: invited("minh").0 }
+    (jade, lan_id) = (here.approved_glaze("Jade", ash: 500, clay: 500), id_of(here.keeper, "lan"))
+    _ = here.record_bucket(jade)
+    here.keeper.send(Server.people.set_disabled(lan_id, true))
+    expect register_of(next_door.lan) == [("Jade", :approved, [:approved])]
+    expect next_door.add_glaze("Jade") fails e
+      and e.message == "The register already has a glaze with that name."
+
+    expect here.load([1]) == 1
+    deleting = Server.recipes.delete(jade, Seen.of(here.sheet(jade).written))
+    expect here.keeper.send(deleting) fails e and e.kind is :forbidden
+    here.withdraw(jade)
+    expect register_of(next_door.lan) == [("Jade", :refused, [:refused])]
+
+    here.keeper.send(Server.people.set_disabled(lan_id, false))
+    expect Village { ..here, lan: signed_in("lan") }.hand_in(jade).number == 2
   })
 }
 
