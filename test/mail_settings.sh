@@ -2,15 +2,13 @@
 # Checks what README.md says of a server that's put online with no mail relay. It still listens only
 # on the loopback address, as it would behind a proxy.
 PYTHONPATH="$(dirname "$0")" exec python3 -B - <<'END'
-import json, urllib.error
 import built_server
 
 
 def refusal_to_invite(server):
-    try:
-        server.call("people/invite", name="Lan", email="lan@example.com", role="potter")
-    except urllib.error.HTTPError as refusal:
-        return refusal.code, json.load(refusal)["message"]
+    return built_server.refusal_of(
+        lambda: server.call("people/invite", name="Lan", email="lan@example.com", role="potter")
+    )
 
 
 # A link in the log would let whoever reads it take a potter's account, and so their recipes.
