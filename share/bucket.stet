@@ -3,7 +3,7 @@ import json { Json }
 import time
 import ./components { Component, Tolerance }
 import ./mix {
-  BatchKey, Mix, Portion, has_marked_batch, has_mistyped, has_other_materials, has_same_materials,
+  BatchKey, Mix, Portion, has_marked_batch, has_mark, has_other_materials, has_same_materials,
   has_strayed, matches,
 }
 import ./standing { Standing, Verdict, has_run, latest_pass, tile_that_ran }
@@ -13,56 +13,53 @@ pub data Contents { recorded_on: time.Date, mix: Mix }
 
 pub Contents is Json
 
-// Why a bucket stands where it does. The first three have a tile's number. `mistyped` is for a
-// bucket that would be approved, but for a marked batch of its own.
-pub type Basis = passed(Int) | failed(Int) | has_run(Int) | mistyped | no_tile
+// Why a bucket stands where it does. The first three have a tile's number. `marked_bucket` is for
+// one that would be approved, but for a marked batch of its own.
+pub type Basis = passed(Int) | failed(Int) | has_run(Int) | marked_bucket | no_tile
+
+pub Basis is Json { marked_bucket as "mistyped" }  // Open pages know it by this name.
 
 pub fn bucket_standing(
   mix: Mix,
   verdicts: [Verdict],
   tolerance: Tolerance,
-  mistyped: [BatchKey],
+  marks: [BatchKey],
 ) -> Standing {
-  claim result == standing_by_the_rules(mix, verdicts, tolerance, mistyped)
+  claim result == standing_by_the_rules(mix, verdicts, tolerance, marks)
 
   // Nothing goes in the kiln unless a tile like it has passed, with no withdrawal since. Nor does a
   // makeup that the keeper has last seen run.
   claim if result is :approved {
-    not has_run(mix, verdicts, mistyped) and any i, verdict in verdicts {
-      verdict.outcome is :passed and counts_for(mix, verdicts, tolerance, mistyped, i)
+    not has_run(mix, verdicts, marks) and any i, verdict in verdicts {
+      verdict.outcome is :passed and counts_for(mix, verdicts, tolerance, marks, i)
     }
   }
 
   // A withdrawal stops every bucket.
   claim if verdicts.last()?.outcome is some(:withdrawn) { result is :refused }
 
-  match basis_of(mix, verdicts, tolerance, mistyped) {
+  match basis_of(mix, verdicts, tolerance, marks) {
     :passed(_) => :approved
     :failed(_) => :refused
-    :has_run(_) | :mistyped => :needs_retest
+    :has_run(_) | :marked_bucket => :needs_retest
     :no_tile if verdicts.is_empty() => :untested
     :no_tile => if latest_pass(verdicts) is none { :refused } else { :needs_retest }
   }
 }
 
-pub fn basis_of(
-  mix: Mix,
-  verdicts: [Verdict],
-  tolerance: Tolerance,
-  mistyped: [BatchKey],
-) -> Basis {
+pub fn basis_of(mix: Mix, verdicts: [Verdict], tolerance: Tolerance, marks: [BatchKey]) -> Basis {
   latest = verdicts.last_where(verdict => {
     verdict.outcome is :withdrawn
       or (has_same_materials(mix, verdict.tile.mix)
         and matches(mix, verdict.tile.mix, tolerance)
-        and not verdict.is_void(mistyped))
+        and not verdict.is_void(marks))
   }) else return :no_tile
 
   match latest.outcome {
     :withdrawn => :no_tile
     :failed => :failed(latest.tile.number)
-    :passed if tile_that_ran(mix, verdicts, mistyped) is some(number) => :has_run(number)
-    :passed if has_mistyped(mix, mistyped) => :mistyped
+    :passed if tile_that_ran(mix, verdicts, marks) is some(number) => :has_run(number)
+    :passed if has_mark(mix, marks) => :marked_bucket
     :passed => :passed(latest.tile.number)
   }
 }
@@ -72,22 +69,22 @@ pub spec fn standing_by_the_rules(
   mix: [Portion],
   verdicts: [Verdict],
   tolerance: Tolerance,
-  mistyped: [BatchKey],
+  marks: [BatchKey],
 ) -> Standing {
   opaque  // The proofs about lists only need this to be the same for the same bucket.
 
   is_passed = any i, verdict in verdicts {
     verdict.outcome is :passed
-      and counts_for(mix, verdicts, tolerance, mistyped, i)
-      and every j in i + 1..verdicts.size { not counts_for(mix, verdicts, tolerance, mistyped, j) }
+      and counts_for(mix, verdicts, tolerance, marks, i)
+      and every j in i + 1..verdicts.size { not counts_for(mix, verdicts, tolerance, marks, j) }
   }
 
   if is_passed {
-    is_doubtful = has_run(mix, verdicts, mistyped) or has_marked_batch(mix, mistyped)
+    is_doubtful = has_run(mix, verdicts, marks) or has_marked_batch(mix, marks)
     return if is_doubtful { :needs_retest } else { :approved }
   }
 
-  if any i in 0..verdicts.size { counts_for(mix, verdicts, tolerance, mistyped, i) } {
+  if any i in 0..verdicts.size { counts_for(mix, verdicts, tolerance, marks, i) } {
     return :refused
   }
 
@@ -101,13 +98,13 @@ spec fn counts_for(
   mix: [Portion],
   verdicts: [Verdict],
   tolerance: Tolerance,
-  mistyped: [BatchKey],
+  marks: [BatchKey],
   at: Int,
 ) -> Bool {
   tested = verdicts.get(at)?.tile.mix else return false
   is_current = every j in at..verdicts.size { verdicts[j].outcome is not :withdrawn }
   is_near = every component: Component { not has_strayed(mix, tested, tolerance, component) }
-  is_trusted = verdicts[at].outcome is not :passed or not has_marked_batch(tested, mistyped)
+  is_trusted = verdicts[at].outcome is not :passed or not has_marked_batch(tested, marks)
   is_current and is_near and is_trusted and not has_other_materials(mix, tested)
 }
 

@@ -7,8 +7,12 @@ pub const max_ingredients = 20
 pub type Tenths = Decimal(1)
 pub type Grams = Tenths where 0 < it <= 100_000, "Enter a weight from 0.1 to 100,000 grams."
 
-// A material's id, and the number of one of its batches.
-pub type BatchKey = (Text, Int)
+// Names one batch. Those that a keeper has marked as mistyped are passed around as `marks`.
+// A record would be saved differently, and an earlier release could no longer open the book.
+pub type BatchKey = distinct (Text, Int)
+
+pub fn BatchKey.material_id(self) -> Str { @value.0 }
+pub fn BatchKey.number(self) -> Int { @value.1 }
 
 // So many grams of one batch of a material.
 pub data Portion { material_id: Text, batch_number: Int, analysis: Analysis, grams: Grams }
@@ -133,17 +137,16 @@ pub spec fn has_other_materials(now: [Portion], tested: [Portion]) -> Bool {
   is_added or is_removed
 }
 
-// `mistyped` has the batches that a keeper has marked.
-pub fn Portion.is_mistyped(self, mistyped: [BatchKey]) -> Bool {
-  mistyped.any(key => key.1 == @batch_number and key.0 == @material_id)
+pub fn Portion.is_marked(self, marks: [BatchKey]) -> Bool {
+  marks.any(key => key.number() == @batch_number and key.material_id() == @material_id)
 }
 
-pub fn has_mistyped(mix: Mix, mistyped: [BatchKey]) -> Bool {
-  claim result == has_marked_batch(mix, mistyped)
+pub fn has_mark(mix: Mix, marks: [BatchKey]) -> Bool {
+  claim result == has_marked_batch(mix, marks)
 
-  mix.any(portion => portion.is_mistyped(mistyped))
+  mix.any(portion => portion.is_marked(marks))
 }
 
-pub spec fn has_marked_batch(mix: [Portion], mistyped: [BatchKey]) -> Bool {
-  any it in mix { mistyped.has((it.material_id, it.batch_number)) }
+pub spec fn has_marked_batch(mix: [Portion], marks: [BatchKey]) -> Bool {
+  any it in mix { marks.has(BatchKey((it.material_id, it.batch_number))) }
 }

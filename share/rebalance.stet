@@ -13,20 +13,15 @@ const max_moves = 60
 const comfortable_strain = 0.5 * 0.5 * 0.5 * 0.5
 
 // None doesn't show that there are no such weights, since the search may miss them.
-pub fn rebalance(
-  today: Mix,
-  verdicts: [Verdict],
-  tolerance: Tolerance,
-  mistyped: [BatchKey],
-) -> Mix? {
+pub fn rebalance(today: Mix, verdicts: [Verdict], tolerance: Tolerance, marks: [BatchKey]) -> Mix? {
   claim if result is some(suggested) { is_reweighing(suggested, today) }
   claim if result is some(suggested) {
-    standing_of(suggested, verdicts, tolerance, mistyped) is :approved
+    standing_of(suggested, verdicts, tolerance, marks) is :approved
   }
 
   pass = try latest_pass(verdicts)
-  proposed = search(today, makeup_of(pass.tile.mix), verdicts, tolerance, mistyped)
-  if standing_of(proposed, verdicts, tolerance, mistyped) is :approved { proposed } else { none }
+  proposed = search(today, makeup_of(pass.tile.mix), verdicts, tolerance, marks)
+  if standing_of(proposed, verdicts, tolerance, marks) is :approved { proposed } else { none }
 }
 
 // The page copies just the grams, by position, so each line has to keep its material and batch. The
@@ -50,14 +45,14 @@ fn search(
   target: Percentages,
   verdicts: [Verdict],
   tolerance: Tolerance,
-  mistyped: [BatchKey],
+  marks: [BatchKey],
 ) -> Mix {
   var best: Mix = start
   for _ in 0..max_moves {
     invariant is_reweighing(best, start)
 
     current = strain(best, target, tolerance)
-    if current <= comfortable_strain and tile_that_ran(best, verdicts, mistyped) is none { break }
+    if current <= comfortable_strain and tile_that_ran(best, verdicts, marks) is none { break }
     next = moves_from(best, start).min_by(moved => strain(moved, target, tolerance)) else break
     if strain(next, target, tolerance) >= current { break }
     best = next

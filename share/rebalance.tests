@@ -52,6 +52,8 @@ test "a suggestion keeps the total, and moves no weight by more than half" (
 
 test "nothing is suggested from a tile that has a marked batch" {
   verdicts = [verdict_on(glaze(40))]
-  expect rebalance(glaze(44), verdicts, usual_tolerance, [("", 1)]) is none
-  expect rebalance(glaze(44), verdicts, usual_tolerance, [("", 2), ("chalk", 1)]) is not none
+  tested = BatchKey(("", 1))
+  others = [BatchKey(("", 2)), BatchKey(("chalk", 1))]
+  expect rebalance(glaze(44), verdicts, usual_tolerance, [tested]) is none
+  expect rebalance(glaze(44), verdicts, usual_tolerance, others) is not none
 }

@@ -3,7 +3,7 @@ import json { Json }
 import time
 import ./components { Component, Tolerance }
 import ./mix {
-  BatchKey, Mix, Portion, has_marked_batch, has_mistyped, has_other_materials, has_same_makeup,
+  BatchKey, Mix, Portion, has_marked_batch, has_mark, has_other_materials, has_same_makeup,
   has_same_materials, has_strayed, matches, matches_exactly,
 }
 import ./words { Note }
@@ -21,9 +21,9 @@ pub data Verdict { tile: Tile, outcome: Outcome, date: time.Date, note: Note, ke
 pub Tile is Json
 pub Verdict is Json
 
-// Nobody knows what was in a tile of a mistyped batch, so its pass vouches for no makeup.
-pub fn Verdict.is_void(self, mistyped: [BatchKey]) -> Bool {
-  @outcome is :passed and has_mistyped(@tile.mix, mistyped)
+// Nobody knows what was in a tile of a marked batch, so its pass vouches for no makeup.
+pub fn Verdict.is_void(self, marks: [BatchKey]) -> Bool {
+  @outcome is :passed and has_mark(@tile.mix, marks)
 }
 
 // These are in the order that the register lists them.
@@ -34,14 +34,14 @@ pub fn standing_of(
   today: Mix,
   verdicts: [Verdict],
   tolerance: Tolerance,
-  mistyped: [BatchKey],
+  marks: [BatchKey],
 ) -> Standing {
   claim (result is :approved)
     == (verdicts.last() is some(last)
       and last.outcome is :passed
-      and not has_marked_batch(last.tile.mix, mistyped)
+      and not has_marked_batch(last.tile.mix, marks)
       and not has_other_materials(today, last.tile.mix)
-      and not has_run(today, verdicts, mistyped)
+      and not has_run(today, verdicts, marks)
       and every component: Component {
         not has_strayed(today, last.tile.mix, tolerance, component)
       })
@@ -57,35 +57,35 @@ pub fn standing_of(
   }
 
   // Nor does a makeup that the keeper has last seen run, whatever else has passed.
-  claim if result is :approved { not has_run(today, verdicts, mistyped) }
+  claim if result is :approved { not has_run(today, verdicts, marks) }
 
   if verdicts.is_empty() { return :untested }
   if latest_pass(verdicts) is none { return :refused }
-  if lapse_of(today, verdicts, tolerance, mistyped) is none { :approved } else { :needs_retest }
+  if lapse_of(today, verdicts, tolerance, marks) is none { :approved } else { :needs_retest }
 }
 
-pub type Lapse = mistyped | other_materials | strayed | has_run(tile_number: Int)
+pub type Lapse = marked_tile | other_materials | strayed | has_run(tile_number: Int)
 
 // The first reason why a glaze needs a retest, or none if it has any other standing.
 pub fn lapse_of(
   today: Mix,
   verdicts: [Verdict],
   tolerance: Tolerance,
-  mistyped: [BatchKey],
+  marks: [BatchKey],
 ) -> Lapse? {
   pass = try latest_pass(verdicts)
-  if pass.is_void(mistyped) { return :mistyped }
+  if pass.is_void(marks) { return :marked_tile }
   if not has_same_materials(today, pass.tile.mix) { return :other_materials }
   if not matches(today, pass.tile.mix, tolerance) { return :strayed }
-  :has_run(try tile_that_ran(today, verdicts, mistyped))
+  :has_run(try tile_that_ran(today, verdicts, marks))
 }
 
 // The number of the latest tile of just this makeup that counts, if it failed or was withdrawn.
-pub fn tile_that_ran(mix: Mix, verdicts: [Verdict], mistyped: [BatchKey]) -> Int? {
-  claim (result is not none) == has_run(mix, verdicts, mistyped)
+pub fn tile_that_ran(mix: Mix, verdicts: [Verdict], marks: [BatchKey]) -> Int? {
+  claim (result is not none) == has_run(mix, verdicts, marks)
 
   latest = try verdicts.last_where(verdict => {
-    matches_exactly(mix, verdict.tile.mix) and not verdict.is_void(mistyped)
+    matches_exactly(mix, verdict.tile.mix) and not verdict.is_void(marks)
   })
 
   if latest.outcome is :passed { none } else { latest.tile.number }
@@ -116,14 +116,14 @@ spec fn is_open_pass(verdicts: [Verdict], at: Int) -> Bool {
 
 // A tile of just this makeup failed or was withdrawn, and none without a marked batch has passed
 // since.
-pub spec fn has_run(mix: [Portion], verdicts: [Verdict], mistyped: [BatchKey]) -> Bool {
+pub spec fn has_run(mix: [Portion], verdicts: [Verdict], marks: [BatchKey]) -> Bool {
   any i, verdict in verdicts {
     verdict.outcome is not :passed
       and has_same_makeup(mix, verdict.tile.mix)
       and every j in i + 1..verdicts.size {
         not (verdicts[j].outcome is :passed
           and has_same_makeup(mix, verdicts[j].tile.mix)
-          and not has_marked_batch(verdicts[j].tile.mix, mistyped))
+          and not has_marked_batch(verdicts[j].tile.mix, marks))
       }
   }
 }

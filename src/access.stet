@@ -32,12 +32,7 @@ pub fn public_standing(db: State, id: Str) -> Standing {
   claim if db.is_valid() { truth.standing_today(db, id) == result }
 
   recipe = state.inside(db.recipes.get(id)) else panic("a glaze is saved with its recipe")
-  standing_of(
-    db.mix_of(recipe),
-    state.inside(db.verdicts.get(id)) else [],
-    db.tolerance,
-    db.mistyped,
-  )
+  standing_of(db.mix_of(recipe), state.inside(db.verdicts.get(id)) else [], db.tolerance, db.marks)
 }
 
 pub fn public_bucket_standing(db: State, number: Int) -> Standing {
@@ -49,7 +44,7 @@ pub fn public_bucket_standing(db: State, number: Int) -> Standing {
     contents.mix,
     state.inside(db.verdicts.get(bucket.glaze_id)) else [],
     db.tolerance,
-    db.mistyped,
+    db.marks,
   )
 }
 

@@ -72,8 +72,8 @@ fn BucketSheet.new(db: State, user: User, entry: Entry, number: Int) -> BucketSh
     number,
     contents,
     is_empty: bucket.is_empty,
-    standing: bucket_standing(contents.mix, entry.verdicts, db.tolerance, db.mistyped),
-    basis: basis_of(contents.mix, entry.verdicts, db.tolerance, db.mistyped),
+    standing: bucket_standing(contents.mix, entry.verdicts, db.tolerance, db.marks),
+    basis: basis_of(contents.mix, entry.verdicts, db.tolerance, db.marks),
     loads: db.loads_of(number),
   }
 }

@@ -60,7 +60,7 @@ fn changed_buckets(staff: Staff, db: State, tolerance: Tolerance) -> List<Label>
     label = try label_of(db, number)
     verdicts = access.verdicts_of(db, keeper, bucket.glaze_id)
     standing =
-      bucket_standing(access.contents_of(keeper, bucket).mix, verdicts, tolerance, db.mistyped)
+      bucket_standing(access.contents_of(keeper, bucket).mix, verdicts, tolerance, db.marks)
     if standing != label.standing { some(Label { ..label, standing }) } else { none }
   })
 }
@@ -92,7 +92,7 @@ fn changed_standing(
 
   summary = Summary(db, entry)
   mix: Mix = db.mix_of(entry.recipe).map(imagined)
-  standing = standing_of(mix, entry.verdicts, tolerance, db.mistyped)
+  standing = standing_of(mix, entry.verdicts, tolerance, db.marks)
   if standing != summary.standing { some(Summary { ..summary, standing }) } else { none }
 }
 

@@ -1,4 +1,5 @@
 // What a glaze's potter and the keeper are shown of it.
+import json { Json }
 import server/backend { Staff, User }
 import ../share/components { Tolerance }
 import ../share/mix { BatchKey, Mix }
@@ -9,7 +10,7 @@ import ./recipes { Written }
 import ./state { State }
 import ./truth
 
-// `mix` is the recipe as it would be mixed today. `mistyped` has every marked batch in the book.
+// `mix` is the recipe as it would be mixed today. `marks` has every marked batch in the book.
 pub data Sheet {
   key id: Text,
   potter: Text,
@@ -17,11 +18,13 @@ pub data Sheet {
   written: Written,
   mix: Mix,
   tolerance: Tolerance,
-  mistyped: List<BatchKey>,
+  marks: List<BatchKey>,
   standing: Standing,
   tile: Tile?,
   verdicts: List<Verdict>,
 }
+
+pub Sheet is Json { marks as "mistyped" }  // Open pages know it by this name.
 
 fn Sheet.new(db: State, user: User, entry: Entry) -> Sheet {
   claim result.id == entry.id
@@ -35,8 +38,8 @@ fn Sheet.new(db: State, user: User, entry: Entry) -> Sheet {
     written: Written(entry),
     mix,
     tolerance: db.tolerance,
-    mistyped: db.mistyped,
-    standing: standing_of(mix, entry.verdicts, db.tolerance, db.mistyped),
+    marks: db.marks,
+    standing: standing_of(mix, entry.verdicts, db.tolerance, db.marks),
     tile: entry.tile,
     verdicts: entry.verdicts,
   }
@@ -51,7 +54,7 @@ spec fn Sheet.is_true(self, db: State) -> Bool {
     and db.names.row(glaze.potter_id) == @potter
     and @mix == truth.mixed_today(db, recipe)
     and @tolerance == db.tolerance
-    and @mistyped == db.mistyped
+    and @marks == db.marks
     and truth.standing_today(db, @id) == @standing
     and @tile == state.inside(db.tiles.row(@id))
     and @verdicts == truth.verdicts_on(db, @id)
@@ -107,7 +110,7 @@ pub fn Summary.new(db: State, entry: Entry) -> Summary {
     id: entry.id,
     name: entry.name,
     potter: account.name_of(db, entry.potter_id),
-    standing: standing_of(db.mix_of(entry.recipe), entry.verdicts, db.tolerance, db.mistyped),
+    standing: standing_of(db.mix_of(entry.recipe), entry.verdicts, db.tolerance, db.marks),
   }
 }
 

@@ -3,6 +3,7 @@ import calls { Edit, Seen }
 import server/backend { Staff, Tx, User }
 import ../share/components { Analysis }
 import ../share/material { Batch, Material }
+import ../share/mix { BatchKey }
 import ../share/words { Name, Note, name_key }
 import ./state { State }
 
@@ -53,9 +54,10 @@ export mutation update(_: Staff, edit db: State, id: Text, change: Edit<Details>
   details
 }
 
-// The numbers of the material's batches that are marked as mistyped, lowest first.
+// The numbers of the material's marked batches, lowest first. This and `set_mistyped` have the
+// page's word for a mark, since an export's name is its address.
 export query mistyped(_: User, db: State, id: Text) -> List<Int> {
-  db.mistyped.filter(key => key.0 == id).map(key => key.1).sorted()
+  db.marks.filter(key => key.material_id() == id).map(key => key.number()).sorted()
 }
 
 export mutation set_mistyped(
@@ -71,8 +73,9 @@ export mutation set_mistyped(
     fail calls.invalid("This batch is in use. Record the right figures as a new batch first.")
   }
 
-  db.mistyped.retain(key => key != (id, batch_number))
-  if is_mistyped { db.mistyped.push((id, batch_number)) }
+  key = BatchKey((id, batch_number))
+  db.marks.retain(other => other != key)
+  if is_mistyped { db.marks.push(key) }
 }
 
 pub fn find(db: State, id: Str) -> Material {

@@ -10,7 +10,9 @@ import ./truth
 
 // This shares no helper with the rules.
 spec fn is_unmarked(db: State, mix: [Portion]) -> Bool {
-  every it in mix { not db.mistyped.has((it.material_id, it.batch_number)) }
+  every it in mix {
+    not db.marks.has(BatchKey((it.material_id, it.batch_number)))
+  }
 }
 
 // This holds whatever the mix and the tolerance, and so of a forecast too.
@@ -43,14 +45,13 @@ pub proof fn no_bucket_rests_on_a_mark(db: State, number: Int, tolerance: Tolera
 }
 
 // Marking a batch, or undoing that, changes that one mark and nothing else. Nothing calls these.
-pub fn marking_rewrites_nothing(staff: Staff, edit db: State, key: BatchKey, is_mistyped: Bool) {
-  claim identical(db, State { ..old db, mistyped: db.mistyped })
+pub fn marking_rewrites_nothing(staff: Staff, edit db: State, key: BatchKey, is_marked: Bool) {
+  claim identical(db, State { ..old db, marks: db.marks })
   claim every it: BatchKey {
-    db.mistyped.has(it)
-      == if succeeds and it == key { is_mistyped } else { (old db).mistyped.has(it) }
+    db.marks.has(it) == if succeeds and it == key { is_marked } else { (old db).marks.has(it) }
   }
 
-  materials.set_mistyped(staff, edit db, key.0, key.1, is_mistyped)
+  materials.set_mistyped(staff, edit db, key.material_id(), key.number(), is_marked)
 }
 
 pub fn marking_approves_nothing(staff: Staff, edit db: State, key: BatchKey) {
@@ -75,7 +76,7 @@ pub fn marking_approves_nothing(staff: Staff, edit db: State, key: BatchKey) {
   } by {
     if db.buckets.row(number) is some(bucket) and state.inside(some(bucket.contents)) is some(it) {
       verdicts = truth.verdicts_on(db, bucket.glaze_id)
-      more_marks_approve_no_more(it.mix, verdicts, db.tolerance, was.mistyped, db.mistyped)
+      more_marks_approve_no_more(it.mix, verdicts, db.tolerance, was.marks, db.marks)
     }
   }
 }

@@ -29,14 +29,14 @@ test "only a keeper marks a batch or undoes that, and its figures stay" {
     here.deliver_ash(46)
     here.deliver_ash(40)
     stock = here.lan.send(Server.materials.list())
-    for is_mistyped in [true, true, false, false] {
-      marking = Server.materials.set_mistyped(here.ash, 2, is_mistyped)
+    for is_marked in [true, true, false, false] {
+      marking = Server.materials.set_mistyped(here.ash, 2, is_marked)
       expect here.lan.send(marking) fails e and e.kind is :forbidden
       expect anonymous().send(marking) fails e and e.kind is :signed_out
       here.keeper.send(marking)
       kill()
       start([])
-      expect marks(here).has(2) == is_mistyped and marks(here).size <= 1
+      expect marks(here).has(2) == is_marked and marks(here).size <= 1
       expect here.lan.send(Server.materials.mistyped(here.clay)) == []
       expect here.lan.send(Server.materials.list()) == stock
     }
@@ -127,7 +127,7 @@ test "a bucket of a marked batch needs a retest, and stays in its batch's list a
     expect here.record_bucket(jade, first_batch: 2) == 3
     for _ in 0..2 {
       expect standings(here, jade)[1..] == [:approved, :needs_retest, :needs_retest]
-      expect here.buckets(jade).map(it => it.basis) == [:mistyped, :mistyped, :passed(1)]
+      expect here.buckets(jade).map(it => it.basis) == [:marked_bucket, :marked_bucket, :passed(1)]
       trail = here.keeper.send(Server.batches.trails(here.ash))[1]
       expect trail.buckets.map(it => (it.number, it.standing, it.loads.size))
         == [(2, :needs_retest, 1), (3, :needs_retest, 0)]
@@ -137,7 +137,7 @@ test "a bucket of a marked batch needs a retest, and stays in its batch's list a
       start([])
     }
 
-    here.mark_ash(2, is_mistyped: false)
+    here.mark_ash(2, is_marked: false)
     expect standings(here, jade)[1..] == [:approved, :approved, :approved]
   })
 }
@@ -361,7 +361,7 @@ test "a bucket's card names a marked batch of its own, whatever its reason for a
     expect tab.has_text(css(".standing-card"), has_run)
     expect tab.count(css(".standing-card .mistyped")) == 0
 
-    here.mark_ash(2, is_mistyped: false)
+    here.mark_ash(2, is_marked: false)
     tab.reload()
     expect tab.texts(bucket_card) == ["Needs retest", has_run]
   })

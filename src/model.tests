@@ -58,7 +58,7 @@ type BatchNumber = Int where 1 <= it <= 4
 type Step =
   | on(Pot, Deed)
   | deliver(Delivery)
-  | mark(BatchNumber, is_mistyped: Bool)
+  | mark(BatchNumber, is_marked: Bool)
   | tolerate(Limit)
   | mix_bucket(Pot, has_first_ash: Bool)
   | set_empty(BucketNumber, is_empty: Bool)
@@ -203,9 +203,9 @@ fn Model.mix_bucket(edit self, pot: Pot, has_first_ash: Bool) -> Int {
 }
 
 // This and the next three return false if the book should refuse the step.
-fn Model.mark(edit self, number: Int, is_mistyped: Bool) -> Bool {
-  if number > @ash_batches or (is_mistyped and number == @ash_batches) { return false }
-  if is_mistyped { _ = @marked.add(number) } else { _ = @marked.swap_remove(number) }
+fn Model.mark(edit self, number: Int, is_marked: Bool) -> Bool {
+  if number > @ash_batches or (is_marked and number == @ash_batches) { return false }
+  if is_marked { _ = @marked.add(number) } else { _ = @marked.swap_remove(number) }
   true
 }
 
@@ -358,11 +358,11 @@ test "the book agrees with a plain model, whatever happens in whatever order" (s
           model.ash_lime = delivery.lime
           model.ash_batches += 1
         }
-        :mark(number, is_mistyped) => {
-          if model.mark(number, is_mistyped) {
-            here.mark_ash(number, is_mistyped)
+        :mark(number, is_marked) => {
+          if model.mark(number, is_marked) {
+            here.mark_ash(number, is_marked)
           } else {
-            expect here.mark_ash(number, is_mistyped) fails refusal and refusal.kind is :invalid
+            expect here.mark_ash(number, is_marked) fails refusal and refusal.kind is :invalid
           }
         }
         :tolerate(limit) => {

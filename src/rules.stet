@@ -14,7 +14,7 @@ pub State is saved_state.Stored {
       names,
       materials,
       tolerance,
-      mistyped,
+      marks,
       inviters,
       tile_numbers,
       past_names,
@@ -66,15 +66,16 @@ pub State is saved_state.Stored {
     kept_batches = tx.keeps_rule("nobody rewrites a past batch", batches_stay(before, after))
     proved require kept_batches
 
-    same_marks = mistyped == before.mistyped
+    same_marks = marks == before.marks
     kept_marks =
       tx.keeps_rule("only a keeper marks a batch, or undoes that", is_keeper or same_marks)
     proved require kept_marks
 
     // Batches are only added, so a marked one never comes back into use.
-    are_past = same_marks or mistyped.all(key => {
-      before.mistyped.has(key)
-        or (materials.get(key.0) is some(stocked) and 1 <= key.1 < stocked.batches.size)
+    are_past = same_marks or marks.all(key => {
+      before.marks.has(key)
+        or (materials.get(key.material_id()) is some(stocked)
+          and 1 <= key.number() < stocked.batches.size)
     })
 
     kept_in_use = tx.keeps_rule("only a batch that has been replaced is marked", are_past)
@@ -402,7 +403,7 @@ fn State.may_load(self, line: LoadLine) -> Bool {
   contents = inside(some(bucket.contents)) else return false
   verdicts = inside(@verdicts.get(bucket.glaze_id)) else []
   @glazes.get(bucket.glaze_id)?.name == line.glaze_name
-    and bucket_standing(contents.mix, verdicts, @tolerance, @mistyped) is :approved
+    and bucket_standing(contents.mix, verdicts, @tolerance, @marks) is :approved
 }
 
 // This reads anybody's row, so a claim in main.stet limits what may call it.

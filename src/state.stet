@@ -82,8 +82,8 @@ pub type State {
   pub materials: store.Table<Text, Material, store.InMemory, MaterialIndexes> = store.Table(),
   pub tolerance: Tolerance = usual_tolerance,
 
-  // The batches that a keeper has marked. There are few, and every standing reads them all.
-  pub mistyped: List<BatchKey> = [],
+  // The batches that are marked as mistyped. There are few, and every standing reads them all.
+  pub marks: List<BatchKey> = [],
 
   // By user id, the keeper who last sent their invitation. They may have accepted it since.
   pub inviters: store.Table<Text, Text> = store.Table(),
@@ -110,7 +110,7 @@ pub type State {
   pub verdicts: store.Table<Text, Private<List<Verdict>>> = store.Table(),  // oldest first
 }
 
-pub State is store.Tables
+pub State is store.Tables { marks as "mistyped" }
 
 pub const database = saved_state.Database<State>.new()
 

@@ -158,26 +158,28 @@ test "nobody rewrites a past batch" {
   expect broken_rule("keeper", db => db.materials.remove("ash")) == rule
 }
 
+const first_ash = BatchKey(("ash", 1))
+
 // Changes the marks from `was` to `now`, in a sample whose ash has a second batch.
 fn broken_by_marks(user_id: Str, was: [BatchKey], now: [BatchKey]) -> Text? {
   role: Role = if user_id == "keeper" { :keeper } else { :potter }
   var before = sample_state(), tx = saved_state.fake_tx(user_id, Moment.epoch(), role.rank())
   before.materials.put("ash", Material { ..ash, batches: [first_batch, first_batch] })
-  before.mistyped = was
+  before.marks = was
   var after = copy before
-  after.mistyped = now
+  after.marks = now
   saved_state.run_rules(before, after, edit tx)
   tx.broken_rule.map(rule => "{rule.text()}")
 }
 
 test "only a keeper marks a batch, or undoes that" {
-  (was, now) = each<(List<BatchKey>, List<BatchKey>)>(([], [("ash", 1)]), ([("ash", 1)], []))
+  (was, now) = each<(List<BatchKey>, List<BatchKey>)>(([], [first_ash]), ([first_ash], []))
   expect broken_by_marks("keeper", was, now) is none
   expect broken_by_marks("lan", was, now) == "only a keeper marks a batch, or undoes that"
 }
 
 test "only a batch that has been replaced is marked" {
-  key = each<BatchKey>(("ash", 0), ("ash", 2), ("ash", 3), ("clay", 1))
+  key = BatchKey(each<(Text, Int)>(("ash", 0), ("ash", 2), ("ash", 3), ("clay", 1)))
   expect broken_by_marks("keeper", [], [key]) == "only a batch that has been replaced is marked"
 }
 

@@ -29,7 +29,7 @@ pub spec fn verdicts_on(db: State, glaze_id: Str) -> [Verdict] {
 // This is none for a glaze that has no recipe.
 pub spec fn standing_today(db: State, glaze_id: Str) -> Standing? {
   recipe = try state.inside(db.recipes.row(glaze_id))
-  standing_from(mixed_today(db, recipe), verdicts_on(db, glaze_id), db.tolerance, db.mistyped)
+  standing_from(mixed_today(db, recipe), verdicts_on(db, glaze_id), db.tolerance, db.marks)
 }
 
 // Its standing under another tolerance, with each portion of today's mix as it's `imagined`.
@@ -44,7 +44,7 @@ pub spec fn standing_if(
     mixed_today(db, recipe).map(imagined),
     verdicts_on(db, glaze_id),
     tolerance,
-    db.mistyped,
+    db.marks,
   )
 }
 
@@ -52,14 +52,14 @@ pub spec fn standing_from(
   mix: [Portion],
   verdicts: [Verdict],
   tolerance: Tolerance,
-  mistyped: [BatchKey],
+  marks: [BatchKey],
 ) -> Standing {
   opaque  // The proofs about lists only need this to be the same for the same glaze.
 
   last = verdicts.last() else return :untested
   if last.outcome is not :passed { return :refused }
-  if has_marked_batch(last.tile.mix, mistyped) { return :needs_retest }
-  if has_other_materials(mix, last.tile.mix) or has_run(mix, verdicts, mistyped) {
+  if has_marked_batch(last.tile.mix, marks) { return :needs_retest }
+  if has_other_materials(mix, last.tile.mix) or has_run(mix, verdicts, marks) {
     return :needs_retest
   }
 
@@ -71,7 +71,7 @@ pub spec fn standing_from(
 pub spec fn bucket_standing_if(db: State, number: Int, tolerance: Tolerance) -> Standing? {
   bucket = try db.buckets.row(number)
   contents = try state.inside(some(bucket.contents))
-  standing_by_the_rules(contents.mix, verdicts_on(db, bucket.glaze_id), tolerance, db.mistyped)
+  standing_by_the_rules(contents.mix, verdicts_on(db, bucket.glaze_id), tolerance, db.marks)
 }
 
 pub spec fn bucket_standing_today(db: State, number: Int) -> Standing? {

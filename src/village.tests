@@ -64,8 +64,8 @@ pub fn Village.deliver_ash(self, lime: Percent) {
   @keeper.send(Server.materials.add_batch(@ash, Seen.of(seen), batch))
 }
 
-pub fn Village.mark_ash(self, batch_number: Int, is_mistyped: Bool = true) {
-  @keeper.send(Server.materials.set_mistyped(@ash, batch_number, is_mistyped))
+pub fn Village.mark_ash(self, batch_number: Int, is_marked: Bool = true) {
+  @keeper.send(Server.materials.set_mistyped(@ash, batch_number, is_marked))
 }
 
 pub fn Village.tolerate_lime(self, lime: Percent) {

@@ -46,7 +46,7 @@
   "site/src/bucket_list.Say.passed: Approved by tile {number}.": "Được duyệt theo mẫu {number}.",
   "site/src/bucket_list.Say.failed: Refused by tile {number}.": "Không được duyệt theo mẫu {number}.",
   "site/src/bucket_list.Say.has_run: Its makeup is exactly that of tile {number}, which failed or had its approval withdrawn.": "Thành phần giống hệt mẫu {number}, là mẫu không đạt hoặc đã bị thu hồi phê duyệt.",
-  "site/src/bucket_list.Say.mistyped: A tile like it passed, but the bucket's own figures are wrong. Record it again with the right batch.": "Có mẫu giống xô này đã đạt, nhưng số liệu của chính xô này bị sai. Hãy ghi lại xô với lô đúng.",
+  "site/src/bucket_list.Say.marked_bucket: A tile like it passed, but the bucket's own figures are wrong. Record it again with the right batch.": "Có mẫu giống xô này đã đạt, nhưng số liệu của chính xô này bị sai. Hãy ghi lại xô với lô đúng.",
   "site/src/bucket_list.Say.no_tile: No tile that still counts has its materials and is within the tolerance of it.": "Không có mẫu còn hiệu lực nào cùng nguyên liệu và nằm trong dung sai so với xô này.",
   "site/src/bucket_list.Say.mark_empty: Mark it empty": "Đánh dấu đã hết",
   "site/src/bucket_list.Say.mark_empty_of: Mark bucket {number} empty": "Đánh dấu đã hết xô {number}",
@@ -146,7 +146,7 @@
   "site/src/materials_screen.Say.limits: Tolerance": "Dung sai",
   "site/src/materials_screen.Say.about_limits: An approval holds only while every component is within this many percentage points of the tile that was tested.": "Men chỉ còn được duyệt khi mọi thành phần lệch không quá chừng này điểm phần trăm so với mẫu đã nung thử.",
   "site/src/materials_screen.Say.change_limits: Change the tolerance": "Đổi dung sai",
-  "site/src/mistyped_batches.Say.marked: Batch {number} of {name} is marked as mistyped.": "Lô {number} của {name} đã bị đánh dấu ghi nhầm.",
+  "site/src/marked_batches.Say.marked: Batch {number} of {name} is marked as mistyped.": "Lô {number} của {name} đã bị đánh dấu ghi nhầm.",
   "site/src/my_glazes_screen.Say.title: My glazes": "Men của tôi",
   "site/src/my_glazes_screen.Say.about: Only you and the keeper can open these. Neighbors see just a name and a standing, and each bucket's number, standing and loads.": "Chỉ bạn và trưởng lò mở được các bài men này. Hàng xóm chỉ thấy tên và tình trạng, cùng số, tình trạng và các mẻ nung của từng xô.",
   "site/src/my_glazes_screen.Say.empty: Write down your first recipe, and the book will work out its makeup.": "Hãy ghi bài men đầu tiên, sổ sẽ tính thành phần giúp bạn.",
@@ -202,7 +202,7 @@
   "site/src/recipe_outlook.Say.holds: With these weights, the approval holds.": "Với khối lượng này, men vẫn được duyệt.",
   "site/src/recipe_outlook.Say.suggest: Suggest weights": "Gợi ý khối lượng",
   "site/src/recipe_outlook.Say.none_found: The book found no weights that would do. Hand in a new tile.": "Sổ không tìm được khối lượng phù hợp. Hãy nộp mẫu mới.",
-  "site/src/recipe_outlook.Say.mistyped: Its tile had a mistyped batch, so it needs a retest whatever the weights.": "Mẫu của men có một lô bị ghi nhầm, nên với khối lượng nào men cũng cần thử lại.",
+  "site/src/recipe_outlook.Say.marked_tile: Its tile had a mistyped batch, so it needs a retest whatever the weights.": "Mẫu của men có một lô bị ghi nhầm, nên với khối lượng nào men cũng cần thử lại.",
   "site/src/recipe_screens.Say.about: Neighbors see the name. The rest is only for you and the keeper.": "Hàng xóm thấy tên men. Phần còn lại chỉ bạn và trưởng lò xem được.",
   "site/src/recipe_screens.Say.save: Save the recipe": "Lưu bài men",
   "site/src/recipe_screens.Say.new_title: New glaze": "Men mới",
@@ -259,7 +259,7 @@
   "site/src/standing_card.Say.ask_take_back: Take this tile back without a verdict?": "Rút lại mẫu này khi chưa có kết quả?",
   "site/src/standing_card.Say.accept_take_back: Take it back": "Rút lại",
   "site/src/standing_card.Say.suggest: Edit the recipe, and the book can suggest weights": "Sửa bài men, sổ có thể gợi ý khối lượng cho bạn",
-  "site/src/standing_card.Say.mistyped: The tile that passed had a batch whose figures were mistyped, so its real makeup isn't in the book. Keep a mix made today out of the kiln until a new tile passes.": "Mẫu đã đạt có một lô bị ghi nhầm số liệu, nên sổ không có thành phần thật của mẫu. Đừng đưa men pha hôm nay vào lò cho đến khi có mẫu mới đạt.",
+  "site/src/standing_card.Say.marked_tile: The tile that passed had a batch whose figures were mistyped, so its real makeup isn't in the book. Keep a mix made today out of the kiln until a new tile passes.": "Mẫu đã đạt có một lô bị ghi nhầm số liệu, nên sổ không có thành phần thật của mẫu. Đừng đưa men pha hôm nay vào lò cho đến khi có mẫu mới đạt.",
   "site/src/standings.Say.needs_retest: Needs retest": "Cần thử lại",
   "site/src/standings.Say.refused: Refused": "Không được duyệt",
   "site/src/standings.Say.approved: Approved": "Đã duyệt",
@@ -284,7 +284,7 @@
   "site/src/verdict_forms.Say.withdraw_detail: This withdraws the pass of tile {number}. Everyone will see this glaze and all its buckets as refused, until a new tile passes.": "Việc này thu hồi kết quả đạt của mẫu {number}. Mọi người sẽ thấy men này và mọi xô của nó không được duyệt, cho đến khi có mẫu mới đạt.",
   "site/src/verdict_forms.Say.ends_tile: This also ends tile {number}, which is waiting. It will get no verdict, so the potter has to hand in another.": "Việc này cũng hủy mẫu {number} đang chờ. Mẫu đó sẽ không được đánh giá, nên thợ gốm phải nộp mẫu khác.",
   "site/src/verdict_forms.Say.accept_withdraw: Withdraw it": "Thu hồi",
-  "site/src/verdict_forms.Say.mistyped: This tile has a batch that's marked as mistyped, so a pass won't approve the glaze.": "Mẫu này có một lô đã bị đánh dấu ghi nhầm, nên dù mẫu có đạt, men vẫn không được duyệt.",
+  "site/src/verdict_forms.Say.marked_tile: This tile has a batch that's marked as mistyped, so a pass won't approve the glaze.": "Mẫu này có một lô đã bị đánh dấu ghi nhầm, nên dù mẫu có đạt, men vẫn không được duyệt.",
   "site/src/verdict_list.Say.empty: No tile of this glaze has been fired yet.": "Men này chưa có mẫu nào được nung.",
   "site/src/verdict_list.Say.passed: Tile {number} passed": "Mẫu {number} đạt",
   "site/src/verdict_list.Say.failed: Tile {number} failed": "Mẫu {number} không đạt",

@@ -21,7 +21,7 @@ pub data AnalysisRow {
   remark: Text? = none,
   material_id: Text? = none,
   batch_number: Int? = none,
-  is_mistyped: Bool = false,
+  is_marked: Bool = false,
 }
 
 pub AnalysisRow is fields.Fields
@@ -45,7 +45,7 @@ pub view AnalysisTable(
       } else if field == "name" {
         <RowName row={row}/>
         if may_mark is some(id) and row.batch_number is some(number) {
-          <MarkButton material_id={id} number={number} is_mistyped={row.is_mistyped}/>
+          <MarkButton material_id={id} number={number} is_marked={row.is_marked}/>
         }
       } else {
         <MakeupBar makeup={row.analysis}/>
@@ -63,7 +63,7 @@ view RowName(row: AnalysisRow) {
       "{row.name}"
     }
     if row.badge is some(badge) { <span class="badge">" {badge}"</span> }
-    if row.is_mistyped {
+    if row.is_marked {
       <span class="badge danger mistyped">" {say(:mistyped)}"</span>
     }
   </div>

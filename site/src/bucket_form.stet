@@ -11,7 +11,7 @@ import ../../share/village_time { village_date }
 import ../../src/buckets { Line }
 import ../../src/glazes { Sheet }
 import ./makeup { in_grams }
-import ./mistyped_batches { MistypedBatches }
+import ./marked_batches { MarkedBatches }
 import ./standings { StandingBadge }
 
 table Say                       | text: Literal? {
@@ -70,11 +70,11 @@ view BucketForm(sheet: Sheet, stock: List<Material>, on.close) {
         </label>
       }
       if @picked is some(picked) {
-        <MistypedBatches of={picked} mistyped={sheet.mistyped} stock={stock}/>
+        <MarkedBatches of={picked} marks={sheet.marks} stock={stock}/>
         <p class="bucket-outlook" role="status">
           "{say(:outlook)} "
           <StandingBadge
-            standing={bucket_standing(picked, sheet.verdicts, sheet.tolerance, sheet.mistyped)}
+            standing={bucket_standing(picked, sheet.verdicts, sheet.tolerance, sheet.marks)}
           />
         </p>
       }

@@ -7,7 +7,7 @@ import ../../src/buckets { BucketSheet }
 import ../../src/glazes { Sheet }
 import ./bucket_form { RecordBucketButton }
 import ./makeup { Figures }
-import ./mistyped_batches { MistypedBatches }
+import ./marked_batches { MarkedBatches }
 import ./standings { StandingBadge }
 import ./verdict_list { Portions }
 
@@ -20,7 +20,7 @@ table Say                          | text: Literal? {
   passed(number: Int)              | `Approved by tile {number}.`
   failed(number: Int)              | `Refused by tile {number}.`
   has_run(number: Int)             | `Its makeup is exactly that of tile {number}, which failed or had its approval withdrawn.`
-  mistyped                         | `A tile like it passed, but the bucket's own figures are wrong. Record it again with the right batch.`
+  marked_bucket                    | `A tile like it passed, but the bucket's own figures are wrong. Record it again with the right batch.`
   no_tile                          | `No tile that still counts has its materials and is within the tolerance of it.`
   loads(count: Int, numbers: Text) | `{count, plural, one {In load {numbers}.} other {In loads {numbers}.}}`
   mark_empty                       | `Mark it empty`
@@ -40,23 +40,13 @@ pub view BucketList(sheet: Sheet, recorded: List<BucketSheet>, stock: List<Mater
     if recorded.is_empty() { <p class="muted">{say(:none_yet)}</p> }
     <ol class="buckets">
       for bucket in recorded {
-        <BucketCard
-          bucket={bucket}
-          mistyped={sheet.mistyped}
-          stock={stock}
-          is_mine={sheet.is_mine}
-        />
+        <BucketCard bucket={bucket} marks={sheet.marks} stock={stock} is_mine={sheet.is_mine}/>
       }
     </ol>
   </section>
 }
 
-view BucketCard(
-  bucket: BucketSheet,
-  mistyped: List<BatchKey>,
-  stock: List<Material>,
-  is_mine: Bool,
-) {
+view BucketCard(bucket: BucketSheet, marks: List<BatchKey>, stock: List<Material>, is_mine: Bool) {
   <li class="stack is-{bucket.standing.name}" class.emptied={bucket.is_empty}>
     <div class="row">
       <h3>{say(:numbered(bucket.number))}</h3>
@@ -65,7 +55,7 @@ view BucketCard(
       <small class="muted end">{locale.date(bucket.contents.recorded_on)}</small>
     </div>
     <p class="basis">{say(explanation(bucket))}</p>
-    <MistypedBatches of={bucket.contents.mix} mistyped={mistyped} stock={stock}/>
+    <MarkedBatches of={bucket.contents.mix} marks={marks} stock={stock}/>
     <div class="portions"><Portions of={bucket.contents.mix} stock={stock}/></div>
     <Figures of={makeup_of(bucket.contents.mix)} unit="%"/>
     if not bucket.loads.is_empty() {
@@ -84,7 +74,7 @@ fn explanation(bucket: BucketSheet) -> Say {
     :passed(number) => :passed(number)
     :failed(number) => :failed(number)
     :has_run(number) => :has_run(number)
-    :mistyped => :mistyped
+    :marked_bucket => :marked_bucket
     :no_tile => :no_tile
   }
 }

@@ -23,10 +23,10 @@ table Say            | text: Literal? {
 
 Say is translated
 
-// A mistyped tile isn't compared, or a mix could read as within a tolerance that it's really past.
+// A marked batch's tile isn't compared, or a mix that's past the tolerance could read as within it.
 pub view MakeupReport(today: Mix, sheet: Sheet) {
   <MakeupBar makeup={makeup_of(today)}/>
-  if latest_pass(sheet.verdicts) is some(pass) and not pass.is_void(sheet.mistyped) {
+  if latest_pass(sheet.verdicts) is some(pass) and not pass.is_void(sheet.marks) {
     <Comparison today={today} tested={pass.tile.mix} tolerance={sheet.tolerance}/>
   } else {
     <Figures of={makeup_of(today)} unit="%"/>

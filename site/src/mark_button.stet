@@ -16,7 +16,7 @@ table Say                 | text: Literal? {
 
 Say is translated
 
-pub view MarkButton(material_id: Text, number: Int, is_mistyped: Bool) {
+pub view MarkButton(material_id: Text, number: Int, is_marked: Bool) {
   // `wanted` is fixed at the press, so another keeper's mark can't turn the answer around.
   fn ask(wanted: Bool) {
     if await dialog.confirm(
@@ -30,9 +30,9 @@ pub view MarkButton(material_id: Text, number: Int, is_mistyped: Bool) {
 
   <button
     class="link mark"
-    aria-label={say(if is_mistyped { :unmark_of(number) } else { :mark_of(number) })}
-    on.click={await ask(not is_mistyped)}
+    aria-label={say(if is_marked { :unmark_of(number) } else { :mark_of(number) })}
+    on.click={await ask(not is_marked)}
   >
-    " {say(if is_mistyped { :unmark } else { :mark })}"
+    " {say(if is_marked { :unmark } else { :mark })}"
   </button>
 }

@@ -38,7 +38,7 @@ Say is translated
 view MaterialScreen(id: Text) at "/materials/{id}" in Shell {
   live me = await Server.account.me()
   live shown = await Server.materials.one(id)
-  live mistyped = await Server.materials.mistyped(id)
+  live marked_numbers = await Server.materials.mistyped(id)
   live made_with_it = await Server.glazes.summaries(id)
   live trails = await Server.batches.trails(id)
   var is_editing = false
@@ -53,7 +53,7 @@ view MaterialScreen(id: Text) at "/materials/{id}" in Shell {
   </Heading>
   if @shown.is_retired { <p class="alert">{say(:is_retired)}</p> }
   <AnalysisTable
-    rows={batch_rows(@shown.batches, @mistyped)}
+    rows={batch_rows(@shown.batches, @marked_numbers)}
     label={say(:batches)}
     heading={say(:batch)}
     may_mark={if @me.is_keeper { some(id) } else { none }}
@@ -68,7 +68,7 @@ view MaterialScreen(id: Text) at "/materials/{id}" in Shell {
   }
 }
 
-fn batch_rows(batches: [Batch], mistyped: [Int]) -> List<AnalysisRow> {
+fn batch_rows(batches: [Batch], marked_numbers: [Int]) -> List<AnalysisRow> {
   var rows = List<AnalysisRow>()
   for i, batch in reverse batches {
     day = locale.date(village_date(batch.recorded_at))
@@ -78,7 +78,7 @@ fn batch_rows(batches: [Batch], mistyped: [Int]) -> List<AnalysisRow> {
       badge: if i + 1 == batches.size { say(:in_use) } else { none },
       remark: if batch.source.is_blank() { day } else { "{day} · {batch.source}" },
       batch_number: i + 1,
-      is_mistyped: mistyped.has(i + 1),
+      is_marked: marked_numbers.has(i + 1),
     })
   }
 

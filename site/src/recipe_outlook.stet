@@ -18,7 +18,7 @@ table Say             | text: Literal? {
   holds               | `With these weights, the approval holds.`
   lapses              | `With these weights, it needs a retest.`
   other_materials     | `With these materials, it needs a retest.`
-  mistyped            | `Its tile had a mistyped batch, so it needs a retest whatever the weights.`
+  marked_tile         | `Its tile had a mistyped batch, so it needs a retest whatever the weights.`
   suggest             | `Suggest weights`
   none_found          | `The book found no weights that would do. Hand in a new tile.`
 }
@@ -55,11 +55,11 @@ pub view RecipeOutlook(stock: List<Material>, edit recipe: Draft<Written>, saved
 
 view ApprovalOutlook(typed: Mix, sheet: Sheet, on.suggest: Mix) {
   var tried_in_vain: Mix? = none
-  live outlook = standing_of(typed, sheet.verdicts, sheet.tolerance, sheet.mistyped)
-  live lapse = lapse_of(typed, sheet.verdicts, sheet.tolerance, sheet.mistyped)
+  live outlook = standing_of(typed, sheet.verdicts, sheet.tolerance, sheet.marks)
+  live lapse = lapse_of(typed, sheet.verdicts, sheet.tolerance, sheet.marks)
 
   fn suggest() {
-    match rebalance(typed, sheet.verdicts, sheet.tolerance, sheet.mistyped) {
+    match rebalance(typed, sheet.verdicts, sheet.tolerance, sheet.marks) {
       some(suggested) => on.suggest(suggested)
       none => @tried_in_vain = typed
     }
@@ -67,8 +67,8 @@ view ApprovalOutlook(typed: Mix, sheet: Sheet, on.suggest: Mix) {
 
   <div class="row outlook" role="status">
     if @outlook is :approved { <strong class="success">{say(:holds)}</strong> }
-    if @lapse is some(:mistyped) {
-      <strong class="warning">{say(:mistyped)}</strong>
+    if @lapse is some(:marked_tile) {
+      <strong class="warning">{say(:marked_tile)}</strong>
     } else if @lapse is some(:other_materials) {
       <strong class="warning">{say(:other_materials)}</strong>
     } else if @outlook is :needs_retest {

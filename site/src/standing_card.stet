@@ -9,13 +9,13 @@ import ../../share/village_time { village_date }
 import ../../src/firings
 import ../../src/glazes { Sheet }
 import ./changes { Changes }
-import ./mistyped_batches { MistypedBatches }
+import ./marked_batches { MarkedBatches }
 import ./standings { ForToday, Jar, standing_name }
 import ./verdict_forms { JudgeButton, OutdatedTile, WithdrawButton }
 
 table Say                         | text: Literal? {
   needs_retest                    | `Its makeup has moved past the tolerance. Keep a mix made today out of the kiln until a new tile passes, or the makeup is back within it.`
-  mistyped                        | `The tile that passed had a batch whose figures were mistyped, so its real makeup isn't in the book. Keep a mix made today out of the kiln until a new tile passes.`
+  marked_tile                     | `The tile that passed had a batch whose figures were mistyped, so its real makeup isn't in the book. Keep a mix made today out of the kiln until a new tile passes.`
   other_materials                 | `Its materials aren't those of the tile that passed. Keep a mix made today out of the kiln until a new tile passes, or the recipe has just those materials again and is within the tolerance.`
   has_run(number: Int)            | `Its makeup is exactly that of tile {number}, which failed or had its approval withdrawn. Keep a mix made today out of the kiln until a tile of this makeup passes, or the makeup changes.`
   refused                         | `Keep a mix made today out of the kiln until a new tile passes.`
@@ -37,8 +37,8 @@ Say is translated
 
 fn advice(sheet: Sheet) -> Say {
   match sheet.standing {
-    :needs_retest => match lapse_of(sheet.mix, sheet.verdicts, sheet.tolerance, sheet.mistyped) {
-      some(:mistyped) => :mistyped
+    :needs_retest => match lapse_of(sheet.mix, sheet.verdicts, sheet.tolerance, sheet.marks) {
+      some(:marked_tile) => :marked_tile
       some(:other_materials) => :other_materials
       some(:has_run(number)) => :has_run(number)
       else => :needs_retest
@@ -59,7 +59,7 @@ pub view StandingCard(sheet: Sheet, stock: List<Material>, is_keeper: Bool) {
     </hgroup>
     <div class="stack">
       if latest_pass(sheet.verdicts) is some(pass) {
-        <MistypedBatches of={pass.tile.mix} mistyped={sheet.mistyped} stock={stock}/>
+        <MarkedBatches of={pass.tile.mix} marks={sheet.marks} stock={stock}/>
         <Changes
           title={say(:since(pass.tile.number))}
           tested={pass.tile.mix}

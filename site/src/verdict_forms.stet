@@ -3,7 +3,7 @@ import calls
 import messages
 import widgets/dialog
 import widgets/toasts
-import ../../share/mix { has_mistyped }
+import ../../share/mix { has_mark }
 import ../../share/standing { Tile, Verdict, standing_of }
 import ../../share/village_time { village_date }
 import ../../src/firings
@@ -15,7 +15,7 @@ table Say                              | text: Literal? {
   judge_glaze(name: Text)              | `Record the firing of {name}`
   judge_title(name: Text, number: Int) | `{name}, tile {number}`
   outdated                             | `This glaze no longer matches its tile. Even if the tile passes, it will need a retest.`
-  mistyped                             | `This tile has a batch that's marked as mistyped, so a pass won't approve the glaze.`
+  marked_tile                          | `This tile has a batch that's marked as mistyped, so a pass won't approve the glaze.`
   result                               | `How did it come out?`
   passed                               | `It passed`
   failed                               | `It failed`
@@ -74,8 +74,8 @@ pub view JudgeButton(sheet: Sheet, tile: Tile) {
 
 // Warns that a batch or the recipe has moved on, or a batch was marked, while a tile was waiting.
 pub view OutdatedTile(sheet: Sheet, tile: Tile) {
-  if has_mistyped(tile.mix, sheet.mistyped) {
-    <p class="warning">{say(:mistyped)}</p>
+  if has_mark(tile.mix, sheet.marks) {
+    <p class="warning">{say(:marked_tile)}</p>
   } else if not would_approve(sheet, tile) {
     <p class="warning">{say(:outdated)}</p>
   }
@@ -84,7 +84,7 @@ pub view OutdatedTile(sheet: Sheet, tile: Tile) {
 fn would_approve(sheet: Sheet, tile: Tile) -> Bool {
   date = village_date(tile.handed_in_at)
   pass = Verdict { tile, outcome: :passed, date, note: "", keeper: "" }
-  standing_of(sheet.mix, sheet.verdicts + [pass], sheet.tolerance, sheet.mistyped) is :approved
+  standing_of(sheet.mix, sheet.verdicts + [pass], sheet.tolerance, sheet.marks) is :approved
 }
 
 pub view WithdrawButton(id: Text, pass: Verdict, waiting: Tile?) {

@@ -10,8 +10,8 @@ table Say                         | text: Literal? {
 Say is translated
 
 // Nothing is drawn if there are none.
-pub view MistypedBatches(of: Mix, mistyped: List<BatchKey>, stock: List<Material>) {
-  for portion in of.filter(it => it.is_mistyped(mistyped)) key portion.material_id {
+pub view MarkedBatches(of: Mix, marks: List<BatchKey>, stock: List<Material>) {
+  for portion in of.filter(it => it.is_marked(marks)) key portion.material_id {
     <p class="warning mistyped">
       {say(:marked(material_name(stock, portion.material_id), portion.batch_number))}
     </p>
