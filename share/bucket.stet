@@ -6,7 +6,7 @@ import ./mix {
   BatchKey, Mix, Portion, has_marked_batch, has_mark, has_other_materials, has_same_materials,
   has_strayed, matches,
 }
-import ./standing { Standing, Verdict, has_run, latest_pass, tile_that_ran }
+import ./standing { Grounds, Standing, Verdict, has_run, latest_pass, tile_that_ran }
 
 // The part of a bucket that only its potter and the keeper see.
 pub data Contents { recorded_on: time.Date, mix: Mix }
@@ -19,12 +19,10 @@ pub type Basis = passed(Int) | failed(Int) | has_run(Int) | marked_bucket | no_t
 
 pub Basis is Json { marked_bucket as "mistyped" }  // Open pages know it by this name.
 
-pub fn bucket_standing(
-  mix: Mix,
-  verdicts: [Verdict],
-  tolerance: Tolerance,
-  marks: [BatchKey],
-) -> Standing {
+pub fn bucket_standing(mix: Mix, grounds: Grounds) -> Standing {
+  spec verdicts = grounds.verdicts
+  spec tolerance = grounds.tolerance
+  spec marks = grounds.marks
   claim result == standing_by_the_rules(mix, verdicts, tolerance, marks)
 
   // Nothing goes in the kiln unless a tile like it has passed, with no withdrawal since. Nor does a
@@ -38,16 +36,17 @@ pub fn bucket_standing(
   // A withdrawal stops every bucket.
   claim if verdicts.last()?.outcome is some(:withdrawn) { result is :refused }
 
-  match basis_of(mix, verdicts, tolerance, marks) {
+  match basis_of(mix, grounds) {
     :passed(_) => :approved
     :failed(_) => :refused
     :has_run(_) | :marked_bucket => :needs_retest
-    :no_tile if verdicts.is_empty() => :untested
-    :no_tile => if latest_pass(verdicts) is none { :refused } else { :needs_retest }
+    :no_tile if grounds.verdicts.is_empty() => :untested
+    :no_tile => if latest_pass(grounds.verdicts) is none { :refused } else { :needs_retest }
   }
 }
 
-pub fn basis_of(mix: Mix, verdicts: [Verdict], tolerance: Tolerance, marks: [BatchKey]) -> Basis {
+pub fn basis_of(mix: Mix, grounds: Grounds) -> Basis {
+  Grounds { verdicts, tolerance, marks } = grounds
   latest = verdicts.last_where(verdict => {
     verdict.outcome is :withdrawn
       or (has_same_materials(mix, verdict.tile.mix)
@@ -58,7 +57,7 @@ pub fn basis_of(mix: Mix, verdicts: [Verdict], tolerance: Tolerance, marks: [Bat
   match latest.outcome {
     :withdrawn => :no_tile
     :failed => :failed(latest.tile.number)
-    :passed if tile_that_ran(mix, verdicts, marks) is some(number) => :has_run(number)
+    :passed if tile_that_ran(mix, grounds) is some(number) => :has_run(number)
     :passed if has_mark(mix, marks) => :marked_bucket
     :passed => :passed(latest.tile.number)
   }
@@ -122,7 +121,7 @@ pub proof fn more_marks_approve_no_more(
   }
 
   prove if has_run(mix, verdicts, fewer) { has_run(mix, verdicts, more) }
-  prove if bucket_standing(mix, verdicts, tolerance, more) is :approved {
-    bucket_standing(mix, verdicts, tolerance, fewer) is :approved
+  prove if bucket_standing(mix, Grounds { verdicts, tolerance, marks: more }) is :approved {
+    bucket_standing(mix, Grounds { verdicts, tolerance, marks: fewer }) is :approved
   }
 }

@@ -1,6 +1,6 @@
-import ./components { Percent, Percentages, usual_tolerance }
+import ./components { Percent, Percentages }
 import ./mix { portion }
-import ./standing { Outcome, verdict_on }
+import ./standing { Outcome, usual_grounds, verdict_on }
 
 fn with_lime(lime: Percent) -> Mix { [portion(100, Percentages { lime })] }
 
@@ -9,10 +9,8 @@ fn with_lime(lime: Percent) -> Mix { [portion(100, Percentages { lime })] }
 fn after(history: [(Outcome, Percent)], bucket: Mix) -> (Standing, Basis) {
   var verdicts = history.map(((outcome, lime)) => verdict_on(with_lime(lime), outcome))
   for i in 0..verdicts.size { verdicts[i].tile.number = i + 1 }
-  (
-    bucket_standing(bucket, verdicts, usual_tolerance, []),
-    basis_of(bucket, verdicts, usual_tolerance, []),
-  )
+  grounds = usual_grounds(verdicts)
+  (bucket_standing(bucket, grounds), basis_of(bucket, grounds))
 }
 
 test "the last tile within the tolerance decides, and no other" {

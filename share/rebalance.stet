@@ -1,8 +1,8 @@
 // Looks for weights that bring a glaze back within tolerance of its tested tile, as after a new
 // batch. A rough search proposes them, and the exact comparison decides.
 import ./components { Component, Percentages, Tolerance }
-import ./mix { BatchKey, Grams, Mix, Portion, Tenths, makeup_of }
-import ./standing { Verdict, latest_pass, standing_of, tile_that_ran }
+import ./mix { Grams, Mix, Portion, Tenths, makeup_of }
+import ./standing { Grounds, latest_pass, standing_of, tile_that_ran }
 
 // Each move is half a percent of the total weight.
 const steps_in_total = 200
@@ -13,15 +13,13 @@ const max_moves = 60
 const comfortable_strain = 0.5 * 0.5 * 0.5 * 0.5
 
 // None doesn't show that there are no such weights, since the search may miss them.
-pub fn rebalance(today: Mix, verdicts: [Verdict], tolerance: Tolerance, marks: [BatchKey]) -> Mix? {
+pub fn rebalance(today: Mix, grounds: Grounds) -> Mix? {
   claim if result is some(suggested) { is_reweighing(suggested, today) }
-  claim if result is some(suggested) {
-    standing_of(suggested, verdicts, tolerance, marks) is :approved
-  }
+  claim if result is some(suggested) { standing_of(suggested, grounds) is :approved }
 
-  pass = try latest_pass(verdicts)
-  proposed = search(today, makeup_of(pass.tile.mix), verdicts, tolerance, marks)
-  if standing_of(proposed, verdicts, tolerance, marks) is :approved { proposed } else { none }
+  pass = try latest_pass(grounds.verdicts)
+  proposed = search(today, makeup_of(pass.tile.mix), grounds)
+  if standing_of(proposed, grounds) is :approved { proposed } else { none }
 }
 
 // The page copies just the grams, by position, so each line has to keep its material and batch. The
@@ -40,19 +38,14 @@ spec fn is_reweighing(suggested: [Portion], today: [Portion]) -> Bool {
 }
 
 // Keeps making whichever move helps most, and doesn't settle for a makeup that has run.
-fn search(
-  start: Mix,
-  target: Percentages,
-  verdicts: [Verdict],
-  tolerance: Tolerance,
-  marks: [BatchKey],
-) -> Mix {
+fn search(start: Mix, target: Percentages, grounds: Grounds) -> Mix {
+  tolerance = grounds.tolerance
   var best: Mix = start
   for _ in 0..max_moves {
     invariant is_reweighing(best, start)
 
     current = strain(best, target, tolerance)
-    if current <= comfortable_strain and tile_that_ran(best, verdicts, marks) is none { break }
+    if current <= comfortable_strain and tile_that_ran(best, grounds) is none { break }
     next = moves_from(best, start).min_by(moved => strain(moved, target, tolerance)) else break
     if strain(next, target, tolerance) >= current { break }
     best = next

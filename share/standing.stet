@@ -26,16 +26,18 @@ pub fn Verdict.is_void(self, marks: [BatchKey]) -> Bool {
   @outcome is :passed and has_mark(@tile.mix, marks)
 }
 
+// All that a glaze's mixes are judged by: its own verdicts, oldest first, and the kiln's tolerance
+// and marks.
+pub data Grounds { verdicts: [Verdict], tolerance: Tolerance, marks: [BatchKey] }
+
 // These are in the order that the register lists them.
 pub type Standing = needs_retest | refused | approved | untested
 
 // A standing is never saved, so it can't fall behind a batch, a mark, a recipe or the tolerance.
-pub fn standing_of(
-  today: Mix,
-  verdicts: [Verdict],
-  tolerance: Tolerance,
-  marks: [BatchKey],
-) -> Standing {
+pub fn standing_of(today: Mix, grounds: Grounds) -> Standing {
+  spec verdicts = grounds.verdicts
+  spec tolerance = grounds.tolerance
+  spec marks = grounds.marks
   claim (result is :approved)
     == (verdicts.last() is some(last)
       and last.outcome is :passed
@@ -59,33 +61,28 @@ pub fn standing_of(
   // Nor does a makeup that the keeper has last seen run, whatever else has passed.
   claim if result is :approved { not has_run(today, verdicts, marks) }
 
-  if verdicts.is_empty() { return :untested }
-  if latest_pass(verdicts) is none { return :refused }
-  if lapse_of(today, verdicts, tolerance, marks) is none { :approved } else { :needs_retest }
+  if grounds.verdicts.is_empty() { return :untested }
+  if latest_pass(grounds.verdicts) is none { return :refused }
+  if lapse_of(today, grounds) is none { :approved } else { :needs_retest }
 }
 
 pub type Lapse = marked_tile | other_materials | strayed | has_run(tile_number: Int)
 
 // The first reason why a glaze needs a retest, or none if it has any other standing.
-pub fn lapse_of(
-  today: Mix,
-  verdicts: [Verdict],
-  tolerance: Tolerance,
-  marks: [BatchKey],
-) -> Lapse? {
-  pass = try latest_pass(verdicts)
-  if pass.is_void(marks) { return :marked_tile }
+pub fn lapse_of(today: Mix, grounds: Grounds) -> Lapse? {
+  pass = try latest_pass(grounds.verdicts)
+  if pass.is_void(grounds.marks) { return :marked_tile }
   if not has_same_materials(today, pass.tile.mix) { return :other_materials }
-  if not matches(today, pass.tile.mix, tolerance) { return :strayed }
-  :has_run(try tile_that_ran(today, verdicts, marks))
+  if not matches(today, pass.tile.mix, grounds.tolerance) { return :strayed }
+  :has_run(try tile_that_ran(today, grounds))
 }
 
 // The number of the latest tile of just this makeup that counts, if it failed or was withdrawn.
-pub fn tile_that_ran(mix: Mix, verdicts: [Verdict], marks: [BatchKey]) -> Int? {
-  claim (result is not none) == has_run(mix, verdicts, marks)
+pub fn tile_that_ran(mix: Mix, grounds: Grounds) -> Int? {
+  claim (result is not none) == has_run(mix, grounds.verdicts, grounds.marks)
 
-  latest = try verdicts.last_where(verdict => {
-    matches_exactly(mix, verdict.tile.mix) and not verdict.is_void(marks)
+  latest = try grounds.verdicts.last_where(verdict => {
+    matches_exactly(mix, verdict.tile.mix) and not verdict.is_void(grounds.marks)
   })
 
   if latest.outcome is :passed { none } else { latest.tile.number }

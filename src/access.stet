@@ -32,7 +32,8 @@ pub fn public_standing(db: State, id: Str) -> Standing {
   claim if db.is_valid() { truth.standing_today(db, id) == result }
 
   recipe = state.inside(db.recipes.get(id)) else panic("a glaze is saved with its recipe")
-  standing_of(db.mix_of(recipe), state.inside(db.verdicts.get(id)) else [], db.tolerance, db.marks)
+  verdicts = state.inside(db.verdicts.get(id)) else []
+  standing_of(db.mix_of(recipe), db.grounds(verdicts))
 }
 
 pub fn public_bucket_standing(db: State, number: Int) -> Standing {
@@ -40,12 +41,8 @@ pub fn public_bucket_standing(db: State, number: Int) -> Standing {
 
   bucket = db.buckets.get(number) else panic("the number is a saved bucket's")
   contents = state.inside(some(bucket.contents)) else panic("a row opens for its owner")
-  bucket_standing(
-    contents.mix,
-    state.inside(db.verdicts.get(bucket.glaze_id)) else [],
-    db.tolerance,
-    db.marks,
-  )
+  verdicts = state.inside(db.verdicts.get(bucket.glaze_id)) else []
+  bucket_standing(contents.mix, db.grounds(verdicts))
 }
 
 // The user has to be that potter, or a keeper.

@@ -67,13 +67,13 @@ fn BucketSheet.new(db: State, user: User, entry: Entry, number: Int) -> BucketSh
   }
 
   bucket = db.buckets.get(number) else panic("the number is a saved bucket's")
-  contents = access.contents_of(user, bucket)
+  (contents, grounds) = (access.contents_of(user, bucket), db.grounds(entry.verdicts))
   BucketSheet {
     number,
     contents,
     is_empty: bucket.is_empty,
-    standing: bucket_standing(contents.mix, entry.verdicts, db.tolerance, db.marks),
-    basis: basis_of(contents.mix, entry.verdicts, db.tolerance, db.marks),
+    standing: bucket_standing(contents.mix, grounds),
+    basis: basis_of(contents.mix, grounds),
     loads: db.loads_of(number),
   }
 }

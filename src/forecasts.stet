@@ -4,7 +4,7 @@ import server/backend { Staff, User }
 import ../share/bucket { bucket_standing }
 import ../share/components { Analysis, Tolerance }
 import ../share/mix { Mix, Portion }
-import ../share/standing { standing_of }
+import ../share/standing { Grounds, standing_of }
 import ./access { Entry }
 import ./buckets { Label, label_of }
 import ./glazes { Summary }
@@ -59,8 +59,8 @@ fn changed_buckets(staff: Staff, db: State, tolerance: Tolerance) -> List<Label>
     if bucket.is_empty { return none }
     label = try label_of(db, number)
     verdicts = access.verdicts_of(db, keeper, bucket.glaze_id)
-    standing =
-      bucket_standing(access.contents_of(keeper, bucket).mix, verdicts, tolerance, db.marks)
+    grounds = Grounds { ..db.grounds(verdicts), tolerance }
+    standing = bucket_standing(access.contents_of(keeper, bucket).mix, grounds)
     if standing != label.standing { some(Label { ..label, standing }) } else { none }
   })
 }
@@ -92,7 +92,7 @@ fn changed_standing(
 
   summary = Summary(db, entry)
   mix: Mix = db.mix_of(entry.recipe).map(imagined)
-  standing = standing_of(mix, entry.verdicts, tolerance, db.marks)
+  standing = standing_of(mix, Grounds { ..db.grounds(entry.verdicts), tolerance })
   if standing != summary.standing { some(Summary { ..summary, standing }) } else { none }
 }
 

@@ -39,7 +39,7 @@ fn Sheet.new(db: State, user: User, entry: Entry) -> Sheet {
     mix,
     tolerance: db.tolerance,
     marks: db.marks,
-    standing: standing_of(mix, entry.verdicts, db.tolerance, db.marks),
+    standing: standing_of(mix, db.grounds(entry.verdicts)),
     tile: entry.tile,
     verdicts: entry.verdicts,
   }
@@ -110,7 +110,7 @@ pub fn Summary.new(db: State, entry: Entry) -> Summary {
     id: entry.id,
     name: entry.name,
     potter: account.name_of(db, entry.potter_id),
-    standing: standing_of(db.mix_of(entry.recipe), entry.verdicts, db.tolerance, db.marks),
+    standing: standing_of(db.mix_of(entry.recipe), db.grounds(entry.verdicts)),
   }
 }
 

@@ -403,7 +403,7 @@ fn State.may_load(self, line: LoadLine) -> Bool {
   contents = inside(some(bucket.contents)) else return false
   verdicts = inside(@verdicts.get(bucket.glaze_id)) else []
   @glazes.get(bucket.glaze_id)?.name == line.glaze_name
-    and bucket_standing(contents.mix, verdicts, @tolerance, @marks) is :approved
+    and bucket_standing(contents.mix, @grounds(verdicts)) is :approved
 }
 
 // This reads anybody's row, so a claim in main.stet limits what may call it.

@@ -14,7 +14,7 @@ import ../share/components { Tolerance, usual_tolerance }
 import ../share/material { Material }
 import ../share/mix { BatchKey, Mix }
 import ../share/recipe { Recipe }
-import ../share/standing { Tile, Verdict, pass_to_withdraw }
+import ../share/standing { Grounds, Tile, Verdict, pass_to_withdraw }
 import ../share/words { Name, name_key }
 import ./roles { Role }
 import ./truth
@@ -172,4 +172,9 @@ pub fn State.mix_of(self, recipe: Recipe) -> Mix {
     stocked = @materials.get(ingredient.material_id) else panic("a material is never removed")
     stocked.weigh_out(ingredient.grams)
   })
+}
+
+// What a glaze that has these verdicts is judged by today.
+pub fn State.grounds(self, verdicts: [Verdict]) -> Grounds {
+  Grounds { verdicts, tolerance: @tolerance, marks: @marks }
 }

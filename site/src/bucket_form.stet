@@ -12,7 +12,7 @@ import ../../src/buckets { Line }
 import ../../src/glazes { Sheet }
 import ./makeup { in_grams }
 import ./marked_batches { MarkedBatches }
-import ./standings { StandingBadge }
+import ./standings { StandingBadge, grounds_of }
 
 table Say                       | text: Literal? {
   record                        | `Record a bucket`
@@ -73,9 +73,7 @@ view BucketForm(sheet: Sheet, stock: List<Material>, on.close) {
         <MarkedBatches of={picked} marks={sheet.marks} stock={stock}/>
         <p class="bucket-outlook" role="status">
           "{say(:outlook)} "
-          <StandingBadge
-            standing={bucket_standing(picked, sheet.verdicts, sheet.tolerance, sheet.marks)}
-          />
+          <StandingBadge standing={bucket_standing(picked, grounds_of(sheet))}/>
         </p>
       }
       <footer>

@@ -10,6 +10,7 @@ import ../../src/glazes { Sheet }
 import ../../src/recipes { Written }
 import ./comparison { MakeupReport }
 import ./makeup { Figures, MakeupBar, in_grams }
+import ./standings { grounds_of }
 
 table Say             | text: Literal? {
   makeup              | `Makeup`
@@ -55,11 +56,11 @@ pub view RecipeOutlook(stock: List<Material>, edit recipe: Draft<Written>, saved
 
 view ApprovalOutlook(typed: Mix, sheet: Sheet, on.suggest: Mix) {
   var tried_in_vain: Mix? = none
-  live outlook = standing_of(typed, sheet.verdicts, sheet.tolerance, sheet.marks)
-  live lapse = lapse_of(typed, sheet.verdicts, sheet.tolerance, sheet.marks)
+  live outlook = standing_of(typed, grounds_of(sheet))
+  live lapse = lapse_of(typed, grounds_of(sheet))
 
   fn suggest() {
-    match rebalance(typed, sheet.verdicts, sheet.tolerance, sheet.marks) {
+    match rebalance(typed, grounds_of(sheet)) {
       some(suggested) => on.suggest(suggested)
       none => @tried_in_vain = typed
     }

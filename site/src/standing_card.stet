@@ -10,7 +10,7 @@ import ../../src/firings
 import ../../src/glazes { Sheet }
 import ./changes { Changes }
 import ./marked_batches { MarkedBatches }
-import ./standings { ForToday, Jar, standing_name }
+import ./standings { ForToday, Jar, grounds_of, standing_name }
 import ./verdict_forms { JudgeButton, OutdatedTile, WithdrawButton }
 
 table Say                         | text: Literal? {
@@ -37,7 +37,7 @@ Say is translated
 
 fn advice(sheet: Sheet) -> Say {
   match sheet.standing {
-    :needs_retest => match lapse_of(sheet.mix, sheet.verdicts, sheet.tolerance, sheet.marks) {
+    :needs_retest => match lapse_of(sheet.mix, grounds_of(sheet)) {
       some(:marked_tile) => :marked_tile
       some(:other_materials) => :other_materials
       some(:has_run(number)) => :has_run(number)

@@ -1,6 +1,7 @@
-// How a standing is named and drawn.
+// How a standing is worked out from a sheet, named and drawn.
 import messages
-import ../../share/standing { Standing }
+import ../../share/standing { Grounds, Standing }
+import ../../src/glazes { Sheet }
 
 table Say      | text: Literal? {
   needs_retest | `Needs retest`
@@ -11,6 +12,10 @@ table Say      | text: Literal? {
 }
 
 Say is translated
+
+pub fn grounds_of(sheet: Sheet) -> Grounds {
+  Grounds { verdicts: sheet.verdicts, tolerance: sheet.tolerance, marks: sheet.marks }
+}
 
 pub table standing_name(standing: Standing) -> Text {
   :needs_retest => say(:needs_retest)

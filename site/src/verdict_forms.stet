@@ -4,11 +4,12 @@ import messages
 import widgets/dialog
 import widgets/toasts
 import ../../share/mix { has_mark }
-import ../../share/standing { Tile, Verdict, standing_of }
+import ../../share/standing { Grounds, Tile, Verdict, standing_of }
 import ../../share/village_time { village_date }
 import ../../src/firings
 import ../../src/glazes { Sheet }
 import ./layout { Field }
+import ./standings { grounds_of }
 
 table Say                              | text: Literal? {
   judge                                | `Record the firing`
@@ -84,7 +85,8 @@ pub view OutdatedTile(sheet: Sheet, tile: Tile) {
 fn would_approve(sheet: Sheet, tile: Tile) -> Bool {
   date = village_date(tile.handed_in_at)
   pass = Verdict { tile, outcome: :passed, date, note: "", keeper: "" }
-  standing_of(sheet.mix, sheet.verdicts + [pass], sheet.tolerance, sheet.marks) is :approved
+  verdicts = sheet.verdicts + [pass]
+  standing_of(sheet.mix, Grounds { ..grounds_of(sheet), verdicts }) is :approved
 }
 
 pub view WithdrawButton(id: Text, pass: Verdict, waiting: Tile?) {
