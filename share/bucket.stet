@@ -6,7 +6,7 @@ import ./mix {
   BatchKey, Mix, Portion, has_marked_batch, has_mark, has_other_materials, has_same_materials,
   has_strayed, matches,
 }
-import ./standing { Grounds, Standing, Verdict, has_run, latest_pass, tile_that_ran }
+import ./standing { Grounds, Standing, Verdict, has_run, last_verdict_if_passed, tile_that_ran }
 
 // The part of a bucket that only its potter and the keeper see.
 pub data Contents { recorded_on: time.Date, mix: Mix }
@@ -41,7 +41,11 @@ pub fn bucket_standing(mix: Mix, grounds: Grounds) -> Standing {
     :failed(_) => :refused
     :has_run(_) | :marked_bucket => :needs_retest
     :no_tile if grounds.verdicts.is_empty() => :untested
-    :no_tile => if latest_pass(grounds.verdicts) is none { :refused } else { :needs_retest }
+    :no_tile => if last_verdict_if_passed(grounds.verdicts) is none {
+      :refused
+    } else {
+      :needs_retest
+    }
   }
 }
 

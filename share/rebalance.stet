@@ -2,7 +2,7 @@
 // batch. A rough search proposes them, and the exact comparison decides.
 import ./components { Component, Percentages, Tolerance }
 import ./mix { Grams, Mix, Portion, Tenths, makeup_of }
-import ./standing { Grounds, latest_pass, standing_of, tile_that_ran }
+import ./standing { Grounds, last_verdict_if_passed, standing_of, tile_that_ran }
 
 // Each move is half a percent of the total weight.
 const steps_in_total = 200
@@ -17,7 +17,7 @@ pub fn rebalance(today: Mix, grounds: Grounds) -> Mix? {
   claim if result is some(suggested) { is_reweighing(suggested, today) }
   claim if result is some(suggested) { standing_of(suggested, grounds) is :approved }
 
-  pass = try latest_pass(grounds.verdicts)
+  pass = try last_verdict_if_passed(grounds.verdicts)
   proposed = search(today, makeup_of(pass.tile.mix), grounds)
   if standing_of(proposed, grounds) is :approved { proposed } else { none }
 }

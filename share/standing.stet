@@ -62,7 +62,7 @@ pub fn standing_of(today: Mix, grounds: Grounds) -> Standing {
   claim if result is :approved { not has_run(today, verdicts, marks) }
 
   if grounds.verdicts.is_empty() { return :untested }
-  if latest_pass(grounds.verdicts) is none { return :refused }
+  if last_verdict_if_passed(grounds.verdicts) is none { return :refused }
   if lapse_of(today, grounds) is none { :approved } else { :needs_retest }
 }
 
@@ -70,7 +70,7 @@ pub type Lapse = marked_tile | other_materials | strayed | has_run(tile_number: 
 
 // The first reason why a glaze needs a retest, or none if it has any other standing.
 pub fn lapse_of(today: Mix, grounds: Grounds) -> Lapse? {
-  pass = try latest_pass(grounds.verdicts)
+  pass = try last_verdict_if_passed(grounds.verdicts)
   if pass.is_void(grounds.marks) { return :marked_tile }
   if not has_same_materials(today, pass.tile.mix) { return :other_materials }
   if not matches(today, pass.tile.mix, grounds.tolerance) { return :strayed }
@@ -88,13 +88,15 @@ pub fn tile_that_ran(mix: Mix, grounds: Grounds) -> Int? {
   if latest.outcome is :passed { none } else { latest.tile.number }
 }
 
-// The verdict that a glaze's approval rests on, whether or not that still holds.
-pub fn latest_pass(verdicts: [Verdict]) -> read Verdict? {
+// The verdict that a glaze's approval rests on, whether or not that still holds. A failure or a
+// withdrawal leaves none.
+pub fn last_verdict_if_passed(verdicts: [Verdict]) -> read Verdict? {
   latest = try verdicts.last()
   if latest.outcome is :passed { latest } else { none }
 }
 
-// The latest pass, even if a tile has failed since, unless a withdrawal has already followed it.
+// What NOTES.md calls the latest pass. It's there even if a tile has failed since, but not once a
+// withdrawal has followed it.
 pub fn pass_to_withdraw(verdicts: [Verdict]) -> read Verdict? {
   claim (result is not none) == any i in 0..verdicts.size { is_open_pass(verdicts, i) }
   claim every i, verdict in verdicts {

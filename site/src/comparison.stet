@@ -4,7 +4,7 @@ import messages
 import extra/data_table { column }
 import ../../share/components { Component, Hundredths, Tolerance }
 import ../../share/mix { Mix, is_within, makeup_of, share_of }
-import ../../share/standing { latest_pass }
+import ../../share/standing { last_verdict_if_passed }
 import ../../src/glazes { Sheet }
 import ./makeup { ComponentName, Figures, MakeupBar, figure }
 
@@ -26,7 +26,7 @@ Say is translated
 // A marked batch's tile isn't compared, or a mix that's past the tolerance could read as within it.
 pub view MakeupReport(today: Mix, sheet: Sheet) {
   <MakeupBar makeup={makeup_of(today)}/>
-  if latest_pass(sheet.verdicts) is some(pass) and not pass.is_void(sheet.marks) {
+  if last_verdict_if_passed(sheet.verdicts) is some(pass) and not pass.is_void(sheet.marks) {
     <Comparison today={today} tested={pass.tile.mix} tolerance={sheet.tolerance}/>
   } else {
     <Figures of={makeup_of(today)} unit="%"/>

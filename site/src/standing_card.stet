@@ -4,7 +4,7 @@ import locale
 import messages
 import widgets/dialog
 import ../../share/material { Material }
-import ../../share/standing { Tile, lapse_of, latest_pass, pass_to_withdraw }
+import ../../share/standing { Tile, lapse_of, last_verdict_if_passed, pass_to_withdraw }
 import ../../share/village_time { village_date }
 import ../../src/firings
 import ../../src/glazes { Sheet }
@@ -58,7 +58,7 @@ pub view StandingCard(sheet: Sheet, stock: List<Material>, is_keeper: Bool) {
       <ForToday/>
     </hgroup>
     <div class="stack">
-      if latest_pass(sheet.verdicts) is some(pass) {
+      if last_verdict_if_passed(sheet.verdicts) is some(pass) {
         <MarkedBatches of={pass.tile.mix} marks={sheet.marks} stock={stock}/>
         <Changes
           title={say(:since(pass.tile.number))}
