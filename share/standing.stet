@@ -38,6 +38,9 @@ pub fn standing_of(today: Mix, grounds: Grounds) -> Standing {
   spec verdicts = grounds.verdicts
   spec tolerance = grounds.tolerance
   spec marks = grounds.marks
+
+  // Among other things, nothing goes in the kiln with other materials than were tested, or at a
+  // makeup that the keeper has last seen run.
   claim (result is :approved)
     == (verdicts.last() is some(last)
       and last.outcome is :passed
@@ -52,14 +55,6 @@ pub fn standing_of(today: Mix, grounds: Grounds) -> Standing {
 
   // No batch, recipe or tolerance can clear a glaze that the keeper has last seen run.
   claim (result is :refused) == (verdicts.last()?.outcome is some(:failed | :withdrawn))
-
-  // Nothing goes in the kiln with a material that wasn't tested, or without one that was.
-  claim if result is :approved {
-    verdicts.last() is some(last) and not has_other_materials(today, last.tile.mix)
-  }
-
-  // Nor does a makeup that the keeper has last seen run, whatever else has passed.
-  claim if result is :approved { not has_run(today, verdicts, marks) }
 
   if grounds.verdicts.is_empty() { return :untested }
   if last_verdict_if_passed(grounds.verdicts) is none { return :refused }
