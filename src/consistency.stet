@@ -1,4 +1,4 @@
-// How the tables have to agree with one another. `State.invariants`, in rules.stet, keeps them so.
+// How the tables have to agree with one another, and the invariants that keep them so.
 part of state
 
 pub spec fn State.is_valid(self) -> Bool {
@@ -42,6 +42,41 @@ spec fn State.can_mix(self, glaze_id: Str) -> Bool {
 }
 
 pub proof fn new_state_is_valid() { claim State {}.is_valid() }
+
+fn check_tables_agree(before: State, after: State, edit checks: saved_state.Checks) {
+  have_recipes =
+    all_changed_glazes(before, after, id => after.recipes.has(id) or not after.glazes.has(id))
+  checks.guard_rule("every glaze has a recipe", have_recipes)
+
+  owners_match = all_changed_glazes(before, after, id => after.potter_owns_rows(id))
+  checks.guard_rule("a recipe, a tile or a verdict belongs to its glaze's potter", owners_match)
+
+  buckets_match = after.buckets.all_changes(
+    before.buckets,
+    (number, _, _) => after.potter_owns_bucket(number),
+  )
+    and after.glazes.all_changes(before.glazes, (id, _, _) => {
+      after.buckets_of(id).all(number => after.potter_owns_bucket(number))
+    })
+
+  checks.guard_rule("a bucket belongs to its glaze's potter", buckets_match)
+
+  ids_match = after.materials.all_changes(before.materials, (id, _, row) => row?.id == id)
+  checks.guard_rule("a material stays in the book, under its own id", ids_match)
+
+  // At a start these two agree, but the prover can only follow the walk.
+  are_stocked = if before.recipes.size() == 0 {
+    after.stocks_every_recipe()
+  } else {
+    after.recipes.all_changes(before.recipes, (id, _, _) => after.stocks_recipe(id))
+  }
+
+  checks.guard_rule("a recipe's materials are in the book", are_stocked)
+
+  // The prover doesn't get these from `have_passed`. List only what's guarded above.
+  all_hold = have_recipes and owners_match and buckets_match and ids_match and are_stocked
+  proved require if before.is_valid() and checks.have_passed() and all_hold { after.is_valid() }
+}
 
 // Whether `holds` is true of each glaze that has had a row added, edited or removed in any table.
 fn all_changed_glazes(before: State, after: State, holds: fn(Str) -> Bool) -> Bool {

@@ -2,6 +2,14 @@
 // the reply is sent. rules.stet has the rules that every change has to follow.
 part consistency
 part rules
+part rules/buckets
+part rules/glazes
+part rules/loads
+part rules/materials
+part rules/names
+part rules/people
+part rules/tiles
+part rules/verdicts
 
 import json { Json }
 import time
