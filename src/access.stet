@@ -31,8 +31,8 @@ pub fn open<T>(user: User, stored: Private<T>) -> read T? {
 pub fn public_standing(db: State, id: Str) -> Standing {
   claim if db.is_valid() { truth.standing_today(db, id) == result }
 
-  recipe = state.inside(db.recipes.get(id)) else panic("a glaze is saved with its recipe")
-  verdicts = state.inside(db.verdicts.get(id)) else []
+  recipe = state.open_unchecked(db.recipes.get(id)) else panic("a glaze is saved with its recipe")
+  verdicts = state.open_unchecked(db.verdicts.get(id)) else []
   standing_of(db.mix_of(recipe), db.grounds(verdicts))
 }
 
@@ -40,8 +40,8 @@ pub fn public_bucket_standing(db: State, number: Int) -> Standing {
   claim truth.bucket_standing_today(db, number) == result
 
   bucket = db.buckets.get(number) else panic("the number is a saved bucket's")
-  contents = state.inside(some(bucket.contents)) else panic("a row opens for its owner")
-  verdicts = state.inside(db.verdicts.get(bucket.glaze_id)) else []
+  contents = state.open_unchecked(some(bucket.contents)) else panic("a row opens for its owner")
+  verdicts = state.open_unchecked(db.verdicts.get(bucket.glaze_id)) else []
   bucket_standing(contents.mix, db.grounds(verdicts))
 }
 
@@ -63,8 +63,8 @@ pub data Entry {
 
 pub spec fn Entry.is_saved_in(self, db: State) -> Bool {
   db.glazes.row(@id) == Glaze { name: @name, potter_id: @potter_id }
-    and state.inside(db.recipes.row(@id)) == @recipe
-    and state.inside(db.tiles.row(@id)) == @tile
+    and state.open_unchecked(db.recipes.row(@id)) == @recipe
+    and state.open_unchecked(db.tiles.row(@id)) == @tile
     and truth.verdicts_on(db, @id) == @verdicts
 }
 

@@ -80,7 +80,7 @@ fn BucketSheet.new(db: State, user: User, entry: Entry, number: Int) -> BucketSh
 
 spec fn BucketSheet.is_true(self, db: State) -> Bool {
   bucket = db.buckets.row(@number) else return false
-  state.inside(some(bucket.contents)) == @contents
+  state.open_unchecked(some(bucket.contents)) == @contents
     and @is_empty == bucket.is_empty
     and truth.bucket_standing_today(db, @number) == @standing
     and truth.are_loads_of(@loads, db, @number)

@@ -37,7 +37,7 @@ spec fn State.recipes_can_be_mixed(self) -> Bool {
 }
 
 spec fn State.can_mix(self, glaze_id: Str) -> Bool {
-  recipe = inside(@recipes.row(glaze_id)) else return true
+  recipe = open_unchecked(@recipes.row(glaze_id)) else return true
   every line in recipe.ingredients { @materials.row(line.material_id) is not none }
 }
 
@@ -104,7 +104,7 @@ fn is_absent_or(owner: Str?, expected: Str?) -> Bool { owner is none or owner ==
 fn State.stocks_recipe(self, glaze_id: Str) -> Bool {
   claim result == @can_mix(glaze_id)
 
-  recipe = inside(@recipes.get(glaze_id)) else return true
+  recipe = open_unchecked(@recipes.get(glaze_id)) else return true
   recipe.ingredients.all(line => @materials.has(line.material_id))
 }
 

@@ -49,14 +49,14 @@ fn Sheet.new(db: State, user: User, entry: Entry) -> Sheet {
 // and marks.
 spec fn Sheet.is_true(self, db: State) -> Bool {
   glaze = db.glazes.row(@id) else return false
-  recipe = state.inside(db.recipes.row(@id)) else return false
+  recipe = state.open_unchecked(db.recipes.row(@id)) else return false
   @written == Written { name: glaze.name, ingredients: recipe.ingredients, notes: recipe.notes }
     and db.names.row(glaze.potter_id) == @potter
     and @mix == truth.mixed_today(db, recipe)
     and @tolerance == db.tolerance
     and @marks == db.marks
     and truth.standing_today(db, @id) == @standing
-    and @tile == state.inside(db.tiles.row(@id))
+    and @tile == state.open_unchecked(db.tiles.row(@id))
     and @verdicts == truth.verdicts_on(db, @id)
 }
 

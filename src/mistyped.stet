@@ -31,7 +31,7 @@ pub proof fn no_glaze_rests_on_a_mark(
 pub proof fn no_bucket_rests_on_a_mark(db: State, number: Int, tolerance: Tolerance) {
   claim if truth.bucket_standing_if(db, number, tolerance) is some(:approved) {
     db.buckets.row(number) is some(bucket)
-      and state.inside(some(bucket.contents)) is some(contents)
+      and state.open_unchecked(some(bucket.contents)) is some(contents)
       and is_unmarked(db, contents.mix)
       and any verdict in truth.verdicts_on(db, bucket.glaze_id) {
         verdict.outcome is :passed
@@ -74,7 +74,8 @@ pub fn marking_approves_nothing(staff: Staff, edit db: State, key: BatchKey) {
       truth.bucket_standing_today(was, number) is some(:approved)
     }
   } by {
-    if db.buckets.row(number) is some(bucket) and state.inside(some(bucket.contents)) is some(it) {
+    if db.buckets.row(number) is some(bucket)
+        and state.open_unchecked(some(bucket.contents)) is some(it) {
       verdicts = truth.verdicts_on(db, bucket.glaze_id)
       more_marks_approve_no_more(it.mix, verdicts, db.tolerance, was.marks, db.marks)
     }

@@ -49,12 +49,6 @@ pub State is saved_state.Stored {
   }
 }
 
-// This reads anybody's row, so a claim in main.stet limits what may call it.
-pub fn inside<T: Copy + Owned>(row: Private<T>?) -> T? {
-  stored = try row
-  copy try stored.read(private_rows.read_as(stored.owner))
-}
-
 fn begins_with<T: Equal>(whole: [T], start: [T]) -> Bool {
   start.size <= whole.size and whole[..start.size] == start
 }

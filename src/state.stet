@@ -120,6 +120,13 @@ pub type State {
 
 pub State is store.Tables { marks as "mistyped" }
 
+// Opens a private row, whoever's it is and whoever is asking. It's for the rules, the public
+// standings and the claims, and a claim in main.stet keeps it to those. A route uses `access.open`.
+pub fn open_unchecked<T: Copy + Owned>(row: Private<T>?) -> T? {
+  stored = try row
+  copy try stored.read(private_rows.read_as(stored.owner))
+}
+
 pub const database = saved_state.Database<State>.new()
 
 // Users sign in with an email address that they've shown is theirs. Their session is in a cookie.

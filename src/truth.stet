@@ -23,12 +23,12 @@ pub spec fn mixed_today(db: State, recipe: Recipe) -> [Portion] {
 }
 
 pub spec fn verdicts_on(db: State, glaze_id: Str) -> [Verdict] {
-  state.inside(db.verdicts.row(glaze_id)) else []
+  state.open_unchecked(db.verdicts.row(glaze_id)) else []
 }
 
 // This is none for a glaze that has no recipe.
 pub spec fn standing_today(db: State, glaze_id: Str) -> Standing? {
-  recipe = try state.inside(db.recipes.row(glaze_id))
+  recipe = try state.open_unchecked(db.recipes.row(glaze_id))
   standing_from(mixed_today(db, recipe), verdicts_on(db, glaze_id), db.tolerance, db.marks)
 }
 
@@ -39,7 +39,7 @@ pub spec fn standing_if(
   tolerance: Tolerance,
   imagined: fn(Portion) -> Portion,
 ) -> Standing? {
-  recipe = try state.inside(db.recipes.row(glaze_id))
+  recipe = try state.open_unchecked(db.recipes.row(glaze_id))
   standing_from(
     mixed_today(db, recipe).map(imagined),
     verdicts_on(db, glaze_id),
@@ -70,7 +70,7 @@ pub spec fn standing_from(
 // This is none if there's no such bucket. It reads neither a recipe nor a material.
 pub spec fn bucket_standing_if(db: State, number: Int, tolerance: Tolerance) -> Standing? {
   bucket = try db.buckets.row(number)
-  contents = try state.inside(some(bucket.contents))
+  contents = try state.open_unchecked(some(bucket.contents))
   standing_by_the_rules(contents.mix, verdicts_on(db, bucket.glaze_id), tolerance, db.marks)
 }
 
@@ -86,7 +86,7 @@ pub spec fn buckets_stand_alike(db: State, other: State) -> Bool {
 
 pub spec fn was_mixed_from(db: State, number: Int, material_id: Str, batch_number: Int) -> Bool {
   bucket = db.buckets.row(number) else return false
-  contents = state.inside(some(bucket.contents)) else return false
+  contents = state.open_unchecked(some(bucket.contents)) else return false
   any it in contents.mix {
     it.material_id == material_id and it.batch_number == batch_number
   }

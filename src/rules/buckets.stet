@@ -32,8 +32,8 @@ fn buckets_record_their_recipes(before: State, after: State, edit tx: saved_stat
   holds = after.buckets.all_changes(before.buckets, (_, old_row, new_row) => {
     if old_row is not none { return true }
     bucket = new_row else return true
-    contents = inside(some(bucket.contents)) else return false
-    recipe = inside(before.recipes.get(bucket.glaze_id)) else return false
+    contents = open_unchecked(some(bucket.contents)) else return false
+    recipe = open_unchecked(before.recipes.get(bucket.glaze_id)) else return false
     before.is_mixed_from(contents.mix, recipe)
   })
 

@@ -33,8 +33,8 @@ fn State.may_load(self, line: LoadLine) -> Bool {
       and truth.bucket_standing_today(self, line.bucket) is some(:approved))
 
   bucket = @buckets.get(line.bucket) else return false
-  contents = inside(some(bucket.contents)) else return false
-  verdicts = inside(@verdicts.get(bucket.glaze_id)) else []
+  contents = open_unchecked(some(bucket.contents)) else return false
+  verdicts = open_unchecked(@verdicts.get(bucket.glaze_id)) else []
   @glazes.get(bucket.glaze_id)?.name == line.glaze_name
     and bucket_standing(contents.mix, @grounds(verdicts)) is :approved
 }

@@ -27,7 +27,7 @@ fn past_names_stay_taken(before: State, after: State, edit tx: saved_state.Tx) {
   none_freed = after.past_names.all_changes(before.past_names, (_, _, row) => row is not none)
   are_saved = after.glazes.all_changes(before.glazes, (id, old_row, new_row) => {
     was = old_row else return true
-    is_judged = not (inside(before.verdicts.get(id)) else []).is_empty()
+    is_judged = not (open_unchecked(before.verdicts.get(id)) else []).is_empty()
     not is_judged or keeps_name(old_row, new_row) or after.past_names.has((id, was.name))
   })
 

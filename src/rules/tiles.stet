@@ -9,8 +9,8 @@ fn keep_tile_rules(before: State, after: State, edit tx: saved_state.Tx) {
 
 fn tiles_record_their_recipes(before: State, after: State, edit tx: saved_state.Tx) {
   holds = after.tiles.all_changes(before.tiles, (id, old_row, new_row) => {
-    tile = inside(new_row) else return true
-    recipe = inside(before.recipes.get(id)) else return false
+    tile = open_unchecked(new_row) else return true
+    recipe = open_unchecked(before.recipes.get(id)) else return false
     old_row is none
       and before.may_write(tx.user_id, id, new_row?.owner)
       and tile.mix == before.mix_of(recipe)
@@ -24,11 +24,11 @@ fn tile_numbers_are_not_reused(before: State, after: State, edit tx: saved_state
   only_rise = after.tile_numbers.all_changes(before.tile_numbers, (id, old_row, new_row) => {
     (id == tx.user_id or roles.is_keeper(tx.role))
       and new_row?.owner == id
-      and (inside(new_row) else 0) > (inside(old_row) else 0)
+      and (open_unchecked(new_row) else 0) > (open_unchecked(old_row) else 0)
   })
 
   are_new = after.tiles.all_changes(before.tiles, (_, _, row) => {
-    (potter_id, tile) = (row?.owner else return true, inside(row) else return true)
+    (potter_id, tile) = (row?.owner else return true, open_unchecked(row) else return true)
     before.last_tile_number(potter_id) < tile.number <= after.last_tile_number(potter_id)
   })
 
@@ -50,5 +50,5 @@ fn tiles_wait_for_a_verdict(before: State, after: State, edit tx: saved_state.Tx
 }
 
 fn State.last_tile_number(self, potter_id: Str) -> Int {
-  inside(@tile_numbers.get(potter_id)) else 0
+  open_unchecked(@tile_numbers.get(potter_id)) else 0
 }

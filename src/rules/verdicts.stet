@@ -20,8 +20,10 @@ fn only_a_keeper_gives_verdicts(before: State, after: State, edit tx: saved_stat
 
 fn judgments_are_of_waiting_tiles(before: State, after: State, edit tx: saved_state.Tx) {
   holds = after.verdicts.all_changes(before.verdicts, (id, _, _) => {
-    added_verdicts(before, after, id)
-      .all(verdict => verdict.outcome is :withdrawn or inside(before.tiles.get(id)) == verdict.tile)
+    added_verdicts(before, after, id).all(
+      verdict => verdict.outcome is :withdrawn
+        or open_unchecked(before.tiles.get(id)) == verdict.tile
+    )
   })
 
   is_kept = tx.keeps_rule("a pass or a failure is for the tile that was handed in", holds)
@@ -42,7 +44,7 @@ fn tiles_are_judged_once(before: State, after: State, edit tx: saved_state.Tx) {
 // The next rule makes a withdrawal the only verdict of its change.
 fn withdrawals_follow_passes(before: State, after: State, edit tx: saved_state.Tx) {
   holds = after.verdicts.all_changes(before.verdicts, (id, old_row, _) => {
-    was = inside(old_row) else []
+    was = open_unchecked(old_row) else []
     added_verdicts(before, after, id).all(
       verdict => verdict.outcome is not :withdrawn or pass_to_withdraw(was)?.tile == verdict.tile
     )
@@ -58,7 +60,7 @@ fn withdrawals_end_tiles(before: State, after: State, edit tx: saved_state.Tx) {
     added = added_verdicts(before, after, id)
     if added.all(verdict => verdict.outcome is not :withdrawn) { return true }
     if added.size > 1 or after.tiles.has(id) { return false }
-    ended = inside(before.tiles.get(id)) else return true
+    ended = open_unchecked(before.tiles.get(id)) else return true
     before.glazes.get(id) is some(glaze) and ended.number <= after.last_tile_number(glaze.potter_id)
   })
 
@@ -69,7 +71,8 @@ fn withdrawals_end_tiles(before: State, after: State, edit tx: saved_state.Tx) {
 // Verdicts go only when their glaze is deleted.
 fn verdicts_stay(before: State, after: State, edit tx: saved_state.Tx) {
   holds = after.verdicts.all_changes(before.verdicts, (id, old_row, new_row) => {
-    not after.glazes.has(id) or begins_with(inside(new_row) else [], inside(old_row) else [])
+    not after.glazes.has(id)
+      or begins_with(open_unchecked(new_row) else [], open_unchecked(old_row) else [])
   })
 
   is_kept = tx.keeps_rule("nobody rewrites a past verdict", holds)
@@ -77,7 +80,7 @@ fn verdicts_stay(before: State, after: State, edit tx: saved_state.Tx) {
 }
 
 fn added_verdicts(before: State, after: State, glaze_id: Str) -> List<Verdict> {
-  was = inside(before.verdicts.get(glaze_id)) else []
-  now = inside(after.verdicts.get(glaze_id)) else []
+  was = open_unchecked(before.verdicts.get(glaze_id)) else []
+  now = open_unchecked(after.verdicts.get(glaze_id)) else []
   now[min(was.size, now.size)..]
 }
