@@ -76,15 +76,14 @@ fn set_verdicts(edit db: State, id: Str, verdicts: List<Verdict>) {
   db.verdicts.put(id, Private("lan", verdicts))
 }
 
-fn is_allowed(user_id: Str, make_edit: fn(edit State)) -> Bool {
-  broken_rule(user_id, make_edit) is none
+fn is_allowed(user_id: Str, make_edit: fn(edit State), before: State = sample_state()) -> Bool {
+  broken_rule(user_id, make_edit, before) is none
 }
 
-// Returns the name of the first rule that stops `user_id` from making this edit to the sample.
-// Rules overlap, so a test that only asked for a refusal could pass without its own.
-fn broken_rule(user_id: Str, make_edit: fn(edit State)) -> Text? {
+// Returns the name of the first rule that stops `user_id` from making this edit. Rules overlap, so
+// a test that only asked for a refusal could pass without its own.
+fn broken_rule(user_id: Str, make_edit: fn(edit State), before: State = sample_state()) -> Text? {
   role: Role = if user_id == "keeper" { :keeper } else { :potter }
-  before = sample_state()
   var after = copy before, tx = saved_state.fake_tx(user_id, Moment.epoch(), role.rank())
   make_edit(edit after)
   saved_state.run_rules(before, after, edit tx)
@@ -112,13 +111,10 @@ test "a glaze or a material isn't given another's name" {
 }
 
 test "two glazes that an earlier release let share a name can still be edited" {
-  var before = sample_state(), tx = saved_state.fake_tx("lan", Moment.epoch(), Role.potter.rank())
+  var before = sample_state()
   before.glazes.put("honey", Glaze { name: "jade\u{200b}", potter_id: "lan" })
   before.past_names.put(("jade", "JADE"), ())
-  var after = copy before
-  after.glazes.put("honey", Glaze { name: each("Jade", "Honey"), potter_id: "lan" })
-  saved_state.run_rules(before, after, edit tx)
-  expect tx.broken_rule is none
+  expect is_allowed("lan", db => rename(edit db, "honey", each("Jade", "Honey")), before)
 }
 
 test "a judged glaze's past names are its own for good" {
@@ -126,7 +122,11 @@ test "a judged glaze's past names are its own for good" {
   expect is_allowed("lan", db => rename(edit db, "honey", "Slip"))
   expect is_allowed("lan", db => rename(edit db, "jade", "Moss", saving: "jade"))
   expect broken_rule("lan", db => rename(edit db, "jade", "Slip")) == rule
-  expect broken_rule("lan", db => delete_jade(edit db, leaving: "its name free")) == rule
+  expect broken_rule("lan", db => {
+    delete_jade(edit db)
+    db.past_names.remove(("jade", "jade"))
+  }) == rule
+
   expect broken_rule("lan", db => rename(edit db, each("honey", "slip"), "MOSS")) == rule
   expect broken_rule(each("lan", "keeper"), db => db.past_names.remove(("jade", "moss"))) == rule
 }
@@ -162,14 +162,10 @@ const first_ash = BatchKey(("ash", 1))
 
 // Changes the marks from `was` to `now`, in a sample whose ash has a second batch.
 fn broken_by_marks(user_id: Str, was: [BatchKey], now: [BatchKey]) -> Text? {
-  role: Role = if user_id == "keeper" { :keeper } else { :potter }
-  var before = sample_state(), tx = saved_state.fake_tx(user_id, Moment.epoch(), role.rank())
+  var before = sample_state()
   before.materials.put("ash", Material { ..ash, batches: [first_batch, first_batch] })
   before.marks = was
-  var after = copy before
-  after.marks = now
-  saved_state.run_rules(before, after, edit tx)
-  tx.broken_rule.map(rule => "{rule.text()}")
+  broken_rule(user_id, db => { db.marks = now }, before)
 }
 
 test "only a keeper marks a batch, or undoes that" {
@@ -281,12 +277,8 @@ test "a pass can be withdrawn after a failure, but not after a later pass or a w
   )
 
   var before = sample_state()
-  var tx = saved_state.fake_tx("keeper", Moment.epoch(), Role.keeper.rank())
   judge_jade(edit before, since)
-  var after = copy before
-  judge_jade(edit after, since + [withdrawal])
-  saved_state.run_rules(before, after, edit tx)
-  expect tx.broken_rule.map(it => "{it.text()}") == broken
+  expect broken_rule("keeper", db => judge_jade(edit db, since + [withdrawal]), before) == broken
 }
 
 test "no tile from before a withdrawal is judged after it" {
@@ -299,15 +291,11 @@ test "no tile from before a withdrawal is judged after it" {
 test "a withdrawal uses up the number of a tile that an earlier release didn't count" {
   var before = sample_state()
   before.tile_numbers.remove("lan")
-  var after = copy before, tx = saved_state.fake_tx("keeper", Moment.epoch(), Role.keeper.rank())
-  judge_jade(edit after, [withdrawal])
-  is_counted = each(true, false)
-  if is_counted {
-    after.tile_numbers.put("lan", Private("lan", second_tile.number))
-  }
-
-  saved_state.run_rules(before, after, edit tx)
-  expect (tx.broken_rule is none) == is_counted
+  expect not is_allowed("keeper", db => judge_jade(edit db, [withdrawal]), before)
+  expect is_allowed("keeper", before: before, make_edit: db => {
+    judge_jade(edit db, [withdrawal])
+    db.tile_numbers.put("lan", Private("lan", second_tile.number))
+  })
 }
 
 test "nobody rewrites a past verdict" {
@@ -317,21 +305,24 @@ test "nobody rewrites a past verdict" {
 }
 
 test "a deleted glaze leaves nothing in the book" {
-  expect is_allowed("lan", db => delete_jade(edit db, leaving: "nothing"))
-  expect broken_rule(each("minh", "keeper"), db => delete_jade(edit db, leaving: "nothing"))
+  expect is_allowed("lan", db => delete_jade(edit db))
+  expect broken_rule(each("minh", "keeper"), db => delete_jade(edit db))
     == "only its potter can change a glaze"
-  left = each("recipe", "tile", "verdicts", "bucket")
-  expect broken_rule("lan", db => delete_jade(edit db, leaving: left))
-    == "a deleted glaze leaves nothing in the book"
+  for left in Row.all {
+    expect broken_rule("lan", db => delete_jade(edit db, leaving: left))
+      == "a deleted glaze leaves nothing in the book"
+  }
 }
 
-fn delete_jade(edit db: State, leaving: Str) {
+type Row = recipe | tile | verdicts | bucket
+
+fn delete_jade(edit db: State, leaving: Row? = none) {
   db.glazes.remove("jade")
-  if leaving != "its name free" { db.past_names.put(("jade", "jade"), ()) }
-  if leaving != "recipe" { db.recipes.remove("jade") }
-  if leaving != "tile" { db.tiles.remove("jade") }
-  if leaving != "verdicts" { db.verdicts.remove("jade") }
-  if leaving != "bucket" { db.buckets.remove(1) }
+  db.past_names.put(("jade", "jade"), ())
+  if leaving is not some(:recipe) { db.recipes.remove("jade") }
+  if leaving is not some(:tile) { db.tiles.remove("jade") }
+  if leaving is not some(:verdicts) { db.verdicts.remove("jade") }
+  if leaving is not some(:bucket) { db.buckets.remove(1) }
 }
 
 test "no bucket's number is reused" {
