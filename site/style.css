@@ -173,4 +173,3 @@ tr:has(.over) { --row-background: color-mix(in srgb, #b4443a 8%, var(--backgroun
 .sign-in-again[open] { display: grid; gap: 1rem }
 .sign-in-again > .row { order: -1 }
 .sign-in-again::backdrop { background: var(--background) }
-fieldset[name=code] { display: contents }

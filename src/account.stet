@@ -1,9 +1,8 @@
-// Joining, signing in, and a user's own account.
+// Signing in, and a user's own account. The only ways to get an account are in people.stet: a
+// keeper's invitation, and the settings that add the first keeper.
 import calls { Edit }
 import server/backend { Password, Session, Staff, User }
-import ../share/joining { anyone_may_join }
 import ../share/words { Name }
-import ./account_mail
 import ./roles
 import ./state { database, State }
 
@@ -26,24 +25,12 @@ export mutation rename(user: User, edit db: State, change: Edit<Name>) -> Name {
 // The keeper's screens await this, so that a potter isn't shown a form that they can't send.
 export query check_keeper(_: Staff) -> Bool { true }
 
-// The page calls this twice: the first call mails a code, and the second brings it. Without that, a
-// stranger could take someone's address, and be given their records by a keeper who goes by it. The
-// function that's passed last runs in the transaction that adds the user. It can refuse them or
-// save rows.
-export mutation join(
-  edit session: Session,
-  name: Name,
-  email: Text,
-  password: Password,
-  code: Text?,
-) by anyone {
+// Nobody joins by themselves. The page never calls this, and it only tells a direct caller so.
+export mutation join(name: Name, email: Text, password: Password, code: Text?) by anyone {
   safe to repeat
 
-  if not anyone_may_join { fail calls.forbidden("You need an invitation to join.") }
-  account_mail.check_can_send()
-  backend.sign_up_with_code(edit session, email, password, code, database, (draft, user) => {
-    draft.state.names.insert(user.id, name)
-  })
+  _ = (name, email, password, code)  // Without these, a caller would be told of an unknown field.
+  fail calls.forbidden("You need an invitation to join.")
 }
 
 export mutation sign_in(edit session: Session, email: Text, password: Password) by anyone {

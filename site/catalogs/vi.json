@@ -231,16 +231,11 @@
   "site/src/reset_screens.Say.password: Password": "Mật khẩu",
   "site/src/reset_screens.Say.set: Set password": "Đặt mật khẩu",
   "site/src/reset_screens.Say.new_link: Get a new link": "Lấy liên kết mới",
-  "site/src/sign_in.Say.name: Name": "Tên",
   "site/src/sign_in.Say.about: See which glazes are safe to fire beside your neighbors' pots. Your recipes stay between you and the keeper.": "Xem men nào nung được an toàn cạnh đồ của hàng xóm. Bài men của bạn chỉ bạn và trưởng lò biết.",
   "site/src/sign_in.Say.email: Email": "Email",
   "site/src/sign_in.Say.sign_in: Sign in": "Đăng nhập",
   "site/src/sign_in.Say.welcome: The shared kiln's glaze book": "Sổ men của lò chung",
   "site/src/sign_in.Say.ask_keeper: New here? Ask the kiln keeper for an invitation.": "Bạn chưa có tài khoản? Hãy nhờ trưởng lò gửi lời mời.",
-  "site/src/sign_in.Say.create: Create an account": "Tạo tài khoản",
-  "site/src/sign_in.Say.code_sent: We've emailed you a code.": "Mã đã được gửi vào email của bạn.",
-  "site/src/sign_in.Say.code: Code": "Mã",
-  "site/src/sign_in.Say.join: Join": "Tham gia",
   "site/src/sign_in.Say.ended: Your session has ended.": "Phiên đăng nhập đã kết thúc.",
   "site/src/sign_in.Say.leave: Continue as a visitor": "Tiếp tục mà không đăng nhập",
   "site/src/standing_card.Say.waiting: Tile {number} was handed in on {day}, and is waiting for the keeper.": "Mẫu {number} đã nộp ngày {day} và đang chờ trưởng lò.",
@@ -459,7 +454,6 @@
   "text: You're signed out on this device. Waiting for the server.": "Bạn đã đăng xuất trên thiết bị này. Đang chờ máy chủ.",
   "text: You've already been invited. To choose a password, open the link in your invitation. If that's lost or has expired, ask to be invited again.": "Bạn đã được mời. Để đặt mật khẩu, hãy mở liên kết trong thư mời. Nếu thư bị mất hoặc hết hạn, hãy nhờ mời lại.",
   "text: Your account has been created. Please sign in.": "Đã tạo tài khoản của bạn. Xin hãy đăng nhập.",
-  "text: Your account may have been created. If you can't sign in, try again.": "Tài khoản của bạn có thể đã được tạo. Nếu không đăng nhập được, xin thử lại.",
   "text: Your earlier try may have been saved, so this one wasn't sent. Please check, and try again if you still need to.": "Lần gửi trước có thể đã được lưu nên lần này không gửi nữa. Xin kiểm tra, và thử lại nếu vẫn cần.",
   "text: Your earlier try was saved, so this one wasn't sent. Please check.": "Lần gửi trước đã được lưu nên lần này không gửi nữa. Xin kiểm tra lại.",
   "text: Your last change may not have been saved before you left. Please check.": "Thay đổi cuối cùng có thể chưa được lưu trước khi bạn rời đi. Xin kiểm tra lại.",
