@@ -43,7 +43,8 @@ spec fn State.can_mix(self, glaze_id: Str) -> Bool {
 
 pub proof fn new_state_is_valid() { claim State {}.is_valid() }
 
-fn check_tables_agree(before: State, after: State, edit checks: saved_state.Checks) {
+// Returns whether they all hold, which the prover doesn't get from `checks.have_passed`.
+fn check_tables_agree(before: State, after: State, edit checks: saved_state.Checks) -> Bool {
   have_recipes =
     all_changed_glazes(before, after, id => after.recipes.has(id) or not after.glazes.has(id))
   checks.guard_rule("every glaze has a recipe", have_recipes)
@@ -73,9 +74,8 @@ fn check_tables_agree(before: State, after: State, edit checks: saved_state.Chec
 
   checks.guard_rule("a recipe's materials are in the book", are_stocked)
 
-  // The prover doesn't get these from `have_passed`. List only what's guarded above.
-  all_hold = have_recipes and owners_match and buckets_match and ids_match and are_stocked
-  proved require if before.is_valid() and checks.have_passed() and all_hold { after.is_valid() }
+  // List only what's guarded above.
+  have_recipes and owners_match and buckets_match and ids_match and are_stocked
 }
 
 // Whether `holds` is true of each glaze that has had a row added, edited or removed in any table.

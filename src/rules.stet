@@ -1,6 +1,6 @@
-// The rules that every change has to follow. Each subject has a file in rules/, and each rule has a
-// function there. One that ends in `proved require` also has `stet prove` show that no mutation can
-// break it. consistency.stet has how the tables agree, such as that every glaze has a recipe.
+// The rules that every change has to follow. Each subject has a file in rules/. Where a
+// `proved require` follows a rule, `stet prove` also shows that no mutation can break it.
+// consistency.stet has how the tables agree, such as that every glaze has a recipe.
 part of state
 
 pub State is saved_state.Stored {
@@ -45,7 +45,8 @@ pub State is saved_state.Stored {
 
   // These run after every change too, and a new release tests them on the rows that it starts with.
   fn invariants(before: State, after: State, edit checks: saved_state.Checks) {
-    check_tables_agree(before, after, edit checks)
+    all_hold = check_tables_agree(before, after, edit checks)
+    proved require if before.is_valid() and checks.have_passed() and all_hold { after.is_valid() }
   }
 }
 

@@ -2,27 +2,22 @@
 part of state
 
 fn keep_load_rules(before: State, after: State, edit tx: saved_state.Tx) {
-  only_a_keeper_adds_loads(before, after, edit tx)
-  loads_are_approved(before, after, edit tx)
-}
+  is_keeper = roles.is_keeper(tx.role)
 
-fn only_a_keeper_adds_loads(before: State, after: State, edit tx: saved_state.Tx) {
-  holds = after.loads.all_changes(before.loads, (_, old_row, _) => {
-    old_row is none and roles.is_keeper(tx.role)
-  })
+  only_a_keeper_adds_loads = tx.keeps_rule(
+    "only a keeper records a load, and nobody rewrites it",
+    after.loads.all_changes(before.loads, (_, old_row, _) => old_row is none and is_keeper),
+  )
+  proved require only_a_keeper_adds_loads
 
-  is_kept = tx.keeps_rule("only a keeper records a load, and nobody rewrites it", holds)
-  proved require is_kept
-}
-
-fn loads_are_approved(before: State, after: State, edit tx: saved_state.Tx) {
-  holds = after.loads.all_changes(before.loads, (_, _, row) => {
-    load = row else return true
-    not load.lines.is_empty() and load.lines.all(line => before.may_load(line))
-  })
-
-  is_kept = tx.keeps_rule("a load holds only approved buckets", holds)
-  proved require is_kept
+  loads_are_approved = tx.keeps_rule(
+    "a load holds only approved buckets",
+    after.loads.all_changes(before.loads, (_, _, row) => {
+      load = row else return true
+      not load.lines.is_empty() and load.lines.all(line => before.may_load(line))
+    }),
+  )
+  proved require loads_are_approved
 }
 
 // The line's bucket is approved, and is of the glaze that it names.

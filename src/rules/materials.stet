@@ -2,51 +2,43 @@
 part of state
 
 fn keep_material_rules(before: State, after: State, edit tx: saved_state.Tx) {
-  only_a_keeper_changes_materials(before, after, edit tx)
-  only_a_keeper_changes_tolerance(before, after, edit tx)
-  batches_stay(before, after, edit tx)
-  only_a_keeper_marks(before, after, edit tx)
-  only_replaced_batches_are_marked(before, after, edit tx)
-}
+  is_keeper = roles.is_keeper(tx.role)
 
-fn only_a_keeper_changes_materials(before: State, after: State, edit tx: saved_state.Tx) {
-  holds =
-    roles.is_keeper(tx.role) or after.materials.all_changes(before.materials, (_, _, _) => false)
+  only_a_keeper_changes_materials = tx.keeps_rule(
+    "only a keeper can change the materials",
+    is_keeper or after.materials.all_changes(before.materials, (_, _, _) => false),
+  )
+  proved require only_a_keeper_changes_materials
 
-  is_kept = tx.keeps_rule("only a keeper can change the materials", holds)
-  proved require is_kept
-}
+  only_a_keeper_changes_tolerance = tx.keeps_rule(
+    "only a keeper can change the tolerance",
+    is_keeper or after.tolerance == before.tolerance,
+  )
+  proved require only_a_keeper_changes_tolerance
 
-fn only_a_keeper_changes_tolerance(before: State, after: State, edit tx: saved_state.Tx) {
-  holds = roles.is_keeper(tx.role) or after.tolerance == before.tolerance
-  is_kept = tx.keeps_rule("only a keeper can change the tolerance", holds)
-  proved require is_kept
-}
+  batches_stay = tx.keeps_rule(
+    "nobody rewrites a past batch",
+    after.materials.all_changes(before.materials, (_, old_row, new_row) => {
+      was = old_row else return true
+      new_row is some(now) and begins_with(now.batches, was.batches)
+    }),
+  )
+  proved require batches_stay
 
-fn batches_stay(before: State, after: State, edit tx: saved_state.Tx) {
-  holds = after.materials.all_changes(before.materials, (_, old_row, new_row) => {
-    was = old_row else return true
-    new_row is some(now) and begins_with(now.batches, was.batches)
-  })
+  only_a_keeper_marks = tx.keeps_rule(
+    "only a keeper marks a batch, or undoes that",
+    is_keeper or after.marks == before.marks,
+  )
+  proved require only_a_keeper_marks
 
-  is_kept = tx.keeps_rule("nobody rewrites a past batch", holds)
-  proved require is_kept
-}
-
-fn only_a_keeper_marks(before: State, after: State, edit tx: saved_state.Tx) {
-  holds = roles.is_keeper(tx.role) or after.marks == before.marks
-  is_kept = tx.keeps_rule("only a keeper marks a batch, or undoes that", holds)
-  proved require is_kept
-}
-
-// Batches are only added, so a marked one never comes back into use.
-fn only_replaced_batches_are_marked(before: State, after: State, edit tx: saved_state.Tx) {
-  holds = after.marks == before.marks or after.marks.all(key => {
-    before.marks.has(key)
-      or (after.materials.get(key.material_id()) is some(stocked)
-        and 1 <= key.number() < stocked.batches.size)
-  })
-
-  is_kept = tx.keeps_rule("only a batch that has been replaced is marked", holds)
-  proved require is_kept
+  // Batches are only added, so a marked one never comes back into use.
+  only_replaced_batches_are_marked = tx.keeps_rule(
+    "only a batch that has been replaced is marked",
+    after.marks == before.marks or after.marks.all(key => {
+      before.marks.has(key)
+        or (after.materials.get(key.material_id()) is some(stocked)
+          and 1 <= key.number() < stocked.batches.size)
+    }),
+  )
+  proved require only_replaced_batches_are_marked
 }

@@ -2,11 +2,6 @@
 part of state
 
 fn keep_name_rules(before: State, after: State, edit tx: saved_state.Tx) {
-  names_are_not_shared(before, after, edit tx)
-  past_names_stay_taken(before, after, edit tx)
-}
-
-fn names_are_not_shared(before: State, after: State, edit tx: saved_state.Tx) {
   glazes_differ = after.glazes.all_new_values(
     before.glazes,
     glaze => name_key(glaze.name),
@@ -19,11 +14,11 @@ fn names_are_not_shared(before: State, after: State, edit tx: saved_state.Tx) {
     key => after.materials.count_by(it => it.name, key) == 1,
   )
 
-  holds = glazes_differ and materials_differ
-  tx.guard_rule("a glaze or a material isn't given another's name", holds)
-}
+  tx.guard_rule(
+    "a glaze or a material isn't given another's name",
+    glazes_differ and materials_differ,
+  )
 
-fn past_names_stay_taken(before: State, after: State, edit tx: saved_state.Tx) {
   none_freed = after.past_names.all_changes(before.past_names, (_, _, row) => row is not none)
   are_saved = after.glazes.all_changes(before.glazes, (id, old_row, new_row) => {
     was = old_row else return true
@@ -37,9 +32,11 @@ fn past_names_stay_taken(before: State, after: State, edit tx: saved_state.Tx) {
     keeps_name(old_row, new_row) or not after.is_anothers_past_name(now.name, id)
   })
 
-  holds = none_freed and are_saved and none_taken
-  is_kept = tx.keeps_rule("a judged glaze's past names are its own for good", holds)
-  proved require is_kept
+  past_names_stay_taken = tx.keeps_rule(
+    "a judged glaze's past names are its own for good",
+    none_freed and are_saved and none_taken,
+  )
+  proved require past_names_stay_taken
 }
 
 fn keeps_name(old_row: Glaze?, new_row: Glaze?) -> Bool {

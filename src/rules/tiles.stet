@@ -2,27 +2,22 @@
 part of state
 
 fn keep_tile_rules(before: State, after: State, edit tx: saved_state.Tx) {
-  tiles_record_their_recipes(before, after, edit tx)
-  tile_numbers_are_not_reused(before, after, edit tx)
-  tiles_wait_for_a_verdict(before, after, edit tx)
-}
+  is_keeper = roles.is_keeper(tx.role)
 
-fn tiles_record_their_recipes(before: State, after: State, edit tx: saved_state.Tx) {
-  holds = after.tiles.all_changes(before.tiles, (id, old_row, new_row) => {
-    tile = open_unchecked(new_row) else return true
-    recipe = open_unchecked(before.recipes.get(id)) else return false
-    old_row is none
-      and before.may_write(tx.user_id, id, new_row?.owner)
-      and tile.mix == before.mix_of(recipe)
-  })
+  tiles_record_their_recipes = tx.keeps_rule(
+    "a tile records its potter's recipe as it was mixed",
+    after.tiles.all_changes(before.tiles, (id, old_row, new_row) => {
+      tile = open_unchecked(new_row) else return true
+      recipe = open_unchecked(before.recipes.get(id)) else return false
+      old_row is none
+        and before.may_write(tx.user_id, id, new_row?.owner)
+        and tile.mix == before.mix_of(recipe)
+    }),
+  )
+  proved require tiles_record_their_recipes
 
-  is_kept = tx.keeps_rule("a tile records its potter's recipe as it was mixed", holds)
-  proved require is_kept
-}
-
-fn tile_numbers_are_not_reused(before: State, after: State, edit tx: saved_state.Tx) {
   only_rise = after.tile_numbers.all_changes(before.tile_numbers, (id, old_row, new_row) => {
-    (id == tx.user_id or roles.is_keeper(tx.role))
+    (id == tx.user_id or is_keeper)
       and new_row?.owner == id
       and (open_unchecked(new_row) else 0) > (open_unchecked(old_row) else 0)
   })
@@ -32,21 +27,19 @@ fn tile_numbers_are_not_reused(before: State, after: State, edit tx: saved_state
     before.last_tile_number(potter_id) < tile.number <= after.last_tile_number(potter_id)
   })
 
-  holds = only_rise and are_new
-  is_kept = tx.keeps_rule("a potter's tile never gets a number that they've used", holds)
-  proved require is_kept
-}
+  tile_numbers_are_not_reused =
+    tx.keeps_rule("a potter's tile never gets a number that they've used", only_rise and are_new)
+  proved require tile_numbers_are_not_reused
 
-fn tiles_wait_for_a_verdict(before: State, after: State, edit tx: saved_state.Tx) {
-  holds = after.tiles.all_changes(before.tiles, (id, _, row) => {
-    row is not none
-      or before.glazes.get(id)?.potter_id == tx.user_id
-      or not added_verdicts(before, after, id).is_empty()
-  })
-
-  is_kept =
-    tx.keeps_rule("a tile waits until there's a verdict, or its potter takes it back", holds)
-  proved require is_kept
+  tiles_wait_for_a_verdict = tx.keeps_rule(
+    "a tile waits until there's a verdict, or its potter takes it back",
+    after.tiles.all_changes(before.tiles, (id, _, row) => {
+      row is not none
+        or before.glazes.get(id)?.potter_id == tx.user_id
+        or not added_verdicts(before, after, id).is_empty()
+    }),
+  )
+  proved require tiles_wait_for_a_verdict
 }
 
 fn State.last_tile_number(self, potter_id: Str) -> Int {
