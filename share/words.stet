@@ -5,6 +5,9 @@ pub type Name = Text
   where not unicode.trim(it).is_empty() and it.char_count() <= 60,
     "Enter a name of up to 60 characters."
 
+// The server says the same of a name that only looks blank. A `where` can't take a constant.
+pub const blank_name_message = "Enter a name of up to 60 characters."
+
 pub type Note = Text where it.char_count() <= 500, "Keep this to 500 characters."
 
 // Two names are the same if they differ only in capitals, spacing, invisible characters or which

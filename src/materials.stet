@@ -4,7 +4,8 @@ import server/backend { Staff, Tx, User }
 import ../share/components { Analysis }
 import ../share/material { Batch, Material }
 import ../share/mix { BatchKey }
-import ../share/words { Name, Note, name_key }
+import ../share/words { Name, Note }
+import ./names
 import ./state { State }
 
 pub data NewBatch { analysis: Analysis, source: Note = "" }
@@ -21,7 +22,7 @@ export query one(_: User, db: State, id: Text) -> Material { find(db, id) }
 // allow(mass-assignment): The keeper sets every percentage.
 export mutation add(_: Staff, edit db: State, edit tx: Tx, name: Name, batch: NewBatch) -> Text {
   id = tx.new_id()
-  check_name_is_free(db, name, id)
+  names.check_for_material(db, name, id)
   db.materials.insert(id, Material { id, name, batches: [batch.recorded(tx.now)] })
   id
 }
@@ -49,7 +50,7 @@ export mutation add_batch(
 export mutation update(_: Staff, edit db: State, id: Text, change: Edit<Details>) -> Details {
   saved = find(db, id)
   details = change.over(Details { name: saved.name, is_retired: saved.is_retired })
-  check_name_is_free(db, details.name, id)
+  names.check_for_material(db, details.name, id)
   db.materials.put(id, Material { ..saved, name: details.name, is_retired: details.is_retired })
   details
 }
@@ -80,19 +81,4 @@ export mutation set_mistyped(
 
 pub fn find(db: State, id: Str) -> Material {
   db.materials.get(id) else fail calls.not_found("There's no such material.")
-}
-
-fn check_name_is_free(db: State, name: Str, own_id: Str) {
-  key = name_key(name)
-  holders = db.materials.all_with_key(it => it.name, key).keys()
-
-  // A name that's already in the book stays, even one that would be refused today.
-  if holders.has(own_id) { return }
-  if key.is_empty() {
-    fail calls.invalid("Enter a name of up to 60 characters.", field: "name")
-  }
-
-  if not holders.is_empty() {
-    fail calls.invalid("There's already a material with that name.", field: "name")
-  }
 }

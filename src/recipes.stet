@@ -5,6 +5,7 @@ import server/private_rows { Private }
 import ../share/recipe { Ingredient, Ingredients, Recipe }
 import ../share/words { Name, Note, name_key }
 import ./access { Entry }
+import ./names
 import ./state { Glaze, State }
 
 // The part of a glaze that its potter writes.
@@ -48,7 +49,7 @@ export mutation delete(user: User, edit db: State, id: Text, seen: Seen<Written>
 
 fn save(edit db: State, user: User, id: Str, written: Written) {
   Written { name, ingredients, notes } = written
-  check_name_is_free(db, name, id)
+  names.check_for_glaze(db, name, id)
   db.glazes.put(id, Glaze { name, potter_id: user.id })
   db.recipes.put(id, Private(user.id, Recipe { ingredients, notes }))
 }
@@ -56,25 +57,6 @@ fn save(edit db: State, user: User, id: Str, written: Written) {
 // Neighbors go by the name on the bucket, so one that has had a standing is never freed.
 fn give_up_name(edit db: State, entry: Entry) {
   if not entry.verdicts.is_empty() { db.past_names.put((entry.id, entry.name), ()) }
-}
-
-fn check_name_is_free(db: State, name: Str, own_id: Str) {
-  key = name_key(name)
-  holders = db.glazes.all_with_key(it => it.name, key).keys()
-
-  // A name that's already in the book stays, even one that would be refused today.
-  if holders.has(own_id) { return }
-  if key.is_empty() {
-    fail calls.invalid("Enter a name of up to 60 characters.", field: "name")
-  }
-
-  if not holders.is_empty() {
-    fail calls.invalid("The register already has a glaze with that name.", field: "name")
-  }
-
-  if db.is_anothers_past_name(name, own_id) {
-    fail calls.invalid("That name has been used before. Choose another.", field: "name")
-  }
 }
 
 // `earlier` is what the recipe had before, which may stay even if it has since been retired.
