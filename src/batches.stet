@@ -4,8 +4,8 @@ import server/backend { User }
 import ../share/standing { Standing }
 import ./access
 import ./buckets { label_of }
-import ./loads { lowest_first }
 import ./materials
+import ./ordering { lowest_first }
 import ./state { State }
 import ./truth
 

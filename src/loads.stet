@@ -4,6 +4,7 @@ import server/backend { Staff, Tx, User }
 import ../share/village_time { village_date }
 import ./account
 import ./buckets { Label, label_of }
+import ./ordering { lowest_first }
 import ./state { Load, LoadLine, State }
 import ./truth
 
@@ -59,22 +60,4 @@ fn approved_lines(db: State, numbers: [Int]) -> List<LoadLine> {
     bucket: number,
     glaze_name: label_of(db, number)?.glaze_name else panic("an unknown number was refused"),
   })
-}
-
-// A repeat counts once.
-pub fn lowest_first(numbers: [Int]) -> List<Int> {
-  claim every number: Int { result.has(number) == numbers.has(number) }
-  claim every i in 1..result.size { result[i - 1] < result[i] }
-
-  sorted = numbers.sorted()
-  var once = List<Int>()
-  for at, number in sorted {
-    invariant every it: Int { once.has(it) == sorted[..at].has(it) }
-    invariant once.last() == sorted[..at].last()
-      and every i in 1..once.size { once[i - 1] < once[i] }
-
-    if once.last() != number { once.push(number) }
-  }
-
-  once
 }
