@@ -51,7 +51,7 @@ The proofs are about what the server saves and sends, and about the chemistry. T
 - **A bucket's standing** (share/bucket.stet) follows rules 2 and 3 in NOTES.md.
   - It's never Approved unless a tile with its materials, and within the tolerance of it, has passed since its glaze's latest withdrawal. While a withdrawal is a glaze's last verdict, all its buckets are Refused.
   - No edit of a recipe, and no new batch, changes it.
-- **Mistyped batches** (src/mistyped.stet). No glaze or bucket is Approved by a tile that has a marked batch, and no bucket that has one is Approved, today or in a forecast.
+- **Mistyped batches** (src/proved/marks.stet). No glaze or bucket is Approved by a tile that has a marked batch, and no bucket that has one is Approved, today or in a forecast.
   - Marking a batch makes nothing Approved that wasn't.
   - Marking one, or undoing that, changes just that mark. That it's accepted when it should be, and which marks a material's page shows, are only tested.
 - **The lists give those standings.**
@@ -63,7 +63,7 @@ The proofs are about what the server saves and sends, and about the chemistry. T
 - **Where a batch went** (src/batches.stet). Each batch lists just the buckets in the book that recorded it, each once and lowest first. A keeper gets everyone's, and a potter their own.
   - Each has its glaze's present name, whether it's empty, and the same standing and loads as on its glaze's page.
   - The batch's loads, and its count of buckets that aren't empty, are of just those buckets. Each load comes once, lowest first.
-- **Privacy** (src/secrecy.stet). A glaze's page and its buckets open for its potter and for a keeper, and for nobody else.
+- **Privacy** (src/proved/secrecy.stet). A glaze's page and its buckets open for its potter and for a keeper, and for nobody else.
   - The compiler checks that a saved recipe, tile, verdict or bucket's contents is read for nobody else, except to work out a standing or to check the rules below.
   - The register gives away nothing of those but the standings.
   - Whatever those hold for a glaze, a neighbor gets the same answer when they open it or any other, ask for its buckets, or list the loads, their own glazes or where a batch went.
@@ -109,7 +109,7 @@ No native speaker has read the Vietnamese. NOTES.md has the rules.
 
 ## Reading the code
 - share/ has the chemistry, which both sides use. Start with mix.stet, standing.stet and bucket.stet.
-- src/ is the server: state.stet has the data, rules.stet what may change, and access.stet who may see it. truth.stet, secrecy.stet and mistyped.stet are only for proofs.
+- src/ is the server: state.stet has the data, rules.stet what may change, and access.stet who may see it. truth.stet and proved/ are only for proofs.
 - site/src/ is the page. Each file has its English in a table, and site/catalogs/vi.json has the Vietnamese. `stet build` lists what's untranslated, apart from the messages that are passed to `check_unchanged`.
 
 The page uses Stet's look, data tables, combobox, dialogs, menus, toasts and icons. It leaves out tabs, so that no standing is hidden behind one, and tooltips, which a phone can't hover over. A load's buckets use MultiSelect, but ingredients use the plain combobox, since each needs a weight. A glaze's buckets are cards and not a table, since each has a list of its own.

@@ -135,7 +135,7 @@ pub fn own_entries(db: State, user: User) -> List<Entry> {
     }
   }
 
-  // secrecy.stet's proofs can follow rows that are read in a `map`, but not in a `filter_map`.
+  // proved/secrecy.stet can follow rows that are read in a `map`, but not in a `filter_map`.
   ids = db.glazes.all_with_key(it => it.potter, user.id).keys()
   ids.map(id => find_entry(db, user, id) else panic("a glaze's rows are its potter's"))
 }

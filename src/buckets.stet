@@ -1,6 +1,6 @@
 // The buckets that a potter has mixed of a glaze.
-import calls { Edit, Seen }
-import server/backend { Staff, Tx, User }
+import calls
+import server/backend { Tx, User }
 import server/private_rows { Private }
 import ../share/bucket { Basis, Contents, basis_of, bucket_standing }
 import ../share/mix { Grams, Mix }
@@ -8,8 +8,6 @@ import ../share/recipe { Recipe }
 import ../share/standing { Standing }
 import ../share/village_time { village_date }
 import ./access { Entry }
-import ./materials { NewBatch }
-import ./recipes { Written }
 import ./state { Bucket, State }
 import ./truth
 
@@ -133,24 +131,4 @@ fn recipe_has_changed() -> calls.CallError {
 export mutation set_empty(user: User, edit db: State, number: Int, is_empty: Bool) {
   bucket = access.bucket_to_change(db, user, number)
   db.buckets.put(number, Bucket { ..bucket, is_empty })
-}
-
-// No edit of a recipe, and no new batch, changes any bucket's standing. Nothing calls these.
-pub fn standings_outlast_an_edit(user: User, edit db: State, id: Text, change: Edit<Written>) {
-  claim truth.buckets_stand_alike(db, old db)
-
-  _ = recipes.update(user, edit db, id, change)
-}
-
-pub fn standings_outlast_a_batch(
-  staff: Staff,
-  edit db: State,
-  edit tx: Tx,
-  id: Text,
-  seen: Seen<Int>,
-  batch: NewBatch,
-) {
-  claim truth.buckets_stand_alike(db, old db)
-
-  materials.add_batch(staff, edit db, edit tx, id, seen, batch)
 }

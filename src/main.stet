@@ -13,11 +13,14 @@ import server/http
 import server/private_rows
 import server/saved_state
 import ./access
-import ./mistyped  // so that it's proved
 import ./people
 import ./routes
-import ./secrecy  // so that it's proved
 import ./state { database }
+
+// Nothing calls what's in proved/. It's imported so that `stet prove` checks it.
+import ./proved/marks
+import ./proved/secrecy
+import ./proved/standings
 
 // Nothing else can look inside a recipe, a tile, a verdict or a bucket.
 claim never uses private_rows.read_as except [

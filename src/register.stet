@@ -57,19 +57,3 @@ pub spec fn are_in_use(listed: [BucketListing], db: State, glaze_id: Str) -> Boo
 
   is_right and is_complete and listed.strictly_sorted((a, b) => a.number < b.number)
 }
-
-// No glaze can take the register down for everyone. Nothing calls this.
-pub fn standing_is_always_found(db: State, id: Str) {
-  proved require db.is_valid() and db.glazes.has(id)
-  claim never panics
-
-  _ = access.public_standing(db, id)
-}
-
-// Nor can a bucket.
-pub fn bucket_standing_is_always_found(db: State, number: Int) {
-  proved require db.buckets.has(number)
-  claim never panics
-
-  _ = access.public_bucket_standing(db, number)
-}

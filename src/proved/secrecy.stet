@@ -1,25 +1,24 @@
 // Proofs that a neighbor is told nothing of a glaze's private rows but its standing and its
 // buckets'. Each asks the server something, swaps those rows for any others, and asks again.
-// Nothing calls these.
 import calls { CallError, Edit, Seen }
 import error
 import server/backend { Tx, User }
 import server/private_rows { Private }
-import ../share/bucket { Contents }
-import ../share/mix { Mix }
-import ../share/recipe { Recipe }
-import ../share/standing { Tile, Verdict }
-import ./access
-import ./batches { MixedBucket, Trail }
-import ./buckets { Line }
-import ./firings
-import ./glazes
-import ./loads
-import ./recipes { Written }
-import ./register { BucketListing, are_in_use }
-import ./roles { Role }
-import ./state { Bucket, State }
-import ./truth
+import ../../share/bucket { Contents }
+import ../../share/mix { Mix }
+import ../../share/recipe { Recipe }
+import ../../share/standing { Tile, Verdict }
+import ../access
+import ../batches { MixedBucket, Trail }
+import ../buckets { Line }
+import ../firings
+import ../glazes
+import ../loads
+import ../recipes { Written }
+import ../register { BucketListing, are_in_use }
+import ../roles { Role }
+import ../state { Bucket, State }
+import ../truth
 
 // Other private rows for a glaze. It may gain or lose a waiting tile, or its verdicts. If the
 // bucket is one of its own, that gets other contents.

@@ -1,12 +1,12 @@
 // Proofs that nothing is approved by a batch that's marked as mistyped. They're about the standings
 // in truth.stet, which every list, forecast and load is proved to go by.
 import server/backend { Staff }
-import ../share/bucket { more_marks_approve_no_more }
-import ../share/components { Component, Tolerance }
-import ../share/mix { BatchKey, Portion, has_other_materials, has_strayed }
-import ./materials
-import ./state { State }
-import ./truth
+import ../../share/bucket { more_marks_approve_no_more }
+import ../../share/components { Component, Tolerance }
+import ../../share/mix { BatchKey, Portion, has_other_materials, has_strayed }
+import ../materials
+import ../state { State }
+import ../truth
 
 // This shares no helper with the rules.
 spec fn is_unmarked(db: State, mix: [Portion]) -> Bool {
@@ -44,7 +44,7 @@ pub proof fn no_bucket_rests_on_a_mark(db: State, number: Int, tolerance: Tolera
   }
 }
 
-// Marking a batch, or undoing that, changes that one mark and nothing else. Nothing calls these.
+// Marking a batch, or undoing that, changes that one mark and nothing else.
 pub fn marking_rewrites_nothing(staff: Staff, edit db: State, key: BatchKey, is_marked: Bool) {
   claim identical(db, State { ..old db, marks: db.marks })
   claim every it: BatchKey {
