@@ -7,12 +7,16 @@
   "site/src/account_screen.Say.new_password: New password": "Mật khẩu mới",
   "site/src/account_screen.Say.change_password: Change password": "Đổi mật khẩu",
   "site/src/account_screen.Say.password_changed: Your password has been changed.": "Đã đổi mật khẩu của bạn.",
-  "site/src/analysis_table.Say.makeup: Makeup": "Thành phần",
-  "site/src/analysis_table.Say.mistyped: Mistyped": "Ghi nhầm",
+  "site/src/analysis_columns.Say.makeup: Makeup": "Thành phần",
   "site/src/app.Say.go_home: Go to the register": "Về sổ men",
   "site/src/batch_fields.Say.source: Where this batch came from": "Nguồn gốc của lô này",
   "site/src/batch_fields.Say.total: These add up to {figure}%.": "Tổng cộng {figure}%.",
   "site/src/batch_fields.Say.the_rest: The rest burns off in the kiln, or isn't tracked.": "Phần còn lại mất khi nung hoặc không được theo dõi.",
+  "site/src/batch_table.Say.batches: Batches": "Các lô",
+  "site/src/batch_table.Say.batch: Batch": "Lô",
+  "site/src/batch_table.Say.numbered: Batch {number}": "Lô {number}",
+  "site/src/batch_table.Say.in_use: In use": "Đang dùng",
+  "site/src/batch_table.Say.marked: Mistyped": "Ghi nhầm",
   "site/src/batch_trails.Say.title: Where each batch went": "Từng lô đã dùng vào đâu",
   "site/src/batch_trails.Say.about: Every potter's buckets, with the empty ones, since their pots may be waiting.": "Xô của tất cả mọi người, kể cả xô đã hết, vì đồ đã nhúng có thể còn chờ nung.",
   "site/src/batch_trails.Say.about_yours: Only your own buckets are listed and counted, with the empty ones. The keeper sees everyone's.": "Chỉ liệt kê và đếm các xô của bạn, kể cả xô đã hết. Trưởng lò xem được xô của mọi người.",
@@ -127,10 +131,6 @@
   "site/src/material_screen.Say.about: Every batch that the village has had, newest first.": "Mọi lô làng đã dùng, lô mới nhất xếp trước.",
   "site/src/material_screen.Say.change: Edit": "Sửa",
   "site/src/material_screen.Say.is_retired: This material is retired. It stays in the recipes that have it.": "Nguyên liệu này đã ngừng dùng. Nó vẫn còn trong các bài men đã có nó.",
-  "site/src/material_screen.Say.batches: Batches": "Các lô",
-  "site/src/material_screen.Say.batch: Batch": "Lô",
-  "site/src/material_screen.Say.numbered: Batch {number}": "Lô {number}",
-  "site/src/material_screen.Say.in_use: In use": "Đang dùng",
   "site/src/material_screen.Say.used_by: Glazes that have it": "Các men có nguyên liệu này",
   "site/src/material_screen.Say.used_by_you: Your glazes that have it": "Men của bạn có nguyên liệu này",
   "site/src/material_screen.Say.editor: Edit this material": "Sửa nguyên liệu này",

@@ -1,16 +1,14 @@
 // One material, and every batch of it that the village has had, with where each one went.
 import editing { Draft }
 import icons { Icon }
-import locale
 import messages
 import widgets/dialog
-import ../../share/material { Batch, Material }
-import ../../share/village_time { village_date }
+import ../../share/material { Material }
 import ../../src/account
 import ../../src/batches
 import ../../src/glazes
 import ../../src/materials { Details }
-import ./analysis_table { AnalysisRow, AnalysisTable }
+import ./batch_table { BatchTable }
 import ./batch_trails { BatchTrails }
 import ./glaze_table { GlazeTable }
 import ./layout { Field, Heading, Shell }
@@ -20,10 +18,6 @@ table Say               | text: Literal? {
   change                | `Edit`
   new_batch             | `Record a new batch`
   is_retired            | `This material is retired. It stays in the recipes that have it.`
-  batches               | `Batches`
-  batch                 | `Batch`
-  numbered(number: Int) | `Batch {number}`
-  in_use                | `In use`
   used_by               | `Glazes that have it`
   used_by_you           | `Your glazes that have it`
   editor                | `Edit this material`
@@ -52,12 +46,7 @@ view MaterialScreen(id: Text) at "/materials/{id}" in Shell {
     }
   </Heading>
   if @shown.is_retired { <p class="alert">{say(:is_retired)}</p> }
-  <AnalysisTable
-    rows={batch_rows(@shown.batches, @marked_numbers)}
-    label={say(:batches)}
-    heading={say(:batch)}
-    may_mark={if @me.is_keeper { some(id) } else { none }}
-  />
+  <BatchTable stocked={@shown} marked_numbers={@marked_numbers} is_keeper={@me.is_keeper}/>
   <GlazeTable
     title={say(if @me.is_keeper { :used_by } else { :used_by_you })}
     summaries={@made_with_it}
@@ -66,23 +55,6 @@ view MaterialScreen(id: Text) at "/materials/{id}" in Shell {
   if @is_editing {
     <MaterialEditor saved={@shown} on.close={@is_editing = false}/>
   }
-}
-
-fn batch_rows(batches: [Batch], marked_numbers: [Int]) -> List<AnalysisRow> {
-  var rows = List<AnalysisRow>()
-  for i, batch in reverse batches {
-    day = locale.date(village_date(batch.recorded_at))
-    rows.push(AnalysisRow {
-      name: say(:numbered(i + 1)),
-      analysis: batch.analysis,
-      badge: if i + 1 == batches.size { say(:in_use) } else { none },
-      remark: if batch.source.is_blank() { day } else { "{day} · {batch.source}" },
-      batch_number: i + 1,
-      is_marked: marked_numbers.has(i + 1),
-    })
-  }
-
-  rows
 }
 
 view MaterialEditor(saved: Material, on.close) {
