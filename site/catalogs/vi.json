@@ -24,7 +24,6 @@
   "site/src/batch_trails.Say.nothing: No bucket in the book was mixed from this batch.": "Trong sổ không có xô nào pha từ lô này.",
   "site/src/batch_trails.Say.nothing_of_yours: No bucket of yours in the book was mixed from this batch.": "Trong sổ không có xô nào của bạn pha từ lô này.",
   "site/src/batch_trails.Say.counts: {total, plural, one {# bucket} other {# buckets}}, {not_empty} not empty.": "{total, plural, other {# xô}}, {not_empty} xô chưa hết.",
-  "site/src/batch_trails.Say.in_loads: {count, plural, =0 {In no loads.} one {In load {numbers}.} other {In loads {numbers}.}}": "{count, plural, =0 {Chưa có trong mẻ nung nào.} other {Có trong mẻ nung {numbers}.}}",
   "site/src/batch_trails.Say.buckets_of: Buckets from batch {number}": "Các xô pha từ lô {number}",
   "site/src/batch_trails.Say.numbered: Bucket {number}": "Xô {number}",
   "site/src/batch_trails.Say.bucket: Bucket": "Xô",
@@ -56,7 +55,6 @@
   "site/src/bucket_list.Say.mark_empty_of: Mark bucket {number} empty": "Đánh dấu đã hết xô {number}",
   "site/src/bucket_list.Say.not_empty: It isn't empty": "Chưa hết",
   "site/src/bucket_list.Say.not_empty_of: Bucket {number} isn't empty": "Xô {number} chưa hết",
-  "site/src/bucket_list.Say.loads: {count, plural, one {In load {numbers}.} other {In loads {numbers}.}}": "{count, plural, other {Có trong mẻ nung {numbers}.}}",
   "site/src/changes.Say.new_batch: {name} went from batch {was} to batch {now}.": "{name} đã chuyển từ lô {was} sang lô {now}.",
   "site/src/changes.Say.reweighed: {name} went from {was} to {now}.": "{name} đã đổi từ {was} thành {now}.",
   "site/src/changes.Say.added: {name} was added.": "Đã thêm {name}.",
@@ -103,6 +101,7 @@
   "site/src/layout.Say.materials: Materials": "Nguyên liệu",
   "site/src/layout.Say.people: People": "Thành viên",
   "site/src/layout.Say.loads: Loads": "Mẻ nung",
+  "site/src/load_numbers.Say.in_loads: {count, plural, =0 {In no loads.} one {In load {numbers}.} other {In loads {numbers}.}}": "{count, plural, =0 {Chưa có trong mẻ nung nào.} other {Có trong mẻ nung {numbers}.}}",
   "site/src/loads_screen.Say.title: Kiln loads": "Các mẻ nung",
   "site/src/loads_screen.Say.about: The buckets that each firing's pots were dipped in, newest first.": "Các xô men đã dùng cho từng mẻ nung, mẻ mới nhất xếp trước.",
   "site/src/loads_screen.Say.record: Record a load": "Ghi mẻ nung",
@@ -146,7 +145,6 @@
   "site/src/materials_screen.Say.limits: Tolerance": "Dung sai",
   "site/src/materials_screen.Say.about_limits: An approval holds only while every component is within this many percentage points of the tile that was tested.": "Men chỉ còn được duyệt khi mọi thành phần lệch không quá chừng này điểm phần trăm so với mẫu đã nung thử.",
   "site/src/materials_screen.Say.change_limits: Change the tolerance": "Đổi dung sai",
-  "site/src/marked_batches.Say.marked: Batch {number} of {name} is marked as mistyped.": "Lô {number} của {name} đã bị đánh dấu ghi nhầm.",
   "site/src/my_glazes_screen.Say.title: My glazes": "Men của tôi",
   "site/src/my_glazes_screen.Say.about: Only you and the keeper can open these. Neighbors see just a name and a standing, and each bucket's number, standing and loads.": "Chỉ bạn và trưởng lò mở được các bài men này. Hàng xóm chỉ thấy tên và tình trạng, cùng số, tình trạng và các mẻ nung của từng xô.",
   "site/src/my_glazes_screen.Say.empty: Write down your first recipe, and the book will work out its makeup.": "Hãy ghi bài men đầu tiên, sổ sẽ tính thành phần giúp bạn.",
@@ -187,6 +185,8 @@
   "site/src/people_screen.Say.disable: Disable": "Khóa",
   "site/src/people_screen.Say.enable: Enable": "Mở khóa",
   "site/src/people_screen.Say.withdraw: Cancel the invitation": "Hủy lời mời",
+  "site/src/portions.Say.portion: {name}, batch {batch}: {weight}": "{name}, lô {batch}: {weight}",
+  "site/src/portions.Say.marked: Batch {number} of {name} is marked as mistyped.": "Lô {number} của {name} đã bị đánh dấu ghi nhầm.",
   "site/src/recipe_fields.Say.name: Name": "Tên",
   "site/src/recipe_fields.Say.add: Add a material": "Thêm nguyên liệu",
   "site/src/recipe_fields.Say.notes: Notes on mixing and dipping": "Ghi chú cách pha và nhúng men",
@@ -239,7 +239,6 @@
   "site/src/sign_in.Say.ended: Your session has ended.": "Phiên đăng nhập đã kết thúc.",
   "site/src/sign_in.Say.leave: Continue as a visitor": "Tiếp tục mà không đăng nhập",
   "site/src/standing_card.Say.waiting: Tile {number} was handed in on {day}, and is waiting for the keeper.": "Mẫu {number} đã nộp ngày {day} và đang chờ trưởng lò.",
-  "site/src/standing_card.Say.needs_retest: Its makeup has moved past the tolerance. Keep a mix made today out of the kiln until a new tile passes, or the makeup is back within it.": "Thành phần đã lệch quá dung sai. Đừng đưa men pha hôm nay vào lò cho đến khi có mẫu mới đạt, hoặc thành phần trở lại trong dung sai.",
   "site/src/standing_card.Say.other_materials: Its materials aren't those of the tile that passed. Keep a mix made today out of the kiln until a new tile passes, or the recipe has just those materials again and is within the tolerance.": "Nguyên liệu không còn giống mẫu đã đạt. Đừng đưa men pha hôm nay vào lò cho đến khi có mẫu mới đạt, hoặc men trở lại đúng các nguyên liệu đó và nằm trong dung sai.",
   "site/src/standing_card.Say.has_run: Its makeup is exactly that of tile {number}, which failed or had its approval withdrawn. Keep a mix made today out of the kiln until a tile of this makeup passes, or the makeup changes.": "Thành phần giống hệt mẫu {number}, là mẫu không đạt hoặc đã bị thu hồi phê duyệt. Đừng đưa men pha hôm nay vào lò cho đến khi có mẫu cùng thành phần này đạt, hoặc thành phần thay đổi.",
   "site/src/standing_card.Say.refused: Keep a mix made today out of the kiln until a new tile passes.": "Đừng đưa men pha hôm nay vào lò cho đến khi có mẫu mới đạt.",
@@ -255,6 +254,7 @@
   "site/src/standing_card.Say.accept_take_back: Take it back": "Rút lại",
   "site/src/standing_card.Say.suggest: Edit the recipe, and the book can suggest weights": "Sửa bài men, sổ có thể gợi ý khối lượng cho bạn",
   "site/src/standing_card.Say.marked_tile: The tile that passed had a batch whose figures were mistyped, so its real makeup isn't in the book. Keep a mix made today out of the kiln until a new tile passes.": "Mẫu đã đạt có một lô bị ghi nhầm số liệu, nên sổ không có thành phần thật của mẫu. Đừng đưa men pha hôm nay vào lò cho đến khi có mẫu mới đạt.",
+  "site/src/standing_card.Say.strayed: Its makeup has moved past the tolerance. Keep a mix made today out of the kiln until a new tile passes, or the makeup is back within it.": "Thành phần đã lệch quá dung sai. Đừng đưa men pha hôm nay vào lò cho đến khi có mẫu mới đạt, hoặc thành phần trở lại trong dung sai.",
   "site/src/standings.Say.needs_retest: Needs retest": "Cần thử lại",
   "site/src/standings.Say.refused: Refused": "Không được duyệt",
   "site/src/standings.Say.approved: Approved": "Đã duyệt",
@@ -285,7 +285,6 @@
   "site/src/verdict_list.Say.failed: Tile {number} failed": "Mẫu {number} không đạt",
   "site/src/verdict_list.Say.withdrawn: Approval withdrawn": "Đã thu hồi phê duyệt",
   "site/src/verdict_list.Say.contents: What was in the tile": "Mẫu này gồm những gì",
-  "site/src/verdict_list.Say.portion: {name}, batch {batch}: {weight}": "{name}, lô {batch}: {weight}",
   "site/src/verdict_list.Say.rested_on: It rested on tile {number}.": "Phê duyệt đó dựa trên mẫu {number}.",
   "site/src/weighing_table.Say.total: As written, it makes {weight}.": "Bài men này pha được {weight}.",
   "site/src/weighing_table.Say.label: Ingredients": "Nguyên liệu",

@@ -1,31 +1,30 @@
 // The buckets that were mixed from each batch of a material, newest batch first.
 import fields
-import locale
 import messages
 import extra/data_table { column }
 import ../../share/standing { Standing }
 import ../../src/batches { Trail }
+import ./load_numbers { in_loads, listed }
 import ./standings { StandingBadge }
 
-table Say                             | text: Literal? {
-  title                               | `Where each batch went`
-  about                               | `Every potter's buckets, with the empty ones, since their pots may be waiting.`
-  about_yours                         | `Only your own buckets are listed and counted, with the empty ones. The keeper sees everyone's.`
-  batch(number: Int)                  | `Batch {number}`
-  nothing                             | `No bucket in the book was mixed from this batch.`
-  nothing_of_yours                    | `No bucket of yours in the book was mixed from this batch.`
-  counts(total: Int, not_empty: Int)  | `{total, plural, one {# bucket} other {# buckets}}, {not_empty} not empty.`
-  in_loads(count: Int, numbers: Text) | `{count, plural, =0 {In no loads.} one {In load {numbers}.} other {In loads {numbers}.}}`
-  buckets_of(number: Int)             | `Buckets from batch {number}`
-  numbered(number: Int)               | `Bucket {number}`
-  bucket                              | `Bucket`
-  glaze                               | `Glaze`
-  standing                            | `Standing`
-  contents                            | `Contents`
-  loads                               | `Loads`
-  empty                               | `Empty`
-  not_empty                           | `Not empty`
-  no_loads                            | `None`
+table Say                            | text: Literal? {
+  title                              | `Where each batch went`
+  about                              | `Every potter's buckets, with the empty ones, since their pots may be waiting.`
+  about_yours                        | `Only your own buckets are listed and counted, with the empty ones. The keeper sees everyone's.`
+  batch(number: Int)                 | `Batch {number}`
+  nothing                            | `No bucket in the book was mixed from this batch.`
+  nothing_of_yours                   | `No bucket of yours in the book was mixed from this batch.`
+  counts(total: Int, not_empty: Int) | `{total, plural, one {# bucket} other {# buckets}}, {not_empty} not empty.`
+  buckets_of(number: Int)            | `Buckets from batch {number}`
+  numbered(number: Int)              | `Bucket {number}`
+  bucket                             | `Bucket`
+  glaze                              | `Glaze`
+  standing                           | `Standing`
+  contents                           | `Contents`
+  loads                              | `Loads`
+  empty                              | `Empty`
+  not_empty                          | `Not empty`
+  no_loads                           | `None`
 }
 
 Say is translated
@@ -56,10 +55,8 @@ fn summary(trail: Trail, is_keeper: Bool) -> Text {
   }
 
   counts = say(:counts(trail.buckets.size, trail.not_empty))
-  "{counts} {say(:in_loads(trail.loads.size, listed(trail.loads)))}"
+  "{counts} {in_loads(trail.loads)}"
 }
-
-fn listed(numbers: [Int]) -> Text { locale.list(numbers.map(it => "{it}")) }
 
 data Row {
   number: Int,

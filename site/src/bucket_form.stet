@@ -11,7 +11,7 @@ import ../../share/village_time { village_date }
 import ../../src/buckets { Line }
 import ../../src/glazes { Sheet }
 import ./makeup { in_grams }
-import ./marked_batches { MarkedBatches }
+import ./portions { MarkedBatches }
 import ./standings { StandingBadge, grounds_of }
 
 table Say                       | text: Literal? {

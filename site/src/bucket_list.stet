@@ -6,27 +6,26 @@ import ../../share/mix { BatchKey, makeup_of }
 import ../../src/buckets { BucketSheet }
 import ../../src/glazes { Sheet }
 import ./bucket_form { RecordBucketButton }
+import ./load_numbers { in_loads }
 import ./makeup { Figures }
-import ./marked_batches { MarkedBatches }
+import ./portions { MarkedBatches, Portions }
 import ./standings { StandingBadge }
-import ./verdict_list { Portions }
 
-table Say                          | text: Literal? {
-  title                            | `Buckets`
-  about                            | `Each has its own standing, which a new batch or a change to the recipe doesn't affect.`
-  none_yet                         | `No bucket of this glaze has been recorded yet.`
-  numbered(number: Int)            | `Bucket {number}`
-  empty                            | `Empty`
-  passed(number: Int)              | `Approved by tile {number}.`
-  failed(number: Int)              | `Refused by tile {number}.`
-  has_run(number: Int)             | `Its makeup is exactly that of tile {number}, which failed or had its approval withdrawn.`
-  marked_bucket                    | `A tile like it passed, but the bucket's own figures are wrong. Record it again with the right batch.`
-  no_tile                          | `No tile that still counts has its materials and is within the tolerance of it.`
-  loads(count: Int, numbers: Text) | `{count, plural, one {In load {numbers}.} other {In loads {numbers}.}}`
-  mark_empty                       | `Mark it empty`
-  mark_empty_of(number: Int)       | `Mark bucket {number} empty`
-  not_empty                        | `It isn't empty`
-  not_empty_of(number: Int)        | `Bucket {number} isn't empty`
+table Say                    | text: Literal? {
+  title                      | `Buckets`
+  about                      | `Each has its own standing, which a new batch or a change to the recipe doesn't affect.`
+  none_yet                   | `No bucket of this glaze has been recorded yet.`
+  numbered(number: Int)      | `Bucket {number}`
+  empty                      | `Empty`
+  passed(number: Int)        | `Approved by tile {number}.`
+  failed(number: Int)        | `Refused by tile {number}.`
+  has_run(number: Int)       | `Its makeup is exactly that of tile {number}, which failed or had its approval withdrawn.`
+  marked_bucket              | `A tile like it passed, but the bucket's own figures are wrong. Record it again with the right batch.`
+  no_tile                    | `No tile that still counts has its materials and is within the tolerance of it.`
+  mark_empty                 | `Mark it empty`
+  mark_empty_of(number: Int) | `Mark bucket {number} empty`
+  not_empty                  | `It isn't empty`
+  not_empty_of(number: Int)  | `Bucket {number} isn't empty`
 }
 
 Say is translated
@@ -59,9 +58,7 @@ view BucketCard(bucket: BucketSheet, marks: List<BatchKey>, stock: List<Material
     <div class="portions"><Portions of={bucket.contents.mix} stock={stock}/></div>
     <Figures of={makeup_of(bucket.contents.mix)} unit="%"/>
     if not bucket.loads.is_empty() {
-      <p class="in-loads">
-        {say(:loads(bucket.loads.size, locale.list(bucket.loads.map(it => "{it}"))))}
-      </p>
+      <p class="in-loads">{in_loads(bucket.loads)}</p>
     }
     if is_mine {
       <EmptyButton number={bucket.number} is_empty={bucket.is_empty}/>

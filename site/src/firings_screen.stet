@@ -6,7 +6,7 @@ import ../../src/glazes
 import ./glaze_table { GlazeTable }
 import ./layout { Heading, KeepersOnly }
 import ./standings { Jar }
-import ./verdict_forms { JudgeButton, OutdatedTile }
+import ./verdict_forms { JudgeButton, TileWarning }
 
 table Say                                    | text: Literal? {
   title                                      | `Test firings`
@@ -34,7 +34,7 @@ view FiringsScreen() at "/firings" in KeepersOnly {
           <small>
             {say(:tile(tile.number, sheet.potter, locale.date(village_date(tile.handed_in_at))))}
           </small>
-          <OutdatedTile sheet={sheet} tile={tile}/>
+          <TileWarning sheet={sheet} tile={tile}/>
         </div>
         <JudgeButton sheet={sheet} tile={tile}/>
       </li>

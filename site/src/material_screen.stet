@@ -13,18 +13,18 @@ import ./batch_trails { BatchTrails }
 import ./glaze_table { GlazeTable }
 import ./layout { Field, Heading, Shell }
 
-table Say               | text: Literal? {
-  about                 | `Every batch that the village has had, newest first.`
-  change                | `Edit`
-  new_batch             | `Record a new batch`
-  is_retired            | `This material is retired. It stays in the recipes that have it.`
-  used_by               | `Glazes that have it`
-  used_by_you           | `Your glazes that have it`
-  editor                | `Edit this material`
-  name                  | `Name`
-  retire                | `Retired, so that it can't be added to a recipe`
-  save                  | `Save`
-  cancel                | `Cancel`
+table Say     | text: Literal? {
+  about       | `Every batch that the village has had, newest first.`
+  change      | `Edit`
+  new_batch   | `Record a new batch`
+  is_retired  | `This material is retired. It stays in the recipes that have it.`
+  used_by     | `Glazes that have it`
+  used_by_you | `Your glazes that have it`
+  editor      | `Edit this material`
+  name        | `Name`
+  retire      | `Retired, so that it can't be added to a recipe`
+  save        | `Save`
+  cancel      | `Cancel`
 }
 
 Say is translated

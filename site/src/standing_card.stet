@@ -9,12 +9,12 @@ import ../../share/village_time { village_date }
 import ../../src/firings
 import ../../src/glazes { Sheet }
 import ./changes { Changes }
-import ./marked_batches { MarkedBatches }
+import ./portions { MarkedBatches }
 import ./standings { ForToday, Jar, grounds_of, standing_name }
-import ./verdict_forms { JudgeButton, OutdatedTile, WithdrawButton }
+import ./verdict_forms { JudgeButton, TileWarning, WithdrawButton }
 
 table Say                         | text: Literal? {
-  needs_retest                    | `Its makeup has moved past the tolerance. Keep a mix made today out of the kiln until a new tile passes, or the makeup is back within it.`
+  strayed                         | `Its makeup has moved past the tolerance. Keep a mix made today out of the kiln until a new tile passes, or the makeup is back within it.`
   marked_tile                     | `The tile that passed had a batch whose figures were mistyped, so its real makeup isn't in the book. Keep a mix made today out of the kiln until a new tile passes.`
   other_materials                 | `Its materials aren't those of the tile that passed. Keep a mix made today out of the kiln until a new tile passes, or the recipe has just those materials again and is within the tolerance.`
   has_run(number: Int)            | `Its makeup is exactly that of tile {number}, which failed or had its approval withdrawn. Keep a mix made today out of the kiln until a tile of this makeup passes, or the makeup changes.`
@@ -41,7 +41,7 @@ fn advice(sheet: Sheet) -> Say {
       some(:marked_tile) => :marked_tile
       some(:other_materials) => :other_materials
       some(:has_run(number)) => :has_run(number)
-      else => :needs_retest
+      some(:strayed) | none => :strayed
     }
     :refused => :refused
     :approved => :approved
@@ -67,14 +67,14 @@ pub view StandingCard(sheet: Sheet, stock: List<Material>, is_keeper: Bool) {
           stock={stock}
         />
       }
-      if sheet.is_mine and advice(sheet) is :needs_retest {
+      if sheet.is_mine and advice(sheet) is :strayed {
         <p><a href="/glazes/{sheet.id}/edit">{say(:suggest)}</a></p>
       }
       if sheet.tile is some(tile) {
         <p role="status">
           {say(:waiting(tile.number, locale.date(village_date(tile.handed_in_at))))}
         </p>
-        <OutdatedTile sheet={sheet} tile={tile}/>
+        <TileWarning sheet={sheet} tile={tile}/>
       }
       <NextSteps sheet={sheet} is_keeper={is_keeper}/>
     </div>

@@ -54,7 +54,7 @@ pub view JudgeButton(sheet: Sheet, tile: Tile) {
         }
       >
         <h2>{say(:judge_title(sheet.written.name, tile.number))}</h2>
-        <OutdatedTile sheet={sheet} tile={tile}/>
+        <TileWarning sheet={sheet} tile={tile}/>
         <fieldset name="has_passed">
           <legend>{say(:result)}</legend>
           <label><input type="radio" name="has_passed" value="true" required/>{say(:passed)}</label>
@@ -73,8 +73,9 @@ pub view JudgeButton(sheet: Sheet, tile: Tile) {
   }
 }
 
-// Warns that a batch or the recipe has moved on, or a batch was marked, while a tile was waiting.
-pub view OutdatedTile(sheet: Sheet, tile: Tile) {
+// Warns if a pass of the waiting tile wouldn't approve its glaze: one of its batches has been
+// marked, or a batch or the recipe has moved on.
+pub view TileWarning(sheet: Sheet, tile: Tile) {
   if has_mark(tile.mix, sheet.marks) {
     <p class="warning">{say(:marked_tile)}</p>
   } else if not would_approve(sheet, tile) {

@@ -1,19 +1,17 @@
 // Every verdict on a glaze, newest first, with what its tile was made of.
 import locale
 import messages
-import ../../share/material { Material, material_name }
-import ../../share/mix { Mix }
+import ../../share/material { Material }
 import ../../share/standing { Verdict }
-import ./makeup { in_grams }
+import ./portions { Portions }
 
-table Say                                       | text: Literal? {
-  empty                                         | `No tile of this glaze has been fired yet.`
-  passed(number: Int)                           | `Tile {number} passed`
-  failed(number: Int)                           | `Tile {number} failed`
-  withdrawn                                     | `Approval withdrawn`
-  rested_on(number: Int)                        | `It rested on tile {number}.`
-  contents                                      | `What was in the tile`
-  portion(name: Text, batch: Int, weight: Text) | `{name}, batch {batch}: {weight}`
+table Say                | text: Literal? {
+  empty                  | `No tile of this glaze has been fired yet.`
+  passed(number: Int)    | `Tile {number} passed`
+  failed(number: Int)    | `Tile {number} failed`
+  withdrawn              | `Approval withdrawn`
+  rested_on(number: Int) | `It rested on tile {number}.`
+  contents               | `What was in the tile`
 }
 
 Say is translated
@@ -37,14 +35,6 @@ pub view VerdictList(verdicts: List<Verdict>, stock: List<Material>) {
       </li>
     }
   </ol>
-}
-
-// A line for each material, with its batch and its weight.
-pub view Portions(of: Mix, stock: List<Material>) {
-  for portion in of key portion.material_id {
-    name = material_name(stock, portion.material_id)
-    <div>{say(:portion(name, portion.batch_number, in_grams(portion.grams)))}</div>
-  }
 }
 
 fn headline(verdict: Verdict) -> Say {
