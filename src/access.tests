@@ -56,10 +56,10 @@ test "a neighbor can't tell what's in a recipe" with scenarios {
     (id, saved) = (here.approved_glaze("Celadon"), here.recipe("Celadon"))
     only_ash = Written { ..saved, ingredients: [saved.ingredients[0]], notes: "Wash it twice." }
     _ = worlds.secretly_either(
-      owner: here.lan,
+      owner: here.potter,
       outsiders: [minh, anonymous()],
-      () => here.lan.post_call(Server.recipes.update(id, Edit.of(saved, only_ash))),
-      () => here.lan.post_call(
+      () => here.potter.post_call(Server.recipes.update(id, Edit.of(saved, only_ash))),
+      () => here.potter.post_call(
         Server.recipes.update(id, Edit.of(saved, here.recipe("Celadon", ash: 7)))
       ),
     )
@@ -94,9 +94,9 @@ test "a neighbor can't tell that a tile is waiting" with scenarios {
     id = here.add_glaze("Celadon")
     mix = Seen.of(here.sheet(id).mix)
     _ = worlds.secretly(
-      owner: here.lan,
+      owner: here.potter,
       outsiders: [minh, anonymous()],
-      () => here.lan.post_call(Server.firings.hand_in(id, mix)),
+      () => here.potter.post_call(Server.firings.hand_in(id, mix)),
     )
   })
 }
@@ -110,10 +110,10 @@ test "a neighbor can't tell what's in a bucket" with scenarios {
     newest = here.bucket_form(jade)
     earlier = [Line { ..newest[0], batch_number: 2 }, newest[1]]
     _ = worlds.secretly_either(
-      owner: here.lan,
+      owner: here.potter,
       outsiders: [minh, anonymous()],
-      () => here.lan.post_call(Server.buckets.record(jade, newest)),
-      () => here.lan.post_call(Server.buckets.record(jade, earlier)),
+      () => here.potter.post_call(Server.buckets.record(jade, newest)),
+      () => here.potter.post_call(Server.buckets.record(jade, earlier)),
     )
   })
 }
@@ -123,10 +123,10 @@ test "a neighbor can't tell which materials went into a bucket" with scenarios {
   set_time_limit(5m)
   two_worlds.run(play, worlds => {
     ((here, jade), minh) = (shed(), joined("minh"))
-    next_door = Village { ..here, lan: copy minh }
+    next_door = here.with_potter(minh)
     _ = next_door.record_bucket(next_door.add_glaze("Milk"))
     _ = worlds.secretly_either(
-      owner: here.lan,
+      owner: here.potter,
       outsiders: [minh, anonymous()],
       () => record_bucket_of(here, jade, here.ash),
       () => record_bucket_of(here, jade, here.clay),
@@ -138,7 +138,7 @@ test "a neighbor can't tell which materials went into a bucket" with scenarios {
 
 fn record_bucket_of(here: Village, id: Str, material_id: Text) -> Reply {
   here.remix(id, [(material_id, 500)])
-  here.lan.post_call(Server.buckets.record(id, here.bucket_form(id)))
+  here.potter.post_call(Server.buckets.record(id, here.bucket_form(id)))
 }
 
 // This is called for each of two potters, on one server.
@@ -166,7 +166,7 @@ fn set_up_users(name: Str) -> Customer {
 fn add_glazes(potter: TestClient, keeper: TestClient, name: Str) {
   ash = add_material(keeper, "Ash {name}", ash_analysis)
   clay = add_material(keeper, "Clay {name}", clay_analysis)
-  here = Village { keeper, lan: potter, ash, clay }
+  here = Village { keeper, potter, ash, clay }
   honey = here.add_glaze("Honey {name}")
   potter.send(Server.firings.take_back(honey, Seen.of(here.hand_in(honey))))
   jade = here.approved_glaze("Jade {name}")

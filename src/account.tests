@@ -81,7 +81,7 @@ test "a keeper's new name is on their glaze and later loads, and not on earlier 
     with scenarios, test_tabs {
   play(() => {
     village = Village.plain()
-    here = Village { ..village, lan: copy village.keeper }
+    here = village.with_potter(village.keeper)
     jade = here.approved_glaze("Jade", ash: 500, clay: 500)
     _ = here.load([here.record_bucket(jade)])
     _ = here.keeper.send(Server.account.rename(Edit.of("Kiln keeper", "Tâm")))

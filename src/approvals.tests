@@ -19,8 +19,8 @@ with scenarios, test_tabs
 // The standing of Lan's only glaze, which has to be the same wherever it's shown.
 fn agreed_standing(here: Village, id: Str) -> Standing {
   standing = here.sheet(id).standing
-  expect here.lan.send(Server.register.list()).map(it => it.standing) == [standing]
-  expect here.lan.send(Server.glazes.mine()).map(it => it.standing) == [standing]
+  expect here.potter.send(Server.register.list()).map(it => it.standing) == [standing]
+  expect here.potter.send(Server.glazes.mine()).map(it => it.standing) == [standing]
   expect here.keeper.send(Server.glazes.summaries(none)).map(it => it.standing) == [standing]
   standing
 }
@@ -29,7 +29,7 @@ test "a material that the tile didn't have ends the approval, until it's taken o
   play(() => {
     here = Village.plain()
     (id, _) = (here.approved_glaze("Honey", ash: 500, clay: 500), here.add_borax())
-    tab = here.lan.open_tab("/glazes/{id}/edit")
+    tab = here.potter.open_tab("/glazes/{id}/edit")
     add_ingredient(tab, "Borax", "30")
     expect tab.texts(css(".outlook strong")) == ["With these materials, it needs a retest."]
     expect tab.count(css(".over")) == 0 and not tab.is_visible("Suggest weights")
@@ -57,7 +57,8 @@ test "no tolerance makes up for a material that's been taken out" {
     here.fire(id)
     here.reweigh(id, 500, 500)
     expect agreed_standing(here, id) is :needs_retest
-    expect here.lan.open_tab("/glazes/{id}").texts(css(".changes li")) == ["Borax was taken out."]
+    expect here.potter.open_tab("/glazes/{id}").texts(css(".changes li"))
+      == ["Borax was taken out."]
 
     widest = Percentages {
       silica: 100,
@@ -105,7 +106,7 @@ test "the makeup of a failed or withdrawn tile needs a retest, until a tile of i
     expect agreed_standing(here, id) is :approved
     here.reweigh(id, 520, 480)
     expect agreed_standing(here, id) is :needs_retest
-    expect here.lan.open_tab("/glazes/{id}").has_text(css(".standing-card"), "that of tile 1,")
+    expect here.potter.open_tab("/glazes/{id}").has_text(css(".standing-card"), "that of tile 1,")
     here.reweigh(id, 260, 240)
     expect agreed_standing(here, id) is :needs_retest
     here.reweigh(id, 510, 490)
@@ -122,7 +123,7 @@ test "the makeup of a failed or withdrawn tile needs a retest, until a tile of i
 test "the outlook warns of a failed tile's weights, and the search goes on past them" {
   play(() => {
     here = Village.plain()
-    tab = here.lan.open_tab("/glazes/{mended_glaze(here, ash: 510)}/edit")
+    tab = here.potter.open_tab("/glazes/{mended_glaze(here, ash: 510)}/edit")
     tab.type("Grams of Ash", "510")
     tab.type("Grams of Clay", "490")
     expect tab.texts(css(".outlook strong")) == ["With these weights, it needs a retest."]

@@ -31,7 +31,7 @@ test "a batch's loads are each given once, lowest first, and leave out another b
     (here, jade) = shed()
     here.fire(jade)
     for bucket_numbers in [[3, 3], [2, 2], [1, 3], [1, 2]] { _ = here.load(bucket_numbers) }
-    trails = here.lan.send(Server.batches.trails(here.ash))
+    trails = here.potter.send(Server.batches.trails(here.ash))
     expect trails.map(it => it.loads) == [[1, 3, 4], [2, 4]]
     expect trails[0].buckets.map(it => it.loads) == [[3, 4], [1, 3]]
   })
@@ -44,10 +44,10 @@ test "a potter's lists and totals leave out a neighbor's buckets, and a keeper's
     expect minh.send(Server.batches.trails(here.ash))
       == [1, 2].map(batch_number => Trail { batch_number, buckets: [], not_empty: 0, loads: [] })
 
-    next_door = Village { ..here, lan: minh }
+    next_door = here.with_potter(minh)
     _ = here.load([next_door.record_bucket(next_door.approved_glaze("Milk")), 3])
     _ = here.record_bucket(jade)
-    expect numbers(here.lan, here.clay) == [[1, 2, 3, 5]] and numbers(minh, here.clay) == [[4]]
+    expect numbers(here.potter, here.clay) == [[1, 2, 3, 5]] and numbers(minh, here.clay) == [[4]]
     expect numbers(here.keeper, here.clay) == [[1, 2, 3, 4, 5]]
     expect minh.send(Server.batches.trails(here.clay)).map(it => (it.not_empty, it.loads))
       == [(1, [2])]
@@ -79,7 +79,8 @@ fn unused(number: Int, glaze: Str, standing: Str) -> Text {
 test "a potter and the keeper see each batch's buckets, which lead to their glaze" with test_tabs {
   play(() => {
     ((here, jade), is_keeper) = (shed(), each(false, true))
-    (reader, borax) = (if is_keeper { copy here.keeper } else { copy here.lan }, here.add_borax())
+    (reader, borax) =
+      (if is_keeper { copy here.keeper } else { copy here.potter }, here.add_borax())
     tab = open(reader, here.ash)
     expect tab.texts(css(".trail h3")) == ["Batch 2", "Batch 1"]
     expect lines(tab)
@@ -105,7 +106,7 @@ test "a batch's line counts its empty buckets too, and gives their loads" with t
   play(() => {
     (here, _) = shed()
     expect here.load([1, 3]) == 1 and here.load([3]) == 2
-    here.lan.send(Server.buckets.set_empty(1, true))
+    here.potter.send(Server.buckets.set_empty(1, true))
     tab = open(here.keeper, here.ash)
     expect lines(tab)
       == ["1 bucket, 1 not empty. In no loads.", "2 buckets, 1 not empty. In loads 1 and 2."]
@@ -124,11 +125,11 @@ test "a bucket stays listed, under the new name, when the recipe drops its mater
     here.rename(jade, "Pine")
     here.remix(jade, [(borax, 500), (here.clay, 500)])
     _ = here.record_bucket(jade)
-    tab = open(here.lan, here.ash)
+    tab = open(here.potter, here.ash)
     expect rows(tab, 1) == [unused(1, "Pine", "Approved"), unused(3, "Pine", "Approved")]
     expect rows(tab, 2) == [unused(2, "Pine", "Needs retest")]
-    expect numbers(here.lan, here.clay) == [[1, 2, 3, 4]]
-    expect rows(open(here.lan, borax), 1) == [unused(4, "Pine", "Needs retest")]
+    expect numbers(here.potter, here.clay) == [[1, 2, 3, 4]]
+    expect rows(open(here.potter, borax), 1) == [unused(4, "Pine", "Needs retest")]
   })
 }
 
@@ -151,7 +152,7 @@ test "the keeper sees every potter's buckets as they stand today, and a potter o
     with test_tabs {
   play(() => {
     ((here, jade), minh) = (shed(), joined("minh"))
-    next_door = Village { ..here, lan: copy minh }
+    next_door = here.with_potter(minh)
     _ = next_door.record_bucket(next_door.add_glaze("Milk", ash: 500, clay: 500), first_batch: 1)
     (tab, milk) = (open(here.keeper, here.ash), unused(4, "Milk", "Untested"))
     expect rows(tab, 1) == [unused(1, "Jade", "Approved"), unused(3, "Jade", "Approved"), milk]

@@ -62,7 +62,7 @@ test "a withdrawal after a failed tile refuses every bucket, and a new pass does
 
 test "a bucket has the batches that its form showed, and isn't saved if the weights have changed" {
   play(() => {
-    here = Village { ..Village.plain(), lan: joined("minh") }
+    here = Village.plain().neighbor("minh")
     milk = here.add_glaze("Milk", ash: 500, clay: 500)
     expect here.record_bucket(milk) == 1 and here.buckets(milk)[0].standing is :untested
     here.fire(milk)
@@ -74,9 +74,9 @@ test "a bucket has the batches that its form showed, and isn't saved if the weig
 
     saving = Server.buckets.record(milk, here.bucket_form(milk))
     here.deliver_ash(46)
-    expect here.lan.send(saving) == 3 and here.buckets(milk)[0].contents.mix[0].batch_number == 1
+    expect here.potter.send(saving) == 3 and here.buckets(milk)[0].contents.mix[0].batch_number == 1
     here.reweigh(milk, 510, 500)
-    expect here.lan.send(saving) fails e and e.message.starts_with("The recipe has changed")
+    expect here.potter.send(saving) fails e and e.message.starts_with("The recipe has changed")
     expect here.record_bucket(milk) == 4
   })
 }
@@ -88,12 +88,12 @@ test "a form has to have just the recipe's ingredients, in any order, and batche
     borax = Line { ..clay, material_id: here.add_borax(), batch_number: 1 }
     forms: List<List<Line>> = [[], [ash], [ash, ash], [ash, borax], [ash, clay, borax]]
     for lines in forms {
-      expect here.lan.send(Server.buckets.record(jade, lines)) fails e
+      expect here.potter.send(Server.buckets.record(jade, lines)) fails e
         and e.message.starts_with("The recipe has changed")
     }
 
     for batch_number in [Int.min_value(), 0, 3] {
-      expect here.lan.send(Server.buckets.record(jade, [
+      expect here.potter.send(Server.buckets.record(jade, [
         Line { ..ash, batch_number },
         clay,
       ])) fails e and e.message == "There's no such batch."
@@ -102,7 +102,7 @@ test "a form has to have just the recipe's ingredients, in any order, and batche
     here.rename(jade, "Pine")
     here.retire_ash()
     wait(9h)  // It's now March 2 in Vietnam, but not in UTC.
-    expect here.lan.send(Server.buckets.record(jade, [clay, ash])) == 4
+    expect here.potter.send(Server.buckets.record(jade, [clay, ash])) == 4
     expect here.buckets(jade)[0].contents
       == Contents { recorded_on: march(2), mix: here.sheet(jade).mix }
   })
@@ -120,7 +120,7 @@ test "only its potter records a bucket or marks one empty, and only a keeper rea
     expect minh.send(Server.buckets.of_glaze(jade)) fails e and e.kind is :forbidden
     expect anonymous().send(Server.buckets.of_glaze(jade)) fails e and e.kind is :signed_out
     for is_empty in [true, true, false] {
-      here.lan.send(Server.buckets.set_empty(1, is_empty))
+      here.potter.send(Server.buckets.set_empty(1, is_empty))
       expect here.buckets(jade).map(it => it.is_empty) == [false, false, is_empty]
     }
   })
@@ -129,13 +129,13 @@ test "only its potter records a bucket or marks one empty, and only a keeper rea
 test "deleting a glaze deletes its buckets alone, and their numbers stay used" {
   play(() => {
     (here, jade) = shed()
-    next_door = Village { ..here, lan: joined("minh") }
+    next_door = here.neighbor("minh")
     milk = next_door.add_glaze("Milk")
     expect next_door.record_bucket(milk) == 4 and here.record_bucket(jade) == 5
     here.delete(jade)
     kill()
     start([])
-    expect here.lan.send(Server.buckets.set_empty(5, true)) fails e and e.kind is :not_found
+    expect here.potter.send(Server.buckets.set_empty(5, true)) fails e and e.kind is :not_found
     _ = next_door.record_bucket(milk)
     expect here.buckets(milk).map(it => it.number) == [6, 4]
   })
@@ -144,7 +144,7 @@ test "deleting a glaze deletes its buckets alone, and their numbers stay used" {
 test "buckets that are recorded at once each get a number of their own" {
   play(() => {
     here = Village()
-    sheds = [here, Village { ..here, lan: joined("minh") }, Village { ..here, lan: joined("hoa") }]
+    sheds = [here, here.neighbor("minh"), here.neighbor("hoa")]
     ids = List.filled_by(3, i => sheds[i].add_glaze("Glaze {i}"))
     simulate(only: [], () => {
       expect tasks.map_index(3, i => sheds[i].record_bucket(ids[i])).sorted() == [1, 2, 3]
@@ -161,7 +161,7 @@ test "a potter sees a bucket's standing before saving it, and reads it back" wit
     here = Village.plain()
     jade = here.approved_glaze("Jade", ash: 500, clay: 500)
     here.deliver_ash(46)
-    tab = here.lan.open_tab("/glazes/{jade}")
+    tab = here.potter.open_tab("/glazes/{jade}")
     expect tab.is_visible("No bucket of this glaze has been recorded yet.")
     tab.click("Record a bucket")
     expect tab.texts(css("dialog label span")) == ["Ash, 500 g", "Clay, 500 g"]
@@ -199,7 +199,7 @@ test "an open form keeps its batches and weights when the page hears of others" 
   play(() => {
     here = Village.plain()
     milk = here.approved_glaze("Milk", ash: 500, clay: 500)
-    tab = here.lan.open_tab("/glazes/{milk}")
+    tab = here.potter.open_tab("/glazes/{milk}")
     tab.click("Record a bucket")
     here.deliver_ash(46)
     expect becomes_true(15s, () => tab.count(css("dialog option")) == 3)
@@ -225,7 +225,7 @@ test "a potter marks a bucket empty and undoes that, and the keeper only reads" 
   play(() => {
     (here, jade) = shed()
     here.fire(jade, has_passed: false)
-    tab = here.lan.open_tab("/glazes/{jade}")
+    tab = here.potter.open_tab("/glazes/{jade}")
     tab.click("Mark bucket 1 empty")
     office = here.keeper.open_tab("/glazes/{jade}")
     expect office.texts(css(".emptied h3, .emptied .badge")) == ["Bucket 1", "Approved", "Empty"]

@@ -54,7 +54,7 @@ test "a potter can't swap the tile while the keeper is looking at it" {
     id = here.add_glaze("Celadon")
     fired = here.hand_in(id)
     expect here.hand_in(id) fails e and e.message.contains("already waiting")
-    here.lan.send(Server.firings.take_back(id, Seen.of(fired)))
+    here.potter.send(Server.firings.take_back(id, Seen.of(fired)))
     here.reweigh(id, 900, 100)
     _ = here.hand_in(id)
     expect here.keeper.send(Server.firings.judge(id, Seen.of(fired), pass)) fails e
@@ -65,12 +65,12 @@ test "a potter can't swap the tile while the keeper is looking at it" {
 test "each potter's tiles are numbered on their own, through all their glazes" {
   play(() => {
     here = Village()
-    next_door = Village { ..here, lan: joined("minh") }
+    next_door = here.neighbor("minh")
     id = here.add_glaze("Celadon")
     expect here.hand_in(id).number == 1
     expect next_door.hand_in(next_door.add_glaze("Honey")).number == 1
     expect here.hand_in(here.add_glaze("Slip")).number == 2
-    here.lan.send(Server.recipes.delete(id, Seen.of(here.recipe("Celadon"))))
+    here.potter.send(Server.recipes.delete(id, Seen.of(here.recipe("Celadon"))))
     expect here.hand_in(here.add_glaze("Celadon")).number == 3
   })
 }
@@ -81,7 +81,7 @@ test "a tile isn't put down to a batch that its potter hasn't seen" {
     id = here.add_glaze("Celadon")
     handing_in = Server.firings.hand_in(id, Seen.of(here.sheet(id).mix))
     here.deliver_ash(50)
-    expect here.lan.send(handing_in) fails e and e.message.contains("a batch has changed")
+    expect here.potter.send(handing_in) fails e and e.message.contains("a batch has changed")
   })
 }
 
@@ -97,7 +97,7 @@ test "only the potter handles a tile, and only a keeper gives a verdict" {
         and e.kind is :forbidden
     }
 
-    for potter in [minh, here.lan] {
+    for potter in [minh, here.potter] {
       expect potter.send(Server.firings.judge(id, Seen.of(tile), pass)) fails e
         and e.kind is :forbidden
       expect potter.send(Server.firings.withdraw(id, Seen.of(sheet.verdicts[0]), "Ran")) fails e
@@ -222,7 +222,7 @@ test "if two keepers judge a tile as its potter takes it back, just one of them 
     attempts = [
       (here.keeper, Server.firings.judge(id, seen, pass)),
       (second_keeper, Server.firings.judge(id, seen, Judgment { ..pass, has_passed: false })),
-      (here.lan, Server.firings.take_back(id, seen)),
+      (here.potter, Server.firings.take_back(id, seen)),
     ]
 
     simulate(only: [], () => {
@@ -289,7 +289,7 @@ test "a tile that replaces another isn't shown to the keeper as the same one" wi
     id = here.add_glaze("Celadon")
     in_the_kiln = here.hand_in(id)
     here.deliver_ash(50)
-    here.lan.send(Server.firings.take_back(id, Seen.of(in_the_kiln)))
+    here.potter.send(Server.firings.take_back(id, Seen.of(in_the_kiln)))
     kill()
     start([])
     _ = here.hand_in(id)
@@ -337,7 +337,7 @@ test "a potter reads each verdict, with what the tile was made of" with test_tab
     here = Village()
     id = here.approved_glaze("Celadon")
     _ = here.hand_in(id)
-    expect here.lan.open_tab("/glazes/{id}").texts(css(".standing-card button"))
+    expect here.potter.open_tab("/glazes/{id}").texts(css(".standing-card button"))
       == ["Take the tile back"]
 
     here.deliver_ash(41)
@@ -349,7 +349,7 @@ test "a potter reads each verdict, with what the tile was made of" with test_tab
     office.type("Note for the potter", "It ran onto the shelf.")
     office.click("Withdraw it")
 
-    tab = here.lan.open_tab("/glazes/{id}")
+    tab = here.potter.open_tab("/glazes/{id}")
     expect tab.texts(css(".verdicts strong")) == ["Approval withdrawn", "Tile 1 passed"]
     expect tab.is_visible("Refused") and tab.is_visible("It ran onto the shelf.")
     expect tab.texts(css(".verdicts small"))[1] == "Mar 1, 2027 · Kiln keeper"

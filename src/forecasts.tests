@@ -37,7 +37,7 @@ test "a tighter tolerance ends the approvals that the keeper was warned of" {
     expect forecast(tab) == ["Celadon", "Would need a retest"]
     tab.click("Save the tolerance")
     for address in ["/", "/glazes"] {
-      expect here.lan.open_tab(address).texts(css(".is-needs_retest .name")) == ["Celadon"]
+      expect here.potter.open_tab(address).texts(css(".is-needs_retest .name")) == ["Celadon"]
     }
   })
 }
@@ -53,7 +53,7 @@ test "a tolerance's forecast lists the buckets in use that a failed tile would c
     expect forecast(tab) == ["Bucket 1", "Would be refused", "Bucket 3", "Would be refused"]
     expect not tab.is_visible("No approval would change.")
 
-    here.lan.send(Server.buckets.set_empty(1, true))
+    here.potter.send(Server.buckets.set_empty(1, true))
     expect becomes_true(15s, () => forecast(tab) == ["Bucket 3", "Would be refused"])
     expect tab.texts(css(".forecast small")) == ["Jade"]
   })
@@ -79,9 +79,9 @@ test "a bucket is forecast with its glaze for a tolerance, and never for a batch
 test "a potter can't try out batches or tolerances" {
   play(() => {
     here = Village()
-    expect here.lan.send(Server.forecasts.of_batch(here.ash, ash_analysis)) fails e
+    expect here.potter.send(Server.forecasts.of_batch(here.ash, ash_analysis)) fails e
       and e.kind is :forbidden
-    expect here.lan.send(Server.forecasts.of_tolerance(usual_tolerance)) fails e
+    expect here.potter.send(Server.forecasts.of_tolerance(usual_tolerance)) fails e
       and e.kind is :forbidden
   })
 }

@@ -14,7 +14,7 @@ test "a potter reads their recipe, and scales it for a bucket" {
     here = Village()
     _ = here.add_glaze("Celadon")
     here.deliver_ash(35)
-    tab = here.lan.open_tab("/")
+    tab = here.potter.open_tab("/")
     tab.click("Celadon")
     expect tab.texts(css(".figures dd"))
       == ["44.00%", "17.00%", "14.00%", "1.60%", "5.20%", "2.20%"]
@@ -31,7 +31,7 @@ test "a scaled weight is rounded to 0.1 g, even if that leaves nothing" {
     here = Village.plain()
     jade = here.add_glaze("Jade")
     here.remix(jade, [(here.ash, 500), (here.clay, 500), (here.add_borax(), 0.1)])
-    tab = here.lan.open_tab("/glazes/{jade}")
+    tab = here.potter.open_tab("/glazes/{jade}")
     tab.type("Grams to mix", "100")
     expect tab.texts(css(".weighing strong")) == ["50 g", "50 g", "0 g"]
     tab.type("Grams to mix", "10001")
@@ -44,7 +44,7 @@ test "each component is shown beside the tested tile's" {
     here = Village()
     id = here.approved_glaze("Celadon")
     here.reweigh(id, 360, 640)
-    tab = here.lan.open_tab("/glazes/{id}")
+    tab = here.potter.open_tab("/glazes/{id}")
     expect rows_of(tab, "Makeup against the tested tile") == [
       "Silica | 44.00 | 45.60 | +1.60 | ±2.00 | Within",
       "Alumina | 17.00 | 17.80 | +0.80 | ±1.00 | Within",
@@ -62,7 +62,7 @@ test "a shift that's over by less than the figures show says so" {
     here = Village()
     id = here.approved_glaze("Celadon")
     here.deliver_ash(42.51)
-    expect rows_of(here.lan.open_tab("/glazes/{id}"), "Makeup against the tested tile")[2]
+    expect rows_of(here.potter.open_tab("/glazes/{id}"), "Makeup against the tested tile")[2]
       == "Lime | 16.00 | 17.00 | +1.00 | ±1.00 | Just over"
   })
 }
@@ -86,7 +86,7 @@ test "a potter deletes a glaze, which frees its name unless it was judged" {
     here = Village()
     (id, is_judged) = (here.add_glaze("Celadon"), each(false, true))
     if is_judged { here.fire(id) }
-    tab = here.lan.open_tab("/glazes/{id}")
+    tab = here.potter.open_tab("/glazes/{id}")
     tab.click("Delete")
     for warning in ["its buckets", "Loads keep their lines.", "its name can't be used again."] {
       expect tab.has_text(css("dialog"), warning)
@@ -109,11 +109,11 @@ test "a potter hands in a tile, and takes it back" {
     here = Village()
     id = here.add_glaze("Celadon")
     expect not here.keeper.open_tab("/glazes/{id}").is_visible("Hand in a test tile")
-    tab = here.lan.open_tab("/glazes/{id}")
+    tab = here.potter.open_tab("/glazes/{id}")
     tab.click("Hand in a test tile")
     tab.click("Hand it in")
     expect tab.is_visible("Tile 1 was handed in on Mar 1, 2027, and is waiting for the keeper.")
-    expect here.lan.open_tab("/glazes").is_visible("Tile 1 is waiting to be fired")
+    expect here.potter.open_tab("/glazes").is_visible("Tile 1 is waiting to be fired")
     tab.click("Take the tile back")
     tab.click("Take it back")
     expect here.sheet(id).tile is none and tab.is_visible("Hand in a test tile")
@@ -135,9 +135,9 @@ test "a potter is told what has changed since their tile was mixed" {
       ingredients: [Ingredient { material_id: here.ash, grams: 410 }, kaolin],
     }
 
-    _ = here.lan.send(Server.recipes.update(id, Edit.of(here.recipe("Celadon"), changed)))
+    _ = here.potter.send(Server.recipes.update(id, Edit.of(here.recipe("Celadon"), changed)))
 
-    tab = here.lan.open_tab("/glazes/{id}")
+    tab = here.potter.open_tab("/glazes/{id}")
     expect tab.texts(css(".standing-card h2")) == ["Needs retest"]
     expect tab.texts(css(".changes li")) == [
       "Ash went from batch 1 to batch 2.",
@@ -153,15 +153,15 @@ test "a card that says the makeup has moved leads its potter to suggested weight
     here = Village()
     (id, link) =
       (here.approved_glaze("Celadon"), "Edit the recipe, and the book can suggest weights")
-    expect not here.lan.open_tab("/glazes/{id}").is_visible(link)
+    expect not here.potter.open_tab("/glazes/{id}").is_visible(link)
     here.deliver_ash(44)
     expect not here.keeper.open_tab("/glazes/{id}").is_visible(link)
-    tab = here.lan.open_tab("/glazes/{id}")
+    tab = here.potter.open_tab("/glazes/{id}")
     tab.click(link)
     expect tab.is_visible("Suggest weights")
 
     here.remix(id, [(here.ash, 400)])
-    expect not here.lan.open_tab("/glazes/{id}").is_visible(link)
+    expect not here.potter.open_tab("/glazes/{id}").is_visible(link)
   })
 }
 
@@ -170,8 +170,8 @@ test "listing the same ingredients in another order isn't called a change" {
     here = Village()
     (id, saved) = (here.approved_glaze("Celadon"), here.recipe("Celadon"))
     reordered = Written { ..saved, ingredients: saved.ingredients.reversed() }
-    _ = here.lan.send(Server.recipes.update(id, Edit.of(saved, reordered)))
-    expect not here.lan.open_tab("/glazes/{id}").is_visible("Since tile 1 was mixed:")
+    _ = here.potter.send(Server.recipes.update(id, Edit.of(saved, reordered)))
+    expect not here.potter.open_tab("/glazes/{id}").is_visible("Since tile 1 was mixed:")
   })
 }
 
@@ -184,9 +184,9 @@ test "changes are announced exactly when there are some to list" {
     if is_restocked { here.deliver_ash(40) }
     var written = here.recipe("Celadon", ash: if is_reweighed { 401 } else { 400 })
     if each(false, true) { written.ingredients = written.ingredients.reversed() }
-    _ = here.lan.send(Server.recipes.update(id, Edit.of(saved, written)))
+    _ = here.potter.send(Server.recipes.update(id, Edit.of(saved, written)))
 
-    tab = here.lan.open_tab("/glazes/{id}")
+    tab = here.potter.open_tab("/glazes/{id}")
     expect tab.count(css(".changes li")) == [is_restocked, is_reweighed].count(it => it)
     expect tab.is_visible("Since tile 1 was mixed:") == (is_restocked or is_reweighed)
   })

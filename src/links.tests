@@ -18,7 +18,7 @@ fn first_screen(reader: Reader) -> BrowserTab {
   _ = here.hand_in(here.approved_glaze("Celadon"))
   match reader {
     :visitor => open_tab("/")
-    :potter => here.lan.open_tab("/")
+    :potter => here.potter.open_tab("/")
     :keeper => here.keeper.open_tab("/")
   }
 }

@@ -26,15 +26,15 @@ test "a load is refused whole, naming each number that's unknown or not approved
     here.fire(runny, has_passed: false)
     numbers: List<Int> = [here.record_bucket(runny), here.record_bucket(honey), 3, 0, -1, 0]
     expect here.load(numbers) fails e and e.message == refusal_of("-1, 0, 4, 5")
-    expect here.lan.send(Server.loads.list()).is_empty() and here.load([1]) == 1
+    expect here.potter.send(Server.loads.list()).is_empty() and here.load([1]) == 1
   })
 }
 
 test "only a keeper records a load, and a visitor can't see them" {
   play(() => {
     (here, _) = shed()
-    expect here.lan.send(Server.loads.record([1])) fails e and e.kind is :forbidden
-    expect here.lan.send(Server.loads.look_up([1])) fails e and e.kind is :forbidden
+    expect here.potter.send(Server.loads.record([1])) fails e and e.kind is :forbidden
+    expect here.potter.send(Server.loads.look_up([1])) fails e and e.kind is :forbidden
     expect anonymous().send(Server.loads.list()) fails e and e.kind is :signed_out
   })
 }
@@ -42,7 +42,7 @@ test "only a keeper records a load, and a visitor can't see them" {
 test "a load may have an empty bucket, counts a repeat once, and outlasts a withdrawal" {
   play(() => {
     ((here, jade), (second_keeper, _)) = (shed(), invited("tam", :keeper))
-    here.lan.send(Server.buckets.set_empty(1, true))
+    here.potter.send(Server.buckets.set_empty(1, true))
     wait(9h)  // It's now March 2 in Vietnam, but not in UTC.
     expect here.load([3, 1, 3]) == 1
     expect here.buckets(jade).map(it => it.loads) == [[1], [], [1]]
@@ -51,7 +51,7 @@ test "a load may have an empty bucket, counts a repeat once, and outlasts a with
       == [Label { number: 3, glaze_name: "Jade", standing: :approved, is_empty: false }]
     here.withdraw(jade)
     expect second_keeper.send(Server.loads.record([3])) fails e and e.message == refusal_of("3")
-    expect here.lan.send(Server.loads.list())
+    expect here.potter.send(Server.loads.list())
       == [Load { number: 1, date: march(2), keeper: "Kiln keeper", lines: [line(1), line(3)] }]
   })
 }
@@ -69,7 +69,7 @@ test "a load keeps its glazes' names through a rename, a deletion and a restart"
       == [(2, [line(3, "Pine")]), (1, [line(1)])]
     expect here.load([3]) fails e and e.message == refusal_of("3")
 
-    next_door = Village { ..here, lan: minh }
+    next_door = here.with_potter(minh)
     expect next_door.record_bucket(next_door.add_glaze("Milk")) == 4
   })
 }
@@ -90,7 +90,7 @@ test "of two loads and a withdrawal at once, just the loads that came first are 
         reply.status() == 200
       })
 
-      saved = here.lan.send(Server.loads.list())
+      saved = here.potter.send(Server.loads.list())
       expect won
         == [saved.any(it => it.lines == [line(1)]), saved.any(it => it.lines == [line(3)]), true]
       expect saved.reversed().map(it => it.number) == List.filled_by(saved.size, i => Int(i) + 1)
@@ -105,7 +105,7 @@ test "a load is saved once, even if the server crashes or its disk fails" {
     same_call = here.keeper.with_header("idempotency-key", "first-load")
     _ = simulate(() => same_call.post_call(Server.loads.record([1, 3])))
     expect same_call.send(Server.loads.record([1, 3])) == 1
-    expect here.lan.send(Server.loads.list()).map(it => it.lines) == [[line(1), line(3)]]
+    expect here.potter.send(Server.loads.list()).map(it => it.lines) == [[line(1), line(3)]]
   })
 }
 
@@ -116,7 +116,7 @@ fn chips(tab: BrowserTab) -> List<Text> { tab.texts(css(".chip .entered")) }
 test "a keeper sees each bucket while entering a load, and everyone reads it back" with test_tabs {
   play(() => {
     (here, jade) = shed()
-    here.lan.send(Server.buckets.set_empty(1, true))
+    here.potter.send(Server.buckets.set_empty(1, true))
     tab = here.keeper.open_tab("/loads")
     expect tab.is_visible("No loads have been recorded yet.")
     tab.click("Record a load")
@@ -143,7 +143,7 @@ test "a keeper sees each bucket while entering a load, and everyone reads it bac
       "Load 1 | Mar 1, 2027 | Kiln keeper | 1 · Jade 3 · Jade",
     ]
     expect not next_door.is_visible("Record a load")
-    expect here.lan.open_tab("/glazes/{jade}").texts(css(".buckets h3, .in-loads"))
+    expect here.potter.open_tab("/glazes/{jade}").texts(css(".buckets h3, .in-loads"))
       == ["Bucket 3", "In loads 1 and 2.", "Bucket 2", "Bucket 1", "In load 1."]
   })
 }
@@ -159,7 +159,7 @@ test "a number that's still being typed is in the load, and a mistyped one stops
     tab.click("Remove: 3x")
     tab.type("Bucket numbers", "3")
     tab.click("Save the load")
-    expect here.lan.send(Server.loads.list()).map(it => it.lines) == [[line(1), line(3)]]
+    expect here.potter.send(Server.loads.list()).map(it => it.lines) == [[line(1), line(3)]]
   })
 }
 

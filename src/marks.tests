@@ -21,24 +21,24 @@ with scenarios
 const in_use = "This batch is in use. Record the right figures as a new batch first."
 
 // What a potter is told of the ash.
-fn marks(here: Village) -> List<Int> { here.lan.send(Server.materials.mistyped(here.ash)) }
+fn marks(here: Village) -> List<Int> { here.potter.send(Server.materials.mistyped(here.ash)) }
 
 test "only a keeper marks a batch or undoes that, and its figures stay" {
   play(() => {
     here = Village.plain()
     here.deliver_ash(46)
     here.deliver_ash(40)
-    stock = here.lan.send(Server.materials.list())
+    stock = here.potter.send(Server.materials.list())
     for is_marked in [true, true, false, false] {
       marking = Server.materials.set_mistyped(here.ash, 2, is_marked)
-      expect here.lan.send(marking) fails e and e.kind is :forbidden
+      expect here.potter.send(marking) fails e and e.kind is :forbidden
       expect anonymous().send(marking) fails e and e.kind is :signed_out
       here.keeper.send(marking)
       kill()
       start([])
       expect marks(here).has(2) == is_marked and marks(here).size <= 1
-      expect here.lan.send(Server.materials.mistyped(here.clay)) == []
-      expect here.lan.send(Server.materials.list()) == stock
+      expect here.potter.send(Server.materials.mistyped(here.clay)) == []
+      expect here.potter.send(Server.materials.list()) == stock
     }
   })
 }
@@ -80,7 +80,7 @@ test "two keepers who mark batches at once lose neither mark" {
 // agree.
 fn standings(here: Village, id: Str) -> List<Standing> {
   sheet = here.sheet(id)
-  listed = here.lan.send(Server.register.list()).first_where(it => it.id == id)
+  listed = here.potter.send(Server.register.list()).first_where(it => it.id == id)
     else panic("every glaze is listed")
   of_buckets = here.buckets(id).reversed().map(it => it.standing)
   expect listed.standing == sheet.standing and listed.buckets.map(it => it.standing) == of_buckets
@@ -121,7 +121,7 @@ test "a bucket of a marked batch needs a retest, and stays in its batch's list a
     _ = here.record_bucket(jade)
     here.deliver_ash(41)
     _ = here.load([here.record_bucket(jade)])
-    saved = here.lan.send(Server.loads.list())
+    saved = here.potter.send(Server.loads.list())
     here.deliver_ash(47)
     here.mark_ash(2)
     expect here.record_bucket(jade, first_batch: 2) == 3
@@ -131,7 +131,7 @@ test "a bucket of a marked batch needs a retest, and stays in its batch's list a
       trail = here.keeper.send(Server.batches.trails(here.ash))[1]
       expect trail.buckets.map(it => (it.number, it.standing, it.loads.size))
         == [(2, :needs_retest, 1), (3, :needs_retest, 0)]
-      expect trail.loads == [1] and here.lan.send(Server.loads.list()) == saved
+      expect trail.loads == [1] and here.potter.send(Server.loads.list()) == saved
       expect here.load([1, 2]) fails e and e.message.ends_with("not approved: 2.")
       kill()
       start([])
@@ -251,7 +251,8 @@ test "a card names its tile's marked batches, and no weights are suggested" with
   play(() => {
     (here, jade) = corrected()
     here.reweigh(jade, 500, 500)
-    (tab, editor) = (here.lan.open_tab("/glazes/{jade}"), here.lan.open_tab("/glazes/{jade}/edit"))
+    (tab, editor) =
+      (here.potter.open_tab("/glazes/{jade}"), here.potter.open_tab("/glazes/{jade}/edit"))
     link = "Edit the recipe, and the book can suggest weights"
     expect tab.is_visible(link) and editor.is_visible("Suggest weights")
     expect [tab, editor].all(it => it.count(css(".comparison")) == 1)
@@ -286,7 +287,7 @@ test "a bucket of a marked batch can be recorded, and its card names the batch" 
     here.deliver_ash(41)
     here.deliver_ash(40)
     here.mark_ash(2)
-    tab = here.lan.open_tab("/glazes/{jade}")
+    tab = here.potter.open_tab("/glazes/{jade}")
     tab.click("Record a bucket")
     expect tab.texts(css("dialog .mistyped, .bucket-outlook .badge")) == ["Approved"]
     tab.type("Batch of Ash", "Batch 2, of Mar 1, 2027")
@@ -312,7 +313,7 @@ test "the keeper is warned that a tile of a marked batch won't approve its glaze
     here.mark_ash(2)
     warning = "This tile has a batch that's marked as mistyped, so a pass won't approve the glaze."
     expect becomes_true(15s, () => office.texts(css(".warning")) == [warning])
-    expect here.lan.open_tab("/glazes/{jade}").texts(css(".warning")) == [warning]
+    expect here.potter.open_tab("/glazes/{jade}").texts(css(".warning")) == [warning]
 
     office.click("Record the firing of Jade")
     expect office.texts(css("dialog .warning")) == [warning]
@@ -334,7 +335,7 @@ test "a card names the failed tile that only a marked batch's pass had cleared" 
     here.reweigh(jade, 510, 490)
     here.fire(jade)
     here.reweigh(jade, 500, 500)
-    tab = here.lan.open_tab("/glazes/{jade}")
+    tab = here.potter.open_tab("/glazes/{jade}")
     expect tab.has_text(css(".standing-card"), "Its makeup is exactly that of tile 1,")
     expect tab.count(css(".mistyped")) == 0
   })
@@ -354,7 +355,7 @@ test "a bucket's card names a marked batch of its own, whatever its reason for a
     here.deliver_ash(40)
     here.mark_ash(2)
 
-    tab = here.lan.open_tab("/glazes/{jade}")
+    tab = here.potter.open_tab("/glazes/{jade}")
     has_run = "Its makeup is exactly that of tile 1, which failed or had its approval withdrawn."
     bucket_card = css(".buckets .standing, .buckets p")
     expect tab.texts(bucket_card) == ["Needs retest", has_run, ash_2]

@@ -26,7 +26,7 @@ test "the keeper records a material, once its figures are possible" with test_ta
 
 test "a potter reads the materials, and can't add one" with test_tabs {
   play(() => {
-    lan = Village().lan
+    lan = Village().potter
     tab = lan.open_tab("/materials")
     expect rows_of(tab, "Materials") == [
       "Ash | 20.00 | 5.00 | 40.00 | 4.00 | 10.00 | 1.00 | ",
@@ -93,7 +93,7 @@ test "a batch from a screen that's out of date doesn't replace a newer one" {
     here.deliver_ash(30)
     late = Server.materials.add_batch(here.ash, Seen.of(1), NewBatch { analysis: ash_analysis })
     expect here.keeper.send(late) fails e and e.message.starts_with("Another batch has just been")
-    expect here.lan.send(Server.materials.one(here.ash)).current().analysis.lime == 30
+    expect here.potter.send(Server.materials.one(here.ash)).current().analysis.lime == 30
   })
 }
 
@@ -116,17 +116,17 @@ test "the keeper renames a material and retires it" with test_tabs {
 test "a potter can't record a batch or edit a material" with test_tabs {
   play(() => {
     here = Village()
-    tab = here.lan.open_tab("/materials/{here.ash}")
+    tab = here.potter.open_tab("/materials/{here.ash}")
     expect not tab.is_visible("Record a new batch") and not tab.is_visible("Edit")
     tab.visit("/materials/{here.ash}/new-batch")
     expect tab.texts(css("h1")) == ["You don't have permission to do that."]
 
     batch = Server.materials.add_batch(here.ash, Seen.of(1), NewBatch { analysis: ash_analysis })
-    expect here.lan.send(batch) fails e and e.kind is :forbidden
+    expect here.potter.send(batch) fails e and e.kind is :forbidden
     saved = Details { name: "Ash", is_retired: false }
     retiring =
       Server.materials.update(here.ash, Edit.of(saved, Details { ..saved, is_retired: true }))
-    expect here.lan.send(retiring) fails e and e.kind is :forbidden
+    expect here.potter.send(retiring) fails e and e.kind is :forbidden
   })
 }
 
@@ -137,8 +137,8 @@ test "a material's page lists the glazes that have it, but not to a neighbor" wi
     (address, sand) = ("/materials/{here.ash}", add_material(here.keeper, "Sand", ash_analysis))
     expect rows_of(here.keeper.open_tab(address), "Glazes that have it")
       == ["Celadon | lan | Approved"]
-    expect here.lan.open_tab(address).is_visible("Celadon")
-    expect not here.lan.open_tab("/materials/{sand}").is_visible("Celadon")
+    expect here.potter.open_tab(address).is_visible("Celadon")
+    expect not here.potter.open_tab("/materials/{sand}").is_visible("Celadon")
     expect not joined("minh").open_tab(address).received_text().contains("Celadon")
   })
 }

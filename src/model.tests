@@ -278,14 +278,14 @@ fn send(here: Village, kaolin: Text, edit id: Text, deed: Deed) -> Bool {
         here.remix(id, [(here.ash, ash.grams), (other, clay.grams)])
       }
       :replace => {
-        here.lan.send(Server.recipes.delete(id, Seen.of(sheet.written)))
+        here.potter.send(Server.recipes.delete(id, Seen.of(sheet.written)))
 
         // A judged glaze's name can't be used again.
         suffix = if sheet.verdicts.is_empty() { "" } else { "+" }
         id = here.add_glaze(sheet.written.name + suffix)
       }
       :hand_in => { _ = here.hand_in(id) }
-      :take_back => here.lan.send(Server.firings.take_back(id, Seen.of(tile)))
+      :take_back => here.potter.send(Server.firings.take_back(id, Seen.of(tile)))
       :judge(has_passed) => {
         judgment = Judgment { ..pass, has_passed }
         here.keeper.send(Server.firings.judge(id, Seen.of(tile), judgment))
@@ -374,7 +374,7 @@ test "the book agrees with a plain model, whatever happens in whatever order" (s
           expect number == model.mix_bucket(pot, has_first_ash)
         }
         :set_empty(number, is_empty) => {
-          reply = here.lan.post_call(Server.buckets.set_empty(number, is_empty))
+          reply = here.potter.post_call(Server.buckets.set_empty(number, is_empty))
           expect reply.status() == if model.set_empty(number, is_empty) { 200 } else { 404 }
         }
         :load(a, b) => {
@@ -398,7 +398,7 @@ test "the book agrees with a plain model, whatever happens in whatever order" (s
       expect minh.send(Server.loads.list()).map(it => it.lines.map(line => line.bucket))
         == model.loads.reversed()
 
-      sheets = here.lan.send(Server.glazes.mine()).sorted_by(it => it.written.name[..])
+      sheets = here.potter.send(Server.glazes.mine()).sorted_by(it => it.written.name[..])
       expect sheets.map(it => (it.tile is none, Int(it.verdicts.size)))
         == model.glazes.map(it => (it.waiting is none, Int(it.verdicts.size)))
 
@@ -407,7 +407,7 @@ test "the book agrees with a plain model, whatever happens in whatever order" (s
         model.ash_batches,
         i => model.trail(named, i + 1, it => it.mix.ash_batch == i + 1),
       )
-      expect here.lan.send(Server.batches.trails(kaolin))
+      expect here.potter.send(Server.batches.trails(kaolin))
         == [model.trail(named, 1, it => it.mix.has_kaolin)]
       expect minh.send(Server.batches.trails(here.clay)) == [model.trail(named, 1, _ => false)]
     }

@@ -18,11 +18,11 @@ const used = "That name has been used before. Choose another."
 test "a judged glaze's names stay its own after it's renamed or deleted" {
   play(() => {
     here = Village.plain()
-    next_door = Village { ..here, lan: joined("minh") }
+    next_door = here.neighbor("minh")
     (runny, calm) = (here.add_glaze("Runny"), here.approved_glaze("Calm"))
     here.fire(runny, has_passed: false)
     here.delete(runny)
-    expect next_door.lan.send(Server.register.list()).map(it => it.name) == ["Calm"]
+    expect next_door.potter.send(Server.register.list()).map(it => it.name) == ["Calm"]
     for _ in 0..2 {
       expect here.rename(calm, "Runny") fails e and e.message == used
       expect next_door.add_glaze("RUNNY") fails e and e.message == used
@@ -40,9 +40,9 @@ test "a judged glaze's names stay its own after it's renamed or deleted" {
 test "a name that a glaze gave up before its first verdict is free" {
   play(() => {
     here = Village.plain()
-    next_door = Village { ..here, lan: joined("minh") }
+    next_door = here.neighbor("minh")
     id = here.add_glaze("Trial")
-    here.lan.send(Server.firings.take_back(id, Seen.of(here.hand_in(id))))
+    here.potter.send(Server.firings.take_back(id, Seen.of(here.hand_in(id))))
     here.rename(id, "Dawn")
     here.fire(id)
     next_door.delete(next_door.add_glaze("Trial"))
@@ -69,7 +69,7 @@ test "no neighbor gets a judged glaze's name by asking for it as it's given up" 
 test "a blank Braille character in a name counts as a space" {
   play(() => {
     here = Village.plain()
-    next_door = Village { ..here, lan: joined("minh") }
+    next_door = here.neighbor("minh")
     for name in ["Jade", "Men lam"] { _ = here.add_glaze(name) }
     blank = "Enter a name of up to 60 characters."
     expect next_door.add_glaze("\u{2800}") fails e and e.message == blank
@@ -106,7 +106,7 @@ test "a material frees a name by a rename and not by retiring, and a glaze may s
     edit_material(here, here.clay, "CLAY")
     _ = here.add_glaze("Clay")
     _ = add_material(here.keeper, "Jade", ash_analysis)
-    expect here.lan.send(Server.materials.list()).map(it => it.name)
+    expect here.potter.send(Server.materials.list()).map(it => it.name)
       == ["Wood ash", "CLAY", "Ash", "Jade"]
   })
 }
@@ -115,7 +115,7 @@ test "a name has up to 60 characters" with test_tabs {
   play(() => {
     here = Village.plain()
     for (tab, save) in [
-      (here.lan.open_tab("/glazes/{here.add_glaze("Jade")}/edit"), "Save the recipe"),
+      (here.potter.open_tab("/glazes/{here.add_glaze("Jade")}/edit"), "Save the recipe"),
       (here.keeper.open_tab("/materials/new"), "Save the material"),
     ] {
       tab.type("Name", "ọ".repeat(61))
@@ -187,7 +187,7 @@ test "a name is refused just if another glaze bears it, or has borne it while ju
   set_time_limit(5m)
   play(() => {
     here = Village()
-    homes = [here, Village { ..here, lan: joined("minh") }]
+    homes = [here, here.neighbor("minh")]
     opening: [(Potter, Deed)] = [
       (:lan, :name(:jade, false)), (:lan, :judge(false)), (:minh, :name(:moss, false)),
     ]

@@ -103,11 +103,11 @@ fn register_of(reader: TestClient) -> List<(Text, Standing, List<Standing>)> {
 test "a disabled potter's glaze keeps its name, its standing and its bucket" with scenarios {
   play(() => {
     here = Village.plain()
-    next_door = Village { ..here, lan: invited("minh").0 }
+    next_door = here.neighbor("minh")
     (jade, lan_id) = (here.approved_glaze("Jade", ash: 500, clay: 500), id_of(here.keeper, "lan"))
     _ = here.record_bucket(jade)
     here.keeper.send(Server.people.set_disabled(lan_id, true))
-    expect register_of(next_door.lan) == [("Jade", :approved, [:approved])]
+    expect register_of(next_door.potter) == [("Jade", :approved, [:approved])]
     expect next_door.add_glaze("Jade") fails e
       and e.message == "The register already has a glaze with that name."
 
@@ -115,10 +115,10 @@ test "a disabled potter's glaze keeps its name, its standing and its bucket" wit
     deleting = Server.recipes.delete(jade, Seen.of(here.sheet(jade).written))
     expect here.keeper.send(deleting) fails e and e.kind is :forbidden
     here.withdraw(jade)
-    expect register_of(next_door.lan) == [("Jade", :refused, [:refused])]
+    expect register_of(next_door.potter) == [("Jade", :refused, [:refused])]
 
     here.keeper.send(Server.people.set_disabled(lan_id, false))
-    expect Village { ..here, lan: signed_in("lan") }.hand_in(jade).number == 2
+    expect here.with_potter(signed_in("lan")).hand_in(jade).number == 2
   })
 }
 

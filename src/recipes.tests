@@ -12,7 +12,7 @@ test "only its potter and the keeper can read a recipe" {
   play(() => {
     here = Village()
     (id, minh) = (here.add_glaze("Celadon"), joined("minh"))
-    for reader in [here.lan, here.keeper] {
+    for reader in [here.potter, here.keeper] {
       expect reader.send(Server.glazes.one(id)).written == here.recipe("Celadon")
     }
 
@@ -40,10 +40,10 @@ test "a recipe can't have an unknown material, or the same one twice" {
     here = Village()
     ash = Ingredient { material_id: here.ash, grams: 10 }
     twice = Written { name: "Ash", ingredients: [ash, ash] }
-    expect here.lan.send(Server.recipes.add(twice)) fails e
+    expect here.potter.send(Server.recipes.add(twice)) fails e
       and e.message == "Ash is in the recipe twice."
     unknown = Written { name: "Gold", ingredients: [Ingredient { material_id: "gold", grams: 1 }] }
-    expect here.lan.send(Server.recipes.add(unknown)) fails e
+    expect here.potter.send(Server.recipes.add(unknown)) fails e
       and e.message == "There's no such material."
   })
 }
@@ -63,9 +63,9 @@ test "a recipe isn't changed or deleted from a screen that's out of date" {
     here = Village()
     (id, was) = (here.add_glaze("Celadon"), here.recipe("Celadon"))
     here.reweigh(id, 450, 550)
-    expect here.lan.send(Server.recipes.update(id, Edit.of(was, here.recipe("Jade")))) fails e
+    expect here.potter.send(Server.recipes.update(id, Edit.of(was, here.recipe("Jade")))) fails e
       and e.code == "changed_elsewhere"
-    expect here.lan.send(Server.recipes.delete(id, Seen.of(was))) fails e
+    expect here.potter.send(Server.recipes.delete(id, Seen.of(was))) fails e
       and e.code == "changed_elsewhere"
   })
 }
@@ -73,7 +73,7 @@ test "a recipe isn't changed or deleted from a screen that's out of date" {
 test "of three potters who choose the same name at once, one gets it" {
   play(() => {
     here = Village()
-    potters = [here.lan, joined("minh"), joined("hoa")]
+    potters = [here.potter, joined("minh"), joined("hoa")]
     names = ["Men ngọc", "MEN NGỌC", " men  ngọc"]
     simulate(only: [], () => {
       replies =
@@ -123,9 +123,9 @@ test "a glaze can't be renamed to a neighbor's name, and keeps its approval unde
     here = Village()
     (id, saved) = (here.approved_glaze("Celadon"), here.recipe("Celadon"))
     _ = joined("minh").send(Server.recipes.add(here.recipe("Honey")))
-    expect here.lan.send(Server.recipes.update(id, Edit.of(saved, here.recipe("honey")))) fails e
+    expect here.potter.send(Server.recipes.update(id, Edit.of(saved, here.recipe("honey")))) fails e
       and e.message == "The register already has a glaze with that name."
-    _ = here.lan.send(Server.recipes.update(id, Edit.of(saved, here.recipe("Jade"))))
+    _ = here.potter.send(Server.recipes.update(id, Edit.of(saved, here.recipe("Jade"))))
     expect here.sheet(id).standing is :approved
     expect here.add_glaze("Celadon") fails e and e.message.contains("has been used")
   })
@@ -134,12 +134,12 @@ test "a glaze can't be renamed to a neighbor's name, and keeps its approval unde
 test "a glaze is added once, even if it's sent again after the server is killed" {
   play(() => {
     here = Village()
-    same_call = here.lan.with_header("idempotency-key", "first-glaze")
+    same_call = here.potter.with_header("idempotency-key", "first-glaze")
     id = same_call.send(Server.recipes.add(here.recipe("Celadon")))
     kill()
     start([])
     expect same_call.send(Server.recipes.add(here.recipe("Celadon"))) == id
-    expect here.lan.send(Server.glazes.mine()).size == 1
+    expect here.potter.send(Server.glazes.mine()).size == 1
   })
 }
 
@@ -154,7 +154,7 @@ pub fn add_ingredient(tab: BrowserTab, name: Str, grams: Str) {
 
 test "a potter sees a recipe's makeup while typing it, and it's saved once" with test_tabs {
   play(() => {
-    tab = Village().lan.open_tab("/glazes")
+    tab = Village().potter.open_tab("/glazes")
     tab.click("New glaze")
     tab.type("Name", "Celadon")
     add_ingredient(tab, "Ash", "400")
@@ -178,7 +178,7 @@ test "a mistake in a recipe is explained" with test_tabs {
   play(() => {
     here = Village()
     _ = here.add_glaze("Celadon")
-    tab = here.lan.open_tab("/glazes/new")
+    tab = here.potter.open_tab("/glazes/new")
     tab.type("Name", "Celadon")
     tab.click("Save the recipe")
     expect tab.has_text(css("form"), "A recipe needs from 1 to 20 materials.")
@@ -195,7 +195,7 @@ test "a potter takes an ingredient out of a recipe" with test_tabs {
   play(() => {
     here = Village()
     id = here.add_glaze("Celadon")
-    tab = here.lan.open_tab("/glazes/{id}/edit")
+    tab = here.potter.open_tab("/glazes/{id}/edit")
     tab.click("Remove Ash")
     tab.click("Save the recipe")
     expect here.sheet(id).written.ingredients == [Ingredient { material_id: here.clay, grams: 600 }]
@@ -207,7 +207,7 @@ test "suggested weights bring a lapsed approval back, once they're saved" with t
     here = Village()
     id = here.approved_glaze("Celadon")
     here.deliver_ash(44)
-    tab = here.lan.open_tab("/glazes/{id}/edit")
+    tab = here.potter.open_tab("/glazes/{id}/edit")
     expect tab.is_visible("With these weights, it needs a retest.")
     tab.click("Suggest weights")
     expect (tab.value("Grams of Ash"), tab.value("Grams of Clay")) == ("375.0", "625.0")
@@ -224,7 +224,7 @@ test "suggested weights go to the right lines, in an order that the tile didn't 
     here = Village()
     id = here.approved_glaze("Celadon")
     here.deliver_ash(44)
-    tab = here.lan.open_tab("/glazes/{id}/edit")
+    tab = here.potter.open_tab("/glazes/{id}/edit")
     tab.click("Remove Ash")
     add_ingredient(tab, "Ash", "800")
     tab.type("Grams of Clay", "1200")
@@ -240,7 +240,7 @@ test "a potter is told when no weights can be suggested" with test_tabs {
     here = Village()
     id = here.approved_glaze("Celadon")
     here.deliver_ash(10)
-    tab = here.lan.open_tab("/glazes/{id}/edit")
+    tab = here.potter.open_tab("/glazes/{id}/edit")
     tab.click("Suggest weights")
     expect tab.is_visible("The book found no weights that would do. Hand in a new tile.")
     expect tab.value("Grams of Ash") == "400.0"
@@ -251,7 +251,7 @@ test "a potter works in Vietnamese, with a decimal comma" with test_tabs {
   play(() => {
     here = Village()
     (id, _) = (here.add_glaze("Men ngọc"), here.add_glaze("Men lam"))
-    tab = here.lan.open_tab("/glazes/{id}")
+    tab = here.potter.open_tab("/glazes/{id}")
     tab.click("Tiếng Việt")
     tab.click("Sửa bài men")
     tab.type("Số gam Ash", "400,5")
@@ -273,7 +273,7 @@ test "a potter isn't offered a material that's retired or already in the recipe"
     here = Village()
     here.retire_ash()
     for name in ["Kaolin", "Feldspar"] { _ = add_material(here.keeper, name, clay_analysis) }
-    tab = here.lan.open_tab("/glazes/new")
+    tab = here.potter.open_tab("/glazes/new")
     add_ingredient(tab, "Clay", "100")
     tab.type("Add a material", "a")
     expect tab.texts(css("[role=option]")) == ["Feldspar", "Kaolin"]

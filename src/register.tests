@@ -49,7 +49,7 @@ test "a neighbor's open register shows which approvals a new batch ends" with te
 
 test "the menu leads back to the register" with test_tabs {
   play(() => {
-    tab = Village().lan.open_tab("/materials")
+    tab = Village().potter.open_tab("/materials")
     tab.click(css("nav a", text: "Register"))
     expect tab.texts(css("h1")) == ["Glaze register"]
     expect tab.texts(css("nav [aria-current=page]")) == ["Register"]
@@ -63,7 +63,7 @@ test "a neighbor is sent a name and a standing, and a visitor nothing" {
     public = Listing { name: "Celadon", standing: :approved, is_mine: false, id: none }
     expect joined("minh").send(Server.register.list()) == [public]
     expect here.keeper.send(Server.register.list()) == [Listing { ..public, id }]
-    expect here.lan.send(Server.register.list()) == [Listing { ..public, id, is_mine: true }]
+    expect here.potter.send(Server.register.list()) == [Listing { ..public, id, is_mine: true }]
     expect anonymous().send(Server.register.list()) fails e and e.kind is :signed_out
   })
 }
@@ -71,9 +71,9 @@ test "a neighbor is sent a name and a standing, and a visitor nothing" {
 test "a glaze is found without typing its tone marks" with test_tabs {
   play(() => {
     here = Village()
-    expect here.lan.open_tab("/").is_visible("No glazes have been entered yet.")
+    expect here.potter.open_tab("/").is_visible("No glazes have been entered yet.")
     for name in ["Men ngọc", "Men đỏ"] { _ = here.add_glaze(name) }
-    tab = here.lan.open_tab("/")
+    tab = here.potter.open_tab("/")
     tab.type("Find a glaze", "men do")
     expect names_under(tab, :untested) == ["Men đỏ"]
     tab.type("Find a glaze", "lam")
@@ -85,7 +85,7 @@ test "each standing has its own advice and its own jar, most urgent first" with 
   play(() => {
     here = village_of_four_glazes()
     here.deliver_ash(35)
-    tab = here.lan.open_tab("/")
+    tab = here.potter.open_tab("/")
     expect tab.texts(css("section hgroup p")) == [
       "Their approval doesn't cover them as they'd be mixed today. Use only their approved buckets.",
       "They failed a test, or the keeper withdrew their approval.",
@@ -119,7 +119,7 @@ test "a neighbor sees the standing of each bucket that isn't empty, and nothing 
     expect tab.texts(css(".listed-buckets li"))
       == ["Bucket 1 Approved", "Bucket 2 Needs retest", "Bucket 3 Approved"]
 
-    here.lan.send(Server.buckets.set_empty(1, true))
+    here.potter.send(Server.buckets.set_empty(1, true))
     expect becomes_true(15s, () => tab.count(css(".listed-buckets li")) == 2)
     in_use = [
       BucketListing { number: 2, standing: :needs_retest },
@@ -136,7 +136,7 @@ test "a bucket's whole number finds its glaze, unless it's empty" with test_tabs
     (here, _) = shed()
     (honey, _) = (here.add_glaze("Honey"), here.add_glaze("Slip 3"))
     for _ in 4..=12 { _ = here.record_bucket(honey) }
-    here.lan.send(Server.buckets.set_empty(1, true))
+    here.potter.send(Server.buckets.set_empty(1, true))
     tab = joined("minh").open_tab("/")
     expect tab.texts(css("section.is-untested .listed-buckets li"))
       == List.filled_by(9, i => "Bucket {i + 4} Untested")
@@ -152,8 +152,9 @@ test "a bucket's whole number finds its glaze, unless it's empty" with test_tabs
 test "wherever a glaze's standing is shown, it's said to be for today's mix" with test_tabs {
   play(() => {
     (here, jade) = shed()
-    tabs =
-      ["/", "/glazes", "/glazes/{jade}", "/materials/{here.ash}"].map(it => here.lan.open_tab(it))
+    tabs = ["/", "/glazes", "/glazes/{jade}", "/materials/{here.ash}"].map(
+      it => here.potter.open_tab(it)
+    )
     for tab in tabs + [here.keeper.open_tab("/firings")] {
       expect tab.is_visible(
         "A glaze's standing is for today's recipe and batches. A bucket goes by its own."
@@ -165,7 +166,7 @@ test "wherever a glaze's standing is shown, it's said to be for today's mix" wit
 test "a card's advice is for a mix made today, whatever the buckets' standings" with test_tabs {
   play(() => {
     (here, jade) = shed()
-    tab = here.lan.open_tab("/glazes/{jade}")
+    tab = here.potter.open_tab("/glazes/{jade}")
     card = css(".standing-card")
     expect tab.has_text(card, "past the tolerance. Keep a mix made today out of the kiln until")
     expect tab.texts(css(".buckets .standing")) == ["Approved", "Needs retest", "Approved"]

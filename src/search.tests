@@ -2,7 +2,6 @@
 import test_tabs { BrowserTab, css }
 import text_search
 import server/scenarios { becomes_true, wait }
-import ./account { joined }
 import ./main { play }
 import ./village { Village }
 
@@ -55,7 +54,7 @@ test "any cell's words, in either language, find just the rows that show them" {
     (here, ids) = eleven_glazes()
     here.fire(ids[0])
     here.fire(ids[1], has_passed: false)
-    _ = Village { ..here, lan: joined("minh") }.add_glaze("Men đỏ")
+    _ = here.neighbor("minh").add_glaze("Men đỏ")
     address = each("/materials/{here.ash}", "/firings")
     tabs = ["en", "vi"].map(it => here.keeper.open_tab("{address}?lang={it}", browser: it))
     cells = Set.of(tabs.flat_map(tab => rows(tab).flat_map(row => row)))

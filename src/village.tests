@@ -28,8 +28,8 @@ pub const ash_analysis = Percentages {
 
 pub const clay_analysis = Percentages { silica: 60, alumina: 25, alkalis: 2, iron: 3 }
 
-// `ash` and `clay` are the materials' ids.
-pub data Village { keeper: TestClient, lan: TestClient, ash: Text, clay: Text }
+// The helpers act for `potter`, who is Lan in a new village. `ash` and `clay` are materials' ids.
+pub data Village { keeper: TestClient, potter: TestClient, ash: Text, clay: Text }
 
 pub fn Village.new() -> Village { Village.stocked(ash_analysis, clay_analysis) }
 
@@ -45,8 +45,13 @@ fn Village.stocked(of_ash: Analysis, of_clay: Analysis) -> Village {
   keeper = signed_in("keeper")
   ash = add_material(keeper, "Ash", of_ash)
   clay = add_material(keeper, "Clay", of_clay)
-  Village { keeper, lan: joined("lan"), ash, clay }
+  Village { keeper, potter: joined("lan"), ash, clay }
 }
+
+// The same village, for another potter who joins it now.
+pub fn Village.neighbor(self, name: Str) -> Village { @with_potter(joined(name)) }
+
+pub fn Village.with_potter(self, potter: TestClient) -> Village { Village { ..self, potter } }
 
 pub fn add_material(keeper: TestClient, name: Str, analysis: Analysis) -> Text {
   keeper.send(Server.materials.add(name, NewBatch { analysis }))
@@ -93,9 +98,9 @@ pub fn Village.recipe(self, name: Str, ash: Grams = 400, clay: Grams = 600) -> W
   }
 }
 
-// Adds a glaze of Lan's, and returns its id.
+// Adds a glaze of the potter's, and returns its id.
 pub fn Village.add_glaze(self, name: Str, ash: Grams = 400, clay: Grams = 600) -> Text {
-  @lan.send(Server.recipes.add(@recipe(name, ash, clay)))
+  @potter.send(Server.recipes.add(@recipe(name, ash, clay)))
 }
 
 pub fn Village.reweigh(self, id: Str, ash: Grams, clay: Grams) {
@@ -103,19 +108,19 @@ pub fn Village.reweigh(self, id: Str, ash: Grams, clay: Grams) {
 }
 
 pub fn Village.rename(self, id: Str, name: Str) {
-  saved = @lan.send(Server.recipes.to_edit(id))
-  _ = @lan.send(Server.recipes.update(id, Edit.of(saved, Written { ..saved, name })))
+  saved = @potter.send(Server.recipes.to_edit(id))
+  _ = @potter.send(Server.recipes.update(id, Edit.of(saved, Written { ..saved, name })))
 }
 
 pub fn Village.delete(self, id: Str) {
-  @lan.send(Server.recipes.delete(id, Seen.of(@sheet(id).written)))
+  @potter.send(Server.recipes.delete(id, Seen.of(@sheet(id).written)))
 }
 
 // Each line is a material's id and its weight.
 pub fn Village.remix(self, id: Str, lines: [(Text, Grams)]) {
-  saved = @lan.send(Server.recipes.to_edit(id))
+  saved = @potter.send(Server.recipes.to_edit(id))
   ingredients = lines.map(((material_id, grams)) => Ingredient { material_id, grams })
-  _ = @lan.send(Server.recipes.update(id, Edit.of(saved, Written { ..saved, ingredients })))
+  _ = @potter.send(Server.recipes.update(id, Edit.of(saved, Written { ..saved, ingredients })))
 }
 
 pub fn Village.sheet(self, id: Str) -> Sheet { @keeper.send(Server.glazes.one(id)) }
@@ -126,7 +131,7 @@ pub fn march(day: Int) -> time.Date { time.Date.of(2027, 3, day) else panic("not
 pub const pass = Judgment { has_passed: true, fired_on: march(1), note: "" }
 
 pub fn Village.hand_in(self, id: Str) -> Tile {
-  @lan.send(Server.firings.hand_in(id, Seen.of(@sheet(id).mix)))
+  @potter.send(Server.firings.hand_in(id, Seen.of(@sheet(id).mix)))
   @sheet(id).tile else panic("it was just handed in")
 }
 
@@ -156,7 +161,7 @@ pub fn Village.bucket_form(self, id: Str) -> List<Line> {
 pub fn Village.record_bucket(self, id: Str, first_batch: Int? = none) -> Int {
   var lines = @bucket_form(id)
   if first_batch is some(picked) { lines[0].batch_number = picked }
-  @lan.send(Server.buckets.record(id, lines))
+  @potter.send(Server.buckets.record(id, lines))
 }
 
 // Newest first.

@@ -26,7 +26,7 @@ test "a recipe's weights and its makeup's result show whole" {
     (here, language) = (Village.plain(), each(Language.en, :vi))
     jade = here.approved_glaze("Jade", ash: 500, clay: 500)
     here.deliver_ash(46)
-    tab = here.lan.open_tab("/glazes/{jade}?lang={language.name}")
+    tab = here.potter.open_tab("/glazes/{jade}?lang={language.name}")
     for width in [360, 390, 412, 640, 820, 900, 1024, 1200] {
       tab.resize(width, 800)
       tab.type(language.wanted, "")
@@ -71,7 +71,7 @@ test "the longest names, weights and shifts show whole wherever a recipe does" {
     for _ in 2..=100 { here.deliver_ash(40) }
 
     // Lan's browser is signed in by its first tab. A touch screen gets larger controls.
-    here.lan.open_tab("/").close()
+    here.potter.open_tab("/").close()
     tab = open_blank_tab(browser: "lan")
     if each(false, true) { tab.add_touch_screen() }
     tab.visit("/glazes/{jade}?lang={language.name}")
