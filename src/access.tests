@@ -52,7 +52,7 @@ test "only a keeper can tell what a potter's email address is" with scenarios {
 test "a neighbor can't tell what's in a recipe" with scenarios {
   set_time_limit(5m)
   two_worlds.run(play, worlds => {
-    (here, minh) = (Village(), joined("minh"))
+    (here, minh) = (Village.six_components(), joined("minh"))
     (id, saved) = (here.approved_glaze("Celadon"), here.recipe("Celadon"))
     only_ash = Written { ..saved, ingredients: [saved.ingredients[0]], notes: "Wash it twice." }
     _ = worlds.secretly_either(
@@ -69,7 +69,7 @@ test "a neighbor can't tell what's in a recipe" with scenarios {
 test "a neighbor can't tell what the keeper said of a tile" with scenarios {
   set_time_limit(5m)
   two_worlds.run(play, worlds => {
-    (here, minh) = (Village(), joined("minh"))
+    (here, minh) = (Village.six_components(), joined("minh"))
     id = here.add_glaze("Celadon")
     (tile, remark) = (Seen.of(here.hand_in(id)), Judgment { ..pass, note: "Plenty of ash." })
     _ = worlds.secretly_either(
@@ -90,7 +90,7 @@ test "a neighbor can't tell what the keeper said of a tile" with scenarios {
 test "a neighbor can't tell that a tile is waiting" with scenarios {
   set_time_limit(5m)
   two_worlds.run(play, worlds => {
-    (here, minh) = (Village(), joined("minh"))
+    (here, minh) = (Village.six_components(), joined("minh"))
     id = here.add_glaze("Celadon")
     mix = Seen.of(here.sheet(id).mix)
     _ = worlds.secretly(
@@ -166,7 +166,7 @@ fn set_up_users(name: Str) -> Customer {
 fn add_glazes(potter: TestClient, keeper: TestClient, name: Str) {
   ash = add_material(keeper, "Ash {name}", ash_analysis)
   clay = add_material(keeper, "Clay {name}", clay_analysis)
-  here = Village { keeper, potter, ash, clay }
+  here = Village { keeper, potter, ash, clay, ash_grams: 400, clay_grams: 600 }
   honey = here.add_glaze("Honey {name}")
   potter.send(Server.firings.take_back(honey, Seen.of(here.hand_in(honey))))
   jade = here.approved_glaze("Jade {name}")

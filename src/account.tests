@@ -80,9 +80,9 @@ test "the first keeper gives their own name" with scenarios, test_tabs {
 test "a keeper's new name is on their glaze and later loads, and not on earlier records"
     with scenarios, test_tabs {
   play(() => {
-    village = Village.plain()
+    village = Village.three_components()
     here = village.with_potter(village.keeper)
-    jade = here.approved_glaze("Jade", ash: 500, clay: 500)
+    jade = here.approved_glaze("Jade")
     _ = here.load([here.record_bucket(jade)])
     _ = here.keeper.send(Server.account.rename(Edit.of("Kiln keeper", "Tâm")))
     _ = here.load([1])

@@ -27,8 +27,8 @@ fn agreed_standing(here: Village, id: Str) -> Standing {
 
 test "a material that the tile didn't have ends the approval, until it's taken out" {
   play(() => {
-    here = Village.plain()
-    (id, _) = (here.approved_glaze("Honey", ash: 500, clay: 500), here.add_borax())
+    here = Village.three_components()
+    (id, _) = (here.approved_glaze("Honey"), here.add_borax())
     tab = here.potter.open_tab("/glazes/{id}/edit")
     add_ingredient(tab, "Borax", "30")
     expect tab.texts(css(".outlook strong")) == ["With these materials, it needs a retest."]
@@ -51,7 +51,7 @@ test "a material that the tile didn't have ends the approval, until it's taken o
 
 test "no tolerance makes up for a material that's been taken out" {
   play(() => {
-    here = Village.plain()
+    here = Village.three_components()
     id = here.add_glaze("Milk")
     here.remix(id, [(here.ash, 500), (here.clay, 500), (here.add_borax(), 10)])
     here.fire(id)
@@ -81,8 +81,8 @@ test "no tolerance makes up for a material that's been taken out" {
 
 test "the keeper is warned of a waiting tile whose glaze has gained a material" {
   play(() => {
-    here = Village.plain()
-    id = here.add_glaze("Honey", ash: 500, clay: 500)
+    here = Village.three_components()
+    id = here.add_glaze("Honey")
     _ = here.hand_in(id)
     here.remix(id, [(here.ash, 500), (here.clay, 500), (here.add_borax(), 30)])
     expect here.keeper.open_tab("/firings").has_text(css(".tiles"), "it will need a retest.")
@@ -101,7 +101,7 @@ fn mended_glaze(here: Village, ash: Grams, was_withdrawn: Bool = false) -> Text 
 
 test "the makeup of a failed or withdrawn tile needs a retest, until a tile of it passes" {
   play(() => {
-    here = Village.plain()
+    here = Village.three_components()
     id = mended_glaze(here, ash: 520, was_withdrawn: each(false, true))
     expect agreed_standing(here, id) is :approved
     here.reweigh(id, 520, 480)
@@ -122,7 +122,7 @@ test "the makeup of a failed or withdrawn tile needs a retest, until a tile of i
 
 test "the outlook warns of a failed tile's weights, and the search goes on past them" {
   play(() => {
-    here = Village.plain()
+    here = Village.three_components()
     tab = here.potter.open_tab("/glazes/{mended_glaze(here, ash: 510)}/edit")
     tab.type("Grams of Ash", "510")
     tab.type("Grams of Clay", "490")
@@ -139,7 +139,7 @@ test "the outlook warns of a failed tile's weights, and the search goes on past 
 
 test "a forecast lists a glaze that a batch would give a failed tile's makeup" {
   play(() => {
-    here = Village.plain()
+    here = Village.three_components()
     id = mended_glaze(here, ash: 520)
 
     // Half of this and half of the clay have 34.4% silica, 14.6 alumina and 20.8 lime.
@@ -151,7 +151,7 @@ test "a forecast lists a glaze that a batch would give a failed tile's makeup" {
 
 test "the keeper is warned if a pass would leave a glaze at a failed tile's makeup" {
   play(() => {
-    here = Village.plain()
+    here = Village.three_components()
     id = mended_glaze(here, ash: 520)
     is_retrial = each(false, true)
     if is_retrial { here.reweigh(id, 520, 480) }

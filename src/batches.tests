@@ -153,7 +153,7 @@ test "the keeper sees every potter's buckets as they stand today, and a potter o
   play(() => {
     ((here, jade), minh) = (shed(), joined("minh"))
     next_door = here.with_potter(minh)
-    _ = next_door.record_bucket(next_door.add_glaze("Milk", ash: 500, clay: 500), first_batch: 1)
+    _ = next_door.record_bucket(next_door.add_glaze("Milk"), first_batch: 1)
     (tab, milk) = (open(here.keeper, here.ash), unused(4, "Milk", "Untested"))
     expect rows(tab, 1) == [unused(1, "Jade", "Approved"), unused(3, "Jade", "Approved"), milk]
     here.withdraw(jade)

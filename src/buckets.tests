@@ -62,8 +62,8 @@ test "a withdrawal after a failed tile refuses every bucket, and a new pass does
 
 test "a bucket has the batches that its form showed, and isn't saved if the weights have changed" {
   play(() => {
-    here = Village.plain().neighbor("minh")
-    milk = here.add_glaze("Milk", ash: 500, clay: 500)
+    here = Village.three_components().neighbor("minh")
+    milk = here.add_glaze("Milk")
     expect here.record_bucket(milk) == 1 and here.buckets(milk)[0].standing is :untested
     here.fire(milk)
     here.remix(milk, [(here.ash, 500), (here.clay, 500), (here.add_borax(), 10)])
@@ -143,7 +143,7 @@ test "deleting a glaze deletes its buckets alone, and their numbers stay used" {
 
 test "buckets that are recorded at once each get a number of their own" {
   play(() => {
-    here = Village()
+    here = Village.six_components()
     sheds = [here, here.neighbor("minh"), here.neighbor("hoa")]
     ids = List.filled_by(3, i => sheds[i].add_glaze("Glaze {i}"))
     simulate(only: [], () => {
@@ -158,8 +158,8 @@ fn outlook(tab: BrowserTab) -> List<Text> { tab.texts(css(".bucket-outlook .badg
 
 test "a potter sees a bucket's standing before saving it, and reads it back" with test_tabs {
   play(() => {
-    here = Village.plain()
-    jade = here.approved_glaze("Jade", ash: 500, clay: 500)
+    here = Village.three_components()
+    jade = here.approved_glaze("Jade")
     here.deliver_ash(46)
     tab = here.potter.open_tab("/glazes/{jade}")
     expect tab.is_visible("No bucket of this glaze has been recorded yet.")
@@ -197,8 +197,8 @@ test "a potter sees a bucket's standing before saving it, and reads it back" wit
 
 test "an open form keeps its batches and weights when the page hears of others" with test_tabs {
   play(() => {
-    here = Village.plain()
-    milk = here.approved_glaze("Milk", ash: 500, clay: 500)
+    here = Village.three_components()
+    milk = here.approved_glaze("Milk")
     tab = here.potter.open_tab("/glazes/{milk}")
     tab.click("Record a bucket")
     here.deliver_ash(46)

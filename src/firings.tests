@@ -11,7 +11,7 @@ with scenarios
 
 test "an approval lapses when a batch moves it past the tolerance, and can come back" {
   play(() => {
-    here = Village()
+    here = Village.six_components()
     id = here.approved_glaze("Celadon")
     here.deliver_ash(37.5)
     expect here.sheet(id).standing is :approved
@@ -28,7 +28,7 @@ test "an approval lapses when a batch moves it past the tolerance, and can come 
 
 test "doubling a recipe keeps its approval, and changing its proportions doesn't" {
   play(() => {
-    here = Village()
+    here = Village.six_components()
     id = here.approved_glaze("Celadon")
     here.reweigh(id, 800, 1200)
     expect here.sheet(id).standing is :approved
@@ -39,7 +39,7 @@ test "doubling a recipe keeps its approval, and changing its proportions doesn't
 
 test "a pass doesn't cover a batch or a recipe that came while the tile was in the kiln" {
   play(() => {
-    here = Village()
+    here = Village.six_components()
     id = here.add_glaze("Celadon")
     tile = here.hand_in(id)
     if each(true, false) { here.deliver_ash(50) } else { here.reweigh(id, 900, 100) }
@@ -50,7 +50,7 @@ test "a pass doesn't cover a batch or a recipe that came while the tile was in t
 
 test "a potter can't swap the tile while the keeper is looking at it" {
   play(() => {
-    here = Village()
+    here = Village.six_components()
     id = here.add_glaze("Celadon")
     fired = here.hand_in(id)
     expect here.hand_in(id) fails e and e.message.contains("already waiting")
@@ -64,7 +64,7 @@ test "a potter can't swap the tile while the keeper is looking at it" {
 
 test "each potter's tiles are numbered on their own, through all their glazes" {
   play(() => {
-    here = Village()
+    here = Village.six_components()
     next_door = here.neighbor("minh")
     id = here.add_glaze("Celadon")
     expect here.hand_in(id).number == 1
@@ -77,7 +77,7 @@ test "each potter's tiles are numbered on their own, through all their glazes" {
 
 test "a tile isn't put down to a batch that its potter hasn't seen" {
   play(() => {
-    here = Village()
+    here = Village.six_components()
     id = here.add_glaze("Celadon")
     handing_in = Server.firings.hand_in(id, Seen.of(here.sheet(id).mix))
     here.deliver_ash(50)
@@ -87,7 +87,7 @@ test "a tile isn't put down to a batch that its potter hasn't seen" {
 
 test "only the potter handles a tile, and only a keeper gives a verdict" {
   play(() => {
-    here = Village()
+    here = Village.six_components()
     (id, minh) = (here.approved_glaze("Celadon"), joined("minh"))
     (tile, sheet) = (here.hand_in(id), here.sheet(id))
     for other in [minh, here.keeper] {
@@ -108,7 +108,7 @@ test "only the potter handles a tile, and only a keeper gives a verdict" {
 
 test "a firing is dated from the handing in to today, by the village's clock" {
   play(() => {
-    here = Village()
+    here = Village.six_components()
     id = here.add_glaze("Celadon")
     wait(9h)  // It's now March 2 in Vietnam, but not in UTC.
     seen = Seen.of(here.hand_in(id))
@@ -126,7 +126,7 @@ test "a firing is dated from the handing in to today, by the village's clock" {
 
 test "a withdrawal stands until a new tile passes, and a late one doesn't undo that" {
   play(() => {
-    here = Village()
+    here = Village.six_components()
     id = here.approved_glaze("Celadon")
     withdrawing = Server.firings.withdraw(id, Seen.of(here.sheet(id).verdicts[0]), "It ran.")
     here.keeper.send(withdrawing)
@@ -142,8 +142,8 @@ test "a withdrawal stands until a new tile passes, and a late one doesn't undo t
 
 test "a withdrawal ends the waiting tile, and only a later one can approve the glaze" {
   play(() => {
-    (here, (second_keeper, _)) = (Village.plain(), invited("tam", :keeper))
-    id = here.approved_glaze("Jade", ash: 500, clay: 500)
+    (here, (second_keeper, _)) = (Village.three_components(), invited("tam", :keeper))
+    id = here.approved_glaze("Jade")
     passing = Server.firings.judge(id, Seen.of(here.hand_in(id)), pass)
     here.withdraw(id)
     expect second_keeper.send(passing) fails e and e.message.contains("a withdrawal has ended it")
@@ -163,7 +163,7 @@ test "a withdrawal ends the waiting tile, and only a later one can approve the g
 
 test "a pass can be withdrawn once after a failed tile, whose number stays used" with test_tabs {
   play(() => {
-    here = Village()
+    here = Village.six_components()
     id = here.approved_glaze("Celadon")
     here.fire(id, has_passed: false)
     office = here.keeper.open_tab("/glazes/{id}")
@@ -186,7 +186,7 @@ test "a pass can be withdrawn once after a failed tile, whose number stays used"
 
 test "if a pass and a withdrawal are saved at once, just one of them succeeds" {
   play(() => {
-    (here, (second_keeper, _)) = (Village(), invited("tam", :keeper))
+    (here, (second_keeper, _)) = (Village.six_components(), invited("tam", :keeper))
     id = here.approved_glaze("Celadon")
     attempts = [
       (here.keeper, Server.firings.withdraw(id, Seen.of(here.sheet(id).verdicts[0]), "It ran.")),
@@ -203,7 +203,7 @@ test "if a pass and a withdrawal are saved at once, just one of them succeeds" {
 
 test "a tile that an earlier release left waiting through a withdrawal can't be judged" {
   play(() => {
-    here = Village()
+    here = Village.six_components()
     id = here.approved_glaze("Celadon")
     older = here.hand_in(id)
     wait(9h)  // It's now March 2 in Vietnam, but not in UTC.
@@ -216,7 +216,7 @@ test "a tile that an earlier release left waiting through a withdrawal can't be 
 
 test "if two keepers judge a tile as its potter takes it back, just one of them succeeds" {
   play(() => {
-    here = Village()
+    here = Village.six_components()
     (id, (second_keeper, _)) = (here.add_glaze("Celadon"), invited("tam", :keeper))
     seen = Seen.of(here.hand_in(id))
     attempts = [
@@ -235,7 +235,7 @@ test "if two keepers judge a tile as its potter takes it back, just one of them 
 
 test "a verdict is saved once, even if the server crashes or its disk fails" {
   play(() => {
-    here = Village()
+    here = Village.six_components()
     id = here.add_glaze("Celadon")
     judging = Server.firings.judge(id, Seen.of(here.hand_in(id)), pass)
     same_call = here.keeper.with_header("idempotency-key", "first-verdict")
@@ -249,7 +249,7 @@ test "a verdict is saved once, even if the server crashes or its disk fails" {
 
 test "the keeper works through the tiles that are waiting" with test_tabs {
   play(() => {
-    here = Village()
+    here = Village.six_components()
     (celadon, slip) = (here.add_glaze("Celadon"), here.add_glaze("Slip", ash: 100, clay: 900))
     _ = here.add_glaze("Amber")
     for id in [slip, celadon] { _ = here.hand_in(id) }
@@ -274,7 +274,7 @@ test "the keeper works through the tiles that are waiting" with test_tabs {
 
 test "the table of every glaze goes by standing and then name, and shows no ranks" with test_tabs {
   play(() => {
-    here = Village()
+    here = Village.six_components()
     for name in ["Slip", "amber", "Đất", "Honey"] { _ = here.add_glaze(name) }
     _ = here.approved_glaze("Tenmoku")
     tab = here.keeper.open_tab("/firings")
@@ -285,7 +285,7 @@ test "the table of every glaze goes by standing and then name, and shows no rank
 
 test "a tile that replaces another isn't shown to the keeper as the same one" with test_tabs {
   play(() => {
-    here = Village()
+    here = Village.six_components()
     id = here.add_glaze("Celadon")
     in_the_kiln = here.hand_in(id)
     here.deliver_ash(50)
@@ -303,7 +303,7 @@ test "a tile that replaces another isn't shown to the keeper as the same one" wi
 
 test "the withdrawal form says so if it will end a tile" with test_tabs {
   play(() => {
-    here = Village()
+    here = Village.six_components()
     (id, is_waiting) = (here.approved_glaze("Celadon"), each(true, false))
     if is_waiting { _ = here.hand_in(id) }
     office = here.keeper.open_tab("/glazes/{id}")
@@ -319,7 +319,7 @@ test "the withdrawal form says so if it will end a tile" with test_tabs {
 test "a keeper whose form was open through a withdrawal is told why it wasn't saved"
     with test_tabs {
   play(() => {
-    (here, (second_keeper, _)) = (Village(), invited("tam", :keeper))
+    (here, (second_keeper, _)) = (Village.six_components(), invited("tam", :keeper))
     id = here.approved_glaze("Jade")
     _ = here.hand_in(id)
     tab = second_keeper.open_tab("/firings")
@@ -334,7 +334,7 @@ test "a keeper whose form was open through a withdrawal is told why it wasn't sa
 
 test "a potter reads each verdict, with what the tile was made of" with test_tabs {
   play(() => {
-    here = Village()
+    here = Village.six_components()
     id = here.approved_glaze("Celadon")
     _ = here.hand_in(id)
     expect here.potter.open_tab("/glazes/{id}").texts(css(".standing-card button"))

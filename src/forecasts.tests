@@ -10,7 +10,7 @@ fn forecast(tab: BrowserTab) -> List<Text> { tab.texts(css(".forecast .name, .fo
 
 test "the keeper sees which approvals a batch would end or bring back" {
   play(() => {
-    here = Village()
+    here = Village.six_components()
     (celadon, slip) =
       (here.approved_glaze("Celadon"), here.approved_glaze("Slip", ash: 100, clay: 900))
     here.deliver_ash(35)
@@ -29,7 +29,7 @@ test "the keeper sees which approvals a batch would end or bring back" {
 
 test "a tighter tolerance ends the approvals that the keeper was warned of" {
   play(() => {
-    here = Village()
+    here = Village.six_components()
     _ = (here.approved_glaze("Celadon"), here.approved_glaze("Slip", ash: 100, clay: 900))
     here.deliver_ash(38)
     tab = here.keeper.open_tab("/materials/tolerance")
@@ -78,7 +78,7 @@ test "a bucket is forecast with its glaze for a tolerance, and never for a batch
 
 test "a potter can't try out batches or tolerances" {
   play(() => {
-    here = Village()
+    here = Village.six_components()
     expect here.potter.send(Server.forecasts.of_batch(here.ash, ash_analysis)) fails e
       and e.kind is :forbidden
     expect here.potter.send(Server.forecasts.of_tolerance(usual_tolerance)) fails e

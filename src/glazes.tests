@@ -11,7 +11,7 @@ with scenarios, test_tabs
 
 test "a potter reads their recipe, and scales it for a bucket" {
   play(() => {
-    here = Village()
+    here = Village.six_components()
     _ = here.add_glaze("Celadon")
     here.deliver_ash(35)
     tab = here.potter.open_tab("/")
@@ -28,7 +28,7 @@ test "a potter reads their recipe, and scales it for a bucket" {
 
 test "a scaled weight is rounded to 0.1 g, even if that leaves nothing" {
   play(() => {
-    here = Village.plain()
+    here = Village.three_components()
     jade = here.add_glaze("Jade")
     here.remix(jade, [(here.ash, 500), (here.clay, 500), (here.add_borax(), 0.1)])
     tab = here.potter.open_tab("/glazes/{jade}")
@@ -41,7 +41,7 @@ test "a scaled weight is rounded to 0.1 g, even if that leaves nothing" {
 
 test "each component is shown beside the tested tile's" {
   play(() => {
-    here = Village()
+    here = Village.six_components()
     id = here.approved_glaze("Celadon")
     here.reweigh(id, 360, 640)
     tab = here.potter.open_tab("/glazes/{id}")
@@ -59,7 +59,7 @@ test "each component is shown beside the tested tile's" {
 
 test "a shift that's over by less than the figures show says so" {
   play(() => {
-    here = Village()
+    here = Village.six_components()
     id = here.approved_glaze("Celadon")
     here.deliver_ash(42.51)
     expect rows_of(here.potter.open_tab("/glazes/{id}"), "Makeup against the tested tile")[2]
@@ -69,7 +69,7 @@ test "a shift that's over by less than the figures show says so" {
 
 test "the keeper can only read a glaze, and a neighbor who has its address gets nothing" {
   play(() => {
-    here = Village()
+    here = Village.six_components()
     address = "/glazes/{here.add_glaze("Celadon", ash: 417.3)}"
     office = here.keeper.open_tab(address)
     expect office.is_visible("This is lan's private recipe.") and office.is_visible("417.3 g")
@@ -83,7 +83,7 @@ test "the keeper can only read a glaze, and a neighbor who has its address gets 
 
 test "a potter deletes a glaze, which frees its name unless it was judged" {
   play(() => {
-    here = Village()
+    here = Village.six_components()
     (id, is_judged) = (here.add_glaze("Celadon"), each(false, true))
     if is_judged { here.fire(id) }
     tab = here.potter.open_tab("/glazes/{id}")
@@ -106,7 +106,7 @@ test "a potter deletes a glaze, which frees its name unless it was judged" {
 
 test "a potter hands in a tile, and takes it back" {
   play(() => {
-    here = Village()
+    here = Village.six_components()
     id = here.add_glaze("Celadon")
     expect not here.keeper.open_tab("/glazes/{id}").is_visible("Hand in a test tile")
     tab = here.potter.open_tab("/glazes/{id}")
@@ -122,7 +122,7 @@ test "a potter hands in a tile, and takes it back" {
 
 test "a potter is told what has changed since their tile was mixed" {
   play(() => {
-    here = Village()
+    here = Village.six_components()
     id = here.approved_glaze("Celadon")
     here.deliver_ash(30)
     kaolin = Ingredient {
@@ -150,7 +150,7 @@ test "a potter is told what has changed since their tile was mixed" {
 
 test "a card that says the makeup has moved leads its potter to suggested weights" {
   play(() => {
-    here = Village()
+    here = Village.six_components()
     (id, link) =
       (here.approved_glaze("Celadon"), "Edit the recipe, and the book can suggest weights")
     expect not here.potter.open_tab("/glazes/{id}").is_visible(link)
@@ -167,7 +167,7 @@ test "a card that says the makeup has moved leads its potter to suggested weight
 
 test "listing the same ingredients in another order isn't called a change" {
   play(() => {
-    here = Village()
+    here = Village.six_components()
     (id, saved) = (here.approved_glaze("Celadon"), here.recipe("Celadon"))
     reordered = Written { ..saved, ingredients: saved.ingredients.reversed() }
     _ = here.potter.send(Server.recipes.update(id, Edit.of(saved, reordered)))
@@ -178,7 +178,7 @@ test "listing the same ingredients in another order isn't called a change" {
 test "changes are announced exactly when there are some to list" {
   set_time_limit(2m)
   play(() => {
-    here = Village()
+    here = Village.six_components()
     (id, saved) = (here.approved_glaze("Celadon"), here.recipe("Celadon"))
     (is_restocked, is_reweighed) = (each(false, true), each(false, true))
     if is_restocked { here.deliver_ash(40) }

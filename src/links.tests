@@ -14,7 +14,7 @@ table Reader | screens: Int {
 }
 
 fn first_screen(reader: Reader) -> BrowserTab {
-  here = Village()
+  here = Village.six_components()
   _ = here.hand_in(here.approved_glaze("Celadon"))
   match reader {
     :visitor => open_tab("/")

@@ -25,7 +25,7 @@ fn marks(here: Village) -> List<Int> { here.potter.send(Server.materials.mistype
 
 test "only a keeper marks a batch or undoes that, and its figures stay" {
   play(() => {
-    here = Village.plain()
+    here = Village.three_components()
     here.deliver_ash(46)
     here.deliver_ash(40)
     stock = here.potter.send(Server.materials.list())
@@ -45,7 +45,7 @@ test "only a keeper marks a batch or undoes that, and its figures stay" {
 
 test "the batch in use can't be marked, nor one that isn't in the book" {
   play(() => {
-    here = Village.plain()
+    here = Village.three_components()
     expect here.mark_ash(1) fails e and e.message == in_use
     here.deliver_ash(41)
     expect here.mark_ash(2) fails e and e.message == in_use
@@ -63,7 +63,7 @@ test "the batch in use can't be marked, nor one that isn't in the book" {
 
 test "two keepers who mark batches at once lose neither mark" {
   play(() => {
-    (here, (second_keeper, _)) = (Village.plain(), invited("tam", :keeper))
+    (here, (second_keeper, _)) = (Village.three_components(), invited("tam", :keeper))
     here.deliver_ash(46)
     here.deliver_ash(40)
     offices = [here, Village { ..here, keeper: second_keeper }]
@@ -90,9 +90,9 @@ fn standings(here: Village, id: Str) -> List<Standing> {
 // Returns the village and the id of Lan's Jade. Its tile 1 really had 20% lime, and was put down as
 // 23% by batch 2. Batch 3 corrects that, and Jade and bucket 1 now have 22%.
 fn corrected() -> (Village, Text) {
-  here = Village.plain()
+  here = Village.three_components()
   here.deliver_ash(46)
-  jade = here.approved_glaze("Jade", ash: 500, clay: 500)
+  jade = here.approved_glaze("Jade")
   here.deliver_ash(40)
   here.reweigh(jade, 550, 450)
   _ = here.record_bucket(jade)
@@ -116,8 +116,8 @@ test "a tile of a marked batch approves nothing, so it takes a new tile" {
 
 test "a bucket of a marked batch needs a retest, and stays in its batch's list and its load" {
   play(() => {
-    here = Village.plain()
-    jade = here.approved_glaze("Jade", ash: 500, clay: 500)
+    here = Village.three_components()
+    jade = here.approved_glaze("Jade")
     _ = here.record_bucket(jade)
     here.deliver_ash(41)
     _ = here.load([here.record_bucket(jade)])
@@ -144,11 +144,11 @@ test "a bucket of a marked batch needs a retest, and stays in its batch's list a
 
 test "a failure and a withdrawal count as before, and a waiting tile's pass doesn't" {
   play(() => {
-    here = Village.plain()
-    jade = here.approved_glaze("Jade", ash: 500, clay: 500)
+    here = Village.three_components()
+    jade = here.approved_glaze("Jade")
     _ = here.record_bucket(jade)
     here.deliver_ash(41)
-    (waiting, pine) = (here.hand_in(jade), here.add_glaze("Pine", ash: 500, clay: 500))
+    (waiting, pine) = (here.hand_in(jade), here.add_glaze("Pine"))
     here.fire(pine, has_passed: false)
     _ = here.record_bucket(pine)
     here.deliver_ash(40)
@@ -180,8 +180,8 @@ test "a failure and a withdrawal count as before, and a waiting tile's pass does
 
 test "a pass of a marked batch clears no failed makeup" {
   play(() => {
-    here = Village.plain()
-    jade = here.add_glaze("Jade", ash: 500, clay: 500)
+    here = Village.three_components()
+    jade = here.add_glaze("Jade")
     here.fire(jade, has_passed: false)
     _ = here.record_bucket(jade)
     here.deliver_ash(40)
@@ -282,8 +282,8 @@ test "a card names its tile's marked batches, and no weights are suggested" with
 
 test "a bucket of a marked batch can be recorded, and its card names the batch" with test_tabs {
   play(() => {
-    here = Village.plain()
-    jade = here.approved_glaze("Jade", ash: 500, clay: 500)
+    here = Village.three_components()
+    jade = here.approved_glaze("Jade")
     here.deliver_ash(41)
     here.deliver_ash(40)
     here.mark_ash(2)
@@ -303,8 +303,8 @@ test "a bucket of a marked batch can be recorded, and its card names the batch" 
 
 test "the keeper is warned that a tile of a marked batch won't approve its glaze" with test_tabs {
   play(() => {
-    here = Village.plain()
-    jade = here.approved_glaze("Jade", ash: 500, clay: 500)
+    here = Village.three_components()
+    jade = here.approved_glaze("Jade")
     here.deliver_ash(41)
     _ = here.hand_in(jade)
     here.deliver_ash(40)
@@ -325,8 +325,8 @@ test "the keeper is warned that a tile of a marked batch won't approve its glaze
 
 test "a card names the failed tile that only a marked batch's pass had cleared" with test_tabs {
   play(() => {
-    here = Village.plain()
-    jade = here.add_glaze("Jade", ash: 500, clay: 500)
+    here = Village.three_components()
+    jade = here.add_glaze("Jade")
     here.fire(jade, has_passed: false)
     here.deliver_ash(40)
     here.fire(jade)
@@ -344,8 +344,8 @@ test "a card names the failed tile that only a marked batch's pass had cleared" 
 test "a bucket's card names a marked batch of its own, whatever its reason for a retest"
     with test_tabs {
   play(() => {
-    here = Village.plain()
-    jade = here.add_glaze("Jade", ash: 500, clay: 500)
+    here = Village.three_components()
+    jade = here.add_glaze("Jade")
     here.fire(jade, has_passed: false)
     here.reweigh(jade, 510, 490)
     here.fire(jade)
@@ -370,7 +370,7 @@ test "a bucket's card names a marked batch of its own, whatever its reason for a
 
 test "the keeper marks a batch on the table's second page, and stays there" with test_tabs {
   play(() => {
-    here = Village.plain()
+    here = Village.three_components()
     for number in 2..=27 {
       here.deliver_ash(if number == 2 { 46 } else { 40 })
     }

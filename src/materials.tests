@@ -26,7 +26,7 @@ test "the keeper records a material, once its figures are possible" with test_ta
 
 test "a potter reads the materials, and can't add one" with test_tabs {
   play(() => {
-    lan = Village().potter
+    lan = Village.six_components().potter
     tab = lan.open_tab("/materials")
     expect rows_of(tab, "Materials") == [
       "Ash | 20.00 | 5.00 | 40.00 | 4.00 | 10.00 | 1.00 | ",
@@ -52,7 +52,7 @@ test "the server takes an analysis of 100%, and no more" {
 
 test "two materials can't share a name" {
   play(() => {
-    expect add_material(Village().keeper, " ASH ", ash_analysis) fails e
+    expect add_material(Village.six_components().keeper, " ASH ", ash_analysis) fails e
       and e.message == "There's already a material with that name."
   })
 }
@@ -70,7 +70,7 @@ test "a material's name can't read the same as another's, or be invisible" {
 
 test "a new batch takes over, and the earlier one stays on record" with test_tabs {
   play(() => {
-    tab = Village().keeper.open_tab("/materials")
+    tab = Village.six_components().keeper.open_tab("/materials")
     tab.click("Ash")
     tab.click("Record a new batch")
     tab.type("Where this batch came from", "Bakery")
@@ -89,7 +89,7 @@ test "a new batch takes over, and the earlier one stays on record" with test_tab
 
 test "a batch from a screen that's out of date doesn't replace a newer one" {
   play(() => {
-    here = Village()
+    here = Village.six_components()
     here.deliver_ash(30)
     late = Server.materials.add_batch(here.ash, Seen.of(1), NewBatch { analysis: ash_analysis })
     expect here.keeper.send(late) fails e and e.message.starts_with("Another batch has just been")
@@ -99,7 +99,7 @@ test "a batch from a screen that's out of date doesn't replace a newer one" {
 
 test "the keeper renames a material and retires it" with test_tabs {
   play(() => {
-    here = Village()
+    here = Village.six_components()
     tab = here.keeper.open_tab("/materials/{here.ash}")
     tab.click("Edit")
     tab.type("Name", "clay")
@@ -115,7 +115,7 @@ test "the keeper renames a material and retires it" with test_tabs {
 
 test "a potter can't record a batch or edit a material" with test_tabs {
   play(() => {
-    here = Village()
+    here = Village.six_components()
     tab = here.potter.open_tab("/materials/{here.ash}")
     expect not tab.is_visible("Record a new batch") and not tab.is_visible("Edit")
     tab.visit("/materials/{here.ash}/new-batch")
@@ -132,7 +132,7 @@ test "a potter can't record a batch or edit a material" with test_tabs {
 
 test "a material's page lists the glazes that have it, but not to a neighbor" with test_tabs {
   play(() => {
-    here = Village()
+    here = Village.six_components()
     _ = here.approved_glaze("Celadon")
     (address, sand) = ("/materials/{here.ash}", add_material(here.keeper, "Sand", ash_analysis))
     expect rows_of(here.keeper.open_tab(address), "Glazes that have it")

@@ -306,7 +306,7 @@ test "the book agrees with a plain model, whatever happens in whatever order" (s
   play(() => {
     // Both glazes begin approved by batch 2 of the ash, after failing with nudged weights of batch
     // 1. Slip has another tile waiting, of batch 3. The three batches have the same figures.
-    (here, minh) = (Village(), joined("minh"))
+    (here, minh) = (Village.six_components(), joined("minh"))
     kaolin = add_material(here.keeper, "Kaolin", clay_analysis)
     var ids = Pot.all.map(pot => here.add_glaze(pot.name, ash: 425, clay: 575))
     for id in ids { here.fire(id, has_passed: false) }

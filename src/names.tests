@@ -17,7 +17,7 @@ const used = "That name has been used before. Choose another."
 
 test "a judged glaze's names stay its own after it's renamed or deleted" {
   play(() => {
-    here = Village.plain()
+    here = Village.three_components()
     next_door = here.neighbor("minh")
     (runny, calm) = (here.add_glaze("Runny"), here.approved_glaze("Calm"))
     here.fire(runny, has_passed: false)
@@ -39,7 +39,7 @@ test "a judged glaze's names stay its own after it's renamed or deleted" {
 
 test "a name that a glaze gave up before its first verdict is free" {
   play(() => {
-    here = Village.plain()
+    here = Village.three_components()
     next_door = here.neighbor("minh")
     id = here.add_glaze("Trial")
     here.potter.send(Server.firings.take_back(id, Seen.of(here.hand_in(id))))
@@ -52,7 +52,7 @@ test "a name that a glaze gave up before its first verdict is free" {
 
 test "no neighbor gets a judged glaze's name by asking for it as it's given up" {
   play(() => {
-    (here, minh) = (Village(), joined("minh"))
+    (here, minh) = (Village.six_components(), joined("minh"))
     id = here.approved_glaze("Calm")
     simulate(only: [], () => {
       _ = tasks.map_index(2, i => {
@@ -68,7 +68,7 @@ test "no neighbor gets a judged glaze's name by asking for it as it's given up" 
 
 test "a blank Braille character in a name counts as a space" {
   play(() => {
-    here = Village.plain()
+    here = Village.three_components()
     next_door = here.neighbor("minh")
     for name in ["Jade", "Men lam"] { _ = here.add_glaze(name) }
     blank = "Enter a name of up to 60 characters."
@@ -94,8 +94,8 @@ fn edit_material(here: Village, id: Str, name: Str, is_retired: Bool = false) {
 
 test "a material frees a name by a rename and not by retiring, and a glaze may share it" {
   play(() => {
-    here = Village.plain()
-    jade = here.approved_glaze("Jade", ash: 500, clay: 500)
+    here = Village.three_components()
+    jade = here.approved_glaze("Jade")
     edit_material(here, here.ash, "Wood ash")
     _ = add_material(here.keeper, "Ash", ash_analysis)
     expect here.sheet(jade).standing is :approved
@@ -113,7 +113,7 @@ test "a material frees a name by a rename and not by retiring, and a glaze may s
 
 test "a name has up to 60 characters" with test_tabs {
   play(() => {
-    here = Village.plain()
+    here = Village.three_components()
     for (tab, save) in [
       (here.potter.open_tab("/glazes/{here.add_glaze("Jade")}/edit"), "Save the recipe"),
       (here.keeper.open_tab("/materials/new"), "Save the material"),
@@ -186,7 +186,7 @@ test "a name is refused just if another glaze bears it, or has borne it while ju
 ) {
   set_time_limit(5m)
   play(() => {
-    here = Village()
+    here = Village.six_components()
     homes = [here, here.neighbor("minh")]
     opening: [(Potter, Deed)] = [
       (:lan, :name(:jade, false)), (:lan, :judge(false)), (:minh, :name(:moss, false)),

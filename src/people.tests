@@ -84,7 +84,7 @@ test "a withdrawn invitation's link no longer works" with scenarios {
 // A sheet needs its potter's name, so the keeper's lists would fail without it.
 test "a potter who has joined can't be withdrawn or invited again" with scenarios {
   play(() => {
-    here = Village()
+    here = Village.six_components()
     id = here.add_glaze("Celadon")
     expect here.keeper.send(Server.people.invite("Mai", "lan@example.com", :keeper)) fails e
       and e.code == "taken"
@@ -102,9 +102,9 @@ fn register_of(reader: TestClient) -> List<(Text, Standing, List<Standing>)> {
 
 test "a disabled potter's glaze keeps its name, its standing and its bucket" with scenarios {
   play(() => {
-    here = Village.plain()
+    here = Village.three_components()
     next_door = here.neighbor("minh")
-    (jade, lan_id) = (here.approved_glaze("Jade", ash: 500, clay: 500), id_of(here.keeper, "lan"))
+    (jade, lan_id) = (here.approved_glaze("Jade"), id_of(here.keeper, "lan"))
     _ = here.record_bucket(jade)
     here.keeper.send(Server.people.set_disabled(lan_id, true))
     expect register_of(next_door.potter) == [("Jade", :approved, [:approved])]

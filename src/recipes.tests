@@ -10,7 +10,7 @@ with scenarios
 
 test "only its potter and the keeper can read a recipe" {
   play(() => {
-    here = Village()
+    here = Village.six_components()
     (id, minh) = (here.add_glaze("Celadon"), joined("minh"))
     for reader in [here.potter, here.keeper] {
       expect reader.send(Server.glazes.one(id)).written == here.recipe("Celadon")
@@ -25,7 +25,7 @@ test "only its potter and the keeper can read a recipe" {
 
 test "neither a neighbor nor the keeper can change or delete a recipe" {
   play(() => {
-    here = Village()
+    here = Village.six_components()
     (id, saved) = (here.add_glaze("Celadon"), here.recipe("Celadon"))
     for other in [joined("minh"), here.keeper] {
       change = Server.recipes.update(id, Edit.of(saved, here.recipe("Mine now")))
@@ -37,7 +37,7 @@ test "neither a neighbor nor the keeper can change or delete a recipe" {
 
 test "a recipe can't have an unknown material, or the same one twice" {
   play(() => {
-    here = Village()
+    here = Village.six_components()
     ash = Ingredient { material_id: here.ash, grams: 10 }
     twice = Written { name: "Ash", ingredients: [ash, ash] }
     expect here.potter.send(Server.recipes.add(twice)) fails e
@@ -50,7 +50,7 @@ test "a recipe can't have an unknown material, or the same one twice" {
 
 test "a retired material stays in a recipe, and can't go into a new one" {
   play(() => {
-    here = Village()
+    here = Village.six_components()
     id = here.add_glaze("Celadon")
     here.retire_ash()
     here.reweigh(id, 450, 550)
@@ -60,7 +60,7 @@ test "a retired material stays in a recipe, and can't go into a new one" {
 
 test "a recipe isn't changed or deleted from a screen that's out of date" {
   play(() => {
-    here = Village()
+    here = Village.six_components()
     (id, was) = (here.add_glaze("Celadon"), here.recipe("Celadon"))
     here.reweigh(id, 450, 550)
     expect here.potter.send(Server.recipes.update(id, Edit.of(was, here.recipe("Jade")))) fails e
@@ -72,7 +72,7 @@ test "a recipe isn't changed or deleted from a screen that's out of date" {
 
 test "of three potters who choose the same name at once, one gets it" {
   play(() => {
-    here = Village()
+    here = Village.six_components()
     potters = [here.potter, joined("minh"), joined("hoa")]
     names = ["Men ngọc", "MEN NGỌC", " men  ngọc"]
     simulate(only: [], () => {
@@ -85,14 +85,14 @@ test "of three potters who choose the same name at once, one gets it" {
 
 test "a tone mark makes a different name" {
   play(() => {
-    here = Village()
+    here = Village.six_components()
     expect here.add_glaze("Men rạn") != here.add_glaze("Men rắn")
   })
 }
 
 test "a name is the same whether or not a keyboard joins its tone marks to their letters" {
   play(() => {
-    here = Village()
+    here = Village.six_components()
     _ = here.add_glaze("Men ng\u{1ecd}c")
     expect here.add_glaze("Men ngo\u{323}c") fails e
       and e.message == "The register already has a glaze with that name."
@@ -101,7 +101,7 @@ test "a name is the same whether or not a keyboard joins its tone marks to their
 
 test "a name that reads the same as a neighbor's is refused" {
   play(() => {
-    here = Village()
+    here = Village.six_components()
     _ = joined("minh").send(Server.recipes.add(here.recipe("Men hỏa biến đỏ")))
     for name in [
       "Men hoả biến đỏ",  // Keyboards differ on which vowel takes the tone mark.
@@ -120,7 +120,7 @@ test "a name that reads the same as a neighbor's is refused" {
 
 test "a glaze can't be renamed to a neighbor's name, and keeps its approval under a new one" {
   play(() => {
-    here = Village()
+    here = Village.six_components()
     (id, saved) = (here.approved_glaze("Celadon"), here.recipe("Celadon"))
     _ = joined("minh").send(Server.recipes.add(here.recipe("Honey")))
     expect here.potter.send(Server.recipes.update(id, Edit.of(saved, here.recipe("honey")))) fails e
@@ -133,7 +133,7 @@ test "a glaze can't be renamed to a neighbor's name, and keeps its approval unde
 
 test "a glaze is added once, even if it's sent again after the server is killed" {
   play(() => {
-    here = Village()
+    here = Village.six_components()
     same_call = here.potter.with_header("idempotency-key", "first-glaze")
     id = same_call.send(Server.recipes.add(here.recipe("Celadon")))
     kill()
@@ -154,7 +154,7 @@ pub fn add_ingredient(tab: BrowserTab, name: Str, grams: Str) {
 
 test "a potter sees a recipe's makeup while typing it, and it's saved once" with test_tabs {
   play(() => {
-    tab = Village().potter.open_tab("/glazes")
+    tab = Village.six_components().potter.open_tab("/glazes")
     tab.click("New glaze")
     tab.type("Name", "Celadon")
     add_ingredient(tab, "Ash", "400")
@@ -176,7 +176,7 @@ test "a potter sees a recipe's makeup while typing it, and it's saved once" with
 
 test "a mistake in a recipe is explained" with test_tabs {
   play(() => {
-    here = Village()
+    here = Village.six_components()
     _ = here.add_glaze("Celadon")
     tab = here.potter.open_tab("/glazes/new")
     tab.type("Name", "Celadon")
@@ -193,7 +193,7 @@ test "a mistake in a recipe is explained" with test_tabs {
 
 test "a potter takes an ingredient out of a recipe" with test_tabs {
   play(() => {
-    here = Village()
+    here = Village.six_components()
     id = here.add_glaze("Celadon")
     tab = here.potter.open_tab("/glazes/{id}/edit")
     tab.click("Remove Ash")
@@ -204,7 +204,7 @@ test "a potter takes an ingredient out of a recipe" with test_tabs {
 
 test "suggested weights bring a lapsed approval back, once they're saved" with test_tabs {
   play(() => {
-    here = Village()
+    here = Village.six_components()
     id = here.approved_glaze("Celadon")
     here.deliver_ash(44)
     tab = here.potter.open_tab("/glazes/{id}/edit")
@@ -221,7 +221,7 @@ test "suggested weights bring a lapsed approval back, once they're saved" with t
 test "suggested weights go to the right lines, in an order that the tile didn't have"
     with test_tabs {
   play(() => {
-    here = Village()
+    here = Village.six_components()
     id = here.approved_glaze("Celadon")
     here.deliver_ash(44)
     tab = here.potter.open_tab("/glazes/{id}/edit")
@@ -237,7 +237,7 @@ test "suggested weights go to the right lines, in an order that the tile didn't 
 
 test "a potter is told when no weights can be suggested" with test_tabs {
   play(() => {
-    here = Village()
+    here = Village.six_components()
     id = here.approved_glaze("Celadon")
     here.deliver_ash(10)
     tab = here.potter.open_tab("/glazes/{id}/edit")
@@ -249,7 +249,7 @@ test "a potter is told when no weights can be suggested" with test_tabs {
 
 test "a potter works in Vietnamese, with a decimal comma" with test_tabs {
   play(() => {
-    here = Village()
+    here = Village.six_components()
     (id, _) = (here.add_glaze("Men ngọc"), here.add_glaze("Men lam"))
     tab = here.potter.open_tab("/glazes/{id}")
     tab.click("Tiếng Việt")
@@ -270,7 +270,7 @@ test "a potter works in Vietnamese, with a decimal comma" with test_tabs {
 
 test "a potter isn't offered a material that's retired or already in the recipe" with test_tabs {
   play(() => {
-    here = Village()
+    here = Village.six_components()
     here.retire_ash()
     for name in ["Kaolin", "Feldspar"] { _ = add_material(here.keeper, name, clay_analysis) }
     tab = here.potter.open_tab("/glazes/new")

@@ -14,7 +14,7 @@ fn names_under(tab: BrowserTab, wanted: Standing) -> List<Text> {
 }
 
 fn village_of_four_glazes() -> Village {
-  here = Village()
+  here = Village.six_components()
   _ = here.approved_glaze("Slip", ash: 100, clay: 900)
   _ = here.approved_glaze("Celadon")
   _ = here.add_glaze("Honey")
@@ -49,7 +49,7 @@ test "a neighbor's open register shows which approvals a new batch ends" with te
 
 test "the menu leads back to the register" with test_tabs {
   play(() => {
-    tab = Village().potter.open_tab("/materials")
+    tab = Village.six_components().potter.open_tab("/materials")
     tab.click(css("nav a", text: "Register"))
     expect tab.texts(css("h1")) == ["Glaze register"]
     expect tab.texts(css("nav [aria-current=page]")) == ["Register"]
@@ -58,7 +58,7 @@ test "the menu leads back to the register" with test_tabs {
 
 test "a neighbor is sent a name and a standing, and a visitor nothing" {
   play(() => {
-    here = Village()
+    here = Village.six_components()
     id = here.approved_glaze("Celadon")
     public = Listing { name: "Celadon", standing: :approved, is_mine: false, id: none }
     expect joined("minh").send(Server.register.list()) == [public]
@@ -70,7 +70,7 @@ test "a neighbor is sent a name and a standing, and a visitor nothing" {
 
 test "a glaze is found without typing its tone marks" with test_tabs {
   play(() => {
-    here = Village()
+    here = Village.six_components()
     expect here.potter.open_tab("/").is_visible("No glazes have been entered yet.")
     for name in ["Men ngọc", "Men đỏ"] { _ = here.add_glaze(name) }
     tab = here.potter.open_tab("/")

@@ -14,9 +14,9 @@ const others: List<Text> = [
 // Lan has eleven glazes. Jade needs a retest, and the others are untested. Returns their ids, with
 // Jade's last.
 fn eleven_glazes() -> (Village, List<Text>) {
-  here = Village.plain()
-  var ids = others.map(name => here.add_glaze(name, ash: 500, clay: 500))
-  ids.push(here.approved_glaze("Jade", ash: 500, clay: 500))
+  here = Village.three_components()
+  var ids = others.map(name => here.add_glaze(name))
+  ids.push(here.approved_glaze("Jade"))
   here.deliver_ash(46)
   (here, ids)
 }
@@ -104,7 +104,7 @@ test "a glaze is left out only by a search or a page that's in view" (
 ) {
   set_time_limit(5m)
   play(() => {
-    here = Village.plain()
+    here = Village.three_components()
     var ids = List<Text>(), typed = ""
     tab = here.keeper.open_tab(if is_firings { "/firings" } else { "/materials/{here.ash}" })
     opening: [(Typed, Length)] = [(:nothing, 11)]

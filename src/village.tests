@@ -29,23 +29,43 @@ pub const ash_analysis = Percentages {
 pub const clay_analysis = Percentages { silica: 60, alumina: 25, alkalis: 2, iron: 3 }
 
 // The helpers act for `potter`, who is Lan in a new village. `ash` and `clay` are materials' ids.
-pub data Village { keeper: TestClient, potter: TestClient, ash: Text, clay: Text }
+// A glaze has `ash_grams` and `clay_grams` of them, unless its test gives other weights.
+pub data Village {
+  keeper: TestClient,
+  potter: TestClient,
+  ash: Text,
+  clay: Text,
+  ash_grams: Grams,
+  clay_grams: Grams,
+}
 
-pub fn Village.new() -> Village { Village.stocked(ash_analysis, clay_analysis) }
+// A glaze of 400 g of this ash and 600 g of this clay has 44% silica, 17 alumina, 16 lime, 1.6
+// magnesia, 5.2 alkalis and 2.2 iron. Its lime moves by 0.4 for each point that the ash's does.
+pub fn Village.six_components() -> Village {
+  Village.stocked(ash_analysis, clay_analysis, ash_grams: 400, clay_grams: 600)
+}
 
-// Equal weights of this ash and clay have 35% silica, 15 alumina, 20 lime and nothing else.
-pub fn Village.plain() -> Village {
+// A glaze of 500 g each has 35% silica, 15 alumina, 20 lime and nothing else. Its lime moves by 0.5
+// for each point that the ash's does.
+pub fn Village.three_components() -> Village {
   Village.stocked(
     Percentages { silica: 20, alumina: 5, lime: 40 },
     Percentages { silica: 50, alumina: 25 },
+    ash_grams: 500,
+    clay_grams: 500,
   )
 }
 
-fn Village.stocked(of_ash: Analysis, of_clay: Analysis) -> Village {
+fn Village.stocked(
+  of_ash: Analysis,
+  of_clay: Analysis,
+  ash_grams: Grams,
+  clay_grams: Grams,
+) -> Village {
   keeper = signed_in("keeper")
   ash = add_material(keeper, "Ash", of_ash)
   clay = add_material(keeper, "Clay", of_clay)
-  Village { keeper, potter: joined("lan"), ash, clay }
+  Village { keeper, potter: joined("lan"), ash, clay, ash_grams, clay_grams }
 }
 
 // The same village, for another potter who joins it now.
@@ -86,20 +106,18 @@ pub fn Village.retire_ash(self) {
   })))
 }
 
-// With the usual weights, this has 44% silica, 17 alumina, 16 lime, 1.6 magnesia, 5.2 alkalis and
-// 2.2 iron. Its lime moves by 0.4 for each point that the ash's does.
-pub fn Village.recipe(self, name: Str, ash: Grams = 400, clay: Grams = 600) -> Written {
+pub fn Village.recipe(self, name: Str, ash: Grams? = none, clay: Grams? = none) -> Written {
   Written {
     name,
     ingredients: [
-      Ingredient { material_id: @ash, grams: ash },
-      Ingredient { material_id: @clay, grams: clay },
+      Ingredient { material_id: @ash, grams: ash else @ash_grams },
+      Ingredient { material_id: @clay, grams: clay else @clay_grams },
     ],
   }
 }
 
 // Adds a glaze of the potter's, and returns its id.
-pub fn Village.add_glaze(self, name: Str, ash: Grams = 400, clay: Grams = 600) -> Text {
+pub fn Village.add_glaze(self, name: Str, ash: Grams? = none, clay: Grams? = none) -> Text {
   @potter.send(Server.recipes.add(@recipe(name, ash, clay)))
 }
 
@@ -135,7 +153,7 @@ pub fn Village.hand_in(self, id: Str) -> Tile {
   @sheet(id).tile else panic("it was just handed in")
 }
 
-pub fn Village.approved_glaze(self, name: Str, ash: Grams = 400, clay: Grams = 600) -> Text {
+pub fn Village.approved_glaze(self, name: Str, ash: Grams? = none, clay: Grams? = none) -> Text {
   id = @add_glaze(name, ash, clay)
   @fire(id)
   id
@@ -175,8 +193,8 @@ pub fn Village.load(self, buckets: List<Int>) -> Int { @keeper.send(Server.loads
 // Returns the village and the id of Lan's Jade, whose tile 1 passed with 20% lime. Buckets 1 and 3
 // have that too. Bucket 2 is from the ash that's now in use, and has 23%.
 pub fn shed() -> (Village, Text) {
-  here = Village.plain()
-  jade = here.approved_glaze("Jade", ash: 500, clay: 500)
+  here = Village.three_components()
+  jade = here.approved_glaze("Jade")
   _ = here.record_bucket(jade)
   here.deliver_ash(46)
   _ = here.record_bucket(jade)

@@ -23,8 +23,8 @@ fn shows_whole(tab: BrowserTab, width: Int, target: Str, count: Int) -> Bool {
 test "a recipe's weights and its makeup's result show whole" {
   set_time_limit(5m)
   play(() => {
-    (here, language) = (Village.plain(), each(Language.en, :vi))
-    jade = here.approved_glaze("Jade", ash: 500, clay: 500)
+    (here, language) = (Village.three_components(), each(Language.en, :vi))
+    jade = here.approved_glaze("Jade")
     here.deliver_ash(46)
     tab = here.potter.open_tab("/glazes/{jade}?lang={language.name}")
     for width in [360, 390, 412, 640, 820, 900, 1024, 1200] {
@@ -60,7 +60,7 @@ fn expect_whole_at_any_width(tab: BrowserTab) {
 test "the longest names, weights and shifts show whole wherever a recipe does" {
   set_time_limit(10m)
   play(() => {
-    (here, language) = (Village.plain(), each(Language.en, :vi))
+    (here, language) = (Village.three_components(), each(Language.en, :vi))
     one_word = add_material(here.keeper, "W".repeat(60), Percentages { magnesia: 100 })
     words = add_material(here.keeper, "Tro nghiêng ".repeat(5), Percentages { alkalis: 100 })
     jade = here.add_glaze("Jade")
