@@ -1,8 +1,6 @@
-import ./components { Percent, Percentages }
-import ./mix { portion }
+import ./components { Percent }
+import ./mix { with_lime }
 import ./standing { Outcome, usual_grounds, verdict_on }
-
-fn with_lime(lime: Percent) -> Mix { [portion(100, Percentages { lime })] }
 
 // Where this bucket stands after these verdicts, each of which has its tile's lime. A tile's number
 // is its place in the list.

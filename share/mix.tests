@@ -4,6 +4,8 @@ pub fn portion(grams: Grams, analysis: Analysis) -> Portion {
   Portion { material_id: "", batch_number: 1, analysis, grams }
 }
 
+pub fn with_lime(lime: Percent) -> Mix { [portion(100, Percentages { lime })] }
+
 fn only(component: Component, amount: Percent) -> Percentages {
   match component {
     :silica => Percentages { silica: amount }

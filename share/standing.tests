@@ -1,7 +1,5 @@
 import ./components { Percent, Percentages, usual_tolerance }
-import ./mix { Portion, makeup_of, portion }
-
-fn with_lime(lime: Percent) -> Mix { [portion(100, Percentages { lime })] }
+import ./mix { Portion, makeup_of, portion, with_lime }
 
 fn verdict(outcome: Outcome, lime: Percent) -> Verdict { verdict_on(with_lime(lime), outcome) }
 

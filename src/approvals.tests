@@ -9,21 +9,11 @@ import ./account { joined }
 import ./main { play }
 import ./recipes { add_ingredient }
 import ./register { Listing }
-import ./village { Village }
+import ./village { Village, widest_tolerance }
 import ./forecasts
-import ./glazes
 import ./tolerance
 
 with scenarios, test_tabs
-
-// The standing of Lan's only glaze, which has to be the same wherever it's shown.
-fn agreed_standing(here: Village, id: Str) -> Standing {
-  standing = here.sheet(id).standing
-  expect here.potter.send(Server.register.list()).map(it => it.standing) == [standing]
-  expect here.potter.send(Server.glazes.mine()).map(it => it.standing) == [standing]
-  expect here.keeper.send(Server.glazes.summaries(none)).map(it => it.standing) == [standing]
-  standing
-}
 
 test "a material that the tile didn't have ends the approval, until it's taken out" {
   play(() => {
@@ -35,7 +25,7 @@ test "a material that the tile didn't have ends the approval, until it's taken o
     expect tab.count(css(".over")) == 0 and not tab.is_visible("Suggest weights")
 
     tab.click("Save the recipe")
-    expect agreed_standing(here, id) is :needs_retest
+    expect here.standings(id).glaze is :needs_retest
     expect tab.has_text(
       css(".standing-card"),
       "Its materials aren't those of the tile that passed.",
@@ -45,7 +35,7 @@ test "a material that the tile didn't have ends the approval, until it's taken o
       == [Listing { name: "Honey", standing: :needs_retest, is_mine: false, id: none }]
 
     here.remix(id, [(here.clay, 250), (here.ash, 250)])
-    expect agreed_standing(here, id) is :approved
+    expect here.standings(id).glaze is :approved
   })
 }
 
@@ -56,26 +46,17 @@ test "no tolerance makes up for a material that's been taken out" {
     here.remix(id, [(here.ash, 500), (here.clay, 500), (here.add_borax(), 10)])
     here.fire(id)
     here.reweigh(id, 500, 500)
-    expect agreed_standing(here, id) is :needs_retest
+    expect here.standings(id).glaze is :needs_retest
     expect here.potter.open_tab("/glazes/{id}").texts(css(".changes li"))
       == ["Borax was taken out."]
 
-    widest = Percentages {
-      silica: 100,
-      alumina: 100,
-      lime: 100,
-      magnesia: 100,
-      alkalis: 100,
-      iron: 100,
-    }
-
-    expect here.keeper.send(Server.forecasts.of_tolerance(widest)).glazes.is_empty()
+    expect here.keeper.send(Server.forecasts.of_tolerance(widest_tolerance)).glazes.is_empty()
     saved = here.keeper.send(Server.tolerance.current())
-    _ = here.keeper.send(Server.tolerance.update(Edit.of(saved, widest)))
-    expect agreed_standing(here, id) is :needs_retest
+    _ = here.keeper.send(Server.tolerance.update(Edit.of(saved, widest_tolerance)))
+    expect here.standings(id).glaze is :needs_retest
 
     here.fire(id)
-    expect agreed_standing(here, id) is :approved
+    expect here.standings(id).glaze is :approved
   })
 }
 
@@ -103,20 +84,20 @@ test "the makeup of a failed or withdrawn tile needs a retest, until a tile of i
   play(() => {
     here = Village.three_components()
     id = mended_glaze(here, ash: 520, was_withdrawn: each(false, true))
-    expect agreed_standing(here, id) is :approved
+    expect here.standings(id).glaze is :approved
     here.reweigh(id, 520, 480)
-    expect agreed_standing(here, id) is :needs_retest
+    expect here.standings(id).glaze is :needs_retest
     expect here.potter.open_tab("/glazes/{id}").has_text(css(".standing-card"), "that of tile 1,")
     here.reweigh(id, 260, 240)
-    expect agreed_standing(here, id) is :needs_retest
+    expect here.standings(id).glaze is :needs_retest
     here.reweigh(id, 510, 490)
-    expect agreed_standing(here, id) is :approved
+    expect here.standings(id).glaze is :approved
 
     here.reweigh(id, 520, 480)
     here.fire(id)
-    expect agreed_standing(here, id) is :approved
+    expect here.standings(id).glaze is :approved
     here.reweigh(id, 500, 500)
-    expect agreed_standing(here, id) is :approved
+    expect here.standings(id).glaze is :approved
   })
 }
 

@@ -4,17 +4,15 @@ import tasks
 import test_tabs { BrowserTab, css }
 import server/scenarios { anonymous, becomes_true, kill, start }
 import ../share/components { Percentages }
-import ../share/standing { Standing }
 import ./account { joined }
 import ./batches
 import ./firings
 import ./forecasts
 import ./loads
-import ./register
 import ./main { play }
 import ./materials { NewBatch }
 import ./people { invited }
-import ./village { Village, pass, rows_of }
+import ./village { Standings, Village, pass, rows_of, widest_tolerance }
 
 with scenarios
 
@@ -76,17 +74,6 @@ test "two keepers who mark batches at once lose neither mark" {
 
 // ## What a mark does
 
-// The glaze's standing and then its buckets', lowest first, on which its page and the register
-// agree.
-fn standings(here: Village, id: Str) -> List<Standing> {
-  sheet = here.sheet(id)
-  listed = here.potter.send(Server.register.list()).first_where(it => it.id == id)
-    else panic("every glaze is listed")
-  of_buckets = here.buckets(id).reversed().map(it => it.standing)
-  expect listed.standing == sheet.standing and listed.buckets.map(it => it.standing) == of_buckets
-  [sheet.standing] + of_buckets
-}
-
 // Returns the village and the id of Lan's Jade. Its tile 1 really had 20% lime, and was put down as
 // 23% by batch 2. Batch 3 corrects that, and Jade and bucket 1 now have 22%.
 fn corrected() -> (Village, Text) {
@@ -102,15 +89,16 @@ fn corrected() -> (Village, Text) {
 test "a tile of a marked batch approves nothing, so it takes a new tile" {
   play(() => {
     (here, jade) = corrected()
-    expect standings(here, jade) == [:approved, :approved]
+    expect here.standings(jade) == Standings { glaze: :approved, buckets: [:approved] }
     here.mark_ash(2)
-    expect standings(here, jade) == [:needs_retest, :needs_retest]
+    expect here.standings(jade) == Standings { glaze: :needs_retest, buckets: [:needs_retest] }
     expect here.load([1]) fails e and e.message.ends_with("not approved: 1.")
 
     here.reweigh(jade, 500, 500)
     here.fire(jade)
     _ = here.record_bucket(jade)
-    expect standings(here, jade) == [:approved, :needs_retest, :approved]
+    expect here.standings(jade)
+      == Standings { glaze: :approved, buckets: [:needs_retest, :approved] }
   })
 }
 
@@ -126,7 +114,7 @@ test "a bucket of a marked batch needs a retest, and stays in its batch's list a
     here.mark_ash(2)
     expect here.record_bucket(jade, first_batch: 2) == 3
     for _ in 0..2 {
-      expect standings(here, jade)[1..] == [:approved, :needs_retest, :needs_retest]
+      expect here.standings(jade).buckets == [:approved, :needs_retest, :needs_retest]
       expect here.buckets(jade).map(it => it.basis) == [:marked_bucket, :marked_bucket, :passed(1)]
       trail = here.keeper.send(Server.batches.trails(here.ash))[1]
       expect trail.buckets.map(it => (it.number, it.standing, it.loads.size))
@@ -138,7 +126,7 @@ test "a bucket of a marked batch needs a retest, and stays in its batch's list a
     }
 
     here.mark_ash(2, is_marked: false)
-    expect standings(here, jade)[1..] == [:approved, :approved, :approved]
+    expect here.standings(jade).buckets == [:approved, :approved, :approved]
   })
 }
 
@@ -153,28 +141,19 @@ test "a failure and a withdrawal count as before, and a waiting tile's pass does
     _ = here.record_bucket(pine)
     here.deliver_ash(40)
     here.mark_ash(2)
-    expect standings(here, jade) == [:approved, :approved]
-    expect standings(here, pine) == [:refused, :refused]
+    expect here.standings(jade) == Standings { glaze: :approved, buckets: [:approved] }
+    expect here.standings(pine) == Standings { glaze: :refused, buckets: [:refused] }
 
     here.keeper.send(Server.firings.judge(jade, Seen.of(waiting), pass))
-    expect standings(here, jade) == [:needs_retest, :approved]
+    expect here.standings(jade) == Standings { glaze: :needs_retest, buckets: [:approved] }
     expect here.buckets(jade)[0].basis == :passed(1)
-    anything = Percentages {
-      silica: 100,
-      alumina: 100,
-      lime: 100,
-      magnesia: 100,
-      alkalis: 100,
-      iron: 100,
-    }
-
-    shifts = here.keeper.send(Server.forecasts.of_tolerance(anything))
+    shifts = here.keeper.send(Server.forecasts.of_tolerance(widest_tolerance))
     expect shifts.glazes == [] and shifts.buckets == []
     as_tested = waiting.mix[0].analysis
     expect here.keeper.send(Server.forecasts.of_batch(here.ash, as_tested)) == []
 
     here.withdraw(jade)
-    expect standings(here, jade) == [:refused, :refused]
+    expect here.standings(jade) == Standings { glaze: :refused, buckets: [:refused] }
   })
 }
 
@@ -186,17 +165,17 @@ test "a pass of a marked batch clears no failed makeup" {
     _ = here.record_bucket(jade)
     here.deliver_ash(40)
     here.fire(jade)
-    expect standings(here, jade) == [:approved, :approved]
+    expect here.standings(jade) == Standings { glaze: :approved, buckets: [:approved] }
     here.deliver_ash(40)
     here.mark_ash(2)
-    expect standings(here, jade) == [:needs_retest, :refused]
+    expect here.standings(jade) == Standings { glaze: :needs_retest, buckets: [:refused] }
     expect here.buckets(jade)[0].basis == :failed(1)
 
     here.reweigh(jade, 510, 490)
     here.fire(jade)
-    expect standings(here, jade) == [:approved, :needs_retest]
+    expect here.standings(jade) == Standings { glaze: :approved, buckets: [:needs_retest] }
     here.reweigh(jade, 500, 500)
-    expect standings(here, jade) == [:needs_retest, :needs_retest]
+    expect here.standings(jade) == Standings { glaze: :needs_retest, buckets: [:needs_retest] }
     expect here.buckets(jade)[0].basis == :has_run(1)
   })
 }

@@ -14,10 +14,20 @@ import ./village { Village }
 
 // Returns someone whom the keeper has invited, and their account's id.
 pub fn invited(name: Str, role: Role = :potter) -> (TestClient, Text) {
-  (keeper, since) = (signed_in("keeper"), checkpoint())
-  keeper.send(Server.people.invite(name, "{name}@example.com", role))
-  anonymous().send(Server.reset.set_password(mailed_code(name, since), "a-password"))
+  keeper = signed_in("keeper")
+  accept(send_invitation(keeper, name, role))
   (signed_in(name), id_of(keeper, name))
+}
+
+// Returns the code in their link.
+fn send_invitation(keeper: TestClient, name: Str, role: Role = :potter) -> Text {
+  since = checkpoint()
+  keeper.send(Server.people.invite(name, "{name}@example.com", role))
+  mailed_code(name, since)
+}
+
+fn accept(code: Str) {
+  anonymous().send(Server.reset.set_password(code, "a-password"))
 }
 
 fn id_of(keeper: TestClient, name: Str) -> Text {
@@ -131,17 +141,6 @@ fn set_removed(keeper: TestClient, id: Str, removal: Removal, is_removed: Bool) 
     :disable => keeper.send(Server.people.set_disabled(id, is_removed))
     :demote => keeper.send(Server.people.set_role(id, if is_removed { :potter } else { :keeper }))
   }
-}
-
-// Returns the code in their link.
-fn send_invitation(keeper: TestClient, name: Str, role: Role = :potter) -> Text {
-  since = checkpoint()
-  keeper.send(Server.people.invite(name, "{name}@example.com", role))
-  mailed_code(name, since)
-}
-
-fn accept(code: Str) {
-  anonymous().send(Server.reset.set_password(code, "a-password"))
 }
 
 fn listed_names(keeper: TestClient) -> List<Text> {

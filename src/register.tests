@@ -1,10 +1,8 @@
-import calls { Seen }
 import test_tabs { BrowserTab, css }
 import server/scenarios { anonymous, becomes_true }
 import ./account { joined }
-import ./firings { Judgment }
 import ./main { play }
-import ./village { Village, pass, shed }
+import ./village { Village, shed }
 import ./buckets
 
 with scenarios
@@ -18,12 +16,7 @@ fn village_of_four_glazes() -> Village {
   _ = here.approved_glaze("Slip", ash: 100, clay: 900)
   _ = here.approved_glaze("Celadon")
   _ = here.add_glaze("Honey")
-  runny = here.add_glaze("Runny")
-  here.keeper.send(Server.firings.judge(runny, Seen.of(here.hand_in(runny)), Judgment {
-    ..pass,
-    has_passed: false,
-  }))
-
+  here.fire(here.add_glaze("Runny"), has_passed: false)
   here
 }
 

@@ -4,18 +4,19 @@ import calls { Edit, Seen }
 import test_tabs { BrowserTab, css }
 import time
 import server/scenarios { TestClient }
-import ../share/components { Analysis, Percent, Percentages }
+import ../share/components { Analysis, Percent, Percentages, Tolerance }
 import ../share/mix { Grams }
 import ../share/recipe { Ingredient }
-import ../share/standing { Tile }
+import ../share/standing { Standing, Tile }
 import ./account { joined, signed_in }
 import ./buckets { BucketSheet, Line }
 import ./firings { Judgment }
 import ./glazes { Sheet }
+import ./loads
 import ./materials { Details, NewBatch }
 import ./recipes { Written }
+import ./register
 import ./tolerance
-import ./loads
 
 pub const ash_analysis = Percentages {
   silica: 20,
@@ -27,6 +28,15 @@ pub const ash_analysis = Percentages {
 }
 
 pub const clay_analysis = Percentages { silica: 60, alumina: 25, alkalis: 2, iron: 3 }
+
+pub const widest_tolerance: Tolerance = Percentages {
+  silica: 100,
+  alumina: 100,
+  lime: 100,
+  magnesia: 100,
+  alkalis: 100,
+  iron: 100,
+}
 
 // The helpers act for `potter`, who is Lan in a new village. `ash` and `clay` are materials' ids.
 // A glaze has `ash_grams` and `clay_grams` of them, unless its test gives other weights.
@@ -185,6 +195,25 @@ pub fn Village.record_bucket(self, id: Str, first_batch: Int? = none) -> Int {
 // Newest first.
 pub fn Village.buckets(self, id: Str) -> List<BucketSheet> {
   @keeper.send(Server.buckets.of_glaze(id))
+}
+
+// The buckets are lowest first.
+pub data Standings { glaze: Standing, buckets: List<Standing> }
+
+// Every list has to agree with the glazes' own pages, so this is for a village with no neighbor's
+// glaze and no empty bucket.
+pub fn Village.standings(self, id: Str) -> Standings {
+  register = @potter.send(Server.register.list())
+  ids = register.map(it => it.id else panic("the glaze is the potter's"))
+  on_pages = ids.map(it => (it, @sheet(it).standing))
+  expect ids.count(it => it == id) == 1
+  expect register.map(it => it.standing) == on_pages.map(it => it.1)
+  expect @potter.send(Server.glazes.mine()).map(it => (it.id, it.standing)) == on_pages
+  expect @keeper.send(Server.glazes.summaries(none)).map(it => (it.id, it.standing)) == on_pages
+
+  of_buckets = @buckets(id).reversed().map(it => it.standing)
+  expect register.first_where(it => it.id == id)?.buckets.map(it => it.standing) == of_buckets
+  Standings { glaze: @sheet(id).standing, buckets: of_buckets }
 }
 
 // Returns the load's number.
