@@ -5,7 +5,8 @@ import server/scenarios {
 }
 import ./main { play }
 import ./people { invited }
-import ./village { Village, rows_of }
+import ./tabs { rows_of }
+import ./village { Village }
 
 // `Server.FILE.NAME(…)` makes the call that the page would. A client's `send` sends it and returns
 // the result, or fails as it would on the page. `post_call` returns the whole reply.

@@ -7,8 +7,8 @@ import ../share/mix { Grams }
 import ../share/standing { Standing }
 import ./account { joined }
 import ./main { play }
-import ./recipes { add_ingredient }
 import ./register { Listing }
+import ./tabs { add_ingredient }
 import ./village { Village, widest_tolerance }
 import ./forecasts
 import ./tolerance

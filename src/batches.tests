@@ -2,7 +2,8 @@ import test_tabs { BrowserTab, css }
 import server/scenarios { TestClient, anonymous, becomes_true }
 import ./account { joined }
 import ./main { play }
-import ./village { Village, rows_of, shed }
+import ./tabs { rows_of }
+import ./village { shed }
 
 with scenarios
 

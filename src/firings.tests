@@ -4,7 +4,8 @@ import server/scenarios { kill, start, wait }
 import ./account { joined }
 import ./main { play }
 import ./people { invited }
-import ./village { Village, march, pass, rows_of }
+import ./tabs { rows_of }
+import ./village { Village, march, pass }
 import ./recipes
 
 with scenarios

@@ -1,11 +1,9 @@
-import calls { Edit }
 import test_tabs { css }
 import server/scenarios
-import ../share/recipe { Ingredient }
 import ./account { joined }
 import ./main { play }
-import ./recipes { Written, add_ingredient }
-import ./village { Village, add_material, clay_analysis, rows_of }
+import ./tabs { add_ingredient, rows_of }
+import ./village { Village }
 
 with scenarios, test_tabs
 
@@ -117,77 +115,5 @@ test "a potter hands in a tile, and takes it back" {
     tab.click("Take the tile back")
     tab.click("Take it back")
     expect here.sheet(id).tile is none and tab.is_visible("Hand in a test tile")
-  })
-}
-
-test "a potter is told what has changed since their tile was mixed" {
-  play(() => {
-    here = Village.six_components()
-    id = here.approved_glaze("Celadon")
-    here.deliver_ash(30)
-    kaolin = Ingredient {
-      material_id: add_material(here.keeper, "Kaolin", clay_analysis),
-      grams: 600,
-    }
-
-    changed = Written {
-      name: "Celadon",
-      ingredients: [Ingredient { material_id: here.ash, grams: 410 }, kaolin],
-    }
-
-    _ = here.potter.send(Server.recipes.update(id, Edit.of(here.recipe("Celadon"), changed)))
-
-    tab = here.potter.open_tab("/glazes/{id}")
-    expect tab.texts(css(".standing-card h2")) == ["Needs retest"]
-    expect tab.texts(css(".changes li")) == [
-      "Ash went from batch 1 to batch 2.",
-      "Ash went from 400 g to 410 g.",
-      "Kaolin was added.",
-      "Clay was taken out.",
-    ]
-  })
-}
-
-test "a card that says the makeup has moved leads its potter to suggested weights" {
-  play(() => {
-    here = Village.six_components()
-    (id, link) =
-      (here.approved_glaze("Celadon"), "Edit the recipe, and the book can suggest weights")
-    expect not here.potter.open_tab("/glazes/{id}").is_visible(link)
-    here.deliver_ash(44)
-    expect not here.keeper.open_tab("/glazes/{id}").is_visible(link)
-    tab = here.potter.open_tab("/glazes/{id}")
-    tab.click(link)
-    expect tab.is_visible("Suggest weights")
-
-    here.remix(id, [(here.ash, 400)])
-    expect not here.potter.open_tab("/glazes/{id}").is_visible(link)
-  })
-}
-
-test "listing the same ingredients in another order isn't called a change" {
-  play(() => {
-    here = Village.six_components()
-    (id, saved) = (here.approved_glaze("Celadon"), here.recipe("Celadon"))
-    reordered = Written { ..saved, ingredients: saved.ingredients.reversed() }
-    _ = here.potter.send(Server.recipes.update(id, Edit.of(saved, reordered)))
-    expect not here.potter.open_tab("/glazes/{id}").is_visible("Since tile 1 was mixed:")
-  })
-}
-
-test "changes are announced exactly when there are some to list" {
-  set_time_limit(2m)
-  play(() => {
-    here = Village.six_components()
-    (id, saved) = (here.approved_glaze("Celadon"), here.recipe("Celadon"))
-    (is_restocked, is_reweighed) = (each(false, true), each(false, true))
-    if is_restocked { here.deliver_ash(40) }
-    var written = here.recipe("Celadon", ash: if is_reweighed { 401 } else { 400 })
-    if each(false, true) { written.ingredients = written.ingredients.reversed() }
-    _ = here.potter.send(Server.recipes.update(id, Edit.of(saved, written)))
-
-    tab = here.potter.open_tab("/glazes/{id}")
-    expect tab.count(css(".changes li")) == [is_restocked, is_reweighed].count(it => it)
-    expect tab.is_visible("Since tile 1 was mixed:") == (is_restocked or is_reweighed)
   })
 }

@@ -5,7 +5,8 @@ import server/scenarios { anonymous, becomes_true, kill, start, wait }
 import ./account { joined }
 import ./main { play }
 import ./people { invited }
-import ./village { Village, march, rows_of, shed }
+import ./tabs { rows_of }
+import ./village { march, shed }
 import ./firings
 
 with scenarios

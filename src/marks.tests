@@ -1,7 +1,7 @@
 // A keeper marks a batch whose figures were mistyped, and nothing is approved by those figures.
 import calls { Seen }
 import tasks
-import test_tabs { BrowserTab, css }
+import test_tabs { css }
 import server/scenarios { anonymous, becomes_true, kill, start }
 import ../share/components { Percentages }
 import ./account { joined }
@@ -12,7 +12,8 @@ import ./loads
 import ./main { play }
 import ./materials { NewBatch }
 import ./people { invited }
-import ./village { Standings, Village, pass, rows_of, widest_tolerance }
+import ./tabs { rows_of }
+import ./village { Standings, Village, pass, widest_tolerance }
 
 with scenarios
 

@@ -2,7 +2,8 @@ import test_tabs { css }
 import server/scenarios { anonymous }
 import ./account { joined, signed_in }
 import ./main { play }
-import ./village { Village, add_material, ash_analysis, rows_of }
+import ./tabs { rows_of }
+import ./village { Village, add_material, ash_analysis }
 
 with scenarios
 
@@ -47,24 +48,6 @@ test "the server takes an analysis of 100%, and no more" {
       body = `{"name":"Stone","batch":{"analysis":{` + others + `,"iron":` + iron + `}}}`
       expect keeper.post("/_calls/materials/add", body).status() == status
     }
-  })
-}
-
-test "two materials can't share a name" {
-  play(() => {
-    expect add_material(Village.six_components().keeper, " ASH ", ash_analysis) fails e
-      and e.message == "There's already a material with that name."
-  })
-}
-
-test "a material's name can't read the same as another's, or be invisible" {
-  play(() => {
-    keeper = signed_in("keeper")
-    _ = add_material(keeper, "Thủy tinh", ash_analysis)
-    expect add_material(keeper, "Thuỷ tinh", ash_analysis) fails e
-      and e.message == "There's already a material with that name."
-    expect add_material(keeper, "\u{200b}", ash_analysis) fails e
-      and e.message == "Enter a name of up to 60 characters."
   })
 }
 

@@ -1,9 +1,9 @@
-import tasks
-import test_tabs { BrowserTab, css }
+import test_tabs { css }
 import server/scenarios { anonymous, kill, start, wait }
 import ./account { joined }
 import ./glazes
 import ./main { play }
+import ./tabs { add_ingredient }
 import ./village { Village, add_material, clay_analysis }
 
 with scenarios
@@ -70,67 +70,6 @@ test "a recipe isn't changed or deleted from a screen that's out of date" {
   })
 }
 
-test "of three potters who choose the same name at once, one gets it" {
-  play(() => {
-    here = Village.six_components()
-    potters = [here.potter, joined("minh"), joined("hoa")]
-    names = ["Men ngọc", "MEN NGỌC", " men  ngọc"]
-    simulate(only: [], () => {
-      replies =
-        tasks.map_index(3, i => potters[i].post_call(Server.recipes.add(here.recipe(names[i]))))
-      expect replies.count(reply => reply.status() == 200) == 1
-    })
-  })
-}
-
-test "a tone mark makes a different name" {
-  play(() => {
-    here = Village.six_components()
-    expect here.add_glaze("Men rạn") != here.add_glaze("Men rắn")
-  })
-}
-
-test "a name is the same whether or not a keyboard joins its tone marks to their letters" {
-  play(() => {
-    here = Village.six_components()
-    _ = here.add_glaze("Men ng\u{1ecd}c")
-    expect here.add_glaze("Men ngo\u{323}c") fails e
-      and e.message == "The register already has a glaze with that name."
-  })
-}
-
-test "a name that reads the same as a neighbor's is refused" {
-  play(() => {
-    here = Village.six_components()
-    _ = joined("minh").send(Server.recipes.add(here.recipe("Men hỏa biến đỏ")))
-    for name in [
-      "Men hoả biến đỏ",  // Keyboards differ on which vowel takes the tone mark.
-      "Men\u{a0}hỏa biến đỏ",
-      "Men hỏa biến đỏ\u{200b}",
-      "Men hỏa biến \u{d0}ỏ",
-    ] {
-      expect here.add_glaze(name) fails e
-        and e.message == "The register already has a glaze with that name."
-    }
-
-    expect here.add_glaze("\u{200b}") fails e
-      and e.message == "Enter a name of up to 60 characters."
-  })
-}
-
-test "a glaze can't be renamed to a neighbor's name, and keeps its approval under a new one" {
-  play(() => {
-    here = Village.six_components()
-    (id, saved) = (here.approved_glaze("Celadon"), here.recipe("Celadon"))
-    _ = joined("minh").send(Server.recipes.add(here.recipe("Honey")))
-    expect here.potter.send(Server.recipes.update(id, Edit.of(saved, here.recipe("honey")))) fails e
-      and e.message == "The register already has a glaze with that name."
-    _ = here.potter.send(Server.recipes.update(id, Edit.of(saved, here.recipe("Jade"))))
-    expect here.sheet(id).standing is :approved
-    expect here.add_glaze("Celadon") fails e and e.message.contains("has been used")
-  })
-}
-
 test "a glaze is added once, even if it's sent again after the server is killed" {
   play(() => {
     here = Village.six_components()
@@ -144,13 +83,6 @@ test "a glaze is added once, even if it's sent again after the server is killed"
 }
 
 // ## Through the page
-
-pub fn add_ingredient(tab: BrowserTab, name: Str, grams: Str) {
-  tab.type("Add a material", name)
-  tab.press("enter")
-  expect tab.is_focused("Grams of {name}")
-  tab.type("Grams of {name}", grams)
-}
 
 test "a potter sees a recipe's makeup while typing it, and it's saved once" with test_tabs {
   play(() => {

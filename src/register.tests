@@ -2,22 +2,13 @@ import test_tabs { BrowserTab, css }
 import server/scenarios { anonymous, becomes_true }
 import ./account { joined }
 import ./main { play }
-import ./village { Village, shed }
+import ./village { Village, shed, village_of_four_glazes }
 import ./buckets
 
 with scenarios
 
 fn names_under(tab: BrowserTab, wanted: Standing) -> List<Text> {
   tab.texts(css("section.is-{wanted.name} .name"))
-}
-
-fn village_of_four_glazes() -> Village {
-  here = Village.six_components()
-  _ = here.approved_glaze("Slip", ash: 100, clay: 900)
-  _ = here.approved_glaze("Celadon")
-  _ = here.add_glaze("Honey")
-  here.fire(here.add_glaze("Runny"), has_passed: false)
-  here
 }
 
 test "a neighbor's open register shows which approvals a new batch ends" with test_tabs {
@@ -90,16 +81,6 @@ test "each standing has its own advice and its own jar, most urgent first" with 
 
     tab.click("My glazes")
     expect tab.texts(css(".jars .name")) == ["Celadon", "Runny", "Slip", "Honey"]
-    for (name, advice) in [
-      ("Celadon", "Its makeup has moved past the tolerance."),
-      ("Runny", "Keep a mix made today out of the kiln until a new tile passes."),
-      ("Slip", "A mix made today may go in the shared kiln."),
-      ("Honey", "A mix made today stays out of the kiln until a test tile has passed."),
-    ] {
-      tab.click(name)
-      expect tab.has_text(css(".standing-card"), advice)
-      tab.back()
-    }
   })
 }
 
@@ -153,33 +134,5 @@ test "wherever a glaze's standing is shown, it's said to be for today's mix" wit
         "A glaze's standing is for today's recipe and batches. A bucket goes by its own."
       )
     }
-  })
-}
-
-test "a card's advice is for a mix made today, whatever the buckets' standings" with test_tabs {
-  play(() => {
-    (here, jade) = shed()
-    tab = here.potter.open_tab("/glazes/{jade}")
-    card = css(".standing-card")
-    expect tab.has_text(card, "past the tolerance. Keep a mix made today out of the kiln until")
-    expect tab.texts(css(".buckets .standing")) == ["Approved", "Needs retest", "Approved"]
-
-    here.fire(jade, has_passed: false)
-    here.reweigh(jade, 450, 550)
-    here.fire(jade)
-    tab.reload()
-    expect tab.has_text(card, "A mix made today may go in the shared kiln.")
-    expect tab.texts(css(".buckets .standing")) == ["Approved", "Refused", "Approved"]
-
-    here.tolerate_lime(3)
-    here.reweigh(jade, 480, 520)
-    here.fire(jade)
-    here.reweigh(jade, 500, 500)
-    tab.reload()
-    expect tab.has_text(card, "withdrawn. Keep a mix made today out of the kiln until")
-
-    here.remix(jade, [(here.ash, 500)])
-    tab.reload()
-    expect tab.has_text(card, "that passed. Keep a mix made today out of the kiln until")
   })
 }

@@ -1,7 +1,7 @@
 // The search over a table of glazes, on a material's page and under Firings.
 import test_tabs { BrowserTab, css }
 import text_search
-import server/scenarios { becomes_true, wait }
+import server/scenarios { wait }
 import ./main { play }
 import ./village { Village }
 

@@ -1,7 +1,6 @@
 // The village that most scenes start in. Its figures are round, so that a test's answers can be
 // worked out by hand.
 import calls { Edit, Seen }
-import test_tabs { BrowserTab, css }
 import time
 import server/scenarios { TestClient }
 import ../share/components { Analysis, Percent, Percentages, Tolerance }
@@ -219,6 +218,17 @@ pub fn Village.standings(self, id: Str) -> Standings {
 // Returns the load's number.
 pub fn Village.load(self, buckets: List<Int>) -> Int { @keeper.send(Server.loads.record(buckets)) }
 
+// Slip and Celadon passed, Runny failed and Honey is untested. Ash of 35% lime ends the approval of
+// Celadon alone.
+pub fn village_of_four_glazes() -> Village {
+  here = Village.six_components()
+  _ = here.approved_glaze("Slip", ash: 100, clay: 900)
+  _ = here.approved_glaze("Celadon")
+  _ = here.add_glaze("Honey")
+  here.fire(here.add_glaze("Runny"), has_passed: false)
+  here
+}
+
 // Returns the village and the id of Lan's Jade, whose tile 1 passed with 20% lime. Buckets 1 and 3
 // have that too. Bucket 2 is from the ash that's now in use, and has 23%.
 pub fn shed() -> (Village, Text) {
@@ -229,11 +239,4 @@ pub fn shed() -> (Village, Text) {
   _ = here.record_bucket(jade)
   _ = here.record_bucket(jade, first_batch: 1)
   (here, jade)
-}
-
-// Reads back the table that has this label, as one text for each row.
-pub fn rows_of(tab: BrowserTab, label: Str) -> List<Text> {
-  rows = "table[aria-label='{label}'] tbody tr"
-  cells = tab.texts(css("{rows} > *"))
-  cells.chunks(cells.size / tab.count(css(rows))).map(row => row.join(" | "))
 }
