@@ -20,7 +20,7 @@ None.
 4. **Nobody but its potter and a keeper sees** a glaze's ingredients, weights, notes, makeup or test firings. Neighbors see its name and standing, but not whose it is. Of a bucket they see only its number, its glaze's name, its standing, whether it's empty, and its loads.
 5. **Only a keeper** invites, promotes or disables people, changes the materials or the tolerance, marks a batch or undoes that, passes or fails a tile, withdraws an approval, or records a load.
 6. **Only its potter** changes or deletes a glaze, hands in its tile or takes that back, records a bucket of it, or marks one empty or undoes that. A glaze never becomes someone else's, and its recipe, tile, verdicts and buckets are saved as its potter's.
-7. **Nobody rewrites** a past batch, a verdict, a load, or a bucket's day and contents.
+7. **Nobody rewrites** a past batch, a verdict, a load, or a bucket's glaze, day and contents.
 8. **A material** is never deleted, and its components never add up to more than 100%.
 9. **A glaze** always has a recipe, of materials that are in the book. Deleting it deletes its recipe, its tile, its verdicts and its buckets, and loads keep their lines.
 10. **A name** that one glaze has is never given to another, and the same goes for materials. From a glaze's first verdict on, each name that it bears is its own for good, even after a rename or deletion.
@@ -39,7 +39,7 @@ None.
 
 ### Materials and the tolerance
 - Everyone who is signed in sees the materials, each batch's figures and mark, and the tolerance.
-- A component is recorded to 0.01%. A makeup is before firing, as a share of the dry weight.
+- A component is recorded to 0.01%. A makeup is before firing, as a share of the dry weight, which includes what burns off.
 - There's one tolerance for each component, for the whole kiln, in percentage points either way. Until a keeper sets it, it's 2 for silica, 1 for alumina and lime, and 0.5 for the rest.
 - A shift of exactly the tolerance is within it. Makeups are compared before any rounding.
 - A tolerance's forecast also lists the buckets whose standing would change, apart from empty ones. A tighter tolerance may turn a Refused bucket Approved.
